@@ -1,0 +1,99 @@
+import sim
+import ./clauses
+
+// Compares two documents, which are written with a comma between clauses.
+fn summary(before: Str, after: Str) -> Text {
+  compare(document(before), document(after)).map(describe).join(", ")
+}
+
+fn document(text: Str) -> List<Clause> { clauses.split("spec", text.replace(", ", "\n\n")) }
+
+fn describe(change: Change) -> Text {
+  match change {
+    :moved(from, to) => "{from.number} moved to {to.number}"
+    :reworded(before, after) => "{before.place.number} reworded as {after.place.number}"
+    :added(clause) => "{clause.place.number} added"
+    :removed(clause) => "{clause.place.number} removed"
+  }
+}
+
+test "clauses that an insertion or a deletion renumbers have only moved" {
+  expect summary("1 Scope, 2 Price", "1 Safety, 2 Scope, 3 Price")
+    == "1 added, 1 moved to 2, 2 moved to 3"
+  expect summary("1 Safety, 2 Scope, 3 Price", "1 Scope, 2 Price")
+    == "2 moved to 1, 3 moved to 2, 1 removed"
+}
+
+test "clauses that swap numbers have only moved" {
+  expect summary("1 Scope, 2 Price", "1 Price, 2 Scope") == "2 moved to 1, 1 moved to 2"
+}
+
+test "a clause can move to another document" {
+  expect compare(clauses.split("a", "1 Scope"), clauses.split("b", "1 Scope"))
+    == [:moved(Place { document: "a", number: "1" }, Place { document: "b", number: "1" })]
+}
+
+test "a repeated wording stays with its heading, even if its twin takes its number" {
+  expect summary(
+    "1 Roof, 1.1 General, 2 Walls, 2.1 General",
+    "1 Site, 2 Roof, 2.1 General, 3 Walls, 3.1 General",
+  ) == "1 added, 1 moved to 2, 1.1 moved to 2.1, 2 moved to 3, 2.1 moved to 3.1"
+}
+
+test "when one of two twins goes, it's the right one that's reported" {
+  expect summary("1 Roof, 1.1 General, 2 Walls, 2.1 General", "1 Walls, 1.1 General")
+    == "2 moved to 1, 2.1 moved to 1.1, 1 removed, 1.1 removed"
+  expect summary("1 Unused, 2 Unused", "2 Unused") == "1 removed"
+}
+
+table Wording | text: Str {
+  general     | "General"
+  clay        | "Lay clay tiles on the roof"
+  slate       | "Lay slate tiles on the roof"
+  price       | "Prices are fixed"
+}
+
+fn numbered(wordings: [Wording]) -> List<Clause> {
+  List.filled_by(wordings.size, at => Clause {
+    place: Place { document: "spec", number: "{at + 1}" },
+    wording: wordings[at].text,
+  })
+}
+
+test "a tender that's the same has no changes" (wordings: List<Wording>) {
+  expect compare(numbered(wordings), numbered(wordings)).is_empty()
+}
+
+test "shuffling the clauses only moves them" (wordings: List<Wording>) {
+  shuffled = wordings.sorted_by(_ => Sim.below(100))
+  expect compare(numbered(wordings), numbered(shuffled)).all(change => change is :moved(_, _))
+}
+
+test "making the changes by hand gives the amended tender" (
+  was: List<Wording>,
+  now: List<Wording>,
+) {
+  earlier = Map.of(numbered(was), clause => (clause.place, clause.wording))
+  var kept = copy earlier, arrived = List<Clause>()
+  for change in compare(numbered(was), numbered(now)) {
+    match change {
+      :moved(from, to) => {
+        expect from != to and kept.swap_remove(from) is not none
+        arrived.push(Clause { place: to, wording: earlier[from] })
+      }
+      :reworded(before, after) => {
+        expect kept.swap_remove(before.place) == before.wording and before.wording != after.wording
+        arrived.push(after)
+      }
+      :added(clause) => arrived.push(clause)
+      :removed(clause) => expect kept.swap_remove(clause.place) == clause.wording
+    }
+  }
+
+  for clause in arrived {
+    expect not kept.has(clause.place)
+    kept[clause.place] = clause.wording
+  }
+
+  expect kept == Map.of(numbered(now), clause => (clause.place, clause.wording))
+}
