@@ -46,6 +46,42 @@ test "when one of two twins goes, it's the right one that's reported" {
   expect summary("1 Unused, 2 Unused", "2 Unused") == "1 removed"
 }
 
+test "the smallest change of wording isn't a move" {
+  now = each("Pay in 60 days", "Pay in 30 Days", "Pay in 30 days.", "Pay not in 30 days")
+  expect summary("1 Pay in 30 days", "1 Scope, 2 {now}") == "1 added, 1 reworded as 2"
+}
+
+test "a reworded clause is found by its words, and not by its old number" {
+  expect summary(
+    "1 Lay clay tiles on the roof, 2 Paint the doors blue",
+    "1 Paint the doors green, 2 Lay slate tiles on the roof",
+  ) == "2 reworded as 1, 1 reworded as 2"
+}
+
+test "when one of two twins is reworded, it's the right one that's reported" {
+  expect summary("1 Unused, 2 Unused", "1 Insurance, 2 Unused") == "1 reworded as 1"
+  expect summary(
+    "1 Test it all, 2 Walls, 3 Test it all",
+    "1 Site, 2 Roof, 3 Test it all, 4 Walls, 5 Test it all twice",
+  ) == "1 added, 2 added, 1 moved to 3, 2 moved to 4, 3 reworded as 5"
+}
+
+test "a clause that's rewritten outright is known by where it stands" {
+  expect summary("1 Scope, 2 Materials, 2.1 Clay", "1 Site, 2 Scope, 3 Products, 3.1 Clay")
+    == "1 added, 1 moved to 2, 2 reworded as 3, 2.1 moved to 3.1"
+}
+
+test "a new clause isn't taken for one that was removed somewhere else" {
+  expect summary("1 Bond, 2 Scope", "1 Scope, 2 Insurance") == "2 moved to 1, 2 added, 1 removed"
+}
+
+test "a word that's replaced throughout a renumbered tender leaves each clause recognizable" {
+  before = List.filled_by(200, n => "{n + 1} The Builder shall supply item{n}")
+  after = List.filled_by(200, n => "{n + 2} The Supplier shall supply item{n}")
+  expect summary(before.join(", "), after.join(", "))
+    == List.filled_by(200, n => "{n + 1} reworded as {n + 2}").join(", ")
+}
+
 table Wording | text: Str {
   general     | "General"
   clay        | "Lay clay tiles on the roof"

@@ -1,5 +1,6 @@
 // Decides which clause of an amended tender is which clause of the one before.
 import ./clauses { Clause }
+import ./similarity
 
 // Clauses are named by their positions, before the amendment and after it. `successors` says what
 // each earlier clause became, and `predecessors` what each later clause was.
@@ -18,9 +19,15 @@ pub fn pair(before: [Clause], after: [Clause]) -> Pairing {
     predecessors: List.filled_by(after.size, _ => none),
   }
 
-  pairing.link_unique_wordings(before, after)
+  // Identical wordings are all paired first, so that a move can't be taken for a rewording.
+  before_wordings = before.map(clause => clause.wording)
+  after_wordings = after.map(clause => clause.wording)
+  pairing.link_unique_keys(before_wordings, after_wordings)
   pairing.link_repeated_wordings(before, after)
-  pairing.link_equal_keys(before.map(clause => clause.wording), after.map(clause => clause.wording))
+  pairing.link_equal_keys(before_wordings, after_wordings)
+
+  pairing.link_similar(before, after)
+  pairing.link_replacements(before, after)
   pairing
 }
 
@@ -46,16 +53,20 @@ fn Pairing.link_equal_keys<K: Key + Copy>(edit self, before_keys: [K], after_key
   }
 }
 
-fn Pairing.link_unique_wordings(edit self, before: [Clause], after: [Clause]) {
-  in_before = positions_by_wording(before)
-  for wording, later in positions_by_wording(after) {
-    if later is [j] and in_before.get(wording) is some([i]) { @link(i, j) }
+// Pairs the free clauses that have a key which no other free clause has.
+fn Pairing.link_unique_keys<K: Key + Copy>(edit self, before_keys: [K], after_keys: [K]) {
+  in_before = free_positions(@successors).group_by(i => before_keys[i])
+  for key, later in free_positions(@predecessors).group_by(j => after_keys[j]) {
+    if later is [j] and in_before.get(key) is some([i]) { @link(i, j) }
   }
 }
 
-fn positions_by_wording(all: [Clause]) -> Map<Text, List<Size>> {
-  var positions = Map<Text, List<Size>>()
-  for at, clause in all { positions.get_or_insert(clause.wording, []).push(at) }
+fn free_positions(partners: [Size?]) -> List<Size> {
+  var positions = List<Size>()
+  for at, partner in partners {
+    if partner is none { positions.push(at) }
+  }
+
   positions
 }
 
@@ -108,4 +119,26 @@ fn nearest(marks: [Size?]) -> List<Neighbors> {
   for at in 1..marks.size { found[at].above = marks[at - 1] else found[at - 1].above }
   for at in reverse 1..marks.size { found[at - 1].below = marks[at] else found[at].below }
   found
+}
+
+// ## Recognizing a clause in new words
+
+fn Pairing.link_similar(edit self, before: [Clause], after: [Clause]) {
+  earlier = free_positions(@successors)
+  later = free_positions(@predecessors)
+  for (i, j) in similarity.alike(before, earlier, after, later) { @link(i, j) }
+}
+
+// A clause that was rewritten outright is known by standing between the same two neighbors, if it
+// has kept its number or nothing else stands there.
+fn Pairing.link_replacements(edit self, before: [Clause], after: [Clause]) {
+  (around_before, around_after) = @neighbors()
+  @link_unique_keys(
+    List.filled_by(before.size, i => (around_before[i], before[i].place)),
+    List.filled_by(after.size, j => (around_after[j], after[j].place)),
+  )
+  @link_unique_keys(
+    List.filled_by(before.size, i => (around_before[i], before[i].place.document)),
+    List.filled_by(after.size, j => (around_after[j], after[j].place.document)),
+  )
 }
