@@ -1,0 +1,60 @@
+// What a portal says that a tender consists of, and the check that all of it has arrived. Only this
+// module can make an Amendment, so nothing else that a portal sends can be compared.
+import codec
+import json { Json }
+import sha256
+import ./clauses { Clause, Place }
+
+// The tender as it was first issued is amendment 0.
+pub type Number = Int where it >= 0
+
+pub data Notice { id: Text, amendment: Number, complete: Bool, closes: Moment, documents: Listings }
+pub Notice is Json
+
+pub data Listing is Json { name: DocumentName, size: Size, sha256: Checksum }
+
+type Listings = List<Listing>
+  where not it.is_empty(), "can't be empty",
+    Set.of(it.map(listing => listing.name)).size == it.size, "can't have a name twice"
+
+type DocumentName = Text where not it.is_empty(), "can't be empty"
+type Checksum = Text where it.size == 64, "has to be 64 hexadecimal digits"
+
+// A document that has arrived whole.
+pub type Document { pub readonly listing: Listing, clauses: List<Clause> }
+
+// Returns none if `body` is anything but the listed document.
+pub fn verify(listing: Listing, body: [u8]) -> Document? {
+  checksum = codec.hex(sha256.sha256(body))
+  if body.size != listing.size or checksum != listing.sha256.lower_ascii() { return none }
+  if readable_text(body) is some(text) {
+    return Document { listing, clauses: clauses.split(listing.name, text) }
+  }
+
+  // A drawing has no clauses, but those who rely on it still have to hear that it has changed.
+  place = Place { document: listing.name, number: "" }
+  Document { listing, clauses: [Clause { place, wording: "(not plain text; SHA-256 {checksum})" }] }
+}
+
+fn readable_text(body: [u8]) -> Str? {
+  if body.starts_with("%PDF-") or body.has(0) { none } else { body.utf8() }
+}
+
+// A notice that the portal calls complete, with every document that it lists.
+pub type Amendment { pub readonly notice: Notice, pub readonly documents: List<Document> }
+
+// Returns none until the notice is complete and all of its documents have arrived.
+pub fn assemble(notice: Notice, arrived: [Document]) -> Amendment? {
+  if not notice.complete { return none }
+  var documents = List<Document>()
+  for listing in notice.documents {
+    documents.push(try arrived.first_where(document => document.listing == listing))
+  }
+
+  Amendment { notice, documents }
+}
+
+// The documents are taken in order of name, so the order of a portal's list doesn't matter.
+pub fn Amendment.clauses(self) -> List<Clause> {
+  @documents.sorted_by(document => document.listing.name[..]).flat_map(document => document.clauses)
+}

@@ -1,0 +1,33 @@
+// Builds notices and amendments for the tests of other modules.
+import codec
+import sha256
+import time
+import ./amendments { Amendment, Listing, Notice }
+
+pub fn moment(text: Str) -> Moment { time.parse(text) else panic("that's a timestamp") }
+
+pub fn listing(name: Str, body: [u8]) -> Listing {
+  Listing { name, size: body.size, sha256: codec.hex(sha256.sha256(body)) }
+}
+
+// `files` has each document's name and text.
+pub fn notice(number: Int, files: [(Str, Str)]) -> Notice {
+  Notice {
+    id: "T-1",
+    amendment: number,
+    complete: true,
+    closes: moment("2027-03-20T12:00:00Z"),
+    documents: files.map(((name, text)) => listing(name, text)),
+  }
+}
+
+pub fn amendment_of(published: Notice, files: [(Str, Str)]) -> Amendment {
+  arrived = files.filter_map(((name, text)) => amendments.verify(listing(name, text), text))
+  amendments.assemble(published, arrived) else panic("every document is there")
+}
+
+// An amendment of one document, which is written with a comma between clauses.
+pub fn amendment(number: Int, clauses: Str) -> Amendment {
+  text = clauses.replace(", ", "\n\n")
+  amendment_of(notice(number, [("spec.txt", text)]), [("spec.txt", text)])
+}
