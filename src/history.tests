@@ -1,0 +1,44 @@
+import ./samples { amendment }
+
+const now = Moment.epoch()
+
+fn history_of(published: [(Int, Str)]) -> History {
+  var history = start(amendment(0, "1 Scope"), now)
+  for (number, text) in published { history.record(amendment(number, text), now) }
+  history
+}
+
+// Each revision's label, and how many changes it has.
+fn summary(history: History) -> Text {
+  history.revisions.map(revision => "{revision.label()}:{revision.changes.size}").join(" ")
+}
+
+test "each amendment is compared with the one before, and is recorded once" {
+  history = history_of([(1, "1 Site, 2 Scope"), (1, "1 Site, 2 Scope"), (3, "1 Site")])
+  expect summary(history) == "0:0 1:2 3:1"
+}
+
+test "an old notice that comes back changes nothing" {
+  expect summary(history_of([(1, "1 Site"), (0, "1 Scope"), (1, "1 Site")])) == "0:0 1:1"
+}
+
+test "a later amendment that restores the old wording is a change" {
+  expect summary(history_of([(1, "1 Site"), (2, "1 Scope")])) == "0:0 1:1 2:1"
+}
+
+test "a document that's replaced under the same number is a reissue, unless only spacing changed" {
+  history = history_of([(0, "1   Scope"), (0, "1 Site"), (0, "1 Roof"), (1, "1 Roof")])
+  expect summary(history) == "0:0 0r1:1 0r2:1 1:0"
+}
+
+test "a new closing date is a revision by itself" {
+  var history = history_of([])
+  extended = Notice { ..history.notice, closes: history.notice.closes + 48h }
+  history.record(samples.amendment_of(extended, [("spec.txt", "1 Scope")]), now)
+  expect summary(history) == "0:0 0r1:0" and history.latest().closes == extended.closes
+}
+
+test "a history reads back as it was saved" {
+  history = history_of([(1, "1 Site, 2 Scope"), (2, "1 Scope of work")])
+  expect json.decode_saved<History>(json.encode(history)) == history
+}
