@@ -31,3 +31,21 @@ pub fn compare(before: [Clause], after: [Clause]) -> List<Change> {
 
   found
 }
+
+// Where the clause stood before the change.
+pub fn Change.source(self) -> Place? {
+  match self {
+    :moved(from, _) => from
+    :reworded(before, _) | :removed(before) => before.place
+    :added(_) => none
+  }
+}
+
+// Where the clause stands after the change.
+pub fn Change.target(self) -> Place? {
+  match self {
+    :moved(_, to) => to
+    :reworded(_, after) | :added(after) => after.place
+    :removed(_) => none
+  }
+}
