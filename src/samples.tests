@@ -3,6 +3,7 @@ import codec
 import sha256
 import time
 import ./amendments { Amendment, Listing, Notice }
+import ./history { Revision }
 
 pub fn moment(text: Str) -> Moment { time.parse(text) else panic("that's a timestamp") }
 
@@ -30,4 +31,14 @@ pub fn amendment_of(published: Notice, files: [(Str, Str)]) -> Amendment {
 pub fn amendment(number: Int, clauses: Str) -> Amendment {
   text = clauses.replace(", ", "\n\n")
   amendment_of(notice(number, [("spec.txt", text)]), [("spec.txt", text)])
+}
+
+// Amendments 0, 1, 2 and so on of one document.
+pub fn revisions_of(versions: [Str]) -> List<Revision> {
+  var kept = history.start(amendment(0, versions[0]), Moment.epoch())
+  for number in 1..versions.size {
+    kept.record(amendment(number, versions[number]), Moment.epoch())
+  }
+
+  kept.revisions
 }

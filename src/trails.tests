@@ -1,15 +1,4 @@
-import ./changes { Change }
-import ./samples
-
-// Amendments 0, 1, 2 and so on of one document.
-fn revisions_of(versions: [Str]) -> List<Revision> {
-  var kept = history.start(samples.amendment(0, versions[0]), Moment.epoch())
-  for number in 1..versions.size {
-    kept.record(samples.amendment(number, versions[number]), Moment.epoch())
-  }
-
-  kept.revisions
-}
+import ./samples { revisions_of }
 
 fn row(amendment: Str, clause: Str) -> Row {
   Row { tender: "school", amendment, document: "spec.txt", clause, answer: "Method", writer: "ann" }

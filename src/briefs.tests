@@ -1,0 +1,113 @@
+import ./changes { Change }
+import ./samples
+
+fn row(writer: Str, answer: Str, amendment: Int, clause: Str) -> Row {
+  Row { tender: "school", amendment: "{amendment}", document: "spec.txt", clause, answer, writer }
+}
+
+const versions: [Str] = ["1 Lay clay tiles, 2 Pay", "1 Lay slate tiles, 2 Insurance, 3 Pay"]
+
+fn changes_in(brief: Brief) -> List<Int> { brief.entries.map(entry => entry.change.position) }
+
+test "a change is on a list once, however many of the writer's answers it touches" {
+  rows = [
+    row("ann", "Method", 0, "1"),
+    row("ann", "Method", 0, "1"),
+    row("ann", "Price", 0, "1"),
+    row("bo", "Risks", 0, "1"),
+    row("cy", "Terms", 0, "2"),
+  ]
+  briefs = prepare(samples.revisions_of(versions), rows)
+  expect briefs.by_writer.map((_, brief) => changes_in(brief)) == [[0], [0], [2]]
+}
+
+test "a change is unassigned until a row addresses it, and stays off once its writer catches up" {
+  revisions = samples.revisions_of(versions)
+  expect changes_in(prepare(revisions, []).unassigned) == [0, 1]
+
+  briefs = prepare(revisions, [row("ann", "Method", 1, "1"), row("ann", "Cover", 1, "2")])
+  expect briefs.unassigned.entries.is_empty() and briefs.by_writer["ann"].entries.is_empty()
+}
+
+test "a row that can't be followed is reported, and doesn't hide a change" {
+  briefs = prepare(samples.revisions_of(versions), [row("ann", "Method", 0, "9")])
+  expect briefs.by_writer["ann"].lost.size == 1 and changes_in(briefs.unassigned) == [0, 1]
+}
+
+// ## A model in which the buyer knows which clause is which
+
+type Edit = insert(u8) | delete(u8) | reword(u8) | swap(u8, u8)
+type Edits = List<Edit> where it.size <= 5
+type Amendments = List<Edits> where it.size <= 5
+
+type ModelClause { id: Int, version: Int = 0 }
+
+fn ModelClause.wording(self) -> Text { "Supply a{@id} b{@id} c{@id} d{@id} in v{@version}" }
+
+// An amendment that both inserted and deleted could be read as rewriting a clause outright, so each
+// does only one of the two.
+fn amend(edit tender: List<ModelClause>, edits: [Edit], edit next_id: Int) {
+  inserts = edits.any(step => step is :insert(_))
+  for step in edits {
+    match step {
+      :insert(at) => {
+        tender.insert(Int(at) % (tender.size + 1), ModelClause { id: next_id })
+        next_id += 1
+      }
+      :delete(at) => if tender.size > 1 and not inserts { _ = tender.remove(Int(at) % tender.size) }
+      :reword(at) => tender[Int(at) % tender.size].version += 1
+      :swap(a, b) => tender.swap(Int(a) % tender.size, Int(b) % tender.size)
+    }
+  }
+}
+
+// What happened to a clause in each amendment, such as "2 moved".
+fn story_of(id: Int, editions: [List<ModelClause>]) -> List<Text> {
+  var story = List<Text>()
+  for number in 1..editions.size {
+    was = editions[number - 1].find_where(clause => clause.id == id) else break
+    now = editions[number].find_where(clause => clause.id == id) else {
+      story.push("{number} removed")
+      break
+    }
+
+    if editions[number - 1][was] != editions[number][now] {
+      story.push("{number} reworded")
+    } else if was != now {
+      story.push("{number} moved")
+    }
+  }
+
+  story
+}
+
+table kind(change: Change) -> Str {
+  :moved(_, _)    => "moved"
+  :reworded(_, _) => "reworded"
+  :added(_)       => "added"
+  :removed(_)     => "removed"
+}
+
+test "each writer hears just what the buyer did to their clause" (amendments: Amendments) {
+  var tender = List.filled_by(4, id => ModelClause { id }), next_id = 4
+  var editions: List<List<ModelClause>> = [tender]
+  for edits in amendments {
+    amend(edit tender, edits, edit next_id)
+    editions.push(tender)
+  }
+
+  texts = editions.map(edition => {
+    List.filled_by(edition.size, at => "{at + 1} {edition[at].wording()}").join(", ")
+  })
+
+  revisions = samples.revisions_of(texts.map(text => text[..]))
+  briefs = prepare(revisions, List.filled_by(4, id => row("writer{id}", "Method", 0, "{id + 1}")))
+  for id in 0..4 {
+    told = briefs.by_writer["writer{id}"].entries.map(entry => {
+      ChangeId { revision, position } = entry.change
+      "{revision} {kind(revisions[revision].changes[position])}"
+    })
+
+    expect told == story_of(id, editions)
+  }
+}
