@@ -1,0 +1,166 @@
+// Writes each writer's list as text.
+import diff
+import printf
+import time
+import ./answers { Row }
+import ./briefs { Brief, Entry }
+import ./changes { Change }
+import ./clauses { Place }
+import ./history { Revision }
+import ./trails { Trail }
+
+// A watched tender. It has no revisions until it has first been downloaded.
+pub data Tender { name: Text, revisions: List<Revision> }
+
+// Every list begins with this, which is how one is told from a file that somebody else put there.
+pub const heading_start = "Tender changes for "
+
+// No writer's name can begin with an underscore.
+const unassigned_file = "_unassigned.txt"
+
+// Returns each list by the name of its file.
+pub fn write_all(tenders: [Tender], rows: [Row]) -> Map<Text, Text> {
+  var pages = Map.of(rows, row => (row.writer, Page(row.writer)))
+  var unassigned = Page("clauses that no answer addresses")
+  for tender in tenders {
+    if tender.revisions.is_empty() { continue }
+    prepared = briefs.prepare(tender.revisions, rows.filter(row => row.tender == tender.name))
+    for writer, brief in prepared.by_writer { pages[writer].add_brief(tender, brief) }
+    unassigned.add_brief(tender, prepared.unassigned)
+  }
+
+  for (writer, name), _ in rows.group_by(row => (row.writer, row.tender)) {
+    tender = tenders.first_where(tender => tender.name == name) else {
+      pages[writer].add_paragraph("== {name}: NOT WATCHED, since config.json has no such tender ==")
+      continue
+    }
+
+    if tender.revisions.is_empty() {
+      pages[writer].add_paragraph("== {name}: not downloaded yet ==")
+    }
+  }
+
+  var files = Map<Text, Text>()
+  for writer, page in pages { files["{writer}.txt"] = page.text }
+  files[unassigned_file] = unassigned.text
+  files
+}
+
+type Page { text: Text }
+
+fn Page.new(reader: Str) -> Page { Page { text: "{heading_start}{reader}\n" } }
+
+// A buyer's text can't add a line to a list, or send codes to the terminal that shows it.
+fn Page.add_line(edit self, line: Str) { @text.add("{printf.replace_control_chars(line)}\n") }
+
+fn Page.add_paragraph(edit self, first_line: Str) {
+  @add_line("")
+  @add_line(first_line)
+}
+
+fn Page.add_brief(edit self, tender: Tender, brief: Brief) {
+  revisions = tender.revisions
+  latest = revisions[revisions.size - 1]
+  @add_paragraph("== {tender.name}: amendment {latest.label()}, closes {minute(latest.closes)} ==")
+  for (row, reason) in brief.lost {
+    @add_line("NOT WATCHED: {row.answer}, {why_lost(row, reason)}")
+  }
+
+  real = brief.entries.filter(entry => change_of(entry, revisions) is not :moved(_, _))
+  to_review = answer_names(real.flat_map(entry => entry.rows))
+  if not to_review.is_empty() {
+    @add_line("Needs another look: {to_review}")
+  } else if real.is_empty() {
+    @add_line("No changes of wording to look at.")
+  }
+
+  by_revision = brief.entries.group_by(entry => entry.change.revision)
+  for at, revision in revisions {
+    entries = by_revision.get(at) else []
+    has_new_date = at > brief.start and revision.closes != revisions[at - 1].closes
+    if entries.is_empty() and not has_new_date { continue }
+
+    @add_paragraph("Amendment {revision.label()}, seen {minute(revision.seen)}")
+    if has_new_date {
+      @add_line("- Closing date: {minute(revision.closes)}, was {minute(revisions[at - 1].closes)}")
+    }
+
+    for entry in entries { @add_change(change_of(entry, revisions), entry.rows) }
+  }
+
+  @add_updates(brief.trails.filter(trail => not trail.pending.is_empty()), latest)
+}
+
+fn Page.add_change(edit self, change: Change, rows: [Row]) {
+  match change {
+    :moved(from, to) => @add_line("- Only moved: {name_of(from)} is now {name_of(to)}")
+    :reworded(before, after) => {
+      new_place = if before.place == after.place { "" } else { ", now {name_of(after.place)}" }
+      @add_line("- Reworded: {name_of(before.place)}{new_place}")
+      @add_line("    {marked_up(before.wording, after.wording)}")
+    }
+    :added(clause) => {
+      @add_line("- Added: {name_of(clause.place)}")
+      @add_line("    {clause.wording}")
+    }
+    :removed(clause) => {
+      @add_line("- Removed: {name_of(clause.place)}")
+      @add_line("    {clause.wording}")
+    }
+  }
+
+  if not rows.is_empty() { @add_line("    Answers: {answer_names(rows)}") }
+}
+
+fn Page.add_updates(edit self, behind: [Trail], latest: Revision) {
+  if behind.is_empty() { return }
+  @add_paragraph("When an answer is up to date, change its row in answers.csv:")
+  for trail in behind {
+    named = name_of(Place { document: trail.row.document, number: trail.row.clause })
+    update = if trail.now is some(place) {
+      "amendment {latest.label()}, {name_of(Place { ..place, occurrence: 1 })}"
+    } else {
+      "delete the row, or give it another clause"
+    }
+
+    @add_line("  {trail.row.answer} ({named}): {update}")
+  }
+}
+
+fn change_of(entry: Entry, revisions: [Revision]) -> read Change {
+  revisions[entry.change.revision].changes[entry.change.position]
+}
+
+fn answer_names(rows: [Row]) -> Text { Set.of(rows.map(row => row.answer)).keys().join("; ") }
+
+fn why_lost(row: Row, reason: trails.Lost) -> Text {
+  match reason {
+    :unknown_amendment => "since the watcher hasn't seen an amendment {row.amendment}"
+    :unknown_clause => {
+      place = Place { document: row.document, number: row.clause }
+      "since amendment {row.amendment} has no {name_of(place)}"
+    }
+  }
+}
+
+fn name_of(place: Place) -> Text {
+  if place.number.is_empty() { return place.document }
+  repeat = if place.occurrence == 1 { "" } else { " (use {place.occurrence} of that number)" }
+  "{place.document} {place.number}{repeat}"
+}
+
+// Shows the words that went as [-old-], and those that came as [+new+].
+fn marked_up(before: Str, after: Str) -> Text {
+  diff.words(before, after)
+    .map(segment => match segment.kind {
+      :same | :collapsed => "{segment.text}"
+      :removed => "[-{segment.text}-]"
+      :added => "[+{segment.text}+]"
+    })
+    .join("")
+}
+
+fn minute(moment: Moment) -> Text {
+  clock = time.time_of_day(moment)
+  "{time.date(moment)} {clock.hour.zero_pad(2)}:{clock.minute.zero_pad(2)} UTC"
+}

@@ -1,0 +1,98 @@
+import ./amendments { Notice }
+import ./samples
+
+fn lists_for(revisions: [Revision], table_rows: Str) -> Map<Text, Text> {
+  rows = answers.parse("tender,amendment,document,clause,answer,writer\n{table_rows}")
+  write_all([Tender { name: "school", revisions }], rows)
+}
+
+const versions: [Str] = [
+  "1 Lay clay tiles, 2 Pay in 30 days, 3 Give a bond",
+  "1 Fence the site, 2 Lay slate tiles, 3 Pay in 30 days",
+]
+
+test "each list says what changed, and which answers need another look" {
+  files = lists_for(samples.revisions_of(versions), """
+    school,0,spec.txt,1,Method,ann
+    school,0,spec.txt,1,Price,ann
+    school,0,spec.txt,3,Surety,ann
+    school,0,spec.txt,2,Terms,bo
+    """)
+  expect files.keys() == ["ann.txt", "bo.txt", "_unassigned.txt"]
+  expect files["ann.txt"] == """
+    Tender changes for ann
+
+    == school: amendment 1, closes 2027-03-20 12:00 UTC ==
+    Needs another look: Method; Price; Surety
+
+    Amendment 1, seen 1970-01-01 00:00 UTC
+    - Reworded: spec.txt 1, now spec.txt 2
+        Lay [-clay-][+slate+] tiles
+        Answers: Method; Price
+    - Removed: spec.txt 3
+        Give a bond
+        Answers: Surety
+
+    When an answer is up to date, change its row in answers.csv:
+      Method (spec.txt 1): amendment 1, spec.txt 2
+      Price (spec.txt 1): amendment 1, spec.txt 2
+      Surety (spec.txt 3): delete the row, or give it another clause
+
+    """
+  expect files["bo.txt"] == """
+    Tender changes for bo
+
+    == school: amendment 1, closes 2027-03-20 12:00 UTC ==
+    No changes of wording to look at.
+
+    Amendment 1, seen 1970-01-01 00:00 UTC
+    - Only moved: spec.txt 2 is now spec.txt 3
+        Answers: Terms
+
+    When an answer is up to date, change its row in answers.csv:
+      Terms (spec.txt 2): amendment 1, spec.txt 3
+
+    """
+  expect files["_unassigned.txt"] == """
+    Tender changes for clauses that no answer addresses
+
+    == school: amendment 1, closes 2027-03-20 12:00 UTC ==
+
+    Amendment 1, seen 1970-01-01 00:00 UTC
+    - Added: spec.txt 1
+        Fence the site
+
+    """
+}
+
+test "a new closing date is on each writer's list once, or unassigned if there are no writers" {
+  var kept = history.start(samples.amendment(0, "1 Scope"), Moment.epoch())
+  sooner = Notice { ..kept.notice, amendment: 1, closes: kept.notice.closes - 48h }
+  kept.record(samples.amendment_of(sooner, [("spec.txt", "1 Scope")]), Moment.epoch())
+
+  line = "- Closing date: 2027-03-18 12:00 UTC, was 2027-03-20 12:00 UTC\n"
+  files = lists_for(kept.revisions, """
+    school,0,spec.txt,1,Method,ann
+    school,0,spec.txt,1,Price,ann
+    school,1,spec.txt,1,Terms,bo
+    """)
+  expect files.values().map(text => text.count(line)) == [1, 0, 0]
+  expect lists_for(kept.revisions, "")["_unassigned.txt"].count(line) == 1
+}
+
+test "a writer is told of each row that isn't being watched" {
+  text = lists_for(samples.revisions_of(versions), """
+    school,0,spec.txt,9,Method,ann
+    school,4,spec.txt,1,Price,ann
+    schol,0,spec.txt,1,Terms,ann
+    """)["ann.txt"]
+  expect text.contains("NOT WATCHED: Method, since amendment 0 has no spec.txt 9\n")
+  expect text.contains("NOT WATCHED: Price, since the watcher hasn't seen an amendment 4\n")
+  expect text.contains("== schol: NOT WATCHED, since config.json has no such tender ==\n")
+  expect lists_for([], "school,0,spec.txt,1,Method,ann")["ann.txt"].contains("not downloaded yet")
+}
+
+test "a buyer's control codes don't reach a list" {
+  revisions = samples.revisions_of(["1 Scope", "1 Scope, 2 Clear\u{1b}[2J"])
+  expect lists_for(revisions, "")["_unassigned.txt"].contains("Clear\u{fffd}[2J")
+}
