@@ -1,0 +1,161 @@
+// A session with one procurement portal, which signs in again whenever it has lapsed.
+import json
+import settings
+import web
+import ./amendments { Document, Listing, Notice }
+import ./schedule
+
+pub type Problem =
+  | unreachable(Text)
+  | status(u16)
+  | busy
+  | sign_in_page
+  | sign_in_refused
+  | bad_notice(Text)
+  | not_as_listed(document: Text)
+
+pub fn Problem.message(self) -> Text {
+  match self {
+    :unreachable(reason) => reason
+    :status(code) => "the portal answered with status {code}"
+    :busy => "the portal has asked for a pause"
+    :sign_in_page => "the portal sent a sign-in page or refused access"
+    :sign_in_refused => "the portal didn't accept the user and password"
+    :bad_notice(reason) => "the notice can't be used: {reason}"
+    :not_as_listed(document) => "{document} doesn't have the size and checksum in the notice"
+  }
+}
+
+const time_limit = 30s
+const slowest_bytes_per_second = 50_000
+
+// Room for an error page or a sign-in page, in place of a smaller document.
+const page_bytes = 16 << 20
+
+// `refusal` is there while the latest sign-in has been refused. `quiet_until` is the end of a pause
+// that the portal has asked for.
+pub type Session {
+  api: web.Client,
+  user: Text,
+  password: settings.Secret,
+  cookies: Map<Text, Text> = Map(),
+  refusal: Refusal? = none,
+  quiet_until: MonotonicTime? = none,
+}
+
+type Refusal { at: MonotonicTime, wait: Duration }
+
+pub fn Session.new(take site: web.Site, user: Str, take password: settings.Secret) -> Session {
+  Session { api: web.Client { site, timeout: time_limit }, user, password }
+}
+
+pub fn Session.notice(edit self, id: Str) -> Notice {
+  @fetch("/tenders/{id}", web.Request {}, body => {
+    notice = json.decode<Notice>(body) catch e { fail Problem.bad_notice("{e}") }
+    if notice.id != id { fail Problem.bad_notice("it's for the tender {notice.id}") }
+    notice
+  })
+}
+
+pub fn Session.download(edit self, id: Str, listing: Listing) -> Document {
+  request = web.Request {
+    timeout: time_limit + Duration.from_seconds(listing.size / slowest_bytes_per_second),
+    max_body: max(listing.size, page_bytes),
+    allow_close_delimited: true,  // The checksum shows whether it was cut short.
+  }
+
+  @fetch("/tenders/{id}/documents/{listing.name}", request, body => {
+    amendments.verify(listing, body) else fail Problem.not_as_listed(listing.name)
+  })
+}
+
+// Renews the session, or signs in if there's none.
+pub fn Session.keep_open(edit self) {
+  if not @cookies.is_empty() and @is_signed_in() { return }
+
+  // A wrong password that was tried at every poll would soon get the account locked.
+  if @refusal is some(refusal) and Clock.monotonic() < refusal.at + refusal.wait {
+    fail Problem.sign_in_refused
+  }
+
+  @cookies.clear()
+  form = web.form([("user", @user), ("password", @password.expose())])
+  response = @send("/login", web.Request { method: "POST", body: :form(form) })
+  if response.status >= 500 { fail Problem.status(response.status) }
+  if not @is_signed_in() {
+    wait = schedule.back_off(@refusal?.wait, schedule.longest_wait)
+    @refusal = Refusal { at: Clock.monotonic(), wait }
+    fail Problem.sign_in_refused
+  }
+
+  @refusal = none
+}
+
+fn Session.is_signed_in(edit self) -> Bool {
+  not is_web_page(@get("/session", web.Request {}) catch Problem.sign_in_page { return false })
+}
+
+// `accept` makes what was asked for out of a body, and fails if the body is anything else.
+fn Session.fetch<T: Owned>(
+  edit self,
+  path: Url,
+  request: web.Request,
+  accept: fn([u8]) -> T fails Problem,
+) -> T {
+  if @cookies.is_empty() { @keep_open() }
+  @fetch_once(path, request, accept) catch Problem.sign_in_page {
+    @keep_open()
+    @fetch_once(path, request, accept)
+  }
+}
+
+fn Session.fetch_once<T: Owned>(
+  edit self,
+  path: Url,
+  request: web.Request,
+  accept: fn([u8]) -> T fails Problem,
+) -> T {
+  body = @get(path, request)
+  accept(body) catch problem {
+    fail if is_web_page(body) { Problem.sign_in_page } else { problem }
+  }
+}
+
+fn is_web_page(body: [u8]) -> Bool { body.trim_start().starts_with("<") }
+
+fn Session.get(edit self, path: Url, request: web.Request) -> List<u8> {
+  response = @send(path, request)
+  match response.status {
+    200 | 204 => response.body
+    301..=303 | 307 | 308 | 401 | 403 => fail Problem.sign_in_page
+    else => fail Problem.status(response.status)
+  }
+}
+
+fn Session.send(edit self, path: Url, request: web.Request) -> web.Response {
+  if @quiet_until is some(end) and Clock.monotonic() < end { fail Problem.busy }
+
+  cookie = @cookies.map((name, value) => "{name}={value}").join("; ")
+  headers: List<(Str, Str)> = if cookie.is_empty() { [] } else { [("cookie", cookie)] }
+  sent = web.Request { ..request, headers, credential_headers: web.allow_credential_headers() }
+  response = match @api.send(path, sent) {
+    :response(response) => response
+    other => fail Problem.unreachable(other.describe())
+  }
+
+  for header in response.headers.all("set-cookie") { @keep_cookie(header) }
+  if response.status is 429 | 503 {
+    pause = response.retry_after(Clock.now(), schedule.longest_wait)
+    @quiet_until = pause.map(wait => Clock.monotonic() + wait)
+    fail Problem.status(response.status)
+  }
+
+  response
+}
+
+// A cookie's attributes are ignored: it only goes back to this portal, which knows if it has
+// expired.
+fn Session.keep_cookie(edit self, header: Str) {
+  (name, some(value)) = header.cut(';').0.cut('=') else return
+  if web.is_valid_header_value(header) { @cookies[name.trim()] = value.trim() }
+}
