@@ -1,0 +1,28 @@
+// Watches all of the portals at once, with a task for each.
+import tasks
+import ./config
+import ./folder { Folder }
+import ./portal { Session }
+import ./watch { Watch }
+
+// One portal's session, and the tenders that are watched through it.
+type Post { session: Session, watches: List<Watch>, is_current: Bool = true }
+
+fn Post.resume(entry: config.Portal, files: Folder) -> Post {
+  Post {
+    session: Session(entry.site, entry.user, entry.password),
+    watches: entry.tenders.map((name, id) => Watch.resume(files, name, id)),
+  }
+}
+
+// Checks every tender, and returns whether they're all up to date.
+pub fn check_once(portals: [config.Portal], files: Folder) -> Bool {
+  var posts = portals.map(entry => Post.resume(entry, files))
+  tasks.each(edit posts, (_, post) => {
+    for edit tender in post.watches {
+      if tender.check(edit post.session, files) is :behind { post.is_current = false }
+    }
+  })
+
+  posts.all(post => post.is_current)
+}
