@@ -2,6 +2,7 @@
 import io
 import json
 import ./history { History }
+import ./lists
 
 pub type Folder { top: Path }
 
@@ -13,6 +14,7 @@ Damaged is Shown {
 
 pub fn Folder.open(take top: Path) -> Folder {
   io.make_folders("{top}/saved")
+  io.make_folders("{top}/lists")
   Folder { top }
 }
 
@@ -33,4 +35,33 @@ pub fn Folder.load_history(self, tender: Str) -> History? {
 // An amendment's clauses and its changes are in one file, so a crash keeps both or neither.
 pub fn Folder.save_history(self, tender: Str, kept: History) {
   io.save("{@top}/saved/{tender}.json", json.encode(kept))
+}
+
+// An earlier save may have replaced a file and then failed to sync. Such a file looks up to date,
+// so it isn't saved again, but a power cut would still undo it.
+pub fn Folder.sync(self) { io.sync_all(["{@top}/saved", "{@top}/lists"]) }
+
+pub fn Folder.read_table(self) -> Text { io.read_text("{@top}/answers.csv") }
+
+// A list that's the same is left alone, so its time shows when it last had news. Returns whether it
+// was written.
+pub fn Folder.save_list(self, file_name: Str, text: Str) -> Bool {
+  if @read_list(file_name) == text.bytes { return false }
+  io.save("{@top}/lists/{file_name}", text)
+  true
+}
+
+// Removes the lists of writers who have left the table, and no file that somebody else has made.
+pub fn Folder.remove_lists_except(self, current: [Text]) {
+  for entry in io.list("{@top}/lists") {
+    if current.has(entry.name) or not entry.name.ends_with(".txt") { continue }
+    if entry.stat.kind is :file
+        and @read_list(entry.name)?.starts_with(lists.heading_start) == true {
+      io.remove("{@top}/lists/{entry.name}")
+    }
+  }
+}
+
+fn Folder.read_list(self, file_name: Str) -> List<u8>? {
+  io.read("{@top}/lists/{file_name}") catch io.Error { reason: :missing, .. } { none }
 }

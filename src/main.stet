@@ -1,6 +1,7 @@
 // tender-watch FOLDER
 //
-// Watches the tenders in FOLDER/config.json, and keeps their histories in FOLDER/saved.
+// Watches the tenders in FOLDER/config.json, and keeps a list in FOLDER/lists for each writer in
+// FOLDER/answers.csv.
 import cli
 import client
 import io
@@ -12,7 +13,7 @@ import ./watcher
 
 // Watches procurement portals, and tells each writer which answers need another look.
 data Options {
-  folder: cli.File,  // has config.json
+  folder: cli.File,  // has config.json and answers.csv
 }
 
 Options is cli.Cli { folder as "FOLDER" }

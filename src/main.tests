@@ -1,7 +1,9 @@
 // These tests run the real main against two fake portals, on a simulated machine. Each begins on
 // 2027-03-01 at 09:00 UTC.
+import tasks
 import server/scenarios {
-  CommandResult, Peers, checkpoint, peer_address, read_file, run_command, set_peer, write_file,
+  CommandResult, Peers, checkpoint, peer_address, read_file, run_command, set_peer, wait,
+  write_file,
 }
 import ./amendments { Notice }
 import ./fake_portals { Portals }
@@ -11,6 +13,18 @@ with scenarios, Peers = Portals {}
 
 const original = "1 Lay clay tiles\n2 Pay in 30 days\n"
 const amended = "1 Fence the site\n2 Lay slate tiles\n3 Pay in 30 days\n"
+
+const added = "Added: spec.txt 1"
+const reworded = "Reworded: spec.txt 1, now spec.txt 2"
+const moved = "Only moved: spec.txt 2 is now spec.txt 3"
+
+const answer_table = """
+  tender,amendment,document,clause,answer,writer
+  school,0,spec.txt,1,Method,Ann
+  school,0,spec.txt,1,Price,ann
+  school,0,spec.txt,2,Terms,bo
+  depot,0,spec.txt,1,Method,ann
+  """
 
 fn portal_entry(peer: Str, tender: Str) -> Text {
   """
@@ -27,7 +41,20 @@ fn config_text() -> Text {
 fn with_portals(scene: fn()) {
   Peers.amend("county", 0, original)
   Peers.amend("city", 0, original)
-  scenarios.run(main, autostart: false, files: [("bid/config.json", config_text())], scene)
+  files: [(Str, [u8])] = [("bid/config.json", config_text()), ("bid/answers.csv", answer_table)]
+  scenarios.run(main, autostart: false, files: files, scene)
+}
+
+// The lines of a list that begin its entries.
+fn entries(reader: Str) -> List<Text> {
+  text = read_file("bid/lists/{reader}.txt") else panic("there's no list for {reader}")
+  text.lines().filter(line => line.starts_with("- ")).map(line => "{line[2..]}")
+}
+
+// Once both tenders have been amended, the lists have these entries and no others.
+fn expect_each_change_once() {
+  expect entries("ann") == [reworded, reworded] and entries("bo") == [moved]
+  expect entries("_unassigned") == [added, added]
 }
 
 fn check_once() -> CommandResult { run_command("bid") }
@@ -43,7 +70,17 @@ fn with_tenders(scene: fn()) {
 test "an amendment is recorded once, and a tender that's the same isn't downloaded again" {
   with_tenders(() => {
     Peers.amend("county", 1, amended)
-    expect check_once() == CommandResult { stdout: "school: recorded amendment 1\n" }
+    expect check_once() == CommandResult {
+      stdout: """
+        school: recorded amendment 1
+        updated lists/ann.txt
+        updated lists/bo.txt
+        updated lists/_unassigned.txt
+
+        """,
+    }
+
+    expect entries("ann") == [reworded] and entries("bo") == [moved]
     expect check_once() == CommandResult {}
     expect Peers.sites["county"].downloads == 2 and Peers.sites["city"].downloads == 1
   })
@@ -62,7 +99,7 @@ test "a session that ends between the notice and its documents is opened again" 
   with_tenders(() => {
     Peers.amend("county", 1, amended)
     Peers.end_session_after_next_poll("county")
-    expect check_once() == CommandResult { stdout: "school: recorded amendment 1\n" }
+    expect check_once().exit_code == 0 and entries("ann") == [reworded]
   })
 }
 
@@ -111,5 +148,50 @@ test "a damaged history is left as it is" {
   with_tenders(() => {
     write_file("bid/saved/school.json", "\{")
     expect check_once().exit_code == 2 and read_file("bid/saved/school.json") == "\{"
+  })
+}
+
+test "whatever fails, each change reaches each list once" {
+  set_time_limit(120s)
+  with_tenders(() => {
+    Peers.amend("county", 1, amended)
+    Peers.amend("city", 1, amended)
+    _ = simulate(() => check_once())
+    wait(1m)  // A sign-in that was held up could still end the next session.
+    expect check_once().exit_code == 0
+    expect_each_change_once()
+  })
+}
+
+test "two watchers in one folder don't repeat a change" {
+  set_time_limit(120s)
+  with_tenders(() => {
+    Peers.amend("county", 1, amended)
+    Peers.amend("city", 1, amended)
+    runs = simulate(only: [], () => tasks.map_index(2, _ => check_once()))
+    expect runs.all(run => run.exit_code == 0 or run.stderr.contains("another watcher"))
+    expect runs.count(run => run.stdout.contains("school: recorded")) == 1
+    expect_each_change_once()
+  })
+}
+
+test "an answer that's handed over takes its changes along, and the old list goes" {
+  with_tenders(() => {
+    Peers.amend("county", 1, amended)
+    expect check_once().exit_code == 0
+    write_file("bid/lists/notes.txt", "Ring the buyer")
+    write_file("bid/answers.csv", answer_table.replace(",bo", ",cy"))
+    expect check_once().exit_code == 0 and entries("cy") == [moved]
+    expect read_file("bid/lists/bo.txt") is none and read_file("bid/lists/notes.txt") is not none
+  })
+}
+
+test "a table that's wrong is refused" {
+  with_portals(() => {
+    write_file("bid/answers.csv", "tender,clause\n")
+    expect check_once() == CommandResult {
+      exit_code: 2,
+      stderr: "tender-watch: answers.csv can't be used: it has no column named amendment\n",
+    }
   })
 }
