@@ -1,4 +1,4 @@
-// tender-watch FOLDER
+// tender-watch FOLDER [--once]
 //
 // Watches the tenders in FOLDER/config.json, and keeps a list in FOLDER/lists for each writer in
 // FOLDER/answers.csv.
@@ -14,6 +14,7 @@ import ./watcher
 // Watches procurement portals, and tells each writer which answers need another look.
 data Options {
   folder: cli.File,  // has config.json and answers.csv
+  once: Bool,        // check each tender once and exit, with 1 if any isn't up to date
 }
 
 Options is cli.Cli { folder as "FOLDER" }
@@ -35,7 +36,12 @@ fn run(options: Options) -> u8 {
 
   // Each tender's problems are logged by its watch, so the client needn't repeat them.
   with Http = client.new_pool(quiet: true) {
-    if watcher.check_once(portals, files) { 0 } else { 1 }
+    if options.once {
+      return if watcher.check_once(portals, files) { 0 } else { 1 }
+    }
+
+    watcher.keep_watching(portals, files)
+    0
   }
 }
 

@@ -2,8 +2,8 @@
 // 2027-03-01 at 09:00 UTC.
 import tasks
 import server/scenarios {
-  CommandResult, Peers, checkpoint, peer_address, read_file, run_command, set_peer, wait,
-  write_file,
+  CommandResult, Peers, becomes_true, checkpoint, consistently, peer_address, read_file,
+  run_command, set_disk_fault, set_peer, start_command, wait, write_file,
 }
 import ./amendments { Notice }
 import ./fake_portals { Portals }
@@ -57,7 +57,7 @@ fn expect_each_change_once() {
   expect entries("_unassigned") == [added, added]
 }
 
-fn check_once() -> CommandResult { run_command("bid") }
+fn check_once() -> CommandResult { run_command("bid --once") }
 
 // The scene begins with both tenders recorded as they were first issued.
 fn with_tenders(scene: fn()) {
@@ -193,5 +193,92 @@ test "a table that's wrong is refused" {
       exit_code: 2,
       stderr: "tender-watch: answers.csv can't be used: it has no column named amendment\n",
     }
+  })
+}
+
+// ## A watcher that keeps running
+
+// Publishes the first issue of a tender, which closes this long after the scene begins.
+fn issue_closing_in(peer: Str, time_left: Duration) {
+  files: [(Str, Str)] = [("spec.txt", original)]
+  closes = samples.moment("2027-03-01T09:00:00Z") + time_left
+  Peers.publish(peer, Notice { ..samples.notice(0, files), closes }, files)
+}
+
+test "a tender that closes soon is checked more often, and idle sessions stay open" {
+  with_portals(() => {
+    issue_closing_in("county", 3h)
+    issue_closing_in("city", 24h * 30)
+    _ = start_command("bid")
+    for _ in 0..7 { wait(9m + 30s) }
+    expect Peers.sites["county"].polls == 67 and Peers.sites["city"].polls == 2
+    expect Peers.sites.all((_, site) => site.sign_ins == 1)
+  })
+}
+
+test "a portal that hangs or is down doesn't hold up another, and is caught up with afterward" {
+  with_tenders(() => {
+    Peers.amend("county", 1, amended)
+    Peers.amend("city", 1, amended)
+    set_peer("county", each(:stall, :down, :status(500)))
+    running = start_command("bid")
+    expect becomes_true(2s, () => entries("ann") == [reworded])
+
+    wait(5m)
+    set_peer("county", :ok)
+    wait(9m)
+    expect_each_change_once()
+    expect running.stderr().lines().size == 2
+    expect running.stderr().ends_with("school: up to date again\n")
+  })
+}
+
+test "a clause that moves between documents isn't reported until both have arrived" {
+  with_portals(() => {
+    issue_closing_in("county", 3h)
+    _ = start_command("bid")
+    wait(10s)
+
+    files: [(Str, Str)] = [("spec.txt", "1 Lay clay tiles"), ("terms.txt", "7 Pay in 30 days")]
+    notice = Notice { ..samples.notice(1, files), closes: Peers.sites["county"].notice.closes }
+    Peers.publish("county", notice, files[..1])
+    expect consistently(3m, () => entries("bo").is_empty())
+
+    Peers.publish("county", notice, files)
+    wait(61s)
+    expect entries("bo") == ["Only moved: spec.txt 2 is now terms.txt 7"]
+    expect Peers.sites["county"].downloads == 3
+  })
+}
+
+test "a watcher whose disk was full catches up by itself" {
+  with_tenders(() => {
+    Peers.amend("county", 1, amended)
+    Peers.amend("city", 1, amended)
+    set_disk_fault(:full)
+    _ = start_command("bid")
+    wait(30s)
+    expect entries("ann").is_empty()
+
+    set_disk_fault(:ok)
+    wait(1m)
+    expect_each_change_once()
+  })
+}
+
+test "whatever fails while it runs, each change reaches each list once" {
+  set_time_limit(120s)
+  with_tenders(() => {
+    Peers.amend("county", 1, amended)
+    Peers.amend("city", 1, amended)
+    running = simulate(() => {
+      started = start_command("bid")
+      wait(1s)
+      started
+    })
+
+    if running.exit_code() is not none { _ = start_command("bid") }
+    wait(5m)
+    expect_each_change_once()
   })
 }

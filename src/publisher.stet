@@ -2,14 +2,18 @@
 // from their files, so a list never shows a change that hasn't been saved.
 import cores
 import system
+import tasks
 import ./answers { Row }
 import ./folder { Folder }
 import ./lists
+import ./trouble { Trouble }
 
-pub type Publisher { tenders: List<Text>, rows: List<Row> }
+const check_every = 5s
+
+pub type Publisher { tenders: List<Text>, rows: List<Row>, trouble: Trouble }
 
 pub fn Publisher.start(files: Folder, take tenders: List<Text>) -> Publisher {
-  Publisher { tenders, rows: rows_of(files.read_table()) }
+  Publisher { tenders, rows: rows_of(files.read_table()), trouble: Trouble("lists") }
 }
 
 fn rows_of(table_text: Str) -> List<Row> {
@@ -18,12 +22,24 @@ fn rows_of(table_text: Str) -> List<Row> {
   }
 }
 
-// Returns whether every list is now up to date.
-pub fn Publisher.publish(self, files: Folder) -> Bool {
-  @save_lists(files) catch e {
-    Log.line(system.unquoted_line("the lists can't be updated: {e}"))
-    false
+// `wait_for_news` returns true once a history has changed, and false if it's interrupted.
+pub fn Publisher.run(edit self, files: Folder, wait_for_news: fn() -> Bool) {
+  var is_current = false
+  while not tasks.is_canceled() {
+    if not is_current { is_current = @publish(files) }
+    if tasks.limit_waits(check_every, wait_for_news) { is_current = false }
   }
+}
+
+// Returns whether every list is now up to date.
+pub fn Publisher.publish(edit self, files: Folder) -> Bool {
+  is_current = @save_lists(files) catch e {
+    @trouble.report("{e}")
+    return false
+  }
+
+  @trouble.clear()
+  is_current
 }
 
 fn Publisher.save_lists(self, files: Folder) -> Bool {

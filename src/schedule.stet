@@ -3,8 +3,11 @@
 pub const shortest_wait = 1m
 pub const longest_wait = 1h
 
-// A session that has been idle this long is renewed.
+// How often a session is renewed, which is well within the usual time for one to lapse.
 pub const keep_alive = 10m
+
+// The longest wait for a tender whose portal has never said when it closes.
+pub const unknown_closing_interval = 5m
 
 // The wait between checks of a tender, which is a 200th of the time that's left until it closes.
 // A closed tender is still checked, since buyers reopen them.

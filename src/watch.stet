@@ -1,25 +1,28 @@
 // Checks one tender for amendments, and records each when all of it has arrived.
 import cores
 import io
-import system
 import ./amendments { Amendment, Document, Notice }
 import ./folder { Folder }
 import ./history { History }
 import ./portal { Session }
+import ./schedule
+import ./trouble { Trouble }
 
 // `recorded` is the notice in the saved history, which spares reading that at every check.
 // `arrived` keeps the latest notice's documents, so that each is only downloaded once.
+// `retry` is the wait that followed the last check, if that didn't bring the tender up to date.
 pub type Watch {
   name: Text,
   id: Text,
   recorded: Notice?,
+  closes: Moment?,
   arrived: List<Document> = [],
-  last_problem: Text? = none,
+  pub readonly due: MonotonicTime,
+  retry: Duration? = none,
+  trouble: Trouble,
 }
 
 type Holdup = unfinished(amendment: Int) | outdated(amendment: Int) | canceled
-
-pub type Outcome = current | behind
 
 pub fn Watch.resume(files: Folder, name: Str, id: Str) -> Watch {
   recorded = files.load_history(name).map(kept => kept.notice)
@@ -27,55 +30,74 @@ pub fn Watch.resume(files: Folder, name: Str, id: Str) -> Watch {
     fail folder.Damaged { file: "saved/{name}.json", reason: "it's for the tender {notice.id}" }
   }
 
-  Watch { name, id, recorded }
+  Watch {
+    name,
+    id,
+    recorded,
+    closes: recorded?.closes,
+    due: Clock.monotonic(),
+    trouble: Trouble(name),
+  }
 }
 
-// A problem is logged when it begins, and not at every check.
-pub fn Watch.check(edit self, edit session: Session, files: Folder) -> Outcome {
-  @catch_up(edit session, files) catch e {
-    problem = match e {
+pub fn Watch.is_current(self) -> Bool { @retry is none }
+
+// Checks the tender, and sets when it's next due. Returns whether its saved history has news.
+pub fn Watch.check(edit self, edit session: Session, files: Folder) -> Bool {
+  has_news = @catch_up(edit session, files) catch e {
+    @trouble.report(match e {
       portal.Problem(problem) => problem.message()
       Holdup(:unfinished(number)) => "waiting for the buyer to finish amendment {number}"
       Holdup(:outdated(number)) => "ignoring amendment {number}, since a later one has been seen"
-      Holdup(:canceled) => return :behind
+      Holdup(:canceled) => "the check was canceled"
       folder.Damaged(damage) => "{damage}"
       io.Error(error) => "{error}"
-    }
+    })
 
-    if @last_problem != problem { Log.line(system.unquoted_line("{@name}: {problem}")) }
-    @last_problem = problem
-    return :behind
+    wait = schedule.back_off(@retry, @interval())
+    @retry = wait
+    @due = Clock.monotonic() + wait
+    return false
   }
 
-  if @last_problem.take() is not none {
-    Log.line(system.unquoted_line("{@name}: up to date again"))
-  }
-
-  :current
+  @trouble.clear()
+  @retry = none
+  @due = Clock.monotonic() + @interval()
+  has_news
 }
 
-fn Watch.catch_up(edit self, edit session: Session, files: Folder) {
+fn Watch.interval(self) -> Duration {
+  closes = @closes else return schedule.unknown_closing_interval
+  schedule.poll_interval(closes - Clock.now())
+}
+
+fn Watch.catch_up(edit self, edit session: Session, files: Folder) -> Bool {
   notice = session.notice(@id)
-  if @recorded == notice { return }
-
-  kept = files.load_history(@name)
-  match kept?.standing(notice) else :new {
-    :recorded => {}
-    :outdated => fail Holdup.outdated(notice.amendment)
-    :new => {
-      amendment = @download(edit session, notice)
-      now = Clock.now()
-      updated = cores.compute(() => with_amendment(kept, amendment, now)) else fail Holdup.canceled
-
-      @recorded = none  // A save that fails may still have replaced the file.
-      files.save_history(@name, updated)
-      if kept?.revisions.size != updated.revisions.size {
-        Console.print("{@name}: recorded amendment {updated.latest().label()}")
-      }
-    }
+  if @recorded == notice {
+    @closes = notice.closes
+    return false
   }
 
+  kept = files.load_history(@name)
+  standing = kept?.standing(notice) else :new
+  if standing is :outdated { fail Holdup.outdated(notice.amendment) }
+
+  // A closing date counts for the schedule even before the rest of its amendment has come.
+  @closes = notice.closes
+  if standing is :new { @record(kept, @download(edit session, notice), files) }
   @recorded = notice
+  true
+}
+
+fn Watch.record(edit self, kept: History?, amendment: Amendment, files: Folder) {
+  now = Clock.now()
+  updated = cores.compute(() => with_amendment(kept, amendment, now)) else fail Holdup.canceled
+
+  @recorded = none  // A save that fails may still have replaced the file.
+  files.save_history(@name, updated)
+  if kept?.revisions.size != updated.revisions.size {
+    Console.print("{@name}: recorded amendment {updated.latest().label()}")
+  }
 }
 
 fn Watch.download(edit self, edit session: Session, notice: Notice) -> Amendment {

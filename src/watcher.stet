@@ -1,13 +1,43 @@
-// Watches all of the portals at once, with a task for each.
+// Watches all of the portals at once, with a task for each, and one more for the lists.
+import queue
 import tasks
 import ./config
 import ./folder { Folder }
 import ./portal { Session }
 import ./publisher { Publisher }
+import ./schedule
 import ./watch { Watch }
 
+// Checks every tender and updates the lists. Returns whether everything is up to date.
+pub fn check_once(portals: [config.Portal], files: Folder) -> Bool {
+  var posts = portals.map(entry => Post.resume(entry, files))
+  var publishing = Publisher.start(files, tender_names(portals))
+  tasks.each(edit posts, (_, post) => post.check_due(files, () => {}))
+  publishing.publish(files) and posts.all(post => post.watches.all(tender => tender.is_current()))
+}
+
+// Runs until the program is stopped. Every save is all or nothing, so that can happen at any time.
+pub fn keep_watching(portals: [config.Portal], files: Folder) {
+  var posts = portals.map(entry => Post.resume(entry, files))
+  var publishing = Publisher.start(files, tender_names(portals))
+
+  // The publisher reads every history, so one piece of news that's waiting stands for any number.
+  queue.Queue<Bool>.new(1).with_handle(news => {
+    _ = tasks.all(
+      () => publishing.run(files, () => queue.pop(news) is :ok(_)),
+      () => tasks.map(posts, post => (copy post).run(files, () => {
+        _ = queue.try_put(news, true)
+      })),
+    )
+  })
+}
+
+fn tender_names(portals: [config.Portal]) -> List<Text> {
+  portals.flat_map(entry => entry.tenders.keys())
+}
+
 // One portal's session, and the tenders that are watched through it.
-type Post { session: Session, watches: List<Watch>, is_current: Bool = true }
+type Post { session: Session, watches: List<Watch> }
 
 fn Post.resume(entry: config.Portal, files: Folder) -> Post {
   Post {
@@ -16,15 +46,23 @@ fn Post.resume(entry: config.Portal, files: Folder) -> Post {
   }
 }
 
-// Checks every tender and updates the lists. Returns whether everything is up to date.
-pub fn check_once(portals: [config.Portal], files: Folder) -> Bool {
-  var posts = portals.map(entry => Post.resume(entry, files))
-  publishing = Publisher.start(files, portals.flat_map(entry => entry.tenders.keys()))
-  tasks.each(edit posts, (_, post) => {
-    for edit tender in post.watches {
-      if tender.check(edit post.session, files) is :behind { post.is_current = false }
-    }
-  })
+fn Post.check_due(edit self, files: Folder, announce: fn()) {
+  for edit tender in @watches {
+    if tender.due <= Clock.monotonic() and tender.check(edit @session, files) { announce() }
+  }
+}
 
-  publishing.publish(files) and posts.all(post => post.is_current)
+fn Post.run(take self, files: Folder, announce: fn()) {
+  var post = self, renew_at = Clock.monotonic() + schedule.keep_alive
+  loop {
+    post.check_due(files, announce)
+    if renew_at <= Clock.monotonic() {
+      post.session.keep_open() catch _ {}  // If the problem lasts, the next check reports it.
+      renew_at = Clock.monotonic() + schedule.keep_alive
+    }
+
+    var wake_at = renew_at
+    for tender in post.watches { wake_at = min(wake_at, tender.due) }
+    if tasks.sleep(wake_at - Clock.monotonic()) is not :woke { return }
+  }
 }
