@@ -282,3 +282,32 @@ test "whatever fails while it runs, each change reaches each list once" {
     expect_each_change_once()
   })
 }
+
+test "a writer who updates a row has it cleared, and still hears of the next change" {
+  with_tenders(() => {
+    Peers.amend("county", 1, amended)
+    _ = start_command("bid")
+    expect becomes_true(2s, () => entries("bo") == [moved])
+
+    write_file("bid/answers.csv", answer_table.replace("0,spec.txt,2,Terms", "1,spec.txt,3,Terms"))
+    expect becomes_true(11s, () => entries("bo").is_empty())
+
+    Peers.amend("county", 2, amended.replace("30", "60"))
+    wait(61m)
+    expect entries("bo") == ["Reworded: spec.txt 3"] and entries("ann") == [reworded]
+  })
+}
+
+test "a table that's half saved or mistyped takes nothing off the lists" {
+  with_tenders(() => {
+    Peers.amend("county", 1, amended)
+    running = start_command("bid")
+    wait(2s)
+
+    write_file("bid/answers.csv", answer_table.lines()[0])
+    expect consistently(5s, () => entries("bo") == [moved])
+    write_file("bid/answers.csv", "{answer_table}\nschool,0")
+    expect consistently(30s, () => entries("bo") == [moved])
+    expect running.stderr().count("using the last good one, since answers.csv can't be used") == 1
+  })
+}

@@ -3,23 +3,17 @@
 import cores
 import system
 import tasks
-import ./answers { Row }
 import ./folder { Folder }
 import ./lists
+import ./live_table { LiveTable }
 import ./trouble { Trouble }
 
 const check_every = 5s
 
-pub type Publisher { tenders: List<Text>, rows: List<Row>, trouble: Trouble }
+pub type Publisher { tenders: List<Text>, answer_table: LiveTable, trouble: Trouble }
 
 pub fn Publisher.start(files: Folder, take tenders: List<Text>) -> Publisher {
-  Publisher { tenders, rows: rows_of(files.read_table()), trouble: Trouble("lists") }
-}
-
-fn rows_of(table_text: Str) -> List<Row> {
-  answers.parse(table_text) catch e {
-    fail folder.Damaged { file: "answers.csv", reason: e.reason }
-  }
+  Publisher { tenders, answer_table: LiveTable.load(files), trouble: Trouble("lists") }
 }
 
 // `wait_for_news` returns true once a history has changed, and false if it's interrupted.
@@ -27,7 +21,8 @@ pub fn Publisher.run(edit self, files: Folder, wait_for_news: fn() -> Bool) {
   var is_current = false
   while not tasks.is_canceled() {
     if not is_current { is_current = @publish(files) }
-    if tasks.limit_waits(check_every, wait_for_news) { is_current = false }
+    has_news = tasks.limit_waits(check_every, wait_for_news)
+    if @answer_table.refresh(files) or has_news { is_current = false }
   }
 }
 
@@ -49,7 +44,7 @@ fn Publisher.save_lists(self, files: Folder) -> Bool {
 
   files.sync()
 
-  texts = cores.compute(() => lists.write_all(tenders, @rows)) else return false
+  texts = cores.compute(() => lists.write_all(tenders, @answer_table.rows)) else return false
   for file_name, text in texts {
     if files.save_list(file_name, text) {
       Console.line(system.unquoted_line("updated lists/{file_name}"))
