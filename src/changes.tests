@@ -82,6 +82,21 @@ test "a word that's replaced throughout a renumbered tender leaves each clause r
     == List.filled_by(200, n => "{n + 1} reworded as {n + 2}").join(", ")
 }
 
+test "a reworded clause is found even if it has no rare word" {
+  words = List.filled_by(400, n => "a{n % 4} b{n / 4 % 4} c{n / 16 % 5} d{n / 80}")
+  before = List.filled_by(400, n => "{n + 1} Builder {words[n]}")
+  after = List.filled_by(400, n => "{n + 2} Supplier {words[n]}")
+  expect summary(before.join(", "), after.join(", "))
+    == List.filled_by(400, n => "{n + 1} reworded as {n + 2}").join(", ")
+}
+
+test "twins that are all reworded and renumbered stay with their headings" {
+  before = List.filled_by(30, n => "{n + 1} Trade{n}, {n + 1}.1 The Builder shall test it")
+  after = List.filled_by(30, n => "{n + 2} Trade{n}, {n + 2}.1 The Supplier shall test it")
+  expected = List.filled_by(30, n => "{n + 1} moved to {n + 2}, {n + 1}.1 reworded as {n + 2}.1")
+  expect summary(before.join(", "), after.join(", ")) == expected.join(", ")
+}
+
 table Wording | text: Str {
   general     | "General"
   clay        | "Lay clay tiles on the roof"

@@ -124,9 +124,24 @@ fn nearest(marks: [Size?]) -> List<Neighbors> {
 // ## Recognizing a clause in new words
 
 fn Pairing.link_similar(edit self, before: [Clause], after: [Clause]) {
-  earlier = free_positions(@successors)
+  (around_before, around_after) = @neighbors()
   later = free_positions(@predecessors)
-  for (i, j) in similarity.alike(before, earlier, after, later) { @link(i, j) }
+  by_neighbor = later.group_by(j => around_after[j].above)
+  by_place = Map.of(later, j => (after[j].place, j))
+
+  // A clause is expected as far below its neighbor as it was, or else at its old number.
+  sought = free_positions(@successors).map(i => {
+    var hints = List<Size>()
+    if around_before[i].above is some(above)
+        and by_neighbor.get(above)?.get(i - above - 1) is some(j) {
+      hints.push(j)
+    }
+
+    if by_place.get(before[i].place) is some(j) { hints.push(j) }
+    similarity.Sought { position: i, hints }
+  })
+
+  for (i, j) in similarity.alike(before, sought, after, later) { @link(i, j) }
 }
 
 // A clause that was rewritten outright is known by standing between the same two neighbors, if it

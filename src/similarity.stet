@@ -3,19 +3,25 @@
 import unicode
 import ./clauses { Clause }
 
-// A clause is only compared with this many others, which are those that share its rarest words.
-const max_candidates = 64
+// A clause's rarest words each vote for the clauses that contain them, until this many votes have
+// been cast. It's then compared in full with the few that have the most.
+const max_votes = 2000
+const max_candidates = 16
 
 // The share of two clauses' words that both have to contain.
 const min_percent = 50
 
-type Likeness { earlier: Size, later: Size, percent: Int, is_same_place: Bool }
+// A clause that has no partner yet. `hints` are the later clauses that stand where it might be
+// expected, the likeliest first. They settle ties, and have to be among those that are searched.
+pub data Sought { position: Size, hints: List<Size> }
 
-// Returns pairs of positions in `before` and `after`, the most alike first. It only considers the
-// positions that `earlier` and `later` list.
+type Likeness { earlier: Size, later: Size, percent: Int, hint_rank: Int }
+
+// Returns pairs of positions in `before` and `after`, the most alike first. It only searches the
+// positions that `later` lists.
 pub fn alike(
   before: [Clause],
-  earlier: [Size],
+  sought: [Sought],
   after: [Clause],
   later: [Size],
 ) -> List<(Size, Size)> {
@@ -26,23 +32,19 @@ pub fn alike(
     for word in later_words[j] { holders.get_or_insert(word, []).push(j) }
   }
 
-  by_place = Map.of(later, j => (after[j].place, j))
   var found = List<Likeness>()
-  for i in earlier {
-    words = vocabulary.words_of(before[i].wording)
-    same_place = by_place.get(before[i].place)
-    var candidates = sharing_rare_words(words, holders)
-    if same_place is some(j) { candidates.add(j) }
-
-    for j in candidates {
+  for Sought { position, hints } in sought {
+    words = vocabulary.words_of(before[position].wording)
+    for j in Set.of(hints + sharing_rare_words(words, holders)) {
       percent = percent_shared(words, later_words[j])
+      hint_rank = hints.find(j) else Int.max_value()
       if percent >= min_percent {
-        found.push(Likeness { earlier: i, later: j, percent, is_same_place: same_place == j })
+        found.push(Likeness { earlier: position, later: j, percent, hint_rank })
       }
     }
   }
 
-  found.sort_by(likeness => (-likeness.percent, not likeness.is_same_place))
+  found.sort_by(likeness => (-likeness.percent, likeness.hint_rank))
   found.map(likeness => (likeness.earlier, likeness.later))
 }
 
@@ -65,16 +67,17 @@ fn Vocabulary.words_of(edit self, wording: Str) -> List<Size> {
 
 fn is_separator(c: Char) -> Bool { not unicode.is_letter(c) and not unicode.is_digit(c) }
 
-fn sharing_rare_words(words: [Size], holders: Map<Size, List<Size>>) -> Set<Size> {
-  var candidates = Set<Size>()
+fn sharing_rare_words(words: [Size], holders: Map<Size, List<Size>>) -> List<Size> {
+  var votes = Map<Size, Int>(), votes_left = max_votes
   for word in words.filter(word => holders.has(word)).sorted_by(word => holders[word].size) {
-    for holder in holders[word] {
-      if candidates.size == max_candidates { return candidates }
-      candidates.add(holder)
-    }
+    chosen = holders[word].first_items(votes_left)
+    for holder in chosen { votes.increment(holder) }
+    votes_left -= chosen.size
   }
 
-  candidates
+  var ranked = votes.entry_list()
+  ranked.sort_by_int(entry => -entry.value)
+  ranked.first_items(max_candidates).map(entry => entry.key)
 }
 
 // Both lists are sorted.

@@ -1,0 +1,103 @@
+#!/usr/bin/env python3
+# Runs the built program, $PROGRAM, against the demo's portal over a real socket: first on the demo, and then on a
+# tender that's larger than any real one.
+import os
+import pathlib
+import random
+import runpy
+import shutil
+import subprocess
+import threading
+import time
+
+demo = pathlib.Path(__file__).resolve().parent.parent / "demo"
+portal = runpy.run_path(str(demo / "portal.py"))
+shutil.copytree(demo, "demo")
+bid = pathlib.Path("demo/bid")
+port = int(os.environ["PORT"])
+config = bid / "config.json"
+config.write_text(config.read_text().replace("8090", str(port)))
+
+
+class Breaking(portal["Portal"]):
+    # While this is set, a document stops halfway, after a length that's "stated" or "unstated".
+    length = None
+
+    def send_document(self, body):
+        if not Breaking.length:
+            return self.reply(body)
+        self.send_response(200)
+        if Breaking.length == "stated":
+            self.send_header("Content-Length", str(len(body)))
+        self.end_headers()
+        self.wfile.write(body[: len(body) // 2])
+
+
+server = portal["make_server"]("demo/tenders", port, Breaking)
+threading.Thread(target=server.serve_forever, daemon=True).start()
+
+
+def check_once():
+    started = time.monotonic()
+    code = subprocess.run([os.environ["PROGRAM"], bid, "--once"], timeout=120, stdout=subprocess.DEVNULL).returncode
+    print(f"exit code {code} after {time.monotonic() - started:.1f} s")
+    return code
+
+
+def entries(reader):
+    lines = (bid / "lists" / f"{reader}.txt").read_text().splitlines()
+    return [line[2:] for line in lines if line.startswith("- ")]
+
+
+def try_demo():
+    assert check_once() == 0
+    shutil.move("demo/amendment-1", "demo/tenders/T-104/1")
+    for Breaking.length in ["stated", "unstated"]:
+        assert check_once() == 1 and entries("bo") == []
+    Breaking.length = None
+
+    expected = ["Reworded: spec.txt 2.1, now spec.txt 3.1", "Only moved: spec.txt 3.1 is now spec.txt 4.1"]
+    watcher = subprocess.Popen([os.environ["PROGRAM"], bid], stdout=subprocess.DEVNULL)
+    try:
+        deadline = time.monotonic() + 60
+        while entries("bo") != expected:
+            assert time.monotonic() < deadline and watcher.poll() is None, entries("bo")
+            time.sleep(0.05)
+        assert check_once() == 2  # The running watcher has the folder.
+    finally:
+        watcher.kill()
+        watcher.wait()
+
+    assert check_once() == 0 and entries("bo") == expected
+    assert entries("_unassigned") == ["Added: spec.txt 2", "Added: spec.txt 2.1"]
+
+
+# It has 20,000 clauses in 8 MB, and 5,000 answers. One amendment moves every clause, and the next rewords them all.
+def try_large_tender():
+    chance = random.Random(1)
+    words = [f"word{n}" for n in range(5000)]
+    wordings = [" ".join(chance.choices(words, k=40)) for _ in range(20_000)]
+
+    def publish(amendment, first_section, party):
+        folder = pathlib.Path(f"demo/tenders/T-900/{amendment}")
+        folder.mkdir(parents=True)
+        lines = [f"{first_section + n // 100}.{n % 100 + 1} The {party} shall {text}." for n, text in enumerate(wordings)]
+        (folder / "spec.txt").write_text("\n".join(lines))
+        assert check_once() == 0
+
+    config.write_text(config.read_text().replace('"school": "T-104"', '"large": "T-900"'))
+    rows = [f"large,0,spec.txt,{1 + n // 100}.{n % 100 + 1},Answer {n},w{n % 40}" for n in range(0, 20_000, 4)]
+    (bid / "answers.csv").write_text("\n".join(["tender,amendment,document,clause,answer,writer", *rows]))
+    publish(0, 1, "Builder")
+    publish(1, 2, "Builder")
+    publish(2, 3, "Supplier")
+
+    own = [(n // 100, n % 100 + 1) for n in range(0, 20_000, 40)]
+    moved = [f"Only moved: spec.txt {a + 1}.{b} is now spec.txt {a + 2}.{b}" for a, b in own]
+    reworded = [f"Reworded: spec.txt {a + 2}.{b}, now spec.txt {a + 3}.{b}" for a, b in own]
+    assert entries("w0") == moved + reworded
+    assert len(entries("_unassigned")) == 15_000
+
+
+try_demo()
+try_large_tender()
