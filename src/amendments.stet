@@ -23,8 +23,15 @@ type Checksum = Text where it.size == 64, "has to be 64 hexadecimal digits"
 // A document that has arrived whole.
 pub type Document { pub readonly listing: Listing, clauses: List<Clause> }
 
+spec fn is_listed(listing: Listing, body: [u8]) -> Bool {
+  body.size == listing.size and codec.hex(sha256.sha256(body)) == listing.sha256.lower_ascii()
+}
+
 // Returns none if `body` is anything but the listed document.
 pub fn verify(listing: Listing, body: [u8]) -> Document? {
+  claim (result is not none) == is_listed(listing, body)
+  claim if result is some(document) { document.listing == listing }
+
   checksum = codec.hex(sha256.sha256(body))
   if body.size != listing.size or checksum != listing.sha256.lower_ascii() { return none }
   if readable_text(body) is some(text) {
@@ -42,9 +49,18 @@ fn readable_text(body: [u8]) -> Str? {
 
 // A notice that the portal calls complete, with every document that it lists.
 pub type Amendment { pub readonly notice: Notice, pub readonly documents: List<Document> }
+  claim @notice.complete and @documents.size == @notice.documents.size
+  claim every at, document in @documents { document.listing == @notice.documents[at] }
 
 // Returns none until the notice is complete and all of its documents have arrived.
 pub fn assemble(notice: Notice, arrived: [Document]) -> Amendment? {
+  claim (result is not none)
+    == (notice.complete and every listing in notice.documents {
+      any document in arrived { document.listing == listing }
+    })
+
+  claim if result is some(amendment) { amendment.notice == notice }
+
   if not notice.complete { return none }
   var documents = List<Document>()
   for listing in notice.documents {

@@ -52,14 +52,41 @@ pub fn prepare(revisions: [Revision], rows: [Row]) -> Briefs {
 
 // Gathers the changes on one writer's trails, in the order of the history.
 fn entries_for(followed: [Trail]) -> List<Entry> {
+  // Each change that touches one of the writer's answers has exactly one entry, and no other has
+  // any.
+  claim every trail in followed {
+    every change in trail.pending { result.count(entry => entry.change == change) == 1 }
+  }
+
+  claim every entry in result { is_pending(followed, entry.change) }
+
   var touched = Map<ChangeId, List<Row>>()
-  for trail in followed {
-    for change in trail.pending { touched.get_or_insert(change, []).push(trail.row) }
+  for at, trail in followed {
+    invariant every done in followed[..at] {
+      every change in done.pending { touched.has(change) }
+    }
+
+    invariant every change, _ in touched { is_pending(followed, change) }
+
+    for position, change in trail.pending {
+      invariant every done in followed[..at] {
+        every other in done.pending { touched.has(other) }
+      }
+
+      invariant every other in trail.pending[..position] { touched.has(other) }
+      invariant every other, _ in touched { is_pending(followed, other) }
+
+      touched.get_or_insert(change, []).push(trail.row)
+    }
   }
 
   var entries = touched.map((change, rows) => Entry { change, rows })
   entries.sort_by(entry => (entry.change.revision, entry.change.position))
   entries
+}
+
+spec fn is_pending(followed: [Trail], change: ChangeId) -> Bool {
+  any trail in followed { trail.pending.has(change) }
 }
 
 // It leaves out moves, since there's no row to update.

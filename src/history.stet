@@ -50,6 +50,17 @@ pub fn History.standing(self, notice: Notice) -> Standing {
 }
 
 pub fn History.record(edit self, amendment: Amendment, now: Moment) {
+  // A notice that's seen again, or is older than the latest, adds nothing.
+  claim if amendment.notice == old @notice or amendment.notice.amendment < old @notice.amendment {
+    self == old self
+  } else {
+    @notice == amendment.notice
+  }
+
+  // What has been recorded is never changed.
+  claim (old @revisions).size <= @revisions.size <= (old @revisions).size + 1
+  claim every at, revision in old @revisions { @revisions[at] == revision }
+
   notice = amendment.notice
   if @standing(notice) is not :new { return }
 

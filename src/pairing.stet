@@ -14,6 +14,18 @@ pub type Pairing { pub readonly successors: List<Size?>, pub readonly predecesso
   }
 
 pub fn pair(before: [Clause], after: [Clause]) -> Pairing {
+  claim result.successors.size == before.size and result.predecessors.size == after.size
+
+  // Of two clauses with identical wording, at least one has a partner with that wording.
+  claim every i, earlier in before {
+    every j, later in after {
+      if earlier.wording == later.wording {
+        (result.successors[i] is some(k) and after[k].wording == earlier.wording)
+          or (result.predecessors[j] is some(k) and before[k].wording == later.wording)
+      }
+    }
+  }
+
   var pairing = Pairing {
     successors: List.filled_by(before.size, _ => none),
     predecessors: List.filled_by(after.size, _ => none),
@@ -31,6 +43,42 @@ pub fn pair(before: [Clause], after: [Clause]) -> Pairing {
   pairing
 }
 
+// Whether `now` has every pair that `was` has.
+spec fn keeps_pairs(was: Pairing, now: Pairing) -> Bool {
+  now.successors.size == was.successors.size
+    and now.predecessors.size == was.predecessors.size
+    and (every i, successor in was.successors {
+      successor is none or now.successors[i] == successor
+    })
+    and (every j, predecessor in was.predecessors {
+      predecessor is none or now.predecessors[j] == predecessor
+    })
+}
+
+// Whether `now` has only gained pairs, and each of those has equal keys.
+spec fn gains_equal_pairs<K: Key + Copy>(
+  was: Pairing,
+  now: Pairing,
+  before_keys: [K],
+  after_keys: [K],
+) -> Bool {
+  keeps_pairs(was, now) and every i, successor in now.successors {
+    if successor is some(j) and was.successors[i] is none {
+      i < before_keys.size and j < after_keys.size and before_keys[i] == after_keys[j]
+    }
+  }
+}
+
+spec fn Pairing.fits(self, before_size: Int, after_size: Int) -> Bool {
+  @successors.size == before_size and @predecessors.size == after_size
+}
+
+spec fn Pairing.only_has_identical(self, before: [Clause], after: [Clause]) -> Bool {
+  @fits(before.size, after.size) and every i, successor in @successors {
+    if successor is some(j) { before[i].wording == after[j].wording }
+  }
+}
+
 // Pairs two clauses, unless either has a partner already.
 fn Pairing.link(edit self, i: Size, j: Size) {
   if @successors[i] is none and @predecessors[j] is none {
@@ -41,23 +89,85 @@ fn Pairing.link(edit self, i: Size, j: Size) {
 
 // Pairs the free clauses whose keys are equal, in order.
 fn Pairing.link_equal_keys<K: Key + Copy>(edit self, before_keys: [K], after_keys: [K]) {
+  proved require @fits(before_keys.size, after_keys.size)
+  claim gains_equal_pairs(old self, self, before_keys, after_keys)
+  claim every i, earlier in before_keys {
+    every j, later in after_keys {
+      if @successors[i] is none and @predecessors[j] is none { earlier != later }
+    }
+  }
+
   var waiting = Map<K, List<Size>>()
   for j, key in reverse after_keys {
+    invariant lists_free_keys(waiting, @predecessors, after_keys, j)
+
     if @predecessors[j] is none { waiting.get_or_insert(key, []).push(j) }
   }
 
   for i, key in before_keys {
+    invariant gains_equal_pairs(old self, self, before_keys, after_keys)
+    invariant lists_free_keys(waiting, @predecessors, after_keys, 0)
+    invariant every done in 0..i {
+      if @successors[done] is none and waiting.get(before_keys[done]) is some(left) {
+        left.is_empty()
+      }
+    }
+
     if @successors[i] is not none { continue }
     edit candidates = waiting.get(key) else continue
     if candidates.pop() is some(j) { @link(i, j) }
   }
 }
 
+// Whether `waiting` has just the free positions from `start` on, each under its key, highest first.
+spec fn lists_free_keys<K: Key + Copy>(
+  waiting: Map<K, List<Size>>,
+  partners: [Size?],
+  keys: [K],
+  start: Int,
+) -> Bool {
+  partners.size == keys.size
+    and (every j in max(start, 0)..keys.size {
+      if partners[j] is none { waiting.get(keys[j]) is some(listed) and listed.has(j) }
+    })
+    and (every key, listed in waiting {
+      every at, j in listed {
+        start <= j < keys.size
+          and keys[j] == key
+          and partners[j] is none
+          and every other in 0..at { listed[other] > j }
+      }
+    })
+}
+
 // Pairs the free clauses that have a key which no other free clause has.
 fn Pairing.link_unique_keys<K: Key + Copy>(edit self, before_keys: [K], after_keys: [K]) {
-  in_before = free_positions(@successors).group_by(i => before_keys[i])
-  for key, later in free_positions(@predecessors).group_by(j => after_keys[j]) {
+  claim gains_equal_pairs(old self, self, before_keys, after_keys)
+
+  in_before = free_by_key(@successors, before_keys)
+  for key, later in free_by_key(@predecessors, after_keys) {
+    invariant gains_equal_pairs(old self, self, before_keys, after_keys)
+
     if later is [j] and in_before.get(key) is some([i]) { @link(i, j) }
+  }
+}
+
+fn free_by_key<K: Key + Copy>(partners: [Size?], keys: [K]) -> Map<K, List<Size>> {
+  claim are_grouped(result, keys)
+
+  var groups = Map<K, List<Size>>()
+  for at, key in keys {
+    invariant are_grouped(groups, keys)
+
+    if partners[at] is none { groups.get_or_insert(key, []).push(at) }
+  }
+
+  groups
+}
+
+spec fn are_grouped<K: Key + Copy>(groups: Map<K, List<Size>>, keys: [K]) -> Bool {
+  every key, positions in groups {
+    every at in positions { at < keys.size and keys[at] == key }
   }
 }
 
@@ -87,8 +197,13 @@ table Evidence        | by_above: Bool | by_below: Bool | by_place: Bool {
 }
 
 fn Pairing.link_repeated_wordings(edit self, before: [Clause], after: [Clause]) {
+  proved require @only_has_identical(before, after)
+  claim @only_has_identical(before, after)
+
   (around_before, around_after) = @neighbors()
   for evidence in Evidence.all {
+    invariant @only_has_identical(before, after)
+
     @link_equal_keys(evidence.keys(before, around_before), evidence.keys(after, around_after))
   }
 }
@@ -98,6 +213,8 @@ fn Evidence.keys(
   all: [Clause],
   around: [Neighbors],
 ) -> List<(Text, Neighbors, clauses.Place?)> {
+  claim result.size == all.size and every at, key in result { key.0 == all[at].wording }
+
   List.filled_by(all.size, at => {
     neighbors = Neighbors {
       above: if @by_above { around[at].above } else { none },
@@ -124,6 +241,8 @@ fn nearest(marks: [Size?]) -> List<Neighbors> {
 // ## Recognizing a clause in new words
 
 fn Pairing.link_similar(edit self, before: [Clause], after: [Clause]) {
+  claim keeps_pairs(old self, self)
+
   (around_before, around_after) = @neighbors()
   later = free_positions(@predecessors)
   by_neighbor = later.group_by(j => around_after[j].above)
@@ -141,12 +260,18 @@ fn Pairing.link_similar(edit self, before: [Clause], after: [Clause]) {
     similarity.Sought { position: i, hints }
   })
 
-  for (i, j) in similarity.alike(before, sought, after, later) { @link(i, j) }
+  for (i, j) in similarity.alike(before, sought, after, later) {
+    invariant keeps_pairs(old self, self)
+
+    @link(i, j)
+  }
 }
 
 // A clause that was rewritten outright is known by standing between the same two neighbors, if it
 // has kept its number or nothing else stands there.
 fn Pairing.link_replacements(edit self, before: [Clause], after: [Clause]) {
+  claim keeps_pairs(old self, self)
+
   (around_before, around_after) = @neighbors()
   @link_unique_keys(
     List.filled_by(before.size, i => (around_before[i], before[i].place)),

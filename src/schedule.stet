@@ -12,12 +12,23 @@ pub const unknown_closing_interval = 5m
 // The wait between checks of a tender, which is a 200th of the time that's left until it closes.
 // A closed tender is still checked, since buyers reopen them.
 pub fn poll_interval(time_left: Duration) -> Duration {
+  claim 1m <= result <= 1h
+
+  // Until the last minute, there's always another check before the tender closes.
+  claim if time_left > 1m { result < time_left }
+
   if time_left < -longest_wait { return longest_wait }
   min(max(time_left / 200, shortest_wait), longest_wait)
 }
 
+pub proof fn nearer_is_never_slower(nearer: Duration, further: Duration) {
+  claim if 0s <= nearer <= further { poll_interval(nearer) <= poll_interval(further) }
+}
+
 // The wait after a failure, given the wait after the failure before it, if there was one.
 pub fn back_off(previous: Duration?, limit: Duration) -> Duration {
+  claim result <= limit
+
   min(if previous is some(wait) { wait * 2 } else { shortest_wait }, limit)
 }
 
