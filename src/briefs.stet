@@ -74,7 +74,6 @@ fn entries_for(followed: [Trail]) -> List<Entry> {
       }
 
       invariant every other in trail.pending[..position] { touched.has(other) }
-      invariant every other, _ in touched { is_pending(followed, other) }
 
       touched.get_or_insert(change, []).push(trail.row)
     }

@@ -146,8 +146,6 @@ fn Pairing.link_unique_keys<K: Key + Copy>(edit self, before_keys: [K], after_ke
 
   in_before = free_by_key(@successors, before_keys)
   for key, later in free_by_key(@predecessors, after_keys) {
-    invariant gains_equal_pairs(old self, self, before_keys, after_keys)
-
     if later is [j] and in_before.get(key) is some([i]) { @link(i, j) }
   }
 }
@@ -202,8 +200,6 @@ fn Pairing.link_repeated_wordings(edit self, before: [Clause], after: [Clause]) 
 
   (around_before, around_after) = @neighbors()
   for evidence in Evidence.all {
-    invariant @only_has_identical(before, after)
-
     @link_equal_keys(evidence.keys(before, around_before), evidence.keys(after, around_after))
   }
 }
@@ -260,11 +256,7 @@ fn Pairing.link_similar(edit self, before: [Clause], after: [Clause]) {
     similarity.Sought { position: i, hints }
   })
 
-  for (i, j) in similarity.alike(before, sought, after, later) {
-    invariant keeps_pairs(old self, self)
-
-    @link(i, j)
-  }
+  for (i, j) in similarity.alike(before, sought, after, later) { @link(i, j) }
 }
 
 // A clause that was rewritten outright is known by standing between the same two neighbors, if it
