@@ -10,7 +10,7 @@ pub data Place { document: Text, number: Text, occurrence: Int = 1 }
 pub data Clause { place: Place, wording: Text }
 
 // A line that begins with something like 3, 3. or 3.2.1, which may or may not begin a clause.
-type NumberedLine { parts: List<Int>, has_dot: Bool, rest: Str }
+type NumberedLine { number: Str, parts: List<Int>, has_dot: Bool, rest: Str }
 
 const max_part_digits = 3  // A longer number is a year or an amount.
 const punctuation = ascii_set(".,;:)")
@@ -24,7 +24,7 @@ pub fn split(document: Str, text: Str) -> List<Clause> {
   for raw_line in unicode.nfc(text.trim_prefix("\u{feff}")).lines() {
     line = unicode.words(raw_line).join(" ")
     if numbered_line(line) is some(numbered) and numbered.begins_clause(current_parts, line_above) {
-      number = numbered.parts.map(part => "{part}").join(".")
+      number = numbered.number
       occurrences.increment(number)
       place = Place { document, number, occurrence: occurrences[number] }
       found.push(replace(edit current, Clause { place, wording: numbered.rest }))
@@ -44,12 +44,18 @@ pub fn split(document: Str, text: Str) -> List<Clause> {
 
 fn numbered_line(line: Str) -> NumberedLine? {
   (first_word, rest) = line.cut(' ')
-  NumberedLine { parts: try parts_of(first_word), has_dot: first_word.has('.'), rest: rest else "" }
+  number = first_word.trim_suffix(".")
+  NumberedLine {
+    number,
+    parts: try parts_of(number),
+    has_dot: first_word.has('.'),
+    rest: rest else "",
+  }
 }
 
 fn parts_of(number: Str) -> List<Int>? {
   var parts = List<Int>()
-  for digits in number.trim_suffix(".").split('.') {
+  for digits in number.split('.') {
     if digits.size > max_part_digits { return none }
     parts.push(Int(try digits.parse_digits(10)))
   }

@@ -18,6 +18,10 @@ test "a quantity, a date or a reference at the start of a line doesn't begin a c
   expect outline("2.1 Allow for\n{rest}") == ["2.1|Allow for {rest}"]
 }
 
+test "a number is kept as it's written" {
+  expect outline("1.0 General\n1.01 Scope") == ["1.0|General", "1.01|Scope"]
+}
+
 test "a page number doesn't begin a clause" {
   expect outline("1 Scope.\n\n2\n\nMore") == ["1|Scope. 2 More"]
 }

@@ -8,7 +8,7 @@ pub data ChangeId { revision: Size, position: Size }
 
 // `start` is the position of the revision that the row names. The changes in `settled` were made by
 // then, so the writer has seen them, and those in `pending` came later. `now` is where the row's
-// clause stands in the latest revision, or none if it has been removed.
+// clause stands in the latest revision, or none if it's gone.
 pub data Trail {
   row: Row,
   start: Size,
@@ -57,8 +57,9 @@ pub fn Index.follow(self, row: Row) -> Trail {
     }
   }
 
+  named = Place { document: row.document, number: row.clause }
   var pending = List<ChangeId>()
-  var now: Place? = Place { document: row.document, number: row.clause }
+  var now: Place? = named
   places = Set.of(covered)
   for revision in start + 1..@revisions.size {
     step = @revisions[revision].forward
@@ -66,7 +67,13 @@ pub fn Index.follow(self, row: Row) -> Trail {
       pending.push(ChangeId { revision, position })
     }
 
-    if now is some(place) and not section.is_document() { now = step.destination(place) }
+    if now is some(place) { now = step.destination(place) }
+  }
+
+  // A document, or a section with no heading, has no clause of its own to follow. Its name is good
+  // for as long as some of its clauses are still there.
+  if section.is_document() or not covered.has(named) {
+    now = if places.any(place => sections_of(place).has(section)) { named } else { none }
   }
 
   Trail { row, start, settled, pending, now }
@@ -77,20 +84,17 @@ type Section { document: Text, number: Text }
 
 fn Section.is_document(self) -> Bool { @number.is_empty() }
 
-// Clause 3.2 is in the sections 3.2 and 3, and in its document.
+// Clause 3.2 is in its document, and in the sections 3.2 and 3, which some buyers write as 3.0.
 fn sections_of(place: Place) -> List<Section> {
-  var sections: List<Section> = [Section { document: place.document, number: "" }]
+  var numbers: List<Text> = [""]
   for at, byte in place.number.bytes {
     if byte == '.' {
-      sections.push(Section { document: place.document, number: place.number[..at] })
+      numbers.append(["{place.number[..at]}", "{place.number[..at]}.0"])
     }
   }
 
-  if not place.number.is_empty() {
-    sections.push(Section { document: place.document, number: place.number })
-  }
-
-  sections
+  numbers.push_unique(place.number)
+  numbers.map(number => Section { document: place.document, number })
 }
 
 // One revision's changes, to be made or else undone. The maps hold positions in `targets`.

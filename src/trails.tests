@@ -47,6 +47,18 @@ test "an answer to a section hears of its subclauses, including new ones and tho
   expect pending(versions, "0", "1") == "1:1>2 1:>2.1 1:1.1>3.1 2:2.1>2.1 2:3.1>3.1"
 }
 
+test "a heading that's numbered 1.0 covers clause 1.1" {
+  expect pending(["1.0 Roof, 1.1 Clay", "1.0 Roof, 1.1 Slate, 1.2 Gutters"], "0", "1.0")
+    == "1:1.1>1.1 1:>1.2"
+}
+
+test "a section with no heading is followed by its clauses, and loses its number when they leave" {
+  versions: [Str] = ["1.1 Lay clay tiles", "1.1 Lay slate tiles", "1.1 Site, 2.1 Lay slate tiles"]
+  expect pending(versions, "0", "1") == "1:1.1>1.1 2:1.1>2.1"
+  expect Index(revisions_of(versions[..2])).follow(row("0", "1")).now?.number == "1"
+  expect Index(revisions_of(versions)).follow(row("0", "1")).now is none
+}
+
 test "clause 1 doesn't cover clause 10 or 11.1" {
   expect pending(["1 Roof, 10 Walls", "1 Roof, 10 Walls too, 11.1 Doors"], "0", "1") == ""
 }
