@@ -42,3 +42,16 @@ test "a history reads back as it was saved" {
   history = history_of([(1, "1 Site, 2 Scope"), (2, "1 Scope of work")])
   expect json.decode_saved<History>(json.encode(history)) == history
 }
+
+test "a closing date at the edge of the calendar is refused, or else can be saved" {
+  closes =
+    each("9999-12-31T23:59:59-23:00", "0000-01-01T00:00:00+23:00", "9999-12-31T23:59:59.9999Z")
+  files: [(Str, Str)] = [("spec.txt", "1 Scope")]
+  usual = samples.notice(0, files)
+  sent = json.encode(usual).replace("{usual.closes}", closes)
+  expect sent.contains(closes)
+  if json.try_decode<Notice>(sent) is some(notice) {
+    history = start(samples.amendment_of(notice, files), now)
+    expect json.decode_saved<History>(json.encode(history)) == history
+  }
+}
