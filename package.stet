@@ -6,3 +6,4 @@ limits src/main.stet
   may read $1/config.json, $1/answers.csv
   may edit $1/saved, $1/lists
   only src/portal may use settings.Secret.expose, web.allow_credential_headers
+  only src/folder may use files except files.read
