@@ -10,6 +10,8 @@
   amendment its number comes from, and the watcher follows the clause from there.
 - **Who is affected by a clause that no answer addresses?** No writer is, so it goes on a list of
   its own.
+- **Does a change stay on a list forever?** No. It stays until its row in the table is updated, and
+  it goes with an answer that's handed to another writer.
 
 ## Rules that must always hold
 1. A sign-in page, a partial download or half an amendment is never taken for an amended tender.
@@ -19,3 +21,37 @@
 5. My answer stays tied to its clause, however often that's renumbered.
 6. A tender is never checked less often because its closing date has come nearer.
 7. A portal that's slow or down doesn't hold up the others.
+
+## Other rules
+Clauses
+- A clause begins at a line that starts with a number such as 3, 3. or 3.2.1, unless that looks like
+  a wrapped sentence, a date or a page number. Items such as (a) are part of their clause.
+- Spacing and line breaks aren't wording. Case, punctuation and a renumbered cross-reference are.
+- Text before the first clause is compared as one clause, under the document's name.
+- A file that isn't UTF-8 text, such as a PDF, is only reported as changed, to rows for the whole file.
+- If a document uses a number twice, a row with that number covers both clauses.
+- A clause is reworded if it shares half of its words with a new one, or is replaced where it stands.
+  Otherwise it's removed, and the new one is added.
+
+Amendments
+- The first version that the watcher sees is its starting point. If it misses an amendment, those
+  changes are listed under the next one that it sees.
+- A change that's made without raising the number is a reissue, named 2r1, 2r2 and so on.
+- A notice with a lower number than one already recorded is ignored, and logged.
+
+Lists
+- A new closing date goes to every writer on that tender.
+- A row for 3 or 3.0 covers 3.1, including one that's added later or moves elsewhere. A row for 3.1
+  doesn't hear of a change to 3's own text. If 3 has no heading, a new 3.4 is unassigned.
+- A clause that only moved, and that no answer addresses, is on no list.
+- A row that names an unknown tender, amendment or clause is marked NOT WATCHED on its writer's list.
+- Writers' names ignore case. A writer who has left the table has their list removed.
+- A table with a mistake stops the watcher from starting. Once it's running, the last good one is used.
+
+Portals
+- A tender is checked at a 200th of the time that's left. From an hour after it closes, that's hourly.
+- A check that fails, or finds an unfinished amendment, is repeated after 1, 2, 4… minutes, but never
+  later than usual. A Retry-After is obeyed for up to an hour.
+- One portal's tenders are checked in turn. Its session is renewed every 10 minutes.
+- A refused sign-in is tried again after 1, 2, 4… minutes, up to an hour, to spare the account.
+- A portal's URL has to be https, unless it's on this machine. Redirects aren't followed.
