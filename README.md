@@ -63,7 +63,7 @@ demo/bid has examples of the two files that you write.
 | `GET /tenders/ID/documents/NAME` | The document. Clauses are read from UTF-8 text |
 
     {"id": "T-104", "amendment": 1, "complete": true, "closes": "2027-03-19T12:00:00Z",
-     "documents": [{"name": "spec.txt", "size": 367, "sha256": "…"}]}
+     "documents": [{"name": "spec.txt", "size": 355, "sha256": "…"}]}
 
 ## What's proved, and what's tested
 Proved:
