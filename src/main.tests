@@ -196,6 +196,60 @@ test "a table that's wrong is refused" {
   })
 }
 
+// ## Who hears of what
+
+// Has the watcher record the school's first issue, and then one amendment.
+fn with_amended_school(rows: [Str], before: [(Str, Str)], after: [(Str, Str)], scene: fn()) {
+  with_portals(() => {
+    write_file("bid/answers.csv", "{answer_table.lines()[0]}\n{rows.join("\n")}")
+    Peers.publish("county", samples.notice(0, before), before)
+    expect check_once().exit_code == 0
+    Peers.publish("county", samples.notice(1, after), after)
+    expect check_once().exit_code == 0
+    scene()
+  })
+}
+
+const notices = """
+  8 Notices
+
+  8.1 The Contractor shall reply within
+  10 Working Days, by post.
+
+  9 Roof
+
+  10 Payment
+  """
+
+const notice_rows: [Str] = ["school,0,spec.txt,8.1,Replies,ann", "school,0,spec.txt,10,Terms,bo"]
+
+test "a line that's wrapped before a quantity doesn't take a change from its writer" {
+  before = notices.replace("\n\n", each("\n\n", "\n"))
+  after = before.replace("post", "email")
+  with_amended_school(notice_rows, [("spec.txt", before)], [("spec.txt", after)], () => {
+    expect entries("ann") == ["Reworded: spec.txt 8.1"]
+    expect entries("bo").is_empty() and entries("_unassigned").is_empty()
+  })
+}
+
+test "a line that's wrapped before a reference doesn't take a change from its writer" {
+  gap = each("\n\n", "\n")
+  before = "4.1 Repairs are as in clause\n4.2. The Contractor pays by post.{gap}4.2 Mend leaks."
+  after = before.replace("post", "email")
+  rows: [Str] = ["school,0,spec.txt,4.1,Costs,ann", "school,0,spec.txt,4.2,Repairs,bo"]
+  with_amended_school(rows, [("spec.txt", before)], [("spec.txt", after)], () => {
+    expect entries("ann") == ["Reworded: spec.txt 4.1"]
+    expect entries("bo").is_empty() and entries("_unassigned").is_empty()
+  })
+}
+
+test "an amendment that only rewraps the lines is on no list" {
+  after = notices.replace("within\n10 Working", "within 10\nWorking")
+  with_amended_school(notice_rows, [("spec.txt", notices)], [("spec.txt", after)], () => {
+    expect ["ann", "bo", "_unassigned"].all(reader => entries(reader).is_empty())
+  })
+}
+
 // ## A watcher that keeps running
 
 // Publishes the first issue of a tender, which closes this long after the scene begins.
