@@ -1,3 +1,5 @@
+import sim
+
 fn outline(text: Str) -> List<Text> {
   split("spec", text).map(clause => "{clause.place.number}|{clause.wording}")
 }
@@ -77,3 +79,62 @@ test "no word is lost, and no two clauses share a place" (pieces: List<Piece>) {
 }
 
 test "any text can be split" (text: Text) { _ = split("spec", text) }
+
+// ## A model in which the buyer knows where each clause begins
+
+// How a clause's number follows from the one before.
+type Advance = subclause | section | section_after_gap | section_without_heading
+
+// A number in a sentence, which looks like the start of a clause if the line breaks before it.
+type Figure = own_clause | next_clause | own_section | later_section(Lead)
+type Lead = Int where 1 <= it <= 3
+
+// A clause with no figures is a heading, and has no full stop.
+type Draft { advance: Advance, figures: Figures, has_blank_line: Bool }
+type Figures = List<Figure> where it.size <= 4
+type Drafts = List<Draft> where it.size <= 8
+
+type Number { section: Int, subclause: Int = 0 }
+
+fn Number.written(self) -> Text {
+  if @subclause == 0 { "{@section}" } else { "{@section}.{@subclause}" }
+}
+
+fn Number.then(self, advance: Advance) -> Number {
+  match advance {
+    :subclause => Number { ..self, subclause: @subclause + 1 }
+    :section => Number { section: @section + 1 }
+    :section_after_gap => Number { section: @section + 2 }
+    :section_without_heading => Number { section: @section + 1, subclause: 1 }
+  }
+}
+
+// README.md's limit leaves out a number that falls between the clause's own and the next one's.
+fn sentence(figure: Figure, own: Number, next: Number) -> Text {
+  match figure {
+    :own_clause => "See clause {own.written()}. The Contractor pays."
+    :next_clause => "See clause {next.written()}. The Contractor pays."
+    :own_section => "Reply within {own.section} Working Days."
+    :later_section(lead) => "Reply within {next.section + lead} Working Days."
+  }
+}
+
+test "each word stays in its own clause, wherever the lines break" (drafts: Drafts) {
+  var text = "", expected = List<Text>(), own = Number { section: 1 }
+  for draft in drafts {
+    next = own.then(draft.advance)
+    sentences = draft.figures.map(figure => sentence(figure, own, next))
+    wording = if sentences.is_empty() { "Roof" } else { sentences.join(" ") }
+    expected.push("{own.written()}|{wording}")
+
+    text.add(own.written())
+    for at, word in wording.words().list() {
+      text.add(if at > 0 and Sim.below(2) == 0 { "\n{word}" } else { " {word}" })
+    }
+
+    text.add(if draft.has_blank_line { "\n\n" } else { "\n" })
+    own = next
+  }
+
+  expect outline("{text}{own.written()} End") == expected + ["{own.written()}|End"]
+}
