@@ -21,11 +21,18 @@
 5. My answer stays tied to its clause, however often that's renumbered.
 6. A tender is never checked less often because its closing date has come nearer.
 7. A portal that's slow or down doesn't hold up the others.
+8. A change to my clause reaches my list, wherever the lines break, within README.md's limit.
 
 ## Other rules
 Clauses
 - A clause begins at a line that starts with a number such as 3, 3. or 3.2.1, unless that looks like
   a wrapped sentence, a date or a page number. Items such as (a) are part of their clause.
+- A line is unfinished unless it's blank, or ends in one of `. : ; ? !`, "; and" or "; or". If
+  no word in it begins with a small letter, as in "8 Notices", it may be a heading, and a subclause
+  straight under it isn't taken for a wrapped line.
+- If either of two lines could be the wrapped one, the first keeps its clause, unless it follows
+  what can't be a heading, and has the higher number or is the only one with a full stop after its
+  number.
 - Spacing and line breaks aren't wording. Case, punctuation and a renumbered cross-reference are.
 - Text before the first clause is compared as one clause, under the document's name.
 - A file that isn't UTF-8 text, such as a PDF, is only reported as changed, to rows for the whole file.

@@ -54,6 +54,24 @@ demo/bid has examples of the two files that you write.
   Somebody should read it.
 - **saved/** has each tender's history, from which the lists are made.
 
+## Wrapped lines
+A sentence can wrap so that a line starts with "10 Working Days" or "4.2. The Contractor". A
+numbered line that follows an unfinished sentence doesn't begin a clause if the next clause's number
+is higher than that of the clause above, and no higher than the line's own.
+
+**The limit.** Such a line can still be read as a clause, and take the rest of its clause's changes
+to another list, if:
+- its number fits between its neighbors', as "9 Working Days" does between 8.1 and 9.1 or 10
+- it's before a document's first clause, in its last, or in the last before the numbers start again
+- it follows a blank line, a full stop, a colon or the like, so that the sentence looks finished
+- the next clause could just as well be the wrapped line, as when "9 Working Days" has no full stop
+  and is straight above "9 Roof"
+- no word in the line above it begins with a small letter, so that it looks like a heading
+
+The other way round, a real clause that follows an unfinished line can be read as part of the one
+above, if a number that's repeated or out of order comes next. A row for the whole document hears of
+the change in all these cases.
+
 ## What a portal has to offer
 | Request | Response |
 |-|-|
@@ -81,7 +99,8 @@ Proved:
 
 Only tested:
 - Splitting text into clauses, and choosing which clause became which when one was reworded or
-  several read alike. These are judgments, and an odd document can mislead them.
+  several read alike. These are judgments, and an odd document can mislead them. Splitting is tried
+  on generated documents, with their lines broken at random.
 - That an unchanged clause isn't reported, and following an answer through renumbering, which is
   compared with a model.
 - Sessions, portals that hang, and each change being listed once despite kills, power cuts, a

@@ -10,31 +10,37 @@ pub data Place { document: Text, number: Text, occurrence: Int = 1 }
 pub data Clause { place: Place, wording: Text }
 
 // A line that begins with something like 3, 3. or 3.2.1, which may or may not begin a clause.
-type NumberedLine { number: Str, parts: List<Int>, has_dot: Bool, rest: Str }
+type NumberedLine {
+  position: Size,
+  number: Str,
+  parts: List<Int>,
+  has_dot: Bool,
+  has_final_dot: Bool,
+  rest: Str,
+  line_above: Str,
+}
 
 const max_part_digits = 3  // A longer number is a year or an amount.
 const punctuation = ascii_set(".,;:)")
 
 // Every word of the text ends up in a clause, so a misread number can't hide a change.
 pub fn split(document: Str, text: Str) -> List<Clause> {
+  normalized = unicode.nfc(text.trim_prefix("\u{feff}"))
+  lines = normalized.lines().map(line => unicode.words(line).join(" "))
+  starts = Map.of(clause_starts(lines), start => (start.position, start))
+
   var found = List<Clause>(), occurrences = Map<Text, Int>()
   var current = Clause { place: Place { document, number: "" }, wording: "" }
-  var current_parts = List<Int>(), line_above = ""
-
-  for raw_line in unicode.nfc(text.trim_prefix("\u{feff}")).lines() {
-    line = unicode.words(raw_line).join(" ")
-    if numbered_line(line) is some(numbered) and numbered.begins_clause(current_parts, line_above) {
-      number = numbered.number
+  for position, line in lines {
+    if starts.get(position) is some(start) {
+      number = start.number
       occurrences.increment(number)
       place = Place { document, number, occurrence: occurrences[number] }
-      found.push(replace(edit current, Clause { place, wording: numbered.rest }))
-      current_parts = numbered.parts
+      found.push(replace(edit current, Clause { place, wording: start.rest }))
     } else if not line.is_empty() {
       if not current.wording.is_empty() { current.wording.push(' ') }
       current.wording.add(line)
     }
-
-    line_above = line
   }
 
   found.push(current)
@@ -42,14 +48,37 @@ pub fn split(document: Str, text: Str) -> List<Clause> {
   found
 }
 
-fn numbered_line(line: Str) -> NumberedLine? {
-  (first_word, rest) = line.cut(' ')
+fn clause_starts(lines: [Text]) -> List<NumberedLine> {
+  // The starts after the first `settled` each follow an unfinished line, so the next clause may yet
+  // show that they're only wrapped. Their numbers rise.
+  var starts = List<NumberedLine>(), settled = 0
+  for position in 0..lines.size {
+    line = numbered_line(lines, position) else continue
+    lower = settled + starts[settled..].partition_point(start => start.parts < line.parts)
+    if lower < starts.size and line.shows_wrapped(starts[lower..], starts[lower - 1].parts) {
+      starts.truncate(lower)
+    } else if not line.begins_clause(starts.last()?.parts else []) {
+      continue
+    }
+
+    if starts.is_empty() or ends_passage(line.line_above) { settled = starts.size + 1 }
+    starts.push(line)
+  }
+
+  starts
+}
+
+fn numbered_line(lines: [Text], position: Size) -> NumberedLine? {
+  (first_word, rest) = lines[position].cut(' ')
   number = first_word.trim_suffix(".")
   NumberedLine {
+    position,
     number,
     parts: try parts_of(number),
     has_dot: first_word.has('.'),
+    has_final_dot: first_word.ends_with("."),
     rest: rest else "",
+    line_above: if position == 0 { "" } else { lines[position - 1] },
   }
 }
 
@@ -65,15 +94,40 @@ fn parts_of(number: Str) -> List<Int>? {
 
 // A wrapped sentence can put "30 days" or "2.5 metres" at the start of a line, so a number alone
 // isn't enough. A clause shows at least two of three signs.
-fn NumberedLine.begins_clause(self, previous: [Int], line_above: Str) -> Bool {
-  if @has_dot and line_above.is_empty() { return true }
+fn NumberedLine.begins_clause(self, previous: [Int]) -> Bool {
+  if @has_dot and @line_above.is_empty() { return true }
 
   has_capital = @rest.chars.first() is some(c) and not unicode.is_lower(c) and not c.is_digit()
   is_date = time.month_names.has(@rest.cut(' ').0.trim_chars(punctuation))
   if not @has_dot and (is_date or not has_capital) { return false }
 
-  signs = [has_capital, ends_passage(line_above), comes_soon_after(@parts, previous)]
+  signs = [has_capital, ends_passage(@line_above), comes_soon_after(@parts, previous)]
   signs.count(sign => sign) >= 2
+}
+
+// A line that follows an unfinished sentence is only wrapped if the next clause's number is higher
+// than that of the clause above, and no higher than its own. `suspects` are the lines between the
+// clause `above` and this one, whose numbers are no lower than this one's.
+fn NumberedLine.shows_wrapped(self, suspects: [NumberedLine], above: [Int]) -> Bool {
+  require not suspects.is_empty()
+
+  if @parts <= above or not @begins_clause(above) { return false }
+  first = suspects[0]
+  is_alone = suspects.size == 1
+  is_clause_anyway = @begins_clause(suspects[suspects.size - 1].parts)
+
+  // What looks like a heading may be the start of a sentence, such as "8.1 Within".
+  if looks_like_heading(first.line_above) {
+    return is_clause_anyway and is_alone and not first.parts.starts_with(above)
+  }
+
+  // If this line could be the wrapped one instead, the suspect has to be the odder of the two.
+  is_odder = first.parts > @parts or (first.has_final_dot and not @has_final_dot)
+  is_clause_anyway or (is_alone and is_odder)
+}
+
+fn looks_like_heading(line: Str) -> Bool {
+  not line.words().any(word => word.chars.first() is some(c) and unicode.is_lower(c))
 }
 
 const passage_endings: [Str] = [".", ":", ";", "?", "!", "; and", "; or"]

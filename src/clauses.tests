@@ -20,6 +20,36 @@ test "a quantity, a date or a reference at the start of a line doesn't begin a c
   expect outline("2.1 Allow for\n{rest}") == ["2.1|Allow for {rest}"]
 }
 
+fn numbers(text: Str) -> Text {
+  split("spec", text).map(clause => clause.place.number).join(" ")
+}
+
+test "the next clause shows that a line is wrapped" {
+  (text, expected) = each(
+    ("8.1 Reply within\n10 Working Days\n9 Roof\n10 Payment", "8.1 9 10"),
+    ("8.1 Reply within\n9 Working Days or\n10 Calendar Days.\n9 Roof", "8.1 9"),
+    ("8.1 reply within\n10 Working Days; and\n8.2 pay.", "8.1 8.2"),
+    ("8 Notices\n8.1 Within\n10 Working Days, reply.\n9 Roof", "8 8.1 9"),
+    ("4.1 As in clause\n4.2. The Contractor pays\n4.2 Mend leaks", "4.1 4.2"),
+    ("4 As in Clause\n4.1. The Contractor pays.\n4.1 Mend leaks", "4 4.1"),
+  )
+  expect numbers(text) == expected
+}
+
+test "a clause under a heading, after a gap or before a schedule isn't taken for a wrapped line" {
+  (text, expected) = each(
+    ("8 Notices\n8.1 Reply.\n8.1 Sign it.", "8 8.1 8.1"),
+    ("8 Terms of payment\n8.1 Pay as in this clause\n8.1. The County pays.", "8 8.1"),
+    ("1 Lay clay tiles\n2 Pay within\n2 Working Days\n3 Give a bond", "1 2 3"),
+    ("1 Scope\n3 Pay within\n2 Working Days.\n4 Roof", "1 3 4"),
+    ("1 Lay tiles\n2 Pay on time\n3 Keep clear by:\n1.5 metres", "1 2 3"),
+    ("1 Lay tiles\n2 Pay on time\n\nSchedule\n\n1 Drawings\n2 Plans", "1 2 1 2"),
+    ("1 Scope\n1.1 Lay tiles\n2 Price\n\nSchedule\n\n1.1 Drawings", "1 1.1 2 1.1"),
+    ("School roof\n1 Scope.\n\nSchedule\n\n1 Drawings", " 1 1"),
+  )
+  expect numbers(text) == expected
+}
+
 test "a number is kept as it's written" {
   expect outline("1.0 General\n1.01 Scope") == ["1.0|General", "1.01|Scope"]
 }
