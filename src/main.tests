@@ -250,6 +250,35 @@ test "an amendment that only rewraps the lines is on no list" {
   })
 }
 
+const drawings: [(Str, Str)] = [
+  ("bid.txt", "1 Scope"),
+  ("roof.pdf", "%PDF-roof A"),
+  ("walls.pdf", "%PDF-walls A"),
+]
+
+const drawing_rows: [Str] = ["school,0,roof.pdf,,Roof,ann", "school,0,walls.pdf,,Walls,bo"]
+
+test "a new drawing isn't passed off as a change to another" {
+  after: [(Str, Str)] = [
+    ("bid.txt", "1 Scope"),
+    ("drains.pdf", "%PDF-drains A"),
+    ("roof.pdf", "%PDF-roof B"),
+    ("walls.pdf", "%PDF-walls B"),
+  ]
+  with_amended_school(drawing_rows, drawings, after, () => {
+    expect entries("ann") == ["Reworded: roof.pdf"] and entries("bo") == ["Reworded: walls.pdf"]
+    expect entries("_unassigned") == ["Added: drains.pdf"]
+  })
+}
+
+test "a drawing that's withdrawn isn't taken for one that has changed" {
+  after: [(Str, Str)] = [("bid.txt", "1 Scope"), ("walls.pdf", "%PDF-walls B")]
+  with_amended_school(drawing_rows, drawings, after, () => {
+    expect entries("ann") == ["Removed: roof.pdf"] and entries("bo") == ["Reworded: walls.pdf"]
+    expect entries("_unassigned").is_empty()
+  })
+}
+
 // ## A watcher that keeps running
 
 // Publishes the first issue of a tender, which closes this long after the scene begins.
