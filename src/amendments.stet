@@ -3,7 +3,7 @@
 import codec
 import json { Json }
 import sha256
-import ./clauses { Clause, Place }
+import ./clauses { Clause }
 
 // The tender as it was first issued is amendment 0.
 pub type Number = Int where it >= 0
@@ -38,9 +38,7 @@ pub fn verify(listing: Listing, body: [u8]) -> Document? {
     return Document { listing, clauses: clauses.split(listing.name, text) }
   }
 
-  // A drawing has no clauses, but those who rely on it still have to hear that it has changed.
-  place = Place { document: listing.name, number: "" }
-  Document { listing, clauses: [Clause { place, wording: "(not plain text; SHA-256 {checksum})" }] }
+  Document { listing, clauses: [clauses.binary(listing.name, checksum)] }
 }
 
 fn readable_text(body: [u8]) -> Str? {

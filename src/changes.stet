@@ -27,6 +27,18 @@ pub fn compare(before: [Clause], after: [Clause]) -> List<Change> {
     every coming in result { not is_same_wording(going, coming) }
   }
 
+  // A file that isn't text is never said to have been changed into, or from, another document.
+  claim every change in result {
+    if change is :reworded(earlier, later) and (earlier.is_binary() or later.is_binary()) {
+      earlier.place.document == later.place.document
+    }
+  }
+
+  // Nor is it said to be removed while a file of the same name is added.
+  claim every going in result {
+    every coming in result { not is_same_file(going, coming) }
+  }
+
   pairs = pairing.pair(before, after)
   var found = List<Change>()
   for j, later in after {
@@ -106,6 +118,14 @@ spec fn is_same_wording(going: Change, coming: Change) -> Bool {
   going is :removed(earlier) | :reworded(earlier, _)
     and coming is :added(later) | :reworded(_, later)
     and earlier.wording == later.wording
+}
+
+spec fn is_same_file(going: Change, coming: Change) -> Bool {
+  going is :removed(earlier)
+    and coming is :added(later)
+    and earlier.is_binary()
+    and later.is_binary()
+    and earlier.place.document == later.place.document
 }
 
 // Where the clause stood before the change.

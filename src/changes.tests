@@ -1,5 +1,6 @@
 import sim
 import ./clauses
+import ./samples
 
 // Compares two documents, which are written with a comma between clauses.
 fn summary(before: Str, after: Str) -> Text {
@@ -147,4 +148,56 @@ test "making the changes by hand gives the amended tender" (
   }
 
   expect kept == Map.of(numbered(now), clause => (clause.place, clause.wording))
+}
+
+// ## Files that aren't text
+
+table FileName | text: Str {
+  drains       | "drains"
+  plan         | "plan"
+  roof         | "roof"
+  walls        | "walls"
+}
+
+// With so few contents, two files are often twins. The note reads much like a drawing's clause.
+table Contents | body: Str                     | is_text: Bool {
+  first        | "%PDF-1"                      | false
+  second       | "%PDF-2"                      | false
+  third        | "\u{0}3"                      | false
+  scope        | "1 Scope"                     | true
+  note         | "Not plain text: see SHA-256" | true
+}
+
+fn clauses_of(folder: Map<Text, Contents>) -> List<Clause> {
+  files = [("bid", "1 Price")] + folder.keys().map(name => (name[..], folder[name].body))
+  samples.amendment_of(samples.notice(0, files), files).clauses()
+}
+
+test "a file that isn't text is known by its bytes or else by its name" (
+  was: List<(FileName, Contents)>,
+  now: List<(FileName, Contents)>,
+) {
+  before = Map.of(was, ((name, contents)) => ("{name.text}", contents))
+  after = Map.of(now, ((name, contents)) => ("{name.text}", contents))
+  found = compare(clauses_of(before), clauses_of(after))
+  for name, contents in before {
+    if contents.is_text { continue }
+    own = found.filter(change => change.source()?.document == name)
+    if after.get(name) == contents {
+      expect own.is_empty()
+      continue
+    }
+
+    expect own.size == 1
+    match own[0] {
+      :moved(_, to) => expect after[to.document] == contents
+      :reworded(_, later) => expect later.place.document == name
+      else => {
+        // A name that has gone is only removed if there aren't enough new names for its bytes.
+        new_names = after.count((other, body) => body == contents and not before.has(other))
+        gone_names = before.count((other, body) => body == contents and not after.has(other))
+        expect after.has(name) or gone_names > new_names
+      }
+    }
+  }
 }

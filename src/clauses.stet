@@ -9,6 +9,19 @@ pub data Place { document: Text, number: Text, occurrence: Int = 1 }
 // `wording` leaves out the clause's number and its subclauses, and has one space between words.
 pub data Clause { place: Place, wording: Text }
 
+// Saved histories have this wording, and nothing else to show that a file wasn't text.
+const binary_prefix = "(not plain text; SHA-256 "
+
+// A drawing has no clauses, but those who rely on it still have to hear that it has changed. So one
+// clause stands for the whole of a file that isn't text.
+pub fn binary(document: Str, checksum: Str) -> Clause {
+  Clause { place: Place { document, number: "" }, wording: "{binary_prefix}{checksum})" }
+}
+
+pub fn Clause.is_binary(self) -> Bool {
+  @place.number.is_empty() and @wording.starts_with(binary_prefix)
+}
+
 // A line that begins with something like 3, 3. or 3.2.1, which may or may not begin a clause.
 type NumberedLine {
   position: Size,
