@@ -22,6 +22,7 @@
 6. A tender is never checked less often because its closing date has come nearer.
 7. A portal that's slow or down doesn't hold up the others.
 8. A change to my clause reaches my list, wherever the lines break, within README.md's limit.
+9. A new drawing is never passed off as a change to another.
 
 ## Other rules
 Clauses
@@ -36,6 +37,10 @@ Clauses
 - Spacing and line breaks aren't wording. Case, punctuation and a renumbered cross-reference are.
 - Text before the first clause is compared as one clause, under the document's name.
 - A file that isn't UTF-8 text, such as a PDF, is only reported as changed, to rows for the whole file.
+  Identical bytes under a new name are only moved. Otherwise it's compared only with the file of its
+  own name, so one with a new name and new bytes is added, and the old one is removed.
+- Of several such files with the same bytes, one that keeps its name and bytes hasn't moved, and a
+  new name is matched first with a name that has gone.
 - If a document uses a number twice, a row with that number covers both clauses.
 - A clause is reworded if it shares half of its words with a new one, or is replaced where it stands.
   Otherwise it's removed, and the new one is added.

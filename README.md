@@ -90,6 +90,9 @@ Proved:
 - In comparing two sets of clauses, a move always has identical wording and a rewording never does.
   No wording is reported both as lost from one clause and as gained by another. Every clause that
   isn't in both sets, with the same number and wording, is reported.
+- In that comparison, a file that isn't text is never reported as reworded into or from another
+  document, nor as removed while such a file of the same name is added. Telling which files aren't
+  text, and which of several identical ones was renamed, are only tested.
 - Seeing the latest notice again, or one with a lower number, adds nothing to a history, and
   recording an amendment never alters the earlier ones.
 - Each change that was found to touch a writer's answers gets exactly one entry for that writer, and

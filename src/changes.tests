@@ -201,3 +201,18 @@ test "a file that isn't text is known by its bytes or else by its name" (
     }
   }
 }
+
+test "files with the same bytes are told apart by their names" {
+  before = [clauses.binary("east", "1"), clauses.binary("west", "1")]
+  after = [clauses.binary("east", "2"), clauses.binary("west-2", "1")]
+  expect compare(before, after)
+    == [:reworded(before[0], after[0]), :moved(before[1].place, after[1].place)]
+
+  now_text = clauses.split("east", "1 Scope") + [after[1]]
+  expect compare(before, now_text).has(:moved(before[1].place, after[1].place))
+}
+
+test "a file with both a new name and new bytes is added, and the old one is removed" {
+  (was, now) = (clauses.binary("roof", "1"), clauses.binary("roof-2", "2"))
+  expect compare([was], [now]) == [:added(now), :removed(was)]
+}

@@ -26,6 +26,9 @@ pub fn pair(before: [Clause], after: [Clause]) -> Pairing {
     }
   }
 
+  claim result.keeps_binaries_apart(before, after)
+  claim result.has_no_free_namesakes(before, after)
+
   var pairing = Pairing {
     successors: List.filled_by(before.size, _ => none),
     predecessors: List.filled_by(after.size, _ => none),
@@ -35,10 +38,12 @@ pub fn pair(before: [Clause], after: [Clause]) -> Pairing {
   before_wordings = before.map(clause => clause.wording)
   after_wordings = after.map(clause => clause.wording)
   pairing.link_unique_keys(before_wordings, after_wordings)
+  pairing.link_twin_binaries(before, after)
   pairing.link_repeated_wordings(before, after)
   pairing.link_equal_keys(before_wordings, after_wordings)
 
   pairing.link_similar(before, after)
+  pairing.link_changed_binaries(before, after)
   pairing.link_replacements(before, after)
   pairing
 }
@@ -76,6 +81,29 @@ spec fn Pairing.fits(self, before_size: Int, after_size: Int) -> Bool {
 spec fn Pairing.only_has_identical(self, before: [Clause], after: [Clause]) -> Bool {
   @fits(before.size, after.size) and every i, successor in @successors {
     if successor is some(j) { before[i].wording == after[j].wording }
+  }
+}
+
+// Whether each file that isn't text is only paired with identical bytes, or under its own name.
+spec fn Pairing.keeps_binaries_apart(self, before: [Clause], after: [Clause]) -> Bool {
+  @fits(before.size, after.size) and every i, successor in @successors {
+    if successor is some(j) and (before[i].is_binary() or after[j].is_binary()) {
+      before[i].wording == after[j].wording or before[i].place.document == after[j].place.document
+    }
+  }
+}
+
+// Whether, of any two such files with the same name, at least one has a partner.
+spec fn Pairing.has_no_free_namesakes(self, before: [Clause], after: [Clause]) -> Bool {
+  @fits(before.size, after.size) and every i, earlier in before {
+    every j, later in after {
+      if @successors[i] is none
+          and @predecessors[j] is none
+          and earlier.is_binary()
+          and later.is_binary() {
+        earlier.place.document != later.place.document
+      }
+    }
   }
 }
 
@@ -234,10 +262,50 @@ fn nearest(marks: [Size?]) -> List<Neighbors> {
   found
 }
 
+// ## Files that aren't text
+
+type Side = before | after
+
+// A part of a key that keeps it from matching the other side's, unless both clauses are binaries.
+fn unless_binary(clause: Clause, side: Side) -> Side? {
+  if clause.is_binary() { none } else { side }
+}
+
+// Among files with the same bytes, one that's still there under its name hasn't moved, and a name
+// that has gone is the likeliest source of one that's new.
+fn Pairing.link_twin_binaries(edit self, before: [Clause], after: [Clause]) {
+  proved require @only_has_identical(before, after)
+  claim @only_has_identical(before, after)
+
+  kept_names = document_names(before).intersection(document_names(after))
+  @link_equal_keys(twin_keys(before, :before, kept_names), twin_keys(after, :after, kept_names))
+}
+
+fn document_names(all: [Clause]) -> Set<Text> { Set.of(all.map(clause => clause.place.document)) }
+
+fn twin_keys(all: [Clause], side: Side, kept_names: Set<Text>) -> List<(Text, Text?, Side?)> {
+  all.map(clause => {
+    name: Text? = if kept_names.has(clause.place.document) { clause.place.document } else { none }
+    (clause.wording, name, unless_binary(clause, side))
+  })
+}
+
+fn Pairing.link_changed_binaries(edit self, before: [Clause], after: [Clause]) {
+  proved require @keeps_binaries_apart(before, after)
+  claim keeps_pairs(old self, self) and @keeps_binaries_apart(before, after)
+  claim @has_no_free_namesakes(before, after)
+
+  @link_equal_keys(
+    before.map(clause => (clause.place.document, unless_binary(clause, :before))),
+    after.map(clause => (clause.place.document, unless_binary(clause, :after))),
+  )
+}
+
 // ## Recognizing a clause in new words
 
 fn Pairing.link_similar(edit self, before: [Clause], after: [Clause]) {
-  claim keeps_pairs(old self, self)
+  proved require @keeps_binaries_apart(before, after)
+  claim keeps_pairs(old self, self) and @keeps_binaries_apart(before, after)
 
   (around_before, around_after) = @neighbors()
   later = free_positions(@predecessors)
@@ -256,13 +324,17 @@ fn Pairing.link_similar(edit self, before: [Clause], after: [Clause]) {
     similarity.Sought { position: i, hints }
   })
 
-  for (i, j) in similarity.alike(before, sought, after, later) { @link(i, j) }
+  // A binary's wording says nothing of what's in it, and is much like any other's.
+  for (i, j) in similarity.alike(before, sought, after, later) {
+    if not before[i].is_binary() and not after[j].is_binary() { @link(i, j) }
+  }
 }
 
 // A clause that was rewritten outright is known by standing between the same two neighbors, if it
 // has kept its number or nothing else stands there.
 fn Pairing.link_replacements(edit self, before: [Clause], after: [Clause]) {
-  claim keeps_pairs(old self, self)
+  proved require @keeps_binaries_apart(before, after)
+  claim keeps_pairs(old self, self) and @keeps_binaries_apart(before, after)
 
   (around_before, around_after) = @neighbors()
   @link_unique_keys(
