@@ -96,3 +96,61 @@ test "a buyer's control codes don't reach a list" {
   revisions = samples.revisions_of(["1 Scope", "1 Scope, 2 Clear\u{1b}[2J"])
   expect lists_for(revisions, "")["_unassigned.txt"].contains("Clear\u{fffd}[2J")
 }
+
+// ## What to do with a row
+
+// The last line of Ann's list, when her only row is for this document and clause of amendment 0.
+fn advice(revisions: [Revision], document: Str, clause: Str) -> Text {
+  text = lists_for(revisions, "school,0,{document},{clause},Method,ann")["ann.txt"]
+  "{(text.lines().last() else "").trim()}"
+}
+
+test "a row for a drawing that's renamed is given the new name" {
+  revisions = samples.revisions_of_documents([
+    [("bid.txt", "1 Scope"), ("roof.pdf", "%PDF-roof")],
+    [("bid.txt", "1 Scope"), ("roof-2.pdf", "%PDF-roof")],
+  ])
+  expect lists_for(revisions, "school,0,roof.pdf,,Roof method,ann")["ann.txt"] == """
+    Tender changes for ann
+
+    == school: amendment 1, closes 2027-03-20 12:00 UTC ==
+    No changes of wording to look at.
+
+    Amendment 1, seen 1970-01-01 00:00 UTC
+    - Only moved: roof.pdf is now roof-2.pdf
+        Answers: Roof method
+
+    When an answer is up to date, change its row in answers.csv:
+      Roof method (roof.pdf): amendment 1, roof-2.pdf
+
+    """
+}
+
+test "a row for a text document that's renamed and reworded is given the new name" {
+  revisions = samples.revisions_of_documents([
+    [("spec-a.txt", "1 Roof, 1.1 Lay clay tiles., 2 Payment")],
+    [("spec-b.txt", "1 Roof, 1.1 Lay slate tiles., 2 Payment")],
+  ])
+  expect advice(revisions, "spec-a.txt", "") == "Method (spec-a.txt): amendment 1, spec-b.txt"
+}
+
+// The advice for section 2, which has no heading, after amendments that leave clause 1.1 alone.
+fn advice_for_section(amended: [Str]) -> Text {
+  texts =
+    (["2.1 Lay tiles., 2.2 Fix gutters."] + amended).map(rest => "1.1 Build the hall., {rest}")
+  advice(samples.revisions_of(texts.map(text => text[..])), "spec.txt", "2")
+}
+
+test "a row for a section with no heading is given the number that its clauses stand beneath" {
+  expect advice_for_section(["2.1 Wear hard hats., 3.1 Lay tiles., 3.2 Fix gutters."])
+    == "Method (spec.txt 2): amendment 1, spec.txt 3"
+  expect advice_for_section([
+    "3.1 Lay tiles., 3.2 Fix gutters.",
+    "4.2.1 Lay tiles., 4.2.2 Fix gutters.",
+  ]) == "Method (spec.txt 2): amendment 2, spec.txt 4.2"
+}
+
+test "a row whose clauses are scattered or gone has no new name" {
+  expect advice_for_section([each("3.1 Lay tiles., 4.1 Fix gutters.", "")])
+    == "Method (spec.txt 2): delete the row, or give it another clause"
+}

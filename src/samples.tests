@@ -29,16 +29,23 @@ pub fn amendment_of(published: Notice, files: [(Str, Str)]) -> Amendment {
 
 // An amendment of one document, which is written with a comma between clauses.
 pub fn amendment(number: Int, clauses: Str) -> Amendment {
-  text = clauses.replace(", ", "\n\n")
-  amendment_of(notice(number, [("spec.txt", text)]), [("spec.txt", text)])
+  edition(number, [("spec.txt", clauses)])
+}
+
+// The same, for any documents.
+fn edition(number: Int, documents: [(Str, Str)]) -> Amendment {
+  texts = documents.map(((_, clauses)) => clauses.replace(", ", "\n\n"))
+  files = List.filled_by(documents.size, at => (documents[at].0, texts[at][..]))
+  amendment_of(notice(number, files), files)
 }
 
 // Amendments 0, 1, 2 and so on of one document.
 pub fn revisions_of(versions: [Str]) -> List<Revision> {
-  var kept = history.start(amendment(0, versions[0]), Moment.epoch())
-  for number in 1..versions.size {
-    kept.record(amendment(number, versions[number]), Moment.epoch())
-  }
+  revisions_of_documents(versions.map(clauses => [("spec.txt", clauses)]))
+}
 
+pub fn revisions_of_documents(versions: [List<(Str, Str)>]) -> List<Revision> {
+  var kept = history.start(edition(0, versions[0]), Moment.epoch())
+  for number in 1..versions.size { kept.record(edition(number, versions[number]), Moment.epoch()) }
   kept.revisions
 }
