@@ -78,3 +78,67 @@ test "a row that names what the watcher never saw is lost" {
   expect index.follow(row("7", "1")) fails Lost.unknown_amendment
   expect index.follow(row("0", "3")) fails Lost.unknown_clause
 }
+
+// ## Wherever the buyer puts a row's clauses
+
+table Document | text: Str {
+  spec_txt     | "spec.txt"
+  terms_txt    | "terms.txt"
+}
+
+table Number       | text: Str {
+  two              | "2"
+  two_one          | "2.1"
+  three            | "3"
+  three_one        | "3.1"
+  three_two        | "3.2"
+  three_one_one    | "3.1.1"
+  three_one_two    | "3.1.2"
+  three_twelve_one | "3.12.1"
+  thirty_one       | "30.1"
+}
+
+type Fate = removed | stands_at(Document, Number)
+type Fates = List<Fate> where 1 <= it.size <= 3
+
+// The tender begins with clauses 2.1, 2.2 and so on of spec.txt, one for each fate.
+fn revisions_for(fates: [Fate]) -> List<Revision> {
+  before = List.filled_by(fates.size, at => "2.{at + 1} Item{at}").join(", ")
+  var after = List.filled(Document.all.size, Text(""))
+  for at, fate in fates {
+    if fate is :stands_at(document, number) { after[Int(document)].add("{number.text} Item{at}, ") }
+  }
+
+  samples.revisions_of_documents([
+    [("spec.txt", before)],
+    Document.all.map(document => (document.text, after[Int(document)][..])),
+  ])
+}
+
+fn is_beneath(number: Str, section: Str) -> Bool { number.starts_with("{section}.") }
+
+fn covers(name: Place, clause: Place) -> Bool {
+  name.document == clause.document
+    and (name.number == ""
+      or name.number == clause.number
+      or is_beneath(clause.number, name.number))
+}
+
+test "a row is only marked for deletion if no name covers what's left of it" (fates: Fates) {
+  named = Place { document: "spec.txt", number: each("", "2") }
+  revisions = revisions_for(fates)
+  remaining = revisions[1].outline
+  now = Index(revisions).follow(row("0", named.number)).now
+  if remaining.any(clause => covers(named, clause)) {
+    expect now == named
+    return
+  }
+
+  numbers: [Str] = if named.number == "" { [""] } else { ["2", "3", "3.1", "3.12", "30"] }
+  fitting = Document.all
+    .flat_map(document => numbers.map(number => Place { document: document.text, number }))
+    .filter(name => not remaining.is_empty() and remaining.all(clause => covers(name, clause)))
+  above_all =
+    fitting.filter(name => remaining.all(clause => is_beneath(clause.number, name.number)))
+  expect now == (above_all.max_by(name => name.number.size) else fitting.first())
+}
