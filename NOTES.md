@@ -23,6 +23,7 @@
 7. A portal that's slow or down doesn't hold up the others.
 8. A change to my clause reaches my list, wherever the lines break, within README.md's limit.
 9. A new drawing is never passed off as a change to another.
+10. I'm never told to delete a row whose clauses all moved together.
 
 ## Other rules
 Clauses
@@ -55,6 +56,10 @@ Lists
 - A new closing date goes to every writer on that tender.
 - A row for 3 or 3.0 covers 3.1, including one that's added later or moves elsewhere. A row for 3.1
   doesn't hear of a change to 3's own text. If 3 has no heading, a new 3.4 is unassigned.
+- A row for a whole document, or for a section with no heading, keeps its name while some of its
+  clauses still stand there. Otherwise it's given the one document that holds all that remain, or for
+  a section, the longest number that they all stand beneath in one document. A lone 3.1 stands
+  beneath 3, and so does 3 itself. Only if there's no such name is the writer told to delete the row.
 - A clause that only moved, and that no answer addresses, is on no list.
 - A row that names an unknown tender, amendment or clause is marked NOT WATCHED on its writer's list.
 - Writers' names ignore case. A writer who has left the table has their list removed.

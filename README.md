@@ -104,8 +104,8 @@ Only tested:
 - Splitting text into clauses, and choosing which clause became which when one was reworded or
   several read alike. These are judgments, and an odd document can mislead them. Splitting is tried
   on generated documents, with their lines broken at random.
-- That an unchanged clause isn't reported, and following an answer through renumbering, which is
-  compared with a model.
+- That an unchanged clause isn't reported. Following an answer through renumbering, and the new name
+  that its row is given, are compared with models.
 - Sessions, portals that hang, and each change being listed once despite kills, power cuts, a
   failing disk and a second watcher. These run the whole program in a simulation.
 - A tender of 20,000 clauses with 5,000 answers. Rewording every clause takes about 5 s and 200 MB.

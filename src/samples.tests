@@ -46,6 +46,9 @@ pub fn revisions_of(versions: [Str]) -> List<Revision> {
 
 pub fn revisions_of_documents(versions: [List<(Str, Str)>]) -> List<Revision> {
   var kept = history.start(edition(0, versions[0]), Moment.epoch())
-  for number in 1..versions.size { kept.record(edition(number, versions[number]), Moment.epoch()) }
+  for number in 1..versions.size {
+    kept.record(edition(number, versions[number]), Moment.epoch())
+  }
+
   kept.revisions
 }

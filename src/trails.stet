@@ -8,7 +8,7 @@ pub data ChangeId { revision: Size, position: Size }
 
 // `start` is the position of the revision that the row names. The changes in `settled` were made by
 // then, so the writer has seen them, and those in `pending` came later. `now` is where the row's
-// clause stands in the latest revision, or none if it's gone.
+// clause stands in the latest revision, or none if it's gone or scattered.
 pub data Trail {
   row: Row,
   start: Size,
@@ -70,11 +70,8 @@ pub fn Index.follow(self, row: Row) -> Trail {
     if now is some(place) { now = step.destination(place) }
   }
 
-  // A document, or a section with no heading, has no clause of its own to follow. Its name is good
-  // for as long as some of its clauses are still there.
-  if section.is_document() or not covered.has(named) {
-    now = if places.any(place => sections_of(place).has(section)) { named } else { none }
-  }
+  // A document, or a section with no heading, has no clause of its own to follow.
+  if section.is_document() or not covered.has(named) { now = section.name_for(places.keys()) }
 
   Trail { row, start, settled, pending, now }
 }
@@ -83,6 +80,30 @@ pub fn Index.follow(self, row: Row) -> Trail {
 type Section { document: Text, number: Text }
 
 fn Section.is_document(self) -> Bool { @number.is_empty() }
+
+// What the section is called, now that its clauses stand at `places`. It keeps its name while some
+// of them are still there, and has none if they're gone or scattered.
+fn Section.name_for(self, places: [Place]) -> Place? {
+  if places.any(place => sections_of(place).has(self)) {
+    return Place { document: @document, number: @number }
+  }
+
+  first = try places.first()
+  if places.any(place => place.document != first.document) { return none }
+  if @is_document() { return Place { document: first.document, number: "" } }
+
+  var shared_parts = parent_parts(first)
+  for place in places {
+    parts = parent_parts(place)
+    while not parts.starts_with(shared_parts) { _ = shared_parts.pop() }
+  }
+
+  number = shared_parts.join(".")
+  if number.is_empty() { none } else { Place { document: first.document, number } }
+}
+
+// Clause 3.2.1 stands beneath 3.2. Nothing is above clause 3, so its own number has to do.
+fn parent_parts(place: Place) -> List<Str> { place.number.cut_last('.').0.split('.').list() }
 
 // Clause 3.2 is in its document, and in the sections 3.2 and 3, which some buyers write as 3.0.
 fn sections_of(place: Place) -> List<Section> {

@@ -52,11 +52,11 @@ test "a heading that's numbered 1.0 covers clause 1.1" {
     == "1:1.1>1.1 1:>1.2"
 }
 
-test "a section with no heading is followed by its clauses, and loses its number when they leave" {
+test "a section with no heading is followed by its clauses, and is renumbered when they leave" {
   versions: [Str] = ["1.1 Lay clay tiles", "1.1 Lay slate tiles", "1.1 Site, 2.1 Lay slate tiles"]
   expect pending(versions, "0", "1") == "1:1.1>1.1 2:1.1>2.1"
   expect Index(revisions_of(versions[..2])).follow(row("0", "1")).now?.number == "1"
-  expect Index(revisions_of(versions)).follow(row("0", "1")).now is none
+  expect Index(revisions_of(versions)).follow(row("0", "1")).now?.number == "2"
 }
 
 test "clause 1 doesn't cover clause 10 or 11.1" {
