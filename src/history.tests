@@ -55,3 +55,26 @@ test "a closing date at the edge of the calendar is refused, or else can be save
     expect json.decode_saved<History>(json.encode(history)) == history
   }
 }
+
+// An earlier release saved this, and took the wrapped line "10 Working Days." for a clause.
+const misread_history: [u8] = embed "golden/misread_history.json"
+
+test "a history that was misread opens, keeps what it recorded and is corrected once" {
+  var history = json.decode_saved<History>(misread_history)
+  recorded = copy history.revisions
+  files: [(Str, Str)] = [
+    ("roof.pdf", "%PDF-1"),
+    ("spec.txt", "8.1 The Contractor shall reply within\n10 Working Days.\n9 Roof\n"),
+  ]
+  for number in 1..=2 {
+    history.record(samples.amendment_of(samples.notice(number, files), files), now)
+  }
+
+  expect history.revisions.starts_with(recorded) and summary(history) == "0:0 1:2 2:0"
+  expect history.revisions[1].changes is [:reworded(_, _), :removed(_)]
+}
+
+test "a drawing in an earlier release's history is still known to be one" {
+  expect json.decode_saved<History>(misread_history).clauses.map(clause => clause.is_binary())
+    == [true, false, false, false]
+}
