@@ -1,17 +1,10 @@
 # Notes
 
 ## Open questions
-- **What do the portals speak?** SPEC.md names none. The watcher expects a sign-in form, a JSON
-  notice for each tender, and a size and checksum for each document. A portal that speaks something
-  else needs an adapter.
-- **When is an amendment complete?** Taken to be when the portal says so, and every document that it
-  lists has arrived with the listed size and checksum.
-- **Which numbering does the table of answers use, once clauses have moved?** Each row says which
-  amendment its number comes from, and the watcher follows the clause from there.
-- **Who is affected by a clause that no answer addresses?** No writer is, so it goes on a list of
-  its own.
-- **Does a change stay on a list forever?** No. It stays until its row in the table is updated, and
-  it goes with an answer that's handed to another writer.
+- **What if the buyer drops a section's heading, but keeps its subclauses?** The row for that section
+  follows the heading, so its writer is told to delete it or give it another clause.
+- **Who hears of a clause that's new in a renamed document?** Until its row has the new name, it's
+  on the unassigned list, and not on that of the document's writer.
 
 ## Rules that must always hold
 1. A sign-in page, a partial download or half an amendment is never taken for an amended tender.
@@ -47,12 +40,18 @@ Clauses
   Otherwise it's removed, and the new one is added.
 
 Amendments
+- An amendment is complete when the portal says so, and every document that it lists has arrived with
+  the listed size and checksum.
 - The first version that the watcher sees is its starting point. If it misses an amendment, those
   changes are listed under the next one that it sees.
 - A change that's made without raising the number is a reissue, named 2r1, 2r2 and so on.
 - A notice with a lower number than one already recorded is ignored, and logged.
+- A history keeps what it recorded. If it misread a wrapped line, its next amendment may show the
+  correction once.
 
 Lists
+- A change stays on a list until its row is updated, and goes with an answer that's handed to another
+  writer.
 - A new closing date goes to every writer on that tender.
 - A row for 3 or 3.0 covers 3.1, including one that's added later or moves elsewhere. A row for 3.1
   doesn't hear of a change to 3's own text. If 3 has no heading, a new 3.4 is unassigned.
@@ -66,6 +65,7 @@ Lists
 - A table with a mistake stops the watcher from starting. Once it's running, the last good one is used.
 
 Portals
+- A portal that doesn't offer what README.md lists needs an adapter.
 - A tender is checked at a 200th of the time that's left. From an hour after it closes, that's hourly.
 - A check that fails, or finds an unfinished amendment, is repeated after 1, 2, 4… minutes, but never
   later than usual. A Retry-After is obeyed for up to an hour.
