@@ -154,3 +154,83 @@ test "a row whose clauses are scattered or gone has no new name" {
   expect advice_for_section([each("3.1 Lay tiles., 4.1 Fix gutters.", "")])
     == "Method (spec.txt 2): delete the row, or give it another clause"
 }
+
+// ## Clauses that arrive in a row's document or section
+
+// The lines that begin a list's entries.
+fn entries(list: Str) -> List<Text> {
+  list.lines().filter(line => line.starts_with("- ")).map(line => "{line[2..]}")
+}
+
+const roof_row = "school,0,spec.txt,2,Roof,ann"
+
+test "a clause that's added as a document is renamed goes to the document's writer" {
+  revisions = samples.revisions_of_documents([
+    [("spec.txt", "1 Build a school., 2 Lay clay tiles.")],
+    [("spec-b.txt", "1 Build a school., 2 Lay clay tiles., 3 Insure the works.")],
+  ])
+  files = lists_for(revisions, "school,0,spec.txt,,Method,ann")
+  expect entries(files["_unassigned.txt"]).is_empty()
+  expect files["ann.txt"] == """
+    Tender changes for ann
+
+    == school: amendment 1, closes 2027-03-20 12:00 UTC ==
+    Needs another look: Method
+
+    Amendment 1, seen 1970-01-01 00:00 UTC
+    - Only moved: spec.txt 1 is now spec-b.txt 1
+        Answers: Method
+    - Only moved: spec.txt 2 is now spec-b.txt 2
+        Answers: Method
+    - Added: spec-b.txt 3
+        Insure the works.
+        Answers: Method
+
+    When an answer is up to date, change its row in answers.csv:
+      Method (spec.txt): amendment 1, spec-b.txt
+
+    """
+}
+
+test "a clause that's added to a section with no heading goes to the section's writer" {
+  revisions = samples.revisions_of([
+    "2.1 Lay clay tiles., 2.2 Fit gutters.",
+    "2.1 Lay slate tiles., 2.2 Fit gutters., 2.3 Add solar panels.",
+  ])
+  files = lists_for(revisions, "{roof_row}\nschool,0,spec.txt,2.2,Gutters,bo")
+  expect entries(files["ann.txt"]) == ["Reworded: spec.txt 2.1", "Added: spec.txt 2.3"]
+  expect entries(files["bo.txt"]).is_empty() and entries(files["_unassigned.txt"]).is_empty()
+  expect advice(revisions, "spec.txt", "2") == "Method (spec.txt 2): amendment 1, spec.txt 2"
+}
+
+test "a renumbered section covers what's added under its new number, and not its old one" {
+  revisions = samples.revisions_of([
+    "2.1 Lay clay tiles., 2.2 Fit gutters.",
+    "2.1 Wear hard hats., 3.1 Lay clay tiles., 3.2 Fit gutters., 3.3 Add six solar panels.",
+    "2.1 Wear hard hats., 3.1 Lay clay tiles., 3.2 Fit gutters., 3.3 Add ten solar panels.",
+  ])
+  files = lists_for(revisions, roof_row)
+  expect entries(files["ann.txt"]) == [
+    "Only moved: spec.txt 2.1 is now spec.txt 3.1",
+    "Only moved: spec.txt 2.2 is now spec.txt 3.2",
+    "Added: spec.txt 3.3",
+    "Reworded: spec.txt 3.3",
+  ]
+  expect entries(files["_unassigned.txt"]) == ["Added: spec.txt 2.1"]
+  expect advice(revisions, "spec.txt", "2") == "Method (spec.txt 2): amendment 2, spec.txt 3"
+}
+
+test "a clause that's added beside part of a scattered section is unassigned" {
+  revisions = samples.revisions_of([
+    "2.1 Lay clay tiles., 2.2 Fit gutters.",
+    "3.1 Lay clay tiles., 3.2 Add solar panels., 4.1 Fit gutters.",
+  ])
+  files = lists_for(revisions, roof_row)
+  expect entries(files["ann.txt"]) == [
+    "Only moved: spec.txt 2.1 is now spec.txt 3.1",
+    "Only moved: spec.txt 2.2 is now spec.txt 4.1",
+  ]
+  expect entries(files["_unassigned.txt"]) == ["Added: spec.txt 3.2"]
+  expect advice(revisions, "spec.txt", "2")
+    == "Method (spec.txt 2): delete the row, or give it another clause"
+}
