@@ -1,3 +1,5 @@
+import ./buyer { Amendments, is_under }
+import ./changes { Change }
 import ./samples { revisions_of }
 
 fn row(amendment: Str, clause: Str) -> Row {
@@ -141,4 +143,68 @@ test "a row is only marked for deletion if no name covers what's left of it" (fa
   above_all =
     fitting.filter(name => remaining.all(clause => is_beneath(clause.number, name.number)))
   expect now == (above_all.max_by(name => name.number.size) else fitting.first())
+}
+
+// ## Whatever the buyer does, amendment after amendment
+
+// What a row was told of one amendment, when that was the latest.
+data Told { revision: Revision, heard: List<Change>, advice: Place? }
+
+fn told_in_turn(revisions: [Revision], followed: Row) -> List<Told> {
+  var told = List<Told>()
+  for at in 1..revisions.size {
+    trail = Index(revisions[..at + 1]).follow(followed)
+    ids = trail.pending.filter(id => id.revision == at).sorted_by(id => id.position)
+    heard = ids.map(id => revisions[at].changes[id.position])
+    told.push(Told { revision: revisions[at], heard, advice: trail.now })
+  }
+
+  told
+}
+
+// Where the clauses at `places` stand after these changes.
+fn after(changes: [Change], places: [Place]) -> List<Place> {
+  places.filter_map(place => {
+    change = changes.first_where(change => change.source() == place) else return place
+    change.target()
+  })
+}
+
+// The same, with any other clauses that the writer has just heard of.
+fn Told.covered(self, before: [Place]) -> List<Place> {
+  Set.of(after(@heard, before) + @heard.filter_map(change => change.target())).keys()
+}
+
+test "a row hears once of what comes under the name it's given, and of nothing that isn't its own" (
+  has_heading: Bool,
+  amendments: Amendments,
+) {
+  named = Place { document: "spec.txt", number: each("", "2") }
+  revisions = buyer.revisions(has_heading, amendments)
+  var covered = revisions[0].outline.filter(clause => is_under(clause, named))
+  for told in told_in_turn(revisions, row("0", named.number)) {
+    own = after(told.revision.changes, covered)
+    expected = told.revision.changes.filter(change => {
+      if change.source() is some(source) and covered.has(source) { return true }
+      target = change.target() else return false
+      (change.source() != target and told.advice is some(name) and is_under(target, name))
+        or own.any(clause => is_under(target, clause))
+        or (named.number == "" and is_under(target, named))
+    })
+
+    expect told.heard == expected
+    covered = told.covered(covered)
+  }
+}
+
+test "an amendment that leaves a row's clauses alone doesn't change its advice" (
+  has_heading: Bool,
+  amendments: Amendments,
+) {
+  named = Place { document: "spec.txt", number: each("", "2") }
+  var advice: Place? = named
+  for told in told_in_turn(buyer.revisions(has_heading, amendments), row("0", named.number)) {
+    expect not told.heard.is_empty() or told.advice == advice
+    advice = told.advice
+  }
 }
