@@ -3,8 +3,6 @@
 ## Open questions
 - **What if the buyer drops a section's heading, but keeps its subclauses?** The row for that section
   follows the heading, so its writer is told to delete it or give it another clause.
-- **Who hears of a clause that's new in a renamed document?** Until its row has the new name, it's
-  on the unassigned list, and not on that of the document's writer.
 
 ## Rules that must always hold
 1. A sign-in page, a partial download or half an amendment is never taken for an amended tender.
@@ -17,6 +15,8 @@
 8. A change to my clause reaches my list, wherever the lines break, within README.md's limit.
 9. A new drawing is never passed off as a change to another.
 10. I'm never told to delete a row whose clauses all moved together.
+11. A clause that's added to my document or section reaches my list once, even if the document was
+    renamed or the section has no heading.
 
 ## Other rules
 Clauses
@@ -54,11 +54,16 @@ Lists
   writer.
 - A new closing date goes to every writer on that tender.
 - A row for 3 or 3.0 covers 3.1, including one that's added later or moves elsewhere. A row for 3.1
-  doesn't hear of a change to 3's own text. If 3 has no heading, a new 3.4 is unassigned.
+  doesn't hear of a change to 3's own text.
 - A row for a whole document, or for a section with no heading, keeps its name while some of its
   clauses still stand there. Otherwise it's given the one document that holds all that remain, or for
   a section, the longest number that they all stand beneath in one document. A lone 3.1 stands
   beneath 3, and so does 3 itself. Only if there's no such name is the writer told to delete the row.
+- Such a row hears of each clause that an amendment adds or moves under the name that it's given at
+  that amendment, and covers it from then on. While it has no name, it hears only of its own clauses
+  and what arrives beneath them. A row for a whole document also hears of what arrives under the name
+  that's written in it.
+- What arrives under a row's name never changes that name: a new heading 3.1 doesn't make it 3.
 - A clause that only moved, and that no answer addresses, is on no list.
 - A row that names an unknown tender, amendment or clause is marked NOT WATCHED on its writer's list.
 - Writers' names ignore case. A writer who has left the table has their list removed.

@@ -57,36 +57,82 @@ pub fn Index.follow(self, row: Row) -> Trail {
     }
   }
 
-  named = Place { document: row.document, number: row.clause }
-  var pending = List<ChangeId>()
-  var now: Place? = named
-  places = Set.of(covered)
+  var pending = List<ChangeId>(), course = Course(section, covered)
   for revision in start + 1..@revisions.size {
-    step = @revisions[revision].forward
-    for position in step.carry(edit places, section) {
+    for position in course.advance(@revisions[revision].forward) {
       pending.push(ChangeId { revision, position })
     }
-
-    if now is some(place) { now = step.destination(place) }
   }
 
-  // A document, or a section with no heading, has no clause of its own to follow.
-  if section.is_document() or not covered.has(named) { now = section.name_for(places.keys()) }
+  Trail { row, start, settled, pending, now: course.name() }
+}
 
-  Trail { row, start, settled, pending, now }
+// A row on its way through the amendments. `written` is the section in the table, and `places` are
+// where the clauses that it covers now stand.
+type Course { written: Section, places: Set<Place>, anchor: Anchor }
+
+// What a row's name comes from. A document, or a section with no heading, has no clause of its own
+// to follow.
+type Anchor = clause(Place?) | section(Section)
+
+fn Anchor.of(name: Section, places: Set<Place>) -> Anchor {
+  if not name.is_document() and places.has(name.place()) {
+    :clause(name.place())
+  } else {
+    :section(name)
+  }
+}
+
+fn Course.new(written: Section, covered: [Place]) -> Course {
+  places = Set.of(covered)
+  anchor = Anchor.of(written, places)
+  Course { written, places, anchor }
+}
+
+// What the row should now say, or none if its clauses are gone or scattered.
+fn Course.name(self) -> Place? {
+  match @anchor {
+    :clause(place) => place
+    :section(section) => section.name_for(@places.keys())
+  }
+}
+
+// Takes the row through one revision, and returns the positions of the changes that it hears of.
+fn Course.advance(edit self, step: Step) -> Set<Size> {
+  var touched = step.carry(edit @places, @written)
+  if @anchor is :clause(own) {
+    if own is some(place) { @anchor = :clause(step.destination(place)) }
+    return touched
+  }
+
+  name = @name() else return touched
+  for (position, place) in step.arrivals(Section.at(name)) {
+    touched.add(position)
+    @places.add(place)
+  }
+
+  // What arrives under a name mustn't change it, as a new heading 3.1 would by standing beneath 3.
+  // So the row then goes on as if it had been updated.
+  if @name() != name { @anchor = Anchor.of(Section.at(name), @places) }
+
+  touched
 }
 
 // A clause with all of its subclauses, or a whole document if `number` is empty.
 type Section { document: Text, number: Text }
+
+fn Section.at(place: Place) -> Section {
+  Section { document: place.document, number: place.number }
+}
+
+fn Section.place(self) -> Place { Place { document: @document, number: @number } }
 
 fn Section.is_document(self) -> Bool { @number.is_empty() }
 
 // What the section is called, now that its clauses stand at `places`. It keeps its name while some
 // of them are still there, and has none if they're gone or scattered.
 fn Section.name_for(self, places: [Place]) -> Place? {
-  if places.any(place => sections_of(place).has(self)) {
-    return Place { document: @document, number: @number }
-  }
+  if places.any(place => sections_of(place).has(self)) { return @place() }
 
   first = try places.first()
   if places.any(place => place.document != first.document) { return none }
@@ -139,18 +185,30 @@ fn Step.destination(self, place: Place) -> Place? {
   if @leaving.get(place) is some(position) { @targets[position] } else { place }
 }
 
+// The changes that add or move a clause into the section, each with the place that it's given.
+fn Step.arrivals(self, section: Section) -> List<(Size, Place)> {
+  positions = @entering.get(section) else return []
+  positions
+    .map(position => (position, @target_of(position)))
+    .filter(((position, place)) => @leaving.get(place) != position)
+}
+
+fn Step.target_of(self, entering: Size) -> Place {
+  @targets[entering] else panic("a change that enters a section has a target")
+}
+
 // Moves an answer's clauses to their new places, adds those that arrive beneath them, and returns
 // the positions of all those changes. `named` is the section in the answer's row.
 fn Step.carry(self, edit places: Set<Place>, named: Section) -> Set<Size> {
   var touched = Set.of(places.filter_map(place => @leaving.get(place)))
   places = Set.of(places.filter_map(place => @destination(place)))
 
-  var sections = places.map(place => Section { document: place.document, number: place.number })
+  var sections = places.map(place => Section.at(place))
   if named.is_document() { sections.push(named) }
   for section in sections {
     for position in @entering.get(section) else continue {
       touched.add(position)
-      places.add(@targets[position] else panic("a change that enters a section has a target"))
+      places.add(@target_of(position))
     }
   }
 

@@ -61,6 +61,21 @@ test "a section with no heading is followed by its clauses, and is renumbered wh
   expect Index(revisions_of(versions)).follow(row("0", "1")).now?.number == "2"
 }
 
+test "a section that joins another doesn't hear of a clause that's only reworded there" {
+  versions: [Str] = ["1.1 Lay tiles, 2.1 Pay in 30 days", "2.1 Pay in 60 days, 2.2 Lay tiles"]
+  expect pending(versions, "0", "1") == "1:1.1>2.2"
+}
+
+test "a section that's given a heading as it becomes 3.1 isn't widened to 3" {
+  versions: [Str] = [
+    "2.1 Lay tiles, 2.2 Fit gutters",
+    "3.1 Roof, 3.1.1 Lay tiles, 3.1.2 Fit gutters",
+    "3.1 Roof, 3.1.1 Lay tiles, 3.1.2 Fit gutters, 3.2 Walls",
+  ]
+  expect pending(versions, "0", "2") == "1:>3.1 1:2.1>3.1.1 1:2.2>3.1.2"
+  expect Index(revisions_of(versions)).follow(row("0", "2")).now?.number == "3.1"
+}
+
 test "clause 1 doesn't cover clause 10 or 11.1" {
   expect pending(["1 Roof, 10 Walls", "1 Roof, 10 Walls too, 11.1 Doors"], "0", "1") == ""
 }
