@@ -234,3 +234,31 @@ test "a clause that's added beside part of a scattered section is unassigned" {
   expect advice(revisions, "spec.txt", "2")
     == "Method (spec.txt 2): delete the row, or give it another clause"
 }
+
+// ## Removals that have been dealt with
+
+test "a removal stays off the unassigned list once its writer's row is updated" {
+  revisions = samples.revisions_of_documents([
+    [
+      ("spec.txt", "2.1 Lay clay tiles., 2.2 Fit gutters., 2.3 Add solar panels."),
+      ("terms.txt", "1 Pay monthly., 2 Keep records."),
+    ],
+    [("spec.txt", "2.1 Lay clay tiles., 2.2 Fit gutters."), ("terms-b.txt", "1 Pay monthly.")],
+  ])
+  behind = lists_for(revisions, "{roof_row}\nschool,0,terms.txt,,Terms,bo")
+  expect entries(behind["ann.txt"]) == ["Removed: spec.txt 2.3"]
+  expect entries(behind["bo.txt"]).has("Removed: terms.txt 2")
+
+  updated = lists_for(revisions, "school,1,spec.txt,2,Roof,ann\nschool,1,terms-b.txt,,Terms,bo")
+  expect updated.values().flat_map(list => entries(list)) == []
+}
+
+test "a removal that no row addressed stays unassigned when another row is updated" {
+  revisions = samples.revisions_of([
+    "2.1 Lay clay tiles., 2.2 Fit gutters., 2.3 Add solar panels.",
+    "2.2 Fit gutters., 3.1 Lay clay tiles.",
+  ])
+  clause = each("2.2", "3", "3.1")
+  expect entries(lists_for(revisions, "school,1,spec.txt,{clause},Tiles,ann")["_unassigned.txt"])
+    == ["Removed: spec.txt 2.3"]
+}
