@@ -1,4 +1,6 @@
+import ./buyer
 import ./changes { Change }
+import ./clauses { Place }
 import ./samples
 
 fn row(writer: Str, answer: Str, amendment: Int, clause: Str) -> Row {
@@ -109,5 +111,78 @@ test "each writer hears just what the buyer did to their clause" (amendments: Am
     })
 
     expect told == story_of(id, editions)
+  }
+}
+
+// ## A writer who updates a row after every amendment
+
+fn row_for(name: Place, amendment: Int) -> Row {
+  Row { ..row("ann", "Method", amendment, name.number), document: name.document }
+}
+
+// Where a row that's one amendment behind is told to go.
+fn advice_for(name: Place, revisions: [Revision]) -> Place? {
+  trail =
+    try prepare(revisions, [row_for(name, revisions.size - 2)]).by_writer["ann"].trails.first()
+  trail.now
+}
+
+// Every row that would be given `name` by the latest amendment.
+fn rows_given(name: Place, revisions: [Revision]) -> List<Place> {
+  var names = Set<Place>()
+  for clause in revisions[revisions.size - 2].outline {
+    parts = clause.number.split('.').list()
+    for size in 0..=parts.size {
+      names.add(Place { ..clause, number: parts[..size].join(".") })
+    }
+  }
+
+  names.keys().filter(former => advice_for(former, revisions) == name)
+}
+
+fn removals(brief: Brief, revisions: [Revision]) -> List<ChangeId> {
+  brief.entries
+    .map(entry => entry.change)
+    .filter(id => revisions[id.revision].changes[id.position] is :removed(_))
+}
+
+test "a removal that a writer has dealt with doesn't come back" (
+  has_heading: Bool,
+  amendments: buyer.Amendments,
+) {
+  revisions = buyer.revisions(has_heading, amendments)
+  var name = Place { document: "spec.txt", number: each("", "2") }, heard = List<ChangeId>()
+  for at in 1..revisions.size {
+    so_far = revisions[..at + 1]
+    heard += removals(prepare(so_far, [row_for(name, at - 1)]).by_writer["ann"], so_far)
+    given = advice_for(name, so_far) else break
+
+    // The table doesn't say what a row used to be, so one that could be another's settles less.
+    if given != name and rows_given(given, so_far).size > 1 { break }
+
+    name = given
+    unassigned = removals(prepare(so_far, [row_for(name, at)]).unassigned, so_far)
+    expect heard.filter(id => unassigned.has(id)) == []
+  }
+}
+
+test "a removal that a writer never heard of isn't cleared by a row that's given another name" (
+  has_heading: Bool,
+  edits: buyer.Edits,
+) {
+  revisions = buyer.revisions(has_heading, [edits])
+  name = Place { document: "spec.txt", number: each("", "2", "2.1", "4") }
+  given = advice_for(name, revisions) else return
+  before = removals(prepare(revisions, [row_for(name, 0)]).unassigned, revisions)
+  after = removals(prepare(revisions, [row_for(given, 1)]).unassigned, revisions)
+
+  // Once it's updated, the row also addresses its new name, and whatever came to stand under that.
+  taken_on = [given] + revisions[1].changes.filter_map(change => {
+    if buyer.is_under(try change.target(), given) { change.source() } else { none }
+  })
+
+  for id in before {
+    removed = revisions[1].changes[id.position].source() else panic("a removal has a source")
+    expect after.has(id) or taken_on.any(place => buyer.is_under(removed, place))
   }
 }
