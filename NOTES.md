@@ -64,6 +64,10 @@ Lists
   and what arrives beneath them. A row for a whole document also hears of what arrives under the name
   that's written in it.
 - What arrives under a row's name never changes that name: a new heading 3.1 doesn't make it 3.
+- An updated row keeps off the unassigned list what was removed or moved from its document or
+  section, under each name that it has had. If several would be given the same name, the row is
+  taken for the one that had it already, or whose heading now has it. Failing that, it only keeps off
+  what all of them would have heard of.
 - A clause that only moved, and that no answer addresses, is on no list.
 - A row that names an unknown tender, amendment or clause is marked NOT WATCHED on its writer's list.
 - Writers' names ignore case. A writer who has left the table has their list removed.

@@ -262,3 +262,31 @@ test "a removal that no row addressed stays unassigned when another row is updat
   expect entries(lists_for(revisions, "school,1,spec.txt,{clause},Tiles,ann")["_unassigned.txt"])
     == ["Removed: spec.txt 2.3"]
 }
+
+test "a removal stays settled when its section is renumbered, and gains a clause from another" {
+  revisions = samples.revisions_of([
+    "1.1 Build it., 1.2 Test it., 2.1 Lay tiles., 2.2 Fit gutters., 2.3 Add solar panels.",
+    "1.1 Build it., 1.2 Test it., 2.1 Lay tiles., 2.2 Fit gutters.",
+    "1.1 Build it., 3.1 Lay tiles., 3.2 Test it.",
+  ])
+  expect entries(lists_for(revisions, "school,2,spec.txt,3,Roof,ann")["_unassigned.txt"]) == []
+}
+
+test "a removal stays settled when its section is split up and then put together again" {
+  revisions = samples.revisions_of([
+    "2.1 Lay tiles., 2.2 Fit gutters., 2.3 Add solar panels.",
+    "{each(2, 4)}.1 Lay tiles., 5.1 Fit gutters.",
+    "5.1 Fit gutters., 5.2 Lay tiles.",
+  ])
+  expect advice(revisions, "spec.txt", "2") == "Method (spec.txt 2): amendment 2, spec.txt 5"
+  expect entries(lists_for(revisions, "school,2,spec.txt,5,Roof,ann")["_unassigned.txt"]) == []
+}
+
+test "a removal from a section that joins another stays unassigned, since nobody may have seen it" {
+  revisions = samples.revisions_of([
+    "2.1 Lay tiles., 2.2 Add solar panels., 3.1 Build walls.",
+    "3.1 Build walls., 3.2 Lay tiles.",
+  ])
+  expect entries(lists_for(revisions, "school,1,spec.txt,3,Walls,bo")["_unassigned.txt"])
+    == ["Removed: spec.txt 2.2"]
+}

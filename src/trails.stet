@@ -22,14 +22,31 @@ pub type Lost = unknown_amendment | unknown_clause
 // A tender's revisions, arranged so that following a row only costs as much as the row covers.
 pub type Index { revisions: List<IndexedRevision> }
 
-type IndexedRevision { label: Text, members: Map<Section, List<Place>>, forward: Step, back: Step }
+// `formerly` has the documents, and the sections with no heading, by the name that the revision
+// gives them.
+type IndexedRevision {
+  label: Text,
+  members: Members,
+  formerly: Map<Section, List<Section>>,
+  forward: Step,
+  back: Step,
+}
+
+type Members = Map<Section, List<Place>>
 
 pub fn Index.new(revisions: [Revision]) -> Index {
-  Index { revisions: revisions.map(index_revision) }
+  var indexed = List<IndexedRevision>()
+  for revision in revisions {
+    var next = index_revision(revision)
+    if indexed.last() is some(last) { next.formerly = by_next_name(last.members, next.forward) }
+    indexed.push(next)
+  }
+
+  Index { revisions: indexed }
 }
 
 fn index_revision(revision: Revision) -> IndexedRevision {
-  var members = Map<Section, List<Place>>()
+  var members = Members()
   for place in revision.outline {
     for section in sections_of(place) { members.get_or_insert(section, []).push(place) }
   }
@@ -39,9 +56,38 @@ fn index_revision(revision: Revision) -> IndexedRevision {
   IndexedRevision {
     label: revision.label(),
     members,
+    formerly: Map(),
     forward: Step(sources, targets),
     back: Step(targets, sources),
   }
+}
+
+fn by_next_name(members: Members, step: Step) -> Map<Section, List<Section>> {
+  var named = Map<Section, List<Section>>()
+  for section, covered in members {
+    if section.is_headed(covered) { continue }
+    var course = Course(section, covered)
+    _ = course.advance(step)
+    name = Section.at(course.name() else continue)
+
+    // Section 2.0 is just another way to write section 2, and not a rival for its new name.
+    if name == section or not section.number.ends_with(".0") {
+      named.get_or_insert(name, []).push(section)
+    }
+  }
+
+  named
+}
+
+// What a row may have said before this revision, if it was then updated to `name`.
+fn IndexedRevision.names_before(self, name: Section) -> List<Section> {
+  sections = @formerly.get(name) else []
+  if sections.has(name) { return [name] }
+  if name.is_headed(@members.get(name) else []) and @back.destination(name.place()) is some(place) {
+    return [Section.at(place)]
+  }
+
+  sections
 }
 
 pub fn Index.follow(self, row: Row) -> Trail {
@@ -50,13 +96,6 @@ pub fn Index.follow(self, row: Row) -> Trail {
   section = Section { document: row.document, number: row.clause }
   covered = @revisions[start].members.get(section) else fail Lost.unknown_clause
 
-  var settled = List<ChangeId>(), places = Set.of(covered)
-  for revision in reverse 0..=start {
-    for position in @revisions[revision].back.carry(edit places, section) {
-      settled.push(ChangeId { revision, position })
-    }
-  }
-
   var pending = List<ChangeId>(), course = Course(section, covered)
   for revision in start + 1..@revisions.size {
     for position in course.advance(@revisions[revision].forward) {
@@ -64,7 +103,48 @@ pub fn Index.follow(self, row: Row) -> Trail {
     }
   }
 
-  Trail { row, start, settled, pending, now: course.name() }
+  Trail { row, start, settled: @settled(start, section, covered), pending, now: course.name() }
+}
+
+// Follows a row backward, to the changes that it would have heard of if it had been kept up to
+// date.
+fn Index.settled(self, start: Size, written: Section, covered: [Place]) -> List<ChangeId> {
+  var settled = List<ChangeId>(), places = Set.of(covered), names: List<Section> = [written]
+  for revision in reverse 1..=start {
+    indexed = @revisions[revision]
+    var touched = indexed.back.carry(edit places, written)
+    names = Set.of(names.flat_map(name => indexed.names_before(name))).keys()
+    if names.is_empty() and @regathered(revision, written, places) is some(name) {
+      names.push(name)
+    }
+
+    // Where the row may have had several names, only what's under all of them was surely heard of.
+    if names.first() is some(first) {
+      for (position, place) in indexed.back.arrivals(first) {
+        if names.all(name => name.holds(place)) {
+          touched.add(position)
+          places.add(place)
+        }
+      }
+    }
+
+    for position in touched { settled.push(ChangeId { revision, position }) }
+  }
+
+  settled
+}
+
+// The section that a revision split up, if all that it left of it came together again in one row.
+// `places` are where that row's clauses stood before the revision.
+fn Index.regathered(self, revision: Size, written: Section, places: Set<Place>) -> Section? {
+  section = Section.at(try written.name_for(places.keys()))
+  members = try @revisions[revision - 1].members.get(section)
+  step = @revisions[revision].forward
+  if members.all(place => places.has(place) or step.destination(place) is none) {
+    section
+  } else {
+    none
+  }
 }
 
 // A row on its way through the amendments. `written` is the section in the table, and `places` are
@@ -75,18 +155,12 @@ type Course { written: Section, places: Set<Place>, anchor: Anchor }
 // to follow.
 type Anchor = clause(Place?) | section(Section)
 
-fn Anchor.of(name: Section, places: Set<Place>) -> Anchor {
-  if not name.is_document() and places.has(name.place()) {
-    :clause(name.place())
-  } else {
-    :section(name)
-  }
+fn Anchor.of(name: Section, places: [Place]) -> Anchor {
+  if name.is_headed(places) { :clause(name.place()) } else { :section(name) }
 }
 
 fn Course.new(written: Section, covered: [Place]) -> Course {
-  places = Set.of(covered)
-  anchor = Anchor.of(written, places)
-  Course { written, places, anchor }
+  Course { written, places: Set.of(covered), anchor: Anchor.of(written, covered) }
 }
 
 // What the row should now say, or none if its clauses are gone or scattered.
@@ -113,7 +187,7 @@ fn Course.advance(edit self, step: Step) -> Set<Size> {
 
   // What arrives under a name mustn't change it, as a new heading 3.1 would by standing beneath 3.
   // So the row then goes on as if it had been updated.
-  if @name() != name { @anchor = Anchor.of(Section.at(name), @places) }
+  if @name() != name { @anchor = Anchor.of(Section.at(name), @places.keys()) }
 
   touched
 }
@@ -129,10 +203,15 @@ fn Section.place(self) -> Place { Place { document: @document, number: @number }
 
 fn Section.is_document(self) -> Bool { @number.is_empty() }
 
+fn Section.holds(self, place: Place) -> Bool { sections_of(place).has(self) }
+
+// Whether one of the clauses at `places` is the section's own.
+fn Section.is_headed(self, places: [Place]) -> Bool { not @is_document() and places.has(@place()) }
+
 // What the section is called, now that its clauses stand at `places`. It keeps its name while some
 // of them are still there, and has none if they're gone or scattered.
 fn Section.name_for(self, places: [Place]) -> Place? {
-  if places.any(place => sections_of(place).has(self)) { return @place() }
+  if places.any(place => @holds(place)) { return @place() }
 
   first = try places.first()
   if places.any(place => place.document != first.document) { return none }
