@@ -290,3 +290,49 @@ test "a removal from a section that joins another stays unassigned, since nobody
   expect entries(lists_for(revisions, "school,1,spec.txt,3,Walls,bo")["_unassigned.txt"])
     == ["Removed: spec.txt 2.2"]
 }
+
+// ## A section that loses its heading
+
+const losing_heading: [Str] = [
+  "1 Build a school., 2 Roof, 2.1 Lay clay tiles., 2.2 Fit gutters.",
+  "1 Build a school., 2.1 Lay clay tiles., 2.2 Fit gutters.",
+  "1 Build a school., 2.1 Lay clay tiles., 2.2 Fit gutters., 2.3 Add solar panels.",
+]
+
+test "a row whose heading is removed keeps its number, and hears of new subclauses" {
+  expect advice(samples.revisions_of(losing_heading[..2]), "spec.txt", "2")
+    == "Method (spec.txt 2): amendment 1, spec.txt 2"
+
+  revisions = samples.revisions_of(losing_heading)
+  files = lists_for(revisions, roof_row)
+  expect entries(files["ann.txt"]) == ["Removed: spec.txt 2", "Added: spec.txt 2.3"]
+  expect entries(files["_unassigned.txt"]).is_empty()
+  expect advice(revisions, "spec.txt", "2") == "Method (spec.txt 2): amendment 2, spec.txt 2"
+  expect entries(lists_for(revisions, "school,2,spec.txt,2,Roof,ann")["_unassigned.txt"]) == []
+}
+
+test "a row whose heading is removed as its subclauses move is given their number" {
+  heading = each("2", "2.0")
+  revisions = samples.revisions_of([
+    "{heading} Roof, 2.1 Lay clay tiles., 2.2 Fit gutters.",
+    "3.1 Lay clay tiles., 3.2 Fit gutters.",
+  ])
+  expect advice(revisions, "spec.txt", heading)
+    == "Method (spec.txt {heading}): amendment 1, spec.txt 3"
+  expect entries(lists_for(revisions, "school,1,spec.txt,3,Roof,ann")["_unassigned.txt"]) == []
+}
+
+test "a row whose heading is removed keeps the number that the heading last had" {
+  revisions = samples.revisions_of([
+    "2 Roof, 2.1 Lay clay tiles., 2.2 Fit gutters.",
+    "3 Roof, 3.1 Lay clay tiles., 3.2 Fit gutters.",
+    "3.1 Lay clay tiles., 4.1 Fit gutters.",
+  ])
+  expect advice(revisions, "spec.txt", "2") == "Method (spec.txt 2): amendment 2, spec.txt 3"
+}
+
+test "a row whose heading and subclauses are all removed is marked for deletion" {
+  revisions = samples.revisions_of([losing_heading[0], "1 Build a school."])
+  expect advice(revisions, "spec.txt", "2")
+    == "Method (spec.txt 2): delete the row, or give it another clause"
+}
