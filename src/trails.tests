@@ -223,3 +223,25 @@ test "an amendment that leaves a row's clauses alone doesn't change its advice" 
     advice = told.advice
   }
 }
+
+test "a row is never marked for deletion while what's left of it stands together" (
+  has_heading: Bool,
+  amendments: Amendments,
+) {
+  named = Place { document: "spec.txt", number: each("", "2", "2.1") }
+  revisions = buyer.revisions(has_heading, amendments)
+  var covered = revisions[0].outline.filter(clause => is_under(clause, named))
+  for told in told_in_turn(revisions, row("0", named.number)) {
+    covered = told.covered(covered)
+    if told.advice is some(name) {
+      expect covered.any(clause => is_under(clause, name))
+    } else if covered.first() is some(first) {
+      widest = Place {
+        ..first,
+        number: if named.number == "" { "" } else { first.number.cut('.').0 },
+      }
+
+      expect not covered.all(clause => is_under(clause, widest))
+    }
+  }
+}
