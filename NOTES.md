@@ -1,8 +1,7 @@
 # Notes
 
 ## Open questions
-- **What if the buyer drops a section's heading, but keeps its subclauses?** The row for that section
-  follows the heading, so its writer is told to delete it or give it another clause.
+None.
 
 ## Rules that must always hold
 1. A sign-in page, a partial download or half an amendment is never taken for an amended tender.
@@ -14,7 +13,7 @@
 7. A portal that's slow or down doesn't hold up the others.
 8. A change to my clause reaches my list, wherever the lines break, within README.md's limit.
 9. A new drawing is never passed off as a change to another.
-10. I'm never told to delete a row whose clauses all moved together.
+10. I'm never told to delete a row whose remaining clauses still stand together.
 11. A clause that's added to my document or section reaches my list once, even if the document was
     renamed or the section has no heading.
 
@@ -59,6 +58,8 @@ Lists
   clauses still stand there. Otherwise it's given the one document that holds all that remain, or for
   a section, the longest number that they all stand beneath in one document. A lone 3.1 stands
   beneath 3, and so does 3 itself. Only if there's no such name is the writer told to delete the row.
+- From the amendment that removes its own clause, a row is one for a section with no heading, under
+  the number that its clause last had.
 - Such a row hears of each clause that an amendment adds or moves under the name that it's given at
   that amendment, and covers it from then on. While it has no name, it hears only of its own clauses
   and what arrives beneath them. A row for a whole document also hears of what arrives under the name

@@ -22,8 +22,8 @@ pub type Lost = unknown_amendment | unknown_clause
 // A tender's revisions, arranged so that following a row only costs as much as the row covers.
 pub type Index { revisions: List<IndexedRevision> }
 
-// `formerly` has the documents, and the sections with no heading, by the name that the revision
-// gives them.
+// `formerly` has the documents, and the sections that have no heading to follow through this
+// revision, by the name that it gives them.
 type IndexedRevision {
   label: Text,
   members: Members,
@@ -65,7 +65,7 @@ fn index_revision(revision: Revision) -> IndexedRevision {
 fn by_next_name(members: Members, step: Step) -> Map<Section, List<Section>> {
   var named = Map<Section, List<Section>>()
   for section, covered in members {
-    if section.is_headed(covered) { continue }
+    if section.is_headed(covered) and step.destination(section.place()) is not none { continue }
     var course = Course(section, covered)
     _ = course.advance(step)
     name = Section.at(course.name() else continue)
@@ -153,7 +153,7 @@ type Course { written: Section, places: Set<Place>, anchor: Anchor }
 
 // What a row's name comes from. A document, or a section with no heading, has no clause of its own
 // to follow.
-type Anchor = clause(Place?) | section(Section)
+type Anchor = clause(Place) | section(Section)
 
 fn Anchor.of(name: Section, places: [Place]) -> Anchor {
   if name.is_headed(places) { :clause(name.place()) } else { :section(name) }
@@ -175,8 +175,12 @@ fn Course.name(self) -> Place? {
 fn Course.advance(edit self, step: Step) -> Set<Size> {
   var touched = step.carry(edit @places, @written)
   if @anchor is :clause(own) {
-    if own is some(place) { @anchor = :clause(step.destination(place)) }
-    return touched
+    if step.destination(own) is some(place) {
+      @anchor = :clause(place)
+      return touched
+    }
+
+    @anchor = :section(Section.at(own))  // Its subclauses may have outlived it.
   }
 
   name = @name() else return touched
