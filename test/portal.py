@@ -1,6 +1,7 @@
 #!/usr/bin/env python3
 # Runs the built program, $PROGRAM, against the demo's portal over a real socket: first on the demo, and then on a
 # tender that's larger than any real one.
+import collections
 import os
 import pathlib
 import random
@@ -97,6 +98,25 @@ def try_large_tender():
     reworded = [f"Reworded: spec.txt {a + 2}.{b}, now spec.txt {a + 3}.{b}" for a, b in own]
     assert entries("w0") == moved + reworded
     assert len(entries("_unassigned")) == 15_000
+
+    # Then each of its 200 sections, which have no headings, is given a row. A third amendment renames the document,
+    # takes the first clause from each section, and adds one at its end.
+    def assign_sections(amendment, document):
+        rows = [f"large,{amendment},{document},{section},Section {section},ann" for section in range(3, 203)]
+        (bid / "answers.csv").write_text("\n".join(["tender,amendment,document,clause,answer,writer", *rows]))
+        assert check_once() == 0 and entries("_unassigned") == []
+
+    lines = []
+    for n, line in enumerate(pathlib.Path("demo/tenders/T-900/2/spec.txt").read_text().splitlines()):
+        lines += [line] if n % 100 > 0 else []
+        lines += [f"{3 + n // 100}.101 Insure part {n}."] if n % 100 == 99 else []
+    pathlib.Path("demo/tenders/T-900/3").mkdir()
+    pathlib.Path("demo/tenders/T-900/3/spec-b.txt").write_text("\n".join(lines))
+    assign_sections(2, "spec.txt")
+    kinds = collections.Counter(entry.split(":")[0] for entry in entries("ann"))
+    assert kinds == {"Only moved": 19_800, "Added": 200, "Removed": 200}
+    assign_sections(3, "spec-b.txt")
+    assert entries("ann") == []
 
 
 try_demo()
