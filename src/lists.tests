@@ -272,6 +272,16 @@ test "a removal stays settled when its section is renumbered, and gains a clause
   expect entries(lists_for(revisions, "school,2,spec.txt,3,Roof,ann")["_unassigned.txt"]) == []
 }
 
+test "a removal stays settled when all of a document is replaced, and it's later renamed" {
+  revisions = samples.revisions_of_documents([
+    [("terms.txt", "1 Keep records., 2 Pay monthly.")],
+    [("terms.txt", "7 Insure the works.")],
+    [("terms-b.txt", "7 Insure the works.")],
+  ])
+  expect entries(lists_for(revisions, "")["_unassigned.txt"]).has("Removed: terms.txt 2")
+  expect entries(lists_for(revisions, "school,2,terms-b.txt,,Terms,bo")["_unassigned.txt"]) == []
+}
+
 test "a removal stays settled when its section is split up and then put together again" {
   revisions = samples.revisions_of([
     "2.1 Lay tiles., 2.2 Fit gutters., 2.3 Add solar panels.",

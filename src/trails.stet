@@ -66,9 +66,11 @@ fn by_next_name(members: Members, step: Step) -> Map<Section, List<Section>> {
   var named = Map<Section, List<Section>>()
   for section, covered in members {
     if section.is_headed(covered) and step.destination(section.place()) is not none { continue }
-    var course = Course(section, covered)
-    _ = course.advance(step)
-    name = Section.at(course.name() else continue)
+
+    // A document's row covers whatever arrives under its name, even if all else has left.
+    keeps_name = section.is_document() and step.entering.has(section)
+    remaining = covered.filter_map(place => step.destination(place))
+    name = if keeps_name { section } else { Section.at(section.name_for(remaining) else continue) }
 
     // Section 2.0 is just another way to write section 2, and not a rival for its new name.
     if name == section or not section.number.ends_with(".0") {
