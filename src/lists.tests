@@ -192,6 +192,21 @@ test "a clause that's added as a document is renamed goes to the document's writ
     """
 }
 
+test "a row for a renamed document still hears of what arrives under its old name" {
+  revisions = samples.revisions_of_documents([
+    [("spec.txt", "1 Lay clay tiles.")],
+    [("spec-b.txt", "1 Lay clay tiles.")],
+    [("spec-b.txt", "1 Lay clay tiles., 2 Fit gutters."), ("spec.txt", "1 Insure the works.")],
+  ])
+  files = lists_for(revisions, "school,0,spec.txt,,Method,ann")
+  expect entries(files["ann.txt"])
+    == ["Only moved: spec.txt 1 is now spec-b.txt 1", "Added: spec.txt 1"]
+
+  // That gives the row its old name back, so it no longer hears of additions to the other document.
+  expect advice(revisions, "spec.txt", "") == "Method (spec.txt): amendment 2, spec.txt"
+  expect entries(files["_unassigned.txt"]) == ["Added: spec-b.txt 2"]
+}
+
 test "a clause that's added to a section with no heading goes to the section's writer" {
   revisions = samples.revisions_of([
     "2.1 Lay clay tiles., 2.2 Fit gutters.",
