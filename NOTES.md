@@ -1,7 +1,16 @@
 # Notes
 
 ## Open questions
-None.
+- **Should a row record what it used to be?** The table only has a row's latest name, so when two
+  sections or documents are merged, it doesn't show whose row was updated. A removal from the one
+  that was absorbed then comes back to the unassigned list, rather than risk leaving it unheard. So
+  does one from clauses that had left the row's section in an earlier amendment.
+- **Should updating a row clear changes that its writer never heard of?** A row that takes the name
+  of a section that it has joined addresses all of it. That section's earlier changes then leave the
+  unassigned list, as they do when a new row is written for it.
+- **Which is my document, if it's renamed and a new one takes its old name?** The row hears of the
+  new one, and so keeps the name that's written in it. It still covers its own clauses, but one that's
+  added to the renamed document is unassigned.
 
 ## Rules that must always hold
 1. A sign-in page, a partial download or half an amendment is never taken for an amended tender.

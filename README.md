@@ -46,8 +46,9 @@ demo/bid has examples of the two files that you write.
   map your name for a tender to the portal's id. Keep it private. It's read when the watcher starts.
 - **answers.csv** has the columns `tender,amendment,document,clause,answer,writer`, and can be edited
   at any time. `clause` is the number as it stood in that `amendment`, where 0 is the first issue. It
-  covers its subclauses, and an empty one covers the whole document. In a spreadsheet, format that
-  column as text, or 3.10 becomes 3.1.
+  covers its subclauses, and an empty one covers the whole document. That includes clauses that are
+  added later, even if the document is renamed or the section has no heading. In a spreadsheet,
+  format that column as text, or 3.10 becomes 3.1.
 - **lists/WRITER.txt** has every change to that writer's clauses since the amendment in their rows.
   Updating a row clears its changes. The watcher rewrites these files, so don't edit them.
 - **lists/_unassigned.txt** has the changes that no answer addresses, such as a new requirement.
@@ -106,6 +107,9 @@ Only tested:
   on generated documents, with their lines broken at random.
 - That an unchanged clause isn't reported. Following an answer through renumbering, and the new name
   that its row is given, are compared with models.
+- That a new clause reaches the writer of its document or section once, that a removal stays off the
+  unassigned list once it's dealt with, and that a row isn't marked for deletion while its clauses
+  stand together. These are tried on generated amendments. NOTES.md gives their limits.
 - Sessions, portals that hang, and each change being listed once despite kills, power cuts, a
   failing disk and a second watcher. These run the whole program in a simulation.
 - A tender of 20,000 clauses with 5,000 answers. Rewording every clause takes about 5 s and 200 MB.
