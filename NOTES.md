@@ -67,13 +67,13 @@ Lists
   clauses still stand there. Otherwise it's given the one document that holds all that remain, or for
   a section, the longest number that they all stand beneath in one document. A lone 3.1 stands
   beneath 3, and so does 3 itself. Only if there's no such name is the writer told to delete the row.
-- From the amendment that removes its own clause, a row is one for a section with no heading, under
-  the number that its clause last had.
 - Such a row hears of each clause that an amendment adds or moves under the name that it's given at
   that amendment, and covers it from then on. While it has no name, it hears only of its own clauses
   and what arrives beneath them. A row for a whole document also hears of what arrives under the name
   that's written in it.
 - What arrives under a row's name never changes that name: a new heading 3.1 doesn't make it 3.
+- From the amendment that removes its own clause, a row is one for a section with no heading, under
+  the number that its clause last had.
 - An updated row keeps off the unassigned list what was removed or moved from its document or
   section, under each name that it has had. If several would be given the same name, the row is
   taken for the one that had it already, or whose heading now has it. Failing that, it only keeps off
