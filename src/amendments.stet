@@ -27,10 +27,26 @@ spec fn is_listed(listing: Listing, body: [u8]) -> Bool {
   body.size == listing.size and codec.hex(sha256.sha256(body)) == listing.sha256.lower_ascii()
 }
 
+spec fn is_plain_text(body: [u8]) -> Bool {
+  is_utf8(body) and not body.has(0) and not body.starts_with("%PDF-")
+}
+
 // Returns none if `body` is anything but the listed document.
 pub fn verify(listing: Listing, body: [u8]) -> Document? {
   claim (result is not none) == is_listed(listing, body)
   claim if result is some(document) { document.listing == listing }
+
+  // A text's clauses are split from the very bytes that were checked.
+  claim if result is some(document) and is_plain_text(body) {
+    body.utf8() is some(text) and document.clauses == clauses.split(listing.name, text)
+  }
+
+  // Any other file is one stand-in clause, which has the file's name and its checksum.
+  claim if result is some(document) and not is_plain_text(body) {
+    document.clauses is [only]
+      and only.is_binary()
+      and only == clauses.binary(listing.name, codec.hex(sha256.sha256(body)))
+  }
 
   checksum = codec.hex(sha256.sha256(body))
   if body.size != listing.size or checksum != listing.sha256.lower_ascii() { return none }
@@ -58,6 +74,9 @@ pub fn assemble(notice: Notice, arrived: [Document]) -> Amendment? {
     })
 
   claim if result is some(amendment) { amendment.notice == notice }
+  claim if result is some(amendment) {
+    every document in amendment.documents { arrived.has(document) }
+  }
 
   if not notice.complete { return none }
   var documents = List<Document>()
@@ -70,5 +89,14 @@ pub fn assemble(notice: Notice, arrived: [Document]) -> Amendment? {
 
 // The documents are taken in order of name, so the order of a portal's list doesn't matter.
 pub fn Amendment.clauses(self) -> List<Clause> {
+  // They're all of the documents' clauses, and no others.
+  claim every document in @documents {
+    every clause in document.clauses { result.has(clause) }
+  }
+
+  claim every clause in result {
+    any document in @documents { document.clauses.has(clause) }
+  }
+
   @documents.sorted_by(document => document.listing.name[..]).flat_map(document => document.clauses)
 }

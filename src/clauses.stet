@@ -15,7 +15,15 @@ const binary_prefix = "(not plain text; SHA-256 "
 // A drawing has no clauses, but those who rely on it still have to hear that it has changed. So one
 // clause stands for the whole of a file that isn't text.
 pub fn binary(document: Str, checksum: Str) -> Clause {
+  claim result.is_binary() and result.place.document == document
+
   Clause { place: Place { document, number: "" }, wording: "{binary_prefix}{checksum})" }
+}
+
+// Two such files read alike exactly when their checksums are the same, whatever they're called.
+pub proof fn checksum_is_wording(name: Str, checksum: Str, other_name: Str, other_checksum: Str) {
+  claim (binary(name, checksum).wording == binary(other_name, other_checksum).wording)
+    == (checksum == other_checksum)
 }
 
 pub fn Clause.is_binary(self) -> Bool {
