@@ -22,6 +22,8 @@ type Checksum = Text where it.size == 64, "has to be 64 hexadecimal digits"
 
 // A document that has arrived whole.
 pub type Document { pub readonly listing: Listing, clauses: List<Clause> }
+  claim clauses.have_own_places(@clauses)
+  claim every clause in @clauses { clause.place.document == @listing.name }
 
 spec fn is_listed(listing: Listing, body: [u8]) -> Bool {
   body.size == listing.size and codec.hex(sha256.sha256(body)) == listing.sha256.lower_ascii()
@@ -98,5 +100,19 @@ pub fn Amendment.clauses(self) -> List<Clause> {
     any document in @documents { document.clauses.has(clause) }
   }
 
-  @documents.sorted_by(document => document.listing.name[..]).flat_map(document => document.clauses)
+  claim clauses.have_own_places(result)
+
+  prove @notice.documents.all_distinct(listing => listing.name)
+  prove @documents.all_distinct(document => document.listing.name)
+  in_order = @documents.sorted_by(document => document.listing.name[..])
+  proof permutation_distinct(@documents, in_order, document => document.listing.name)
+  proof documents_share_no_place(in_order)
+  in_order.flat_map(document => document.clauses)
+}
+
+proof fn documents_share_no_place(documents: [Document]) {
+  require documents.all_distinct(document => document.listing.name)
+  claim clauses.have_own_places(documents.flat_map(document => document.clauses))
+
+  if documents.size > 0 { documents_share_no_place(documents[..documents.size - 1]) }
 }

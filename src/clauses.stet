@@ -9,6 +9,9 @@ pub data Place { document: Text, number: Text, occurrence: Int = 1 }
 // `wording` leaves out the clause's number and its subclauses, and has one space between words.
 pub data Clause { place: Place, wording: Text }
 
+// Changes and answers refer to a clause by its place, so two clauses must never share one.
+pub spec fn have_own_places(all: [Clause]) -> Bool { all.all_distinct(clause => clause.place) }
+
 // Saved histories have this wording, and nothing else to show that a file wasn't text.
 const binary_prefix = "(not plain text; SHA-256 "
 
@@ -46,6 +49,9 @@ const punctuation = ascii_set(".,;:)")
 
 // Every word of the text ends up in a clause, so a misread number can't hide a change.
 pub fn split(document: Str, text: Str) -> List<Clause> {
+  claim have_own_places(result)
+  claim every clause in result { clause.place.document == document }
+
   normalized = unicode.nfc(text.trim_prefix("\u{feff}"))
   lines = normalized.lines().map(line => unicode.words(line).join(" "))
   starts = Map.of(clause_starts(lines), start => (start.position, start))
@@ -53,6 +59,12 @@ pub fn split(document: Str, text: Str) -> List<Clause> {
   var found = List<Clause>(), occurrences = Map<Text, Int>()
   var current = Clause { place: Place { document, number: "" }, wording: "" }
   for position, line in lines {
+    invariant have_own_places(found)
+    invariant every clause in found { clause.place != current.place }
+    invariant every clause in found { is_counted(clause.place, document, occurrences) }
+    invariant is_counted(current.place, document, occurrences)
+    invariant every _, count in occurrences { count >= 1 }
+
     if starts.get(position) is some(start) {
       number = start.number
       occurrences.increment(number)
@@ -69,11 +81,21 @@ pub fn split(document: Str, text: Str) -> List<Clause> {
   found
 }
 
+// Whether the place is before the document's first clause, or has been given out already.
+spec fn is_counted(place: Place, document: Str, occurrences: Map<Text, Int>) -> Bool {
+  place.document == document
+    and (place.number.is_empty() or place.occurrence <= (occurrences.get(place.number) else 0))
+}
+
 fn clause_starts(lines: [Text]) -> List<NumberedLine> {
+  claim every start in result { not start.number.is_empty() }
+
   // The starts after the first `settled` each follow an unfinished line, so the next clause may yet
   // show that they're only wrapped. Their numbers rise.
   var starts = List<NumberedLine>(), settled = 0
   for position in 0..lines.size {
+    invariant every start in starts { not start.number.is_empty() }
+
     line = numbered_line(lines, position) else continue
     lower = settled + starts[settled..].partition_point(start => start.parts < line.parts)
     if lower < starts.size and line.shows_wrapped(starts[lower..], starts[lower - 1].parts) {
@@ -90,6 +112,8 @@ fn clause_starts(lines: [Text]) -> List<NumberedLine> {
 }
 
 fn numbered_line(lines: [Text], position: Size) -> NumberedLine? {
+  claim if result is some(line) { not line.number.is_empty() }
+
   (first_word, rest) = lines[position].cut(' ')
   number = first_word.trim_suffix(".")
   NumberedLine {
@@ -104,6 +128,8 @@ fn numbered_line(lines: [Text], position: Size) -> NumberedLine? {
 }
 
 fn parts_of(number: Str) -> List<Int>? {
+  claim if number.is_empty() { result is none }
+
   var parts = List<Int>()
   for digits in number.split('.') {
     if digits.size > max_part_digits { return none }
