@@ -22,6 +22,38 @@ pub fn compare(before: [Clause], after: [Clause]) -> List<Change> {
     before.has(clause) or any change in result { change.target() == clause.place }
   }
 
+  // A clause is in one change at most, so one that has moved isn't also removed or added.
+  claim if are_tenders(before, after) {
+    (every clause in before { times_left(result, clause.place) <= 1 })
+      and (every clause in after { times_entered(result, clause.place) <= 1 })
+  }
+
+  // A place that no change leaves still has its clause, and no change puts another there. So an
+  // answer that's told nothing is still tied to the same words.
+  claim if are_tenders(before, after) {
+    every clause in before {
+      if times_left(result, clause.place) == 0 {
+        after.has(clause) and times_entered(result, clause.place) == 0
+      }
+    }
+  }
+
+  // If the wording is identical, and no other clause has it, the clause is only moved. If it has
+  // kept its number too, it isn't reported at all.
+  claim if are_tenders(before, after) {
+    every earlier in before {
+      every later in after {
+        if are_sole_match(earlier, later, before, after) {
+          if earlier.place == later.place {
+            is_unreported(result, earlier.place)
+          } else {
+            result.has(:moved(earlier.place, later.place))
+          }
+        }
+      }
+    }
+  }
+
   // Identical wording is only ever a move: none is said to go from one place and come to another.
   claim every going in result {
     every coming in result { not is_same_wording(going, coming) }
@@ -43,11 +75,10 @@ pub fn compare(before: [Clause], after: [Clause]) -> List<Change> {
   var found = List<Change>()
   for j, later in after {
     invariant every change in found { comes_from(change, pairs, before, after) }
+    invariant are_counted(found, pairs, before, after, j, 0)
     invariant every done in 0..j {
       if pairs.predecessors[done] is some(i) {
-        before[i] == after[done] or any change in found {
-          change.source() == before[i].place and change.target() == after[done].place
-        }
+        before[i] == after[done] or any change in found { leads(change, before[i], after[done]) }
       } else {
         found.has(:added(after[done]))
       }
@@ -68,6 +99,7 @@ pub fn compare(before: [Clause], after: [Clause]) -> List<Change> {
   spec arrivals = found
   for i, earlier in before {
     invariant every change in found { comes_from(change, pairs, before, after) }
+    invariant are_counted(found, pairs, before, after, after.size, i)
     invariant every change in arrivals { found.has(change) }
     invariant every done in 0..i {
       if pairs.successors[done] is none { found.has(:removed(before[done])) }
@@ -77,6 +109,68 @@ pub fn compare(before: [Clause], after: [Clause]) -> List<Change> {
   }
 
   found
+}
+
+spec fn are_tenders(before: [Clause], after: [Clause]) -> Bool {
+  clauses.have_own_places(before) and clauses.have_own_places(after)
+}
+
+spec fn times_left(found: [Change], place: Place) -> Int {
+  found.count(change => change.source() == place)
+}
+
+spec fn times_entered(found: [Change], place: Place) -> Int {
+  found.count(change => change.target() == place)
+}
+
+spec fn is_unreported(found: [Change], place: Place) -> Bool {
+  times_left(found, place) == 0 and times_entered(found, place) == 0
+}
+
+// Whether these two clauses have the same wording, and no other in either tender has.
+spec fn are_sole_match(earlier: Clause, later: Clause, before: [Clause], after: [Clause]) -> Bool {
+  earlier.wording == later.wording
+    and (every other in before { other == earlier or other.wording != earlier.wording })
+    and (every other in after { other == later or other.wording != later.wording })
+}
+
+// Whether each clause is in as many changes as the pairing gives it, once the first `arrived` later
+// clauses and the first `departed` earlier ones have been looked at.
+spec fn are_counted(
+  found: [Change],
+  pairs: pairing.Pairing,
+  before: [Clause],
+  after: [Clause],
+  arrived: Int,
+  departed: Int,
+) -> Bool {
+  if not are_tenders(before, after) { return true }
+  if pairs.successors.size != before.size or pairs.predecessors.size != after.size { return false }
+
+  sources_agree = every i, earlier in before {
+    has_left = match pairs.successors[i] {
+      some(j) => j < arrived and after[j] != earlier
+      none => i < departed
+    }
+
+    times_left(found, earlier.place) == if has_left { 1 } else { 0 }
+  }
+
+  targets_agree = every j, later in after {
+    is_same = pairs.predecessors[j] is some(i) and before[i] == later
+    times_entered(found, later.place) == if j < arrived and not is_same { 1 } else { 0 }
+  }
+
+  sources_agree and targets_agree
+}
+
+// Whether the change says that the one clause became the other.
+spec fn leads(change: Change, earlier: Clause, later: Clause) -> Bool {
+  if earlier.wording == later.wording {
+    change == :moved(earlier.place, later.place)
+  } else {
+    change == :reworded(earlier, later)
+  }
 }
 
 spec fn is_true(change: Change, before: [Clause], after: [Clause]) -> Bool {
