@@ -54,6 +54,15 @@ pub fn compare(before: [Clause], after: [Clause]) -> List<Change> {
     }
   }
 
+  // Nothing is reported of a document that the buyer has left alone, whatever the others say.
+  claim if are_tenders(before, after) {
+    every clause in before {
+      if pairing.is_untouched(clause.place.document, before, after) {
+        is_unreported(result, clause.place)
+      }
+    }
+  }
+
   // Identical wording is only ever a move: none is said to go from one place and come to another.
   claim every going in result {
     every coming in result { not is_same_wording(going, coming) }

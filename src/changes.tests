@@ -150,6 +150,49 @@ test "making the changes by hand gives the amended tender" (
   expect kept == Map.of(numbered(now), clause => (clause.place, clause.wording))
 }
 
+// ## Documents that share a wording
+
+// The documents are compared in order of name.
+fn tender(documents: [(Str, Str)]) -> List<Clause> {
+  documents
+    .sorted_by(((name, _)) => name)
+    .flat_map(((name, text)) => clauses.split(name, text.replace(", ", "\n\n")))
+}
+
+// Each change as its clause's document and number, before and after.
+fn routes(before: [(Str, Str)], after: [(Str, Str)]) -> List<Text> {
+  compare(tender(before), tender(after))
+    .map(change => "{name_of(change.source())}>{name_of(change.target())}")
+}
+
+fn name_of(place: Place?) -> Text { place.map(at => "{at.document}{at.number}") else "" }
+
+test "renaming one document changes nothing in another that begins alike" {
+  untouched: (Str, Str) = ("b", "1 General, 2 Price")
+  expect routes([("a", "1 General, 2 Scope"), untouched], [("c", "1 General, 2 Scope"), untouched])
+    == ["a1>c1", "a2>c2"]
+}
+
+test "a document that's left alone is in no change" (
+  kept: List<Wording>,
+  was: List<(FileName, List<Wording>)>,
+  now: List<(FileName, List<Wording>)>,
+) {
+  found = compare(tender_around(kept, was), tender_around(kept, now))
+  expect found
+    .flat_map(change => [change.source(), change.target()])
+    .all(place => place?.document != "quantities")
+}
+
+// The name "quantities" comes in the middle of the others.
+fn tender_around(kept: [Wording], others: [(FileName, List<Wording>)]) -> List<Clause> {
+  var documents = Map.of(others, ((name, wordings)) => ("{name.text}", wordings))
+  documents["quantities"] = copy kept
+  documents.keys().sorted().flat_map(document => numbered(documents[document]).map(clause => {
+    Clause { ..clause, place: Place { ..clause.place, document } }
+  }))
+}
+
 // ## Files that aren't text
 
 table FileName | text: Str {

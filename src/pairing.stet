@@ -26,6 +26,7 @@ pub fn pair(before: [Clause], after: [Clause]) -> Pairing {
     }
   }
 
+  claim result.keeps_untouched_documents(before, after)
   claim result.keeps_binaries_apart(before, after)
   claim result.has_no_free_namesakes(before, after)
 
@@ -33,6 +34,8 @@ pub fn pair(before: [Clause], after: [Clause]) -> Pairing {
     successors: List.filled_by(before.size, _ => none),
     predecessors: List.filled_by(after.size, _ => none),
   }
+
+  pairing.link_untouched_documents(before, after)
 
   // Identical wordings are all paired first, so that a move can't be taken for a rewording.
   before_wordings = before.map(clause => clause.wording)
@@ -81,6 +84,23 @@ spec fn Pairing.fits(self, before_size: Int, after_size: Int) -> Bool {
 spec fn Pairing.only_has_identical(self, before: [Clause], after: [Clause]) -> Bool {
   @fits(before.size, after.size) and every i, successor in @successors {
     if successor is some(j) { before[i].wording == after[j].wording }
+  }
+}
+
+// Whether the document has the same clauses in both tenders, under the same numbers.
+pub spec fn is_untouched(document: Str, before: [Clause], after: [Clause]) -> Bool {
+  (every clause in before { clause.place.document != document or after.has(clause) })
+    and (every clause in after { clause.place.document != document or before.has(clause) })
+}
+
+// Whether each clause of such a document is paired with itself.
+spec fn Pairing.keeps_untouched_documents(self, before: [Clause], after: [Clause]) -> Bool {
+  if not @fits(before.size, after.size) { return false }
+  if not clauses.have_own_places(before) or not clauses.have_own_places(after) { return true }
+  every i, earlier in before {
+    if is_untouched(earlier.place.document, before, after) {
+      @successors[i] is some(j) and after[j] == earlier
+    }
   }
 }
 
@@ -206,6 +226,47 @@ fn free_positions(partners: [Size?]) -> List<Size> {
   positions
 }
 
+// ## Documents that the buyer has left alone
+
+type Side = before | after
+
+// Only clauses of an untouched document have an identity that the other side's can match.
+type Identity = untouched(Clause) | unknown(Side)
+
+fn Pairing.link_untouched_documents(edit self, before: [Clause], after: [Clause]) {
+  proved require @fits(before.size, after.size)
+  proved require every successor in @successors { successor is none }
+  claim @only_has_identical(before, after) and @keeps_untouched_documents(before, after)
+
+  touched = documents_with_others(before, after).union(documents_with_others(after, before))
+  @link_equal_keys(identities(before, :before, touched), identities(after, :after, touched))
+}
+
+// The documents that have a clause which isn't among the `known` ones.
+fn documents_with_others(all: [Clause], known: [Clause]) -> Set<Text> {
+  claim every name in result {
+    any clause in all { clause.place.document == name and not known.has(clause) }
+  }
+
+  known_set = Set.of(known)
+  var names = Set<Text>()
+  for clause in all {
+    if not names.has(clause.place.document) and not known_set.has(clause) {
+      names.add(clause.place.document)
+    }
+  }
+
+  names
+}
+
+fn identities(all: [Clause], side: Side, touched: Set<Text>) -> List<Identity> {
+  all.map(clause => if touched.has(clause.place.document) {
+    :unknown(side)
+  } else {
+    :untouched(clause)
+  })
+}
+
 // ## Telling look-alikes apart
 
 // The nearest paired clauses above and below a clause, by their positions before the amendment.
@@ -224,7 +285,7 @@ table Evidence        | by_above: Bool | by_below: Bool | by_place: Bool {
 
 fn Pairing.link_repeated_wordings(edit self, before: [Clause], after: [Clause]) {
   proved require @only_has_identical(before, after)
-  claim @only_has_identical(before, after)
+  claim keeps_pairs(old self, self) and @only_has_identical(before, after)
 
   (around_before, around_after) = @neighbors()
   for evidence in Evidence.all {
@@ -264,8 +325,6 @@ fn nearest(marks: [Size?]) -> List<Neighbors> {
 
 // ## Files that aren't text
 
-type Side = before | after
-
 // A part of a key that keeps it from matching the other side's, unless both clauses are binaries.
 fn unless_binary(clause: Clause, side: Side) -> Side? {
   if clause.is_binary() { none } else { side }
@@ -275,7 +334,7 @@ fn unless_binary(clause: Clause, side: Side) -> Side? {
 // that has gone is the likeliest source of one that's new.
 fn Pairing.link_twin_binaries(edit self, before: [Clause], after: [Clause]) {
   proved require @only_has_identical(before, after)
-  claim @only_has_identical(before, after)
+  claim keeps_pairs(old self, self) and @only_has_identical(before, after)
 
   kept_names = document_names(before).intersection(document_names(after))
   @link_equal_keys(twin_keys(before, :before, kept_names), twin_keys(after, :after, kept_names))
