@@ -173,6 +173,58 @@ test "renaming one document changes nothing in another that begins alike" {
     == ["a1>c1", "a2>c2"]
 }
 
+test "renaming one document doesn't take the first clause from another that's amended" {
+  expect routes(
+    [("a", "1 General, 2 Scope"), ("b", "1 General, 2 Price")],
+    [("c", "1 General, 2 Scope"), ("b", "1 General, 2 Price, 3 Bond")],
+  ) == [">b3", "a1>c1", "a2>c2"]
+}
+
+test "a twin that keeps its number and one of its neighbors isn't reported" {
+  expect summary(
+    "1 Roof, 1.1 Unused, 1.2 Unused, 2 Walls, 3 Doors",
+    "1 Roof, 1.2 Unused, 2 Doors, 3 Walls",
+  ) == "3 moved to 2, 2 moved to 3, 1.1 removed"
+  expect summary(
+    "1 Site, 2 Roof, 3 Unused, 4 Unused, 5 Doors",
+    "1 Walls, 2 Site, 4 Unused, 5 Doors, 6 Roof",
+  ) == "1 added, 1 moved to 2, 2 moved to 6, 3 removed"
+}
+
+test "twins follow their headings when those swap, though each number keeps its wording" {
+  expect summary(
+    "1 Roof, 1.1 General, 2 Walls, 2.1 General, 3 Doors",
+    "1 Walls, 1.1 General, 2 Roof, 2.1 General, 3 Doors",
+  ) == "2 moved to 1, 2.1 moved to 1.1, 1 moved to 2, 1.1 moved to 2.1"
+}
+
+// Each document has the same boilerplate around one clause of its own. Its next name is another's,
+// and it may gain a clause.
+test "boilerplate stays in its own document, however the documents are renamed" (
+  opening: List<Wording>,
+  closing: List<Wording>,
+) {
+  names = FileName.all.map(name => "{name.text}")
+  new_names = names.sorted_by(_ => Sim.below(100))
+  texts = List.filled_by(names.size, own => {
+    wordings = opening.map(wording => "{wording.text}")
+      + ["Item{own}"]
+      + closing.map(wording => "{wording.text}")
+    List.filled_by(wordings.size, at => "{at + 1} {wordings[at]}").join(", ")
+  })
+
+  amended = List.filled_by(names.size, own => "{texts[own]}{sim.one_of(["", ", 99.1 Extra{own}"])}")
+  before = tender(List.filled_by(names.size, own => (names[own][..], texts[own][..])))
+  after = tender(List.filled_by(names.size, own => (new_names[own][..], amended[own][..])))
+  found = compare(before, after)
+  for clause in before {
+    own = names.find(clause.place.document) else panic("it's in one of the documents")
+    place = Place { ..clause.place, document: new_names[own] }
+    expect found.filter(change => change.source() == clause.place)
+      == if place == clause.place { [] } else { [:moved(clause.place, place)] }
+  }
+}
+
 test "a document that's left alone is in no change" (
   kept: List<Wording>,
   was: List<(FileName, List<Wording>)>,

@@ -278,7 +278,9 @@ type Neighbors { above: Size? = none, below: Size? = none }
 table Evidence        | by_above: Bool | by_below: Bool | by_place: Bool {
   neighbors_and_place | true           | true           | true
   neighbors           | true           | true           | false
+  above_and_place     | true           | false          | true
   clause_above        | true           | false          | false
+  below_and_place     | false          | true           | true
   clause_below        | false          | true           | false
   place               | false          | false          | true
 }
@@ -287,7 +289,7 @@ fn Pairing.link_repeated_wordings(edit self, before: [Clause], after: [Clause]) 
   proved require @only_has_identical(before, after)
   claim keeps_pairs(old self, self) and @only_has_identical(before, after)
 
-  (around_before, around_after) = @neighbors()
+  (around_before, around_after) = @neighbors_in_documents(before, after)
   for evidence in Evidence.all {
     @link_equal_keys(evidence.keys(before, around_before), evidence.keys(after, around_after))
   }
@@ -312,14 +314,37 @@ fn Evidence.keys(
 
 // Returns the neighbors of each earlier clause, and those of each later one.
 fn Pairing.neighbors(self) -> (List<Neighbors>, List<Neighbors>) {
-  paired: List<Size?> = List.filled_by(@successors.size, i => @successors[i].map(_ => i))
-  (nearest(paired), nearest(@predecessors))
+  (nearest(@paired_positions(), _ => true), nearest(@predecessors, _ => true))
 }
 
-fn nearest(marks: [Size?]) -> List<Neighbors> {
+// The same, from each clause's own document. Documents come in order of name, so renaming one gives
+// the others new neighbors, and their titles or boilerplate would be taken for each other's.
+fn Pairing.neighbors_in_documents(
+  self,
+  before: [Clause],
+  after: [Clause],
+) -> (List<Neighbors>, List<Neighbors>) {
+  (
+    nearest(@paired_positions(), i => before[i - 1].place.document == before[i].place.document),
+    nearest(@predecessors, j => after[j - 1].place.document == after[j].place.document),
+  )
+}
+
+fn Pairing.paired_positions(self) -> List<Size?> {
+  List.filled_by(@successors.size, i => @successors[i].map(_ => i))
+}
+
+// `is_joined` says whether to look from a position to the one above it, and back.
+fn nearest(marks: [Size?], is_joined: fn(Size) -> Bool) -> List<Neighbors> {
   var found = List.filled(marks.size, Neighbors {})
-  for at in 1..marks.size { found[at].above = marks[at - 1] else found[at - 1].above }
-  for at in reverse 1..marks.size { found[at - 1].below = marks[at] else found[at].below }
+  for at in 1..marks.size {
+    if is_joined(at) { found[at].above = marks[at - 1] else found[at - 1].above }
+  }
+
+  for at in reverse 1..marks.size {
+    if is_joined(at) { found[at - 1].below = marks[at] else found[at].below }
+  }
+
   found
 }
 
