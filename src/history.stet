@@ -19,6 +19,13 @@ pub fn Revision.label(self) -> Text {
   if @reissue == 0 { "{@amendment}" } else { "{@amendment}r{@reissue}" }
 }
 
+spec fn Revision.describes(self, amendment: Amendment, seen: Moment) -> Bool {
+  @amendment == amendment.notice.amendment
+    and @closes == amendment.notice.closes
+    and @seen == seen
+    and @outline == amendment.clauses().map(clause => clause.place)
+}
+
 // `notice` and `clauses` are the latest ones.
 pub type History {
   pub readonly notice: Notice,
@@ -30,6 +37,12 @@ pub History is Json { is_saved = true }
 
 // The first version that's seen has nothing to be compared with, so it has no changes.
 pub fn start(first: Amendment, now: Moment) -> History {
+  claim result.notice == first.notice and result.clauses == first.clauses()
+  claim result.revisions is [only]
+    and only.describes(first, now)
+    and only.reissue == 0
+    and only.changes.is_empty()
+
   all = first.clauses()
   revision = Revision {
     amendment: first.notice.amendment,
@@ -50,11 +63,43 @@ pub fn History.standing(self, notice: Notice) -> Standing {
 }
 
 pub fn History.record(edit self, amendment: Amendment, now: Moment) {
-  // A notice that's seen again, or is older than the latest, adds nothing.
-  claim if amendment.notice == old @notice or amendment.notice.amendment < old @notice.amendment {
+  // A notice that's seen again, or is older than the latest, adds nothing. Any other has its
+  // clauses kept, for the next amendment to be compared with.
+  spec is_stale =
+    amendment.notice == old @notice or amendment.notice.amendment < old @notice.amendment
+  claim if is_stale {
     self == old self
   } else {
-    @notice == amendment.notice
+    @notice == amendment.notice and @clauses == amendment.clauses()
+  }
+
+  // It makes a revision unless its number, its closing date and its clauses are all as they were.
+  spec has_same_number = amendment.notice.amendment == old @notice.amendment
+  claim if not is_stale {
+    @has_grown_from(old self)
+      == (not has_same_number
+        or amendment.notice.closes != old @notice.closes
+        or not changes.compare(old @clauses, amendment.clauses()).is_empty())
+  }
+
+  // That revision holds the comparison of the old clauses with the new.
+  claim if @has_grown_from(old self) {
+    @latest().changes == changes.compare(old @clauses, amendment.clauses())
+      and @latest().describes(amendment, now)
+      and @latest().reissue == if has_same_number { (old self).latest().reissue + 1 } else { 0 }
+  }
+
+  // So no clause comes, goes or is altered without a change in a new revision to say so.
+  claim every clause in old @clauses {
+    @clauses.has(clause)
+      or (@has_grown_from(old self)
+        and any change in @latest().changes { change.source() == clause.place })
+  }
+
+  claim every clause in @clauses {
+    (old @clauses).has(clause)
+      or (@has_grown_from(old self)
+        and any change in @latest().changes { change.target() == clause.place })
   }
 
   // What has been recorded is never changed.
@@ -81,6 +126,10 @@ pub fn History.record(edit self, amendment: Amendment, now: Moment) {
 
   @notice = notice
   @clauses = amended
+}
+
+spec fn History.has_grown_from(self, earlier: History) -> Bool {
+  @revisions.size > earlier.revisions.size
 }
 
 pub fn History.latest(self) -> read Revision { @revisions[@revisions.size - 1] }

@@ -9,7 +9,11 @@ import settings
 import system
 import ./config
 import ./folder { Folder }
+import ./watch
 import ./watcher
+
+// Nothing else saves a history, so the claim on a check covers every one that's saved.
+claim never uses Folder.save_history except [watch.Watch.check]
 
 // Watches procurement portals, and tells each writer which answers need another look.
 data Options {

@@ -2,6 +2,7 @@
 import cores
 import io
 import ./amendments { Amendment, Document, Notice }
+import ./changes
 import ./folder { Folder }
 import ./history { History }
 import ./portal { Session }
@@ -44,6 +45,13 @@ pub fn Watch.is_current(self) -> Bool { @retry is none }
 
 // Checks the tender, and sets when it's next due. Returns whether its saved history has news.
 pub fn Watch.check(edit self, edit session: Session, files: Folder) -> Bool {
+  // A history is only replaced by one that carries on from what was just read from the same file.
+  claim before Folder.save_history(_, name, saved) {
+    last Folder.load_history(_, loaded) returned kept
+      and loaded == name
+      and if kept is some(earlier) { carries_on(earlier, saved) }
+  }
+
   has_news = @catch_up(edit session, files) catch e {
     @trouble.report(match e {
       portal.Problem(problem) => problem.message()
@@ -64,6 +72,18 @@ pub fn Watch.check(edit self, edit session: Session, files: Folder) -> Bool {
   @retry = none
   @due = Clock.monotonic() + @interval()
   has_news
+}
+
+// Whether `later` has all of the earlier revisions, and then at most one, with just what has
+// changed.
+spec fn carries_on(earlier: History, later: History) -> Bool {
+  found = changes.compare(earlier.clauses, later.clauses)
+  earlier.revisions.is_prefix_of(later.revisions)
+    and match later.revisions.size - earlier.revisions.size {
+      0 => found.is_empty()
+      1 => later.latest().changes == found
+      else => false
+    }
 }
 
 fn Watch.interval(self) -> Duration {
@@ -90,6 +110,11 @@ fn Watch.catch_up(edit self, edit session: Session, files: Folder) -> Bool {
 }
 
 fn Watch.record(edit self, kept: History?, amendment: Amendment, files: Folder) {
+  proved require if kept is some(earlier) { earlier.standing(amendment.notice) is :new }
+  claim before Folder.save_history(_, name, saved) {
+    name == old @name and if kept is some(earlier) { carries_on(earlier, saved) }
+  }
+
   now = Clock.now()
   updated = cores.compute(() => with_amendment(kept, amendment, now)) else fail Holdup.canceled
 
@@ -101,6 +126,8 @@ fn Watch.record(edit self, kept: History?, amendment: Amendment, files: Folder) 
 }
 
 fn Watch.download(edit self, edit session: Session, notice: Notice) -> Amendment {
+  claim if succeeds { result.notice == notice }
+
   if notice.complete {
     @arrived.retain(document => notice.documents.has(document.listing))
     for listing in notice.documents {
@@ -113,6 +140,10 @@ fn Watch.download(edit self, edit session: Session, notice: Notice) -> Amendment
 }
 
 fn with_amendment(kept: History?, amendment: Amendment, now: Moment) -> History {
+  claim if kept is some(earlier) and earlier.standing(amendment.notice) is :new {
+    carries_on(earlier, result)
+  }
+
   var updated = copy kept else return history.start(amendment, now)
   updated.record(amendment, now)
   updated
