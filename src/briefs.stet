@@ -22,10 +22,37 @@ pub data Briefs { by_writer: Map<Text, Brief>, unassigned: Brief }
 pub fn prepare(revisions: [Revision], rows: [Row]) -> Briefs {
   require not revisions.is_empty()
 
+  // Each row's trail goes to its own writer, who's told if it has none, and nobody gets another's.
+  claim every row in rows {
+    is_handed_out(row, trails.Index(revisions), result.by_writer)
+  }
+
+  claim every writer, brief in result.by_writer {
+    is_own(brief, writer, rows, trails.Index(revisions))
+  }
+
+  // A writer's entries are the changes on those trails, once each.
+  claim every _, brief in result.by_writer { are_entries_for(brief.entries, brief.trails) }
+
+  // Every change but a move is pending for a writer, settled by a row, or else unassigned once.
+  claim every at, revision in revisions {
+    every position, change in revision.changes {
+      id = ChangeId { revision: at, position }
+      times_listed(result.unassigned.entries, id)
+        == if change is :moved(_, _) or is_addressed(result.by_writer, id) { 0 } else { 1 }
+    }
+  }
+
+  claim every entry in result.unassigned.entries { trails.is_in(revisions, entry.change) }
+
   index = trails.Index(revisions)
   latest = revisions.size - 1
   var by_writer = Map<Text, Brief>(), addressed = Set<ChangeId>()
-  for row in rows {
+  for at, row in rows {
+    invariant every done in rows[..at] { is_handed_out(done, index, by_writer) }
+    invariant every writer, brief in by_writer { is_own(brief, writer, rows, index) }
+    invariant every id: ChangeId { addressed.has(id) == is_addressed(by_writer, id) }
+
     edit brief = by_writer.get_or_insert(row.writer, Brief { start: latest })
     trail = index.follow(row) catch reason {
       brief.lost.push((row, reason))
@@ -50,49 +77,125 @@ pub fn prepare(revisions: [Revision], rows: [Row]) -> Briefs {
   Briefs { by_writer, unassigned }
 }
 
+spec fn is_handed_out(row: Row, index: trails.Index, by_writer: Map<Text, Brief>) -> Bool {
+  brief = by_writer.get(row.writer) else return false
+  (if index.follow(row) returns trail { brief.trails.has(trail) and brief.start <= trail.start })
+    and (if index.follow(row) fails reason { brief.lost.has((row, reason)) })
+}
+
+spec fn is_own(brief: Brief, writer: Str, rows: [Row], index: trails.Index) -> Bool {
+  (every trail in brief.trails {
+    any row in rows {
+      row.writer == writer and index.follow(row) returns followed and followed == trail
+    }
+  })
+    and (every lost in brief.lost {
+      rows.has(lost.0) and lost.0.writer == writer and index.follow(lost.0) fails _
+    })
+}
+
+spec fn is_addressed(by_writer: Map<Text, Brief>, change: ChangeId) -> Bool {
+  any _, brief in by_writer {
+    any trail in brief.trails { trail.pending.has(change) or trail.settled.has(change) }
+  }
+}
+
+spec fn times_listed(entries: [Entry], change: ChangeId) -> Int {
+  entries.count(entry => entry.change == change)
+}
+
+// Each change on one of the trails has exactly one entry, and no other has any. An entry has the
+// rows whose trails it's on, and no others.
+spec fn are_entries_for(entries: [Entry], followed: [Trail]) -> Bool {
+  (every trail in followed {
+    every change in trail.pending {
+      times_listed(entries, change) == 1
+        and every entry in entries { entry.change != change or entry.rows.has(trail.row) }
+    }
+  }) and (every entry in entries { are_touched(entry.rows, entry.change, followed) })
+}
+
 // Gathers the changes on one writer's trails, in the order of the history.
 fn entries_for(followed: [Trail]) -> List<Entry> {
-  // Each change that touches one of the writer's answers has exactly one entry, and no other has
-  // any.
-  claim every trail in followed {
-    every change in trail.pending { result.count(entry => entry.change == change) == 1 }
+  claim are_entries_for(result, followed)
+
+  touched = rows_by_change(followed)
+  var entries = touched.map((change, rows) => Entry { change, rows })
+  prove entries.all_distinct(entry => entry.change)
+  prove every change, _ in touched { times_listed(entries, change) == 1 } by {
+    listed_once(entries, change)
   }
 
-  claim every entry in result { is_pending(followed, entry.change) }
+  prove every entry in entries { touched.get(entry.change) == entry.rows }
+  prove are_entries_for(entries, followed)
+
+  entries.sort_by(entry => (entry.change.revision, entry.change.position))
+  prove every change, _ in touched { times_listed(entries, change) == 1 }
+  entries
+}
+
+proof fn listed_once(entries: [Entry], change: ChangeId) {
+  require entries.all_distinct(entry => entry.change)
+  claim times_listed(entries, change)
+    == if any entry in entries { entry.change == change } { 1 } else { 0 }
+}
+
+fn rows_by_change(followed: [Trail]) -> Map<ChangeId, List<Row>> {
+  claim every trail in followed { is_gathered(trail.row, trail.pending, result) }
+  claim every change, rows in result { are_touched(rows, change, followed) }
 
   var touched = Map<ChangeId, List<Row>>()
   for at, trail in followed {
-    invariant every done in followed[..at] {
-      every change in done.pending { touched.has(change) }
-    }
-
-    invariant every change, _ in touched { is_pending(followed, change) }
+    invariant every done in followed[..at] { is_gathered(done.row, done.pending, touched) }
+    invariant every change, rows in touched { are_touched(rows, change, followed) }
 
     for position, change in trail.pending {
-      invariant every done in followed[..at] {
-        every other in done.pending { touched.has(other) }
-      }
-
-      invariant every other in trail.pending[..position] { touched.has(other) }
+      invariant every done in followed[..at] { is_gathered(done.row, done.pending, touched) }
+      invariant is_gathered(trail.row, trail.pending[..position], touched)
+      invariant every other, rows in touched { are_touched(rows, other, followed) }
 
       touched.get_or_insert(change, []).push(trail.row)
     }
   }
 
-  var entries = touched.map((change, rows) => Entry { change, rows })
-  entries.sort_by(entry => (entry.change.revision, entry.change.position))
-  entries
+  touched
 }
 
-spec fn is_pending(followed: [Trail], change: ChangeId) -> Bool {
-  any trail in followed { trail.pending.has(change) }
+spec fn is_gathered(row: Row, pending: [ChangeId], touched: Map<ChangeId, List<Row>>) -> Bool {
+  every change in pending { touched.get(change) is some(rows) and rows.has(row) }
+}
+
+// Whether there are some rows, and the change is on the trail of each.
+spec fn are_touched(rows: [Row], change: ChangeId, followed: [Trail]) -> Bool {
+  rows.size > 0 and every row in rows {
+    any trail in followed { trail.row == row and trail.pending.has(change) }
+  }
 }
 
 // It leaves out moves, since there's no row to update.
 fn unaddressed(revisions: [Revision], addressed: Set<ChangeId>) -> List<Entry> {
+  claim every id: ChangeId {
+    times_listed(result, id) == if is_left_over(revisions, addressed, id) { 1 } else { 0 }
+  }
+
+  claim every entry in result { trails.is_in(revisions, entry.change) }
+
   var entries = List<Entry>()
   for at, revision in revisions {
+    invariant every entry in entries { trails.is_in(revisions, entry.change) }
+    invariant every id: ChangeId {
+      times_listed(entries, id)
+        == if id.revision < at and is_left_over(revisions, addressed, id) { 1 } else { 0 }
+    }
+
     for position, change in revision.changes {
+      invariant every entry in entries { trails.is_in(revisions, entry.change) }
+      invariant every id: ChangeId {
+        is_done = id.revision < at or (id.revision == at and id.position < position)
+        times_listed(entries, id)
+          == if is_done and is_left_over(revisions, addressed, id) { 1 } else { 0 }
+      }
+
       id = ChangeId { revision: at, position }
       if change is not :moved(_, _) and not addressed.has(id) {
         entries.push(Entry { change: id, rows: [] })
@@ -101,4 +204,10 @@ fn unaddressed(revisions: [Revision], addressed: Set<ChangeId>) -> List<Entry> {
   }
 
   entries
+}
+
+spec fn is_left_over(revisions: [Revision], addressed: Set<ChangeId>, id: ChangeId) -> Bool {
+  trails.is_in(revisions, id)
+    and revisions[id.revision].changes[id.position] is not :moved(_, _)
+    and not addressed.has(id)
 }

@@ -6,6 +6,10 @@ import ./history { Revision }
 // A change, by the position of its revision in the history and its own position in that revision.
 pub data ChangeId { revision: Size, position: Size }
 
+pub spec fn is_in(revisions: [Revision], change: ChangeId) -> Bool {
+  change.revision < revisions.size and change.position < revisions[change.revision].changes.size
+}
+
 // `start` is the position of the revision that the row names. The changes in `settled` were made by
 // then, so the writer has seen them, and those in `pending` came later. `now` is where the row's
 // clause stands in the latest revision, or none if it's gone or scattered.
