@@ -33,10 +33,15 @@ pub type Edits = List<Edit> where it.size <= 4
 pub type Amendments = List<Edits> where it.size <= 4
 
 // The tender's clauses, by ids that stay with them.
-type Edition = Map<Int, Clause>
+pub type Edition = Map<Int, Clause>
+
+pub fn revisions(has_heading: Bool, amendments: [Edits]) -> List<Revision> {
+  all = editions(has_heading, amendments)
+  List.filled_by(all.size, at => revision(at, all[max(at - 1, 0)], all[at]))
+}
 
 // The first issue has section 2 of spec.txt, a lone clause in section 4, and a second document.
-pub fn revisions(has_heading: Bool, amendments: [Edits]) -> List<Revision> {
+pub fn editions(has_heading: Bool, amendments: [Edits]) -> List<Edition> {
   var edition = Edition(), next_id = 0
   first_issue: [Edit] = [
     :add(:spec_txt, :two, if has_heading { 0 } else { 3 }),
@@ -47,11 +52,10 @@ pub fn revisions(has_heading: Bool, amendments: [Edits]) -> List<Revision> {
   ]
   for step in first_issue { apply(edit edition, step, edit next_id) }
 
-  var made: List<Revision> = [revision(0, edition, edition)]
-  for at, edits in amendments {
-    before = copy edition
+  var made: List<Edition> = [edition]
+  for edits in amendments {
     for step in edits { apply(edit edition, step, edit next_id) }
-    made.push(revision(at + 1, before, edition))
+    made.push(edition)
   }
 
   made
