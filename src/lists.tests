@@ -316,6 +316,33 @@ test "a removal from a section that joins another stays unassigned, since nobody
     == ["Removed: spec.txt 2.2"]
 }
 
+test "a row for a clause that used to be a title doesn't settle the rest of its document" {
+  revisions = samples.revisions_of([
+    "Roof works, 2 Pay in 30 days., 3 Give a bond.",
+    "1 Roof works, 2 Pay in 60 days.",
+  ])
+  expect entries(lists_for(revisions, "school,1,spec.txt,1,Roof,ann")["_unassigned.txt"])
+    == ["Reworded: spec.txt 2", "Removed: spec.txt 3"]
+}
+
+test "a row for a document that takes another's title doesn't settle the other's changes" {
+  revisions = samples.revisions_of_documents([
+    [("spec.txt", "County school, 1 Lay tiles., 2 Give a bond.")],
+    [("cover.txt", "County school, 1 Sign here."), ("spec.txt", "1 Lay tiles.")],
+  ])
+  expect entries(lists_for(revisions, "school,1,cover.txt,,Form,ann")["_unassigned.txt"])
+    == ["Removed: spec.txt 2"]
+}
+
+test "a removal stays settled when a document with a title is renamed" {
+  revisions = samples.revisions_of_documents([
+    [("spec.txt", "County school, 1 Lay tiles., 2 Give a bond.")],
+    [("spec-b.txt", "County school{each("", ", 1 Lay tiles.")}")],
+  ])
+  expect advice(revisions, "spec.txt", "") == "Method (spec.txt): amendment 1, spec-b.txt"
+  expect entries(lists_for(revisions, "school,1,spec-b.txt,,Method,ann")["_unassigned.txt"]) == []
+}
+
 // ## A section that loses its heading
 
 const losing_heading: [Str] = [

@@ -89,7 +89,9 @@ fn by_next_name(members: Members, step: Step) -> Map<Section, List<Section>> {
 fn IndexedRevision.names_before(self, name: Section) -> List<Section> {
   sections = @formerly.get(name) else []
   if sections.has(name) { return [name] }
-  if name.is_headed(@members.get(name) else []) and @back.destination(name.place()) is some(place) {
+  if name.is_headed(@members.get(name) else [])
+      and @back.destination(name.place()) is some(place)
+      and not Section.at(place).is_document() {
     return [Section.at(place)]
   }
 
@@ -118,7 +120,7 @@ fn Index.settled(self, start: Size, written: Section, covered: [Place]) -> List<
   var settled = List<ChangeId>(), places = Set.of(covered), names: List<Section> = [written]
   for revision in reverse 1..=start {
     indexed = @revisions[revision]
-    var touched = indexed.back.carry(edit places, written)
+    var touched = indexed.back.carry(edit places, written, :stands_alone)
     names = Set.of(names.flat_map(name => indexed.names_before(name))).keys()
     if names.is_empty() and @regathered(revision, written, places) is some(name) {
       names.push(name)
@@ -179,7 +181,7 @@ fn Course.name(self) -> Place? {
 
 // Takes the row through one revision, and returns the positions of the changes that it hears of.
 fn Course.advance(edit self, step: Step) -> Set<Size> {
-  var touched = step.carry(edit @places, @written)
+  var touched = step.carry(edit @places, @written, :heads_document)
   if @anchor is :clause(own) {
     if step.destination(own) is some(place) {
       @anchor = :clause(place)
@@ -286,13 +288,19 @@ fn Step.target_of(self, entering: Size) -> Place {
   @targets[entering] else panic("a change that enters a section has a target")
 }
 
+// What the text before a document's first clause counts as. A row whose clause becomes that text
+// can only name the whole document. But one whose clause used to be that text may never have
+// covered the document, so it mustn't settle the rest.
+type Opening = heads_document | stands_alone
+
 // Moves an answer's clauses to their new places, adds those that arrive beneath them, and returns
 // the positions of all those changes. `named` is the section in the answer's row.
-fn Step.carry(self, edit places: Set<Place>, named: Section) -> Set<Size> {
+fn Step.carry(self, edit places: Set<Place>, named: Section, opening: Opening) -> Set<Size> {
   var touched = Set.of(places.filter_map(place => @leaving.get(place)))
   places = Set.of(places.filter_map(place => @destination(place)))
 
   var sections = places.map(place => Section.at(place))
+  if opening is :stands_alone { sections.retain(section => not section.is_document()) }
   if named.is_document() { sections.push(named) }
   for section in sections {
     for position in @entering.get(section) else continue {
