@@ -1,7 +1,9 @@
 // Decides what each writer has to be told about a tender. That's worked out afresh from the history
 // and the table every time, so there's no record of deliveries that a crash could leave wrong.
 import ./answers { Row }
+import ./clauses { Place }
 import ./history { Revision }
+import ./lineage
 import ./trails { ChangeId, Trail }
 
 // One change on a list, with the rows that it touches.
@@ -31,6 +33,9 @@ pub fn prepare(revisions: [Revision], rows: [Row]) -> Briefs {
     is_own(brief, writer, rows, trails.Index(revisions))
   }
 
+  // That trail has each later change to the clauses that the row covers.
+  claim every row in rows { is_followed(row, revisions, result.by_writer) }
+
   // A writer's entries are the changes on those trails, once each.
   claim every _, brief in result.by_writer { are_entries_for(brief.entries, brief.trails) }
 
@@ -50,6 +55,7 @@ pub fn prepare(revisions: [Revision], rows: [Row]) -> Briefs {
   var by_writer = Map<Text, Brief>(), addressed = Set<ChangeId>()
   for at, row in rows {
     invariant every done in rows[..at] { is_handed_out(done, index, by_writer) }
+    invariant every done in rows[..at] { is_followed(done, revisions, by_writer) }
     invariant every writer, brief in by_writer { is_own(brief, writer, rows, index) }
     invariant every id: ChangeId { addressed.has(id) == is_addressed(by_writer, id) }
 
@@ -77,10 +83,48 @@ pub fn prepare(revisions: [Revision], rows: [Row]) -> Briefs {
   Briefs { by_writer, unassigned }
 }
 
+// Take any clause that a row covers, and follow it through every renumbering to revision `at`. If
+// that changes it, the row's writer has exactly one entry for the change, and the row is in it.
+pub proof fn change_reaches_writer(
+  revisions: [Revision],
+  rows: [Row],
+  row: Row,
+  start: Size,
+  place: Place,
+  at: Size,
+) {
+  require rows.has(row), start < at < revisions.size
+  require revisions.find_where(revision => revision.label() == row.amendment) == start
+  require revisions[start].outline.has(place), lineage.is_covered(place, row.document, row.clause)
+  claim if prepare(revisions, rows) returns briefs
+      and lineage.whereabouts(place, revisions, start, at - 1) is some(was)
+      and lineage.change_to(was, revisions[at].changes) is some(position) {
+    briefs.by_writer.get(row.writer) is some(brief)
+      and names_once(brief.entries, ChangeId { revision: at, position }, row)
+  }
+}
+
+// Whether the change has exactly one entry, and the row is in it.
+spec fn names_once(entries: [Entry], change: ChangeId, row: Row) -> Bool {
+  times_listed(entries, change) == 1
+    and every entry in entries { entry.change != change or entry.rows.has(row) }
+}
+
 spec fn is_handed_out(row: Row, index: trails.Index, by_writer: Map<Text, Brief>) -> Bool {
   brief = by_writer.get(row.writer) else return false
   (if index.follow(row) returns trail { brief.trails.has(trail) and brief.start <= trail.start })
     and (if index.follow(row) fails reason { brief.lost.has((row, reason)) })
+}
+
+spec fn is_followed(row: Row, revisions: [Revision], by_writer: Map<Text, Brief>) -> Bool {
+  start = revisions.find_where(revision => revision.label() == row.amendment) else return true
+  every place in revisions[start].outline {
+    if lineage.is_covered(place, row.document, row.clause) {
+      by_writer.get(row.writer) is some(brief) and any trail in brief.trails {
+        trail.row == row and trails.hears_of(trail.pending, place, revisions, start, revisions.size)
+      }
+    }
+  }
 }
 
 spec fn is_own(brief: Brief, writer: Str, rows: [Row], index: trails.Index) -> Bool {
@@ -108,10 +152,7 @@ spec fn times_listed(entries: [Entry], change: ChangeId) -> Int {
 // rows whose trails it's on, and no others.
 spec fn are_entries_for(entries: [Entry], followed: [Trail]) -> Bool {
   (every trail in followed {
-    every change in trail.pending {
-      times_listed(entries, change) == 1
-        and every entry in entries { entry.change != change or entry.rows.has(trail.row) }
-    }
+    every change in trail.pending { names_once(entries, change, trail.row) }
   }) and (every entry in entries { are_touched(entry.rows, entry.change, followed) })
 }
 

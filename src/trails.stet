@@ -1,13 +1,34 @@
 // Follows each answer's clause through a tender's revisions, to find the changes that touch it.
+part trail_facts
+
 import ./answers { Row }
+import ./changes
 import ./clauses { Place }
 import ./history { Revision }
+import ./lineage { change_to, is_covered, whereabouts }
 
 // A change, by the position of its revision in the history and its own position in that revision.
 pub data ChangeId { revision: Size, position: Size }
 
 pub spec fn is_in(revisions: [Revision], change: ChangeId) -> Bool {
   change.revision < revisions.size and change.position < revisions[change.revision].changes.size
+}
+
+// Whether `pending` has each change to the clause that's at `place` in revision `start`, from then
+// until just before revision `end`.
+pub spec fn hears_of(
+  pending: [ChangeId],
+  place: Place,
+  revisions: [Revision],
+  start: Size,
+  end: Int,
+) -> Bool {
+  every at in start + 1..min(end, revisions.size) {
+    if whereabouts(place, revisions, start, at - 1) is some(was)
+        and change_to(was, revisions[at].changes) is some(position) {
+      pending.has(ChangeId { revision: at, position })
+    }
+  }
 }
 
 // `start` is the position of the revision that the row names. The changes in `settled` were made by
@@ -24,7 +45,9 @@ pub data Trail {
 pub type Lost = unknown_amendment | unknown_clause
 
 // A tender's revisions, arranged so that following a row only costs as much as the row covers.
-pub type Index { revisions: List<IndexedRevision> }
+pub type Index { revisions: List<IndexedRevision>, pub readonly source: ProofOnly<List<Revision>> }
+  claim @revisions.size == @source.size
+  claim every at, indexed in @revisions { indexed.is_of(@source[at]) }
 
 // `formerly` has the documents, and the sections that have no heading to follow through this
 // revision, by the name that it gives them.
@@ -39,31 +62,51 @@ type IndexedRevision {
 type Members = Map<Section, List<Place>>
 
 pub fn Index.new(revisions: [Revision]) -> Index {
+  claim result.source == revisions
+
   var indexed = List<IndexedRevision>()
-  for revision in revisions {
+  for at, revision in revisions {
+    invariant indexed.size == at and every done in 0..at { indexed[done].is_of(revisions[done]) }
+
     var next = index_revision(revision)
     if indexed.last() is some(last) { next.formerly = by_next_name(last.members, next.forward) }
     indexed.push(next)
   }
 
-  Index { revisions: indexed }
+  Index { revisions: indexed, source: proof_only(revisions) }
 }
 
 fn index_revision(revision: Revision) -> IndexedRevision {
-  var members = Members()
-  for place in revision.outline {
-    for section in sections_of(place) { members.get_or_insert(section, []).push(place) }
-  }
+  claim result.is_of(revision)
 
   sources = revision.changes.map(change => change.source())
   targets = revision.changes.map(change => change.target())
   IndexedRevision {
     label: revision.label(),
-    members,
+    members: members_of(revision.outline),
     formerly: Map(),
     forward: Step(sources, targets),
     back: Step(targets, sources),
   }
+}
+
+fn members_of(outline: [Place]) -> Members {
+  claim has_members(result, outline)
+
+  var members = Members()
+  for at, place in outline {
+    invariant has_members(members, outline[..at])
+
+    sections = sections_of(place)
+    for position, section in sections {
+      invariant has_members(members, outline[..at])
+      invariant every done in sections[..position] { is_member(members, done, place) }
+
+      members.get_or_insert(section, []).push(place)
+    }
+  }
+
+  members
 }
 
 fn by_next_name(members: Members, step: Step) -> Map<Section, List<Section>> {
@@ -99,6 +142,35 @@ fn IndexedRevision.names_before(self, name: Section) -> List<Section> {
 }
 
 pub fn Index.follow(self, row: Row) -> Trail {
+  // A row is followed if it names a clause of an amendment in the history.
+  spec named = @source.find_where(revision => revision.label() == row.amendment)
+  claim if named is some(at) {
+    if any place in @source[at].outline { is_covered(place, row.document, row.clause) } { succeeds }
+  }
+
+  claim if succeeds { result.row == row and named == result.start }
+
+  // The row hears of every later change to each of its clauses, however often that's renumbered.
+  claim if succeeds {
+    every place in @source[result.start].outline {
+      if is_covered(place, row.document, row.clause) {
+        hears_of(result.pending, place, @source, result.start, @source.size)
+      }
+    }
+  }
+
+  // For as long as its own clause stands, the row is told that clause's latest number.
+  spec own = Place { document: row.document, number: row.clause }
+  claim if succeeds and not row.clause.is_empty() and @source[result.start].outline.has(own) {
+    if whereabouts(own, @source, result.start, @source.size - 1) is some(now) { result.now == now }
+  }
+
+  // Only later changes are pending, and no later change is settled.
+  claim if succeeds {
+    (every change in result.pending { change.revision > result.start })
+      and (every change in result.settled { change.revision <= result.start })
+  }
+
   start = @revisions.find_where(revision => revision.label == row.amendment)
     else fail Lost.unknown_amendment
   section = Section { document: row.document, number: row.clause }
@@ -106,9 +178,19 @@ pub fn Index.follow(self, row: Row) -> Trail {
 
   var pending = List<ChangeId>(), course = Course(section, covered)
   for revision in start + 1..@revisions.size {
-    for position in course.advance(@revisions[revision].forward) {
-      pending.push(ChangeId { revision, position })
+    invariant every change in pending { change.revision > start }
+    invariant every place in covered { hears_of(pending, place, @source, start, revision) }
+    invariant every place in covered {
+      if whereabouts(place, @source, start, revision - 1) is some(now) { course.places.has(now) }
     }
+
+    invariant if section.is_headed(covered)
+        and whereabouts(own, @source, start, revision - 1) is some(now) {
+      course.anchor == :clause(now)
+    }
+
+    touched = course.advance(@revisions[revision].forward)
+    pending.append(touched.map(position => ChangeId { revision, position }))
   }
 
   Trail { row, start, settled: @settled(start, section, covered), pending, now: course.name() }
@@ -117,6 +199,8 @@ pub fn Index.follow(self, row: Row) -> Trail {
 // Follows a row backward, to the changes that it would have heard of if it had been kept up to
 // date.
 fn Index.settled(self, start: Size, written: Section, covered: [Place]) -> List<ChangeId> {
+  claim every change in result { change.revision <= start }
+
   var settled = List<ChangeId>(), places = Set.of(covered), names: List<Section> = [written]
   for revision in reverse 1..=start {
     indexed = @revisions[revision]
@@ -181,6 +265,11 @@ fn Course.name(self) -> Place? {
 
 // Takes the row through one revision, and returns the positions of the changes that it hears of.
 fn Course.advance(edit self, step: Step) -> Set<Size> {
+  claim step.carries(old @places, @places, result)
+  claim if old @anchor is :clause(was) and step.destination(was) is some(now) {
+    @anchor == :clause(now)
+  }
+
   var touched = step.carry(edit @places, @written, :heads_document)
   if @anchor is :clause(own) {
     if step.destination(own) is some(place) {
@@ -244,8 +333,19 @@ fn parent_parts(place: Place) -> List<Str> { place.number.cut_last('.').0.split(
 
 // Clause 3.2 is in its document, and in the sections 3.2 and 3, which some buyers write as 3.0.
 fn sections_of(place: Place) -> List<Section> {
+  claim every section: Section {
+    if is_covered(place, section.document, section.number) { result.has(section) }
+  }
+
   var numbers: List<Text> = [""]
   for at, byte in place.number.bytes {
+    invariant numbers.has("")
+    invariant every dot in 0..at {
+      if place.number[dot] == '.' {
+        any number in numbers { number.bytes == place.number.bytes[..dot] }
+      }
+    }
+
     if byte == '.' {
       numbers.append(["{place.number[..at]}", "{place.number[..at]}.0"])
     }
@@ -259,8 +359,17 @@ fn sections_of(place: Place) -> List<Section> {
 type Step { targets: List<Place?>, leaving: Map<Place, Size>, entering: Map<Section, List<Size>> }
 
 fn Step.new(sources: [Place?], targets: [Place?]) -> Step {
+  claim result.targets == targets
+  claim every place: Place {
+    result.leaving.get(place) == sources.find_last_where(source => source == place)
+  }
+
   var step = Step { targets, leaving: Map(), entering: Map() }
   for position, source in sources {
+    invariant every place: Place {
+      step.leaving.get(place) == sources[..position].find_last_where(each => each == place)
+    }
+
     if source is some(place) { step.leaving[place] = position }
   }
 
@@ -296,6 +405,8 @@ type Opening = heads_document | stands_alone
 // Moves an answer's clauses to their new places, adds those that arrive beneath them, and returns
 // the positions of all those changes. `named` is the section in the answer's row.
 fn Step.carry(self, edit places: Set<Place>, named: Section, opening: Opening) -> Set<Size> {
+  claim @carries(old places, places, result)
+
   var touched = Set.of(places.filter_map(place => @leaving.get(place)))
   places = Set.of(places.filter_map(place => @destination(place)))
 

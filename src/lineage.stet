@@ -1,0 +1,26 @@
+// Which clauses a row names, and what becomes of a clause, in terms of the recorded changes alone.
+// Only claims use these.
+import ./changes { Change }
+import ./clauses { Place }
+import ./history { Revision }
+
+// Whether the clause has this number or is a subclause of it. An empty number covers the document.
+pub spec fn is_covered(place: Place, document: Str, number: Str) -> Bool {
+  is_subclause = place.number.starts_with(number) and place.number.get(number.size) == '.'
+  place.document == document and (number.is_empty() or place.number == number or is_subclause)
+}
+
+// The position of the change to the clause at `place`. A comparison has one at most.
+pub spec fn change_to(place: Place, made: [Change]) -> Size? {
+  made.find_last_where(change => change.source() == place)
+}
+
+// Where the clause that's at `place` in revision `start` stands in revision `at`, unless it's gone.
+pub spec fn whereabouts(place: Place, revisions: [Revision], start: Int, at: Int) -> Place? {
+  decreases at
+
+  if at <= start or at <= 0 or at >= revisions.size { return place }
+  was = try whereabouts(place, revisions, start, at - 1)
+  position = change_to(was, revisions[at].changes) else return was
+  revisions[at].changes[position].target()
+}
