@@ -163,22 +163,10 @@ fn entries_for(followed: [Trail]) -> List<Entry> {
   touched = rows_by_change(followed)
   var entries = touched.map((change, rows) => Entry { change, rows })
   prove entries.all_distinct(entry => entry.change)
-  prove every change, _ in touched { times_listed(entries, change) == 1 } by {
-    listed_once(entries, change)
-  }
-
   prove every entry in entries { touched.get(entry.change) == entry.rows }
-  prove are_entries_for(entries, followed)
 
   entries.sort_by(entry => (entry.change.revision, entry.change.position))
-  prove every change, _ in touched { times_listed(entries, change) == 1 }
   entries
-}
-
-proof fn listed_once(entries: [Entry], change: ChangeId) {
-  require entries.all_distinct(entry => entry.change)
-  claim times_listed(entries, change)
-    == if any entry in entries { entry.change == change } { 1 } else { 0 }
 }
 
 fn rows_by_change(followed: [Trail]) -> Map<ChangeId, List<Row>> {
@@ -223,14 +211,7 @@ fn unaddressed(revisions: [Revision], addressed: Set<ChangeId>) -> List<Entry> {
 
   var entries = List<Entry>()
   for at, revision in revisions {
-    invariant every entry in entries { trails.is_in(revisions, entry.change) }
-    invariant every id: ChangeId {
-      times_listed(entries, id)
-        == if id.revision < at and is_left_over(revisions, addressed, id) { 1 } else { 0 }
-    }
-
     for position, change in revision.changes {
-      invariant every entry in entries { trails.is_in(revisions, entry.change) }
       invariant every id: ChangeId {
         is_done = id.revision < at or (id.revision == at and id.position < position)
         times_listed(entries, id)

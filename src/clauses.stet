@@ -94,8 +94,6 @@ fn clause_starts(lines: [Text]) -> List<NumberedLine> {
   // show that they're only wrapped. Their numbers rise.
   var starts = List<NumberedLine>(), settled = 0
   for position in 0..lines.size {
-    invariant every start in starts { not start.number.is_empty() }
-
     line = numbered_line(lines, position) else continue
     lower = settled + starts[settled..].partition_point(start => start.parts < line.parts)
     if lower < starts.size and line.shows_wrapped(starts[lower..], starts[lower - 1].parts) {

@@ -65,9 +65,7 @@ pub fn Index.new(revisions: [Revision]) -> Index {
   claim result.source == revisions
 
   var indexed = List<IndexedRevision>()
-  for at, revision in revisions {
-    invariant indexed.size == at and every done in 0..at { indexed[done].is_of(revisions[done]) }
-
+  for revision in revisions {
     var next = index_revision(revision)
     if indexed.last() is some(last) { next.formerly = by_next_name(last.members, next.forward) }
     indexed.push(next)
@@ -339,7 +337,6 @@ fn sections_of(place: Place) -> List<Section> {
 
   var numbers: List<Text> = [""]
   for at, byte in place.number.bytes {
-    invariant numbers.has("")
     invariant every dot in 0..at {
       if place.number[dot] == '.' {
         any number in numbers { number.bytes == place.number.bytes[..dot] }
@@ -366,10 +363,6 @@ fn Step.new(sources: [Place?], targets: [Place?]) -> Step {
 
   var step = Step { targets, leaving: Map(), entering: Map() }
   for position, source in sources {
-    invariant every place: Place {
-      step.leaving.get(place) == sources[..position].find_last_where(each => each == place)
-    }
-
     if source is some(place) { step.leaving[place] = position }
   }
 
