@@ -97,6 +97,80 @@ test "a buyer's control codes don't reach a list" {
   expect lists_for(revisions, "")["_unassigned.txt"].contains("Clear\u{fffd}[2J")
 }
 
+table Word | text: Str {
+  pay      | "Pay"
+  not_word | "not"
+  thirty   | "30"
+  sixty    | "60"
+  days     | "days"
+  end      | "days."
+}
+
+// What's left of a rewording without the words between one pair of marks, and without the other
+// pair.
+fn read_without(marked: Str, left_out: Str, kept: Str) -> Text {
+  var text = ""
+  for at, piece in marked.split_text("[{left_out}").list() {
+    text.add(
+      if at == 0 {
+        piece
+      } else {
+        piece.cut_text("{left_out}]").1 else panic("a mark is closed")
+      }
+    )
+  }
+
+  text.replace("[{kept}", "").replace("{kept}]", "")
+}
+
+test "both wordings can be read from the marks in a rewording" (was: List<Word>, now: List<Word>) {
+  (before, after) = (was.map(word => word.text).join(" "), now.map(word => word.text).join(" "))
+  marked = marked_up(before, after)
+  expect read_without(marked, "+", "-") == before and read_without(marked, "-", "+") == after
+}
+
+test "a row hears of both uses of its number, and the list says which has changed" {
+  revisions = samples.revisions_of([
+    "1 Lay clay tiles., 2 Pay., 1 Draw the old roof.",
+    "1 Lay slate tiles., 2 Pay., 1 Draw the new roof.",
+  ])
+  expect entries(lists_for(revisions, "school,0,spec.txt,1,Method,ann")["ann.txt"])
+    == ["Reworded: spec.txt 1", "Reworded: spec.txt 1 (use 2 of that number)"]
+}
+
+test "a row only hears of its own tender, and settles nothing in another" {
+  revisions = samples.revisions_of(["1 Lay clay tiles", "1 Lay slate tiles"])
+  tenders = [Tender { name: "school", revisions }, Tender { name: "depot", revisions }]
+  amendment = each(0, 1)
+  row = Row {
+    tender: "school",
+    amendment: "{amendment}",
+    document: "spec.txt",
+    clause: "1",
+    answer: "Method",
+    writer: "ann",
+  }
+
+  files = write_all(tenders, [row])
+  expect entries(files["ann.txt"]).size == 1 - amendment and not files["ann.txt"].contains("depot")
+
+  (school, some(depot)) = files["_unassigned.txt"].cut_text("== depot") else panic("it's listed")
+  expect entries(school) == [] and entries(depot) == ["Reworded: spec.txt 1"]
+}
+
+test "a row that's up to date with an amendment hears of its reissue, until it names that" {
+  var kept = history.start(samples.amendment(0, "1 Lay clay tiles"), Moment.epoch())
+  for text in ["1 Lay slate tiles", "2 Lay slate shingles"] {
+    kept.record(samples.amendment(1, text), Moment.epoch())
+  }
+
+  behind = lists_for(kept.revisions, "school,1,spec.txt,1,Method,ann")["ann.txt"]
+  expect entries(behind) == ["Reworded: spec.txt 1, now spec.txt 2"]
+  expect behind.ends_with("Method (spec.txt 1): amendment 1r1, spec.txt 2\n")
+  updated = lists_for(kept.revisions, "school,1r1,spec.txt,2,Method,ann")
+  expect updated.values().flat_map(list => entries(list)) == []
+}
+
 // ## What to do with a row
 
 // The last line of Ann's list, when her only row is for this document and clause of amendment 0.

@@ -299,6 +299,22 @@ test "a tender that closes soon is checked more often, and idle sessions stay op
   })
 }
 
+test "a closing date that's brought forward counts at once, even if its amendment is unfinished" {
+  with_portals(() => {
+    _ = start_command("bid")
+    wait(1m)
+
+    files: [(Str, Str)] = [("spec.txt", amended)]
+    closes = samples.moment("2027-03-01T12:00:00Z")
+    notice = Notice { ..samples.notice(1, files), closes, complete: each(true, false) }
+    Peers.publish("county", notice, files)
+    wait(69m + 30s)
+
+    // The first check was at 09:00, and then there's one each minute from 10:00 to 10:10.
+    expect Peers.sites["county"].polls == 12
+  })
+}
+
 test "a portal that hangs or is down doesn't hold up another, and is caught up with afterward" {
   with_tenders(() => {
     Peers.amend("county", 1, amended)

@@ -47,6 +47,16 @@ test "part of a document, or another tender's notice, is refused" {
   }
 }
 
+test "a notice that's cut off anywhere is refused" {
+  notice = json.encode(samples.notice(0, [("spec", text)]))
+  var session = new_session()
+  with Http = web.FakeHttp {
+    replies: signed_in("a") + [web.reply(200, notice[..each(0..notice.size)])],
+  } {
+    expect session.notice("T-1") fails :bad_notice(_)
+  }
+}
+
 test "a refused password is tried less and less often" {
   var http = web.FakeHttp { replies: List.filled(100, web.reply(200, page)) }
   var session = new_session()
