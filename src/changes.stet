@@ -120,6 +120,7 @@ pub fn compare(before: [Clause], after: [Clause]) -> List<Change> {
   found
 }
 
+// Every amendment's clauses meet this, as `Amendment.clauses` claims.
 spec fn are_tenders(before: [Clause], after: [Clause]) -> Bool {
   clauses.have_own_places(before) and clauses.have_own_places(after)
 }

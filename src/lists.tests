@@ -399,6 +399,14 @@ test "a row for a clause that used to be a title doesn't settle the rest of its 
     == ["Reworded: spec.txt 2", "Removed: spec.txt 3"]
 }
 
+test "a row for a clause that becomes a title covers the whole document" {
+  revisions =
+    samples.revisions_of(["1 Roof works, 2 Pay in 30 days.", "Roof works, 2 Pay in 60 days."])
+  expect entries(lists_for(revisions, "school,0,spec.txt,1,Method,ann")["ann.txt"])
+    == ["Only moved: spec.txt 1 is now spec.txt", "Reworded: spec.txt 2"]
+  expect advice(revisions, "spec.txt", "1") == "Method (spec.txt 1): amendment 1, spec.txt"
+}
+
 test "a row for a document that takes another's title doesn't settle the other's changes" {
   revisions = samples.revisions_of_documents([
     [("spec.txt", "County school, 1 Lay tiles., 2 Give a bond.")],
