@@ -11,6 +11,11 @@
 - **Which is my document, if it's renamed and a new one takes its old name?** The row hears of the
   new one, and so keeps the name that's written in it. It still covers its own clauses, but one that's
   added to the renamed document is unassigned.
+- **Should a row say which use of a number it means?** It covers both, but is given the new number of
+  the first. If only one of them is renumbered, the updated row no longer covers the second.
+- **Is a clause unchanged if it keeps its number and wording, under another heading?** Clauses that
+  read alike follow their neighbors, so when two headings swap, the "General" under each is reported as
+  moved. That keeps an answer with its section (rule 5), at some cost to rule 3.
 
 ## Rules that must always hold
 1. A sign-in page, a partial download or half an amendment is never taken for an amended tender.
@@ -43,6 +48,8 @@ Clauses
   own name, so one with a new name and new bytes is added, and the old one is removed.
 - Of several such files with the same bytes, one that keeps its name and bytes hasn't moved, and a
   new name is matched first with a name that has gone.
+- Nothing is reported of a document whose clauses are all as they were. Elsewhere, clauses that read
+  alike are told apart by their neighbors in their own document, and then by their numbers.
 - If a document uses a number twice, a row with that number covers both clauses.
 - A clause is reworded if it shares half of its words with a new one, or is replaced where it stands.
   Otherwise it's removed, and the new one is added.
@@ -78,6 +85,8 @@ Lists
   section, under each name that it has had. If several would be given the same name, the row is
   taken for the one that had it already, or whose heading now has it. Failing that, it only keeps off
   what all of them would have heard of.
+- A row whose clause becomes the text before a document's first clause covers that whole document. A
+  row whose clause used to be such text doesn't for that reason settle the document's other changes.
 - A clause that only moved, and that no answer addresses, is on no list.
 - A row that names an unknown tender, amendment or clause is marked NOT WATCHED on its writer's list.
 - Writers' names ignore case. A writer who has left the table has their list removed.

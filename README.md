@@ -85,31 +85,70 @@ the change in all these cases.
      "documents": [{"name": "spec.txt", "size": 355, "sha256": "…"}]}
 
 ## What's proved, and what's tested
-Proved:
+The proofs are about calls that return. None rules out a panic, or running out of memory.
+
+### Proved
+Downloads
 - A download is accepted exactly when it has the size and checksum in the notice. An amendment is
   accepted exactly when the notice says that it's complete and every listed document was accepted.
-- In comparing two sets of clauses, a move always has identical wording and a rewording never does.
-  No wording is reported both as lost from one clause and as gained by another. Every clause that
-  isn't in both sets, with the same number and wording, is reported.
-- In that comparison, a file that isn't text is never reported as reworded into or from another
-  document, nor as removed while such a file of the same name is added. Telling which files aren't
-  text, and which of several identical ones was renamed, are only tested.
+- A text's clauses are split from the bytes that were checked. A file that isn't UTF-8, has a zero
+  byte or begins as a PDF does is one stand-in clause, whose wording changes exactly when its checksum
+  does. Where a text's clauses begin, and that they keep every word, are only tested.
+- An amendment's clauses are just those of its documents, and no two have the same place: a document,
+  a number, and which use of that number it is. Some of the proofs about comparing rest on that. It
+  isn't checked again when a saved history is read.
+
+Comparing
+- Every clause that isn't in both versions, with the same number and wording, is reported. No clause
+  is in more than one change. A move always has identical wording, and a rewording never does.
+- A clause with identical wording, which no other clause has, is only moved if its number is new, and
+  otherwise isn't reported. Nothing is reported of a document whose clauses are all as they were.
+- No wording is reported both as lost from one clause and as gained by another. Beyond that, which of
+  several clauses that read alike became which is only tested, and so is which one was reworded.
+- A file that isn't text is never reported as reworded into or from another document, nor as removed
+  while such a file of the same name is added. Which of several identical ones was renamed is only
+  tested.
+
+The history
+- Recording an amendment keeps its clauses, and adds one revision that holds their comparison with
+  the previous ones. It adds none if the number and closing date are the same and nothing is found.
 - Seeing the latest notice again, or one with a lower number, adds nothing to a history, and
   recording an amendment never alters the earlier ones.
-- Each change that was found to touch a writer's answers gets exactly one entry for that writer, and
-  no other change gets any. Finding those changes, and printing the entries, are only tested.
+- A history is only replaced by one that carries on in that way from what was just read from its
+  file. That each amendment does get saved, reads back and survives a crash is only tested.
+
+Who hears of what
+- A row covers the clause that it names and its subclauses, or its whole document, as they stood in
+  its amendment. Each later change to those gets exactly one entry for the row's writer, which names
+  the row, however often they're renumbered. Clauses that arrive later, and 3.0 covering 3.1, are only
+  tested.
+- While a row's own clause stands, the row is given its latest number. If a document uses the number
+  twice, that's the first use. The new name of a document, or of a section with no heading, is only
+  tested.
+- A writer has entries only for the changes that were found for their own rows, after each row's
+  amendment. That no more are found than should be is only tested.
+- Every change but a move has an entry for a writer, or is settled by a row for its amendment or a
+  later one, or else is unassigned, once. Which earlier changes a row settles is only tested.
+- These proofs end at one tender's entries. Reading the table, picking out a tender's rows,
+  marking a row NOT WATCHED, new closing dates and printing the lists are only tested.
+
+Timing
 - The interval that's worked out for a tender is between a minute and an hour, and never grows as
   the closing date nears. Keeping to it is only tested.
 
-Only tested:
-- Splitting text into clauses, and choosing which clause became which when one was reworded or
-  several read alike. These are judgments, and an odd document can mislead them. Splitting is tried
-  on generated documents, with their lines broken at random.
-- That an unchanged clause isn't reported. Following an answer through renumbering, and the new name
-  that its row is given, are compared with models.
+### How the rest is tested
+Splitting text into clauses, and choosing which clause became which, are judgments, and an odd
+document can mislead them.
+- Splitting is tried on generated documents, with their lines broken at random. Clauses that read
+  alike are tried on examples, and on generated boilerplate in documents that are renamed.
+- A model buyer amends several documents at random, and its text goes all the way to the printed lists
+  of three writers, who have rows for clauses, sections and documents at any amendment. Their entries
+  and advice have to match a model's exactly. The unassigned list has to match too, apart from the
+  earlier changes that a later row for a section or a document may have settled. This buyer has no
+  titles, drawings or clauses that read alike.
 - That a new clause reaches the writer of its document or section once, that a removal stays off the
   unassigned list once it's dealt with, and that a row isn't marked for deletion while its clauses
-  stand together. These are tried on generated amendments. NOTES.md gives their limits.
+  stand together are also tried a row at a time, on generated amendments. NOTES.md gives their limits.
 - Sessions, portals that hang, and each change being listed once despite kills, power cuts, a
   failing disk and a second watcher. These run the whole program in a simulation.
 - A tender of 20,000 clauses with 5,000 answers. Rewording every clause takes about 5 s and 200 MB.
