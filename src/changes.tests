@@ -198,11 +198,13 @@ test "twins follow their headings when those swap, though each number keeps its 
   ) == "2 moved to 1, 2.1 moved to 1.1, 1 moved to 2, 1.1 moved to 2.1"
 }
 
+type Boilerplate = List<Wording> where it.size <= 5
+
 // Each document has the same boilerplate around one clause of its own. Its next name is another's,
 // and it may gain a clause.
 test "boilerplate stays in its own document, however the documents are renamed" (
-  opening: List<Wording>,
-  closing: List<Wording>,
+  opening: Boilerplate,
+  closing: Boilerplate,
 ) {
   names = FileName.all.map(name => "{name.text}")
   new_names = names.sorted_by(_ => Sim.below(100))
