@@ -198,6 +198,28 @@ test "twins follow their headings when those swap, though each number keeps its 
   ) == "2 moved to 1, 2.1 moved to 1.1, 1 moved to 2, 1.1 moved to 2.1"
 }
 
+test "a twin stays with its heading when that's reworded too" {
+  expect summary(
+    "1 Roof, 1.1 Insure for 10 years, 2 Outer walls, 2.1 Insure for 10 years",
+    "1 Site, 2 Roof, 2.1 Insure for 25 years, 3 Outer brick walls, 3.1 Insure for 10 years",
+  ) == "1 added, 1 moved to 2, 1.1 reworded as 2.1, 2 reworded as 3, 2.1 moved to 3.1"
+}
+
+test "a change to one lot's boilerplate isn't given to another lot" {
+  (old_title, new_title) = each(("", ""), ("Lot N issue A, ", "Lot N issue B, "))
+  found = routes(
+    [
+      ("a", "{old_title.replace("N", "one")}1 Pay in 30 days"),
+      ("b", "{old_title.replace("N", "two")}1 Pay in 30 days"),
+    ],
+    [
+      ("a", "{new_title.replace("N", "one")}1 Fence it, 2 Pay in 60 days"),
+      ("b", "{new_title.replace("N", "two")}1 Fence it, 2 Pay in 30 days"),
+    ],
+  )
+  expect found.has("a1>a2") and found.has("b1>b2")
+}
+
 type Boilerplate = List<Wording> where it.size <= 5
 
 // Each document has the same boilerplate around one clause of its own. Its next name is another's,
