@@ -269,6 +269,78 @@ fn tender_around(kept: [Wording], others: [(FileName, List<Wording>)]) -> List<C
   }))
 }
 
+// ## A model in which the buyer knows which look-alike is which
+
+// Each lot is a document, with a section for each trade. The buyer may reword any of it, and put a
+// new section above any trade. The lots may share their headings too.
+type Lot { title: Fate?, trades: Trades }
+type Trade { follows_new_section: Bool, heading: Fate, insurance: Fate, testing: Fate }
+type Fate = kept | reworded
+type Lots = List<Lot> where it.size <= 3
+type Trades = List<Trade> where it.size <= 3
+
+// A clause before and after the amendment. A new one has no `was`.
+type Story { was: Clause?, now: Clause }
+
+fn Fate.choose(self, kept: Str, reworded: Str) -> Text {
+  if self is :kept { "{kept}" } else { "{reworded}" }
+}
+
+fn clause_at(document: Str, number: Str, wording: Str) -> Clause {
+  Clause { place: Place { document, number }, wording }
+}
+
+// Each of the trade's clauses as the end of its number, its wording, and its next wording.
+fn Trade.clauses(self, id: Int) -> List<(Text, Text, Text)> {
+  heading = "Trade{id} part{id}"
+  (insurance, testing) = ("Insure for 10 years", "Test it all on site")
+  [
+    ("", heading, @heading.choose(heading, "{heading} revised")),
+    (".1", insurance, @insurance.choose(insurance, "Insure for 25 years")),
+    (".2", testing, @testing.choose(testing, "Test it all off site")),
+  ]
+}
+
+fn Lot.stories(self, lot: Int, shares_headings: Bool) -> List<Story> {
+  var stories = List<Story>(), section = 0
+  (document, title) = ("lot{lot}", "Tender{lot} lot{lot}")
+  if @title is some(fate) {
+    now = clause_at(document, "", fate.choose(title, "{title} revised"))
+    stories.push(Story { was: clause_at(document, "", title), now })
+  }
+
+  for at, trade in @trades {
+    id = 10 * lot + at
+    if trade.follows_new_section {
+      section += 1
+      stories.push(Story { was: none, now: clause_at(document, "{section}", "Extra{id}") })
+    }
+
+    section += 1
+    for (ending, was, now) in trade.clauses(if shares_headings { at } else { id }) {
+      stories.push(Story {
+        was: clause_at(document, "{at + 1}{ending}", was),
+        now: clause_at(document, "{section}{ending}", now),
+      })
+    }
+  }
+
+  stories
+}
+
+test "a clause that's like others stays in its own section, whatever else is reworded" (
+  lots: Lots,
+  share_headings: Bool,
+) {
+  stories =
+    List.filled_by(lots.size, lot => lots[lot].stories(lot, share_headings)).flat_map(all => all)
+  found = compare(stories.filter_map(story => story.was), stories.map(story => story.now))
+  expect found.map(change => (change.source(), change.target()))
+    == stories
+      .filter(story => story.was != story.now)
+      .map(story => (story.was?.place, some(story.now.place)))
+}
+
 // ## Files that aren't text
 
 table FileName | text: Str {
