@@ -49,7 +49,8 @@ Clauses
 - Of several such files with the same bytes, one that keeps its name and bytes hasn't moved, and a
   new name is matched first with a name that has gone.
 - Nothing is reported of a document whose clauses are all as they were. Elsewhere, clauses that read
-  alike are told apart by their neighbors in their own document, and then by their numbers.
+  alike are told apart by their neighbors in their own document, even reworded ones, and then by their
+  numbers and their documents' names.
 - If a document uses a number twice, a row with that number covers both clauses.
 - A clause is reworded if it shares half of its words with a new one, or is replaced where it stands.
   Otherwise it's removed, and the new one is added.

@@ -1,5 +1,5 @@
 // Decides which clause of an amended tender is which clause of the one before.
-import ./clauses { Clause }
+import ./clauses { Clause, Place }
 import ./similarity
 
 // Clauses are named by their positions, before the amendment and after it. `successors` says what
@@ -42,10 +42,12 @@ pub fn pair(before: [Clause], after: [Clause]) -> Pairing {
   after_wordings = after.map(clause => clause.wording)
   pairing.link_unique_keys(before_wordings, after_wordings)
   pairing.link_twin_binaries(before, after)
-  pairing.link_repeated_wordings(before, after)
+  pairing.link_lone_twins(before, after)
+  guesses = pairing.guess_rewordings(before, after)
+  pairing.link_repeated_wordings(before, after, guesses)
   pairing.link_equal_keys(before_wordings, after_wordings)
 
-  pairing.link_similar(before, after)
+  pairing.link_similar(before, after, guesses)
   pairing.link_changed_binaries(before, after)
   pairing.link_replacements(before, after)
   pairing
@@ -275,31 +277,53 @@ type Neighbors { above: Size? = none, below: Size? = none }
 // What two clauses with the same wording have in common, from the strongest evidence to the
 // weakest. Neighbors count for more than a number, since renumbering can give one "General" the
 // number that another had.
-table Evidence        | by_above: Bool | by_below: Bool | by_place: Bool {
-  neighbors_and_place | true           | true           | true
-  neighbors           | true           | true           | false
-  above_and_place     | true           | false          | true
-  clause_above        | true           | false          | false
-  below_and_place     | false          | true           | true
-  clause_below        | false          | true           | false
-  place               | false          | false          | true
+table Evidence           | by_above: Bool | by_below: Bool | within: Reach {
+  neighbors_and_place    | true           | true           | :place
+  neighbors_and_document | true           | true           | :document
+  neighbors              | true           | true           | :tender
+  above_and_place        | true           | false          | :place
+  above_and_document     | true           | false          | :document
+  clause_above           | true           | false          | :tender
+  below_and_place        | false          | true           | :place
+  below_and_document     | false          | true           | :document
+  clause_below           | false          | true           | :tender
+  place                  | false          | false          | :place
+  document               | false          | false          | :document
 }
 
-fn Pairing.link_repeated_wordings(edit self, before: [Clause], after: [Clause]) {
+type Reach = place | document | tender
+
+fn Reach.around(self, place: Place) -> Place? {
+  match self {
+    :place => place
+    :document => Place { document: place.document, number: "" }
+    :tender => none
+  }
+}
+
+// A wording that's repeated elsewhere may be the only one between its neighbors, as a heading that
+// every lot has. It's then a neighbor for the look-alikes beneath it.
+fn Pairing.link_lone_twins(edit self, before: [Clause], after: [Clause]) {
   proved require @only_has_identical(before, after)
   claim keeps_pairs(old self, self) and @only_has_identical(before, after)
 
   (around_before, around_after) = @neighbors_in_documents(before, after)
+  for evidence in [Evidence.neighbors_and_document, Evidence.neighbors] {
+    @link_unique_keys(evidence.keys(before, around_before), evidence.keys(after, around_after))
+  }
+}
+
+fn Pairing.link_repeated_wordings(edit self, before: [Clause], after: [Clause], guesses: [Guess]) {
+  proved require @only_has_identical(before, after)
+  claim keeps_pairs(old self, self) and @only_has_identical(before, after)
+
+  (around_before, around_after) = @assuming(guesses).neighbors_in_documents(before, after)
   for evidence in Evidence.all {
     @link_equal_keys(evidence.keys(before, around_before), evidence.keys(after, around_after))
   }
 }
 
-fn Evidence.keys(
-  self,
-  all: [Clause],
-  around: [Neighbors],
-) -> List<(Text, Neighbors, clauses.Place?)> {
+fn Evidence.keys(self, all: [Clause], around: [Neighbors]) -> List<(Text, Neighbors, Place?)> {
   claim result.size == all.size and every at, key in result { key.0 == all[at].wording }
 
   List.filled_by(all.size, at => {
@@ -308,8 +332,37 @@ fn Evidence.keys(
       below: if @by_below { around[at].below } else { none },
     }
 
-    (all[at].wording, neighbors, if @by_place { all[at].place } else { none })
+    (all[at].wording, neighbors, @within.around(all[at].place))
   })
+}
+
+// The positions of an earlier clause and a later one, which is probably its rewording.
+type Guess = (Size, Size)
+
+// A heading that's reworded still shows which look-alike is beneath it. But it can't be paired
+// before they are, or it might take a reworded one from its twin. So it's only guessed at.
+fn Pairing.guess_rewordings(self, before: [Clause], after: [Clause]) -> List<Guess> {
+  (earlier, later) = (free_positions(@successors), free_positions(@predecessors))
+  @alike(
+    before,
+    distinctive(before, earlier, Set.of(later.map(j => after[j].wording))),
+    after,
+    distinctive(after, later, Set.of(earlier.map(i => before[i].wording))),
+  )
+}
+
+// Those of the `free` clauses whose wording is neither in `others` nor repeated in their document.
+fn distinctive(all: [Clause], free: [Size], others: Set<Text>) -> List<Size> {
+  free
+    .filter(at => not others.has(all[at].wording))
+    .group_by(at => (all[at].place.document, all[at].wording))
+    .filter_map((_, twins) => if twins is [only] { only } else { none })
+}
+
+fn Pairing.assuming(self, guesses: [Guess]) -> Pairing {
+  var assumed = copy self
+  for (i, j) in guesses { assumed.link(i, j) }
+  assumed
 }
 
 // Returns the neighbors of each earlier clause, and those of each later one.
@@ -387,21 +440,34 @@ fn Pairing.link_changed_binaries(edit self, before: [Clause], after: [Clause]) {
 
 // ## Recognizing a clause in new words
 
-fn Pairing.link_similar(edit self, before: [Clause], after: [Clause]) {
+fn Pairing.link_similar(edit self, before: [Clause], after: [Clause], guesses: [Guess]) {
   proved require @keeps_binaries_apart(before, after)
   claim keeps_pairs(old self, self) and @keeps_binaries_apart(before, after)
 
-  (around_before, around_after) = @neighbors()
-  later = free_positions(@predecessors)
-  by_neighbor = later.group_by(j => around_after[j].above)
+  (earlier, later) = (free_positions(@successors), free_positions(@predecessors))
+  for (i, j) in @assuming(guesses).alike(before, earlier, after, later) { @link(i, j) }
+}
+
+// Which of the `earlier` clauses are like which of the `later` ones, the likeliest first.
+fn Pairing.alike(
+  self,
+  before: [Clause],
+  earlier: [Size],
+  after: [Clause],
+  later: [Size],
+) -> List<Guess> {
+  claim every (i, j) in result { not before[i].is_binary() and not after[j].is_binary() }
+
+  (around_before, around_after) = @neighbors_in_documents(before, after)
+  searched = Set.of(later)
   by_place = Map.of(later, j => (after[j].place, j))
 
   // A clause is expected as far below its neighbor as it was, or else at its old number.
-  sought = free_positions(@successors).map(i => {
+  sought = earlier.map(i => {
     var hints = List<Size>()
-    if around_before[i].above is some(above)
-        and by_neighbor.get(above)?.get(i - above - 1) is some(j) {
-      hints.push(j)
+    if around_before[i].above is some(above) and @successors[above] is some(now_above) {
+      j = now_above + i - above
+      if searched.has(j) and around_after[j].above == above { hints.push(j) }
     }
 
     if by_place.get(before[i].place) is some(j) { hints.push(j) }
@@ -409,9 +475,8 @@ fn Pairing.link_similar(edit self, before: [Clause], after: [Clause]) {
   })
 
   // A binary's wording says nothing of what's in it, and is much like any other's.
-  for (i, j) in similarity.alike(before, sought, after, later) {
-    if not before[i].is_binary() and not after[j].is_binary() { @link(i, j) }
-  }
+  similarity.alike(before, sought, after, later)
+    .filter(((i, j)) => not before[i].is_binary() and not after[j].is_binary())
 }
 
 // A clause that was rewritten outright is known by standing between the same two neighbors, if it
