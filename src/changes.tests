@@ -67,6 +67,13 @@ test "when one of two twins is reworded, it's the right one that's reported" {
   ) == "1 added, 2 added, 1 moved to 3, 2 moved to 4, 3 reworded as 5"
 }
 
+test "two dates that are both put back stay in their own sections" {
+  expect summary(
+    "1 Roof, 1.1 Finish by 1 May, 2 Walls, 2.1 Finish by 15 June",
+    "1 Roof, 1.1 Finish by 8 June, 2 Walls, 2.1 Finish by 1 July",
+  ) == "1.1 reworded as 1.1, 2.1 reworded as 2.1"
+}
+
 test "a clause that's rewritten outright is known by where it stands" {
   expect summary("1 Scope, 2 Materials, 2.1 Clay", "1 Site, 2 Scope, 3 Products, 3.1 Clay")
     == "1 added, 1 moved to 2, 2 reworded as 3, 2.1 moved to 3.1"
