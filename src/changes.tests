@@ -278,10 +278,20 @@ fn tender_around(kept: [Wording], others: [(FileName, List<Wording>)]) -> List<C
 
 // ## A model in which the buyer knows which look-alike is which
 
-// Each lot is a document, with a section for each trade. The buyer may reword any of it, and put a
-// new section above any trade. The lots may share their headings too.
+// Each lot is a document, with a section for each trade. The buyer may reword any of it, change its
+// dates, and put a new section above any trade. The lots may share their headings too.
 type Lot { title: Fate?, trades: Trades }
-type Trade { follows_new_section: Bool, heading: Fate, insurance: Fate, testing: Fate }
+
+type Trade {
+  follows_new_section: Bool,
+  heading: Fate,
+  insurance: Fate,
+  testing: Fate,
+  due: (Day, Day)?,
+}
+
+type Day { day: Small, month: Small }
+type Small = Int where 1 <= it <= 3
 type Fate = kept | reworded
 type Lots = List<Lot> where it.size <= 3
 type Trades = List<Trade> where it.size <= 3
@@ -293,6 +303,9 @@ fn Fate.choose(self, kept: Str, reworded: Str) -> Text {
   if self is :kept { "{kept}" } else { "{reworded}" }
 }
 
+// A new date is in the next year, since one that's the same as another's would count as a move.
+fn Day.wording(self, year: Int) -> Text { "Finish the work by day{@day} month{@month} {year}" }
+
 fn clause_at(document: Str, number: Str, wording: Str) -> Clause {
   Clause { place: Place { document, number }, wording }
 }
@@ -301,11 +314,13 @@ fn clause_at(document: Str, number: Str, wording: Str) -> Clause {
 fn Trade.clauses(self, id: Int) -> List<(Text, Text, Text)> {
   heading = "Trade{id} part{id}"
   (insurance, testing) = ("Insure for 10 years", "Test it all on site")
-  [
+  var all: List<(Text, Text, Text)> = [
     ("", heading, @heading.choose(heading, "{heading} revised")),
     (".1", insurance, @insurance.choose(insurance, "Insure for 25 years")),
     (".2", testing, @testing.choose(testing, "Test it all off site")),
   ]
+  if @due is some((was, now)) { all.push((".3", was.wording(2027), now.wording(2028))) }
+  all
 }
 
 fn Lot.stories(self, lot: Int, shares_headings: Bool) -> List<Story> {
