@@ -53,7 +53,8 @@ Clauses
   numbers and their documents' names.
 - If a document uses a number twice, a row with that number covers both clauses.
 - A clause is reworded if it shares half of its words with a new one, or is replaced where it stands.
-  Otherwise it's removed, and the new one is added.
+  Otherwise it's removed, and the new one is added. Two clauses that could each be reworded where they
+  stand aren't said to have changed places, even if that would keep more words.
 
 Amendments
 - An amendment is complete when the portal says so, and every document that it lists has arrived with

@@ -343,20 +343,22 @@ type Guess = (Size, Size)
 // before they are, or it might take a reworded one from its twin. So it's only guessed at.
 fn Pairing.guess_rewordings(self, before: [Clause], after: [Clause]) -> List<Guess> {
   (earlier, later) = (free_positions(@successors), free_positions(@predecessors))
-  @alike(
+  old_wordings = Set.of(earlier.map(i => before[i].wording))
+  new_wordings = Set.of(later.map(j => after[j].wording))
+  found = @alike(
     before,
-    distinctive(before, earlier, Set.of(later.map(j => after[j].wording))),
+    earlier.filter(i => not new_wordings.has(before[i].wording)),
     after,
-    distinctive(after, later, Set.of(earlier.map(i => before[i].wording))),
+    later.filter(j => not old_wordings.has(after[j].wording)),
   )
-}
 
-// Those of the `free` clauses whose wording is neither in `others` nor repeated in their document.
-fn distinctive(all: [Clause], free: [Size], others: Set<Text>) -> List<Size> {
-  free
-    .filter(at => not others.has(all[at].wording))
-    .group_by(at => (all[at].place.document, all[at].wording))
-    .filter_map((_, twins) => if twins is [only] { only } else { none })
+  // A wrong guess would mislead, so none is made where a document offers a choice.
+  of_earlier = found.group_by(((i, j)) => (i, after[j].place.document))
+  of_later = found.group_by(((i, j)) => (before[i].place.document, j))
+  found.filter(((i, j)) => {
+    of_earlier[(i, after[j].place.document)].size == 1
+      and of_later[(before[i].place.document, j)].size == 1
+  })
 }
 
 fn Pairing.assuming(self, guesses: [Guess]) -> Pairing {
@@ -475,8 +477,20 @@ fn Pairing.alike(
   })
 
   // A binary's wording says nothing of what's in it, and is much like any other's.
-  similarity.alike(before, sought, after, later)
+  found = similarity.alike(before, sought, after, later)
     .filter(((i, j)) => not before[i].is_binary() and not after[j].is_binary())
+  near_first(found, (i, j) => match around_before[i].above {
+    some(above) => around_after[j].above == above
+    none => around_after[j].above is none and before[i].place.document == after[j].place.document
+  })
+}
+
+// Two dates or prices that both change may each share more words with the other's. So a pair that's
+// far apart comes last if both of its clauses could be paired where they stand.
+fn near_first(found: [Guess], is_near: fn(Size, Size) -> Bool) -> List<Guess> {
+  near = found.filter(((i, j)) => is_near(i, j))
+  (earlier, later) = (Set.of(near.map(guess => guess.0)), Set.of(near.map(guess => guess.1)))
+  found.sorted_by(((i, j)) => earlier.has(i) and later.has(j) and not is_near(i, j))
 }
 
 // A clause that was rewritten outright is known by standing between the same two neighbors, if it
