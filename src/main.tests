@@ -250,6 +250,24 @@ test "an amendment that only rewraps the lines is on no list" {
   })
 }
 
+test "a numbered list in a clause doesn't take a change from its writer" {
+  before = """
+    1 Scope
+    2 Roof
+    3 Bids
+    3.1 Provide the following:
+    1. Insurance of 5 million.
+    2. A bond of 10 percent.
+    3.2 Sign the form.
+    """
+  after = before.replace("10 percent", "20 percent")
+  rows: [Str] = ["school,0,spec.txt,3.1,Surety,ann", "school,0,spec.txt,2,Roof,bo"]
+  with_amended_school(rows, [("spec.txt", before)], [("spec.txt", after)], () => {
+    expect entries("ann") == ["Reworded: spec.txt 3.1"]
+    expect entries("bo").is_empty() and entries("_unassigned").is_empty()
+  })
+}
+
 const drawings: [(Str, Str)] = [
   ("bid.txt", "1 Scope"),
   ("roof.pdf", "%PDF-roof A"),
