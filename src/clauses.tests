@@ -125,6 +125,7 @@ type Figures = List<Figure> where it.size <= 4
 type Drafts = List<Draft> where it.size <= 8
 
 type Number { section: Int, subclause: Int = 0 }
+Number is Ordered
 
 fn Number.written(self) -> Text {
   if @subclause == 0 { "{@section}" } else { "{@section}.{@subclause}" }
@@ -163,6 +164,39 @@ test "each word stays in its own clause, wherever the lines break" (drafts: Draf
     }
 
     text.add(if draft.has_blank_line { "\n\n" } else { "\n" })
+    own = next
+  }
+
+  expect outline("{text}{own.written()} End") == expected + ["{own.written()}|End"]
+}
+
+// ## Clauses that have a numbered list
+
+type ListDraft { advance: Advance, items: Items, style: ItemStyle, has_blank_lines: Bool }
+type Items = Int where 0 <= it <= 5
+type ListDrafts = List<ListDraft> where it.size <= 6
+
+table ItemStyle | after_number: Str {
+  sentence      | ". Give a bond."
+  phrase        | ". A bond"
+  small         | ". a bond;"
+  like_a_clause | " Give a bond."
+}
+
+test "a list's items stay in their clause, whatever their numbers" (drafts: ListDrafts) {
+  var text = "", expected = List<Text>(), own = Number { section: 1 }
+  for draft in drafts {
+    next = own.then(draft.advance)
+    var items = List.filled_by(draft.items, at => "{at + 1}{draft.style.after_number}")
+
+    // README.md's limit leaves out a last item whose number falls between this one's and the next.
+    last = Number { section: items.size }
+    if own < last and last < next { _ = items.pop() }
+
+    lines = [if items.is_empty() { "Sign it." } else { "Provide these:" }] + items
+    expected.push("{own.written()}|{lines.join(" ")}")
+    gap = if draft.has_blank_lines { "\n\n" } else { "\n" }
+    text.add("{own.written()} {lines.join(gap)}{gap}")
     own = next
   }
 
