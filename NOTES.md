@@ -25,7 +25,8 @@
 5. My answer stays tied to its clause, however often that's renumbered.
 6. A tender is never checked less often because its closing date has come nearer.
 7. A portal that's slow or down doesn't hold up the others.
-8. A change to my clause reaches my list, wherever the lines break, within README.md's limit.
+8. A change to my clause reaches my list, wherever the lines break and whatever the clause lists,
+   within README.md's limits.
 9. A new drawing is never passed off as a change to another.
 10. I'm never told to delete a row whose remaining clauses still stand together.
 11. A clause that's added to my document or section reaches my list once, even if the document was
@@ -35,6 +36,8 @@
 Clauses
 - A clause begins at a line that starts with a number such as 3, 3. or 3.2.1, unless that looks like
   a wrapped sentence, a date or a page number. Items such as (a) are part of their clause.
+- So are items 1, 2, 3…, if the clause's first paragraph leads to them with a colon, or the clauses'
+  numbers carry on after them. Otherwise the numbers have started again, as in a schedule.
 - A line is unfinished unless it's blank, or ends in one of `. : ; ? !`, "; and" or "; or". If
   no word in it begins with a small letter, as in "8 Notices", it may be a heading, and a subclause
   straight under it isn't taken for a wrapped line.

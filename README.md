@@ -55,7 +55,7 @@ demo/bid has examples of the two files that you write.
   Somebody should read it.
 - **saved/** has each tender's history, from which the lists are made.
 
-## Wrapped lines
+## Where clauses begin
 A sentence can wrap so that a line starts with "10 Working Days" or "4.2. The Contractor". A
 numbered line that follows an unfinished sentence doesn't begin a clause if the next clause's number
 is higher than that of the clause above, and no higher than the line's own.
@@ -68,6 +68,10 @@ to another list, if:
 - the next clause could just as well be the wrapped line, as when "9 Working Days" has no full stop
   and is straight above "9 Roof"
 - no word in the line above it begins with a small letter, so that it looks like a heading
+
+A list of items 1, 2, 3… inside a clause is part of that clause. Its items can still be read as
+clauses if they come before the first clause, or if no colon leads to them and the next clause doesn't
+show that the numbers carry on. So can a last item 3 that's between clauses 2.4 and 3.1.
 
 The other way round, a real clause that follows an unfinished line can be read as part of the one
 above, if a number that's repeated or out of order comes next. A row for the whole document hears of

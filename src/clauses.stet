@@ -92,9 +92,14 @@ fn clause_starts(lines: [Text]) -> List<NumberedLine> {
 
   // The starts after the first `settled` each follow an unfinished line, so the next clause may yet
   // show that they're only wrapped. Their numbers rise.
-  var starts = List<NumberedLine>(), settled = 0
-  for position in 0..lines.size {
-    line = numbered_line(lines, position) else continue
+  var starts = List<NumberedLine>(), settled = 0, list_end = 0
+  numbered = numbered_lines(lines)
+  for at, line in numbered {
+    if line.may_open_list() and starts.last() is some(clause) {
+      list_end = at + clause.list_size(numbered[at..], lines)
+    }
+
+    if at < list_end { continue }
     lower = settled + starts[settled..].partition_point(start => start.parts < line.parts)
     if lower < starts.size and line.shows_wrapped(starts[lower..], starts[lower - 1].parts) {
       starts.truncate(lower)
@@ -107,6 +112,17 @@ fn clause_starts(lines: [Text]) -> List<NumberedLine> {
   }
 
   starts
+}
+
+fn numbered_lines(lines: [Text]) -> List<NumberedLine> {
+  claim every line in result { not line.number.is_empty() }
+
+  var found = List<NumberedLine>()
+  for position in 0..lines.size {
+    if numbered_line(lines, position) is some(line) { found.push(line) }
+  }
+
+  found
 }
 
 fn numbered_line(lines: [Text], position: Size) -> NumberedLine? {
@@ -184,4 +200,44 @@ fn ends_passage(line: Str) -> Bool {
 // It allows for gaps, which a buyer leaves by deleting a clause without renumbering.
 fn comes_soon_after(parts: [Int], previous: [Int]) -> Bool {
   parts > previous and parts[0] <= (previous.first() else 0) + 2
+}
+
+// ## Numbered lists inside a clause
+
+fn NumberedLine.may_open_list(self) -> Bool {
+  @parts == [1] and not @rest.is_empty() and ends_passage(@line_above)
+}
+
+// How many of the lines in `rest`, which begins with an item 1, are a list inside this clause. It's
+// 0 if the numbers start again there, as they do in a schedule.
+fn NumberedLine.list_size(self, rest: [NumberedLine], lines: [Text]) -> Size {
+  require not rest.is_empty()
+
+  var items: List<Size> = [0], next: List<Int>? = none
+  for at in 1..rest.size {
+    line = rest[at]
+    if line.parts == [items.size + 1] and line.has_final_dot == rest[0].has_final_dot {
+      items.push(at)
+    } else if line.may_open_list() or line.begins_clause(@parts) {
+      next = line.parts
+      break
+    }
+  }
+
+  // After two items in clause 2, a 3 is the next clause, unless a later one shows otherwise.
+  section = @parts[0]
+  if items.size > section and not (next is some(parts) and @parts < parts <= [items.size]) {
+    items.truncate(section)
+    next = none
+  }
+
+  last = items.last() else return 0
+  resumes = next is some(parts) and comes_soon_after(parts, @parts) and parts != [items.size, 1]
+  if resumes or introduces_list(lines[@position..rest[0].position]) { last + 1 } else { 0 }
+}
+
+// Whether a clause's lines so far are one paragraph, which ends in a colon.
+fn introduces_list(lines: [Text]) -> Bool {
+  last = lines.find_last_where(line => not line.is_empty()) else return false
+  lines[last].ends_with(":") and not lines[..last].any(line => line.is_empty())
 }

@@ -172,6 +172,27 @@ test "each word stays in its own clause, wherever the lines break" (drafts: Draf
 
 // ## Clauses that have a numbered list
 
+test "a list is known by its colon, or by the clause after it" {
+  (text, expected) = each(
+    ("3.1 Provide:\n1. A plan.\n2. A bond.", "3.1"),
+    ("2 Roof\n\n1. Strip it.\n2. Tile it.\n\n3 Walls", "2 3"),
+    ("3.1 Bid.\n\nProvide these.\n\n1. A plan.\n2. A bond.\n3. A fee.\n\n3.2 Sign.", "3.1 3.2"),
+    ("3.1 Provide:\n1. A plan.\n\nAnd later:\n1. A bond.\n2. A fee.\n3.2 Sign.", "3.1 3.2"),
+    ("3.1 Provide:\n1. A plan within\n10 Working Days.\n2. A bond.\n3.2 Sign.", "3.1 3.2"),
+  )
+  expect numbers(text) == expected
+}
+
+test "a schedule, or a document under its table of contents, isn't taken for a list" {
+  (text, expected) = each(
+    ("2 Pay.\n\nSchedule:\n\n1 Plans.\n2 Rates.\n3 Forms.", "2 1 2 3"),
+    ("2 Pay.\n\nSchedule\n\n1 Plans.\n2 Rates.\n2.1 Tiles.", "2 1 2 2.1"),
+    ("Contents:\n1 Scope\n2 Pay\n\n1 Scope\n1.1 Build.\n2 Pay", " 1 2 1 1.1 2"),
+    ("0 Read these:\n1 Scope.\n2 Pay.", "0 1 2"),
+  )
+  expect numbers(text) == expected
+}
+
 type ListDraft { advance: Advance, items: Items, style: ItemStyle, has_blank_lines: Bool }
 type Items = Int where 0 <= it <= 5
 type ListDrafts = List<ListDraft> where it.size <= 6
