@@ -268,6 +268,16 @@ test "a numbered list in a clause doesn't take a change from its writer" {
   })
 }
 
+test "clauses that are withdrawn without renumbering don't take the next ones with them" {
+  before = "1 Scope\n2 Roof\n3 Walls\n4 Doors\n5 Payment\n5.1 Pay in 30 days\n6 Bond"
+  after = before.replace("3 Walls\n4 Doors\n", "")
+  rows: [Str] = ["school,0,spec.txt,2,Roof,ann", "school,0,spec.txt,5,Terms,bo"]
+  with_amended_school(rows, [("spec.txt", before)], [("spec.txt", after)], () => {
+    expect entries("ann").is_empty() and entries("bo").is_empty()
+    expect entries("_unassigned") == ["Removed: spec.txt 3", "Removed: spec.txt 4"]
+  })
+}
+
 const drawings: [(Str, Str)] = [
   ("bid.txt", "1 Scope"),
   ("roof.pdf", "%PDF-roof A"),
