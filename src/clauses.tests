@@ -223,3 +223,30 @@ test "a list's items stay in their clause, whatever their numbers" (drafts: List
 
   expect outline("{text}{own.written()} End") == expected + ["{own.written()}|End"]
 }
+
+// ## Numbers that the buyer has skipped
+
+// A section with one subclause or more, which comes this far after the one before.
+type FarSection { lead: FarLead, has_heading: Bool, subclauses: Lead, has_full_stops: Bool }
+type FarLead = Int where 1 <= it <= 40
+type FarSections = List<FarSection> where it.size <= 6
+
+test "clauses that follow on from each other are found, however many are skipped before them" (
+  sections: FarSections,
+) {
+  var expected: List<Text> = ["|School roof"], own = 0
+  for section in sections {
+    own += section.lead
+    wording = if section.has_full_stops { "Lay tiles." } else { "Lay tiles" }
+    for subclause in 0..=section.subclauses {
+      number = Number {
+        section: own,
+        subclause: if section.has_heading { subclause } else { subclause + 1 },
+      }
+
+      expected.push("{number.written()}|{wording}")
+    }
+  }
+
+  expect outline(expected.join("\n").replace("|", " ")) == expected
+}
