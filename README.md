@@ -73,9 +73,14 @@ A list of items 1, 2, 3… inside a clause is part of that clause. Its items can
 clauses if they come before the first clause, or if no colon leads to them and the next clause doesn't
 show that the numbers carry on. So can a last item 3 that's between clauses 2.4 and 3.1.
 
-The other way round, a real clause that follows an unfinished line can be read as part of the one
-above, if a number that's repeated or out of order comes next. A row for the whole document hears of
-the change in all these cases.
+The other way round, a real clause can be read as part of the one above, if:
+- it follows an unfinished line, and a number that's repeated or out of order comes next
+- it follows an unfinished line, and starts the numbers again, or skips two sections or more without
+  the next clause following on from it
+- it begins with a small letter or a digit, as "2 24-hour access" does, and either has no full stop in
+  its number or follows an unfinished line
+
+A row for the whole document hears of the change in all these cases.
 
 ## What a portal has to offer
 | Request | Response |

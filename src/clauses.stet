@@ -100,10 +100,12 @@ fn clause_starts(lines: [Text]) -> List<NumberedLine> {
     }
 
     if at < list_end { continue }
+    previous = starts.last()?.parts else []
+    begins = line.begins_clause(previous) or line.ends_gap(previous, numbered[at + 1..])
     lower = settled + starts[settled..].partition_point(start => start.parts < line.parts)
     if lower < starts.size and line.shows_wrapped(starts[lower..], starts[lower - 1].parts) {
       starts.truncate(lower)
-    } else if not line.begins_clause(starts.last()?.parts else []) {
+    } else if not begins {
       continue
     }
 
@@ -158,12 +160,28 @@ fn parts_of(number: Str) -> List<Int>? {
 fn NumberedLine.begins_clause(self, previous: [Int]) -> Bool {
   if @has_dot and @line_above.is_empty() { return true }
 
+  has_opening = @has_opening()
+  if not @has_dot and not has_opening { return false }
+
+  signs = [has_opening, ends_passage(@line_above), comes_soon_after(@parts, previous)]
+  signs.count(sign => sign) >= 2
+}
+
+// Whether the words begin as a clause's do: with a capital, and not as a date.
+fn NumberedLine.has_opening(self) -> Bool {
   has_capital = @rest.chars.first() is some(c) and not unicode.is_lower(c) and not c.is_digit()
   is_date = time.month_names.has(@rest.cut(' ').0.trim_chars(punctuation))
-  if not @has_dot and (is_date or not has_capital) { return false }
+  has_capital and (@has_dot or not is_date)
+}
 
-  signs = [has_capital, ends_passage(@line_above), comes_soon_after(@parts, previous)]
-  signs.count(sign => sign) >= 2
+// A buyer may skip any number of clauses. The next line then follows on from this one, and none of
+// the `later` ones goes back to the numbers that were skipped.
+fn NumberedLine.ends_gap(self, previous: [Int], later: [NumberedLine]) -> Bool {
+  if @parts <= previous or not @has_opening() { return false }
+  next = later.first_where(line => line.has_opening()) else return false
+  next.parts > @parts
+    and next.parts[0] <= @parts[0] + 1
+    and not later.any(line => previous < line.parts <= @parts and line.has_opening())
 }
 
 // A line that follows an unfinished sentence is only wrapped if the next clause's number is higher

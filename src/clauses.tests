@@ -226,6 +226,11 @@ test "a list's items stay in their clause, whatever their numbers" (drafts: List
 
 // ## Numbers that the buyer has skipped
 
+test "rising quantities aren't taken for clauses after a gap" {
+  expect numbers("3.1 Supply these\nQuantity Item\n10 Doors\n11 Windows\n3.2 Fit them") == "3.1 3.2"
+  expect numbers("3.1 Reply within\n10 Working Days or\n14 Calendar Days.") == "3.1"
+}
+
 // A section with one subclause or more, which comes this far after the one before.
 type FarSection { lead: FarLead, has_heading: Bool, subclauses: Lead, has_full_stops: Bool }
 type FarLead = Int where 1 <= it <= 40
