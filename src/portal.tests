@@ -29,6 +29,15 @@ test "a lapsed session is opened again, however the portal shows it" {
     == "- sid=a sid=a sid=a - sid=b sid=b"
 }
 
+test "a sign-in page with a byte-order mark, or a status of 440, doesn't end the watch" {
+  lapsed = each(web.reply(200, "\u{feff}{page}"), web.reply(440))
+  replies = signed_in("a") + [lapsed, lapsed] + signed_in("b") + [web.reply(200, text)]
+  var session = new_session()
+  with Http = web.FakeHttp { replies } {
+    expect session.download("T-1", samples.listing("spec", text)).listing.name == "spec"
+  }
+}
+
 test "a page that comes in place of a document isn't a reason to sign in, if the session is open" {
   replies = signed_in("a") + [web.reply(200, page), web.reply(204), web.reply(200, page)]
   var session = new_session()
