@@ -90,3 +90,52 @@ test "nothing is sent during a pause that the portal asks for" {
     session.keep_open()
   }
 }
+
+// ## However a portal turns a stranger away
+
+// README.md only says how a portal answers while the session is open.
+type Rebuff = page(has_mark: Bool, blank_lines: BlankLines) | status(RefusingStatus)
+type BlankLines = Int where 0 <= it <= 2
+type RefusingStatus = u16 where 300 <= it <= 499, it != 429
+
+fn Rebuff.reply(self) -> web.SendResult {
+  match self {
+    :page(has_mark, blank_lines) =>
+      web.reply(200, "{if has_mark { "\u{feff}" } else { "" }}{"\r\n".repeat(blank_lines)}{page}")
+    :status(code) => web.reply(code)
+  }
+}
+
+test "a check that's turned away signs in again" (of_check: Rebuff, of_session: Rebuff) {
+  lapsed = [of_check.reply(), of_session.reply()]
+  replies = signed_in("a") + lapsed + signed_in("b") + [web.reply(200, text)]
+  var session = new_session()
+  with Http = web.FakeHttp { replies } {
+    expect session.download("T-1", samples.listing("spec", text)).listing.name == "spec"
+  }
+}
+
+test "a renewal that's turned away, or that the portal trips over, signs in again" (
+  rebuff: Rebuff?,
+) {
+  replies = signed_in("a") + [rebuff?.reply() else web.reply(500)] + signed_in("b")
+  var http = web.FakeHttp { replies }, session = new_session()
+  with Http = edit http {
+    for _ in 0..2 { session.keep_open() }
+  }
+
+  expect http.sent.count(call => call.method == "POST") == 2
+}
+
+test "a password that's turned away is tried six times in an hour" (rebuff: Rebuff) {
+  var http = web.FakeHttp { replies: List.filled(100, rebuff.reply()) }
+  var session = new_session()
+  with Http = edit http {
+    for _ in 0..60 {
+      expect session.keep_open() fails :sign_in_refused
+      _ = tasks.sleep(61s)
+    }
+  }
+
+  expect http.sent.count(call => call.method == "POST") == 6
+}
