@@ -103,5 +103,7 @@ Portals
 - A check that fails, or finds an unfinished amendment, is repeated after 1, 2, 4… minutes, but never
   later than usual. A Retry-After is obeyed for up to an hour.
 - One portal's tenders are checked in turn. Its session is renewed every 10 minutes.
+- A request that gets a web page, or a status below 500 other than 200, 204 or 429, may have been turned
+  away. The session is checked, and opened again if it has lapsed or its check gets a 500.
 - A refused sign-in is tried again after 1, 2, 4… minutes, up to an hour, to spare the account.
 - A portal's URL has to be https, unless it's on this machine. Redirects aren't followed.

@@ -26,6 +26,11 @@ pub fn Problem.message(self) -> Text {
   }
 }
 
+// Portals differ in how they answer somebody who isn't signed in. 429 only asks for a pause.
+fn Problem.may_turn_away(self) -> Bool {
+  self is :sign_in_page or (self is :status(code) and code < 500 and code != 429)
+}
+
 const time_limit = 30s
 const slowest_bytes_per_second = 50_000
 
@@ -71,7 +76,8 @@ pub fn Session.download(edit self, id: Str, listing: Listing) -> Document {
 
 // Renews the session, or signs in if there's none.
 pub fn Session.keep_open(edit self) {
-  if not @cookies.is_empty() and @is_signed_in() { return }
+  // A portal that has forgotten a session may trip over its cookie for ever after.
+  if not @cookies.is_empty() and (@is_signed_in() catch Problem.status(500) { false }) { return }
 
   // A wrong password that was tried at every poll would soon get the account locked.
   if @refusal is some(refusal) and Clock.monotonic() < refusal.at + refusal.wait {
@@ -92,7 +98,12 @@ pub fn Session.keep_open(edit self) {
 }
 
 fn Session.is_signed_in(edit self) -> Bool {
-  not is_web_page(@get("/session", web.Request {}) catch Problem.sign_in_page { return false })
+  body = @get("/session", web.Request {}) catch problem {
+    if problem.may_turn_away() { return false }
+    fail problem
+  }
+
+  not is_web_page(body)
 }
 
 // `accept` makes what was asked for out of a body, and fails if the body is anything else.
@@ -103,7 +114,8 @@ fn Session.fetch<T: Owned>(
   accept: fn([u8]) -> T fails Problem,
 ) -> T {
   if @cookies.is_empty() { @keep_open() }
-  @fetch_once(path, request, accept) catch Problem.sign_in_page {
+  @fetch_once(path, request, accept) catch problem {
+    if not problem.may_turn_away() { fail problem }
     @keep_open()
     @fetch_once(path, request, accept)
   }
@@ -121,7 +133,9 @@ fn Session.fetch_once<T: Owned>(
   }
 }
 
-fn is_web_page(body: [u8]) -> Bool { body.trim_start().starts_with("<") }
+fn is_web_page(body: [u8]) -> Bool {
+  (body.strip_prefix("\u{feff}") else body).trim_start().starts_with("<")
+}
 
 fn Session.get(edit self, path: Url, request: web.Request) -> List<u8> {
   response = @send(path, request)
