@@ -186,6 +186,14 @@ test "an answer that's handed over takes its changes along, and the old list goe
   })
 }
 
+test "a writer's own copy of a list is left alone" {
+  with_tenders(() => {
+    annotated = "{read_file("bid/lists/bo.txt") else panic("bo has a list")}Asked the buyer.\n"
+    write_file("bid/lists/bo - Copy.txt", annotated)
+    expect check_once().exit_code == 0 and read_file("bid/lists/bo - Copy.txt") == annotated
+  })
+}
+
 test "a table that's wrong is refused" {
   with_portals(() => {
     write_file("bid/answers.csv", "tender,clause\n")
