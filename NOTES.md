@@ -94,7 +94,8 @@ Lists
   row whose clause used to be such text doesn't for that reason settle the document's other changes.
 - A clause that only moved, and that no answer addresses, is on no list.
 - A row that names an unknown tender, amendment or clause is marked NOT WATCHED on its writer's list.
-- Writers' names ignore case. A writer who has left the table has their list removed.
+- Writers' names ignore case. A writer who has left the table has their list removed. A copy of it
+  under another name is left alone.
 - A table with a mistake stops the watcher from starting. Once it's running, the last good one is used.
 
 Portals

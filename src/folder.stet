@@ -56,7 +56,8 @@ pub fn Folder.remove_lists_except(self, current: [Text]) {
   for entry in io.list("{@top}/lists") {
     if current.has(entry.name) or not entry.name.ends_with(".txt") { continue }
     if entry.stat.kind is :file
-        and @read_list(entry.name)?.starts_with(lists.heading_start) == true {
+        and @read_list(entry.name) is some(contents)
+        and lists.is_writers_list(entry.name, contents) {
       io.remove("{@top}/lists/{entry.name}")
     }
   }

@@ -12,8 +12,12 @@ import ./trails { Trail }
 // A watched tender. It has no revisions until it has first been downloaded.
 pub data Tender { name: Text, revisions: List<Revision> }
 
-// Every list begins with this, which is how one is told from a file that somebody else put there.
-pub const heading_start = "Tender changes for "
+fn heading(reader: Str) -> Text { "Tender changes for {reader}\n" }
+
+// A writer's list names them in its heading too, which tells it from a copy or any other file.
+pub fn is_writers_list(file_name: Str, contents: [u8]) -> Bool {
+  file_name.strip_suffix(".txt") is some(writer) and contents.starts_with(heading(writer))
+}
 
 // No writer's name can begin with an underscore.
 const unassigned_file = "_unassigned.txt"
@@ -48,7 +52,7 @@ pub fn write_all(tenders: [Tender], rows: [Row]) -> Map<Text, Text> {
 
 type Page { text: Text }
 
-fn Page.new(reader: Str) -> Page { Page { text: "{heading_start}{reader}\n" } }
+fn Page.new(reader: Str) -> Page { Page { text: heading(reader) } }
 
 // A buyer's text can't add a line to a list, or send codes to the terminal that shows it.
 fn Page.add_line(edit self, line: Str) { @text.add("{printf.replace_control_chars(line)}\n") }
