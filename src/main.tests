@@ -194,6 +194,17 @@ test "a writer's own copy of a list is left alone" {
   })
 }
 
+test "a list that can't be written doesn't keep an amendment from the other writers" {
+  with_tenders(() => {
+    scenarios.remove_file("bid/lists/ann.txt")
+    write_file("bid/lists/ann.txt/notes", "A folder is in the way")
+    Peers.amend("county", 1, amended)
+    run = check_once()
+    expect run.exit_code == 1 and run.stderr.contains("ann.txt")
+    expect entries("bo") == [moved] and entries("_unassigned") == [added]
+  })
+}
+
 test "a table that's wrong is refused" {
   with_portals(() => {
     write_file("bid/answers.csv", "tender,clause\n")
