@@ -96,6 +96,7 @@ Lists
 - A row that names an unknown tender, amendment or clause is marked NOT WATCHED on its writer's list.
 - Writers' names ignore case. A writer who has left the table has their list removed. A copy of it
   under another name is left alone.
+- A list that can't be saved is logged and tried again, and doesn't hold up the others.
 - A table with a mistake stops the watcher from starting. Once it's running, the last good one is used.
 
 Portals

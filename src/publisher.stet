@@ -1,6 +1,7 @@
 // Keeps the lists in step with the saved histories and the table of answers. It reads the histories
 // from their files, so a list never shows a change that hasn't been saved.
 import cores
+import io
 import system
 import tasks
 import ./folder { Folder }
@@ -45,12 +46,21 @@ fn Publisher.save_lists(self, files: Folder) -> Bool {
   files.sync()
 
   texts = cores.compute(() => lists.write_all(tenders, @answer_table.rows)) else return false
+
+  // One list that can't be saved mustn't keep the news from the other writers.
+  var failures = List<io.Error>()
   for file_name, text in texts {
-    if files.save_list(file_name, text) {
+    is_written = files.save_list(file_name, text) catch failure {
+      failures.push(failure)
+      continue
+    }
+
+    if is_written {
       Console.line(system.unquoted_line("updated lists/{file_name}"))
     }
   }
 
+  if failures.first() is some(failure) { fail failure }
   files.remove_lists_except(texts.keys())
   true
 }
