@@ -80,6 +80,16 @@ test "a new closing date is on each writer's list once, or unassigned if there a
   expect lists_for(kept.revisions, "")["_unassigned.txt"].count(line) == 1
 }
 
+test "a new closing date reaches a writer whose row isn't being watched" {
+  var kept = history.start(samples.amendment(1, "1 Scope"), Moment.epoch())
+  sooner = Notice { ..kept.notice, amendment: 2, closes: kept.notice.closes - 48h }
+  kept.record(samples.amendment_of(sooner, [("spec.txt", "1 Scope")]), Moment.epoch())
+
+  files = lists_for(kept.revisions, "school,{each("0,spec.txt,1", "1,spec.txt,9")},Method,ann")
+  expect entries(files["ann.txt"])
+    == ["Closing date: 2027-03-18 12:00 UTC, was 2027-03-20 12:00 UTC"]
+}
+
 test "a writer is told of each row that isn't being watched" {
   text = lists_for(samples.revisions_of(versions), """
     school,0,spec.txt,9,Method,ann
