@@ -33,7 +33,10 @@ pub fn prepare(revisions: [Revision], rows: [Row]) -> Briefs {
     is_own(brief, writer, rows, trails.Index(revisions))
   }
 
-  // That trail has each later change to the clauses that the row covers.
+  // Whether or not it has a trail, its writer hears of each closing date that the row may not know.
+  claim every row in rows { goes_back_to(row, revisions, result.by_writer) }
+
+  // A row's trail has each later change to the clauses that the row covers.
   claim every row in rows { is_followed(row, revisions, result.by_writer) }
 
   // A writer's entries are the changes on those trails, once each.
@@ -55,6 +58,7 @@ pub fn prepare(revisions: [Revision], rows: [Row]) -> Briefs {
   var by_writer = Map<Text, Brief>(), addressed = Set<ChangeId>()
   for at, row in rows {
     invariant every done in rows[..at] { is_handed_out(done, index, by_writer) }
+    invariant every done in rows[..at] { goes_back_to(done, revisions, by_writer) }
     invariant every done in rows[..at] { is_followed(done, revisions, by_writer) }
     invariant every writer, brief in by_writer { is_own(brief, writer, rows, index) }
     invariant every id: ChangeId { addressed.has(id) == is_addressed(by_writer, id) }
@@ -114,6 +118,14 @@ spec fn is_handed_out(row: Row, index: trails.Index, by_writer: Map<Text, Brief>
   brief = by_writer.get(row.writer) else return false
   (if index.follow(row) returns trail { brief.trails.has(trail) and brief.start <= trail.start })
     and (if index.follow(row) fails reason { brief.lost.has((row, reason)) })
+}
+
+// Whether the writer's brief leaves out no revision, unless it's no later than one that the row
+// names.
+spec fn goes_back_to(row: Row, revisions: [Revision], by_writer: Map<Text, Brief>) -> Bool {
+  brief = by_writer.get(row.writer) else return false
+  brief.start == 0
+    or any at, revision in revisions { at >= brief.start and revision.label() == row.amendment }
 }
 
 spec fn is_followed(row: Row, revisions: [Revision], by_writer: Map<Text, Brief>) -> Bool {
