@@ -72,7 +72,7 @@ Amendments
 Lists
 - A change stays on a list until its row is updated, and goes with an answer that's handed to another
   writer.
-- A new closing date goes to every writer on that tender.
+- A new closing date goes to every writer on that tender, even one whose rows are NOT WATCHED.
 - A row for 3 or 3.0 covers 3.1, including one that's added later or moves elsewhere. A row for 3.1
   doesn't hear of a change to 3's own text.
 - A row for a whole document, or for a section with no heading, keeps its name while some of its

@@ -65,6 +65,9 @@ pub fn prepare(revisions: [Revision], rows: [Row]) -> Briefs {
 
     edit brief = by_writer.get_or_insert(row.writer, Brief { start: latest })
     trail = index.follow(row) catch reason {
+      // Its writer still has to hear of new closing dates.
+      named = revisions.find_where(revision => revision.label() == row.amendment)
+      brief.start = min(brief.start, named else 0)
       brief.lost.push((row, reason))
       continue
     }
@@ -78,9 +81,8 @@ pub fn prepare(revisions: [Revision], rows: [Row]) -> Briefs {
   for _, edit brief in by_writer { brief.entries = entries_for(brief.trails) }
 
   // A new closing date affects every writer, so it's only unassigned while there are none.
-  has_writers = by_writer.any((_, brief) => not brief.trails.is_empty())
   unassigned = Brief {
-    start: if has_writers { latest } else { 0 },
+    start: if rows.is_empty() { 0 } else { latest },
     entries: unaddressed(revisions, addressed),
   }
 
