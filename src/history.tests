@@ -31,6 +31,10 @@ test "a document that's replaced under the same number is a reissue, unless only
   expect summary(history) == "0:0 0r1:1 0r2:1 1:0"
 }
 
+test "a document that's saved again with carriage returns for line breaks hasn't changed" {
+  expect summary(history_of([(1, "1 Scope\n2 Roof"), (2, "1 Scope\r2 Roof")])) == "0:0 1:1 2:0"
+}
+
 test "a new closing date is a revision by itself" {
   var history = history_of([])
   extended = Notice { ..history.notice, closes: history.notice.closes + 48h }
