@@ -108,6 +108,12 @@ test "no word is lost, and no two clauses share a place" (pieces: List<Piece>) {
   expect Set.of(found.map(clause => clause.place)).size == found.size
 }
 
+test "every kind of line break divides a text alike" (pieces: List<Piece>) {
+  line_break = each("\r\n", "\r\r\n", "\r", "\u{b}", "\u{c}", "\u{85}", "\u{2028}", "\u{2029}")
+  text = pieces.map(piece => piece.text).join("")
+  expect outline(text.replace("\n", line_break)) == outline(text)
+}
+
 test "any text can be split" (text: Text) { _ = split("spec", text) }
 
 // ## A model in which the buyer knows where each clause begins
