@@ -53,7 +53,7 @@ pub fn split(document: Str, text: Str) -> List<Clause> {
   claim every clause in result { clause.place.document == document }
 
   normalized = unicode.nfc(text.trim_prefix("\u{feff}"))
-  lines = normalized.lines().map(line => unicode.words(line).join(" "))
+  lines = lines_of(normalized).map(line => unicode.words(line).join(" "))
   starts = Map.of(clause_starts(lines), start => (start.position, start))
 
   var found = List<Clause>(), occurrences = Map<Text, Int>()
@@ -79,6 +79,16 @@ pub fn split(document: Str, text: Str) -> List<Clause> {
   found.push(current)
   found.retain(clause => not clause.place.number.is_empty() or not clause.wording.is_empty())
   found
+}
+
+// A page break that's beside a line feed doesn't make a blank line, since a sentence may run over
+// it.
+fn lines_of(text: Str) -> List<Str> {
+  text.lines().flat_map(line => unicode.split_where(unicode.trim(line), is_line_break))
+}
+
+fn is_line_break(c: Char) -> Bool {
+  c is '\r' | '\u{b}' | '\u{c}' | '\u{85}' | '\u{2028}' | '\u{2029}'
 }
 
 // Whether the place is before the document's first clause, or has been given out already.

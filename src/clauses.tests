@@ -50,6 +50,10 @@ test "a clause under a heading, after a gap or before a schedule isn't taken for
   expect numbers(text) == expected
 }
 
+test "a sentence may run over a page break" {
+  expect outline("2.1 Keep\n\u{c}1.5 metres clear.") == ["2.1|Keep 1.5 metres clear."]
+}
+
 test "a number is kept as it's written" {
   expect outline("1.0 General\n1.01 Scope") == ["1.0|General", "1.01|Scope"]
 }
