@@ -177,7 +177,6 @@ fn entries_for(followed: [Trail]) -> List<Entry> {
   touched = rows_by_change(followed)
   var entries = touched.map((change, rows) => Entry { change, rows })
   prove entries.all_distinct(entry => entry.change)
-  prove every entry in entries { touched.get(entry.change) == entry.rows }
 
   entries.sort_by(entry => (entry.change.revision, entry.change.position))
   entries

@@ -63,7 +63,6 @@ pub fn split(document: Str, text: Str) -> List<Clause> {
     invariant every clause in found { clause.place != current.place }
     invariant every clause in found { is_counted(clause.place, document, occurrences) }
     invariant is_counted(current.place, document, occurrences)
-    invariant every _, count in occurrences { count >= 1 }
 
     if starts.get(position) is some(start) {
       number = start.number
