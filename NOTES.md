@@ -1,6 +1,25 @@
 # Notes
 
 ## Open questions
+- **Is it a move if a clause takes the wording that another had?** If the roof's guarantee goes from 10
+  years to 25, and the walls' from 25 to 30, the walls' writer is told "Only moved", and sent to the
+  roof. That's rule 2 to the letter, and it's proved. Calling both reworded would keep rule 4 instead.
+- **Should a list say when it may be out of date?** A portal that's down, an amendment that's ignored
+  because the buyer once typed 11 for 1, and a damaged history are only logged. The lists still look
+  current, and a damaged history holds up those of every tender.
+- **Are README.md's limits on where clauses begin acceptable?** Within them, a change goes to another
+  list without warning, as when a document's last clause wraps before "10 Working Days". Telling the
+  writers of both readings would be safer, and noisier.
+- **Is an unnumbered heading or a page's footer part of the clause above?** It's read that way. So
+  adding 1.2 just above "PART B" reports 1.1 as reworded, and may give a short 1.1's row to 1.2.
+- **Should text that isn't UTF-8 be read?** If an amendment is saved as Windows-1252 with one "£", all
+  of its clauses are reported as removed, and their writers are told to delete their rows.
+- **Is a drawing that's saved as text, such as SVG, a drawing?** It's compared by its words, so a new
+  one can be reported as a rewording of one that was withdrawn, against rule 9.
+- **Is a return to an amendment's earlier text a reissue?** It's taken for one, since the notice can't
+  show that it came from a stale cache. The change is then listed, undone and listed again.
+- **How is a removal cleared once its row is deleted?** It goes to the unassigned list, and stays there
+  unless a later row covers its section or document.
 - **Should a row record what it used to be?** The table only has a row's latest name, so when two
   sections or documents are merged, it doesn't show whose row was updated. A removal from the one
   that was absorbed then comes back to the unassigned list, rather than risk leaving it unheard. So
@@ -12,7 +31,8 @@
   new one, and so keeps the name that's written in it. It still covers its own clauses, but one that's
   added to the renamed document is unassigned.
 - **Should a row say which use of a number it means?** It covers both, but is given the new number of
-  the first. If only one of them is renumbered, the updated row no longer covers the second.
+  the first. If only one of them is renumbered, the updated row no longer covers the second. Nor
+  does an updated row cover a subclause that has left its section. The list could ask for another row.
 - **Is a clause unchanged if it keeps its number and wording, under another heading?** Clauses that
   read alike follow their neighbors, so when two headings swap, the "General" under each is reported as
   moved. That keeps an answer with its section (rule 5), at some cost to rule 3.
@@ -38,6 +58,7 @@ Clauses
   a wrapped sentence, a date or a page number. Items such as (a) are part of their clause.
 - So are items 1, 2, 3…, if the clause's first paragraph leads to them with a colon, or the clauses'
   numbers carry on after them. Otherwise the numbers have started again, as in a schedule.
+- A clause may skip any number of sections, if the next follows on from it and no later one goes back.
 - A line is unfinished unless it's blank, or ends in one of `. : ; ? !`, "; and" or "; or". If
   no word in it begins with a small letter, as in "8 Notices", it may be a heading, and a subclause
   straight under it isn't taken for a wrapped line.

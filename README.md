@@ -111,7 +111,8 @@ Comparing
 - Every clause that isn't in both versions, with the same number and wording, is reported. No clause
   is in more than one change. A move always has identical wording, and a rewording never does.
 - A clause with identical wording, which no other clause has, is only moved if its number is new, and
-  otherwise isn't reported. Nothing is reported of a document whose clauses are all as they were.
+  otherwise isn't reported. That holds even if the buyer has really reworded two clauses, and one now
+  reads as the other did. Nothing is reported of a document whose clauses are all as they were.
 - No wording is reported both as lost from one clause and as gained by another. Beyond that, which of
   several clauses that read alike became which is only tested, and so is which one was reworded.
 - A file that isn't text is never reported as reworded into or from another document, nor as removed
@@ -138,6 +139,7 @@ Who hears of what
   amendment. That no more are found than should be is only tested.
 - Every change but a move has an entry for a writer, or is settled by a row for its amendment or a
   later one, or else is unassigned, once. Which earlier changes a row settles is only tested.
+- A writer's list goes back to the amendment of each of their rows, even one that's NOT WATCHED.
 - These proofs end at one tender's entries. Reading the table, picking out a tender's rows,
   marking a row NOT WATCHED, new closing dates and printing the lists are only tested.
 
@@ -148,8 +150,9 @@ Timing
 ### How the rest is tested
 Splitting text into clauses, and choosing which clause became which, are judgments, and an odd
 document can mislead them.
-- Splitting is tried on generated documents, with their lines broken at random. Clauses that read
-  alike are tried on examples, and on generated boilerplate in documents that are renamed.
+- Splitting is tried on generated documents, with their lines broken at random, with numbered lists and
+  with skipped numbers. Clauses that read alike are tried on examples, on generated boilerplate in
+  documents that are renamed, and on lots whose titles, headings and dates are reworded.
 - A model buyer amends several documents at random, and its text goes all the way to the printed lists
   of three writers, who have rows for clauses, sections and documents at any amendment. Their entries
   and advice have to match a model's exactly. The unassigned list has to match too, apart from the
