@@ -326,6 +326,15 @@ test "a drawing that's withdrawn isn't taken for one that has changed" {
   })
 }
 
+test "a new drawing that's saved as text isn't passed off as one that was withdrawn" {
+  before: [(Str, Str)] = [("bid.txt", "1 Scope"), ("roof.svg", `<svg><path d="M 0 9"/></svg>`)]
+  after: [(Str, Str)] = [("bid.txt", "1 Scope"), ("drains.svg", `<svg><path d="M 0 4"/></svg>`)]
+  with_amended_school(["school,0,roof.svg,,Roof,ann"], before, after, () => {
+    expect entries("ann") == ["Removed: roof.svg"]
+    expect entries("_unassigned") == ["Added: drains.svg"]
+  })
+}
+
 // ## A watcher that keeps running
 
 // Publishes the first issue of a tender, which closes this long after the scene begins.
