@@ -29,8 +29,10 @@ spec fn is_listed(listing: Listing, body: [u8]) -> Bool {
   body.size == listing.size and codec.hex(sha256.sha256(body)) == listing.sha256.lower_ascii()
 }
 
-spec fn is_plain_text(body: [u8]) -> Bool {
-  is_utf8(body) and not body.has(0) and not body.starts_with("%PDF-")
+spec fn is_plain_text(name: Str, body: [u8]) -> Bool {
+  lower = name.lower_ascii()
+  is_drawing = lower.ends_with(".svg") or lower.ends_with(".dxf") or lower.ends_with(".ifc")
+  not is_drawing and is_utf8(body) and not body.has(0) and not body.starts_with("%PDF-")
 }
 
 // Returns none if `body` is anything but the listed document.
@@ -39,12 +41,12 @@ pub fn verify(listing: Listing, body: [u8]) -> Document? {
   claim if result is some(document) { document.listing == listing }
 
   // A text's clauses are split from the very bytes that were checked.
-  claim if result is some(document) and is_plain_text(body) {
+  claim if result is some(document) and is_plain_text(listing.name, body) {
     body.utf8() is some(text) and document.clauses == clauses.split(listing.name, text)
   }
 
   // Any other file is one stand-in clause, which has the file's name and its checksum.
-  claim if result is some(document) and not is_plain_text(body) {
+  claim if result is some(document) and not is_plain_text(listing.name, body) {
     document.clauses is [only]
       and only.is_binary()
       and only == clauses.binary(listing.name, codec.hex(sha256.sha256(body)))

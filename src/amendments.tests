@@ -27,6 +27,12 @@ test "a file that isn't plain text is one clause, which changes when the file do
   expect first.size == 1 and first != whole("plan", concat([start, "\n1 A\n2 C"])).clauses
 }
 
+test "a drawing is known by the end of its name, in either case" {
+  ending = each(".svg", ".SVG", ".dxf", ".Dxf", ".ifc", ".IFC")
+  expect whole("roof{ending}", spec_text).clauses.map(clause => clause.is_binary()) == [true]
+  expect whole(each("roof{ending}.txt", "roof{ending[1..]}"), spec_text).clauses.size == 2
+}
+
 test "an amendment waits for the portal's word, and for the listed version of every document" {
   notice = samples.notice(1, [("spec", spec_text), ("prices", "1 Fixed")])
   arrived = [whole("spec", spec_text), whole("prices", "1 Fixed")]
