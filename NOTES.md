@@ -14,8 +14,6 @@
   adding 1.2 just above "PART B" reports 1.1 as reworded, and may give a short 1.1's row to 1.2.
 - **Should text that isn't UTF-8 be read?** If an amendment is saved as Windows-1252 with one "£", all
   of its clauses are reported as removed, and their writers are told to delete their rows.
-- **Is a drawing that's saved as text, such as SVG, a drawing?** It's compared by its words, so a new
-  one can be reported as a rewording of one that was withdrawn, against rule 9.
 - **Is a return to an amendment's earlier text a reissue?** It's taken for one, since the notice can't
   show that it came from a stale cache. The change is then listed, undone and listed again.
 - **How is a removal cleared once its row is deleted?** It goes to the unassigned list, and stays there
@@ -70,6 +68,7 @@ Clauses
 - A file that isn't UTF-8 text, such as a PDF, is only reported as changed, to rows for the whole file.
   Identical bytes under a new name are only moved. Otherwise it's compared only with the file of its
   own name, so one with a new name and new bytes is added, and the old one is removed.
+- A file whose name ends in .svg, .dxf or .ifc, in either case, is such a file.
 - Of several such files with the same bytes, one that keeps its name and bytes hasn't moved, and a
   new name is matched first with a name that has gone.
 - Nothing is reported of a document whose clauses are all as they were. Elsewhere, clauses that read

@@ -101,8 +101,8 @@ Downloads
 - A download is accepted exactly when it has the size and checksum in the notice. An amendment is
   accepted exactly when the notice says that it's complete and every listed document was accepted.
 - A text's clauses are split from the bytes that were checked. A file that isn't UTF-8, has a zero
-  byte or begins as a PDF does is one stand-in clause, whose wording changes exactly when its checksum
-  does. Where a text's clauses begin, and that they keep every word, are only tested.
+  byte, begins as a PDF does or is named .svg, .dxf or .ifc is one stand-in clause, whose wording
+  changes exactly when its checksum does. Where a text's clauses begin, and that they keep every word, are only tested.
 - An amendment's clauses are just those of its documents, and no two have the same place: a document,
   a number, and which use of that number it is. Some of the proofs about comparing rest on that. It
   isn't checked again when a saved history is read.

@@ -54,14 +54,19 @@ pub fn verify(listing: Listing, body: [u8]) -> Document? {
 
   checksum = codec.hex(sha256.sha256(body))
   if body.size != listing.size or checksum != listing.sha256.lower_ascii() { return none }
-  if readable_text(body) is some(text) {
+  if readable_text(listing.name, body) is some(text) {
     return Document { listing, clauses: clauses.split(listing.name, text) }
   }
 
   Document { listing, clauses: [clauses.binary(listing.name, checksum)] }
 }
 
-fn readable_text(body: [u8]) -> Str? {
+// These drawings are saved as text, but all of one kind have much the same words.
+const drawing_endings: [Str] = [".svg", ".dxf", ".ifc"]
+
+fn readable_text(name: Str, body: [u8]) -> Str? {
+  lower = name.lower_ascii()
+  if drawing_endings.any(ending => lower.ends_with(ending)) { return none }
   if body.starts_with("%PDF-") or body.has(0) { none } else { body.utf8() }
 }
 
