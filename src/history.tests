@@ -35,6 +35,23 @@ test "a document that's saved again with carriage returns for line breaks hasn't
   expect summary(history_of([(1, "1 Scope\n2 Roof"), (2, "1 Scope\r2 Roof")])) == "0:0 1:1 2:0"
 }
 
+fn amendment_in_bytes(number: Int, body: [u8]) -> Amendment {
+  listing = samples.listing("spec.txt", body)
+  notice = Notice { ..samples.notice(number, [("spec.txt", "")]), documents: [listing] }
+  document = amendments.verify(listing, body) else panic("it matches its own listing")
+  amendments.assemble(notice, [document]) else panic("every document is there")
+}
+
+test "an amendment that's saved as Windows-1252 or UTF-16 only changes what the buyer did" {
+  body = each(
+    concat(["1 A\n2 B ", [0xa3], "6"]),
+    concat([[0xff, 0xfe], "1\u{0} \u{0}A\u{0}\n\u{0}2\u{0} \u{0}B\u{0} \u{0}", [0xa3, 0, '6', 0]]),
+  )
+  var history = start(amendment(0, "1 A, 2 B £5"), now)
+  history.record(amendment_in_bytes(1, body), now)
+  expect history.latest().changes is [:reworded(_, later)] and later.wording == "B £6"
+}
+
 test "a new closing date is a revision by itself" {
   var history = history_of([])
   extended = Notice { ..history.notice, closes: history.notice.closes + 48h }
