@@ -50,3 +50,48 @@ test "a notice has to list its documents, once each" {
   expect json.try_decode<Notice>("{start}[]\}") is none
   expect json.try_decode<Notice>("{start}[{listed},{listed}]\}") is none
 }
+
+// ## Text in other encodings
+
+// `legacy` has a character for each of the piece's bytes in Windows-1252.
+table Piece  | text: Str     | legacy: Str {
+  first      | "\n1 Roof"    | "\n1 Roof"
+  second     | "\r\n2.1 Pay" | "\r\n2.1 Pay"
+  pounds     | " £5."        | " \u{a3}5."
+  euros      | " €5"         | " \u{80}5"
+  quoted     | " “café” "    | " \u{93}caf\u{e9}\u{94} "
+  dots       | " so…on"      | " so\u{85}on"
+  hard_space | " 5\u{a0}m"   | " 5\u{a0}m"
+  last       | " ŸŽ-ÿ"       | " \u{9f}\u{8e}-\u{ff}"
+}
+
+fn in_utf16(text: Str, is_big_endian: Bool) -> List<u8> {
+  var units = List<u16>(), body = List<u8>()
+  units.extend_utf16("\u{feff}{text}")
+  for unit in units {
+    if is_big_endian { body.put_be16(unit) } else { body.put_le16(unit) }
+  }
+
+  body
+}
+
+test "a text has the same clauses in every encoding" (pieces: List<Piece>) {
+  text = pieces.map(piece => piece.text).join("")
+  legacy = pieces.map(piece => piece.legacy).join("").chars.map(c => u8(Int(c)))
+  marked = concat(["\u{feff}", text])
+  body = each(legacy, marked, in_utf16(text, false), in_utf16(text, true))
+  expect whole("spec", body).clauses == whole("spec", text).clauses
+}
+
+test "UTF-16 has room for any text" (text: Text, is_big_endian: Bool) {
+  written = "1 🏠 {text}"
+  expect whole("spec", in_utf16(written, is_big_endian)).clauses == clauses.split("spec", written)
+}
+
+test "a change to any byte of Windows-1252 is a change of wording" {
+  wordings = List.filled_by(128, at => {
+    whole("spec", concat(["1 A", [u8(128 + at)], "z"])).clauses.map(clause => clause.wording)
+  })
+
+  expect Set.of(wordings).size == 128 and wordings.all(all => all[0].starts_with("A"))
+}
