@@ -12,8 +12,6 @@
   writers of both readings would be safer, and noisier.
 - **Is an unnumbered heading or a page's footer part of the clause above?** It's read that way. So
   adding 1.2 just above "PART B" reports 1.1 as reworded, and may give a short 1.1's row to 1.2.
-- **Should text that isn't UTF-8 be read?** If an amendment is saved as Windows-1252 with one "£", all
-  of its clauses are reported as removed, and their writers are told to delete their rows.
 - **Is a return to an amendment's earlier text a reissue?** It's taken for one, since the notice can't
   show that it came from a stale cache. The change is then listed, undone and listed again.
 - **How is a removal cleared once its row is deleted?** It goes to the unassigned list, and stays there
@@ -63,12 +61,12 @@ Clauses
 - If either of two lines could be the wrapped one, the first keeps its clause, unless it follows
   what can't be a heading, and has the higher number or is the only one with a full stop after its
   number.
-- Spacing and line breaks aren't wording. Case, punctuation and a renumbered cross-reference are.
+- Spacing, line breaks and the encoding aren't wording. Case, punctuation and a renumbered
+  cross-reference are.
 - Text before the first clause is compared as one clause, under the document's name.
-- A file that isn't UTF-8 text, such as a PDF, is only reported as changed, to rows for the whole file.
+- A file that isn't text, such as a PDF, is only reported as changed, to rows for the whole file.
   Identical bytes under a new name are only moved. Otherwise it's compared only with the file of its
   own name, so one with a new name and new bytes is added, and the old one is removed.
-- A file whose name ends in .svg, .dxf or .ifc, in either case, is such a file.
 - Of several such files with the same bytes, one that keeps its name and bytes hasn't moved, and a
   new name is matched first with a name that has gone.
 - Nothing is reported of a document whose clauses are all as they were. Elsewhere, clauses that read

@@ -88,10 +88,14 @@ A row for the whole document hears of the change in all these cases.
 | `POST /login`, with the form fields `user` and `password` | Sets the session's cookies |
 | `GET /session` | 200 or 204, and no web page, while the session is open |
 | `GET /tenders/ID` | The notice, below |
-| `GET /tenders/ID/documents/NAME` | The document. Clauses are read from UTF-8 text |
+| `GET /tenders/ID/documents/NAME` | The document |
 
     {"id": "T-104", "amendment": 1, "complete": true, "closes": "2027-03-19T12:00:00Z",
      "documents": [{"name": "spec.txt", "size": 355, "sha256": "…"}]}
+
+A document is read as UTF-16 if it has that byte-order mark, and otherwise as UTF-8, or failing that as
+Windows-1252. It isn't text if it begins as a PDF does, if its name ends in .pdf, .svg, .dxf or .ifc in
+either case, or if it has a zero byte and isn't UTF-16.
 
 ## What's proved, and what's tested
 The proofs are about calls that return. None rules out a panic, or running out of memory.
@@ -100,9 +104,10 @@ The proofs are about calls that return. None rules out a panic, or running out o
 Downloads
 - A download is accepted exactly when it has the size and checksum in the notice. An amendment is
   accepted exactly when the notice says that it's complete and every listed document was accepted.
-- A text's clauses are split from the bytes that were checked. A file that isn't UTF-8, has a zero
-  byte, begins as a PDF does or is named .svg, .dxf or .ifc is one stand-in clause, whose wording
-  changes exactly when its checksum does. Where a text's clauses begin, and that they keep every word, are only tested.
+- A file is taken for text just as the section above says, and its clauses are split from the bytes
+  that were checked. Any other is one stand-in clause, whose wording changes exactly when its checksum
+  does. Decoding UTF-16 and Windows-1252, where a text's clauses begin, and that they keep every word
+  are only tested.
 - An amendment's clauses are just those of its documents, and no two have the same place: a document,
   a number, and which use of that number it is. Some of the proofs about comparing rest on that. It
   isn't checked again when a saved history is read.

@@ -4,6 +4,7 @@ import codec
 import json { Json }
 import sha256
 import ./clauses { Clause }
+import ./plain_text
 
 // The tender as it was first issued is amendment 0.
 pub type Number = Int where it >= 0
@@ -29,24 +30,19 @@ spec fn is_listed(listing: Listing, body: [u8]) -> Bool {
   body.size == listing.size and codec.hex(sha256.sha256(body)) == listing.sha256.lower_ascii()
 }
 
-spec fn is_plain_text(name: Str, body: [u8]) -> Bool {
-  lower = name.lower_ascii()
-  is_drawing = lower.ends_with(".svg") or lower.ends_with(".dxf") or lower.ends_with(".ifc")
-  not is_drawing and is_utf8(body) and not body.has(0) and not body.starts_with("%PDF-")
-}
-
 // Returns none if `body` is anything but the listed document.
 pub fn verify(listing: Listing, body: [u8]) -> Document? {
   claim (result is not none) == is_listed(listing, body)
   claim if result is some(document) { document.listing == listing }
 
   // A text's clauses are split from the very bytes that were checked.
-  claim if result is some(document) and is_plain_text(listing.name, body) {
-    body.utf8() is some(text) and document.clauses == clauses.split(listing.name, text)
+  claim if result is some(document) and plain_text.is_text(listing.name, body) {
+    plain_text.decode(listing.name, body) is some(text)
+      and document.clauses == clauses.split(listing.name, text)
   }
 
   // Any other file is one stand-in clause, which has the file's name and its checksum.
-  claim if result is some(document) and not is_plain_text(listing.name, body) {
+  claim if result is some(document) and not plain_text.is_text(listing.name, body) {
     document.clauses is [only]
       and only.is_binary()
       and only == clauses.binary(listing.name, codec.hex(sha256.sha256(body)))
@@ -54,20 +50,11 @@ pub fn verify(listing: Listing, body: [u8]) -> Document? {
 
   checksum = codec.hex(sha256.sha256(body))
   if body.size != listing.size or checksum != listing.sha256.lower_ascii() { return none }
-  if readable_text(listing.name, body) is some(text) {
+  if plain_text.decode(listing.name, body) is some(text) {
     return Document { listing, clauses: clauses.split(listing.name, text) }
   }
 
   Document { listing, clauses: [clauses.binary(listing.name, checksum)] }
-}
-
-// These drawings are saved as text, but all of one kind have much the same words.
-const drawing_endings: [Str] = [".svg", ".dxf", ".ifc"]
-
-fn readable_text(name: Str, body: [u8]) -> Str? {
-  lower = name.lower_ascii()
-  if drawing_endings.any(ending => lower.ends_with(ending)) { return none }
-  if body.starts_with("%PDF-") or body.has(0) { none } else { body.utf8() }
 }
 
 // A notice that the portal calls complete, with every document that it lists.

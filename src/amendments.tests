@@ -22,13 +22,19 @@ test "a checksum may be in capitals" {
 }
 
 test "a file that isn't plain text is one clause, which changes when the file does" {
-  start = each(concat(["%PDF-1.7"]), concat(["a\u{0}"]), List.filled(1, u8(0xff)))
+  start = each(
+    concat(["%PDF-1.7"]),
+    concat(["\u{feff}\r\n%PDF-1.7 ", [0xe2]]),
+    concat(["a\u{0}"]),
+    concat([[0xff, 0]]),
+    concat([[0xff, 0xfe, 0, 0]]),
+  )
   first = whole("plan", concat([start, "\n1 A\n2 B"])).clauses
   expect first.size == 1 and first != whole("plan", concat([start, "\n1 A\n2 C"])).clauses
 }
 
-test "a drawing is known by the end of its name, in either case" {
-  ending = each(".svg", ".SVG", ".dxf", ".Dxf", ".ifc", ".IFC")
+test "a drawing or a PDF is known by the end of its name, in either case" {
+  ending = each(".svg", ".SVG", ".dxf", ".Dxf", ".ifc", ".IFC", ".pdf")
   expect whole("roof{ending}", spec_text).clauses.map(clause => clause.is_binary()) == [true]
   expect whole(each("roof{ending}.txt", "roof{ending[1..]}"), spec_text).clauses.size == 2
 }
@@ -94,4 +100,10 @@ test "a change to any byte of Windows-1252 is a change of wording" {
   })
 
   expect Set.of(wordings).size == 128 and wordings.all(all => all[0].starts_with("A"))
+}
+
+test "a stray byte doesn't cost a text its clauses, whichever byte-order mark it has" {
+  stray = each(concat(["\u{feff}1 A\n2 B", [0xa3]]), concat([in_utf16("1 A\n2 B", false), "x"]))
+  found = whole("spec", stray).clauses
+  expect found.map(clause => clause.place.number) == ["1", "2"] and found[1].wording != "B"
 }
