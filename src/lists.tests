@@ -291,6 +291,36 @@ test "a row for a renamed document still hears of what arrives under its old nam
   expect entries(files["_unassigned.txt"]) == ["Added: spec-b.txt 2"]
 }
 
+test "a row follows its renamed document, and not a new one that takes the name" {
+  revisions = samples.revisions_of_documents([
+    [("part-2.txt", "1 Roof, 1.1 Lay tiles.")],
+    [
+      ("part-2.txt", "1 Safety, 1.1 Wear hard hats."),
+      ("part-3.txt", "1 Roof, 1.1 Lay tiles., 2 Insure the works."),
+    ],
+  ])
+  files = lists_for(revisions, "school,0,part-2.txt,,Method,ann")
+  expect entries(files["ann.txt"]) == [
+    "Only moved: part-2.txt 1 is now part-3.txt 1",
+    "Only moved: part-2.txt 1.1 is now part-3.txt 1.1",
+    "Added: part-3.txt 2",
+  ]
+  expect entries(files["_unassigned.txt"]) == ["Added: part-2.txt 1", "Added: part-2.txt 1.1"]
+  expect advice(revisions, "part-2.txt", "") == "Method (part-2.txt): amendment 1, part-3.txt"
+}
+
+test "a row for the new document doesn't settle the changes of the one that had its name" {
+  revisions = samples.revisions_of_documents([
+    [("part-2.txt", "1 Lay clay tiles., 2 Fit gutters., 3 Give a bond.")],
+    [("part-2.txt", "1 Lay slate tiles., 2 Fit gutters., 3 Give a bond.")],
+    [("part-2.txt", "1 Wear hard hats."), ("part-3.txt", "1 Lay slate tiles., 2 Fit gutters.")],
+  ])
+  expect entries(lists_for(revisions, "school,2,part-2.txt,,Safety,bo")["_unassigned.txt"])
+    == ["Reworded: part-2.txt 1", "Removed: part-2.txt 3"]
+  expect entries(lists_for(revisions, "school,2,part-3.txt,,Roof,ann")["_unassigned.txt"])
+    == ["Added: part-2.txt 1"]
+}
+
 test "a clause that's added to a section with no heading goes to the section's writer" {
   revisions = samples.revisions_of([
     "2.1 Lay clay tiles., 2.2 Fit gutters.",
