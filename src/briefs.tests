@@ -186,3 +186,50 @@ test "a removal that a writer never heard of isn't cleared by a row that's given
     expect after.has(id) or taken_on.any(place => buyer.is_under(removed, place))
   }
 }
+
+// ## Documents that change names
+
+// One amendment gives spec.txt another name, and its old one to terms.txt or to a new document.
+fn with_new_names(revisions: [Revision], takes_terms: Bool) -> List<Revision> {
+  latest = revisions[revisions.size - 1]
+  var made = List<Change>(), outline = List<Place>()
+  for from in latest.outline {
+    document = match from.document {
+      "spec.txt" => "part-3.txt"
+      "terms.txt" if takes_terms => "spec.txt"
+      else => from.document[..]
+    }
+
+    outline.push(Place { ..from, document })
+    if document != from.document { made.push(:moved(from, Place { ..from, document })) }
+  }
+
+  for document in ["spec.txt", "part-3.txt"] {
+    outline.push(Place { document, number: "9" })
+    made.push(:added(clauses.Clause { place: Place { document, number: "9" }, wording: "New" }))
+  }
+
+  revisions + [Revision { ..latest, amendment: revisions.size, outline, changes: made }]
+}
+
+test "whichever document takes a renamed one's name, each row keeps to its own" (
+  has_heading: Bool,
+  amendments: buyer.Amendments,
+  takes_terms: Bool,
+) {
+  earlier = buyer.revisions(has_heading, amendments)
+  if not earlier[earlier.size - 1].outline.any(place => place.document == "spec.txt") { return }
+  (revisions, at) = (with_new_names(earlier, takes_terms), earlier.size)
+  (old_name, new_name) =
+    (Place { document: "spec.txt", number: "" }, Place { document: "part-3.txt", number: "" })
+
+  index = trails.Index(revisions)
+  trail = index.follow(row_for(old_name, at - 1))
+  expect trail.now == new_name
+  expect Set.of(trail.pending.filter_map(id => revisions[at].changes[id.position].target()))
+    == Set.of(revisions[at].outline.filter(place => place.document == new_name.document))
+
+  // A row for the other document settles nothing that happened to this one in that amendment.
+  other = index.follow(row_for(old_name, at))
+  expect not trail.pending.any(id => other.settled.has(id))
+}

@@ -135,8 +135,7 @@ fn ModelRow.go_by(edit self, name: Place, edition: Edition) {
 fn ModelRow.advance(edit self, editions: [Edition], amendment: Int) {
   (before, after) = (editions[amendment - 1], editions[amendment])
   events = events_of(editions, amendment)
-  var above = @covered.filter_map(id => after.get(id)?.place)
-  if @written.number == "" { above.push(@written) }
+  above = @covered.filter_map(id => after.get(id)?.place)
   for event in events {
     is_beneath =
       after.get(event.id) is some(clause) and above.any(name => is_under(clause.place, name))
@@ -150,7 +149,9 @@ fn ModelRow.advance(edit self, editions: [Edition], amendment: Int) {
     @heading = none
   }
 
-  name = @name(after) else return
+  // A row for a document that's given no other name still has the one that's written in it.
+  if @name(after) is none and @written.number != "" { return }
+  name = @name(after) else @written
   for event in events {
     place = after.get(event.id)?.place else continue
     if is_under(place, name) and before.get(event.id)?.place != place { @hear(event) }

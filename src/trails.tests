@@ -202,9 +202,9 @@ test "a row hears once of what comes under the name it's given, and of nothing t
     expected = told.revision.changes.filter(change => {
       if change.source() is some(source) and covered.has(source) { return true }
       target = change.target() else return false
-      (change.source() != target and told.advice is some(name) and is_under(target, name))
+      given = if named.number == "" { some(told.advice else named) } else { told.advice }
+      (change.source() != target and given is some(name) and is_under(target, name))
         or own.any(clause => is_under(target, clause))
-        or (named.number == "" and is_under(target, named))
     })
 
     expect told.heard == expected
