@@ -23,9 +23,6 @@
 - **Should updating a row clear changes that its writer never heard of?** A row that takes the name
   of a section that it has joined addresses all of it. That section's earlier changes then leave the
   unassigned list, as they do when a new row is written for it.
-- **Which is my document, if it's renamed and a new one takes its old name?** The row hears of the
-  new one, and so keeps the name that's written in it. It still covers its own clauses, but one that's
-  added to the renamed document is unassigned.
 - **Should a row say which use of a number it means?** It covers both, but is given the new number of
   the first. If only one of them is renumbered, the updated row no longer covers the second. Nor
   does an updated row cover a subclause that has left its section. The list could ask for another row.
@@ -100,7 +97,8 @@ Lists
 - Such a row hears of each clause that an amendment adds or moves under the name that it's given at
   that amendment, and covers it from then on. While it has no name, it hears only of its own clauses
   and what arrives beneath them. A row for a whole document also hears of what arrives under the name
-  that's written in it.
+  that's written in it, but only while it's given no other. So it follows a document that's renamed,
+  and a new one that takes the name is unassigned.
 - What arrives under a row's name never changes that name: a new heading 3.1 doesn't make it 3.
 - From the amendment that removes its own clause, a row is one for a section with no heading, under
   the number that its clause last had.
@@ -108,6 +106,7 @@ Lists
   section, under each name that it has had. If several would be given the same name, the row is
   taken for the one that had it already, or whose heading now has it. Failing that, it only keeps off
   what all of them would have heard of.
+- A row for a document doesn't settle the changes of an earlier one that gave up its name.
 - A row whose clause becomes the text before a document's first clause covers that whole document. A
   row whose clause used to be such text doesn't for that reason settle the document's other changes.
 - A clause that only moved, and that no answer addresses, is on no list.

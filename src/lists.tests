@@ -276,19 +276,27 @@ test "a clause that's added as a document is renamed goes to the document's writ
     """
 }
 
-test "a row for a renamed document still hears of what arrives under its old name" {
-  revisions = samples.revisions_of_documents([
+test "a row for a renamed document only hears of its old name again if it's left with no other" {
+  editions: [List<(Str, Str)>] = [
     [("spec.txt", "1 Lay clay tiles.")],
     [("spec-b.txt", "1 Lay clay tiles.")],
     [("spec-b.txt", "1 Lay clay tiles., 2 Fit gutters."), ("spec.txt", "1 Insure the works.")],
-  ])
-  files = lists_for(revisions, "school,0,spec.txt,,Method,ann")
-  expect entries(files["ann.txt"])
-    == ["Only moved: spec.txt 1 is now spec-b.txt 1", "Added: spec.txt 1"]
+    [("spec.txt", "1 Insure all the works.")],
+    [("spec.txt", "1 Insure all the works., 2 Pay monthly.")],
+  ]
+  revisions = samples.revisions_of_documents(editions)
+  expect advice(revisions[..3], "spec.txt", "") == "Method (spec.txt): amendment 2, spec-b.txt"
 
-  // That gives the row its old name back, so it no longer hears of additions to the other document.
-  expect advice(revisions, "spec.txt", "") == "Method (spec.txt): amendment 2, spec.txt"
-  expect entries(files["_unassigned.txt"]) == ["Added: spec-b.txt 2"]
+  files = lists_for(revisions, "school,0,spec.txt,,Method,ann")
+  expect entries(files["ann.txt"]) == [
+    "Only moved: spec.txt 1 is now spec-b.txt 1",
+    "Added: spec-b.txt 2",
+    "Removed: spec-b.txt 1",
+    "Removed: spec-b.txt 2",
+    "Added: spec.txt 2",
+  ]
+  expect files["ann.txt"].contains("Method (spec.txt): amendment 4, spec.txt\n")
+  expect entries(files["_unassigned.txt"]) == ["Added: spec.txt 1", "Reworded: spec.txt 1"]
 }
 
 test "a row follows its renamed document, and not a new one that takes the name" {
@@ -409,6 +417,15 @@ test "a removal stays settled when all of a document is replaced, and it's later
   ])
   expect entries(lists_for(revisions, "")["_unassigned.txt"]).has("Removed: terms.txt 2")
   expect entries(lists_for(revisions, "school,2,terms-b.txt,,Terms,bo")["_unassigned.txt"]) == []
+}
+
+test "a removal stays settled when its document is withdrawn, and later comes back" {
+  revisions = samples.revisions_of_documents([
+    [("bid.txt", "1 Scope"), ("terms.txt", "1 Keep records.")],
+    [("bid.txt", "1 Scope")],
+    [("bid.txt", "1 Scope"), ("terms.txt", "7 Insure the works.")],
+  ])
+  expect entries(lists_for(revisions, "school,2,terms.txt,,Terms,bo")["_unassigned.txt"]) == []
 }
 
 test "a removal stays settled when its section is split up and then put together again" {

@@ -112,10 +112,9 @@ fn by_next_name(members: Members, step: Step) -> Map<Section, List<Section>> {
   for section, covered in members {
     if section.is_headed(covered) and step.destination(section.place()) is not none { continue }
 
-    // A document's row covers whatever arrives under its name, even if all else has left.
-    keeps_name = section.is_document() and step.entering.has(section)
-    remaining = covered.filter_map(place => step.destination(place))
-    name = if keeps_name { section } else { Section.at(section.name_for(remaining) else continue) }
+    // A document that's given no other name lives on in whatever arrives under its own.
+    is_refilled = section.is_document() and step.entering.has(section)
+    name = step.name_for(section, covered) else if is_refilled { section } else { continue }
 
     // Section 2.0 is just another way to write section 2, and not a rival for its new name.
     if name == section or not section.number.ends_with(".0") {
@@ -200,9 +199,20 @@ fn Index.settled(self, start: Size, written: Section, covered: [Place]) -> List<
   claim every change in result { change.revision <= start }
 
   var settled = List<ChangeId>(), places = Set.of(covered), names: List<Section> = [written]
+  var owns_name = written.is_document()
   for revision in reverse 1..=start {
     indexed = @revisions[revision]
-    var touched = indexed.back.carry(edit places, written, :stands_alone)
+    var touched = indexed.back.carry(edit places, :stands_alone)
+
+    // All that stood under a document's name was its own, back to when another document gave it up.
+    owns_name = owns_name and not @renames(revision, written)
+    if owns_name {
+      for (position, place) in indexed.back.arrivals(written) {
+        touched.add(position)
+        places.add(place)
+      }
+    }
+
     names = Set.of(names.flat_map(name => indexed.names_before(name))).keys()
     if names.is_empty() and @regathered(revision, written, places) is some(name) {
       names.push(name)
@@ -222,6 +232,11 @@ fn Index.settled(self, start: Size, written: Section, covered: [Place]) -> List<
   }
 
   settled
+}
+
+fn Index.renames(self, revision: Size, document: Section) -> Bool {
+  covered = @revisions[revision - 1].members.get(document) else return false
+  @revisions[revision].forward.name_for(document, covered) is some(name) and name != document
 }
 
 // The section that a revision split up, if all that it left of it came together again in one row.
@@ -268,7 +283,7 @@ fn Course.advance(edit self, step: Step) -> Set<Size> {
     @anchor == :clause(now)
   }
 
-  var touched = step.carry(edit @places, @written, :heads_document)
+  var touched = step.carry(edit @places, :heads_document)
   if @anchor is :clause(own) {
     if step.destination(own) is some(place) {
       @anchor = :clause(place)
@@ -278,7 +293,8 @@ fn Course.advance(edit self, step: Step) -> Set<Size> {
     @anchor = :section(Section.at(own))  // Its subclauses may have outlived it.
   }
 
-  name = @name() else return touched
+  // A row for a document goes by the name that's written in it only while it's given no other.
+  name = @name() else if @written.is_document() { @written.place() } else { return touched }
   for (position, place) in step.arrivals(Section.at(name)) {
     touched.add(position)
     @places.add(place)
@@ -378,6 +394,11 @@ fn Step.destination(self, place: Place) -> Place? {
   if @leaving.get(place) is some(position) { @targets[position] } else { place }
 }
 
+// What the step leaves a section called, whose clauses stood at `places`.
+fn Step.name_for(self, section: Section, places: [Place]) -> Section? {
+  Section.at(try section.name_for(places.filter_map(place => @destination(place))))
+}
+
 // The changes that add or move a clause into the section, each with the place that it's given.
 fn Step.arrivals(self, section: Section) -> List<(Size, Place)> {
   positions = @entering.get(section) else return []
@@ -396,8 +417,8 @@ fn Step.target_of(self, entering: Size) -> Place {
 type Opening = heads_document | stands_alone
 
 // Moves an answer's clauses to their new places, adds those that arrive beneath them, and returns
-// the positions of all those changes. `named` is the section in the answer's row.
-fn Step.carry(self, edit places: Set<Place>, named: Section, opening: Opening) -> Set<Size> {
+// the positions of all those changes.
+fn Step.carry(self, edit places: Set<Place>, opening: Opening) -> Set<Size> {
   claim @carries(old places, places, result)
 
   var touched = Set.of(places.filter_map(place => @leaving.get(place)))
@@ -405,7 +426,6 @@ fn Step.carry(self, edit places: Set<Place>, named: Section, opening: Opening) -
 
   var sections = places.map(place => Section.at(place))
   if opening is :stands_alone { sections.retain(section => not section.is_document()) }
-  if named.is_document() { sections.push(named) }
   for section in sections {
     for position in @entering.get(section) else continue {
       touched.add(position)
