@@ -239,6 +239,71 @@ test "a row whose clauses are scattered or gone has no new name" {
     == "Method (spec.txt 2): delete the row, or give it another clause"
 }
 
+// The advice on Ann's list, when her only row is for this clause of amendment 0.
+fn advice_lines(texts: [Str], clause: Str) -> List<Text> {
+  text = lists_for(samples.revisions_of(texts), "school,0,spec.txt,{clause},Roof,ann")["ann.txt"]
+  (text.cut_text("answers.csv:\n").1 else "").lines().map(line => "{line}")
+}
+
+test "a row is added for each clause that has left a section, unless an earlier one covers it" {
+  texts: [Str] = [
+    "1 Site, 2 Roof, 2.1 Lay tiles., 2.2 Gutters, 2.2.1 Use iron., 2.3 Fence it., 3 Walls",
+    "1 Site, 1.1 Fence it., 2 Roof, 2.1 Lay tiles., 3 Walls, 3.2 Gutters, 3.2.1 Use iron.",
+  ]
+  expect advice_lines(texts, "2") == [
+    "  Roof (spec.txt 2): amendment 1, spec.txt 2",
+    "    Add a row: amendment 1, spec.txt 1.1",
+    "    Add a row: amendment 1, spec.txt 3.2",
+  ]
+}
+
+test "a row is added for a number's second use" {
+  texts: [Str] = [
+    "1 Site., 1.1 Build it., 2 Roof., 2.1 Lay tiles., 1 Drawings., 1.1 Draw the hall.",
+    "1 Site., 2 Roof., 2.1 Lay tiles., 2.2 Build it., 1 Drawings., 1.1 Draw the hall.",
+  ]
+  expect advice_lines(texts, "1.1") == [
+    "  Roof (spec.txt 1.1): amendment 1, spec.txt 2.2",
+    "    Add a row: amendment 1, spec.txt 1.1",
+  ]
+}
+
+test "a row that's to be deleted gives way to rows for the clauses that remain" {
+  texts: [Str] = [
+    "2.1 Lay tiles., 2.2 Fix gutters.",
+    "3.1 Lay tiles., {each("", "3.2 Add solar panels., ")}4.1 Fix gutters.",
+  ]
+  expect advice_lines(texts, "2") == [
+    "  Roof (spec.txt 2): delete the row, or give it another clause",
+    "    Add a row: amendment 1, spec.txt 3.1",
+    "    Add a row: amendment 1, spec.txt 4.1",
+  ]
+}
+
+test "a row that joins a section is told which unassigned changes it takes on" {
+  texts: [Str] = [
+    "1.1 Build the hall., 2.1 Lay tiles., 3.1 Insure for five million.",
+    "1.1 Build the new hall., 3.1 Insure for ten million., 3.2 Lay tiles.",
+  ]
+  expect advice_lines(texts, "2") == [
+    "  Roof (spec.txt 2): amendment 1, spec.txt 3",
+    "    Takes on an unassigned change: amendment 1, Reworded: spec.txt 3.1",
+  ]
+}
+
+test "a change that a row takes on has its own amendment, and comes after the new rows" {
+  texts: [Str] = [
+    "1 Site, 1.2 Fix plastic gutters., 2 Roof, 2.1 Lay tiles., 2.2 Pay monthly., 3 Terms",
+    "1 Site, 1.2 Fix iron gutters., 2 Roof, 2.1 Lay tiles., 2.2 Pay monthly., 3 Terms",
+    "1 Site, 2 Roof, 2.1 Fix iron gutters., 2.2 Lay tiles., 3 Terms, 3.1 Pay monthly.",
+  ]
+  expect advice_lines(texts, "2") == [
+    "  Roof (spec.txt 2): amendment 2, spec.txt 2",
+    "    Add a row: amendment 2, spec.txt 3.1",
+    "    Takes on an unassigned change: amendment 1, Reworded: spec.txt 1.2",
+  ]
+}
+
 // ## Clauses that arrive in a row's document or section
 
 // The lines that begin a list's entries.
