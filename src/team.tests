@@ -217,6 +217,12 @@ Listed is Ordered
 data Printed { to_review: List<Text> = [], entries: List<Listed> = [], advice: List<Text> = [] }
 
 fn read_list(text: Str) -> Printed {
+  var printed = read_in_order(text)
+  printed.entries.sort()
+  printed
+}
+
+fn read_in_order(text: Str) -> Printed {
   var printed = Printed {}, amendment = 0
   for line in text.lines() {
     if line.strip_prefix("Needs another look: ") is some(names) {
@@ -232,7 +238,6 @@ fn read_list(text: Str) -> Printed {
     }
   }
 
-  printed.entries.sort()
   printed
 }
 
@@ -296,4 +301,81 @@ test "a real change is unassigned once, unless a writer hears of it or a row has
   }
 
   expect left == []
+}
+
+// ## Writers who do just as their lists say
+
+// `rows` take the place of the row that's advised. The first has its new name, unless it's deleted.
+data Advised { rows: List<Row> = [], taken_on: List<Listed> = [] }
+
+// Makes a row of advice such as "amendment 1, spec.txt 3".
+fn row_as_told(told: Str, row: Row) -> Row {
+  ["amendment", amendment, document, ..] = told.words().list() else panic("it names a document")
+  Row {
+    ..row,
+    amendment: amendment.trim_suffix(","),
+    document,
+    clause: told.words().get(3) else "",
+  }
+}
+
+// What a list says under the `nth` of the rows that it gives advice for, which is `row`.
+fn read_advice(list: Str, nth: Int, row: Row) -> Advised {
+  var advised = Advised {}, at = -1
+  for line in (list.cut_text("answers.csv:\n").1 else "").lines() {
+    if not line.starts_with("    ") { at += 1 }
+    if at != nth { continue }
+
+    (kind, some(told)) = line.cut_text(": ") else panic("each line of advice has a colon")
+    if kind == "    Takes on an unassigned change" {
+      (amendment, some(headline)) = told.cut_text(", ") else panic("it names a change")
+      number = amendment.trim_prefix("amendment ").to_int() else panic("it names an amendment")
+      advised.taken_on.push(Listed { amendment: number, headline })
+    } else if not told.starts_with("delete the row") {
+      advised.rows.push(row_as_told(told, row))
+    }
+  }
+
+  advised
+}
+
+// The row's new name, and then each of its clauses that's under no earlier name.
+fn ModelRow.names_needed(self, edition: Edition) -> List<Place> {
+  var names = [@name(edition)].filter_map(name => name)
+  places = @covered.map(id => edition[id].place)
+  for place in places.sorted_by(place => (place.document[..], place.number[..])) {
+    if not names.any(name => is_under(place, name)) { names.push(place) }
+  }
+
+  names
+}
+
+fn unassigned(editions: [Edition], rows: [Row]) -> List<Listed> {
+  read_in_order(lists_for(editions, rows)["_unassigned.txt"]).entries
+}
+
+test "following the advice keeps every clause, and clears just the changes that it names" (
+  has_heading: Bool,
+  amendments: buyer.Amendments,
+  assignments: Assignments,
+) {
+  editions = published(has_heading, amendments)
+  latest = editions[editions.size - 1]
+  models = assignments.filter_map(assignment => ModelRow.of(assignment, editions))
+  rows = models.map(model => model.row)
+  (files, before) = (lists_for(editions, rows), unassigned(editions, rows))
+  for at, model in models {
+    if model.heard.is_empty() { continue }
+    writer = model.row.writer
+    nth = models[..at].count(other => other.row.writer == writer and not other.heard.is_empty())
+    advised = read_advice(files["{writer}.txt"], nth, model.row)
+
+    names = advised.rows.map(row => Place { document: row.document, number: row.clause })
+    expect model.covered.all(id => names.any(name => is_under(latest[id].place, name)))
+    expect names == model.names_needed(latest)
+    expect advised.rows.all(row => row.amendment == "{editions.size - 1}")
+
+    after = unassigned(editions, rows[..at] + advised.rows + rows[at + 1..])
+    expect before.filter(change => not after.has(change)) == advised.taken_on
+  }
 }
