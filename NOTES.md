@@ -20,12 +20,6 @@
   sections or documents are merged, it doesn't show whose row was updated. A removal from the one
   that was absorbed then comes back to the unassigned list, rather than risk leaving it unheard. So
   does one from clauses that had left the row's section in an earlier amendment.
-- **Should updating a row clear changes that its writer never heard of?** A row that takes the name
-  of a section that it has joined addresses all of it. That section's earlier changes then leave the
-  unassigned list, as they do when a new row is written for it.
-- **Should a row say which use of a number it means?** It covers both, but is given the new number of
-  the first. If only one of them is renumbered, the updated row no longer covers the second. Nor
-  does an updated row cover a subclause that has left its section. The list could ask for another row.
 - **Is a clause unchanged if it keeps its number and wording, under another heading?** Clauses that
   read alike follow their neighbors, so when two headings swap, the "General" under each is reported as
   moved. That keeps an answer with its section (rule 5), at some cost to rule 3.
@@ -44,6 +38,8 @@
 10. I'm never told to delete a row whose remaining clauses still stand together.
 11. A clause that's added to my document or section reaches my list once, even if the document was
     renamed or the section has no heading.
+12. Following my list's advice never drops a clause that I answer, or clears a change that my list
+    didn't name.
 
 ## Other rules
 Clauses
@@ -69,7 +65,8 @@ Clauses
 - Nothing is reported of a document whose clauses are all as they were. Elsewhere, clauses that read
   alike are told apart by their neighbors in their own document, even reworded ones, and then by their
   numbers and their documents' names.
-- If a document uses a number twice, a row with that number covers both clauses.
+- If a document uses a number twice, a row with that number covers both clauses, and is given the new
+  number of the first.
 - A clause is reworded if it shares half of its words with a new one, or is replaced where it stands.
   Otherwise it's removed, and the new one is added. Two clauses that could each be reworded where they
   stand aren't said to have changed places, even if that would keep more words.
@@ -109,6 +106,8 @@ Lists
 - A row for a document doesn't settle the changes of an earlier one that gave up its name.
 - A row whose clause becomes the text before a document's first clause covers that whole document. A
   row whose clause used to be such text doesn't for that reason settle the document's other changes.
+- Each row's advice stands alone. It asks for a new row even if another row of the same answer covers
+  that clause, and a change that two rows would take on is named under both.
 - A clause that only moved, and that no answer addresses, is on no list.
 - A row that names an unknown tender, amendment or clause is marked NOT WATCHED on its writer's list.
 - Writers' names ignore case. A writer who has left the table has their list removed. A copy of it

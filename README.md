@@ -51,6 +51,8 @@ demo/bid has examples of the two files that you write.
   format that column as text, or 3.10 becomes 3.1.
 - **lists/WRITER.txt** has every change to that writer's clauses since the amendment in their rows.
   Updating a row clears its changes. The watcher rewrites these files, so don't edit them.
+  Under a row's advice, "Add a row" names each clause that the row would stop covering, and "Takes on
+  an unassigned change" names each change that would leave the unassigned list if you did as advised.
 - **lists/_unassigned.txt** has the changes that no answer addresses, such as a new requirement.
   Somebody should read it.
 - **saved/** has each tender's history, from which the lists are made.
@@ -163,6 +165,8 @@ document can mislead them.
   and advice have to match a model's exactly. The unassigned list has to match too, apart from the
   earlier changes that a later row for a section or a document may have settled. This buyer has no
   titles, drawings or clauses that read alike.
+- Those writers then follow each row's printed advice. They have to keep every clause, and clear just
+  the unassigned changes that it names.
 - That a new clause reaches the writer of its document or section once, that a removal stays off the
   unassigned list once it's dealt with, and that a row isn't marked for deletion while its clauses
   stand together are also tried a row at a time, on generated amendments. NOTES.md gives their limits.

@@ -9,12 +9,17 @@ import ./trails { ChangeId, Trail }
 // One change on a list, with the rows that it touches.
 pub data Entry { change: ChangeId, rows: List<Row> }
 
+// What to do with a row that's behind: give it `name`, or else delete it, and add the `new_rows`.
+// That takes the changes in `taken_on` off the unassigned list.
+pub data Advice { row: Row, name: Place?, new_rows: List<Place>, taken_on: List<ChangeId> }
+
 // `start` is the position of the earliest revision that the reader has yet to catch up from.
 pub data Brief {
   start: Size,
   entries: List<Entry> = [],
   trails: List<Trail> = [],
   lost: List<(Row, trails.Lost)> = [],
+  advice: List<Advice> = [],
 }
 
 // `unassigned` has the changes that no answer addresses.
@@ -78,15 +83,35 @@ pub fn prepare(revisions: [Revision], rows: [Row]) -> Briefs {
     brief.trails.push(trail)
   }
 
-  for _, edit brief in by_writer { brief.entries = entries_for(brief.trails) }
-
   // A new closing date affects every writer, so it's only unassigned while there are none.
   unassigned = Brief {
     start: if rows.is_empty() { 0 } else { latest },
     entries: unaddressed(revisions, addressed),
   }
 
+  label = revisions[latest].label()
+  listed = Set.of(unassigned.entries.map(entry => entry.change))
+  for _, edit brief in by_writer {
+    brief.entries = entries_for(brief.trails)
+    brief.advice = brief.trails.filter_map(trail => advise(trail, label, index, listed))
+  }
+
   Briefs { by_writer, unassigned }
+}
+
+// Returns none if the row is up to date. It tries the rows that it advises, to see what they
+// settle.
+fn advise(trail: Trail, latest: Str, index: trails.Index, unassigned: Set<ChangeId>) -> Advice? {
+  if trail.pending.is_empty() { return none }
+
+  var settled = Set<ChangeId>()
+  for name in trail.new_rows + [trail.now].filter_map(name => name) {
+    row = Row { ..trail.row, amendment: latest, document: name.document, clause: name.number }
+    settled.extend(index.follow(row).settled catch _ { [] })  // A row that's lost settles nothing.
+  }
+
+  taken_on = settled.intersection(unassigned).keys().sorted_by(id => (id.revision, id.position))
+  Advice { row: trail.row, name: trail.now, new_rows: trail.new_rows, taken_on }
 }
 
 // Take any clause that a row covers, and follow it through every renumbering to revision `at`. If

@@ -3,11 +3,11 @@ import diff
 import printf
 import time
 import ./answers { Row }
-import ./briefs { Brief, Entry }
+import ./briefs { Advice, Brief }
 import ./changes { Change }
 import ./clauses { Place }
 import ./history { Revision }
-import ./trails { Trail }
+import ./trails { ChangeId }
 
 // A watched tender. It has no revisions until it has first been downloaded.
 pub data Tender { name: Text, revisions: List<Revision> }
@@ -70,7 +70,7 @@ fn Page.add_brief(edit self, tender: Tender, brief: Brief) {
     @add_line("NOT WATCHED: {row.answer}, {why_lost(row, reason)}")
   }
 
-  real = brief.entries.filter(entry => change_of(entry, revisions) is not :moved(_, _))
+  real = brief.entries.filter(entry => change_of(entry.change, revisions) is not :moved(_, _))
   to_review = answer_names(real.flat_map(entry => entry.rows))
   if not to_review.is_empty() {
     @add_line("Needs another look: {to_review}")
@@ -89,50 +89,59 @@ fn Page.add_brief(edit self, tender: Tender, brief: Brief) {
       @add_line("- Closing date: {minute(revision.closes)}, was {minute(revisions[at - 1].closes)}")
     }
 
-    for entry in entries { @add_change(change_of(entry, revisions), entry.rows) }
+    for entry in entries { @add_change(change_of(entry.change, revisions), entry.rows) }
   }
 
-  @add_updates(brief.trails.filter(trail => not trail.pending.is_empty()), latest)
+  if not brief.advice.is_empty() {
+    @add_paragraph("When an answer is up to date, change its row in answers.csv:")
+    for advice in brief.advice { @add_advice(advice, revisions) }
+  }
 }
 
 fn Page.add_change(edit self, change: Change, rows: [Row]) {
+  @add_line("- {headline(change)}")
   match change {
-    :moved(from, to) => @add_line("- Only moved: {name_of(from)} is now {name_of(to)}")
-    :reworded(before, after) => {
-      new_place = if before.place == after.place { "" } else { ", now {name_of(after.place)}" }
-      @add_line("- Reworded: {name_of(before.place)}{new_place}")
-      @add_line("    {marked_up(before.wording, after.wording)}")
-    }
-    :added(clause) => {
-      @add_line("- Added: {name_of(clause.place)}")
-      @add_line("    {clause.wording}")
-    }
-    :removed(clause) => {
-      @add_line("- Removed: {name_of(clause.place)}")
-      @add_line("    {clause.wording}")
-    }
+    :moved(_, _) => {}
+    :reworded(before, after) => @add_line("    {marked_up(before.wording, after.wording)}")
+    :added(clause) | :removed(clause) => @add_line("    {clause.wording}")
   }
 
   if not rows.is_empty() { @add_line("    Answers: {answer_names(rows)}") }
 }
 
-fn Page.add_updates(edit self, behind: [Trail], latest: Revision) {
-  if behind.is_empty() { return }
-  @add_paragraph("When an answer is up to date, change its row in answers.csv:")
-  for trail in behind {
-    named = name_of(Place { document: trail.row.document, number: trail.row.clause })
-    update = if trail.now is some(place) {
-      "amendment {latest.label()}, {name_of(Place { ..place, occurrence: 1 })}"
-    } else {
-      "delete the row, or give it another clause"
+fn headline(change: Change) -> Text {
+  match change {
+    :moved(from, to) => "Only moved: {name_of(from)} is now {name_of(to)}"
+    :reworded(before, after) => {
+      new_place = if before.place == after.place { "" } else { ", now {name_of(after.place)}" }
+      "Reworded: {name_of(before.place)}{new_place}"
     }
-
-    @add_line("  {trail.row.answer} ({named}): {update}")
+    :added(clause) => "Added: {name_of(clause.place)}"
+    :removed(clause) => "Removed: {name_of(clause.place)}"
   }
 }
 
-fn change_of(entry: Entry, revisions: [Revision]) -> read Change {
-  revisions[entry.change.revision].changes[entry.change.position]
+fn Page.add_advice(edit self, advice: Advice, revisions: [Revision]) {
+  latest = revisions[revisions.size - 1]
+  named = name_of(Place { document: advice.row.document, number: advice.row.clause })
+  update = advice.name.map(place => row_for(place, latest))
+    else "delete the row, or give it another clause"
+  @add_line("  {advice.row.answer} ({named}): {update}")
+
+  for place in advice.new_rows { @add_line("    Add a row: {row_for(place, latest)}") }
+  for id in advice.taken_on {
+    change = "amendment {revisions[id.revision].label()}, {headline(change_of(id, revisions))}"
+    @add_line("    Takes on an unassigned change: {change}")
+  }
+}
+
+// A row can't say which use of a number it means.
+fn row_for(place: Place, revision: Revision) -> Text {
+  "amendment {revision.label()}, {name_of(Place { ..place, occurrence: 1 })}"
+}
+
+fn change_of(id: ChangeId, revisions: [Revision]) -> read Change {
+  revisions[id.revision].changes[id.position]
 }
 
 fn answer_names(rows: [Row]) -> Text { Set.of(rows.map(row => row.answer)).keys().join("; ") }

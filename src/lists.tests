@@ -183,10 +183,10 @@ test "a row that's up to date with an amendment hears of its reissue, until it n
 
 // ## What to do with a row
 
-// The last line of Ann's list, when her only row is for this document and clause of amendment 0.
+// The first line of Ann's advice, when her only row is for this document and clause of amendment 0.
 fn advice(revisions: [Revision], document: Str, clause: Str) -> Text {
   text = lists_for(revisions, "school,0,{document},{clause},Method,ann")["ann.txt"]
-  "{(text.lines().last() else "").trim()}"
+  "{(text.cut_text("answers.csv:\n").1 else "").cut('\n').0.trim()}"
 }
 
 test "a row for a drawing that's renamed is given the new name" {

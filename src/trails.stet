@@ -33,19 +33,26 @@ pub spec fn hears_of(
 
 // `start` is the position of the revision that the row names. The changes in `settled` were made by
 // then, so the writer has seen them, and those in `pending` came later. `now` is where the row's
-// clause stands in the latest revision, or none if it's gone or scattered.
+// clause stands in the latest revision, or none if it's gone or scattered. `new_rows` names the
+// rows that it takes to cover what a row for `now` wouldn't.
 pub data Trail {
   row: Row,
   start: Size,
   settled: List<ChangeId>,
   pending: List<ChangeId>,
   now: Place?,
+  new_rows: List<Place>,
 }
 
 pub type Lost = unknown_amendment | unknown_clause
 
 // A tender's revisions, arranged so that following a row only costs as much as the row covers.
-pub type Index { revisions: List<IndexedRevision>, pub readonly source: ProofOnly<List<Revision>> }
+// `order` has each clause's position in the latest.
+pub type Index {
+  revisions: List<IndexedRevision>,
+  order: Map<Place, Size>,
+  pub readonly source: ProofOnly<List<Revision>>,
+}
   claim @revisions.size == @source.size
   claim every at, indexed in @revisions { indexed.is_of(@source[at]) }
 
@@ -71,7 +78,10 @@ pub fn Index.new(revisions: [Revision]) -> Index {
     indexed.push(next)
   }
 
-  Index { revisions: indexed, source: proof_only(revisions) }
+  var order = Map<Place, Size>()
+  for at, place in revisions.last()?.outline else [] { order[place] = at }
+
+  Index { revisions: indexed, order, source: proof_only(revisions) }
 }
 
 fn index_revision(revision: Revision) -> IndexedRevision {
@@ -190,7 +200,28 @@ pub fn Index.follow(self, row: Row) -> Trail {
     pending.append(touched.map(position => ChangeId { revision, position }))
   }
 
-  Trail { row, start, settled: @settled(start, section, covered), pending, now: course.name() }
+  now = course.name()
+  Trail {
+    row,
+    start,
+    settled: @settled(start, section, covered),
+    pending,
+    now,
+    new_rows: @new_rows(now, course.places),
+  }
+}
+
+// The clauses at `places` that aren't under `name`, in order, without those under an earlier one.
+fn Index.new_rows(self, name: Place?, places: Set<Place>) -> List<Place> {
+  strays = places.filter(place => not (name is some(own) and Section.at(own).holds(place)))
+
+  // A saved outline isn't checked against its changes, so a clause that it lacks goes last.
+  var added = Set<Section>()
+  for place in strays.keys().sorted_by(place => @order.get(place) else @order.size) {
+    if not sections_of(place).any(section => added.has(section)) { added.add(Section.at(place)) }
+  }
+
+  added.map(section => section.place())
 }
 
 // Follows a row backward, to the changes that it would have heard of if it had been kept up to
