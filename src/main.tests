@@ -466,3 +466,86 @@ test "a table that's half saved or mistyped takes nothing off the lists" {
     expect running.stderr().count("using the last good one, since answers.csv can't be used") == 1
   })
 }
+
+// ## Lists that may be out of date
+
+const warning = "MAY BE OUT OF DATE: check the portal yourself."
+const damaged = "== school: NOT WATCHED, since its history is damaged =="
+
+// Both of these have the school and the depot, and Bo's only has the school.
+const full_lists: [Str] = ["ann", "_unassigned"]
+
+fn list_of(reader: Str) -> Text { read_file("bid/lists/{reader}.txt") else "" }
+
+// Whether the warning is straight under the tender's line.
+fn warns(reader: Str, tender: Str) -> Bool {
+  list_of(reader).cut_text("\n== {tender}: ").1?.lines().get(1) == warning
+}
+
+test "a check that fails puts a warning on its own tender, until one succeeds" {
+  with_tenders(() => {
+    current = list_of("bo")
+    set_peer("county", :status(403))
+    expect check_once().stdout
+      == "updated lists/ann.txt\nupdated lists/bo.txt\nupdated lists/_unassigned.txt\n"
+    expect list_of("bo") == current.replace("==\n", "==\n{warning}\n")
+    expect full_lists.all(reader => warns(reader, "school") and not warns(reader, "depot"))
+
+    again = check_once()
+    expect again.exit_code == 1 and again.stdout == ""
+
+    set_peer("county", :ok)
+    expect check_once().exit_code == 0 and list_of("bo") == current
+  })
+}
+
+test "the warning comes before rows that aren't watched, and isn't given for tenders that aren't" {
+  with_portals(() => {
+    rows = "school,0,spec.txt,9,Drains,cy\ndepot,0,spec.txt,1,Walls,cy\nclinic,0,spec.txt,1,Yard,cy"
+    write_file("bid/answers.csv", "{answer_table}\n{rows}")
+    set_peer("city", :down)
+    expect check_once().exit_code == 1
+    set_peer("county", :down)
+    expect check_once().exit_code == 1
+    expect list_of("cy") == """
+      Tender changes for cy
+
+      == school: amendment 0, closes 2027-03-20 12:00 UTC ==
+      MAY BE OUT OF DATE: check the portal yourself.
+      NOT WATCHED: Drains, since amendment 0 has no spec.txt 9
+      No changes of wording to look at.
+
+      == depot: not downloaded yet ==
+
+      == clinic: NOT WATCHED, since config.json has no such tender ==
+
+      """
+  })
+}
+
+test "a history that's damaged while the watcher runs is marked, and doesn't hold up another" {
+  with_tenders(() => {
+    (saved, current) = (read_file("bid/saved/school.json") else "", list_of("bo"))
+    running = start_command("bid")
+    wait(10s)
+    if each(true, false) {
+      write_file("bid/saved/school.json", "\{")
+    } else {
+      scenarios.remove_file("bid/saved/school.json")
+      write_file("bid/saved/school.json/notes", "A folder is in the way")
+    }
+
+    expect becomes_true(6s, () => list_of("bo") == "Tender changes for bo\n\n{damaged}\n")
+
+    Peers.amend("city", 1, amended)
+    wait(61m)
+    expect entries("ann") == [reworded] and entries("_unassigned") == [added]
+    expect full_lists.all(reader => list_of(reader).count(damaged) == 1)
+    expect running.stderr().count("school.json") == 1
+
+    if read_file("bid/saved/school.json/notes") is none {
+      write_file("bid/saved/school.json", saved)
+      expect becomes_true(6s, () => list_of("bo") == current)
+    }
+  })
+}
