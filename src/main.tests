@@ -549,3 +549,71 @@ test "a history that's damaged while the watcher runs is marked, and doesn't hol
     }
   })
 }
+
+// What a portal does for an hour.
+table Conduct | is_success: Bool {
+  steady      | true
+  amends      | true
+  down        | false
+  refuses     | false
+  hangs       | false
+  unfinished  | false
+  goes_back   | false
+  cuts_short  | false
+}
+
+// If it `restarts`, the watcher is first killed, and started again while both portals hang.
+data Hour { county: Conduct, city: Conduct, restarts: Bool }
+type Hours = List<Hour> where it.size <= 3
+
+// `latest` is the portal's latest complete amendment.
+fn Conduct.begin(self, peer: Str, edit latest: Int) {
+  if self is :amends { latest += 1 }
+  Peers.amend(peer, latest, original)
+  set_peer(peer, :ok)
+
+  text = "{original}3 Sign {latest}"
+  files: [(Str, Str)] = [("spec.txt", text)]
+  next = samples.notice(latest + 1, files)
+  match self {
+    :steady | :amends => {}
+    :down => set_peer(peer, :down)
+    :refuses => set_peer(peer, :status(403))
+    :hangs => set_peer(peer, :stall)
+    :unfinished => Peers.publish(peer, Notice { ..next, complete: false }, files)
+    :goes_back => Peers.amend(peer, latest - 1, original)
+    :cuts_short => Peers.publish(peer, next, [("spec.txt", original)])
+  }
+}
+
+fn warnings() -> List<Bool> {
+  full_lists.flat_map(reader => [warns(reader, "school"), warns(reader, "depot")])
+}
+
+test "a list has the warning exactly when its tender's last check failed" (hours: Hours) {
+  set_time_limit(120s)
+  with_portals(() => {
+    var county = 1, city = 1
+    for peer in ["county", "city"] { Peers.amend(peer, 1, original) }
+    expect check_once().exit_code == 0
+
+    var running = start_command("bid")
+    wait(1s)
+    for hour in hours {
+      if hour.restarts {
+        before = warnings()
+        running.signal(:kill)
+        expect running.wait_for_exit(1s) is not none
+        for peer in ["county", "city"] { set_peer(peer, :stall) }
+        running = start_command("bid")
+        expect consistently(5s, () => warnings() == before)
+      }
+
+      hour.county.begin("county", edit county)
+      hour.city.begin("city", edit city)
+      wait(65m)
+      (school, depot) = (not hour.county.is_success, not hour.city.is_success)
+      expect warnings() == [school, depot, school, depot] and warns("bo", "school") == school
+    }
+  })
+}
