@@ -4,9 +4,6 @@
 - **Is it a move if a clause takes the wording that another had?** If the roof's guarantee goes from 10
   years to 25, and the walls' from 25 to 30, the walls' writer is told "Only moved", and sent to the
   roof. That's rule 2 to the letter, and it's proved. Calling both reworded would keep rule 4 instead.
-- **Should a list say when it may be out of date?** A portal that's down, an amendment that's ignored
-  because the buyer once typed 11 for 1, and a damaged history are only logged. The lists still look
-  current, and a damaged history holds up those of every tender.
 - **Are README.md's limits on where clauses begin acceptable?** Within them, a change goes to another
   list without warning, as when a document's last clause wraps before "10 Working Days". Telling the
   writers of both readings would be safer, and noisier.
@@ -40,6 +37,7 @@
     renamed or the section has no heading.
 12. Following my list's advice never drops a clause that I answer, or clears a change that my list
     didn't name.
+13. A list never looks current when its tender's last check failed, so long as the disk lets it be saved.
 
 ## Other rules
 Clauses
@@ -110,6 +108,10 @@ Lists
   that clause, and a change that two rows would take on is named under both.
 - A clause that only moved, and that no answer addresses, is on no list.
 - A row that names an unknown tender, amendment or clause is marked NOT WATCHED on its writer's list.
+- A warning outlasts a restart, and the lists are the only record of it. If they've been deleted, each
+  tender has the warning until its first check succeeds.
+- A history that can't be read counts as damaged. That's noticed within seconds, and so is its repair.
+  Its line has no warning under it. A damaged history stops the watcher from starting.
 - Writers' names ignore case. A writer who has left the table has their list removed. A copy of it
   under another name is left alone.
 - A list that can't be saved is logged and tried again, and doesn't hold up the others.

@@ -57,6 +57,13 @@ demo/bid has examples of the two files that you write.
   Somebody should read it.
 - **saved/** has each tender's history, from which the lists are made.
 
+When a check fails, finds an unfinished amendment or ignores a lower number, every list has this under
+that tender's line, until a check succeeds:
+
+    MAY BE OUT OF DATE: check the portal yourself.
+
+If a history is damaged while the watcher runs, its tender is marked NOT WATCHED, and the others carry on.
+
 ## Where clauses begin
 A sentence can wrap so that a line starts with "10 Working Days" or "4.2. The Contractor". A
 numbered line that follows an unfinished sentence doesn't begin a clause if the next clause's number
@@ -172,4 +179,6 @@ document can mislead them.
   stand together are also tried a row at a time, on generated amendments. NOTES.md gives their limits.
 - Sessions, portals that hang, and each change being listed once despite kills, power cuts, a
   failing disk and a second watcher. These run the whole program in a simulation.
+- That a list has its warning exactly when the last check failed, in the same way, with two portals that
+  misbehave at random and a watcher that's restarted.
 - A tender of 20,000 clauses with 5,000 answers. Rewording every clause takes about 5 s and 200 MB.

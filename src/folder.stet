@@ -32,6 +32,11 @@ pub fn Folder.load_history(self, tender: Str) -> History? {
   }
 }
 
+// It changes when the history's file does, and is none if that's missing or can't be looked at.
+pub fn Folder.history_stamp(self, tender: Str) -> io.Stat? {
+  io.stat("{@top}/saved/{tender}.json") catch _ { none }
+}
+
 // An amendment's clauses and its changes are in one file, so a crash keeps both or neither.
 pub fn Folder.save_history(self, tender: Str, kept: History) {
   io.save("{@top}/saved/{tender}.json", json.encode(kept))
@@ -61,6 +66,15 @@ pub fn Folder.remove_lists_except(self, current: [Text]) {
       io.remove("{@top}/lists/{entry.name}")
     }
   }
+}
+
+// The lists as the watcher last left them.
+pub fn Folder.read_lists(self) -> List<Text> {
+  io.list("{@top}/lists").filter_map(entry => {
+    if entry.stat.kind is not :file or not entry.name.ends_with(".txt") { return none }
+    contents = try @read_list(entry.name)
+    if lists.is_list(entry.name, contents) { contents.utf8_lossy() } else { none }
+  })
 }
 
 fn Folder.read_list(self, file_name: Str) -> List<u8>? {

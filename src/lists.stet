@@ -9,8 +9,13 @@ import ./clauses { Place }
 import ./history { Revision }
 import ./trails { ChangeId }
 
-// A watched tender. It has no revisions until it has first been downloaded.
-pub data Tender { name: Text, revisions: List<Revision> }
+// A watched tender. It has no revisions until it has first been downloaded, or while it's damaged.
+pub data Tender { name: Text, revisions: List<Revision>, condition: Condition = :current }
+
+// A tender is only `current` if its last check succeeded.
+pub type Condition = current | doubtful | damaged
+
+const warning = "MAY BE OUT OF DATE: check the portal yourself."
 
 fn heading(reader: Str) -> Text { "Tender changes for {reader}\n" }
 
@@ -22,11 +27,22 @@ pub fn is_writers_list(file_name: Str, contents: [u8]) -> Bool {
 // No writer's name can begin with an underscore.
 const unassigned_file = "_unassigned.txt"
 
+pub fn is_list(file_name: Str, contents: [u8]) -> Bool {
+  file_name == unassigned_file or is_writers_list(file_name, contents)
+}
+
+// Whether some of these lists give the tender's amendment, and none of them has the warning.
+pub fn show_as_current(texts: [Text], tender: Str) -> Bool {
+  sections = texts.filter_map(text => text.cut_text("\n== {tender}: amendment ").1)
+  not sections.is_empty() and sections.all(section => section.split('\n').get(1) != warning)
+}
+
 // Returns each list by the name of its file.
 pub fn write_all(tenders: [Tender], rows: [Row]) -> Map<Text, Text> {
   var pages = Map.of(rows, row => (row.writer, Page(row.writer)))
   var unassigned = Page("clauses that no answer addresses")
   for tender in tenders {
+    if tender.condition is :damaged { unassigned.add_damage(tender) }
     if tender.revisions.is_empty() { continue }
     prepared = briefs.prepare(tender.revisions, rows.filter(row => row.tender == tender.name))
     for writer, brief in prepared.by_writer { pages[writer].add_brief(tender, brief) }
@@ -39,7 +55,9 @@ pub fn write_all(tenders: [Tender], rows: [Row]) -> Map<Text, Text> {
       continue
     }
 
-    if tender.revisions.is_empty() {
+    if tender.condition is :damaged {
+      pages[writer].add_damage(tender)
+    } else if tender.revisions.is_empty() {
       pages[writer].add_paragraph("== {name}: not downloaded yet ==")
     }
   }
@@ -62,10 +80,15 @@ fn Page.add_paragraph(edit self, first_line: Str) {
   @add_line(first_line)
 }
 
+fn Page.add_damage(edit self, tender: Tender) {
+  @add_paragraph("== {tender.name}: NOT WATCHED, since its history is damaged ==")
+}
+
 fn Page.add_brief(edit self, tender: Tender, brief: Brief) {
   revisions = tender.revisions
   latest = revisions[revisions.size - 1]
   @add_paragraph("== {tender.name}: amendment {latest.label()}, closes {minute(latest.closes)} ==")
+  if tender.condition is not :current { @add_line(warning) }
   for (row, reason) in brief.lost {
     @add_line("NOT WATCHED: {row.answer}, {why_lost(row, reason)}")
   }

@@ -4,6 +4,7 @@ import cores
 import io
 import system
 import tasks
+import ./checks { Checks }
 import ./folder { Folder }
 import ./lists
 import ./live_table { LiveTable }
@@ -17,19 +18,32 @@ pub fn Publisher.start(files: Folder, take tenders: List<Text>) -> Publisher {
   Publisher { tenders, answer_table: LiveTable.load(files), trouble: Trouble("lists") }
 }
 
-// `wait_for_news` returns true once a history has changed, and false if it's interrupted.
+// The tenders whose last checks succeeded before the watcher started. The lists are the only record
+// of that, so if they can't be read, each tender has the warning until it has been checked.
+pub fn Publisher.left_current(self, files: Folder) -> Set<Text> {
+  texts = files.read_lists() catch _ { return Set() }
+  Set.of(@tenders.filter(name => lists.show_as_current(texts, name)))
+}
+
+// `wait_for_news` returns true once a history or a check's outcome has changed, and false if it's
+// interrupted.
 pub fn Publisher.run(edit self, files: Folder, wait_for_news: fn() -> Bool) {
-  var is_current = false
+  var is_current = false, published = List<io.Stat?>()
   while not tasks.is_canceled() {
-    if not is_current { is_current = @publish(files) }
+    // A check that finds the same notice doesn't read the history, and so wouldn't see any damage.
+    stamps = @tenders.map(name => files.history_stamp(name))
+    if not is_current or stamps != published { is_current = @publish(files, Checks.confirmed()) }
+    published = stamps
+
     has_news = tasks.limit_waits(check_every, wait_for_news)
     if @answer_table.refresh(files) or has_news { is_current = false }
   }
 }
 
-// Returns whether every list is now up to date.
-pub fn Publisher.publish(edit self, files: Folder) -> Bool {
-  is_current = @save_lists(files) catch e {
+// `confirmed` has the tenders whose last checks succeeded. Returns whether every list is now in
+// step with every history.
+pub fn Publisher.publish(edit self, files: Folder, confirmed: Set<Text>) -> Bool {
+  is_current = @save_lists(files, confirmed) catch e {
     @trouble.report("{e}")
     return false
   }
@@ -38,9 +52,21 @@ pub fn Publisher.publish(edit self, files: Folder) -> Bool {
   is_current
 }
 
-fn Publisher.save_lists(self, files: Folder) -> Bool {
+fn Publisher.save_lists(self, files: Folder, confirmed: Set<Text>) -> Bool {
+  // One history that can't be read mustn't keep the other tenders' news from the lists.
+  var damage = List<folder.Damaged>()
   tenders = @tenders.map(name => {
-    lists.Tender { name, revisions: files.load_history(name)?.revisions else [] }
+    kept = files.load_history(name) catch e {
+      damage.push(match e {
+        folder.Damaged(found) => found
+        io.Error(error) => folder.Damaged { file: "saved/{name}.json", reason: "{error.reason}" }
+      })
+
+      return lists.Tender { name, revisions: [], condition: :damaged }
+    }
+
+    condition: lists.Condition = if confirmed.has(name) { :current } else { :doubtful }
+    lists.Tender { name, revisions: kept?.revisions else [], condition }
   })
 
   files.sync()
@@ -62,5 +88,6 @@ fn Publisher.save_lists(self, files: Folder) -> Bool {
 
   if failures.first() is some(failure) { fail failure }
   files.remove_lists_except(texts.keys())
+  if damage.first() is some(found) { fail found }
   true
 }

@@ -23,7 +23,7 @@ test "every list that can be saved is, whichever others can't" (blocked: List<Re
   for reader in blocked { io.make_folders("bid/lists/{reader.file_name}") }
 
   var publishing = Publisher.start(files, ["school"])
-  expect publishing.publish(files) == blocked.is_empty()
+  expect publishing.publish(files, Set()) == blocked.is_empty()
   for reader in Reader.all {
     expect blocked.has(reader) or io.exists("bid/lists/{reader.file_name}")
   }

@@ -13,7 +13,7 @@ import ./trouble { Trouble }
 // `arrived` keeps the latest notice's documents, so that each is only downloaded once.
 // `retry` is the wait that followed the last check, if that didn't bring the tender up to date.
 pub type Watch {
-  name: Text,
+  pub readonly name: Text,
   id: Text,
   recorded: Notice?,
   closes: Moment?,

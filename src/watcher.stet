@@ -1,6 +1,7 @@
 // Watches all of the portals at once, with a task for each, and one more for the lists.
 import queue
 import tasks
+import ./checks { Checks }
 import ./config
 import ./folder { Folder }
 import ./portal { Session }
@@ -12,8 +13,11 @@ import ./watch { Watch }
 pub fn check_once(portals: [config.Portal], files: Folder) -> Bool {
   var posts = portals.map(entry => Post.resume(entry, files))
   var publishing = Publisher.start(files, tender_names(portals))
-  tasks.each(edit posts, (_, post) => post.check_due(files, () => {}))
-  publishing.publish(files) and posts.all(post => post.watches.all(tender => tender.is_current()))
+  with Checks = checks.Outcomes { succeeded: Set() } {
+    tasks.each(edit posts, (_, post) => post.check_due(files, () => {}))
+    publishing.publish(files, Checks.confirmed())
+      and posts.all(post => post.watches.all(tender => tender.is_current()))
+  }
 }
 
 // Runs until the program is stopped. Every save is all or nothing, so that can happen at any time.
@@ -22,14 +26,16 @@ pub fn keep_watching(portals: [config.Portal], files: Folder) {
   var publishing = Publisher.start(files, tender_names(portals))
 
   // The publisher reads every history, so one piece of news that's waiting stands for any number.
-  queue.Queue<Bool>.new(1).with_handle(news => {
-    _ = tasks.all(
-      () => publishing.run(files, () => queue.pop(news) is :ok(_)),
-      () => tasks.map(posts, post => (copy post).run(files, () => {
-        _ = queue.try_put(news, true)
-      })),
-    )
-  })
+  with Checks = checks.Outcomes { succeeded: publishing.left_current(files) } {
+    queue.Queue<Bool>.new(1).with_handle(news => {
+      _ = tasks.all(
+        () => publishing.run(files, () => queue.pop(news) is :ok(_)),
+        () => tasks.map(posts, post => (copy post).run(files, () => {
+          _ = queue.try_put(news, true)
+        })),
+      )
+    })
+  }
 }
 
 fn tender_names(portals: [config.Portal]) -> List<Text> {
@@ -48,7 +54,9 @@ fn Post.resume(entry: config.Portal, files: Folder) -> Post {
 
 fn Post.check_due(edit self, files: Folder, announce: fn()) {
   for edit tender in @watches {
-    if tender.due <= Clock.monotonic() and tender.check(edit @session, files) { announce() }
+    if tender.due > Clock.monotonic() { continue }
+    has_news = tender.check(edit @session, files)
+    if Checks.record(tender.name, tender.is_current()) or has_news { announce() }
   }
 }
 
