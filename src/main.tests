@@ -297,6 +297,42 @@ test "clauses that are withdrawn without renumbering don't take the next ones wi
   })
 }
 
+fn guarantees(first_section: Int, roof: Int, walls: Int) -> Text {
+  """
+    {first_section} Roof
+    {first_section}.1 The guarantee is {roof} years.
+    {first_section + 1} Walls
+    {first_section + 1}.1 The guarantee is {walls} years.
+    """
+}
+
+const guarantee_rows: [Str] = ["school,0,spec.txt,1.1,Roof,ann", "school,0,spec.txt,2.1,Walls,bo"]
+
+test "a guarantee that now reads as another did is reworded for its own writer" {
+  (before, after) = (guarantees(1, 10, 25), guarantees(1, 25, each(30, 10)))
+  with_amended_school(guarantee_rows, [("spec.txt", before)], [("spec.txt", after)], () => {
+    expect entries("ann") == ["Reworded: spec.txt 1.1"]
+    expect entries("bo") == ["Reworded: spec.txt 2.1"] and entries("_unassigned").is_empty()
+  })
+}
+
+test "a guarantee is reworded even if renumbering leaves its old number with the same words" {
+  (before, after) = (guarantees(1, 10, 25), guarantees(2, 25, each(30, 10)))
+  with_amended_school(guarantee_rows, [("spec.txt", before)], [("spec.txt", after)], () => {
+    expect entries("ann") == ["Reworded: spec.txt 1.1, now spec.txt 2.1"]
+    expect entries("bo") == ["Reworded: spec.txt 2.1, now spec.txt 3.1"]
+  })
+}
+
+test "two clauses that are unalike and swap headings have only moved" {
+  before = "1 Roof\n1.1 Lay tiles.\n2 Walls\n2.1 Pay monthly."
+  after = "1 Roof\n1.1 Pay monthly.\n2 Walls\n2.1 Lay tiles."
+  with_amended_school(guarantee_rows, [("spec.txt", before)], [("spec.txt", after)], () => {
+    expect entries("ann") == ["Only moved: spec.txt 1.1 is now spec.txt 2.1"]
+    expect entries("bo") == ["Only moved: spec.txt 2.1 is now spec.txt 1.1"]
+  })
+}
+
 const drawings: [(Str, Str)] = [
   ("bid.txt", "1 Scope"),
   ("roof.pdf", "%PDF-roof A"),
