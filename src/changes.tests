@@ -303,8 +303,8 @@ fn Fate.choose(self, kept: Str, reworded: Str) -> Text {
   if self is :kept { "{kept}" } else { "{reworded}" }
 }
 
-// A new date is in the next year, since one that's the same as another's would count as a move.
-fn Day.wording(self, year: Int) -> Text { "Finish the work by day{@day} month{@month} {year}" }
+// There are few days, so a trade's new one is often the one that another trade had.
+fn Day.wording(self) -> Text { "Finish the work by day{@day} month{@month}" }
 
 fn clause_at(document: Str, number: Str, wording: Str) -> Clause {
   Clause { place: Place { document, number }, wording }
@@ -319,7 +319,7 @@ fn Trade.clauses(self, id: Int) -> List<(Text, Text, Text)> {
     (".1", insurance, @insurance.choose(insurance, "Insure for 25 years")),
     (".2", testing, @testing.choose(testing, "Test it all off site")),
   ]
-  if @due is some((was, now)) { all.push((".3", was.wording(2027), now.wording(2028))) }
+  if @due is some((was, now)) { all.push((".3", was.wording(), now.wording())) }
   all
 }
 
@@ -361,6 +361,47 @@ test "a clause that's like others stays in its own section, whatever else is rew
     == stories
       .filter(story => story.was != story.now)
       .map(story => (story.was?.place, some(story.now.place)))
+}
+
+// ## Figures that pass from under one heading to under another
+
+type Figure = Int where 1 <= it <= 4
+type Figures = List<(Figure, Figure)> where it.size <= 5
+
+// Where each trade's figure stands. It may have boilerplate beneath it, or be under a subheading
+// that every trade has.
+table Layout | clauses: Str {
+  alone      | "N.1 FIGURE"
+  above      | "N.1 FIGURE, N.2 General, N.2.1 Cover partT"
+  nested     | "N.1 General, N.1.1 FIGURE"
+  heading    | "N.1 FIGURE, N.1.1 Cover partT, N.1.2 Reply within FIGURE_DAYS"
+}
+
+fn trades(layout: Layout, figures: [Int], first_section: Int) -> List<Clause> {
+  texts = List.filled_by(figures.size, at => {
+    "N Trade{at}, {layout.clauses}"
+      .replace("FIGURE_DAYS", "{figures[at]} days")
+      .replace("FIGURE", "The guarantee is {figures[at]} years")
+      .replace("partT", "part{at}")
+      .replace("N", "{first_section + at}")
+  })
+
+  document(texts.join(", "))
+}
+
+test "each trade keeps its own clauses, whichever figures the buyer changes" (
+  layout: Layout,
+  figures: Figures,
+  is_renumbered: Bool,
+) {
+  before = trades(layout, figures.map(figure => figure.0), 1)
+  after = trades(layout, figures.map(figure => figure.1), if is_renumbered { 2 } else { 1 })
+  expect before.size == after.size
+  expect compare(before, after).map(change => (change.source(), change.target()))
+    == List
+      .filled_by(before.size, at => (before[at], after[at]))
+      .filter(((was, now)) => was != now)
+      .map(((was, now)) => (some(was.place), some(now.place)))
 }
 
 // ## Files that aren't text
