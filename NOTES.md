@@ -1,29 +1,19 @@
 # Notes
 
 ## Open questions
-- **Is it a move if a clause takes the wording that another had?** If the roof's guarantee goes from 10
-  years to 25, and the walls' from 25 to 30, the walls' writer is told "Only moved", and sent to the
-  roof. That's rule 2 to the letter, and it's proved. Calling both reworded would keep rule 4 instead.
-- **Are README.md's limits on where clauses begin acceptable?** Within them, a change goes to another
-  list without warning, as when a document's last clause wraps before "10 Working Days". Telling the
-  writers of both readings would be safer, and noisier.
 - **Is an unnumbered heading or a page's footer part of the clause above?** It's read that way. So
-  adding 1.2 just above "PART B" reports 1.1 as reworded, and may give a short 1.1's row to 1.2.
-- **Is a return to an amendment's earlier text a reissue?** It's taken for one, since the notice can't
-  show that it came from a stale cache. The change is then listed, undone and listed again.
-- **How is a removal cleared once its row is deleted?** It goes to the unassigned list, and stays there
-  unless a later row covers its section or document.
-- **Should a row record what it used to be?** The table only has a row's latest name, so when two
-  sections or documents are merged, it doesn't show whose row was updated. A removal from the one
-  that was absorbed then comes back to the unassigned list, rather than risk leaving it unheard. So
-  does one from clauses that had left the row's section in an earlier amendment.
-- **Is a clause unchanged if it keeps its number and wording, under another heading?** Clauses that
-  read alike follow their neighbors, so when two headings swap, the "General" under each is reported as
-  moved. That keeps an answer with its section (rule 5), at some cost to rule 3.
+  adding 1.2 just above "PART B" reports 1.1 as reworded, and may give a short 1.1's row to 1.2. The
+  owner will ask about this separately.
+- **Is a document's title a heading?** It isn't taken for one. So if clause 1 of one lot now reads as
+  clause 1 of another did, that's still "Only moved".
+- **Has a document been renamed if a new one takes both its name and its title?** Not unless the
+  renamed one has that title too. Otherwise the title is a clause that still stands, so the row keeps
+  the old name, and is told to add a row for each section that left.
 
 ## Rules that must always hold
 1. A sign-in page, a partial download or half an amendment is never taken for an amended tender.
-2. A clause with a new number and identical wording is reported only as moved.
+2. A clause with a new number and identical wording is reported only as moved, unless it passes from
+   under one heading to under another, and both clauses could instead be reworded where they stand.
 3. No change goes unreported, and nothing is reported that didn't change.
 4. Each real change is on each affected writer's list exactly once, even after a crash.
 5. My answer stays tied to its clause, however often that's renumbered.
@@ -38,6 +28,7 @@
 12. Following my list's advice never drops a clause that I answer, or clears a change that my list
     didn't name.
 13. A list never looks current when its tender's last check failed, so long as the disk lets it be saved.
+14. A clause that's reworded where it stands reaches its own writer, within README.md's limits.
 
 ## Other rules
 Clauses
@@ -63,8 +54,12 @@ Clauses
 - Nothing is reported of a document whose clauses are all as they were. Elsewhere, clauses that read
   alike are told apart by their neighbors in their own document, even reworded ones, and then by their
   numbers and their documents' names.
+- So when two headings swap, the "General" under each is reported as moved, though each number keeps
+  its wording.
 - If a document uses a number twice, a row with that number covers both clauses, and is given the new
   number of the first.
+- Two clauses share half of their words if those that both have are half of all that each has, on
+  average. Case, punctuation and repeats don't count.
 - A clause is reworded if it shares half of its words with a new one, or is replaced where it stands.
   Otherwise it's removed, and the new one is added. Two clauses that could each be reworded where they
   stand aren't said to have changed places, even if that would keep more words.
@@ -75,6 +70,7 @@ Amendments
 - The first version that the watcher sees is its starting point. If it misses an amendment, those
   changes are listed under the next one that it sees.
 - A change that's made without raising the number is a reissue, named 2r1, 2r2 and so on.
+- So is a return to an amendment's earlier text, even if it came from a stale cache.
 - A notice with a lower number than one already recorded is ignored, and logged.
 - A history keeps what it recorded. If it misread a wrapped line, its next amendment may show the
   correction once.
@@ -100,7 +96,9 @@ Lists
 - An updated row keeps off the unassigned list what was removed or moved from its document or
   section, under each name that it has had. If several would be given the same name, the row is
   taken for the one that had it already, or whose heading now has it. Failing that, it only keeps off
-  what all of them would have heard of.
+  what all of them would have heard of. So a removal from a section or document that another absorbs,
+  or from clauses that had already left the row's section, comes back to the unassigned list.
+- Once a row is deleted, its removals are unassigned, unless a later row covers their section or document.
 - A row for a document doesn't settle the changes of an earlier one that gave up its name.
 - A row whose clause becomes the text before a document's first clause covers that whole document. A
   row whose clause used to be such text doesn't for that reason settle the document's other changes.

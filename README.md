@@ -91,6 +91,23 @@ The other way round, a real clause can be read as part of the one above, if:
 
 A row for the whole document hears of the change in all these cases.
 
+## Moved, or reworded
+Identical wording has only moved, with one exception. Wording that passes from under one heading to
+under another isn't a move if both clauses could instead be reworded where they stand, each keeping
+half its words. So if the roof's guarantee goes from 10 years to 25, and the walls' from 25 to 30, each
+writer hears that their own clause was reworded. So they do if two such clauses really swap headings.
+
+A clause's heading is the numbered clause that it's straight under, such as 2 or 2.0 for 2.1. It's
+reworded where it stands if it's still under that heading, whatever their numbers now are.
+
+**The limit.** A rewording that leaves one clause reading as another did is still reported as a move, or
+not at all if the words keep their number, when:
+- the two are under the same heading, or either has none
+- either keeps less than half its words
+- the clause that had the words is withdrawn, or the one that has them now is new
+- either one's other wording, old or new, counts as a move by these limits
+- either one's heading isn't recognized after the amendment, or is taken for another
+
 ## What a portal has to offer
 | Request | Response |
 |-|-|
@@ -125,10 +142,14 @@ Comparing
 - Every clause that isn't in both versions, with the same number and wording, is reported. No clause
   is in more than one change. A move always has identical wording, and a rewording never does.
 - A clause with identical wording, which no other clause has, is only moved if its number is new, and
-  otherwise isn't reported. That holds even if the buyer has really reworded two clauses, and one now
-  reads as the other did. Nothing is reported of a document whose clauses are all as they were.
-- No wording is reported both as lost from one clause and as gained by another. Beyond that, which of
-  several clauses that read alike became which is only tested, and so is which one was reworded.
+  otherwise isn't reported. The one exception is when the two clauses are under different headings, and
+  both are reported as reworded under their own, each keeping half its words. Nothing is reported of a
+  document whose clauses are all as they were.
+- No wording is reported both as lost from one clause and as gained by another, unless it passes between
+  two such rewordings, and one of the two clauses is reworded in that way.
+- That the exception goes no further is checked on every comparison that uses it. That it's used
+  wherever it should be is only tested, and so are finding a clause's heading, counting shared words,
+  which of several clauses that read alike became which, and which one was reworded.
 - A file that isn't text is never reported as reworded into or from another document, nor as removed
   while such a file of the same name is added. Which of several identical ones was renamed is only
   tested.
@@ -166,7 +187,8 @@ Splitting text into clauses, and choosing which clause became which, are judgmen
 document can mislead them.
 - Splitting is tried on generated documents, with their lines broken at random, with numbered lists and
   with skipped numbers. Clauses that read alike are tried on examples, on generated boilerplate in
-  documents that are renamed, and on lots whose titles, headings and dates are reworded.
+  documents that are renamed, and on lots whose titles, headings and dates are reworded. Figures are
+  changed at random, in chains, swaps and repeats, and each has to stay in its own section.
 - A model buyer amends several documents at random, and its text goes all the way to the printed lists
   of three writers, who have rows for clauses, sections and documents at any amendment. Their entries
   and advice have to match a model's exactly. The unassigned list has to match too, apart from the

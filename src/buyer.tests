@@ -77,7 +77,10 @@ fn apply(edit edition: Edition, step: Edit, edit next_id: Int) {
       next_id += 1
     }
     :remove(pick) => if not ids.is_empty() { _ = amended.swap_remove(ids[Int(pick) % ids.size]) }
-    :reword(pick) => if not ids.is_empty() { amended[ids[Int(pick) % ids.size]].wording += " more" }
+    :reword(pick) => if not ids.is_empty() {
+      id = ids[Int(pick) % ids.size]
+      amended[id].wording += " more{id}"  // Two that shared words couldn't be told to have swapped.
+    }
     :move(pick, document, section, part) => if not ids.is_empty() {
       amended[ids[Int(pick) % ids.size]].place = place(document, section, part)
     }

@@ -1,6 +1,7 @@
 // Compares a tender's clauses before and after an amendment.
 import ./clauses { Clause, Place }
-import ./pairing
+import ./pairing { Headings }
+import ./similarity
 
 pub type Change =
   | moved(from: Place, to: Place)
@@ -39,11 +40,14 @@ pub fn compare(before: [Clause], after: [Clause]) -> List<Change> {
   }
 
   // If the wording is identical, and no other clause has it, the clause is only moved. If it has
-  // kept its number too, it isn't reported at all.
+  // kept its number too, it isn't reported at all. The one exception is wording that passes from
+  // under one heading to under another, between two clauses that are reworded where they stand.
+  spec headings = Headings(before, after)
   claim if are_tenders(before, after) {
     every earlier in before {
       every later in after {
-        if are_sole_match(earlier, later, before, after) {
+        if are_sole_match(earlier, later, before, after)
+            and not passes_between_stays(earlier.wording, result, before, after, headings) {
           if earlier.place == later.place {
             is_unreported(result, earlier.place)
           } else {
@@ -63,9 +67,16 @@ pub fn compare(before: [Clause], after: [Clause]) -> List<Change> {
     }
   }
 
-  // Identical wording is only ever a move: none is said to go from one place and come to another.
+  // With the same exception, no wording is said to go from one place and come to another. Even
+  // then, one of any two such changes is a rewording where the clause stands.
   claim every going in result {
-    every coming in result { not is_same_wording(going, coming) }
+    every coming in result {
+      if shared_wording(going, coming) is some(wording) {
+        passes_between_stays(wording, result, before, after, headings)
+          and (is_stay(going, result, before, after, headings)
+            or is_stay(coming, result, before, after, headings))
+      }
+    }
   }
 
   // A file that isn't text is never said to have been changed into, or from, another document.
@@ -115,6 +126,18 @@ pub fn compare(before: [Clause], after: [Clause]) -> List<Change> {
     }
 
     if pairs.successors[i] is none { found.push(:removed(earlier)) }
+  }
+
+  prove every i, successor in pairs.successors {
+    if successor is some(j) and pairs.has_stay(before, after, headings, i, j) {
+      stays(i, j, found, before, after, headings)
+    }
+  }
+
+  prove every earlier in before {
+    if pairs.passes_between_stays(before, after, headings, earlier.wording) {
+      passes_between_stays(earlier.wording, found, before, after, headings)
+    }
   }
 
   found
@@ -218,10 +241,74 @@ spec fn comes_from(
   }
 }
 
-spec fn is_same_wording(going: Change, coming: Change) -> Bool {
-  going is :removed(earlier) | :reworded(earlier, _)
-    and coming is :added(later) | :reworded(_, later)
-    and earlier.wording == later.wording
+spec fn shared_wording(going: Change, coming: Change) -> Text? {
+  if going is :removed(earlier) | :reworded(earlier, _)
+      and coming is :added(later) | :reworded(_, later)
+      and earlier.wording == later.wording {
+    earlier.wording
+  } else {
+    none
+  }
+}
+
+// Whether `before[i]` is reported as reworded into `after[j]`, which shares half of its words, and
+// is under what its own heading became.
+spec fn stays(
+  i: Size,
+  j: Size,
+  found: [Change],
+  before: [Clause],
+  after: [Clause],
+  headings: Headings,
+) -> Bool {
+  i < before.size
+    and j < after.size
+    and found.has(:reworded(before[i], after[j]))
+    and (if similarity.share_half(before[i], after[j]) returns is_alike { is_alike })
+    and headings.earlier.get(i) is some(some(above))
+    and headings.later.get(j) is some(some(now_above))
+    and above < before.size
+    and now_above < after.size
+    and if before[above] == after[now_above] {
+      not are_tenders(before, after) or is_unreported(found, before[above].place)
+    } else {
+      any change in found { leads(change, before[above], after[now_above]) }
+    }
+}
+
+spec fn is_stay(
+  change: Change,
+  found: [Change],
+  before: [Clause],
+  after: [Clause],
+  headings: Headings,
+) -> Bool {
+  any i, earlier in before {
+    any j, later in after {
+      change == :reworded(earlier, later) and stays(i, j, found, before, after, headings)
+    }
+  }
+}
+
+// Whether one clause that stays loses the wording, and one under another heading gains it.
+spec fn passes_between_stays(
+  wording: Str,
+  found: [Change],
+  before: [Clause],
+  after: [Clause],
+  headings: Headings,
+) -> Bool {
+  any from, earlier in before {
+    any to, later in after {
+      earlier.wording == wording
+        and later.wording == wording
+        and (any now, _ in after { stays(from, now, found, before, after, headings) })
+        and any was, _ in before {
+          stays(was, to, found, before, after, headings)
+            and headings.earlier.get(from) != headings.earlier.get(was)
+        }
+    }
+  }
 }
 
 spec fn is_same_file(going: Change, coming: Change) -> Bool {

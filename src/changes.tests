@@ -365,6 +365,67 @@ test "a clause that's like others stays in its own section, whatever else is rew
 
 // ## Figures that pass from under one heading to under another
 
+test "figures stay in their sections when the headings are reworded, or are numbered 1.0" {
+  expect summary(
+    "1.0 Roof, 1.1 Last 10 years, 2.0 Walls, 2.1 Last 25 years",
+    "1.0 {each("Roof works", "Covering")}, 1.1 Last 25 years, 2.0 Walls, 2.1 Last 30 years",
+  ) == "1.0 reworded as 1.0, 1.1 reworded as 1.1, 2.1 reworded as 2.1"
+}
+
+test "figures stay in their sections when a new section has the same one" {
+  expect summary(
+    "1 Roof, 1.1 Last 10 years, 2 Walls, 2.1 Last 25 years",
+    "1 Roof, 1.1 Last 25 years, 2 Walls, 2.1 Last 30 years, 3 Doors, 3.1 Last 25 years",
+  ) == "1.1 reworded as 1.1, 2.1 reworded as 2.1, 3 added, 3.1 added"
+}
+
+test "clauses that swap headings are reworded only if each keeps half of its words" {
+  expect summary(
+    "1 A, 1.1 Lay tiles, 2 B, 2.1 Lay bricks",
+    "1 A, 1.1 Lay bricks, 2 B, 2.1 Lay tiles",
+  ) == "1.1 reworded as 1.1, 2.1 reworded as 2.1"
+  expect summary(
+    "1 A, 1.1 Lay tiles, 2 B, 2.1 Lay red bricks",
+    "1 A, 1.1 Lay red bricks, 2 B, 2.1 Lay tiles",
+  ) == "2.1 moved to 1.1, 1.1 moved to 2.1"
+}
+
+test "figures that swap under one heading, or under none, have only moved" {
+  (heading, second) = each(("1 Roof, ", "1.2"), ("", "2.1"))
+  expect summary(
+    "{heading}1.1 Last 10 years, {second} Last 25 years",
+    "{heading}1.1 Last 25 years, {second} Last 10 years",
+  ) == "{second} moved to 1.1, 1.1 moved to {second}"
+}
+
+test "wording has only moved if a clause at either end couldn't be reworded where it stands" {
+  before = "1 Roof, 1.1 Last 10 years, 2 Walls, 2.1 Last 25 years, 3 Doors, 3.1 Last 30 years"
+  expect summary(before, "1 Roof, 1.1 Last 25 years, 2 Walls, 2.1 Last 30 years, 3 Doors")
+    == "2.1 moved to 1.1, 3.1 moved to 2.1, 1.1 removed"
+  expect summary(
+    before,
+    "1 Roof, 1.1 Last 10 years, 1.2 Last 25 years, 2 Walls, 2.1 Last 40 years, 3 Doors, 3.1 Last 30 years",
+  ) == "2.1 moved to 1.2, 2.1 added"
+}
+
+test "lots with the same headings that swap names take their figures along" {
+  (school, depot) = (
+    "1 Scope, 1.1 School, 2 Roof, 2.1 Last 10 years",
+    "1 Scope, 1.1 Depot, 2 Roof, 2.1 Last 25 years",
+  )
+  expect routes([("a", school), ("b", depot)], [("a", depot), ("b", school)])
+    == ["b1>a1", "b1.1>a1.1", "b2>a2", "b2.1>a2.1", "a1>b1", "a1.1>b1.1", "a2>b2", "a2.1>b2.1"]
+}
+
+test "sections that change places take their figures along" (figures: List<Figure>) {
+  sections = List.filled_by(figures.size, at => "N Trade{at}, N.1 Last {figures[at]} years")
+  editions = [sections, sections.sorted_by(_ => Sim.below(100))].map(all => {
+    document(List.filled_by(all.size, at => all[at].replace("N", "{at + 1}")).join(", "))
+  })
+
+  expect compare(editions[0], editions[1]).all(change => change is :moved(_, _))
+}
+
 type Figure = Int where 1 <= it <= 4
 type Figures = List<(Figure, Figure)> where it.size <= 5
 

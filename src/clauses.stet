@@ -33,6 +33,26 @@ pub fn Clause.is_binary(self) -> Bool {
   @place.number.is_empty() and @wording.starts_with(binary_prefix)
 }
 
+// The position of each clause's heading, which is the nearest clause above that it's a subclause
+// of. It has none if another section has begun since that.
+pub fn headings(all: [Clause]) -> List<Size?> {
+  var found = List<Size?>()
+  for at, clause in all {
+    var above = Size.of(at - 1)
+    while above is some(other) and not all[other].place.heads(clause.place) { above = found[other] }
+    found.push(above)
+  }
+
+  found
+}
+
+// Some buyers write 3.0 for the heading of 3.1.
+fn Place.heads(self, other: Place) -> Bool {
+  @document == other.document
+    and @number != other.number
+    and other.number.starts_with("{@number.trim_suffix(".0")}.")
+}
+
 // A line that begins with something like 3, 3. or 3.2.1, which may or may not begin a clause.
 type NumberedLine {
   position: Size,

@@ -265,3 +265,12 @@ test "clauses that follow on from each other are found, however many are skipped
 
   expect outline(expected.join("\n").replace("|", " ")) == expected
 }
+
+test "a clause's heading is the nearest above it whose number begins its own" {
+  numbers: [Str] = [
+    "", "1", "1.1", "1.1.1", "1.2", "11.1", "2.0", "2.1.1", "2.2", "3.1", "1", "1.1",
+  ]
+  all = numbers.map(number => Clause { place: Place { document: "a", number }, wording: "" })
+    + [Clause { place: Place { document: "b", number: "1.2" }, wording: "" }]
+  expect headings(all) == [none, none, 1, 2, 1, none, none, 6, 6, none, none, 10, none]
+}

@@ -1,4 +1,6 @@
 // Decides which clause of an amended tender is which clause of the one before.
+part in_place
+
 import ./clauses { Clause, Place }
 import ./similarity
 
@@ -16,12 +18,12 @@ pub type Pairing { pub readonly successors: List<Size?>, pub readonly predecesso
 pub fn pair(before: [Clause], after: [Clause]) -> Pairing {
   claim result.successors.size == before.size and result.predecessors.size == after.size
 
-  // Of two clauses with identical wording, at least one has a partner with that wording.
+  // Of two clauses with identical wording, at least one has a partner with that wording, unless the
+  // wording passes between two stays, and one of the two clauses is in a stay.
   claim every i, earlier in before {
     every j, later in after {
-      if earlier.wording == later.wording {
-        (result.successors[i] is some(k) and after[k].wording == earlier.wording)
-          or (result.predecessors[j] is some(k) and before[k].wording == later.wording)
+      if earlier.wording == later.wording and not result.has_twin(before, after, i, j) {
+        result.is_excepted(before, after, Headings(before, after), i, j)
       }
     }
   }
@@ -30,12 +32,41 @@ pub fn pair(before: [Clause], after: [Clause]) -> Pairing {
   claim result.keeps_binaries_apart(before, after)
   claim result.has_no_free_namesakes(before, after)
 
-  var pairing = Pairing {
-    successors: List.filled_by(before.size, _ => none),
-    predecessors: List.filled_by(after.size, _ => none),
+  headings = Headings(before, after)
+  var stays = find_stays(before, after, headings)
+  while not stays.is_empty() {
+    tried = pair_around(before, after, stays)
+    if tried.are_stays(stays, before, after, headings)
+        and tried.is_excused_by(stays, before, after, headings) {
+      return tried
+    }
+
+    // With everything else in view, some heading has become another after all.
+    fewer = tried.upheld(stays, before, after, headings)
+    stays = if fewer.size < stays.size { fewer } else { [] }
   }
 
+  pair_around(before, after, [])
+}
+
+// Takes the `stays` as given, and pairs the rest.
+fn pair_around(before: [Clause], after: [Clause], stays: [Guess]) -> Pairing {
+  claim result.fits(before.size, after.size)
+  claim every i, earlier in before {
+    every j, later in after {
+      if earlier.wording == later.wording and not result.has_twin(before, after, i, j) {
+        any stay in stays { stay.0 == i or stay.1 == j }
+      }
+    }
+  }
+
+  claim result.keeps_untouched_documents(before, after)
+  claim result.keeps_binaries_apart(before, after)
+  claim result.has_no_free_namesakes(before, after)
+
+  var pairing = Pairing.of(before, after, [])
   pairing.link_untouched_documents(before, after)
+  pairing.link_stays(before, after, stays)
 
   // Identical wordings are all paired first, so that a move can't be taken for a rewording.
   before_wordings = before.map(clause => clause.wording)
@@ -50,6 +81,21 @@ pub fn pair(before: [Clause], after: [Clause]) -> Pairing {
   pairing.link_similar(before, after, guesses)
   pairing.link_changed_binaries(before, after)
   pairing.link_replacements(before, after)
+  pairing
+}
+
+fn Pairing.of(before: [Clause], after: [Clause], pairs: [Guess]) -> Pairing {
+  claim result.fits(before.size, after.size)
+  claim if pairs.is_empty() {
+    every successor in result.successors { successor is none }
+  }
+
+  var pairing = Pairing {
+    successors: List.filled_by(before.size, _ => none),
+    predecessors: List.filled_by(after.size, _ => none),
+  }
+
+  for (i, j) in pairs { pairing.link(i, j) }
   pairing
 }
 
@@ -87,6 +133,23 @@ spec fn Pairing.only_has_identical(self, before: [Clause], after: [Clause]) -> B
   @fits(before.size, after.size) and every i, successor in @successors {
     if successor is some(j) { before[i].wording == after[j].wording }
   }
+}
+
+// Whether `now` has only gained pairs, and each of those has identical wording.
+spec fn gains_identical(was: Pairing, now: Pairing, before: [Clause], after: [Clause]) -> Bool {
+  keeps_pairs(was, now)
+    and now.fits(before.size, after.size)
+    and every i, successor in now.successors {
+      if successor is some(j) and was.successors[i] is none {
+        before[i].wording == after[j].wording
+      }
+    }
+}
+
+// Whether either of these clauses has a partner with its own wording.
+spec fn Pairing.has_twin(self, before: [Clause], after: [Clause], i: Size, j: Size) -> Bool {
+  (@successors[i] is some(k) and after[k].wording == before[i].wording)
+    or (@predecessors[j] is some(k) and before[k].wording == after[j].wording)
 }
 
 // Whether the document has the same clauses in both tenders, under the same numbers.
@@ -304,8 +367,8 @@ fn Reach.around(self, place: Place) -> Place? {
 // A wording that's repeated elsewhere may be the only one between its neighbors, as a heading that
 // every lot has. It's then a neighbor for the look-alikes beneath it.
 fn Pairing.link_lone_twins(edit self, before: [Clause], after: [Clause]) {
-  proved require @only_has_identical(before, after)
-  claim keeps_pairs(old self, self) and @only_has_identical(before, after)
+  proved require @fits(before.size, after.size)
+  claim gains_identical(old self, self, before, after)
 
   (around_before, around_after) = @neighbors_in_documents(before, after)
   for evidence in [Evidence.neighbors_and_document, Evidence.neighbors] {
@@ -314,8 +377,8 @@ fn Pairing.link_lone_twins(edit self, before: [Clause], after: [Clause]) {
 }
 
 fn Pairing.link_repeated_wordings(edit self, before: [Clause], after: [Clause], guesses: [Guess]) {
-  proved require @only_has_identical(before, after)
-  claim keeps_pairs(old self, self) and @only_has_identical(before, after)
+  proved require @fits(before.size, after.size)
+  claim gains_identical(old self, self, before, after)
 
   (around_before, around_after) = @assuming(guesses).neighbors_in_documents(before, after)
   for evidence in Evidence.all {
@@ -413,8 +476,8 @@ fn unless_binary(clause: Clause, side: Side) -> Side? {
 // Among files with the same bytes, one that's still there under its name hasn't moved, and a name
 // that has gone is the likeliest source of one that's new.
 fn Pairing.link_twin_binaries(edit self, before: [Clause], after: [Clause]) {
-  proved require @only_has_identical(before, after)
-  claim keeps_pairs(old self, self) and @only_has_identical(before, after)
+  proved require @fits(before.size, after.size)
+  claim gains_identical(old self, self, before, after)
 
   kept_names = document_names(before).intersection(document_names(after))
   @link_equal_keys(twin_keys(before, :before, kept_names), twin_keys(after, :after, kept_names))

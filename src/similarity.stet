@@ -48,6 +48,12 @@ pub fn alike(
   found.map(likeness => (likeness.earlier, likeness.later))
 }
 
+pub fn share_half(earlier: Clause, later: Clause) -> Bool {
+  var vocabulary = Vocabulary {}
+  words = vocabulary.words_of(earlier.wording)
+  percent_shared(words, vocabulary.words_of(later.wording)) >= min_percent
+}
+
 // Gives each word a number.
 type Vocabulary { numbers: Map<Text, Size> = Map() }
 

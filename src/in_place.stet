@@ -1,0 +1,327 @@
+// The one exception to identical wording being a move. Wording that passes from under one heading
+// to under another isn't a move if both clauses could instead be reworded where they stand, each
+// keeping half its words. Such a rewording is called a stay here.
+part of pairing
+
+// The position of each clause's heading, in the earlier tender and in the later one.
+pub data Headings { earlier: List<Size?>, later: List<Size?> }
+
+pub fn Headings.new(before: [Clause], after: [Clause]) -> Headings {
+  Headings { earlier: clauses.headings(before), later: clauses.headings(after) }
+}
+
+// Whether the one clause's heading became the other's.
+fn Pairing.keeps_heading(self, headings: Headings, i: Size, j: Size) -> Bool {
+  headings.earlier.get(i) is some(some(above))
+    and headings.later.get(j) is some(some(now_above))
+    and @successors.get(above) is some(some(successor))
+    and successor == now_above
+}
+
+fn Pairing.link_stays(edit self, before: [Clause], after: [Clause], stays: [Guess]) {
+  proved require @only_has_identical(before, after)
+  claim keeps_pairs(old self, self) and @keeps_binaries_apart(before, after)
+  claim every i, successor in @successors {
+    if successor is some(j) { before[i].wording == after[j].wording or stays.has((i, j)) }
+  }
+
+  for (i, j) in stays {
+    if not before[i].is_binary() and not after[j].is_binary() { @link(i, j) }
+  }
+}
+
+// ## Finding the stays
+
+fn find_stays(before: [Clause], after: [Clause], headings: Headings) -> List<Guess> {
+  (earlier, later) = (subclauses(headings.earlier), subclauses(headings.later))
+  if earlier.is_empty() or later.is_empty() { return [] }
+
+  // The headings are paired by themselves, or one that every lot has would go along with the
+  // wording.
+  outline = Pairing.of(
+    before,
+    after,
+    pairs_among(before, outline_of(before, earlier), after, outline_of(after, later), pair),
+  )
+
+  stays = needed_stays(outline.rewordings_beneath(before, earlier, after, later), before, after)
+  if stays.is_empty() { return stays }
+
+  // The clauses that aren't in question may yet show that it's those headings which changed places.
+  (losers, gainers) = (Set.of(stays.map(stay => stay.0)), Set.of(stays.map(stay => stay.1)))
+  others = pairs_among(
+    before,
+    positions(before).filter(i => not losers.has(i)),
+    after,
+    positions(after).filter(j => not gainers.has(j)),
+    pair_plainly,
+  )
+
+  Pairing.of(before, after, stays + others).upheld(stays, before, after, headings)
+}
+
+// The clauses that could be reworded under the headings that this pairs. `earlier` and `later` have
+// each heading's subclauses.
+fn Pairing.rewordings_beneath(
+  self,
+  before: [Clause],
+  earlier: Map<Size, List<Size>>,
+  after: [Clause],
+  later: Map<Size, List<Size>>,
+) -> List<Guess> {
+  in_both = wordings(before).intersection(wordings(after))
+  var found = List<Guess>()
+  for heading, was in earlier {
+    now = later.get(@successors[heading] else continue) else continue
+
+    // Most headings neither lose nor gain a wording that could have passed to or from another.
+    changed = growth(before, was, after, now)
+    if not changed.any((wording, more) => more != 0 and in_both.has(wording)) { continue }
+
+    for (i, j) in pairs_among(before, was, after, now, pair_plainly) {
+      if is_rewording(before[i], after[j]) { found.push((i, j)) }
+    }
+  }
+
+  found
+}
+
+// The stays that are still needed, without those whose headings this pairing has parted.
+fn Pairing.upheld(
+  self,
+  stays: [Guess],
+  before: [Clause],
+  after: [Clause],
+  headings: Headings,
+) -> List<Guess> {
+  needed_stays(stays.filter(((i, j)) => @keeps_heading(headings, i, j)), before, after)
+}
+
+fn is_rewording(earlier: Clause, later: Clause) -> Bool {
+  earlier.wording != later.wording and similarity.share_half(earlier, later)
+}
+
+// The clauses that are straight under each heading.
+fn subclauses(headings: [Size?]) -> Map<Size, List<Size>> {
+  var found = Map<Size, List<Size>>()
+  for at, heading in headings {
+    if heading is some(above) { found.get_or_insert(above, []).push(at) }
+  }
+
+  found
+}
+
+// The headings, and the documents' titles.
+fn outline_of(all: [Clause], under: Map<Size, List<Size>>) -> List<Size> {
+  positions(all).filter(at => under.has(at) or all[at].place.number.is_empty())
+}
+
+fn positions(all: [Clause]) -> List<Size> { List.filled_by(all.size, at => at) }
+
+fn wordings(all: [Clause]) -> Set<Str> { Set.of(all.map(clause => clause.wording[..])) }
+
+// How many more of the `later` clauses have each wording than of the `earlier` ones.
+fn growth(before: [Clause], earlier: [Size], after: [Clause], later: [Size]) -> Map<Str, Int> {
+  var more = Map<Str, Int>()
+  for i in earlier { more.get_or_insert(before[i].wording, 0) -= 1 }
+  for j in later { more.get_or_insert(after[j].wording, 0) += 1 }
+  more
+}
+
+// Pairs the `earlier` clauses with the `later` ones, as if there were no others.
+fn pairs_among(
+  before: [Clause],
+  earlier: [Size],
+  after: [Clause],
+  later: [Size],
+  pair_up: fn([Clause], [Clause]) -> Pairing,
+) -> List<Guess> {
+  var found = List<Guess>()
+  for at, successor in pair_up(earlier.map(i => before[i]), later.map(j => after[j])).successors {
+    if successor is some(to) { found.push((earlier[at], later[to])) }
+  }
+
+  found
+}
+
+fn pair_plainly(before: [Clause], after: [Clause]) -> Pairing { pair_around(before, after, []) }
+
+// ## Leaving real moves alone
+
+// The rewordings that would lose one wording and those that would gain it, and how many more
+// clauses have it after the amendment.
+type Traffic { growth: Int, losing: Set<Guess> = Set(), gaining: Set<Guess> = Set() }
+
+fn Traffic.is_excused(self) -> Bool { not @losing.is_empty() and not @gaining.is_empty() }
+
+// The rewordings that can't stand, since the clause at the wording's other end has none.
+fn Traffic.overruled(self) -> List<Guess> {
+  if @gaining.is_empty() and @losing.size + @growth > 0 { return @losing.keys() }
+  if @losing.is_empty() and @gaining.size - @growth > 0 { return @gaining.keys() }
+  []
+}
+
+// Keeps the rewordings that a wording passes between. A clause that has really moved can't be part
+// of one, so overruling one may overrule the next, all along a chain.
+fn needed_stays(rewordings: [Guess], before: [Clause], after: [Clause]) -> List<Guess> {
+  if rewordings.is_empty() { return [] }
+  var traffic = Map<Str, Traffic>()
+  for wording, more in growth(before, positions(before), after, positions(after)) {
+    traffic[wording] = Traffic { growth: more }
+  }
+
+  for (i, j) in rewordings {
+    traffic[before[i].wording].losing.add((i, j))
+    traffic[after[j].wording].gaining.add((i, j))
+  }
+
+  var unsettled = traffic.keys()
+  while unsettled.pop() is some(wording) {
+    for (i, j) in traffic[wording].overruled() {
+      traffic[before[i].wording].losing.swap_remove((i, j))
+      traffic[after[j].wording].gaining.swap_remove((i, j))
+      unsettled.append([before[i].wording[..], after[j].wording[..]])
+    }
+  }
+
+  rewordings.filter(((i, j)) => {
+    (lost, gained) = (traffic[before[i].wording], traffic[after[j].wording])
+    lost.losing.has((i, j)) and (lost.is_excused() or gained.is_excused())
+  })
+}
+
+// ## Checking that the exception goes no further
+
+pub spec fn Pairing.has_stay(
+  self,
+  before: [Clause],
+  after: [Clause],
+  headings: Headings,
+  i: Size,
+  j: Size,
+) -> Bool {
+  i < before.size
+    and j < after.size
+    and @fits(before.size, after.size)
+    and @successors[i] == j
+    and before[i].wording != after[j].wording
+    and (if similarity.share_half(before[i], after[j]) returns is_alike { is_alike })
+    and headings.earlier.get(i) is some(some(above))
+    and headings.later.get(j) is some(some(now_above))
+    and above < before.size
+    and @successors[above] == now_above
+}
+
+// Whether one stay loses the wording, and one under another heading gains it.
+pub spec fn Pairing.passes_between_stays(
+  self,
+  before: [Clause],
+  after: [Clause],
+  headings: Headings,
+  wording: Str,
+) -> Bool {
+  any from, earlier in before {
+    earlier.wording == wording
+      and @successors[from] is some(now)
+      and @has_stay(before, after, headings, from, now)
+      and any to, later in after {
+        later.wording == wording
+          and @predecessors[to] is some(was)
+          and @has_stay(before, after, headings, was, to)
+          and headings.earlier[from] != headings.earlier[was]
+      }
+  }
+}
+
+spec fn Pairing.is_excepted(
+  self,
+  before: [Clause],
+  after: [Clause],
+  headings: Headings,
+  i: Size,
+  j: Size,
+) -> Bool {
+  @passes_between_stays(before, after, headings, before[i].wording)
+    and ((@successors[i] is some(now) and @has_stay(before, after, headings, i, now))
+      or (@predecessors[j] is some(was) and @has_stay(before, after, headings, was, j)))
+}
+
+fn Pairing.are_stays(
+  self,
+  stays: [Guess],
+  before: [Clause],
+  after: [Clause],
+  headings: Headings,
+) -> Bool {
+  proved require @fits(before.size, after.size)
+  claim if result {
+    every stay in stays { @has_stay(before, after, headings, stay.0, stay.1) }
+  }
+
+  for at, (i, j) in stays {
+    invariant every stay in stays[..at] { @has_stay(before, after, headings, stay.0, stay.1) }
+
+    if @successors[i] != j or not @keeps_heading(headings, i, j) { return false }
+    if not is_rewording(before[i], after[j]) { return false }
+  }
+
+  true
+}
+
+// Whether each wording that's both lost and gained passes between two of the stays.
+fn Pairing.is_excused_by(
+  self,
+  stays: [Guess],
+  before: [Clause],
+  after: [Clause],
+  headings: Headings,
+) -> Bool {
+  proved require @fits(before.size, after.size)
+  proved require every stay in stays { @has_stay(before, after, headings, stay.0, stay.1) }
+  claim if result {
+    every i, earlier in before {
+      every j, later in after {
+        if earlier.wording == later.wording and not @has_twin(before, after, i, j) {
+          @passes_between_stays(before, after, headings, earlier.wording)
+        }
+      }
+    }
+  }
+
+  losing = Map.of(stays, stay => (before[stay.0].wording, stay))
+  gaining = Map.of(stays, stay => (after[stay.1].wording, stay))
+  gained = unmatched(after, @predecessors, before)
+  lost = unmatched(before, @successors, after).keys()
+  for at, wording in lost {
+    invariant every done in lost[..at] {
+      if gained.has(done) { @passes_between_stays(before, after, headings, done) }
+    }
+
+    if not gained.has(wording) { continue }
+    (some(from), some(to)) = (losing.get(wording), gaining.get(wording)) else return false
+    if headings.earlier[from.0] == headings.earlier[to.0] { return false }
+
+    prove @has_stay(before, after, headings, from.0, from.1) and before[from.0].wording == wording
+    prove @has_stay(before, after, headings, to.0, to.1) and after[to.1].wording == wording
+    prove @predecessors[to.1] == to.0
+    prove @passes_between_stays(before, after, headings, wording)
+  }
+
+  true
+}
+
+// The wordings of the clauses that have no partner with the same wording.
+fn unmatched(all: [Clause], partners: [Size?], others: [Clause]) -> Set<Text> {
+  claim every at, clause in all {
+    result.has(clause.wording) or (partners[at] is some(k) and others[k].wording == clause.wording)
+  }
+
+  var found = Set<Text>()
+  for at, clause in all {
+    if not (partners[at] is some(k) and others[k].wording == clause.wording) {
+      found.add(clause.wording)
+    }
+  }
+
+  found
+}
