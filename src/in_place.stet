@@ -258,9 +258,7 @@ fn Pairing.are_stays(
     every stay in stays { @has_stay(before, after, headings, stay.0, stay.1) }
   }
 
-  for at, (i, j) in stays {
-    invariant every stay in stays[..at] { @has_stay(before, after, headings, stay.0, stay.1) }
-
+  for (i, j) in stays {
     if @successors[i] != j or not @keeps_heading(headings, i, j) { return false }
     if not is_rewording(before[i], after[j]) { return false }
   }
