@@ -119,5 +119,21 @@ def try_large_tender():
     assert entries("ann") == []
 
 
+# Each of 10,000 guarantees becomes what the next section's was, in an amendment that's saved as UTF-16.
+def try_long_chain():
+    config.write_text(config.read_text().replace('"large": "T-900"', '"chain": "T-901"'))
+    (bid / "answers.csv").write_text("tender,amendment,document,clause,answer,writer\nchain,0,spec.txt,,All,ann")
+    sections = [f"{1 + n // 100}.{n % 100 + 1}" for n in range(10_000)]
+    for amendment, encoding in enumerate(["utf-8", "utf-16"]):
+        folder = pathlib.Path(f"demo/tenders/T-901/{amendment}")
+        folder.mkdir(parents=True)
+        lines = [f"{at} Trade{n}.\n{at}.1 The guarantee is {n + amendment} years." for n, at in enumerate(sections)]
+        (folder / "spec.txt").write_text("\n".join(lines), encoding=encoding)
+        assert check_once() == 0
+
+    assert entries("ann") == [f"Reworded: spec.txt {at}.1" for at in sections]
+
+
 try_demo()
 try_large_tender()
+try_long_chain()
