@@ -72,8 +72,8 @@ Amendments
 - A change that's made without raising the number is a reissue, named 2r1, 2r2 and so on.
 - So is a return to an amendment's earlier text, even if it came from a stale cache.
 - A notice with a lower number than one already recorded is ignored, and logged.
-- A history keeps what it recorded. If it misread a wrapped line, its next amendment may show the
-  correction once.
+- A history keeps what it recorded. If it misread a wrapped line, or whether a file is text, its next
+  amendment may show the correction once.
 
 Lists
 - A change stays on a list until its row is updated, and goes with an answer that's handed to another

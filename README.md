@@ -176,7 +176,8 @@ Who hears of what
   later one, or else is unassigned, once. Which earlier changes a row settles is only tested.
 - A writer's list goes back to the amendment of each of their rows, even one that's NOT WATCHED.
 - These proofs end at one tender's entries. Reading the table, picking out a tender's rows,
-  marking a row NOT WATCHED, new closing dates and printing the lists are only tested.
+  marking a row NOT WATCHED, new closing dates, the warning, the lines under a row's advice and printing
+  the lists are only tested.
 
 Timing
 - The interval that's worked out for a tender is between a minute and an hour, and never grows as
