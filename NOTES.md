@@ -27,7 +27,8 @@
     renamed or the section has no heading.
 12. Following my list's advice never drops a clause that I answer, or clears a change that my list
     didn't name.
-13. A list never looks current when its tender's last check failed, so long as the disk lets it be saved.
+13. A list never looks current when its tender's last check failed, so long as the disk lets the
+    watcher sync its folders and save the list.
 14. A clause that's reworded where it stands reaches its own writer, within README.md's limits.
 
 ## Other rules

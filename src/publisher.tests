@@ -1,5 +1,7 @@
 import io
 import system { FakeDisk }
+import ./history
+import ./samples
 
 with Fs, Disk, FileInfo, FileControl = FakeDisk.new()
 
@@ -27,4 +29,16 @@ test "every list that can be saved is, whichever others can't" (blocked: List<Re
   for reader in Reader.all {
     expect blocked.has(reader) or io.exists("bid/lists/{reader.file_name}")
   }
+}
+
+test "a list doesn't go on looking current once the folder of histories has gone" {
+  files = Folder.open("bid")
+  io.save("bid/answers.csv", answer_table)
+  files.save_history("school", history.start(samples.amendment(0, "1 Scope"), Moment.epoch()))
+  var publishing = Publisher.start(files, ["school"])
+  expect publishing.publish(files, Set.of([Text("school")]))
+
+  io.remove_tree("bid/saved")
+  expect publishing.publish(files, Set())
+  expect io.read_text("bid/lists/ann.txt").ends_with("== school: not downloaded yet ==\n")
 }
