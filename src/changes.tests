@@ -363,6 +363,20 @@ test "a clause that's like others stays in its own section, whatever else is rew
       .map(story => (story.was?.place, some(story.now.place)))
 }
 
+test "a date that now reads as the next one does doesn't take a heading to another lot" {
+  found = routes(
+    [
+      ("a", "1 Roof, 1.1 General, 1.2 Finish it by 1 May, 2 Walls"),
+      ("b", "1 Roof, 1.1 General, 1.2 Finish it by 1 June, 2 Walls, 2.1 Finish it by 8 May"),
+    ],
+    [
+      ("a", "1 Site, 2 Roof, 2.1 General, 2.2 Finish it by 8 June, 3 Outer walls"),
+      ("b", "1 Roof, 1.1 General, 1.2 Finish it by 8 May, 2 Outer walls, 2.1 Finish it by 8 May"),
+    ],
+  )
+  expect found == [">a1", "a1>a2", "a1.1>a2.1", "a1.2>a2.2", "a2>a3", "b1.2>b1.2", "b2>b2"]
+}
+
 // ## Figures that pass from under one heading to under another
 
 test "figures stay in their sections when the headings are reworded, or are numbered 1.0" {
