@@ -350,10 +350,7 @@ fn Lot.stories(self, lot: Int, shares_headings: Bool) -> List<Story> {
   stories
 }
 
-test "a clause that's like others stays in its own section, whatever else is reworded" (
-  lots: Lots,
-  share_headings: Bool,
-) {
+fn expect_own_stories(lots: [Lot], share_headings: Bool) {
   stories =
     List.filled_by(lots.size, lot => lots[lot].stories(lot, share_headings)).flat_map(all => all)
   found = compare(stories.filter_map(story => story.was), stories.map(story => story.now))
@@ -361,6 +358,13 @@ test "a clause that's like others stays in its own section, whatever else is rew
     == stories
       .filter(story => story.was != story.now)
       .map(story => (story.was?.place, some(story.now.place)))
+}
+
+test "a clause that's like others stays in its own section, whatever else is reworded" (
+  lots: Lots,
+  share_headings: Bool,
+) {
+  expect_own_stories(lots, share_headings)
 }
 
 test "a date that now reads as the next one does doesn't take a heading to another lot" {
@@ -375,6 +379,25 @@ test "a date that now reads as the next one does doesn't take a heading to anoth
     ],
   )
   expect found == [">a1", "a1>a2", "a1.1>a2.1", "a1.2>a2.2", "a2>a3", "b1.2>b1.2", "b2>b2"]
+}
+
+test "a date that's left alone isn't taken for others that now read as it does" {
+  reworded = Trade {
+    follows_new_section: false,
+    heading: :reworded,
+    insurance: :reworded,
+    testing: :reworded,
+    due: (Day { day: 1, month: 1 }, Day { day: 1, month: 2 }),
+  }
+
+  kept = Trade { ..reworded, heading: :kept, insurance: :kept, testing: :kept }
+  (may, june) = (Day { day: 1, month: 1 }, Day { day: 1, month: 2 })
+  first = [Trade { ..reworded, heading: :kept }, Trade { ..reworded, due: (june, june) }]
+  second = [Trade { ..kept, due: (may, Day { day: 2, month: 1 }) }, reworded]
+  expect_own_stories(
+    [Lot { title: none, trades: first }, Lot { title: none, trades: second }],
+    true,
+  )
 }
 
 // ## Figures that pass from under one heading to under another

@@ -44,7 +44,7 @@ fn find_stays(before: [Clause], after: [Clause], headings: Headings) -> List<Gue
     pairs_among(before, outline_of(before, earlier), after, outline_of(after, later), pair),
   )
 
-  stays = needed_stays(outline.rewordings_beneath(before, earlier, after, later), before, after)
+  stays = without_moves(outline.rewordings_beneath(before, earlier, after, later), before, after)
   if stays.is_empty() { return stays }
 
   // The clauses that aren't in question may yet show that it's those headings which changed places.
@@ -60,8 +60,8 @@ fn find_stays(before: [Clause], after: [Clause], headings: Headings) -> List<Gue
   Pairing.of(before, after, stays + others).upheld(stays, before, after, headings)
 }
 
-// The clauses that could be reworded under the headings that this pairs. `earlier` and `later` have
-// each heading's subclauses.
+// The clauses that could be reworded under the headings that this pairs, and whose old or new
+// wording could instead be taken for a move. `earlier` and `later` have each heading's subclauses.
 fn Pairing.rewordings_beneath(
   self,
   before: [Clause],
@@ -79,14 +79,15 @@ fn Pairing.rewordings_beneath(
     if not changed.any((wording, more) => more != 0 and in_both.has(wording)) { continue }
 
     for (i, j) in pairs_among(before, was, after, now, pair_plainly) {
-      if is_rewording(before[i], after[j]) { found.push((i, j)) }
+      is_in_question = in_both.has(before[i].wording) or in_both.has(after[j].wording)
+      if is_in_question and is_rewording(before[i], after[j]) { found.push((i, j)) }
     }
   }
 
   found
 }
 
-// The stays that are still needed, without those whose headings this pairing has parted.
+// The stays that are left without those whose headings this pairing has parted.
 fn Pairing.upheld(
   self,
   stays: [Guess],
@@ -94,7 +95,7 @@ fn Pairing.upheld(
   after: [Clause],
   headings: Headings,
 ) -> List<Guess> {
-  needed_stays(stays.filter(((i, j)) => @keeps_heading(headings, i, j)), before, after)
+  without_moves(stays.filter(((i, j)) => @keeps_heading(headings, i, j)), before, after)
 }
 
 fn is_rewording(earlier: Clause, later: Clause) -> Bool {
@@ -152,8 +153,6 @@ fn pair_plainly(before: [Clause], after: [Clause]) -> Pairing { pair_around(befo
 // clauses have it after the amendment.
 type Traffic { growth: Int, losing: Set<Guess> = Set(), gaining: Set<Guess> = Set() }
 
-fn Traffic.is_excused(self) -> Bool { not @losing.is_empty() and not @gaining.is_empty() }
-
 // The rewordings that can't stand, since the clause at the wording's other end has none.
 fn Traffic.overruled(self) -> List<Guess> {
   if @gaining.is_empty() and @losing.size + @growth > 0 { return @losing.keys() }
@@ -161,9 +160,9 @@ fn Traffic.overruled(self) -> List<Guess> {
   []
 }
 
-// Keeps the rewordings that a wording passes between. A clause that has really moved can't be part
-// of one, so overruling one may overrule the next, all along a chain.
-fn needed_stays(rewordings: [Guess], before: [Clause], after: [Clause]) -> List<Guess> {
+// A clause that has really moved can't be part of a stay, so overruling one rewording may overrule
+// the next, all along a chain.
+fn without_moves(rewordings: [Guess], before: [Clause], after: [Clause]) -> List<Guess> {
   if rewordings.is_empty() { return [] }
   var traffic = Map<Str, Traffic>()
   for wording, more in growth(before, positions(before), after, positions(after)) {
@@ -184,10 +183,7 @@ fn needed_stays(rewordings: [Guess], before: [Clause], after: [Clause]) -> List<
     }
   }
 
-  rewordings.filter(((i, j)) => {
-    (lost, gained) = (traffic[before[i].wording], traffic[after[j].wording])
-    lost.losing.has((i, j)) and (lost.is_excused() or gained.is_excused())
-  })
+  rewordings.filter(((i, j)) => traffic[before[i].wording].losing.has((i, j)))
 }
 
 // ## Checking that the exception goes no further
