@@ -204,4 +204,5 @@ document can mislead them.
   failing disk and a second watcher. These run the whole program in a simulation.
 - That a list has its warning exactly when the last check failed, in the same way, with two portals that
   misbehave at random and a watcher that's restarted.
-- A tender of 20,000 clauses with 5,000 answers. Rewording every clause takes about 5 s and 200 MB.
+- A tender of 20,000 clauses with 5,000 answers. Rewording every clause takes about 5 s and 200 MB, or
+  10 s if some wording also passes between headings.
