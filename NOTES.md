@@ -1,14 +1,13 @@
 # Notes
 
 ## Open questions
-- **Is an unnumbered heading or a page's footer part of the clause above?** It's read that way. So
-  adding 1.2 just above "PART B" reports 1.1 as reworded, and may give a short 1.1's row to 1.2. The
-  owner will ask about this separately.
-- **Is a document's title a heading?** It isn't taken for one. So if clause 1 of one lot now reads as
-  clause 1 of another did, that's still "Only moved".
-- **Has a document been renamed if a new one takes both its name and its title?** Not unless the
-  renamed one has that title too. Otherwise the title is a clause that still stands, so the row keeps
-  the old name, and is told to add a row for each section that left.
+- **Does a row for 2 cover the unnumbered heading "above 2"?** It doesn't, just as a row for 2.1 doesn't
+  cover "above 2.1". Only a row for the part or the document does. The same goes for "above Schedule A".
+- **Is a sentence that ends most pages a footer?** It's taken for one, since nothing tells them apart.
+  So it counts once, and adding it to the foot of one more page isn't reported. A whole numbered clause,
+  such as "1.3 Clean up.", and the label in "Lot 2" are never set aside, since that would hide changes.
+- **Does a bare number reach a part that's added later?** It doesn't. What it covers is decided at the
+  row's own amendment, so the new part's clause is unassigned.
 
 ## Rules that must always hold
 1. A sign-in page, a partial download or half an amendment is never taken for an amended tender.
@@ -30,8 +29,27 @@
 13. A list never looks current when its tender's last check failed, so long as the disk lets the
     watcher sync its folders and save the list.
 14. A clause that's reworded where it stands reaches its own writer, within README.md's limits.
+15. Where the pages break never changes what's reported, within README.md's limits.
+16. Setting layout aside hides no change but a page number's.
+17. My row for the body, or a named part, never hears of another part's clause just for having its number.
 
 ## Other rules
+Layout
+- "Page 3" may also be "PAGE 3", but not "page 3", which a sentence can wrap to. Alone on a line, it
+  counts as a page break for a heading that follows, but only form feeds divide the pages.
+- A lone page number is any word of digits in the line. A blank page uses up a number, and a page
+  whose running line has no number still counts.
+- A running line is only set aside where it's first or last. A line that's both counts once.
+- A form feed is never a blank line. Blank lines beside it stay, unless they're beside a line that's
+  set aside.
+- In the contents, "several" is two or more, and "…" is several dots.
+- A heading's number is written as a clause's is, such as 2, 2. or 2.1, but may be longer. A Roman
+  numeral is in capitals, and only labels a part. "Only capitals" allows digits and punctuation beside
+  them. A hyphen that joins the label to a digit or a small letter, as in "A-1", isn't a dash.
+- A colon also leads through forms that are listed with a comma or a semicolon after each.
+- Closing punctuation is one of `. , ; : ? !`, even inside a last bracket or quotation mark.
+- No unnumbered heading comes before a document's first clause or part.
+
 Clauses
 - A clause begins at a line that starts with a number such as 3, 3. or 3.2.1, unless that looks like
   a wrapped sentence, a date or a page number. Items such as (a) are part of their clause.
@@ -46,7 +64,10 @@ Clauses
   number.
 - Spacing, line breaks and the encoding aren't wording. Case, punctuation and a renumbered
   cross-reference are.
-- Text before the first clause is compared as one clause, under the document's name.
+- Text before the first clause is compared as one clause, under the document's name. It isn't a heading,
+  and nor is an unnumbered one. So if clause 1 of one document now reads as clause 1 of another did,
+  that's "Only moved".
+- A part whose first number is below 2 starts the numbers again, and is read as a document would be.
 - A file that isn't text, such as a PDF, is only reported as changed, to rows for the whole file.
   Identical bytes under a new name are only moved. Otherwise it's compared only with the file of its
   own name, so one with a new name and new bytes is added, and the old one is removed.
@@ -57,6 +78,9 @@ Clauses
   numbers and their documents' names.
 - So when two headings swap, the "General" under each is reported as moved, though each number keeps
   its wording.
+- Parts that read alike, and headings with no wording, go with most of the clauses beneath them. So does
+  a part that's retitled beside a new one.
+- A part or an unnumbered heading is only replaced where it stands by another of its own kind.
 - If a document uses a number twice, a row with that number covers both clauses, and is given the new
   number of the first.
 - Two clauses share half of their words if those that both have are half of all that each has, on
@@ -73,8 +97,8 @@ Amendments
 - A change that's made without raising the number is a reissue, named 2r1, 2r2 and so on.
 - So is a return to an amendment's earlier text, even if it came from a stale cache.
 - A notice with a lower number than one already recorded is ignored, and logged.
-- A history keeps what it recorded. If it misread a wrapped line, or whether a file is text, its next
-  amendment may show the correction once.
+- A history keeps what it recorded. If it misread a wrapped line, the layout, or whether a file is text,
+  its next amendment may show the correction once. Until then, rows go by the names that it recorded.
 
 Lists
 - A change stays on a list until its row is updated, and goes with an answer that's handed to another
@@ -91,6 +115,13 @@ Lists
   and what arrives beneath them. A row for a whole document also hears of what arrives under the name
   that's written in it, but only while it's given no other. So it follows a document that's renamed,
   and a new one that takes the name is unassigned.
+- A document that's renamed while a new one takes its name and its title isn't followed, unless it
+  still has that title too. The row keeps the old name, and is told to add one for each section that left.
+- Clauses of one part stand beneath that part, if they share no number. So does a lone clause 3, for a
+  row that named a part.
+- A bare number that's in several parts is followed in each. The row is given the first name that's
+  left, and told to add a row for each of the others.
+- A row may name an unnumbered heading, as in "above 2.1". Lists quote a row's clause as it's written.
 - What arrives under a row's name never changes that name: a new heading 3.1 doesn't make it 3.
 - From the amendment that removes its own clause, a row is one for a section with no heading, under
   the number that its clause last had.
