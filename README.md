@@ -6,8 +6,9 @@ portal at once, and checks a tender hourly at first, and every minute as it's ab
 
     tender-watch FOLDER          # watches until it's stopped, which is safe at any time
     tender-watch FOLDER --once   # checks each tender once, and exits with 1 if any isn't up to date
+    tender-watch --outline FILE  # prints a document's clauses, to show what to put in a row
 
-It exits with 2 if it can't start. Problems with a portal go to standard error.
+It exits with 2 if it can't start, or can't read that file. Problems with a portal go to standard error.
 
 ## Try it
 `stet build` writes the program to tmp/main. The demo's portal needs Python.

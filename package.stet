@@ -3,7 +3,7 @@ stet 55 sha384:26ddffcae810c9e652173bd82c143449b901fbec22662ef3d37be99e9c436ea6b
 // All that this program may access. If its code needs more, stet check says what to add.
 limits src/main.stet
   may connect to config
-  may read $1/config.json, $1/answers.csv
+  may read $1/config.json, $1/answers.csv, $--outline
   may edit $1/saved, $1/lists
   only src/portal may use settings.Secret.expose, web.allow_credential_headers
   only src/folder may use files except files.read

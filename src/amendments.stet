@@ -35,6 +35,9 @@ pub fn verify(listing: Listing, body: [u8]) -> Document? {
   claim (result is not none) == is_listed(listing, body)
   claim if result is some(document) { document.listing == listing }
 
+  // The watcher reads a document just as the outline does.
+  claim if result is some(document) { document.clauses == clauses_of(listing.name, body) }
+
   // A text's clauses are split from the very bytes that were checked.
   claim if result is some(document) and plain_text.is_text(listing.name, body) {
     plain_text.decode(listing.name, body) is some(text)
@@ -50,11 +53,12 @@ pub fn verify(listing: Listing, body: [u8]) -> Document? {
 
   checksum = codec.hex(sha256.sha256(body))
   if body.size != listing.size or checksum != listing.sha256.lower_ascii() { return none }
-  if plain_text.decode(listing.name, body) is some(text) {
-    return Document { listing, clauses: clauses.split(listing.name, text) }
-  }
+  Document { listing, clauses: clauses_of(listing.name, body) }
+}
 
-  Document { listing, clauses: [clauses.binary(listing.name, checksum)] }
+pub fn clauses_of(name: Str, body: [u8]) -> List<Clause> {
+  if plain_text.decode(name, body) is some(text) { return clauses.split(name, text) }
+  [clauses.binary(name, codec.hex(sha256.sha256(body)))]
 }
 
 // A notice that the portal calls complete, with every document that it lists.

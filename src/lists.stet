@@ -1,11 +1,11 @@
-// Writes each writer's list as text.
+// Writes each writer's list, and a document's outline, as text.
 import diff
 import printf
 import time
 import ./answers { Row }
 import ./briefs { Advice, Brief }
 import ./changes { Change }
-import ./clauses { Place }
+import ./clauses { Clause, Place }
 import ./history { Revision }
 import ./trails { ChangeId }
 
@@ -66,6 +66,15 @@ pub fn write_all(tenders: [Tender], rows: [Row]) -> Map<Text, Text> {
   for writer, page in pages { files["{writer}.txt"] = page.text }
   files[unassigned_file] = unassigned.text
   files
+}
+
+pub fn outline(all: [Clause]) -> Text {
+  var page = Page { text: "" }
+  for clause in all {
+    page.add_line("{name_of(clause.place)}: {clause.wording}".trim_end())
+  }
+
+  page.text
 }
 
 type Page { text: Text }

@@ -215,6 +215,52 @@ test "a table that's wrong is refused" {
   })
 }
 
+// ## The outline
+
+fn expect_outline(path: Str, body: [u8], expected: Str) {
+  scenarios.run(main, autostart: false, files: [(path, body)], () => {
+    expect run_command("--outline {path}") == CommandResult { stdout: expected }
+  })
+}
+
+test "the outline has each clause as a list would show it, under the file's own name" {
+  expect_outline(
+    "T-104/spec.txt",
+    "Roof\n\n2.1 Lay clay\ntiles.\n\n2.2\n\n2.1 Fix\u{1b} it.",
+    """
+      spec.txt: Roof
+      spec.txt 2.1: Lay clay tiles.
+      spec.txt 2.2:
+      spec.txt 2.1 (use 2 of that number): Fix\u{fffd} it.
+
+      """,
+  )
+}
+
+test "the outline reads other encodings, and files that aren't text, as the watcher does" {
+  checksum = samples.listing("roof.pdf", "1 Roof").sha256
+  (path, body, expected) = each(
+    ("spec.txt", concat(["1 Pay ", [0xa3], "6"]), "spec.txt 1: Pay £6\n"),
+    ("roof.pdf", concat(["1 Roof"]), "roof.pdf: (not plain text; SHA-256 {checksum})\n"),
+    ("empty.txt", concat([""]), ""),
+  )
+  expect_outline(path, body, expected)
+}
+
+test "an outline is refused if its file can't be read, or it's asked for along with watching" {
+  with_portals(() => {
+    (arguments, message) = each(
+      ("--outline missing.txt", "missing.txt"),
+      ("--outline bid", "bid"),
+      ("--outline bid/answers.csv bid", "either FOLDER or --outline"),
+      ("--outline bid/answers.csv --once", "--once can't be used"),
+      ("--once", "either FOLDER or --outline"),
+    )
+    run = run_command(arguments)
+    expect run.exit_code == 2 and run.stdout == "" and run.stderr.contains(message)
+  })
+}
+
 // ## Who hears of what
 
 // Has the watcher record the school's first issue, and then one amendment.
