@@ -1,6 +1,7 @@
 // Splits a document's text into its numbered clauses.
 import time
 import unicode
+import ./pages
 
 // Where a clause stands in a tender. `number` is empty for whatever comes before a document's first
 // clause. `occurrence` tells apart the clauses of a document that uses a number more than once.
@@ -67,17 +68,18 @@ type NumberedLine {
 const max_part_digits = 3  // A longer number is a year or an amount.
 const punctuation = ascii_set(".,;:)")
 
-// Every word of the text ends up in a clause, so a misread number can't hide a change.
+// Every word but a page number ends up in a clause, so a misread number can't hide a change.
 pub fn split(document: Str, text: Str) -> List<Clause> {
   claim have_own_places(result)
   claim every clause in result { clause.place.document == document }
 
   normalized = unicode.nfc(text.trim_prefix("\u{feff}"))
-  lines = lines_of(normalized).map(line => unicode.words(line).join(" "))
+  unpaged = pages.set_aside(normalized)
+  lines = unpaged.lines.map(line => line.text)
   starts = Map.of(clause_starts(lines), start => (start.position, start))
 
   var found = List<Clause>(), occurrences = Map<Text, Int>()
-  var current = Clause { place: Place { document, number: "" }, wording: "" }
+  var current = Clause { place: Place { document, number: "" }, wording: unpaged.running.join(" ") }
   for position, line in lines {
     invariant have_own_places(found)
     invariant every clause in found { clause.place != current.place }
@@ -98,16 +100,6 @@ pub fn split(document: Str, text: Str) -> List<Clause> {
   found.push(current)
   found.retain(clause => not clause.place.number.is_empty() or not clause.wording.is_empty())
   found
-}
-
-// A page break that's beside a line feed doesn't make a blank line, since a sentence may run over
-// it.
-fn lines_of(text: Str) -> List<Str> {
-  text.lines().flat_map(line => unicode.split_where(unicode.trim(line), is_line_break))
-}
-
-fn is_line_break(c: Char) -> Bool {
-  c is '\r' | '\u{b}' | '\u{c}' | '\u{85}' | '\u{2028}' | '\u{2029}'
 }
 
 // Whether the place is before the document's first clause, or has been given out already.

@@ -113,7 +113,7 @@ test "no word is lost, and no two clauses share a place" (pieces: List<Piece>) {
 }
 
 test "every kind of line break divides a text alike" (pieces: List<Piece>) {
-  line_break = each("\r\n", "\r\r\n", "\r", "\u{b}", "\u{c}", "\u{85}", "\u{2028}", "\u{2029}")
+  line_break = each("\r\n", "\r\r\n", "\r", "\u{b}", "\u{85}", "\u{2028}", "\u{2029}")
   text = pieces.map(piece => piece.text).join("")
   expect outline(text.replace("\n", line_break)) == outline(text)
 }
@@ -273,4 +273,35 @@ test "a clause's heading is the nearest above it whose number begins its own" {
   all = numbers.map(number => Clause { place: Place { document: "a", number }, wording: "" })
     + [Clause { place: Place { document: "b", number: "1.2" }, wording: "" }]
   expect headings(all) == [none, none, 1, 2, 1, none, none, 6, 6, none, none, 10, none]
+}
+
+// ## Pages
+
+test "headers and footers come once before the first clause, and a sentence runs on past them" {
+  header = "Hillside School\nInvitation to tender\n\n"
+  text = "{header}New roof\n\n1 Scope\n\n1.1 Replace the roof.\n\n1.2 Answer each query within\n\n"
+    + "T-104 Rev A    Page 1 of 3\n\u{c}{header}10 Working Days of receiving it.\n\n2 Roof\n\n"
+    + "2.1 Lay clay tiles.\n\nT-104 Rev A    Page 2 of 3\n\u{c}{header}"
+    + "2.2 Fix the gutters as shown on page 3\n\nT-104 Rev A    Page 3 of 3\n\u{c}"
+  expect outline(text) == [
+    "|Hillside School Invitation to tender T-104 Rev A New roof",
+    "1|Scope",
+    "1.1|Replace the roof.",
+    "1.2|Answer each query within 10 Working Days of receiving it.",
+    "2|Roof",
+    "2.1|Lay clay tiles.",
+    "2.2|Fix the gutters as shown on page 3",
+  ]
+}
+
+test "lone page numbers go, but not a figure above one or a sentence that ends half the pages" {
+  text =
+    "1.1 Tile the hall.\nThe rate is fixed.\n\n7\n\u{c}1.2 Tile the gym.\nThe rate is fixed.\n\n"
+      + "8\n\u{c}1.3 The number of spare tiles is:\n250\n\n9\n\u{c}1.4 Clean up.\n\n10\n"
+  expect outline(text) == [
+    "1.1|Tile the hall. The rate is fixed.",
+    "1.2|Tile the gym. The rate is fixed.",
+    "1.3|The number of spare tiles is: 250",
+    "1.4|Clean up.",
+  ]
 }

@@ -417,6 +417,37 @@ test "a new drawing that's saved as text isn't passed off as one that was withdr
   })
 }
 
+// ## Tenders as buyers lay them out
+
+fn paged(bodies: [Str], footer: Str) -> Text {
+  List
+    .filled_by(bodies.size, at => {
+      "Hillside School\nInvitation to tender\n\n{bodies[at]}\n\n{footer}    Page {at + 1} of {bodies.size}\n\u{c}"
+    })
+    .join("")
+}
+
+test "moving the page breaks changes nothing, and a new footer is one change" {
+  three_pages: [Str] = [
+    "New roof\n\n1 Scope\n\n1.1 Replace the roof.\n\n1.2 Answer each query within",
+    "10 Working Days of receiving it.\n\n2 Roof\n\n2.1 Lay clay tiles.",
+    "2.2 Fix the gutters as shown on page 3",
+  ]
+  four_pages: [Str] = [
+    "New roof\n\n1 Scope",
+    "1.1 Replace the roof.\n\n1.2 Answer each query within\n10 Working Days of receiving it.",
+    "2 Roof\n\n2.1 Lay clay",
+    "tiles.\n\n2.2 Fix the gutters as shown on page 3",
+  ]
+  issue = each("A", "B")
+  (before, after) = (paged(three_pages, "T-104 Rev A"), paged(four_pages, "T-104 Rev {issue}"))
+  rows: [Str] = ["school,0,spec.txt,1,Scope,ann", "school,0,spec.txt,2,Roof,bo"]
+  with_amended_school(rows, [("spec.txt", before)], [("spec.txt", after)], () => {
+    expect entries("ann").is_empty() and entries("bo").is_empty()
+    expect entries("_unassigned") == if issue == "A" { [] } else { ["Reworded: spec.txt"] }
+  })
+}
+
 // ## A watcher that keeps running
 
 // Publishes the first issue of a tender, which closes this long after the scene begins.

@@ -1,0 +1,174 @@
+// Sets aside a document's page numbers, headers and footers, so that its sentences run on.
+import unicode
+
+// `text` has one space between words, and `written` has the buyer's own spacing.
+pub data Line { text: Text, written: Str, page: Size }
+
+// `running` has each header and footer once, without its page number, in the order first met.
+pub data Unpaged { running: List<Text>, lines: List<Line> }
+
+pub fn set_aside(text: Str) -> Unpaged {
+  all = lines_of(text)
+  running = running_lines(all)
+  var lines = List<Line>(), is_in_margin = false
+  for position, line in take all {
+    if running.has(position) or is_page_label(line.text) {
+      while lines.last()?.text == "" { _ = lines.pop() }
+      is_in_margin = true
+    } else if not (is_in_margin and line.text.is_empty()) {
+      lines.push(line)
+      is_in_margin = false
+    }
+  }
+
+  in_order = running.keys().sorted().map(position => running[position])
+  Unpaged { running: Set.of(in_order).keys().filter(words => not words.is_empty()), lines }
+}
+
+// A form feed doesn't make a blank line, since a sentence may run over it.
+fn lines_of(text: Str) -> List<Line> {
+  var lines = List<Line>(), page = 0
+  for line in text.lines() {
+    pieces = line.split('\u{c}').list()
+    for at, piece in pieces {
+      if at > 0 { page += 1 }
+      trimmed = unicode.trim(piece)
+      if trimmed.is_empty() and pieces.size > 1 { continue }
+      for written in unicode.split_where(trimmed, is_line_break) {
+        lines.push(Line { text: unicode.words(written).join(" "), written, page })
+      }
+    }
+  }
+
+  lines
+}
+
+fn is_line_break(c: Char) -> Bool { c is '\r' | '\u{b}' | '\u{85}' | '\u{2028}' | '\u{2029}' }
+
+// ## Page numbers
+
+// A sentence can wrap so that "page 3" is alone on its line, so that isn't one.
+const label_words: [(Str, Str)] = [("Page ", " of "), ("PAGE ", " OF ")]
+
+// Whether the text is only "Page 3" or "Page 3 of 12".
+fn is_page_label(text: Str) -> Bool { after_label(text) == "" }
+
+// What follows the "Page 3" or "Page 3 of 12" that the text begins with.
+fn after_label(text: Str) -> Str? {
+  (page, of) = try label_words.first_where(((word, _)) => text.starts_with(word))
+  rest = try after_number(text[page.size..])
+  after_number(rest.strip_prefix(of) else "") else rest
+}
+
+fn after_number(text: Str) -> Str? {
+  (digits, rest) = unicode.split_prefix_where(text, c => c.is_digit())
+  if digits.is_empty() { none } else { rest }
+}
+
+// Returns none if the text has no "Page 3" in it.
+fn without_label(text: Str) -> Text? {
+  for (at, _) in unicode.char_indices(text) {
+    if after_label(text[at..]) is some(rest) {
+      return "{text[..at]} {rest}".words().list().join(" ")
+    }
+  }
+
+  none
+}
+
+// The numbers in the line that could be its page's, by their positions among its words.
+fn Line.lone_numbers(self) -> List<(Size, Int)> {
+  var found = List<(Size, Int)>()
+  for at, word in @text.words().list() {
+    if Int.of(word.parse_digits(10) else continue) is some(number) { found.push((at, number)) }
+  }
+
+  found
+}
+
+// How the line might read without a page number, if a lone one is `lead` ahead of its page.
+fn Line.readings(self, lead: Int?) -> Set<Text> {
+  if without_label(@text) is some(rest) { return Set.of([rest]) }
+
+  var readings = Set.of([@text])
+  matching = @lone_numbers().filter(((_, number)) => number - @page == lead)
+  for (at, _) in matching.first_items(1) + matching.last_items(1) {
+    var words = @text.words().list()
+    _ = words.remove(at)
+    readings.add(words.join(" "))
+  }
+
+  readings
+}
+
+// ## Running lines
+
+type Edge = top | bottom
+
+// Returns the positions of the running lines, each with its words apart from the page number.
+fn running_lines(lines: [Line]) -> Map<Size, Text> {
+  var pages = Map<Size, Deque<Size>>()
+  for position, line in lines {
+    if line.text.is_empty() { continue }
+    edit page = pages.get_or_insert(line.page, Deque())
+    if not is_page_label(line.text) { page.push_back(position) }
+  }
+
+  needed = max(pages.size / 2 + 1, 2)
+  var running = Map<Size, Text>()
+  loop {
+    known = running.size
+    for edge in Edge.all {
+      outermost =
+        pages.filter_map((_, page) => if edge is :top { page.first() } else { page.last() })
+      (words, positions) = shared_reading(lines, outermost, needed) else continue
+      for position in positions {
+        running[position] = words
+        edit page = pages[lines[position].page]
+        _ = if edge is :top { page.pop_front() } else { page.pop_back() }
+      }
+    }
+
+    if running.size == known { return running }
+  }
+}
+
+// What the most of the `outermost` lines read as, and which those are, if there are enough of them.
+fn shared_reading(lines: [Line], outermost: [Size], needed: Int) -> (Text, List<Size>)? {
+  candidates = outermost.filter(position => not is_whole_clause(lines[position].text))
+  if candidates.size < needed { return none }
+
+  var leads = Map<Int, Int>()
+  for position in candidates {
+    line = lines[position]
+    for lead in Set.of(line.lone_numbers().map(((_, number)) => number - line.page)) {
+      leads.increment(lead)
+    }
+  }
+
+  var best: (Text, List<Size>)? = none
+  rising = leads.keys().filter(lead => leads[lead] >= needed)
+  for lead in [none] + rising.map(lead => some(lead)) {
+    var by_reading = Map<Text, List<Size>>()
+    for position in candidates {
+      for words in lines[position].readings(lead) {
+        by_reading.get_or_insert(words, []).push(position)
+      }
+    }
+
+    for words, positions in by_reading {
+      if positions.size >= needed and positions.size > (best?.1.size else 0) {
+        best = (words, positions)
+      }
+    }
+  }
+
+  best
+}
+
+// Each lot's page may end with "1.3 Clean up.". If that were a footer, nobody would hear that one
+// lot had lost it.
+fn is_whole_clause(text: Str) -> Bool {
+  number = text.cut(' ').0
+  text.ends_with(".") and number.has('.') and number.bytes.all(b => b.is_digit() or b == '.')
+}
