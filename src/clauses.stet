@@ -1,6 +1,7 @@
 // Splits a document's text into its numbered clauses.
 import time
 import unicode
+import ./contents
 import ./pages
 
 // Where a clause stands in a tender. `number` is empty for whatever comes before a document's first
@@ -75,7 +76,12 @@ pub fn split(document: Str, text: Str) -> List<Clause> {
 
   normalized = unicode.nfc(text.trim_prefix("\u{feff}"))
   unpaged = pages.set_aside(normalized)
-  lines = unpaged.lines.map(line => line.text)
+  entries = contents.entries(unpaged.lines)
+
+  // An entry in the contents is like a blank line: it begins nothing, and leaves nothing
+  // unfinished.
+  var lines = unpaged.lines.map(line => line.text)
+  for position, _ in entries { lines[position] = "" }
   starts = Map.of(clause_starts(lines), start => (start.position, start))
 
   var found = List<Clause>(), occurrences = Map<Text, Int>()
@@ -91,15 +97,19 @@ pub fn split(document: Str, text: Str) -> List<Clause> {
       occurrences.increment(number)
       place = Place { document, number, occurrence: occurrences[number] }
       found.push(replace(edit current, Clause { place, wording: start.rest }))
-    } else if not line.is_empty() {
-      if not current.wording.is_empty() { current.wording.push(' ') }
-      current.wording.add(line)
+    } else {
+      current.add_words(entries.get(position) else line)
     }
   }
 
   found.push(current)
   found.retain(clause => not clause.place.number.is_empty() or not clause.wording.is_empty())
   found
+}
+
+fn Clause.add_words(edit self, words: Str) {
+  if not @wording.is_empty() and not words.is_empty() { @wording.push(' ') }
+  @wording.add(words)
 }
 
 // Whether the place is before the document's first clause, or has been given out already.

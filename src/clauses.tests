@@ -275,7 +275,7 @@ test "a clause's heading is the nearest above it whose number begins its own" {
   expect headings(all) == [none, none, 1, 2, 1, none, none, 6, 6, none, none, 10, none]
 }
 
-// ## Pages
+// ## Pages and contents
 
 test "headers and footers come once before the first clause, and a sentence runs on past them" {
   header = "Hillside School\nInvitation to tender\n\n"
@@ -303,5 +303,17 @@ test "lone page numbers go, but not a figure above one or a sentence that ends h
     "1.2|Tile the gym. The rate is fixed.",
     "1.3|The number of spare tiles is: 250",
     "1.4|Clean up.",
+  ]
+}
+
+test "the contents begin no clause, and only they lose their last numbers" {
+  text = "TABLE OF CONTENTS\n\n1 Scope ........ 2\n2 Prices\t3\n\nSchedule A - Forms     4\n\n1 Scope\n\n"
+    + "1.1 Replace the roof.\n\nPage 2 of 4\n\n2 Prices\n\n2.1 Allow these sums:\nScaffold ........ 900\n"
+  expect outline(text) == [
+    "|TABLE OF CONTENTS 1 Scope 2 Prices Schedule A - Forms",
+    "1|Scope",
+    "1.1|Replace the roof.",
+    "2|Prices",
+    "2.1|Allow these sums: Scaffold ........ 900",
   ]
 }
