@@ -2,6 +2,7 @@
 import time
 import unicode
 import ./contents
+import ./heading_lines { Worded }
 import ./pages
 
 // Where a clause stands in a tender. `number` is empty for whatever comes before a document's first
@@ -56,6 +57,7 @@ fn Place.heads(self, other: Place) -> Bool {
 }
 
 // A line that begins with something like 3, 3. or 3.2.1, which may or may not begin a clause.
+// One that `is_worded`, such as "Section 3", always does.
 type NumberedLine {
   position: Size,
   number: Str,
@@ -64,9 +66,11 @@ type NumberedLine {
   has_final_dot: Bool,
   rest: Str,
   line_above: Str,
+  is_worded: Bool = false,
 }
 
-const max_part_digits = 3  // A longer number is a year or an amount.
+const max_part_digits = 3    // A longer number is a year or an amount.
+const max_label_digits = 18  // After "Section" it isn't, so it only has to fit in an Int.
 const punctuation = ascii_set(".,;:)")
 
 // Every word but a page number ends up in a clause, so a misread number can't hide a change.
@@ -82,7 +86,8 @@ pub fn split(document: Str, text: Str) -> List<Clause> {
   // unfinished.
   var lines = unpaged.lines.map(line => line.text)
   for position, _ in entries { lines[position] = "" }
-  starts = Map.of(clause_starts(lines), start => (start.position, start))
+  worded = heading_lines.worded(lines, position => unpaged.lines[position].follows_break)
+  starts = Map.of(clause_starts(lines, worded), start => (start.position, start))
 
   var found = List<Clause>(), occurrences = Map<Text, Int>()
   var current = Clause { place: Place { document, number: "" }, wording: unpaged.running.join(" ") }
@@ -118,13 +123,13 @@ spec fn is_counted(place: Place, document: Str, occurrences: Map<Text, Int>) -> 
     and (place.number.is_empty() or place.occurrence <= (occurrences.get(place.number) else 0))
 }
 
-fn clause_starts(lines: [Text]) -> List<NumberedLine> {
+fn clause_starts(lines: [Text], worded: Map<Size, Worded>) -> List<NumberedLine> {
   claim every start in result { not start.number.is_empty() }
 
   // The starts after the first `settled` each follow an unfinished line, so the next clause may yet
   // show that they're only wrapped. Their numbers rise.
   var starts = List<NumberedLine>(), settled = 0, list_end = 0
-  numbered = numbered_lines(lines)
+  numbered = numbered_lines(lines, worded)
   for at, line in numbered {
     if line.may_open_list() and starts.last() is some(clause) {
       list_end = at + clause.list_size(numbered[at..], lines)
@@ -147,15 +152,35 @@ fn clause_starts(lines: [Text]) -> List<NumberedLine> {
   starts
 }
 
-fn numbered_lines(lines: [Text]) -> List<NumberedLine> {
+fn numbered_lines(lines: [Text], worded: Map<Size, Worded>) -> List<NumberedLine> {
   claim every line in result { not line.number.is_empty() }
 
   var found = List<NumberedLine>()
   for position in 0..lines.size {
-    if numbered_line(lines, position) is some(line) { found.push(line) }
+    numbered = match worded.get(position) {
+      some(heading) => worded_line(heading, position)
+      none => numbered_line(lines, position)
+    }
+
+    if numbered is some(line) { found.push(line) }
   }
 
   found
+}
+
+fn worded_line(heading: Worded, position: Size) -> NumberedLine? {
+  claim if result is some(line) { not line.number.is_empty() }
+
+  NumberedLine {
+    position,
+    number: heading.number,
+    parts: try parts_of(heading.number, max_label_digits),
+    has_dot: false,
+    has_final_dot: false,
+    rest: heading.title,
+    line_above: "",
+    is_worded: true,
+  }
 }
 
 fn numbered_line(lines: [Text], position: Size) -> NumberedLine? {
@@ -166,7 +191,7 @@ fn numbered_line(lines: [Text], position: Size) -> NumberedLine? {
   NumberedLine {
     position,
     number,
-    parts: try parts_of(number),
+    parts: try parts_of(number, max_part_digits),
     has_dot: first_word.has('.'),
     has_final_dot: first_word.ends_with("."),
     rest: rest else "",
@@ -174,12 +199,12 @@ fn numbered_line(lines: [Text], position: Size) -> NumberedLine? {
   }
 }
 
-fn parts_of(number: Str) -> List<Int>? {
+fn parts_of(number: Str, max_digits: Int) -> List<Int>? {
   claim if number.is_empty() { result is none }
 
   var parts = List<Int>()
   for digits in number.split('.') {
-    if digits.size > max_part_digits { return none }
+    if digits.size > max_digits { return none }
     parts.push(Int(try digits.parse_digits(10)))
   }
 
@@ -189,7 +214,7 @@ fn parts_of(number: Str) -> List<Int>? {
 // A wrapped sentence can put "30 days" or "2.5 metres" at the start of a line, so a number alone
 // isn't enough. A clause shows at least two of three signs.
 fn NumberedLine.begins_clause(self, previous: [Int]) -> Bool {
-  if @has_dot and @line_above.is_empty() { return true }
+  if @is_worded or (@has_dot and @line_above.is_empty()) { return true }
 
   has_opening = @has_opening()
   if not @has_dot and not has_opening { return false }
@@ -202,7 +227,7 @@ fn NumberedLine.begins_clause(self, previous: [Int]) -> Bool {
 fn NumberedLine.has_opening(self) -> Bool {
   has_capital = @rest.chars.first() is some(c) and not unicode.is_lower(c) and not c.is_digit()
   is_date = time.month_names.has(@rest.cut(' ').0.trim_chars(punctuation))
-  has_capital and (@has_dot or not is_date)
+  @is_worded or (has_capital and (@has_dot or not is_date))
 }
 
 // A buyer may skip any number of clauses. The next line then follows on from this one, and none of
@@ -254,7 +279,7 @@ fn comes_soon_after(parts: [Int], previous: [Int]) -> Bool {
 // ## Numbered lists inside a clause
 
 fn NumberedLine.may_open_list(self) -> Bool {
-  @parts == [1] and not @rest.is_empty() and ends_passage(@line_above)
+  @parts == [1] and not @is_worded and not @rest.is_empty() and ends_passage(@line_above)
 }
 
 // How many of the lines in `rest`, which begins with an item 1, are a list inside this clause. It's
@@ -265,7 +290,8 @@ fn NumberedLine.list_size(self, rest: [NumberedLine], lines: [Text]) -> Size {
   var items: List<Size> = [0], next: List<Int>? = none
   for at in 1..rest.size {
     line = rest[at]
-    if line.parts == [items.size + 1] and line.has_final_dot == rest[0].has_final_dot {
+    is_like_first = not line.is_worded and line.has_final_dot == rest[0].has_final_dot
+    if line.parts == [items.size + 1] and is_like_first {
       items.push(at)
     } else if line.may_open_list() or line.begins_clause(@parts) {
       next = line.parts

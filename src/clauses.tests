@@ -317,3 +317,36 @@ test "the contents begin no clause, and only they lose their last numbers" {
     "2.1|Allow these sums: Scaffold ........ 900",
   ]
 }
+
+// ## Worded headings
+
+test "a section or an article begins a clause, unless it's in a sentence or a list" {
+  text = "SECTION 1 - SCOPE\n1.1 Keep to the Building Act.\nSection 2 of the Act applies to\n"
+    + "all of the work.\n1.2 Return these forms:\n\nSchedule A - Rates\n\nSchedule B - Staff\n\n"
+    + "1.3 Sign each one.\nArticle 2: Roof coverings\n2.1 Lay tiles.\n\nSection 3\n\n3.1 Pay monthly.\n"
+  expect outline(text) == [
+    "1|SCOPE",
+    "1.1|Keep to the Building Act. Section 2 of the Act applies to all of the work.",
+    "1.2|Return these forms: Schedule A - Rates Schedule B - Staff",
+    "1.3|Sign each one.",
+    "2|Roof coverings",
+    "2.1|Lay tiles.",
+    "3|",
+    "3.1|Pay monthly.",
+  ]
+}
+
+test "a section ends a list, shows a line to be wrapped, and may follow a page number" {
+  (text, expected) = each(
+    ("3.1 Provide:\n1 A plan.\n2 A bond.\n\nSection 3 - Fees\n3.2 Sign.", "3.1 3 3.2"),
+    ("0.1 Read it.\n\nSection 1 - Scope\n\n0.2 Sign.", "0.1 1 0.2"),
+    ("8.1 Reply within\n10 Working Days.\nSection 9\n9.1 Sign.", "8.1 9 9.1"),
+    ("1.1 Lay tiles\n\nPage 1\n\nSection 7", "1.1 7"),
+    ("1.1 Lay tiles\n\u{c}Section 7", "1.1 7"),
+    (
+      "1.1 Pay.\nSection 999999999999999999\n2 Go\n\nSection 99999999999999999999",
+      "1.1 999999999999999999",
+    ),
+  )
+  expect numbers(text) == expected
+}

@@ -1,8 +1,9 @@
 // Sets aside a document's page numbers, headers and footers, so that its sentences run on.
 import unicode
+import ./heading_lines
 
 // `text` has one space between words, and `written` has the buyer's own spacing.
-pub data Line { text: Text, written: Str, page: Size }
+pub data Line { text: Text, written: Str, page: Size, follows_break: Bool = false }
 
 // `running` has each header and footer once, without its page number, in the order first met.
 pub data Unpaged { running: List<Text>, lines: List<Line> }
@@ -16,7 +17,8 @@ pub fn set_aside(text: Str) -> Unpaged {
       while lines.last()?.text == "" { _ = lines.pop() }
       is_in_margin = true
     } else if not (is_in_margin and line.text.is_empty()) {
-      lines.push(line)
+      follows_break = is_in_margin or lines.last()?.page != line.page
+      lines.push(Line { ..line, follows_break })
       is_in_margin = false
     }
   }
@@ -78,8 +80,11 @@ fn without_label(text: Str) -> Text? {
 
 // The numbers in the line that could be its page's, by their positions among its words.
 fn Line.lone_numbers(self) -> List<(Size, Int)> {
+  // "Section 1" and "Section 2" may each begin a page.
+  has_label = heading_lines.parse(@text) is not none
   var found = List<(Size, Int)>()
   for at, word in @text.words().list() {
+    if has_label and at == 1 { continue }
     if Int.of(word.parse_digits(10) else continue) is some(number) { found.push((at, number)) }
   }
 

@@ -61,6 +61,11 @@ test "a whole clause that ends every page isn't a footer" {
   expect unpaged(with_feet(["10 High St.", "10 High St."])).0 == "10 High St."
 }
 
+test "a heading's label isn't a page number, though one may follow it" {
+  expect unpaged("Section 1\na\u{c}Section 2\nb") == ("", "Section 1|a|Section 2|b")
+  expect unpaged(with_feet(["Section 1 - Roof 1", "Section 1 - Roof 2"])).0 == "Section 1 - Roof"
+}
+
 table Token | text: Str {
   word      | "Rev "
   other     | "tiles "

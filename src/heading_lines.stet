@@ -1,0 +1,57 @@
+// Recognizes the headings that don't begin with a clause's number.
+import unicode
+
+// A line such as "SECTION 2 - ROOF". `title` is what follows its label and any dash or colon.
+pub data Worded { number: Text, title: Text }
+
+const clause_words: [Str] = ["Section", "Article"]
+
+// Returns the worded headings by their positions. `follows_break` says which lines begin a page.
+pub fn worded(lines: [Text], follows_break: fn(Size) -> Bool) -> Map<Size, Worded> {
+  var found = Map<Size, Worded>(), is_in_list = false
+  for position, line in lines {
+    if line.is_empty() { continue }
+    above = lines[..position].last() else ""
+    is_apart = above.is_empty() or above.ends_with(".") or follows_break(position)
+    if is_apart and not is_in_list and parse(line) is some(heading) { found[position] = heading }
+
+    is_in_list = line.ends_with(":") or (is_in_list and is_listed_form(line))
+  }
+
+  found
+}
+
+// Forms may be listed with a comma or a semicolon after each.
+fn is_listed_form(line: Str) -> Bool {
+  not line.ends_with(".") and parse(line.cut(';').0.trim_suffix(",")) is not none
+}
+
+// Returns none unless the line reads as a worded heading, whatever is above it.
+pub fn parse(line: Str) -> Worded? {
+  (word, some(rest)) = line.cut(' ') else return none
+  if line.chars.last() is some('.' | ',' | ';' | ':') { return none }
+  if not clause_words.any(known => word.equals_no_case_ascii(known)) { return none }
+
+  (written, after) =
+    unicode.split_prefix_where(rest, c => unicode.is_letter(c) or c is '0'..='9' | '.')
+  label = written.trim_suffix(".")
+  if is_number(label) { Worded { number: label, title: try title_in(after) } } else { none }
+}
+
+fn is_number(label: Str) -> Bool {
+  label.split('.').all(digits => not digits.is_empty() and digits.bytes.all(b => b.is_digit()))
+}
+
+// After a label comes nothing, a dash, a colon or only capitals.
+fn title_in(after_label: Str) -> Str? {
+  // The hyphen in "A-1" or "2-storey" isn't a dash.
+  joined = after_label.strip_prefix("-")?.chars.first()
+  if joined is some(c) and (c.is_digit() or unicode.is_lower(c)) { return none }
+
+  rest = after_label.trim_start()
+  (mark, title) = unicode.split_prefix_where(rest, c => c is ':' | '-' | '\u{2010}'..='\u{2015}')
+  if rest.is_empty() or not mark.is_empty() { return title.trim_start() }
+
+  is_in_capitals = rest.chars.any(unicode.is_upper) and not rest.chars.any(unicode.is_lower)
+  if after_label.starts_with(" ") and is_in_capitals { rest } else { none }
+}
