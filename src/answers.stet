@@ -1,6 +1,7 @@
 // The table of which answer addresses which clause, and who is writing it.
 import csv
 import unicode
+import ./clauses { Place }
 
 // `clause` is numbered as it was in `amendment`, and is empty for a whole document.
 pub data Row {
@@ -13,6 +14,8 @@ pub data Row {
 }
 
 Row is csv.Csv
+
+pub fn Row.place(self) -> Place { Place.named(@document, @clause) }
 
 pub data BadTable { reason: Text }
 

@@ -106,7 +106,7 @@ fn advise(trail: Trail, latest: Str, index: trails.Index, unassigned: Set<Change
 
   var settled = Set<ChangeId>()
   for name in trail.new_rows + [trail.now].filter_map(name => name) {
-    row = Row { ..trail.row, amendment: latest, document: name.document, clause: name.number }
+    row = Row { ..trail.row, amendment: latest, document: name.document, clause: name.name() }
     settled.extend(index.follow(row).settled catch _ { [] })  // A row that's lost settles nothing.
   }
 
@@ -126,7 +126,7 @@ pub proof fn change_reaches_writer(
 ) {
   require rows.has(row), start < at < revisions.size
   require revisions.find_where(revision => revision.label() == row.amendment) == start
-  require revisions[start].outline.has(place), lineage.is_covered(place, row.document, row.clause)
+  require revisions[start].outline.has(place), lineage.is_covered(place, row.place())
   claim if prepare(revisions, rows) returns briefs
       and lineage.whereabouts(place, revisions, start, at - 1) is some(was)
       and lineage.change_to(was, revisions[at].changes) is some(position) {
@@ -158,7 +158,7 @@ spec fn goes_back_to(row: Row, revisions: [Revision], by_writer: Map<Text, Brief
 spec fn is_followed(row: Row, revisions: [Revision], by_writer: Map<Text, Brief>) -> Bool {
   start = revisions.find_where(revision => revision.label() == row.amendment) else return true
   every place in revisions[start].outline {
-    if lineage.is_covered(place, row.document, row.clause) {
+    if lineage.is_covered(place, row.place()) {
       by_writer.get(row.writer) is some(brief) and any trail in brief.trails {
         trail.row == row and trails.hears_of(trail.pending, place, revisions, start, revisions.size)
       }

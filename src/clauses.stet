@@ -5,9 +5,31 @@ import ./contents
 import ./heading_lines { Worded }
 import ./pages
 
-// Where a clause stands in a tender. `number` is empty for whatever comes before a document's first
-// clause. `occurrence` tells apart the clauses of a document that uses a number more than once.
-pub data Place { document: Text, number: Text, occurrence: Int = 1 }
+// Where a clause stands in a tender. `part` is a name such as "Schedule A", or empty in the body.
+// `number` is empty for a part itself, and for whatever comes before a document's first clause.
+// `occurrence` tells apart the clauses of a document that uses a name more than once.
+pub data Place { document: Text, part: Text = "", number: Text, occurrence: Int = 1 }
+
+// Whether it's the text before a document's first clause, which has the document's own name.
+pub fn Place.is_opening(self) -> Bool { @part.is_empty() and @number.is_empty() }
+
+pub fn Place.is_part(self) -> Bool { not @part.is_empty() and @number.is_empty() }
+
+// What a row calls the clause, such as "2.1", "Schedule A" or "Schedule A 2.1".
+pub fn Place.name(self) -> Text {
+  [@part, @number].filter(word => not word.is_empty()).join(" ")
+}
+
+// Reads a name in any case. What isn't a name is taken for a number, which no clause has.
+pub fn Place.named(document: Str, name: Str) -> Place {
+  words = unicode.words(name)
+  if words is [word, label, ..]
+      and heading_lines.part_name(word, unicode.upper(label)) is some(part) {
+    return Place { document, part, number: words[2..].join(" ") }
+  }
+
+  Place { document, number: words.join(" ") }
+}
 
 // `wording` leaves out the clause's number and its subclauses, and has one space between words.
 pub data Clause { place: Place, wording: Text }
@@ -33,11 +55,11 @@ pub proof fn checksum_is_wording(name: Str, checksum: Str, other_name: Str, othe
 }
 
 pub fn Clause.is_binary(self) -> Bool {
-  @place.number.is_empty() and @wording.starts_with(binary_prefix)
+  @place.is_opening() and @wording.starts_with(binary_prefix)
 }
 
 // The position of each clause's heading, which is the nearest clause above that it's a subclause
-// of. It has none if another section has begun since that.
+// of, or else its part. It has neither if another section or part has begun since that.
 pub fn headings(all: [Clause]) -> List<Size?> {
   var found = List<Size?>()
   for at, clause in all {
@@ -52,14 +74,16 @@ pub fn headings(all: [Clause]) -> List<Size?> {
 // Some buyers write 3.0 for the heading of 3.1.
 fn Place.heads(self, other: Place) -> Bool {
   @document == other.document
+    and @part == other.part
     and @number != other.number
-    and other.number.starts_with("{@number.trim_suffix(".0")}.")
+    and (@is_part() or other.number.starts_with("{@number.trim_suffix(".0")}."))
 }
 
 // A line that begins with something like 3, 3. or 3.2.1, which may or may not begin a clause.
-// One that `is_worded`, such as "Section 3", always does.
+// One that `is_worded`, such as "Section 3", always does. `part` counts the parts so far.
 type NumberedLine {
   position: Size,
+  part: Size = 0,
   number: Str,
   parts: List<Int>,
   has_dot: Bool,
@@ -78,6 +102,27 @@ pub fn split(document: Str, text: Str) -> List<Clause> {
   claim have_own_places(result)
   claim every clause in result { clause.place.document == document }
 
+  var found = List<Clause>(), uses = Map<Place, Int>()
+  for Clause { place, wording } in take divide(document, text) {
+    invariant have_own_places(found)
+    invariant every clause in found { is_counted(clause.place, document, uses) }
+
+    first_use = Place { ..place, document, occurrence: 1 }
+    uses.increment(first_use)
+    found.push(Clause { place: Place { ..first_use, occurrence: uses[first_use] }, wording })
+  }
+
+  found
+}
+
+// Whether the place has been given out already.
+spec fn is_counted(place: Place, document: Str, uses: Map<Place, Int>) -> Bool {
+  place.document == document
+    and place.occurrence <= (uses.get(Place { ..place, occurrence: 1 }) else 0)
+}
+
+// The document's clauses, before those with the same name are told apart.
+fn divide(document: Str, text: Str) -> List<Clause> {
   normalized = unicode.nfc(text.trim_prefix("\u{feff}"))
   unpaged = pages.set_aside(normalized)
   entries = contents.entries(unpaged.lines)
@@ -89,27 +134,28 @@ pub fn split(document: Str, text: Str) -> List<Clause> {
   worded = heading_lines.worded(lines, position => unpaged.lines[position].follows_break)
   starts = Map.of(clause_starts(lines, worded), start => (start.position, start))
 
-  var found = List<Clause>(), occurrences = Map<Text, Int>()
+  var found = List<Clause>()
   var current = Clause { place: Place { document, number: "" }, wording: unpaged.running.join(" ") }
   for position, line in lines {
-    invariant have_own_places(found)
-    invariant every clause in found { clause.place != current.place }
-    invariant every clause in found { is_counted(clause.place, document, occurrences) }
-    invariant is_counted(current.place, document, occurrences)
-
     if starts.get(position) is some(start) {
-      number = start.number
-      occurrences.increment(number)
-      place = Place { document, number, occurrence: occurrences[number] }
+      place = Place { document, part: current.place.part, number: start.number }
       found.push(replace(edit current, Clause { place, wording: start.rest }))
+    } else if begun_part(worded, position) is some(heading) {
+      place = Place { document, part: heading.part, number: "" }
+      found.push(replace(edit current, Clause { place, wording: heading.title }))
     } else {
       current.add_words(entries.get(position) else line)
     }
   }
 
   found.push(current)
-  found.retain(clause => not clause.place.number.is_empty() or not clause.wording.is_empty())
+  found.retain(clause => not clause.place.is_opening() or not clause.wording.is_empty())
   found
+}
+
+fn begun_part(worded: Map<Size, Worded>, position: Size) -> read Worded? {
+  heading = try worded.get(position)
+  if heading.part.is_empty() { none } else { heading }
 }
 
 fn Clause.add_words(edit self, words: Str) {
@@ -117,19 +163,27 @@ fn Clause.add_words(edit self, words: Str) {
   @wording.add(words)
 }
 
-// Whether the place is before the document's first clause, or has been given out already.
-spec fn is_counted(place: Place, document: Str, occurrences: Map<Text, Int>) -> Bool {
-  place.document == document
-    and (place.number.is_empty() or place.occurrence <= (occurrences.get(place.number) else 0))
+// A part that starts the numbers again is read by itself. Any other carries on from the one before,
+// so its first clause can show that a line there is only wrapped.
+fn clause_starts(lines: [Text], worded: Map<Size, Worded>) -> List<NumberedLine> {
+  numbered = numbered_lines(lines, worded)
+  var starts = List<NumberedLine>(), from = 0, to = 0
+  for in_part in numbered.chunks_by(line => line.part) {
+    if in_part.first_where(line => line.begins_clause([])) is some(first) and first.parts < [2] {
+      starts.append(starts_among(numbered[from..to], lines))
+      from = to
+    }
+
+    to += in_part.size
+  }
+
+  starts + starts_among(numbered[from..], lines)
 }
 
-fn clause_starts(lines: [Text], worded: Map<Size, Worded>) -> List<NumberedLine> {
-  claim every start in result { not start.number.is_empty() }
-
+fn starts_among(numbered: [NumberedLine], lines: [Text]) -> List<NumberedLine> {
   // The starts after the first `settled` each follow an unfinished line, so the next clause may yet
   // show that they're only wrapped. Their numbers rise.
   var starts = List<NumberedLine>(), settled = 0, list_end = 0
-  numbered = numbered_lines(lines, worded)
   for at, line in numbered {
     if line.may_open_list() and starts.last() is some(clause) {
       list_end = at + clause.list_size(numbered[at..], lines)
@@ -153,24 +207,32 @@ fn clause_starts(lines: [Text], worded: Map<Size, Worded>) -> List<NumberedLine>
 }
 
 fn numbered_lines(lines: [Text], worded: Map<Size, Worded>) -> List<NumberedLine> {
-  claim every line in result { not line.number.is_empty() }
-
-  var found = List<NumberedLine>()
+  var found = List<NumberedLine>(), part = 0
   for position in 0..lines.size {
+    if begun_part(worded, position) is not none {
+      part += 1
+      continue
+    }
+
     numbered = match worded.get(position) {
       some(heading) => worded_line(heading, position)
       none => numbered_line(lines, position)
     }
 
-    if numbered is some(line) { found.push(line) }
+    // A part's heading leaves no sentence unfinished.
+    line = numbered else continue
+    is_under_heading = position > 0 and begun_part(worded, position - 1) is not none
+    found.push(NumberedLine {
+      ..line,
+      part,
+      line_above: if is_under_heading { "" } else { line.line_above },
+    })
   }
 
   found
 }
 
 fn worded_line(heading: Worded, position: Size) -> NumberedLine? {
-  claim if result is some(line) { not line.number.is_empty() }
-
   NumberedLine {
     position,
     number: heading.number,
@@ -184,8 +246,6 @@ fn worded_line(heading: Worded, position: Size) -> NumberedLine? {
 }
 
 fn numbered_line(lines: [Text], position: Size) -> NumberedLine? {
-  claim if result is some(line) { not line.number.is_empty() }
-
   (first_word, rest) = lines[position].cut(' ')
   number = first_word.trim_suffix(".")
   NumberedLine {
@@ -200,8 +260,6 @@ fn numbered_line(lines: [Text], position: Size) -> NumberedLine? {
 }
 
 fn parts_of(number: Str, max_digits: Int) -> List<Int>? {
-  claim if number.is_empty() { result is none }
-
   var parts = List<Int>()
   for digits in number.split('.') {
     if digits.size > max_digits { return none }
@@ -290,7 +348,8 @@ fn NumberedLine.list_size(self, rest: [NumberedLine], lines: [Text]) -> Size {
   var items: List<Size> = [0], next: List<Int>? = none
   for at in 1..rest.size {
     line = rest[at]
-    is_like_first = not line.is_worded and line.has_final_dot == rest[0].has_final_dot
+    is_like_first =
+      not line.is_worded and line.part == @part and line.has_final_dot == rest[0].has_final_dot
     if line.parts == [items.size + 1] and is_like_first {
       items.push(at)
     } else if line.may_open_list() or line.begins_clause(@parts) {

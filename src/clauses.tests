@@ -1,7 +1,7 @@
 import sim
 
 fn outline(text: Str) -> List<Text> {
-  split("spec", text).map(clause => "{clause.place.number}|{clause.wording}")
+  split("spec", text).map(clause => "{clause.place.name()}|{clause.wording}")
 }
 
 test "a document is split at its numbers, and keeps what comes before them" {
@@ -21,7 +21,7 @@ test "a quantity, a date or a reference at the start of a line doesn't begin a c
 }
 
 fn numbers(text: Str) -> Text {
-  split("spec", text).map(clause => clause.place.number).join(" ")
+  split("spec", text).map(clause => clause.place.name()).join(" ")
 }
 
 test "the next clause shows that a line is wrapped" {
@@ -349,4 +349,56 @@ test "a section ends a list, shows a line to be wrapped, and may follow a page n
     ),
   )
   expect numbers(text) == expected
+}
+
+// ## Parts
+
+test "a part runs to the next one, and its numbers may start again" {
+  text = "SECTION 1 - SCOPE\n\n1.1 Replace the roof.\n\nSECTION 2 - ROOF\n\n2.1 Lay clay tiles.\n\n"
+    + "SCHEDULE A - RATES\nThese exclude tax.\n\n1 Materials\n\n2 Dayworks\n\n"
+    + "2.1 Labour is paid at cost.\n\nANNEX II DRAWINGS\n\n1.1 Use the latest issue.\n"
+  expect outline(text) == [
+    "1|SCOPE",
+    "1.1|Replace the roof.",
+    "2|ROOF",
+    "2.1|Lay clay tiles.",
+    "Schedule A|RATES These exclude tax.",
+    "Schedule A 1|Materials",
+    "Schedule A 2|Dayworks",
+    "Schedule A 2.1|Labour is paid at cost.",
+    "Annex II|DRAWINGS",
+    "Annex II 1.1|Use the latest issue.",
+  ]
+  expect split("spec", text).all(clause => clause.place.occurrence == 1)
+  expect headings(split("spec", text)) == [none, 0, none, 2, none, 4, 4, 6, none, 8]
+}
+
+test "a part's first clause is found, and isn't taken for an item or to show a wrapped line" {
+  (text, expected) = each(
+    ("7.1 Pay.\nLot 2\n2.1 lay tiles", "7.1 Lot 2 Lot 2 2.1"),
+    ("7.1 Pay.\nLot 2\nThe hall\n1 Roof", "7.1 Lot 2 Lot 2 1"),
+    ("7.1 Pay.\nLot 2\nThe hall\n8 Roof", "7.1 Lot 2 Lot 2 8"),
+    ("1 Scope\n2 Roof\n\nLot 2\n1.1 Lay tiles.", "1 2 Lot 2 Lot 2 1.1"),
+    ("5.1 Give:\n1 A plan.\nLot 2\n2 Roof", "5.1 Lot 2 Lot 2 2"),
+    ("1 Pay.\nLot 2\nDo these:\n1 Roof.\n2 Walls.", "1 Lot 2 Lot 2 1 Lot 2 2"),
+    ("1 Scope\n5 Pay\n5.1 Sign.\nLot 2\n1 Roof\n2 Walls", "1 5 5.1 Lot 2 Lot 2 1 Lot 2 2"),
+  )
+  expect numbers(text) == expected
+}
+
+test "numbers that carry on into the next part still show a wrapped line or a list" {
+  above = each("2 Reply within\n3 Working Days.", "2 Roof\n\n1. Strip it.\n2. Tile it.")
+  expect numbers("{above}\n\nPART B\n\n3 Walls") == "2 Part B Part B 3"
+}
+
+test "a name reads back as its place, in any case" {
+  place = Place {
+    document: "spec",
+    part: each("", "Lot 2", "Annex IV", "Schedule 2.1"),
+    number: each("", "2", "2.1"),
+  }
+
+  name = place.name()
+  expect Place.named("spec", each(name, name.lower_ascii(), name.upper_ascii().replace(" ", "  ")))
+    == place
 }

@@ -1,10 +1,12 @@
 // Recognizes the headings that don't begin with a clause's number.
 import unicode
 
-// A line such as "SECTION 2 - ROOF". `title` is what follows its label and any dash or colon.
-pub data Worded { number: Text, title: Text }
+// A line such as "SECTION 2 - ROOF", which has a `number`, or "SCHEDULE A - RATES", which has a
+// `part`. `title` is what follows its label and any dash or colon.
+pub data Worded { part: Text = "", number: Text = "", title: Text }
 
 const clause_words: [Str] = ["Section", "Article"]
+const part_words: [Str] = ["Schedule", "Appendix", "Annex", "Part", "Lot"]
 
 // Returns the worded headings by their positions. `follows_break` says which lines begin a page.
 pub fn worded(lines: [Text], follows_break: fn(Size) -> Bool) -> Map<Size, Worded> {
@@ -30,12 +32,41 @@ fn is_listed_form(line: Str) -> Bool {
 pub fn parse(line: Str) -> Worded? {
   (word, some(rest)) = line.cut(' ') else return none
   if line.chars.last() is some('.' | ',' | ';' | ':') { return none }
-  if not clause_words.any(known => word.equals_no_case_ascii(known)) { return none }
 
   (written, after) =
     unicode.split_prefix_where(rest, c => unicode.is_letter(c) or c is '0'..='9' | '.')
   label = written.trim_suffix(".")
-  if is_number(label) { Worded { number: label, title: try title_in(after) } } else { none }
+  if is_number(label) and clause_words.any(known => word.equals_no_case_ascii(known)) {
+    return Worded { number: label, title: try title_in(after) }
+  }
+
+  Worded { part: try part_name(word, label), title: try title_in(after) }
+}
+
+// Returns a name such as "Schedule A", whatever case the word is in.
+pub fn part_name(word: Str, label: Str) -> Text? {
+  known = try part_words.first_where(known => word.equals_no_case_ascii(known))
+  is_letter = label.char_count() == 1 and label.chars.all(unicode.is_upper)
+  if is_number(label) or is_letter or is_roman(label) { "{known} {label}" } else { none }
+}
+
+// The thousands, hundreds, tens and units of a Roman numeral.
+const roman_digits: [Str] = [
+  "M MM MMM",
+  "C CC CCC CD D DC DCC DCCC CM",
+  "X XX XXX XL L LX LXX LXXX XC",
+  "I II III IV V VI VII VIII IX",
+]
+
+// "CIVIL" has only a numeral's letters, but isn't one.
+fn is_roman(label: Str) -> Bool {
+  var rest = label
+  for digits in roman_digits {
+    matching = digits.words().filter(digit => rest.starts_with(digit))
+    rest = rest.trim_prefix(matching.max_by(digit => digit.size) else "")
+  }
+
+  rest.is_empty() and not label.is_empty()
 }
 
 fn is_number(label: Str) -> Bool {

@@ -12,6 +12,15 @@ test "a heading's label is followed by nothing, a dash, a colon or only capitals
   expect parse(line) == Worded { number, title }
 }
 
+test "a part's label is a number, a capital letter or a Roman numeral" {
+  word = each("Schedule", "Appendix", "Annex", "Part", "Lot")
+  label = each("2", "1001", "2.1", "A", "É", "II", "XLIX", "MCMXCIV")
+  expect parse("{word.upper_ascii()} {label}: Rates")
+    == Worded { part: "{word} {label}", title: "Rates" }
+  expect parse("{word} {each("a", "ii", "AB", "IIII", "CIVIL", "OF", "A-1", "2A", "- A")} WORKS")
+    is none
+}
+
 test "a sentence or a reference isn't a heading" {
   expect parse(
     each(

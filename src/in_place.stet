@@ -114,7 +114,7 @@ fn subclauses(headings: [Size?]) -> Map<Size, List<Size>> {
 
 // The headings, and the documents' titles.
 fn outline_of(all: [Clause], under: Map<Size, List<Size>>) -> List<Size> {
-  positions(all).filter(at => under.has(at) or all[at].place.number.is_empty())
+  positions(all).filter(at => under.has(at) or all[at].place.is_opening())
 }
 
 fn positions(all: [Clause]) -> List<Size> { List.filled_by(all.size, at => at) }

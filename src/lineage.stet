@@ -4,10 +4,14 @@ import ./changes { Change }
 import ./clauses { Place }
 import ./history { Revision }
 
-// Whether the clause has this number or is a subclause of it. An empty number covers the document.
-pub spec fn is_covered(place: Place, document: Str, number: Str) -> Bool {
+// Whether the clause has this name or is a subclause of it, in the same part or else in the body.
+// Without a number, the name covers its whole part, or else its whole document.
+pub spec fn is_covered(place: Place, name: Place) -> Bool {
+  number = name.number
   is_subclause = place.number.starts_with(number) and place.number.get(number.size) == '.'
-  place.document == document and (number.is_empty() or place.number == number or is_subclause)
+  if place.document != name.document { return false }
+  if name.part.is_empty() and number.is_empty() { return true }
+  place.part == name.part and (number.is_empty() or place.number == number or is_subclause)
 }
 
 // The position of the change to the clause at `place`. A comparison has one at most.

@@ -189,9 +189,9 @@ fn why_lost(row: Row, reason: trails.Lost) -> Text {
 }
 
 fn name_of(place: Place) -> Text {
-  if place.number.is_empty() { return place.document }
+  if place.is_opening() { return place.document }
   repeat = if place.occurrence == 1 { "" } else { " (use {place.occurrence} of that number)" }
-  "{place.document} {place.number}{repeat}"
+  "{place.document} {place.name()}{repeat}"
 }
 
 // Shows the words that went as [-old-], and those that came as [+new+].

@@ -604,3 +604,44 @@ test "a row whose heading and subclauses are all removed is marked for deletion"
   expect advice(revisions, "spec.txt", "2")
     == "Method (spec.txt 2): delete the row, or give it another clause"
 }
+
+// ## Parts
+
+test "a row for a part hears of what's added to it, and is told of what has left" {
+  texts: [Str] = [
+    "1 Site., Lot 1 - Roof, 1 Lay tiles., 2 Fence it.",
+    "1 Site., 2 Fence it., Lot 2 - Roof, 1 Lay tiles., 2 Fit gutters.",
+  ]
+  files = lists_for(samples.revisions_of(texts), "school,0,spec.txt,LOT 1,Roof,ann")
+  expect entries(files["ann.txt"]).has("Added: spec.txt Lot 2 2")
+  expect advice_lines(texts, "Lot 1") == [
+    "  Roof (spec.txt Lot 1): amendment 1, spec.txt Lot 2",
+    "    Add a row: amendment 1, spec.txt 2",
+  ]
+}
+
+test "a row whose part loses its heading is given the name that its clauses stand beneath" {
+  (now, name) = each(
+    ("Lot 1 - Walls, 1 Paint., 2 Lay tiles., 3 Fit gutters.", "amendment 1, spec.txt Lot 1"),
+    ("Lot 1 - Walls, 1 Paint., 2 Lay tiles.", "amendment 1, spec.txt Lot 1"),
+    ("Lot 1 - Walls, 1 Paint., 2.1 Lay tiles., 2.2 Fit gutters.", "amendment 1, spec.txt Lot 1 2"),
+    ("2 Lay tiles., Lot 1 - Walls, 1 Paint.", "amendment 1, spec.txt 2"),
+    (
+      "2 Lay tiles., Lot 1 - Walls, 1 Paint., 2 Fit gutters.",
+      "delete the row, or give it another clause",
+    ),
+  )
+  before = "Lot 1 - Walls, 1 Paint., Lot 2 - Roof, 1 Lay tiles., 2 Fit gutters."
+  expect advice_lines([before, now], "Lot 2")[0] == "  Roof (spec.txt Lot 2): {name}"
+}
+
+test "a removal from a part stays settled once its row is updated, and only by that row" {
+  revisions = samples.revisions_of([
+    "2 Site., Lot 1 - Roof, 2.1 Lay tiles., 2.2 Fence it.",
+    "2 Site., Lot 3 - Roof, 2.1 Lay tiles.",
+  ])
+  (clause, left) = each(("lot 3", 0), ("Lot 3 2", 0), ("Lot 3 2.1", 1), ("2", 1))
+  files = lists_for(revisions, "school,1,spec.txt,{clause},Roof,ann")
+  expect entries(files["_unassigned.txt"]).size == left
+    and not files["ann.txt"].contains("NOT WATCHED")
+}

@@ -448,6 +448,68 @@ test "moving the page breaks changes nothing, and a new footer is one change" {
   })
 }
 
+const scheduled = """
+  SECTION 1 - SCOPE
+
+  1.1 Replace the roof.
+
+  SECTION 2 - ROOF
+
+  2.1 Lay clay tiles.
+
+  SCHEDULE A - RATES
+  These exclude tax.
+
+  1 Materials
+
+  2 Dayworks
+
+  2.1 Labour is paid at cost.
+
+  ANNEX II DRAWINGS
+
+  1.1 Use the latest issue.
+  """
+
+const schedule_rows: [Str] = [
+  "school,0,spec.txt,2,Roof,ann",
+  "school,0,spec.txt,schedule a,Rates,bo",
+]
+
+fn advice(reader: Str) -> List<Text> {
+  (list_of(reader).cut_text("answers.csv:\n").1 else "").lines().map(line => "{line.trim()}")
+}
+
+test "a row for a section doesn't hear of the schedule's clause with its number" {
+  after = scheduled
+    .replace(
+      "SECTION 2 - ROOF\n\n2.1",
+      "SECTION 2 - SAFETY\n\n2.1 Wear hats.\n\nSECTION 3 - ROOF\n\n3.1",
+    )
+    .replace("cost", "cost plus 10%")
+  with_amended_school(schedule_rows, [("spec.txt", scheduled)], [("spec.txt", after)], () => {
+    expect entries("ann") == [
+      "Only moved: spec.txt 2 is now spec.txt 3",
+      "Only moved: spec.txt 2.1 is now spec.txt 3.1",
+    ]
+    expect advice("ann") == ["Roof (spec.txt 2): amendment 1, spec.txt 3"]
+    expect entries("bo") == ["Reworded: spec.txt Schedule A 2.1"]
+    expect entries("_unassigned") == ["Added: spec.txt 2", "Added: spec.txt 2.1"]
+  })
+}
+
+test "relettering a part only moves its clauses" {
+  after = scheduled.replace("SCHEDULE A", "SCHEDULE B")
+  with_amended_school(schedule_rows, [("spec.txt", scheduled)], [("spec.txt", after)], () => {
+    expect entries("bo") == ["", " 1", " 2", " 2.1"].map(number => {
+      "Only moved: spec.txt Schedule A{number} is now spec.txt Schedule B{number}"
+    })
+
+    expect advice("bo") == ["Rates (spec.txt schedule a): amendment 1, spec.txt Schedule B"]
+    expect entries("ann").is_empty() and entries("_unassigned").is_empty()
+  })
+}
+
 // ## A watcher that keeps running
 
 // Publishes the first issue of a tender, which closes this long after the scene begins.

@@ -359,7 +359,7 @@ type Reach = place | document | tender
 fn Reach.around(self, place: Place) -> Place? {
   match self {
     :place => place
-    :document => Place { document: place.document, number: "" }
+    :document => Place { document: place.document, part: "", number: "" }
     :tender => none
   }
 }

@@ -10,7 +10,7 @@ spec fn IndexedRevision.is_of(self, revision: Revision) -> Bool {
 spec fn has_members(members: Members, outline: [Place]) -> Bool {
   every place in outline {
     every section: Section {
-      if is_covered(place, section.document, section.number) { is_member(members, section, place) }
+      if is_covered(place, section.place()) { is_member(members, section, place) }
     }
   }
 }

@@ -152,7 +152,7 @@ pub fn Index.follow(self, row: Row) -> Trail {
   // A row is followed if it names a clause of an amendment in the history.
   spec named = @source.find_where(revision => revision.label() == row.amendment)
   claim if named is some(at) {
-    if any place in @source[at].outline { is_covered(place, row.document, row.clause) } { succeeds }
+    if any place in @source[at].outline { is_covered(place, row.place()) } { succeeds }
   }
 
   claim if succeeds { result.row == row and named == result.start }
@@ -160,15 +160,15 @@ pub fn Index.follow(self, row: Row) -> Trail {
   // The row hears of every later change to each of its clauses, however often that's renumbered.
   claim if succeeds {
     every place in @source[result.start].outline {
-      if is_covered(place, row.document, row.clause) {
+      if is_covered(place, row.place()) {
         hears_of(result.pending, place, @source, result.start, @source.size)
       }
     }
   }
 
   // For as long as its own clause stands, the row is told that clause's latest number.
-  spec own = Place { document: row.document, number: row.clause }
-  claim if succeeds and not row.clause.is_empty() and @source[result.start].outline.has(own) {
+  spec own = row.place()
+  claim if succeeds and not own.is_opening() and @source[result.start].outline.has(own) {
     if whereabouts(own, @source, result.start, @source.size - 1) is some(now) { result.now == now }
   }
 
@@ -180,7 +180,7 @@ pub fn Index.follow(self, row: Row) -> Trail {
 
   start = @revisions.find_where(revision => revision.label == row.amendment)
     else fail Lost.unknown_amendment
-  section = Section { document: row.document, number: row.clause }
+  section = Section.at(row.place())
   covered = @revisions[start].members.get(section) else fail Lost.unknown_clause
 
   var pending = List<ChangeId>(), course = Course(section, covered)
@@ -338,16 +338,16 @@ fn Course.advance(edit self, step: Step) -> Set<Size> {
   touched
 }
 
-// A clause with all of its subclauses, or a whole document if `number` is empty.
-type Section { document: Text, number: Text }
+// A clause with all of its subclauses. If `number` is empty, it's a whole part or else a document.
+type Section { document: Text, part: Text = "", number: Text = "" }
 
 fn Section.at(place: Place) -> Section {
-  Section { document: place.document, number: place.number }
+  Section { document: place.document, part: place.part, number: place.number }
 }
 
-fn Section.place(self) -> Place { Place { document: @document, number: @number } }
+fn Section.place(self) -> Place { Place { document: @document, part: @part, number: @number } }
 
-fn Section.is_document(self) -> Bool { @number.is_empty() }
+fn Section.is_document(self) -> Bool { @part.is_empty() and @number.is_empty() }
 
 fn Section.holds(self, place: Place) -> Bool { sections_of(place).has(self) }
 
@@ -361,26 +361,39 @@ fn Section.name_for(self, places: [Place]) -> Place? {
 
   first = try places.first()
   if places.any(place => place.document != first.document) { return none }
-  if @is_document() { return Place { document: first.document, number: "" } }
+  if @is_document() {
+    return Place { document: first.document, part: "", number: "" }
+  }
 
-  var shared_parts = parent_parts(first)
+  if places.any(place => place.part != first.part) { return none }
+
+  var shared_parts = @parent_parts(first)
   for place in places {
-    parts = parent_parts(place)
+    parts = @parent_parts(place)
     while not parts.starts_with(shared_parts) { _ = shared_parts.pop() }
   }
 
-  number = shared_parts.join(".")
-  if number.is_empty() { none } else { Place { document: first.document, number } }
+  name = Place { document: first.document, part: first.part, number: shared_parts.join(".") }
+  if name.is_opening() { none } else { name }
 }
 
-// Clause 3.2.1 stands beneath 3.2. Nothing is above clause 3, so its own number has to do.
-fn parent_parts(place: Place) -> List<Str> { place.number.cut_last('.').0.split('.').list() }
+// Clause 3.2.1 stands beneath 3.2. No number is above clause 3, so its own has to do, unless this
+// section is a part and can be given the name of another.
+fn Section.parent_parts(self, place: Place) -> List<Str> {
+  (parent, last) = place.number.cut_last('.')
+  if last is none and @number.is_empty() and not place.part.is_empty() { return [] }
+  parent.split('.').list()
+}
 
-// Clause 3.2 is in its document, and in the sections 3.2 and 3, which some buyers write as 3.0.
+// Clause 3.2 is in its document, in any part, and in that part's sections 3.2 and 3, which some
+// buyers write as 3.0.
 fn sections_of(place: Place) -> List<Section> {
   claim every section: Section {
-    if is_covered(place, section.document, section.number) { result.has(section) }
+    if is_covered(place, section.place()) { result.has(section) }
   }
+
+  // A number never reaches from one part into another, or between a part and the body.
+  claim every section in result { section.is_document() or section.part == place.part }
 
   var numbers: List<Text> = [""]
   for at, byte in place.number.bytes {
@@ -396,7 +409,9 @@ fn sections_of(place: Place) -> List<Section> {
   }
 
   numbers.push_unique(place.number)
-  numbers.map(number => Section { document: place.document, number })
+  var sections = numbers.map(number => Section { ..Section.at(place), number })
+  sections.push_unique(Section { document: place.document })
+  sections
 }
 
 // One revision's changes, to be made or else undone. The maps hold positions in `targets`.
