@@ -126,7 +126,8 @@ pub proof fn change_reaches_writer(
 ) {
   require rows.has(row), start < at < revisions.size
   require revisions.find_where(revision => revision.label() == row.amendment) == start
-  require revisions[start].outline.has(place), lineage.is_covered(place, row.place())
+  require revisions[start].outline.has(place)
+  require lineage.is_named(place, row.place(), revisions[start].outline)
   claim if prepare(revisions, rows) returns briefs
       and lineage.whereabouts(place, revisions, start, at - 1) is some(was)
       and lineage.change_to(was, revisions[at].changes) is some(position) {
@@ -158,7 +159,7 @@ spec fn goes_back_to(row: Row, revisions: [Revision], by_writer: Map<Text, Brief
 spec fn is_followed(row: Row, revisions: [Revision], by_writer: Map<Text, Brief>) -> Bool {
   start = revisions.find_where(revision => revision.label() == row.amendment) else return true
   every place in revisions[start].outline {
-    if lineage.is_covered(place, row.place()) {
+    if lineage.is_named(place, row.place(), revisions[start].outline) {
       by_writer.get(row.writer) is some(brief) and any trail in brief.trails {
         trail.row == row and trails.hears_of(trail.pending, place, revisions, start, revisions.size)
       }

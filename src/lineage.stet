@@ -14,6 +14,16 @@ pub spec fn is_covered(place: Place, name: Place) -> Bool {
   place.part == name.part and (number.is_empty() or place.number == number or is_subclause)
 }
 
+// Whether a row with this name covers one of the clauses in `outline`. A bare number that names
+// nothing in the body is looked for in every part. This leaves out 3.0, which also names 3.1.
+pub spec fn is_named(place: Place, name: Place, outline: [Place]) -> Bool {
+  is_covered(place, name)
+    or (name.part.is_empty()
+      and not name.number.ends_with(".0")
+      and (every other in outline { not is_covered(other, name) })
+      and is_covered(place, Place { ..name, part: place.part }))
+}
+
 // The position of the change to the clause at `place`. A comparison has one at most.
 pub spec fn change_to(place: Place, made: [Change]) -> Size? {
   made.find_last_where(change => change.source() == place)

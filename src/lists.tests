@@ -645,3 +645,41 @@ test "a removal from a part stays settled once its row is updated, and only by t
   expect entries(files["_unassigned.txt"]).size == left
     and not files["ann.txt"].contains("NOT WATCHED")
 }
+
+const two_lots =
+  "1 Site., Lot 1 - Hall, 1 Strip it., 2.1 Lay tiles., Lot 2 - Gym, 1 Clear it., 2.1 Lay felt."
+
+test "a bare number that the body lacks is followed in every part" {
+  texts: [Str] = [
+    two_lots,
+    "1 Site., 2 Pay., Lot 1 - Hall, 1 Strip it., 2.1 Lay clay tiles., "
+      + "Lot 2 - Gym, 1 Clear it., 3.1 Lay felt., 3.2 Fit gutters., Lot 3 - Shed, 2.1 Paint.",
+  ]
+  files = lists_for(samples.revisions_of(texts), roof_row)
+  expect entries(files["ann.txt"]) == [
+    "Reworded: spec.txt Lot 1 2.1",
+    "Only moved: spec.txt Lot 2 2.1 is now spec.txt Lot 2 3.1",
+    "Added: spec.txt Lot 2 3.2",
+  ]
+  expect advice_lines(texts, "2") == [
+    "  Roof (spec.txt 2): amendment 1, spec.txt Lot 1 2",
+    "    Add a row: amendment 1, spec.txt Lot 2 3",
+  ]
+}
+
+test "a bare number isn't marked for deletion while one of its parts still has it" {
+  expect advice_lines([two_lots, two_lots.replace("2.1 Lay tiles., ", "")], "2.1")
+    == ["  Roof (spec.txt 2.1): amendment 1, spec.txt Lot 2 2.1"]
+}
+
+test "a bare number settles what it covers, and one that the body has stays out of the parts" {
+  revisions =
+    samples.revisions_of([two_lots, two_lots.replace(" it.", " it all.").replace("Lay", "Lay new")])
+  expect entries(lists_for(revisions, "school,1,spec.txt,2,Roof,ann")["_unassigned.txt"])
+    == ["Reworded: spec.txt Lot 1 1", "Reworded: spec.txt Lot 2 1"]
+  expect entries(lists_for(revisions, "school,0,spec.txt,1,Site,ann")["ann.txt"]) == []
+
+  lost = each("3", "Lot 3", "Lot 1 3", "lot")
+  expect lists_for(revisions, "school,0,spec.txt,{lost},Site,ann")["ann.txt"]
+    .contains("NOT WATCHED: Site, since amendment 0 has no spec.txt {lost}\n")
+}

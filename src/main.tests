@@ -510,6 +510,20 @@ test "relettering a part only moves its clauses" {
   })
 }
 
+test "a bare number finds its clause in a part, and is advised the full name" {
+  before = "PART A\n1 Fence it.\n2 Strip it.\nPART B\n3 Lay clay tiles.\n4 Clean up."
+  after = before.replace("clay", "slate")
+  with_amended_school(
+    ["school,0,spec.txt,3,Roof,ann"],
+    [("spec.txt", before)],
+    [("spec.txt", after)],
+    () => {
+      expect entries("ann") == ["Reworded: spec.txt Part B 3"]
+      expect advice("ann") == ["Roof (spec.txt 3): amendment 1, spec.txt Part B 3"]
+    },
+  )
+}
+
 // ## A watcher that keeps running
 
 // Publishes the first issue of a tender, which closes this long after the scene begins.

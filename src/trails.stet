@@ -5,7 +5,7 @@ import ./answers { Row }
 import ./changes
 import ./clauses { Place }
 import ./history { Revision }
-import ./lineage { change_to, is_covered, whereabouts }
+import ./lineage { change_to, is_covered, is_named, whereabouts }
 
 // A change, by the position of its revision in the history and its own position in that revision.
 pub data ChangeId { revision: Size, position: Size }
@@ -57,10 +57,12 @@ pub type Index {
   claim every at, indexed in @revisions { indexed.is_of(@source[at]) }
 
 // `formerly` has the documents, and the sections that have no heading to follow through this
-// revision, by the name that it gives them.
+// revision, by the name that it gives them. `parts` has the names of each document's parts, in
+// order.
 type IndexedRevision {
   label: Text,
   members: Members,
+  parts: Map<Text, Set<Text>>,
   formerly: Map<Section, List<Section>>,
   forward: Step,
   back: Step,
@@ -92,6 +94,7 @@ fn index_revision(revision: Revision) -> IndexedRevision {
   IndexedRevision {
     label: revision.label(),
     members: members_of(revision.outline),
+    parts: parts_of(revision.outline),
     formerly: Map(),
     forward: Step(sources, targets),
     back: Step(targets, sources),
@@ -117,6 +120,12 @@ fn members_of(outline: [Place]) -> Members {
   members
 }
 
+fn parts_of(outline: [Place]) -> Map<Text, Set<Text>> {
+  var parts = Map<Text, Set<Text>>()
+  for place in outline { parts.get_or_insert(place.document, Set()).add(place.part) }
+  parts
+}
+
 fn by_next_name(members: Members, step: Step) -> Map<Section, List<Section>> {
   var named = Map<Section, List<Section>>()
   for section, covered in members {
@@ -133,6 +142,16 @@ fn by_next_name(members: Members, step: Step) -> Map<Section, List<Section>> {
   }
 
   named
+}
+
+// What a row's name stands for: itself, or for a bare number that the body lacks, that number in
+// each part that has it.
+fn IndexedRevision.sections_named(self, name: Section) -> List<Section> {
+  if @members.has(name) { return [name] }
+  if not name.part.is_empty() { return [] }
+
+  parts = @parts.get(name.document) else return []
+  parts.keys().map(part => Section { ..name, part }).filter(section => @members.has(section))
 }
 
 // What a row may have said before this revision, if it was then updated to `name`.
@@ -152,7 +171,8 @@ pub fn Index.follow(self, row: Row) -> Trail {
   // A row is followed if it names a clause of an amendment in the history.
   spec named = @source.find_where(revision => revision.label() == row.amendment)
   claim if named is some(at) {
-    if any place in @source[at].outline { is_covered(place, row.place()) } { succeeds }
+    outline = @source[at].outline
+    if any place in outline { is_named(place, row.place(), outline) } { succeeds }
   }
 
   claim if succeeds { result.row == row and named == result.start }
@@ -160,7 +180,7 @@ pub fn Index.follow(self, row: Row) -> Trail {
   // The row hears of every later change to each of its clauses, however often that's renumbered.
   claim if succeeds {
     every place in @source[result.start].outline {
-      if is_covered(place, row.place()) {
+      if is_named(place, row.place(), @source[result.start].outline) {
         hears_of(result.pending, place, @source, result.start, @source.size)
       }
     }
@@ -180,8 +200,41 @@ pub fn Index.follow(self, row: Row) -> Trail {
 
   start = @revisions.find_where(revision => revision.label == row.amendment)
     else fail Lost.unknown_amendment
-  section = Section.at(row.place())
-  covered = @revisions[start].members.get(section) else fail Lost.unknown_clause
+  sections = @revisions[start].sections_named(Section.at(row.place()))
+  if sections.is_empty() { fail Lost.unknown_clause }
+
+  var settled = List<ChangeId>(), pending = List<ChangeId>()
+  var names = List<Place>(), places = Set<Place>()
+  for section in sections {
+    covered = @revisions[start].members[section]
+    (course, heard) = @run(start, section, covered)
+    settled.append(@settled(start, section, covered))
+    pending.append(heard)
+    if course.name() is some(name) { names.push(name) }
+    places.add_all(course.places)
+  }
+
+  Trail {
+    row,
+    start,
+    settled,
+    pending: Set.of(pending).keys(),
+    now: names.first(),
+    new_rows: @new_rows(names, places),
+  }
+}
+
+// Takes one of a row's sections from revision `start` to the latest, and returns what it hears of.
+fn Index.run(self, start: Size, section: Section, covered: [Place]) -> (Course, List<ChangeId>) {
+  proved require start < @revisions.size
+  claim every change in result.1 { change.revision > start }
+  claim every place in covered { hears_of(result.1, place, @source, start, @source.size) }
+
+  spec own = section.place()
+  claim if section.is_headed(covered)
+      and whereabouts(own, @source, start, @source.size - 1) is some(now) {
+    result.0.anchor == :clause(now)
+  }
 
   var pending = List<ChangeId>(), course = Course(section, covered)
   for revision in start + 1..@revisions.size {
@@ -200,25 +253,21 @@ pub fn Index.follow(self, row: Row) -> Trail {
     pending.append(touched.map(position => ChangeId { revision, position }))
   }
 
-  now = course.name()
-  Trail {
-    row,
-    start,
-    settled: @settled(start, section, covered),
-    pending,
-    now,
-    new_rows: @new_rows(now, course.places),
-  }
+  (course, pending)
 }
 
-// The clauses at `places` that aren't under `name`, in order, without those under an earlier one.
-fn Index.new_rows(self, name: Place?, places: Set<Place>) -> List<Place> {
-  strays = places.filter(place => not (name is some(own) and Section.at(own).holds(place)))
+// The clauses at `places` that aren't under the first of the row's `names`, in order, without those
+// under an earlier one. Another of the names stands for all that's under it.
+fn Index.new_rows(self, names: [Place], places: Set<Place>) -> List<Place> {
+  named = Set.of(names.map(name => Section.at(name)))
+  strays = places.filter(place => not (names.first() is some(own) and Section.at(own).holds(place)))
 
   // A saved outline isn't checked against its changes, so a clause that it lacks goes last.
   var added = Set<Section>()
   for place in strays.keys().sorted_by(place => @order.get(place) else @order.size) {
-    if not sections_of(place).any(section => added.has(section)) { added.add(Section.at(place)) }
+    sections = sections_of(place)
+    if sections.any(section => added.has(section)) { continue }
+    added.add(sections.first_where(section => named.has(section)) else Section.at(place))
   }
 
   added.map(section => section.place())
