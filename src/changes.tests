@@ -568,3 +568,113 @@ test "a file with both a new name and new bytes is added, and the old one is rem
   (was, now) = (clauses.binary("roof", "1"), clauses.binary("roof-2", "2"))
   expect compare([was], [now]) == [:added(now), :removed(was)]
 }
+
+// ## Parts, and headings with no wording
+
+// Each change as its clause's name, before and after.
+fn renamings(before: Str, after: Str) -> List<Text> {
+  compare(document(before), document(after))
+    .map(change => "{change.source()?.name() else ""}>{change.target()?.name() else ""}")
+}
+
+test "a part that's retitled and relettered isn't taken for the new one that has its letter" {
+  expect renamings(
+    "1 Scope., Schedule A - Rates, 1 Pay cost.",
+    "1 Scope., Schedule A - Forms, 1 Sign here., Schedule B - Prices, 1 Pay cost.",
+  ) == [">Schedule A", ">Schedule A 1", "Schedule A>Schedule B", "Schedule A 1>Schedule B 1"]
+}
+
+test "a lot that's reworded isn't taken for a withdrawn one that stood where it now does" {
+  expect renamings(
+    "Lot 1, 1 Lay clay tiles., Lot 2, 1 Paint., Lot 3, 1 Fence.",
+    "Lot 1, 1 Paint., Lot 2, 1 Lay slate tiles.",
+  ) == ["Lot 2>Lot 1", "Lot 2 1>Lot 1 1", "Lot 1>Lot 2", "Lot 1 1>Lot 2 1", "Lot 3>", "Lot 3 1>"]
+}
+
+test "a lot's boilerplate isn't taken for that of a new lot which has its number" {
+  expect renamings(
+    "Lot 2 - Hall, 1 Paint., 2 General",
+    "Lot 1 - Hall, 1 Paint., 2 General, Lot 2 - Gym, 1 Fence., 2 General",
+  ) == ["Lot 2>Lot 1", "Lot 2 1>Lot 1 1", "Lot 2 2>Lot 1 2", ">Lot 2", ">Lot 2 1", ">Lot 2 2"]
+}
+
+test "lots with one title keep their clauses when it's reworded and they're relabeled" {
+  expect renamings(
+    "Lot 1 - Roof works, 1 Paint., Lot 2 - Roof works, 1 Fence.",
+    "Lot 2 - Roof repairs, 1 Paint., Lot 3 - Roof repairs, 1 Fence.",
+  ) == ["Lot 1>Lot 2", "Lot 1 1>Lot 2 1", "Lot 2>Lot 3", "Lot 2 1>Lot 3 1"]
+}
+
+test "parts that read alike and have no clauses are told apart by their neighbors" {
+  expect renamings(
+    "Lot 2 - Unused, Lot 3 - Hall, Lot 4 - Unused",
+    "Lot 4 - Unused, Lot 5 - Hall, Lot 6 - Unused",
+  ) == ["Lot 2>Lot 4", "Lot 3>Lot 5", "Lot 4>Lot 6"]
+}
+
+test "a clause that moves to another lot doesn't take its lot's heading along" {
+  expect renamings(
+    "Lot 1, 1 Fence., 2 Tile., Lot 2, 1 Paint.",
+    "Lot 1, 2 Tile., Lot 2, 1 Fence., 2 Paint.",
+  ) == ["Lot 1 1>Lot 2 1", "Lot 2 1>Lot 2 2"]
+}
+
+test "a new part isn't taken for a clause that's withdrawn just above it" {
+  expect renamings("1 Scope., 2 Bond.", "1 Scope., Annex A - Plans") == [">Annex A", "2>"]
+}
+
+test "figures stay in their own parts" {
+  title = each("", " - Roof")
+  expect renamings(
+    "Lot 1{title}, 1 Last 10 years, Lot 2{title}, 1 Last 25 years",
+    "Lot 1{title}, 1 Last 25 years, Lot 2{title}, 1 Last 30 years",
+  ) == ["Lot 1 1>Lot 1 1", "Lot 2 1>Lot 2 1"]
+}
+
+// `N` is the heading's label. Each heading has one clause of its own, and a part may have
+// boilerplate.
+table Style    | heading: Str    | prefix: Str {
+  bare_lot     | "Lot N"         | ""
+  titled_lot   | "Lot N - Works" | ""
+  bare_section | "Section N"     | "N."
+}
+
+type Plot = kept | reworded | new | withdrawn
+type Plots = List<Plot> where it.size <= 5
+
+fn plot_clauses(style: Style, label: Int, own: Str, has_boilerplate: Bool) -> List<Clause> {
+  boilerplate = if has_boilerplate and style is not :bare_section { ", 2 General" } else { "" }
+  document("{style.heading}, {style.prefix}1 {own}{boilerplate}".replace("N", "{label}"))
+}
+
+test "headings that read alike go with their own clauses, however they're relabeled" (
+  style: Style,
+  plots: Plots,
+  has_boilerplate: Bool,
+  is_shuffled: Bool,
+) {
+  // One that's withdrawn while another is added would be a move, having the same wording.
+  has_new = plots.has(:new)
+  ids = List.filled_by(plots.size, id => id)
+  was = ids.filter(id => plots[id] is not :new)
+  now = ids
+    .filter(id => has_new or plots[id] is not :withdrawn)
+    .sorted_by(id => if is_shuffled { Sim.below(100) } else { id })
+  before = List.filled_by(was.size, at => {
+    plot_clauses(style, at + 1, "Item{was[at]} part{was[at]}", has_boilerplate)
+  })
+
+  after = List.filled_by(now.size, at => {
+    more = if plots[now[at]] is :reworded { " again" } else { "" }
+    plot_clauses(style, at + 1, "Item{now[at]} part{now[at]}{more}", has_boilerplate)
+  })
+
+  found = compare(before.flat_map(all => all), after.flat_map(all => all))
+  for at, id in was {
+    for position, clause in before[at] {
+      change = found.first_where(change => change.source() == clause.place)
+      expect (if change is some(made) { made.target() } else { some(clause.place) })
+        == now.find(id).map(to => after[to][position].place)
+    }
+  }
+}

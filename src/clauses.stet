@@ -15,6 +15,11 @@ pub fn Place.is_opening(self) -> Bool { @part.is_empty() and @number.is_empty() 
 
 pub fn Place.is_part(self) -> Bool { not @part.is_empty() and @number.is_empty() }
 
+// Whether both are in one part, or in the body of one document.
+pub fn Place.is_beside(self, other: Place) -> Bool {
+  @document == other.document and @part == other.part
+}
+
 // What a row calls the clause, such as "2.1", "Schedule A" or "Schedule A 2.1".
 pub fn Place.name(self) -> Text {
   [@part, @number].filter(word => not word.is_empty()).join(" ")
@@ -73,8 +78,7 @@ pub fn headings(all: [Clause]) -> List<Size?> {
 
 // Some buyers write 3.0 for the heading of 3.1.
 fn Place.heads(self, other: Place) -> Bool {
-  @document == other.document
-    and @part == other.part
+  @is_beside(other)
     and @number != other.number
     and (@is_part() or other.number.starts_with("{@number.trim_suffix(".0")}."))
 }

@@ -73,11 +73,13 @@ fn pair_around(before: [Clause], after: [Clause], stays: [Guess]) -> Pairing {
   after_wordings = after.map(clause => clause.wording)
   pairing.link_unique_keys(before_wordings, after_wordings)
   pairing.link_twin_binaries(before, after)
+  pairing.link_twin_holders(before, after)
   pairing.link_lone_twins(before, after)
   guesses = pairing.guess_rewordings(before, after)
   pairing.link_repeated_wordings(before, after, guesses)
   pairing.link_equal_keys(before_wordings, after_wordings)
 
+  pairing.link_retitled_parts(before, after, guesses)
   pairing.link_similar(before, after, guesses)
   pairing.link_changed_binaries(before, after)
   pairing.link_replacements(before, after)
@@ -442,10 +444,19 @@ fn Pairing.neighbors_in_documents(
   before: [Clause],
   after: [Clause],
 ) -> (List<Neighbors>, List<Neighbors>) {
-  (
-    nearest(@paired_positions(), i => before[i - 1].place.document == before[i].place.document),
-    nearest(@predecessors, j => after[j - 1].place.document == after[j].place.document),
-  )
+  (nearest_at_home(before, @paired_positions()), nearest_at_home(after, @predecessors))
+}
+
+// Only a part's heading looks outside its part, or a new part's boilerplate would have the same
+// neighbors as that of the part above.
+fn nearest_at_home(all: [Clause], marks: [Size?]) -> List<Neighbors> {
+  in_document = nearest(marks, at => all[at - 1].place.document == all[at].place.document)
+  in_part = nearest(marks, at => all[at - 1].place.is_beside(all[at].place))
+  List.filled_by(all.size, at => if all[at].place.is_part() {
+    in_document[at]
+  } else {
+    in_part[at]
+  })
 }
 
 fn Pairing.paired_positions(self) -> List<Size?> {
@@ -464,6 +475,70 @@ fn nearest(marks: [Size?], is_joined: fn(Size) -> Bool) -> List<Neighbors> {
   }
 
   found
+}
+
+// ## Headings that are known by the clauses beneath them
+
+// The positions of a clause's part, and of its heading if that has no wording.
+type Holders { part: Size?, bare_heading: Size? }
+
+fn holders_of(all: [Clause]) -> List<Holders> {
+  var found = List<Holders>()
+  for heading in clauses.headings(all) {
+    found.push(match heading {
+      none => Holders { part: none, bare_heading: none }
+      some(at) if all[at].place.is_part() => Holders { part: at, bare_heading: none }
+      some(at) => Holders {
+        part: found[at].part,
+        bare_heading: if all[at].wording.is_empty() { at } else { none },
+      }
+    })
+  }
+
+  found
+}
+
+fn Pairing.has_free_holder(self, before: [Clause]) -> Bool {
+  free_positions(@successors).any(i => before[i].place.is_part() or before[i].wording.is_empty())
+}
+
+// The earlier and later holders that have some of the same clauses, those with the most first.
+fn Pairing.shared_holders(self, before: [Clause], after: [Clause]) -> List<Guess> {
+  (earlier, later) = (holders_of(before), holders_of(after))
+  var shared = Map<Guess, Int>()
+  for i, successor in @successors {
+    (was, now) = (earlier[i], later[successor else continue])
+    for holders in [(was.part, now.part), (was.bare_heading, now.bare_heading)] {
+      if holders is (some(from), some(to)) { shared.increment((from, to)) }
+    }
+  }
+
+  shared.keys().sorted_by(((i, j)) => (-shared[(i, j)], before[i].place != after[j].place))
+}
+
+// "Lot 2" and "Lot 3" read alike. If a new lot comes between, they also have the same neighbors.
+fn Pairing.link_twin_holders(edit self, before: [Clause], after: [Clause]) {
+  proved require @fits(before.size, after.size)
+  claim gains_identical(old self, self, before, after)
+
+  if not @has_free_holder(before) { return }
+  for (i, j) in @assuming(@guess_rewordings(before, after)).shared_holders(before, after) {
+    if before[i].wording == after[j].wording { @link(i, j) }
+  }
+}
+
+// A part that's retitled where it stands mustn't be taken for a new one that has its letter.
+fn Pairing.link_retitled_parts(edit self, before: [Clause], after: [Clause], guesses: [Guess]) {
+  proved require @keeps_binaries_apart(before, after)
+  claim keeps_pairs(old self, self) and @keeps_binaries_apart(before, after)
+
+  if not @has_free_holder(before) { return }
+  assumed = @assuming(guesses)
+  (around_before, around_after) = assumed.neighbors()
+  for (i, j) in assumed.shared_holders(before, after) {
+    are_parts = before[i].place.is_part() and after[j].place.is_part()
+    if are_parts and around_before[i] == around_after[j] { @link(i, j) }
+  }
 }
 
 // ## Files that aren't text
@@ -557,7 +632,7 @@ fn near_first(found: [Guess], is_near: fn(Size, Size) -> Bool) -> List<Guess> {
 }
 
 // A clause that was rewritten outright is known by standing between the same two neighbors, if it
-// has kept its number or nothing else stands there.
+// has kept its number or nothing else of its kind stands there.
 fn Pairing.link_replacements(edit self, before: [Clause], after: [Clause]) {
   proved require @keeps_binaries_apart(before, after)
   claim keeps_pairs(old self, self) and @keeps_binaries_apart(before, after)
@@ -568,7 +643,9 @@ fn Pairing.link_replacements(edit self, before: [Clause], after: [Clause]) {
     List.filled_by(after.size, j => (around_after[j], after[j].place)),
   )
   @link_unique_keys(
-    List.filled_by(before.size, i => (around_before[i], before[i].place.document)),
-    List.filled_by(after.size, j => (around_after[j], after[j].place.document)),
+    List.filled_by(before.size, i => (around_before[i], kind_of(before[i].place))),
+    List.filled_by(after.size, j => (around_after[j], kind_of(after[j].place))),
   )
 }
+
+fn kind_of(place: Place) -> (Text, Bool) { (place.document, place.is_part()) }
