@@ -7,33 +7,47 @@ import ./pages
 
 // Where a clause stands in a tender. `part` is a name such as "Schedule A", or empty in the body.
 // `number` is empty for a part itself, and for whatever comes before a document's first clause.
+// An unnumbered heading `is_above` the clause whose part and number it has.
 // `occurrence` tells apart the clauses of a document that uses a name more than once.
-pub data Place { document: Text, part: Text = "", number: Text, occurrence: Int = 1 }
+pub data Place {
+  document: Text,
+  part: Text = "",
+  number: Text,
+  is_above: Bool = false,
+  occurrence: Int = 1,
+}
 
-// Whether it's the text before a document's first clause, which has the document's own name.
+// The text before a document's first clause, which has the document's own name.
+pub fn Place.opening(document: Str) -> Place { Place { document, number: "" } }
+
 pub fn Place.is_opening(self) -> Bool { @part.is_empty() and @number.is_empty() }
 
-pub fn Place.is_part(self) -> Bool { not @part.is_empty() and @number.is_empty() }
+pub fn Place.is_part(self) -> Bool {
+  not @part.is_empty() and @number.is_empty() and not @is_above
+}
 
 // Whether both are in one part, or in the body of one document.
 pub fn Place.is_beside(self, other: Place) -> Bool {
   @document == other.document and @part == other.part
 }
 
-// What a row calls the clause, such as "2.1", "Schedule A" or "Schedule A 2.1".
+// What a row calls the clause, such as "2.1", "Schedule A", "Schedule A 2.1" or "above 2.1".
 pub fn Place.name(self) -> Text {
-  [@part, @number].filter(word => not word.is_empty()).join(" ")
+  words: [Str] = [if @is_above { "above" } else { "" }, @part, @number]
+  words.filter(word => not word.is_empty()).join(" ")
 }
 
 // Reads a name in any case. What isn't a name is taken for a number, which no clause has.
 pub fn Place.named(document: Str, name: Str) -> Place {
-  words = unicode.words(name)
+  all = unicode.words(name)
+  is_above = all is [first, _, ..] and first.equals_no_case_ascii("above")
+  words = if is_above { all[1..] } else { all[..] }
   if words is [word, label, ..]
       and heading_lines.part_name(word, unicode.upper(label)) is some(part) {
-    return Place { document, part, number: words[2..].join(" ") }
+    return Place { document, part, number: words[2..].join(" "), is_above }
   }
 
-  Place { document, number: words.join(" ") }
+  Place { document, number: words.join(" "), is_above }
 }
 
 // `wording` leaves out the clause's number and its subclauses, and has one space between words.
@@ -79,6 +93,7 @@ pub fn headings(all: [Clause]) -> List<Size?> {
 // Some buyers write 3.0 for the heading of 3.1.
 fn Place.heads(self, other: Place) -> Bool {
   @is_beside(other)
+    and not @is_above
     and @number != other.number
     and (@is_part() or other.number.starts_with("{@number.trim_suffix(".0")}."))
 }
@@ -138,20 +153,36 @@ fn divide(document: Str, text: Str) -> List<Clause> {
   worded = heading_lines.worded(lines, position => unpaged.lines[position].follows_break)
   starts = Map.of(clause_starts(lines, worded), start => (start.position, start))
 
-  var found = List<Clause>()
-  var current = Clause { place: Place { document, number: "" }, wording: unpaged.running.join(" ") }
+  // The latest line is `held` back for as long as it could be an unnumbered heading.
+  var found = List<Clause>(), held: Str = ""
+  var current = Clause { place: Place.opening(document), wording: unpaged.running.join(" ") }
   for position, line in lines {
-    if starts.get(position) is some(start) {
-      place = Place { document, part: current.place.part, number: start.number }
-      found.push(replace(edit current, Clause { place, wording: start.rest }))
+    next = if starts.get(position) is some(start) {
+      Clause { place: Place { ..current.place, number: start.number }, wording: start.rest }
     } else if begun_part(worded, position) is some(heading) {
-      place = Place { document, part: heading.part, number: "" }
-      found.push(replace(edit current, Clause { place, wording: heading.title }))
+      Clause { place: Place { document, part: heading.part, number: "" }, wording: heading.title }
     } else {
-      current.add_words(entries.get(position) else line)
+      words = entries.get(position) else line
+      if words.is_empty() { continue }
+      current.add_words(replace(edit held, ""))
+      is_finished = not current.place.is_opening() and current.wording.ends_with(".")
+      if is_finished and heading_lines.is_unnumbered(line) {
+        held = line
+      } else {
+        current.add_words(words)
+      }
+
+      continue
+    }
+
+    above = Place { ..next.place, is_above: true }
+    found.push(replace(edit current, next))
+    if not held.is_empty() {
+      found.push(Clause { place: above, wording: replace(edit held, "") })
     }
   }
 
+  current.add_words(held)
   found.push(current)
   found.retain(clause => not clause.place.is_opening() or not clause.wording.is_empty())
   found

@@ -45,7 +45,7 @@ test "a clause under a heading, after a gap or before a schedule isn't taken for
     ("1 Lay tiles\n2 Pay on time\n3 Keep clear by:\n1.5 metres", "1 2 3"),
     ("1 Lay tiles\n2 Pay on time\n\nSchedule\n\n1 Drawings\n2 Plans", "1 2 1 2"),
     ("1 Scope\n1.1 Lay tiles\n2 Price\n\nSchedule\n\n1.1 Drawings", "1 1.1 2 1.1"),
-    ("School roof\n1 Scope.\n\nSchedule\n\n1 Drawings", " 1 1"),
+    ("School roof\n1 Scope.\n\nSchedule\n\n1 Drawings", " 1 above 1 1"),
   )
   expect numbers(text) == expected
 }
@@ -107,7 +107,11 @@ table Piece | text: Str {
 test "no word is lost, and no two clauses share a place" (pieces: List<Piece>) {
   text = pieces.map(piece => piece.text).join("")
   found = split("spec", text)
-  rebuilt = found.map(clause => "{clause.place.number} {clause.wording}").join(" ")
+  rebuilt = found
+    .map(
+      clause => "{if clause.place.is_above { "" } else { clause.place.number }} {clause.wording}"
+    )
+    .join(" ")
   expect rebuilt.replace("2.", "2").words().list() == text.replace("2.", "2").words().list()
   expect Set.of(found.map(clause => clause.place)).size == found.size
 }
@@ -196,7 +200,7 @@ test "a list is known by its colon, or by the clause after it" {
 test "a schedule, or a document under its table of contents, isn't taken for a list" {
   (text, expected) = each(
     ("2 Pay.\n\nSchedule:\n\n1 Plans.\n2 Rates.\n3 Forms.", "2 1 2 3"),
-    ("2 Pay.\n\nSchedule\n\n1 Plans.\n2 Rates.\n2.1 Tiles.", "2 1 2 2.1"),
+    ("2 Pay.\n\nSchedule\n\n1 Plans.\n2 Rates.\n2.1 Tiles.", "2 above 1 1 2 2.1"),
     ("Contents:\n1 Scope\n2 Pay\n\n1 Scope\n1.1 Build.\n2 Pay", " 1 2 1 1.1 2"),
     ("0 Read these:\n1 Scope.\n2 Pay.", "0 1 2"),
   )
@@ -396,9 +400,59 @@ test "a name reads back as its place, in any case" {
     document: "spec",
     part: each("", "Lot 2", "Annex IV", "Schedule 2.1"),
     number: each("", "2", "2.1"),
+    is_above: each(false, true),
   }
 
+  if place.is_above and place.is_opening() { return }
   name = place.name()
   expect Place.named("spec", each(name, name.lower_ascii(), name.upper_ascii().replace(" ", "  ")))
     == place
+}
+
+// ## Unnumbered headings
+
+test "a short line between a full stop and the next clause is a clause of its own" {
+  text = "1.1 Lay tiles.\n\nPayment and retention\n\n2.1 Site visit\n\nNot required\n\n"
+    + "2.2 Insure the works.\n\nCover of 5 million\n\n2.3 Invoice monthly.\n\n"
+    + "Send each invoice to the County's surveyor\n\n2.4 Keep records.\n\nLot 2\n\n"
+    + "1.1 Paint the hall.\nColours\n1.2 Use white.\n\nEnd of document\n"
+  expect outline(text) == [
+    "1.1|Lay tiles.",
+    "above 2.1|Payment and retention",
+    "2.1|Site visit Not required",
+    "2.2|Insure the works. Cover of 5 million",
+    "2.3|Invoice monthly. Send each invoice to the County's surveyor",
+    "2.4|Keep records.",
+    "Lot 2|",
+    "Lot 2 1.1|Paint the hall.",
+    "above Lot 2 1.2|Colours",
+    "Lot 2 1.2|Use white. End of document",
+  ]
+  expect headings(split("spec", text)).last_items(4) == [none, 6, 6, 6]
+}
+
+test "headings are found at the foot of a page, and at the top of one" {
+  text = "1.1 Lay tiles.\n\nPayment\n\nPage 1 of 3\n\u{c}2.1 Invoice monthly, to\nthe County Surveyor\n\n"
+    + "Page 2 of 3\n\u{c}Appendix 1\n\n1 Site plan\n\nPage 3 of 3\n\u{c}"
+  expect outline(text) == [
+    "1.1|Lay tiles.",
+    "above 2.1|Payment",
+    "2.1|Invoice monthly, to the County Surveyor",
+    "Appendix 1|",
+    "Appendix 1 1|Site plan",
+  ]
+}
+
+test "an unnumbered heading is one line, and needs a clause's own full stop above it" {
+  (text, expected) = each(
+    (
+      "1.1 Pay.\nSchedules\n\nLot 2 - Gym\nTile it.\nRoof\n1 Strip.",
+      "1.1 above Lot 2 Lot 2 above Lot 2 1 Lot 2 1",
+    ),
+    ("Dear bidder.\nGeneral\n1.1 Pay.", " 1.1"),
+    ("1.\nGeneral\n1.1 Pay.", "1 1.1"),
+    ("1.1 Pay.\nTerms\nGeneral\n1.2 Sign.", "1.1 1.2"),
+    ("1.1 Pay.\nContents\nRates etc.   2\nForms   3\n1.2 Sign.", "1.1 1.2"),
+  )
+  expect numbers(text) == expected
 }

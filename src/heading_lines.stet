@@ -86,3 +86,15 @@ fn title_in(after_label: Str) -> Str? {
   is_in_capitals = rest.chars.any(unicode.is_upper) and not rest.chars.any(unicode.is_lower)
   if after_label.starts_with(" ") and is_in_capitals { rest } else { none }
 }
+
+const max_unnumbered_words = 6
+
+// Whether the line is an unnumbered heading, if it's between a full stop and the next clause.
+pub fn is_unnumbered(line: Str) -> Bool {
+  unquoted = unicode.split_suffix_where(line, c => c is ')' | ']' | '"' | '\'' | '”' | '’').0
+  line.words().count() <= max_unnumbered_words
+    and line.chars.first() is some(first)
+    and unicode.is_upper(first)
+    and not line.chars.any(unicode.is_digit)
+    and unquoted.chars.last() is not some('.' | ',' | ';' | ':' | '?' | '!')
+}

@@ -56,3 +56,17 @@ test "a colon leads through a list of such lines, until something else comes" {
   expect positions("Return:{gap}Section 1{ending}{gap}Section 2{ending}\n\nSection 3") == []
   expect positions("Return:\nSection 1\n{each("Section 2 - Rates.", "Sign it.")}\nSection 3") == [3]
 }
+
+test "an unnumbered heading is short, begins with a capital, and has no digit or closing mark" {
+  expect is_unnumbered(each("Payment", "Health, safety and welfare (on site)", "Étanchéité"))
+  expect not is_unnumbered(
+    each(
+      "Health, safety and welfare on the site",
+      "payment",
+      "(Payment)",
+      "Cover of 5 million",
+      "Payment{each(".", ",", ";", ":", "?", "!", ".)", ".”")}",
+      "",
+    )
+  )
+}

@@ -5,13 +5,16 @@ import ./clauses { Place }
 import ./history { Revision }
 
 // Whether the clause has this name or is a subclause of it, in the same part or else in the body.
-// Without a number, the name covers its whole part, or else its whole document.
+// Without a number, the name covers its whole part, or else its whole document. An unnumbered
+// heading is covered as a neighbor of the clause below it would be.
 pub spec fn is_covered(place: Place, name: Place) -> Bool {
   number = name.number
   is_subclause = place.number.starts_with(number) and place.number.get(number.size) == '.'
   if place.document != name.document { return false }
   if name.part.is_empty() and number.is_empty() { return true }
-  place.part == name.part and (number.is_empty() or place.number == number or is_subclause)
+  if place.part != name.part { return false }
+  if place.number == number { return place.is_above == name.is_above }
+  not name.is_above and (number.is_empty() or is_subclause)
 }
 
 // Whether a row with this name covers one of the clauses in `outline`. A bare number that names

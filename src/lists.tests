@@ -683,3 +683,36 @@ test "a bare number settles what it covers, and one that the body has stays out 
   expect lists_for(revisions, "school,0,spec.txt,{lost},Site,ann")["ann.txt"]
     .contains("NOT WATCHED: Site, since amendment 0 has no spec.txt {lost}\n")
 }
+
+// ## Unnumbered headings
+
+test "a section takes its unnumbered heading along, or is told to add a row for it" {
+  before = "1.1 Build it., Payment, 2.1 Monthly."
+  expect advice_lines([before, "1.1 Build it., Payment, 3.1 Monthly."], "2")
+    == ["  Roof (spec.txt 2): amendment 1, spec.txt 3"]
+  expect advice_lines([before, "1.1 Build it., 2.1 Monthly., Payment, 3 Bond."], "2") == [
+    "  Roof (spec.txt 2): amendment 1, spec.txt 2",
+    "    Add a row: amendment 1, spec.txt above 3",
+  ]
+}
+
+test "a heading above a section or a part is only covered by what holds both" {
+  before = "1 Build it., Payment, 2 Monthly., Forms, Lot 1, 1 Tile it., Finish, 2 Paint it."
+  after = before.replace("Payment", "Money").replace("Forms", "Plots").replace("Finish", "Colour")
+  (clause, heard) = each(("2", 0), ("Lot 1 2", 0), ("Lot 1", 1), ("above lot 1", 1), ("", 3))
+  list = lists_for(
+    samples.revisions_of([before, after]),
+    "school,0,spec.txt,{clause},Roof,ann",
+  )["ann.txt"]
+  expect entries(list).size == heard and not list.contains("NOT WATCHED")
+}
+
+test "a new unnumbered heading isn't taken for a clause that's withdrawn just above it" {
+  texts: [Str] = [
+    "1.1 Build it., 1.2 Clean up., 2.1 Monthly.",
+    "1.1 Build it., Payment, 2.1 Monthly.",
+  ]
+  files = lists_for(samples.revisions_of(texts), "{roof_row}\nschool,0,spec.txt,1.2,Cleaning,bo")
+  expect entries(files["ann.txt"]) == ["Added: spec.txt above 2.1"]
+  expect entries(files["bo.txt"]) == ["Removed: spec.txt 1.2"]
+}

@@ -524,6 +524,31 @@ test "a bare number finds its clause in a part, and is advised the full name" {
   )
 }
 
+const headed = "1.1 Strip it.\n1.2 Lay tiles.\nPayment\n2.1 Monthly."
+
+test "a clause that's added above an unnumbered heading doesn't change the one before" {
+  after = headed.replace("Payment", "1.3 Clean up.\nPayment")
+  with_amended_school(
+    ["school,0,spec.txt,1.2,Tiles,ann"],
+    [("spec.txt", headed)],
+    [("spec.txt", after)],
+    () => {
+      expect entries("ann").is_empty() and entries("_unassigned") == ["Added: spec.txt 1.3"]
+    },
+  )
+}
+
+test "an unnumbered heading is covered by its section, and not by the clause below it" {
+  after = headed.replace("Payment", "Retention")
+  rows: [Str] = [
+    "school,0,spec.txt,{each("2", "", "Above 2.1")},Terms,ann",
+    "school,0,spec.txt,2.1,Invoices,bo",
+  ]
+  with_amended_school(rows, [("spec.txt", headed)], [("spec.txt", after)], () => {
+    expect entries("ann") == ["Reworded: spec.txt above 2.1"] and entries("bo").is_empty()
+  })
+}
+
 // ## A watcher that keeps running
 
 // Publishes the first issue of a tender, which closes this long after the scene begins.

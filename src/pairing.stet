@@ -361,7 +361,7 @@ type Reach = place | document | tender
 fn Reach.around(self, place: Place) -> Place? {
   match self {
     :place => place
-    :document => Place { document: place.document, part: "", number: "" }
+    :document => Place.opening(place.document)
     :tender => none
   }
 }
@@ -648,4 +648,4 @@ fn Pairing.link_replacements(edit self, before: [Clause], after: [Clause]) {
   )
 }
 
-fn kind_of(place: Place) -> (Text, Bool) { (place.document, place.is_part()) }
+fn kind_of(place: Place) -> (Text, Bool, Bool) { (place.document, place.is_part(), place.is_above) }

@@ -388,13 +388,16 @@ fn Course.advance(edit self, step: Step) -> Set<Size> {
 }
 
 // A clause with all of its subclauses. If `number` is empty, it's a whole part or else a document.
-type Section { document: Text, part: Text = "", number: Text = "" }
+type Section { document: Text, part: Text = "", number: Text = "", is_above: Bool = false }
 
 fn Section.at(place: Place) -> Section {
-  Section { document: place.document, part: place.part, number: place.number }
+  Place { document, part, number, is_above, .. } = place
+  Section { document, part, number, is_above }
 }
 
-fn Section.place(self) -> Place { Place { document: @document, part: @part, number: @number } }
+fn Section.place(self) -> Place {
+  Place { document: @document, part: @part, number: @number, is_above: @is_above }
+}
 
 fn Section.is_document(self) -> Bool { @part.is_empty() and @number.is_empty() }
 
@@ -410,11 +413,7 @@ fn Section.name_for(self, places: [Place]) -> Place? {
 
   first = try places.first()
   if places.any(place => place.document != first.document) { return none }
-  if @is_document() {
-    return Place { document: first.document, part: "", number: "" }
-  }
-
-  if places.any(place => place.part != first.part) { return none }
+  if @is_document() { return Place.opening(first.document) }
 
   var shared_parts = @parent_parts(first)
   for place in places {
@@ -422,20 +421,22 @@ fn Section.name_for(self, places: [Place]) -> Place? {
     while not parts.starts_with(shared_parts) { _ = shared_parts.pop() }
   }
 
-  name = Place { document: first.document, part: first.part, number: shared_parts.join(".") }
-  if name.is_opening() { none } else { name }
+  name = Place { ..first, number: shared_parts.join("."), is_above: false, occurrence: 1 }
+  stand_together = not name.is_opening() and places.all(place => Section.at(name).holds(place))
+  if stand_together { name } else { none }
 }
 
 // Clause 3.2.1 stands beneath 3.2. No number is above clause 3, so its own has to do, unless this
-// section is a part and can be given the name of another.
+// section is a part and can be given the name of another. That won't do for the heading "above 3".
 fn Section.parent_parts(self, place: Place) -> List<Str> {
   (parent, last) = place.number.cut_last('.')
-  if last is none and @number.is_empty() and not place.part.is_empty() { return [] }
+  is_for_part = @number.is_empty() and not place.part.is_empty()
+  if last is none and (is_for_part or place.is_above) { return [] }
   parent.split('.').list()
 }
 
 // Clause 3.2 is in its document, in any part, and in that part's sections 3.2 and 3, which some
-// buyers write as 3.0.
+// buyers write as 3.0. The heading "above 3.2" is in all but section 3.2.
 fn sections_of(place: Place) -> List<Section> {
   claim every section: Section {
     if is_covered(place, section.place()) { result.has(section) }
@@ -457,8 +458,9 @@ fn sections_of(place: Place) -> List<Section> {
     }
   }
 
-  numbers.push_unique(place.number)
-  var sections = numbers.map(number => Section { ..Section.at(place), number })
+  numbers.retain(number => number != place.number)
+  var sections = numbers.map(number => Section { ..Section.at(place), number, is_above: false })
+  sections.push(Section.at(place))
   sections.push_unique(Section { document: place.document })
   sections
 }
