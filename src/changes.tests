@@ -678,3 +678,12 @@ test "headings that read alike go with their own clauses, however they're relabe
     }
   }
 }
+
+// An earlier release read the contents as clauses, and a row follows a number's first use.
+test "an entry in the contents isn't taken for the text before the first clause" {
+  dot = each("", ".")
+  entry = clause_at("spec", "2", "Prices....3 Schedule A - Forms 4")
+  before = [clause_at("spec", "", "Contents"), entry]
+  after = [clause_at("spec", "", "Contents 2{dot} Prices Schedule A - Forms")]
+  expect compare(before, after) == [:reworded(before[0], after[0]), :removed(entry)]
+}

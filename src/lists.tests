@@ -1,3 +1,4 @@
+import json
 import ./amendments { Notice }
 import ./samples
 
@@ -715,4 +716,41 @@ test "a new unnumbered heading isn't taken for a clause that's withdrawn just ab
   files = lists_for(samples.revisions_of(texts), "{roof_row}\nschool,0,spec.txt,1.2,Cleaning,bo")
   expect entries(files["ann.txt"]) == ["Added: spec.txt above 2.1"]
   expect entries(files["bo.txt"]) == ["Removed: spec.txt 1.2"]
+}
+
+// ## Histories from before layout was read
+
+// An earlier release saved this, with the contents as clauses and the headings as wording.
+const flat_history: [u8] = embed "golden/flat_history.json"
+
+const laid_out = "Contents\n1 Scope ...... 1\n2 Roof ...... 1\n\n1 Scope\n1.1 Replace the roof.\n"
+  + "Coverings\n2 Roof\n2.1 Lay clay tiles.\n\nRev A Page 1\n\u{c}SECTION 3 - PAYMENT\n\n"
+  + "3.1 Pay monthly.\n\nSCHEDULE A - RATES\n\n2.1 Labour is paid at cost.\n4.1 Plant is hired.\n\n"
+  + "Rev A Page 2\n"
+
+test "an older history is corrected once, and each of its rows keeps its clauses" {
+  var kept = json.decode_saved<history.History>(flat_history)
+  kept.record(samples.amendment(1, laid_out), Moment.epoch())
+  kept.record(samples.amendment(2, laid_out), Moment.epoch())
+  expect kept.latest().changes.is_empty()
+
+  changed = laid_out
+    .replace("the roof", "the old roof")
+    .replace("clay", "slate")
+    .replace("monthly", "weekly")
+    .replace("at cost", "at net cost")
+    .replace("hired", "lent")
+  kept.record(samples.amendment(3, changed), Moment.epoch())
+  (clause, heard, advised) = each(
+    ("1", "1.1", "1"),
+    ("2", "2.1, Schedule A 2.1", "2, Schedule A 2.1"),
+    ("3", "3.1", "3"),
+    ("4.1", "Schedule A 4.1", "Schedule A 4.1"),
+  )
+
+  list = lists_for(kept.revisions, "school,0,spec.txt,{clause},Roof,ann")["ann.txt"]
+  latest = entries(list.cut_text("Amendment 3").1 else "")
+  expect latest.join(", ").replace("Reworded: spec.txt ", "") == heard
+  expect list.lines().filter_map(line => line.cut_text("amendment 3, spec.txt ").1).join(", ")
+    == advised
 }

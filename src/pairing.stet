@@ -1,6 +1,7 @@
 // Decides which clause of an amended tender is which clause of the one before.
 part in_place
 
+import unicode
 import ./clauses { Clause, Place }
 import ./similarity
 
@@ -616,11 +617,20 @@ fn Pairing.alike(
 
   // A binary's wording says nothing of what's in it, and is much like any other's.
   found = similarity.alike(before, sought, after, later)
+    .filter(((i, j)) => not is_entry_in(before[i], after[j]))
     .filter(((i, j)) => not before[i].is_binary() and not after[j].is_binary())
   near_first(found, (i, j) => match around_before[i].above {
     some(above) => around_after[j].above == above
     none => around_after[j].above is none and before[i].place.document == after[j].place.document
   })
+}
+
+// An older history has each entry in the contents as a clause, which is now part of the opening
+// text, number and all. If it were reworded into that text, its row would cover the whole document.
+fn is_entry_in(earlier: Clause, later: Clause) -> Bool {
+  if earlier.place.is_opening() or not later.place.is_opening() { return false }
+  word = unicode.split_prefix_where(earlier.wording, unicode.is_letter).0
+  ["", "."].any(dot => later.wording.contains(" {earlier.place.name()}{dot} {word}"))
 }
 
 // Two dates or prices that both change may each share more words with the other's. So a pair that's
