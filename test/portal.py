@@ -134,6 +134,38 @@ def try_long_chain():
     assert entries("ann") == [f"Reworded: spec.txt {at}.1" for at in sections]
 
 
+# It has 200 lots of 100 clauses, on 2,000 pages. An amendment puts a new lot first, and moves every page break.
+def try_laid_out():
+    config.write_text(config.read_text().replace('"chain": "T-901"', '"lots": "T-902"'))
+    rows = [f"lots,0,spec.txt,{clause},Answer,{writer}" for clause, writer in [("lot 7", "ann"), ("3.4", "bo")]]
+    (bid / "answers.csv").write_text("\n".join(["tender,amendment,document,clause,answer,writer", *rows]))
+    chance = random.Random(2)
+    words = [f"word{n}" for n in range(5000)]
+    lots = [[" ".join(chance.choices(words, k=40)) for _ in range(100)] for _ in range(201)]
+    numbers = [f"{1 + n // 10}.{n % 10 + 1}" for n in range(100)]
+
+    for amendment, (own, page_size) in enumerate([(lots[1:], 21), (lots, 20)]):
+        lines, outline = [], ["spec.txt: Hillside School Rev A"]
+        for label, wordings in enumerate(own, 1):
+            lines.append(f"LOT {label}")
+            outline.append(f"spec.txt Lot {label}:")
+            for number, text in zip(numbers, wordings):
+                lines += [f"{number} Supply", f"{text}."]
+                outline.append(f"spec.txt Lot {label} {number}: Supply {text}.")
+        pages = [lines[at : at + page_size] for at in range(0, len(lines), page_size)]
+        document = pathlib.Path(f"demo/tenders/T-902/{amendment}/spec.txt")
+        document.parent.mkdir(parents=True)
+        document.write_text("".join("\n".join(["Hillside School\n", *page, f"\nRev A   {n}\n\f"]) for n, page in enumerate(pages, 1)))
+        assert subprocess.check_output([os.environ["PROGRAM"], "--outline", document], text=True).splitlines() == outline
+        assert check_once() == 0
+
+    moved = "Only moved: spec.txt Lot {0}{2} is now spec.txt Lot {1}{2}".format
+    assert entries("ann") == [moved(7, 8, "")] + [moved(7, 8, f" {number}") for number in numbers]
+    assert entries("bo") == [moved(label, label + 1, " 3.4") for label in range(1, 201)]
+    assert len(entries("_unassigned")) == 101
+
+
 try_demo()
 try_large_tender()
 try_long_chain()
+try_laid_out()
