@@ -39,6 +39,8 @@ pub fn Place.name(self) -> Text {
 
 // Reads a name in any case. What isn't a name is taken for a number, which no clause has.
 pub fn Place.named(document: Str, name: Str) -> Place {
+  claim result.document == document and result.occurrence == 1
+
   all = unicode.words(name)
   is_above = all is [first, _, ..] and first.equals_no_case_ascii("above")
   words = if is_above { all[1..] } else { all[..] }

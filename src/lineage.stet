@@ -11,7 +11,7 @@ pub spec fn is_covered(place: Place, name: Place) -> Bool {
   number = name.number
   is_subclause = place.number.starts_with(number) and place.number.get(number.size) == '.'
   if place.document != name.document { return false }
-  if name.part.is_empty() and number.is_empty() { return true }
+  if name.part.is_empty() and number.is_empty() and not name.is_above { return true }
   if place.part != name.part { return false }
   if place.number == number { return place.is_above == name.is_above }
   not name.is_above and (number.is_empty() or is_subclause)

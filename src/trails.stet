@@ -102,15 +102,17 @@ fn index_revision(revision: Revision) -> IndexedRevision {
 }
 
 fn members_of(outline: [Place]) -> Members {
-  claim has_members(result, outline)
+  claim has_members(result, outline) and has_no_strangers(result, outline)
 
   var members = Members()
   for at, place in outline {
     invariant has_members(members, outline[..at])
+    invariant has_no_strangers(members, outline)
 
     sections = sections_of(place)
     for position, section in sections {
       invariant has_members(members, outline[..at])
+      invariant has_no_strangers(members, outline)
       invariant every done in sections[..position] { is_member(members, done, place) }
 
       members.get_or_insert(section, []).push(place)
@@ -121,6 +123,8 @@ fn members_of(outline: [Place]) -> Members {
 }
 
 fn parts_of(outline: [Place]) -> Map<Text, Set<Text>> {
+  claim has_parts(result, outline)
+
   var parts = Map<Text, Set<Text>>()
   for place in outline { parts.get_or_insert(place.document, Set()).add(place.part) }
   parts
@@ -146,12 +150,43 @@ fn by_next_name(members: Members, step: Step) -> Map<Section, List<Section>> {
 
 // What a row's name stands for: itself, or for a bare number that the body lacks, that number in
 // each part that has it.
-fn IndexedRevision.sections_named(self, name: Section) -> List<Section> {
-  if @members.has(name) { return [name] }
+fn Index.sections_named(self, start: Size, written: Place) -> List<Section> {
+  proved require start < @revisions.size
+  spec outline = @source[start].outline
+  spec members = @revisions[start].members
+  claim every section in result { members.has(section) }
+  claim every place in outline {
+    if is_named(place, written, outline) {
+      any section in result { is_member(members, section, place) }
+    }
+  }
+
+  claim if outline.has(written) {
+    result == [Section.at(written)] and is_member(members, result[0], written)
+  }
+
+  // A row for a part, or for something that the body has, starts with no clause from anywhere else.
+  claim if not Section.at(written).is_document()
+      and (not written.part.is_empty() or any place in outline { is_covered(place, written) }) {
+    every section in result {
+      every place in members[section] { place.part == written.part }
+    }
+  }
+
+  (indexed, name) = (@revisions[start], Section.at(written))
+  if indexed.members.has(name) { return [name] }
   if not name.part.is_empty() { return [] }
 
-  parts = @parts.get(name.document) else return []
-  parts.keys().map(part => Section { ..name, part }).filter(section => @members.has(section))
+  parts = indexed.parts.get(name.document) else return []
+  in_parts = parts.keys().map(part => Section { ..name, part })
+  prove every place in outline {
+    if is_named(place, written, outline) {
+      own = Section { ..name, part: place.part }
+      is_covered(place, own.place()) and is_member(members, own, place) and in_parts.has(own)
+    }
+  }
+
+  in_parts.filter(section => indexed.members.has(section))
 }
 
 // What a row may have said before this revision, if it was then updated to `name`.
@@ -200,12 +235,49 @@ pub fn Index.follow(self, row: Row) -> Trail {
 
   start = @revisions.find_where(revision => revision.label == row.amendment)
     else fail Lost.unknown_amendment
-  sections = @revisions[start].sections_named(Section.at(row.place()))
+  sections = @sections_named(start, row.place())
   if sections.is_empty() { fail Lost.unknown_clause }
+  @trail(row, start, sections)
+}
+
+// Follows each of a row's sections, and gathers what they hear of.
+fn Index.trail(self, row: Row, start: Size, sections: [Section]) -> Trail {
+  proved require start < @revisions.size
+  spec members = @revisions[start].members
+  proved require every section in sections { @revisions[start].members.has(section) }
+  claim result.row == row and result.start == start
+  claim every change in result.pending { change.revision > start }
+  claim every change in result.settled { change.revision <= start }
+  claim every section in sections {
+    every place in members[section] {
+      hears_of(result.pending, place, @source, start, @source.size)
+    }
+  }
+
+  claim if sections is [only]
+      and only.is_headed(members[only])
+      and whereabouts(only.place(), @source, start, @source.size - 1) is some(now) {
+    result.now == now
+  }
 
   var settled = List<ChangeId>(), pending = List<ChangeId>()
   var names = List<Place>(), places = Set<Place>()
-  for section in sections {
+  for at, section in sections {
+    invariant every change in pending { change.revision > start }
+    invariant every change in settled { change.revision <= start }
+    invariant every done in sections[..at] {
+      every place in @revisions[start].members[done] {
+        hears_of(pending, place, @source, start, @source.size)
+      }
+    }
+
+    invariant if at == 0 { names.is_empty() }
+    invariant if at > 0
+        and sections[0].is_headed(@revisions[start].members[sections[0]])
+        and whereabouts(sections[0].place(), @source, start, @source.size - 1) is some(now) {
+      names.first() == now
+    }
+
     covered = @revisions[start].members[section]
     (course, heard) = @run(start, section, covered)
     settled.append(@settled(start, section, covered))
@@ -442,11 +514,17 @@ fn sections_of(place: Place) -> List<Section> {
     if is_covered(place, section.place()) { result.has(section) }
   }
 
-  // A number never reaches from one part into another, or between a part and the body.
-  claim every section in result { section.is_document() or section.part == place.part }
+  // It's in no others, so a number never reaches from one part into another, or into the body.
+  claim every section in result { may_hold(section, place) }
 
   var numbers: List<Text> = [""]
   for at, byte in place.number.bytes {
+    invariant every number in numbers {
+      number.is_empty()
+        or number.ends_with(".0")
+        or (place.number.starts_with(number) and place.number.get(number.size) == '.')
+    }
+
     invariant every dot in 0..at {
       if place.number[dot] == '.' {
         any number in numbers { number.bytes == place.number.bytes[..dot] }
