@@ -50,6 +50,8 @@ demo/bid has examples of the two files that you write.
   covers its subclauses, and an empty one covers the whole document. That includes clauses that are
   added later, even if the document is renamed or the section has no heading. In a spreadsheet,
   format that column as text, or 3.10 becomes 3.1.
+  It can be any name that the outline shows, in any case, such as `Schedule A` or `Schedule A 2.1`. A
+  bare number covers what it names outside any part or, if that's nothing, in every part.
 - **lists/WRITER.txt** has every change to that writer's clauses since the amendment in their rows.
   Updating a row clears its changes. The watcher rewrites these files, so don't edit them.
   Under a row's advice, "Add a row" names each clause that the row would stop covering, and "Takes on
@@ -65,6 +67,76 @@ that tender's line, until a check succeeds:
 
 If a history is damaged while the watcher runs, its tender is marked NOT WATCHED, and the others carry on.
 
+## How a document is laid out
+The outline shows how the watcher reads a document:
+
+    spec.txt: Hillside School T-104 Rev A New roof
+    spec.txt 1.1: Replace the roof.
+    spec.txt above 2.1: Payment
+    spec.txt 2.1: Invoice monthly.
+    spec.txt Schedule A: RATES
+    spec.txt Schedule A 2.1: Labour is paid at cost.
+
+### Pages
+Form feeds separate pages. A line that's only "Page 3" or "Page 3 of 12" isn't wording. A running line
+is first, or last, on more than half the pages that have text, and on two at least. It reads the same on
+each, but for such a page number or a lone one that rises by one each page. Lines that then become first
+or last count likewise. All these are set aside with the blank lines beside them, and each running line
+counts once, at the start of the text before the first clause.
+
+**The limit.** Moving a page break can still change what's reported, if:
+- a header or footer isn't a running line, and so stays in the clause that it interrupts. That's so in
+  a document of one page or without form feeds, and for one that's only on alternate pages or one part's
+- a page number is written another way, such as "iv" or "3/12". Of "3 of 12", the "of 12" is wording
+- it puts the same words first or last on most pages, which makes them a running line
+- it comes just above a line that reads as a worded heading, such as a sentence's last "Schedule A"
+- it takes the place of a blank line, or adds one, between an unfinished line and a numbered one, or in
+  a clause that leads to a numbered list. "Where clauses begin" gives the limits of that
+
+Wording that's taken for a running line counts once, however many pages have it. A change to its words
+is reported, though for the document and not the clause. But it isn't reported if one more page or one
+fewer has it, nor if a figure in it changes and still rises by one each page.
+
+### Contents
+After a line "Contents" or "Table of contents", in any case, entries run until the first line with text
+that isn't one. An entry ends in a page number, after a tab or several dots or spaces. It begins no
+clause, and those dots and that number aren't wording.
+
+**The limit.** An entry that wraps, or has no page number in digits, ends the contents, and so does a line
+such as "Title   Page". The entries after it can be read as clauses, page numbers and all. A line such as
+"Scaffold .... 900" that comes straight after the contents is an entry, so a change to its 900 isn't
+reported.
+
+### Headings and parts
+A worded heading follows a blank line, page break or full stop, and doesn't end in `. , ; :`. It has one
+of these words in any case, a label, and then nothing, a dash, a colon or only capitals.
+- "Section 2" or "Article 2" begins clause 2.
+- "Schedule", "Appendix", "Annex", "Part" or "Lot", with a number, capital letter or Roman numeral,
+  begins a part. That runs to the next part, and its clauses' numbers may start again.
+
+Such lines stay in their clause if a colon leads to them, directly or through others.
+
+An unnumbered heading is a line of at most six words, between a clause's full stop and the next clause.
+It begins with a capital, and has no digit or closing punctuation. It's a clause named as in "above 2.1",
+which rows for section 2 or the whole document cover, and a row for 2.1 doesn't.
+
+**The limit.**
+- A heading that doesn't fit, such as "Schedule 2 Rates", "Article IV" or two unnumbered lines, is wording
+  of the clause above. So is a real one straight after a colon or a list of forms, and a part's clauses
+  are then counted with those before it.
+- A reference that fits is a heading, as a line "Part B - see the plan" is after a full stop. So is a short
+  last sentence with no full stop, so rewrapping one is reported.
+- Parts don't nest, so "Part 1" inside a schedule ends the schedule. If two schedules each have one, or a
+  part's heading is repeated on its later pages, one name is used twice, and a row for it covers both.
+- A part's heading that's only given as a running line begins no part.
+- Headings with no wording, such as "Lot 2", are identical. So if one is withdrawn as another is added,
+  it has only moved, and its row follows it.
+
+### Histories from before layout was read
+Such a history keeps the names that it recorded, so a row for one of its amendments can't name a part,
+and one for a number that a schedule used again still covers both clauses. The next amendment shows the
+correction once, and the advice then gives the full names.
+
 ## Where clauses begin
 A sentence can wrap so that a line starts with "10 Working Days" or "4.2. The Contractor". A
 numbered line that follows an unfinished sentence doesn't begin a clause if the next clause's number
@@ -73,14 +145,15 @@ is higher than that of the clause above, and no higher than the line's own.
 **The limit.** Such a line can still be read as a clause, and take the rest of its clause's changes
 to another list, if:
 - its number fits between its neighbors', as "9 Working Days" does between 8.1 and 9.1 or 10
-- it's before a document's first clause, in its last, or in the last before the numbers start again
+- it's before the first clause of a document or a part, in a document's last, or in the last before the
+  numbers start again
 - it follows a blank line, a full stop, a colon or the like, so that the sentence looks finished
 - the next clause could just as well be the wrapped line, as when "9 Working Days" has no full stop
   and is straight above "9 Roof"
 - no word in the line above it begins with a small letter, so that it looks like a heading
 
 A list of items 1, 2, 3… inside a clause is part of that clause. Its items can still be read as
-clauses if they come before the first clause, or if no colon leads to them and the next clause doesn't
+clauses if they come before the first clause of a document or a part, or if no colon leads to them and the next clause doesn't
 show that the numbers carry on. So can a last item 3 that's between clauses 2.4 and 3.1.
 
 The other way round, a real clause can be read as part of the one above, if:
@@ -98,8 +171,8 @@ under another isn't a move if both clauses could instead be reworded where they 
 half its words. So if the roof's guarantee goes from 10 years to 25, and the walls' from 25 to 30, each
 writer hears that their own clause was reworded. So they do if two such clauses really swap headings.
 
-A clause's heading is the numbered clause that it's straight under, such as 2 or 2.0 for 2.1. It's
-reworded where it stands if it's still under that heading, whatever their numbers now are.
+A clause's heading is the numbered clause that it's straight under, such as 2 or 2.0 for 2.1, or else
+its part. It's reworded where it stands if it's still under that heading, whatever their numbers now are.
 
 **The limit.** A rewording that leaves one clause reading as another did is still reported as a move, or
 not at all if the words keep their number, when:
@@ -133,10 +206,10 @@ Downloads
   accepted exactly when the notice says that it's complete and every listed document was accepted.
 - A file is taken for text just as the section above says, and its clauses are split from the bytes
   that were checked. Any other is one stand-in clause, whose wording changes exactly when its checksum
-  does. Decoding UTF-16 and Windows-1252, where a text's clauses begin, and that they keep every word
-  are only tested.
+  does. Decoding UTF-16 and Windows-1252, setting layout aside, where a text's clauses begin, that they
+  keep every word but page numbers, and the outline are only tested.
 - An amendment's clauses are just those of its documents, and no two have the same place: a document,
-  a number, and which use of that number it is. Some of the proofs about comparing rest on that. It
+  a name such as "Schedule A 2.1", and which use of that name it is. Some of the proofs about comparing rest on that. It
   isn't checked again when a saved history is read.
 
 Comparing
@@ -164,13 +237,16 @@ The history
   file. That each amendment does get saved, reads back and survives a crash is only tested.
 
 Who hears of what
-- A row covers the clause that it names and its subclauses, or its whole document, as they stood in
-  its amendment. Each later change to those gets exactly one entry for the row's writer, which names
-  the row, however often they're renumbered. Clauses that arrive later, and 3.0 covering 3.1, are only
-  tested.
+- A row covers the clause that it names and its subclauses, or its whole part or document, as they stood
+  in its amendment. A bare number that the body lacks covers those in every part. Each later change to
+  them gets exactly one entry for the row's writer, which names the row, however often they're
+  renumbered. Reading the name in a row, clauses that arrive later, 3.0 covering 3.1, and finding a
+  bare 3.0 in the parts are only tested.
+- A row for a part or one of its clauses, or for a number that the body has, starts with no clause of
+  another part. That it then hears of none just for having its number is only tested.
 - While a row's own clause stands, the row is given its latest number. If a document uses the number
-  twice, that's the first use. The new name of a document, or of a section with no heading, is only
-  tested.
+  twice, that's the first use. The new name of a document, of a section with no heading, or of a bare
+  number that's found in the parts is only tested.
 - A writer has entries only for the changes that were found for their own rows, after each row's
   amendment. That no more are found than should be is only tested.
 - Every change but a move has an entry for a writer, or is settled by a row for its amendment or a
@@ -191,11 +267,15 @@ document can mislead them.
   with skipped numbers. Clauses that read alike are tried on examples, on generated boilerplate in
   documents that are renamed, and on lots whose titles, headings and dates are reworded. Figures are
   changed at random, in chains, swaps and repeats, and each has to stay in its own section.
+- Documents with contents, parts and each kind of heading are broken into pages at random, under several
+  kinds of footer, and their outlines have to be exact. Lots that read alike are added, withdrawn and
+  shuffled, and each has to keep its clauses. A row for any name in a document with parts has to hear
+  just what a model says, for as long as its own clause stands.
 - A model buyer amends several documents at random, and its text goes all the way to the printed lists
   of three writers, who have rows for clauses, sections and documents at any amendment. Their entries
   and advice have to match a model's exactly. The unassigned list has to match too, apart from the
   earlier changes that a later row for a section or a document may have settled. This buyer has no
-  titles, drawings or clauses that read alike.
+  titles, parts, drawings or clauses that read alike.
 - Those writers then follow each row's printed advice. They have to keep every clause, and clear just
   the unassigned changes that it names.
 - That a new clause reaches the writer of its document or section once, that a removal stays off the
@@ -205,5 +285,5 @@ document can mislead them.
   failing disk and a second watcher. These run the whole program in a simulation.
 - That a list has its warning exactly when the last check failed, in the same way, with two portals that
   misbehave at random and a watcher that's restarted.
-- A tender of 20,000 clauses with 5,000 answers. Rewording every clause takes about 5 s and 200 MB, or
-  10 s if some wording also passes between headings.
+- A tender of 20,000 clauses with 5,000 answers. Rewording every clause takes about 5 s and 230 MB, or
+  10 s if some wording also passes between headings. Another has 200 lots on 2,000 pages.
