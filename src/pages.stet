@@ -91,6 +91,30 @@ fn Line.lone_numbers(self) -> List<(Size, Int)> {
   found
 }
 
+// How far these lines' page numbers seem to be ahead of their pages. Of more than half the lines,
+// some two are neighbors or have just one between them.
+fn likeliest_lead(lines: [Line]) -> Int? {
+  var votes = Map<Int, Int>()
+  for at, line in lines {
+    for later in lines[at + 1..].first_items(2) {
+      if line.lead_shared_with(later) is some(lead) { votes.increment(lead) }
+    }
+  }
+
+  votes.entry_list().max_by(entry => entry.value)?.key
+}
+
+// Returns none unless the lines' numbers differ in just one, which has risen by one each page.
+fn Line.lead_shared_with(self, later: Line) -> Int? {
+  var growth = Map<Int, Int>()
+  for (_, number) in @lone_numbers() { growth.get_or_insert(number, 0) -= 1 }
+  for (_, number) in later.lone_numbers() { growth.get_or_insert(number, 0) += 1 }
+
+  [was] = growth.keys().filter(number => growth[number] < 0) else return none
+  [now] = growth.keys().filter(number => growth[number] > 0) else return none
+  if was - @page == now - later.page { was - @page } else { none }
+}
+
 // How the line might read without a page number, if a lone one is `lead` ahead of its page.
 fn Line.readings(self, lead: Int?) -> Set<Text> {
   if without_label(@text) is some(rest) { return Set.of([rest]) }
@@ -143,32 +167,16 @@ fn shared_reading(lines: [Line], outermost: [Size], needed: Int) -> (Text, List<
   candidates = outermost.filter(position => not is_whole_clause(lines[position].text))
   if candidates.size < needed { return none }
 
-  var leads = Map<Int, Int>()
+  lead = likeliest_lead(candidates.map(position => lines[position]))
+  var by_reading = Map<Text, List<Size>>()
   for position in candidates {
-    line = lines[position]
-    for lead in Set.of(line.lone_numbers().map(((_, number)) => number - line.page)) {
-      leads.increment(lead)
+    for words in lines[position].readings(lead) {
+      by_reading.get_or_insert(words, []).push(position)
     }
   }
 
-  var best: (Text, List<Size>)? = none
-  rising = leads.keys().filter(lead => leads[lead] >= needed)
-  for lead in [none] + rising.map(lead => some(lead)) {
-    var by_reading = Map<Text, List<Size>>()
-    for position in candidates {
-      for words in lines[position].readings(lead) {
-        by_reading.get_or_insert(words, []).push(position)
-      }
-    }
-
-    for words, positions in by_reading {
-      if positions.size >= needed and positions.size > (best?.1.size else 0) {
-        best = (words, positions)
-      }
-    }
-  }
-
-  best
+  best = try by_reading.entry_list().max_by(entry => entry.value.size)
+  if best.value.size >= needed { (best.key, best.value) } else { none }
 }
 
 // Each lot's page may end with "1.3 Clean up.". If that were a footer, nobody would hear that one

@@ -66,6 +66,14 @@ test "a heading's label isn't a page number, though one may follow it" {
   expect unpaged(with_feet(["Section 1 - Roof 1", "Section 1 - Roof 2"])).0 == "Section 1 - Roof"
 }
 
+test "a page number is found on alternate pages, and among many other numbers" {
+  expect unpaged(with_feet(["Rev A 1", "x", "Rev A 3", "y", "Rev A 5"])).0 == "Rev A"
+
+  figures = List.filled_by(20_000, at => "{at}").join(" ")
+  expect unpaged("{figures} 7 a\u{c}{figures} 8 a") == ("{figures} a", "")
+  expect unpaged("{figures} a\u{c}{figures} b").0 == ""
+}
+
 table Token | text: Str {
   word      | "Rev "
   other     | "tiles "
