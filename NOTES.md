@@ -1,18 +1,19 @@
 # Notes
 
 ## Open questions
-- **Does a row for 2 cover the unnumbered heading "above 2"?** It doesn't, just as a row for 2.1 doesn't
-  cover "above 2.1". Only a row for the part or the document does. The same goes for "above Schedule A".
-- **Is a sentence that ends most pages a footer?** It's taken for one, since nothing tells them apart.
-  So it counts once, and adding it to the foot of one more page isn't reported. A whole numbered clause,
-  such as "1.3 Clean up.", and the label in "Lot 2" are never set aside, since that would hide changes.
-- **Does a bare number reach a part that's added later?** It doesn't. What it covers is decided at the
-  row's own amendment, so the new part's clause is unassigned.
+- **Is a reference renumbered if it now names a different clause?** It isn't, since that would hide a
+  change (rule 3). Its new number has to be the one that the same amendment gave the clause that it named.
+  So a reference that the buyer only corrects in a later amendment is a rewording.
+- **Whose 2.1 does "clause 2.1" mean?** The nearest part or document that had the old number and has the
+  new one decides. So a schedule's reference to the body is a rewording if the schedule has both numbers.
+- **Does a range change when a clause is inserted in it?** It doesn't. "Sections 2 to 3" becoming
+  "Sections 2 to 4" is a renumbering if 3 became 4, and the new section is reported by itself.
 
 ## Rules that must always hold
 1. A sign-in page, a partial download or half an amendment is never taken for an amended tender.
 2. A clause with a new number and identical wording is reported only as moved, unless it passes from
    under one heading to under another, and both clauses could instead be reworded where they stand.
+   Wording counts as identical if only its references have been renumbered.
 3. No change goes unreported, and nothing is reported that didn't change.
 4. Each real change is on each affected writer's list exactly once, even after a crash.
 5. My answer stays tied to its clause, however often that's renumbered.
@@ -32,6 +33,8 @@
 15. Where the pages break never changes what's reported, within README.md's limits.
 16. Setting layout aside hides no change but a page number's.
 17. My row for the body, or a named part, never hears of another part's clause just for having its number.
+18. Renumbering clauses, along with the references to them, never makes my answer need another look,
+    within README.md's limits.
 
 ## Other rules
 Layout
@@ -40,6 +43,8 @@ Layout
 - A lone page number is any word of digits in the line. A blank page uses up a number, and a page
   whose running line has no number still counts.
 - A running line is only set aside where it's first or last. A line that's both counts once.
+- A sentence that ends most pages is taken for a footer. A whole numbered clause, such as "1.3 Clean up.",
+  and the label in "Lot 2" are never set aside, since that would hide changes.
 - A form feed is never a blank line. Blank lines beside it stay, unless they're beside a line that's
   set aside.
 - In the contents, "several" is two or more, and "…" is several dots.
@@ -62,8 +67,7 @@ Clauses
 - If either of two lines could be the wrapped one, the first keeps its clause, unless it follows
   what can't be a heading, and has the higher number or is the only one with a full stop after its
   number.
-- Spacing, line breaks and the encoding aren't wording. Case, punctuation and a renumbered
-  cross-reference are.
+- Spacing, line breaks and the encoding aren't wording. Case and punctuation are.
 - Text before the first clause is compared as one clause, under the document's name. It isn't a heading,
   and nor is an unnumbered one. So if clause 1 of one document now reads as clause 1 of another did,
   that's "Only moved".
@@ -88,6 +92,15 @@ Clauses
 - A clause is reworded if it shares half of its words with a new one, or is replaced where it stands.
   Otherwise it's removed, and the new one is added. Two clauses that could each be reworded where they
   stand aren't said to have changed places, even if that would keep more words.
+
+References
+- A reference's word is wording, so "clause 2" to "Section 3", or "Schedule A" to "Annex A", is a rewording.
+- A list of numbers carries on past an item, as in "clauses 2.1(a) and 2.2", and past ", and" or "and/or".
+- A number that's followed by a common unit of length, weight or time, or by "%", is never a reference.
+- A reference that's left as it was is the same wording, even if its clause has moved or gone.
+- A reference follows a clause that's reworded as it moves. One to a section with no heading follows its
+  remaining clauses, if they all stand under one new number.
+- A history still records a renumbered reference as a change. It's set aside each time the lists are made.
 
 Amendments
 - An amendment is complete when the portal says so, and every document that it lists has arrived with
@@ -121,6 +134,9 @@ Lists
   row that named a part.
 - A bare number that's in several parts is followed in each. The row is given the first name that's
   left, and told to add a row for each of the others.
+- What a bare number covers is decided at the row's own amendment, so it doesn't reach a part that's
+  added later.
+- A row for 2 doesn't cover "above 2", nor one for Schedule A "above Schedule A".
 - A row may name an unnumbered heading, as in "above 2.1". Lists quote a row's clause as it's written.
 - What arrives under a row's name never changes that name: a new heading 3.1 doesn't make it 3.
 - From the amendment that removes its own clause, a row is one for a section with no heading, under
