@@ -69,7 +69,7 @@ fn is_roman(label: Str) -> Bool {
   rest.is_empty() and not label.is_empty()
 }
 
-fn is_number(label: Str) -> Bool {
+pub fn is_number(label: Str) -> Bool {
   label.split('.').all(digits => not digits.is_empty() and digits.bytes.all(b => b.is_digit()))
 }
 

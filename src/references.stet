@@ -1,0 +1,146 @@
+// Finds a clause's references to other clauses and to parts.
+import unicode
+import ./heading_lines
+
+// What a reference calls its target. Either field is empty if the reference doesn't give it.
+pub data Name { part: Text = "", number: Text = "" }
+
+// What renumbering can alter: a clause's number, or the label in a part's name. Both of those in
+// "paragraph 2.1 of Schedule A" have the paragraph's name.
+pub data Label { name: Name, is_of_part: Bool }
+
+// A wording, as its labels and the text before, between and after them.
+pub type Cited { pub readonly around: List<Str>, pub readonly labels: List<Label> }
+
+const clause_words: [Str] = ["clause", "section", "article", "paragraph"]
+const joiners: [Str] = [",", "and", "or", "to"]
+
+// These show that a number is a quantity, as in "a section 1.2 m long" or "under clause 4, 5 days".
+const units: [Str] = [
+  "%", "percent", "mm", "cm", "m", "m2", "m3", "km", "metre", "meter", "kg", "tonne", "hour", "day",
+  "week", "month", "year",
+]
+
+const kinds_of_day: [Str] = ["working", "business", "calendar"]
+
+pub fn read(wording: Str) -> Cited {
+  tokens = tokens_of(wording)
+  var cited = Cited { around: [], labels: [] }, done = 0, at = 0
+  while at < tokens.size {
+    found = reference_at(tokens, at)
+    for (position, label) in found {
+      Token { start, text } = tokens[position]
+      cited.around.push(wording[done..start])
+      cited.labels.push(label)
+      done = start + text.size
+    }
+
+    at = (found.last()?.0 else at) + 1
+  }
+
+  cited.around.push(wording[done..])
+  cited
+}
+
+// The labels of the reference that begins at this token, if one does, each with its position.
+fn reference_at(tokens: [Token], at: Int) -> List<(Int, Label)> {
+  if part_at(tokens, at) is some(part) {
+    return [(at + 1, Label { name: Name { part }, is_of_part: true })]
+  }
+
+  if not is_number_at(tokens, at + 1) or not is_noun(tokens[at].text, clause_words) { return [] }
+
+  var numbers: List<Int> = [at + 1], end = at + 2, next = end
+  loop {
+    if is_item_at(tokens, next) {
+      next += 3
+      end = next
+    } else if is_joiner_at(tokens, next) {
+      next += 1
+    } else if next > end and is_number_at(tokens, next) {
+      numbers.push(next)
+      next += 1
+      end = next
+    } else {
+      break
+    }
+  }
+
+  part = if is_one_of(text_at(tokens, end), ["of"]) { part_at(tokens, end + 1) else "" } else { "" }
+  var found = numbers.map(position => {
+    (position, Label { name: Name { part, number: tokens[position].text }, is_of_part: false })
+  })
+
+  if not part.is_empty() {
+    found.push((end + 2, Label { ..found[0].1, is_of_part: true }))
+  }
+
+  found
+}
+
+fn part_at(tokens: [Token], at: Int) -> Text? {
+  part = try heading_lines.part_name(text_at(tokens, at), text_at(tokens, at + 1))
+  if is_quantity_at(tokens, at + 1) { none } else { part }
+}
+
+fn is_number_at(tokens: [Token], at: Int) -> Bool {
+  heading_lines.is_number(text_at(tokens, at)) and not is_quantity_at(tokens, at)
+}
+
+fn is_quantity_at(tokens: [Token], at: Int) -> Bool {
+  next = text_at(tokens, at + 1)
+  heading_lines.is_number(text_at(tokens, at))
+    and (is_noun(next, units)
+      or (is_one_of(next, kinds_of_day) and is_noun(text_at(tokens, at + 2), ["day"])))
+}
+
+// An item is written as (a), (12) or (iii).
+fn is_item_at(tokens: [Token], at: Int) -> Bool {
+  inside = text_at(tokens, at + 1)
+  text_at(tokens, at) == "("
+    and text_at(tokens, at + 2) == ")"
+    and (inside.size <= 2 or inside.bytes.all(b => b is 'i' | 'v' | 'x'))
+}
+
+fn is_joiner_at(tokens: [Token], at: Int) -> Bool {
+  text = text_at(tokens, at)
+  is_one_of(text, joiners) or (text == "/" and is_one_of(text_at(tokens, at - 1), ["and"]))
+}
+
+fn is_one_of(word: Str, known: [Str]) -> Bool { known.any(one => word.equals_no_case_ascii(one)) }
+
+// Whether the word is one of these, or its plural.
+fn is_noun(word: Str, known: [Str]) -> Bool {
+  is_one_of(word.strip_suffix("s") else word.trim_suffix("S"), known)
+}
+
+// A word, a number such as 3.1, or a mark of punctuation. `start` is its offset in the wording.
+type Token { start: Size, text: Str }
+
+fn text_at(tokens: [Token], at: Int) -> Str { tokens.get(at)?.text else "" }
+
+fn tokens_of(wording: Str) -> List<Token> {
+  var tokens = List<Token>(), start = 0
+  while wording.decode_char(start) is some((first, size)) {
+    end = if is_in_word(first) { end_of_word(wording, start) } else { start + size }
+    if first != ' ' { tokens.push(Token { start, text: wording[start..end] }) }
+    start = end
+  }
+
+  tokens
+}
+
+// A dot between two digits doesn't end a word.
+fn end_of_word(wording: Str, start: Size) -> Size {
+  var end = start
+  while wording.decode_char(end) is some((c, size)) {
+    is_in_number =
+      c == '.' and wording[end - 1].is_digit() and wording.get(end + 1) is some('0'..='9')
+    if not is_in_word(c) and not is_in_number { break }
+    end += size
+  }
+
+  end
+}
+
+fn is_in_word(c: Char) -> Bool { c.is_digit() or unicode.is_letter(c) }
