@@ -417,6 +417,171 @@ test "a new drawing that's saved as text isn't passed off as one that was withdr
   })
 }
 
+// ## Renumbered references
+
+// A tender whose roof is the section with this number, after any others that are `inserted`.
+fn roofing(roof: Int, inserted: Str) -> Text {
+  """
+    1 Scope
+    1.1 Replace the roof, as clause {roof}.1 describes.
+    {inserted}
+    {roof} Roof
+    {roof}.1 Lay clay tiles.
+    {roof}.2 Fix the gutters once the work in clause {roof}.1 is done.
+    """
+}
+
+const safety = "2 Safety\n2.1 Wear hard hats."
+const safety_added: List<Text> = ["Added: spec.txt 2", "Added: spec.txt 2.1"]
+
+const roofing_rows: [Str] = [
+  "school,0,spec.txt,1.1,Summary,ann", "school,0,spec.txt,2.2,Gutters,bo",
+]
+
+// What a list says after its tender's line.
+fn news(reader: Str) -> Text {
+  text = read_file("bid/lists/{reader}.txt") else panic("there's no list for {reader}")
+  "{text.cut_text(" ==\n").1 else panic("it has a tender")}"
+}
+
+const no_news = "No changes of wording to look at.\n"
+
+test "a clause whose reference is renumbered has only moved, or has no entry" {
+  (before, after) = (roofing(2, ""), roofing(3, safety))
+  with_amended_school(roofing_rows, [("spec.txt", before)], [("spec.txt", after)], () => {
+    expect news("ann") == no_news and news("bo").starts_with(no_news)
+    expect entries("bo") == ["Only moved: spec.txt 2.2 is now spec.txt 3.2"]
+    expect news("bo").ends_with("  Gutters (spec.txt 2.2): amendment 1, spec.txt 3.2\n")
+    expect entries("_unassigned") == safety_added
+  })
+}
+
+test "a renumbered reference that no answer addresses isn't unassigned" {
+  (before, after) = (roofing(2, ""), roofing(3, safety))
+  rows: [Str] = ["school,0,spec.txt,2.1,Tiles,ann"]
+  with_amended_school(rows, [("spec.txt", before)], [("spec.txt", after)], () => {
+    expect entries("ann") == ["Only moved: spec.txt 2.1 is now spec.txt 3.1"]
+    expect entries("_unassigned") == safety_added
+  })
+}
+
+test "lists and ranges of references are renumbered too" {
+  before = """
+    1 Scope
+    1.1 Clauses 2.1, 2.2 and 3.1 apply to every building.
+    1.2 Price Sections 2 to 3 separately.
+    1.3 Send a sample under paragraph 2.1(a) or ARTICLE 3.
+    2 Roof
+    2.1 Lay: (a) clay tiles; and (b) lead flashing.
+    2.2 Fix the gutters.
+    3 Walls
+    3.1 Repoint the brickwork.
+    """
+  after = """
+    1 Scope
+    1.1 Clauses 3.1, 3.2 and 4.1 apply to every building.
+    1.2 Price Sections 3 to 4 separately.
+    1.3 Send a sample under paragraph 3.1(a) or ARTICLE 4.
+    {safety}
+    3 Roof
+    3.1 Lay: (a) clay tiles; and (b) lead flashing.
+    3.2 Fix the gutters.
+    4 Walls
+    4.1 Repoint the brickwork.
+    """
+  rows: [Str] = ["school,0,spec.txt,1,Summary,ann"]
+  with_amended_school(rows, [("spec.txt", before)], [("spec.txt", after)], () => {
+    expect news("ann") == no_news and entries("_unassigned") == safety_added
+  })
+}
+
+test "references to a part, and from one, are renumbered too" {
+  before = """
+    1 Scope
+    1.1 Price the work as Schedule A requires.
+    1.2 Overtime is paid under paragraph 1.1 of Schedule A.
+    2 Payment
+    2.1 The County pays monthly.
+    SCHEDULE A - RATES
+    1.1 Labour is paid at cost, subject to clause 2.1.
+    """
+  after = """
+    1 Scope
+    1.1 Price the work as Schedule B requires.
+    1.2 Overtime is paid under paragraph 1.1 of Schedule B.
+    {safety}
+    3 Payment
+    3.1 The County pays monthly.
+    SCHEDULE A - DRAWINGS
+    1.1 Use the latest issue.
+    SCHEDULE B - RATES
+    1.1 Labour is paid at cost, subject to clause 3.1.
+    """
+  rows: [Str] = ["school,0,spec.txt,1,Summary,ann", "school,0,spec.txt,Schedule A,Rates,bo"]
+  with_amended_school(rows, [("spec.txt", before)], [("spec.txt", after)], () => {
+    expect news("ann") == no_news and news("bo").starts_with(no_news)
+    expect entries("bo") == [
+      "Only moved: spec.txt Schedule A is now spec.txt Schedule B",
+      "Only moved: spec.txt Schedule A 1.1 is now spec.txt Schedule B 1.1",
+    ]
+    expect news("bo").ends_with("  Rates (spec.txt Schedule A): amendment 1, spec.txt Schedule B\n")
+    expect entries("_unassigned")
+      == safety_added + ["Added: spec.txt Schedule A", "Added: spec.txt Schedule A 1.1"]
+  })
+}
+
+test "a clause that's reworded too has its references marked with the rest" {
+  (before, after) = (roofing(2, ""), roofing(3, safety).replace("done", "done and inspected"))
+  with_amended_school(roofing_rows, [("spec.txt", before)], [("spec.txt", after)], () => {
+    expect news("ann") == no_news and news("bo").starts_with("Needs another look: Gutters\n")
+    expect entries("bo") == ["Reworded: spec.txt 2.2, now spec.txt 3.2"]
+    expect news("bo").contains("the work in clause [-2-][+3+].1 is done[+ and inspected+].\n")
+  })
+}
+
+test "a figure that changes as a clause's number does is still a rewording" {
+  before = """
+    1.1 Fix the battens at 1.2 m centres.
+    1.2 Lay clay tiles.
+    1.3 Clear the site after the work in clause 1.2.
+    """
+  after = """
+    1.1 Fix the battens at 1.3 m centres.
+    1.2 Wear hard hats.
+    1.3 Lay clay tiles.
+    1.4 Clear the site after the work in clause 1.3.
+    """
+  rows: [Str] = ["school,0,spec.txt,1.1,Battens,ann", "school,0,spec.txt,1.3,Clearing,bo"]
+  with_amended_school(rows, [("spec.txt", before)], [("spec.txt", after)], () => {
+    expect entries("ann") == ["Reworded: spec.txt 1.1"]
+    expect entries("bo") == ["Only moved: spec.txt 1.3 is now spec.txt 1.4"]
+    expect entries("_unassigned") == ["Added: spec.txt 1.2"]
+  })
+}
+
+test "saved amendments are each read with their own renumbering, while the portal is down" {
+  (before, after) = (roofing(2, ""), roofing(3, safety))
+  with_amended_school(roofing_rows, [("spec.txt", before)], [("spec.txt", after)], () => {
+    access = "3 Access\n3.1 Use the north gate."
+    Peers.amend("county", 2, roofing(4, "{safety}\n{access}").replace("clay", "slate"))
+    expect check_once().exit_code == 0
+    saved = read_file("bid/saved/school.json") else panic("it has been recorded")
+    expect saved.count("reworded") == 5  // It's just as an earlier release would have saved it.
+
+    set_peer("county", :down)
+    rows = [answer_table.lines()[0]] + roofing_rows + ["school,1,spec.txt,3.1,Tiles,cy"]
+    write_file("bid/answers.csv", rows.join("\n"))
+    expect check_once().exit_code == 1 and read_file("bid/saved/school.json") == saved
+    expect news("ann").ends_with(no_news) and news("bo").contains(no_news)
+    expect entries("bo") == [
+      "Only moved: spec.txt 2.2 is now spec.txt 3.2",
+      "Only moved: spec.txt 3.2 is now spec.txt 4.2",
+    ]
+    expect entries("cy") == ["Reworded: spec.txt 3.1, now spec.txt 4.1"]
+    expect entries("_unassigned") == safety_added + ["Added: spec.txt 3", "Added: spec.txt 3.1"]
+  })
+}
+
 // ## Tenders as buyers lay them out
 
 fn paged(bodies: [Str], footer: Str) -> Text {

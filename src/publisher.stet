@@ -8,6 +8,7 @@ import ./checks { Checks }
 import ./folder { Folder }
 import ./lists
 import ./live_table { LiveTable }
+import ./rereading
 import ./trouble { Trouble }
 
 const check_every = 5s
@@ -55,19 +56,22 @@ pub fn Publisher.publish(edit self, files: Folder, confirmed: Set<Text>) -> Bool
 fn Publisher.save_lists(self, files: Folder, confirmed: Set<Text>) -> Bool {
   // One history that can't be read mustn't keep the other tenders' news from the lists.
   var damage = List<folder.Damaged>()
-  tenders = @tenders.map(name => {
+  var tenders = List<lists.Tender>()
+  for name in @tenders {
     kept = files.load_history(name) catch e {
       damage.push(match e {
         folder.Damaged(found) => found
         io.Error(error) => folder.Damaged { file: "saved/{name}.json", reason: "{error.reason}" }
       })
 
-      return lists.Tender { name, revisions: [], condition: :damaged }
+      tenders.push(lists.Tender { name, revisions: [], condition: :damaged })
+      continue
     }
 
     condition: lists.Condition = if confirmed.has(name) { :current } else { :doubtful }
-    lists.Tender { name, revisions: kept?.revisions else [], condition }
-  })
+    revisions = cores.compute(() => kept.map(rereading.revisions) else []) else return false
+    tenders.push(lists.Tender { name, revisions, condition })
+  }
 
   files.sync()
 

@@ -4,6 +4,7 @@ import sha256
 import time
 import ./amendments { Amendment, Listing, Notice }
 import ./history { Revision }
+import ./rereading
 
 pub fn moment(text: Str) -> Moment { time.parse(text) else panic("that's a timestamp") }
 
@@ -39,7 +40,7 @@ fn edition(number: Int, documents: [(Str, Str)]) -> Amendment {
   amendment_of(notice(number, files), files)
 }
 
-// Amendments 0, 1, 2 and so on of one document.
+// Amendments 0, 1, 2 and so on of one document, as the lists are given them.
 pub fn revisions_of(versions: [Str]) -> List<Revision> {
   revisions_of_documents(versions.map(clauses => [("spec.txt", clauses)]))
 }
@@ -50,5 +51,5 @@ pub fn revisions_of_documents(versions: [List<(Str, Str)>]) -> List<Revision> {
     kept.record(edition(number, versions[number]), Moment.epoch())
   }
 
-  kept.revisions
+  rereading.revisions(kept)
 }

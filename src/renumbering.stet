@@ -1,0 +1,123 @@
+// Tells a reference that has followed its clause to a new number from one that now names another.
+import ./changes { Change }
+import ./clauses { Place }
+import ./references { Name }
+
+// What one amendment did to the names that a reference can use.
+pub type Renumbering { before: Directory, after: Directory, new_names: Map<Place, Place> }
+
+// `before` and `after` are the outlines on either side of the changes.
+pub fn Renumbering.new(before: [Place], after: [Place], made: [Change]) -> Renumbering {
+  Renumbering {
+    before: directory_of(before),
+    after: directory_of(after),
+    new_names: new_names(before, made),
+  }
+}
+
+// Whether the change is a rewording that does nothing but renumber references.
+pub fn Renumbering.explains(self, change: Change) -> Bool {
+  claim if result { is_only_in_labels(change) }
+
+  :reworded(earlier, later) = change else return false
+  (was, now) = (references.read(earlier.wording), references.read(later.wording))
+  if was.around != now.around { return false }
+
+  for at, label in was.labels {
+    name = now.labels[at].name
+    if name != label.name and not @follows(label.name, earlier.place, name, later.place) {
+      return false
+    }
+  }
+
+  true
+}
+
+// Whether the change is a rewording that leaves all but its references' labels as they were.
+pub spec fn is_only_in_labels(change: Change) -> Bool {
+  change is :reworded(earlier, later)
+    and references.read(earlier.wording).around == references.read(later.wording).around
+}
+
+// Whether what `was` named, in the clause at `from`, is what `now` names in the clause at `to`.
+fn Renumbering.follows(self, was: Name, from: Place, now: Name, to: Place) -> Bool {
+  later_searches = searches(now, to)
+  for at, search in searches(was, from) {
+    earlier = @before.get(search) else continue
+    later = @after.get(later_searches[at]) else continue
+
+    // If a clause that had the old name and another that has the new one are both left over, the
+    // reference may have been turned from the one to the other.
+    followed = earlier.count(place => @new_names.get(place) is some(name) and later.has(name))
+    return followed >= min(earlier.size, later.size)
+  }
+
+  false
+}
+
+// ## What a reference may mean
+
+// A number in one document and part, or in any where that's none. A part's own number is empty.
+type Search { document: Text?, part: Text?, number: Text }
+
+// An outline's clauses and parts, and its sections that have no heading.
+type Directory = Map<Search, Set<Place>>
+
+// Where to look for a name that's in the clause at `from`, nearest first.
+fn searches(name: Name, from: Place) -> List<Search> {
+  nearest = Search { document: from.document, part: name.part, number: name.number }
+  if not name.part.is_empty() { return [nearest, Search { ..nearest, document: none }] }
+  [
+    Search { ..nearest, part: from.part },
+    nearest,
+    Search { ..nearest, part: none },
+    Search { ..nearest, document: none },
+    Search { ..nearest, document: none, part: none },
+  ]
+}
+
+fn directory_of(outline: [Place]) -> Directory {
+  named = outline.filter(place => not place.is_above and not place.is_opening())
+  var directory = Directory()
+  for place in Set.of(named + named.flat_map(sections_above)) {
+    for document in [some(place.document), none] {
+      for part in [some(place.part), none] {
+        directory.get_or_insert(Search { document, part, number: place.number }, Set()).add(place)
+      }
+    }
+  }
+
+  directory
+}
+
+// For clause 3.2.1, these are 3.2 and 3.
+fn sections_above(place: Place) -> List<Place> {
+  var sections = List<Place>(), number = place.number[..]
+  while number.cut_last('.') is (parent, some(_)) and not place.is_above {
+    sections.push(Place { ..place, number: parent, occurrence: 1 })
+    number = parent
+  }
+
+  sections
+}
+
+// A section with no heading left goes with its remaining clauses, if they all go the same way.
+fn new_names(before: [Place], made: [Change]) -> Map<Place, Place> {
+  targets = Map.of(made, change => (change.source(), change.target()))
+  var names = Map<Place, Place>(), offers = Map<Place, Set<Place?>>()
+  for place in before {
+    now = if targets.get(place) is some(target) { target else continue } else { place }
+    names[place] = now
+
+    now_above = sections_above(now)
+    for at, section in sections_above(place) {
+      offers.get_or_insert(section, Set()).add(now_above.get(at))
+    }
+  }
+
+  for section, offered in offers {
+    if not names.has(section) and offered.keys() is [some(only)] { names[section] = only }
+  }
+
+  names
+}
