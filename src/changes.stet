@@ -92,6 +92,39 @@ pub fn compare(before: [Clause], after: [Clause]) -> List<Change> {
   }
 
   pairs = pairing.pair(before, after)
+  found = of_pairing(pairs, before, after)
+  prove every i, successor in pairs.successors {
+    if successor is some(j) and pairs.has_stay(before, after, headings, i, j) {
+      stays(i, j, found, before, after, headings)
+    }
+  }
+
+  prove every earlier in before {
+    if pairs.passes_between_stays(before, after, headings, earlier.wording) {
+      passes_between_stays(earlier.wording, found, before, after, headings)
+    }
+  }
+
+  found
+}
+
+// The changes that make each earlier clause into its partner.
+pub fn of_pairing(pairs: pairing.Pairing, before: [Clause], after: [Clause]) -> List<Change> {
+  require pairs.successors.size == before.size, pairs.predecessors.size == after.size
+  claim every change in result { comes_from(change, pairs, before, after) }
+  claim are_counted(result, pairs, before, after, after.size, before.size)
+  claim every j, predecessor in pairs.predecessors {
+    if predecessor is some(i) {
+      before[i] == after[j] or any change in result { leads(change, before[i], after[j]) }
+    } else {
+      result.has(:added(after[j]))
+    }
+  }
+
+  claim every i, successor in pairs.successors {
+    if successor is none { result.has(:removed(before[i])) }
+  }
+
   var found = List<Change>()
   for j, later in after {
     invariant every change in found { comes_from(change, pairs, before, after) }
@@ -126,18 +159,6 @@ pub fn compare(before: [Clause], after: [Clause]) -> List<Change> {
     }
 
     if pairs.successors[i] is none { found.push(:removed(earlier)) }
-  }
-
-  prove every i, successor in pairs.successors {
-    if successor is some(j) and pairs.has_stay(before, after, headings, i, j) {
-      stays(i, j, found, before, after, headings)
-    }
-  }
-
-  prove every earlier in before {
-    if pairs.passes_between_stays(before, after, headings, earlier.wording) {
-      passes_between_stays(earlier.wording, found, before, after, headings)
-    }
   }
 
   found
