@@ -87,7 +87,8 @@ fn pair_around(before: [Clause], after: [Clause], stays: [Guess]) -> Pairing {
   pairing
 }
 
-fn Pairing.of(before: [Clause], after: [Clause], pairs: [Guess]) -> Pairing {
+// Of two `pairs` that share a clause, the first is kept.
+pub fn Pairing.of(before: [Clause], after: [Clause], pairs: [Guess]) -> Pairing {
   claim result.fits(before.size, after.size)
   claim if pairs.is_empty() {
     every successor in result.successors { successor is none }
@@ -100,6 +101,11 @@ fn Pairing.of(before: [Clause], after: [Clause], pairs: [Guess]) -> Pairing {
 
   for (i, j) in pairs { pairing.link(i, j) }
   pairing
+}
+
+pub fn Pairing.all(self) -> List<Guess> {
+  positions = List.filled_by(@successors.size, i => i)
+  positions.filter_map(i => @successors[i].map(j => (i, j)))
 }
 
 // Whether `now` has every pair that `was` has.
@@ -403,7 +409,7 @@ fn Evidence.keys(self, all: [Clause], around: [Neighbors]) -> List<(Text, Neighb
 }
 
 // The positions of an earlier clause and a later one, which is probably its rewording.
-type Guess = (Size, Size)
+pub type Guess = (Size, Size)
 
 // A heading that's reworded still shows which look-alike is beneath it. But it can't be paired
 // before they are, or it might take a reworded one from its twin. So it's only guessed at.

@@ -42,6 +42,8 @@ pub fn read(wording: Str) -> Cited {
   cited
 }
 
+pub fn has_any(wording: Str) -> Bool { not read(wording).labels.is_empty() }
+
 // The labels of the reference that begins at this token, if one does, each with its position.
 fn reference_at(tokens: [Token], at: Int) -> List<(Int, Label)> {
   if part_at(tokens, at) is some(part) {

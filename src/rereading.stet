@@ -1,18 +1,50 @@
 // Gives a history's changes as the lists show them, with a renumbered reference counting as the
 // same wording. That's done here, and not as they're recorded, so that it goes for every history.
 import ./changes { Change }
-import ./clauses { Place }
+import ./clauses { Clause, Place }
 import ./history { History, Revision }
 import ./references
+import ./rematching
 import ./renumbering { Renumbering, is_only_in_labels }
 
 pub fn revisions(kept: History) -> List<Revision> {
-  var all = copy kept.revisions
-  for at in 1..all.size {
+  var all = copy kept.revisions, amended: List<Clause>? = copy kept.clauses
+  for at in reverse 1..all.size {
+    if amended.take() is some(after)
+        and undo(all[at].changes, after, all[at - 1].outline) is some(before) {
+      all[at].changes = rematching.rematch(before, after, all[at].changes)
+      amended = before
+    }
+
     all[at].changes = without_renumbering(all[at - 1].outline, all[at].outline, all[at].changes)
   }
 
   all
+}
+
+// The clauses that the changes were made to, since a history only keeps the latest. Returns none if
+// the changes don't lead from that `outline`, which isn't checked when a history is read.
+fn undo(made: [Change], after: [Clause], outline: [Place]) -> List<Clause>? {
+  var left = Map.of(after, clause => (clause.place, clause.wording[..]))
+  var restored = List<(Place, Str)>()
+  for change in made {
+    wording = if change.target() is some(place) { try left.swap_remove(place) } else { "" }
+    match change {
+      :moved(from, _) => restored.push((from, wording))
+      :reworded(earlier, _) | :removed(earlier) => restored.push((earlier.place, earlier.wording))
+      :added(_) => {}
+    }
+  }
+
+  if left.size + restored.size != outline.size { return none }
+  for (place, wording) in restored { left[place] = wording }
+
+  var before = List<Clause>()
+  for place in outline {
+    before.push(Clause { place, wording: try left.swap_remove(place) })
+  }
+
+  before
 }
 
 // A clause whose references alone were renumbered has only moved, or else hasn't changed.
@@ -50,5 +82,5 @@ spec fn as_move(change: Change) -> Change? {
 }
 
 fn rewords_a_reference(change: Change) -> Bool {
-  change is :reworded(earlier, _) and not references.read(earlier.wording).labels.is_empty()
+  change is :reworded(earlier, _) and references.has_any(earlier.wording)
 }

@@ -1,3 +1,4 @@
+import ./buyer
 import ./samples
 
 // What an amendment's lists would ask somebody to look at, apart from new clauses.
@@ -80,4 +81,22 @@ test "a reference that could be to either of two documents has to be renumbered 
     [("form", "1 Price clause 2.1 here."), ("spec", trades), terms],
     [("form", "1 Price clause 3.1 here."), ("spec", renumbered_trades), terms],
   ) == ["1"]
+}
+
+test "a history's earlier clauses are found by undoing its changes" (
+  has_heading: Bool,
+  amendments: buyer.Amendments,
+) {
+  editions = buyer.editions(has_heading, amendments).map(edition => edition.values())
+  all = buyer.revisions(has_heading, amendments)
+  for at in 1..all.size {
+    expect undo(all[at].changes, editions[at], all[at - 1].outline) == editions[at - 1]
+  }
+}
+
+test "changes that don't lead from the outline aren't undone" {
+  (one, two) = (Place { document: "spec", number: "1" }, Place { document: "spec", number: "2" })
+  after = [Clause { place: two, wording: "Roof" }]
+  expect undo([], after, [one]) is none and undo([:moved(two, one)], after, [two]) is none
+  expect undo([:removed(after[0])], after, [two]) is none
 }
