@@ -312,8 +312,12 @@ fn Pairing.link_untouched_documents(edit self, before: [Clause], after: [Clause]
   proved require every successor in @successors { successor is none }
   claim @only_has_identical(before, after) and @keeps_untouched_documents(before, after)
 
-  touched = documents_with_others(before, after).union(documents_with_others(after, before))
+  touched = touched_documents(before, after)
   @link_equal_keys(identities(before, :before, touched), identities(after, :after, touched))
+}
+
+pub fn touched_documents(before: [Clause], after: [Clause]) -> Set<Text> {
+  documents_with_others(before, after).union(documents_with_others(after, before))
 }
 
 // The documents that have a clause which isn't among the `known` ones.

@@ -9,6 +9,10 @@ pub data Name { part: Text = "", number: Text = "" }
 // "paragraph 2.1 of Schedule A" have the paragraph's name.
 pub data Label { name: Name, is_of_part: Bool }
 
+pub fn Label.written(self) -> Str {
+  if @is_of_part { @name.part.cut(' ').1 else "" } else { @name.number }
+}
+
 // A wording, as its labels and the text before, between and after them.
 pub type Cited { pub readonly around: List<Str>, pub readonly labels: List<Label> }
 

@@ -1,11 +1,3 @@
-fn Label.written(self) -> Text {
-  if @is_of_part {
-    "{@name.part.cut(' ').1 else panic("a part has a label")}"
-  } else {
-    @name.number
-  }
-}
-
 // The wording, with what `show` gives in place of each label.
 fn filled(wording: Str, show: fn(Label) -> Text) -> Text {
   cited = read(wording)

@@ -9,49 +9,57 @@ import ./renumbering { Renumbering }
 
 // Returns the `recorded` changes, with each renumbered clause as a rewording of itself.
 pub fn rematch(before: [Clause], after: [Clause], recorded: [Change]) -> List<Change> {
-  if not recorded.any(change => wordings_in(change).any(references.has_any)) { return recorded }
+  if not before.any(clause => references.has_any(clause.wording)) { return recorded }
   (masked_before, masked_after) = (before.map(masked), after.map(masked))
-  if not has_look_alikes(recorded, masked_before, masked_after) { return recorded }
-
   by_words = pairing_of(recorded, before, after)
-  by_neighbors = mended(by_words, pairing.pair(masked_before, masked_after), before, after)
-  changes.of_pairing(by_neighbors, before, after)
-}
+  if not has_look_alikes(by_words, before, masked_before, after, masked_after) { return recorded }
 
-// The wordings that a change loses and gains.
-fn wordings_in(change: Change) -> List<Str> {
-  match change {
-    :moved(_, _) => []
-    :reworded(earlier, later) => [earlier.wording, later.wording]
-    :added(clause) | :removed(clause) => [clause.wording]
-  }
+  // Look-alikes are told apart by where they stand, and then by what they refer to. The first comes
+  // first because they may refer to each other.
+  by_neighbors = mended(by_words, pairing.pair(masked_before, masked_after), before, after)
+  expected = as_renumbered(by_neighbors, before, after)
+  by_targets = mended(by_neighbors, pairing.pair(expected, after), before, after)
+  changes.of_pairing(by_targets, before, after)
 }
 
 // Clauses that differ only in their references' labels read alike once they're masked.
 fn masked(clause: Clause) -> Clause {
-  Clause { place: clause.place, wording: mask(clause.wording) }
+  Clause { place: clause.place, wording: references.read(clause.wording).around.join("#") }
 }
 
-fn mask(wording: Str) -> Text { references.read(wording).around.join("#") }
+// Whether an earlier clause differs only in its labels from a later one that isn't its partner. If
+// none does, there's no need to compare the tenders again.
+fn has_look_alikes(
+  pairs: Pairing,
+  before: [Clause],
+  masked_before: [Clause],
+  after: [Clause],
+  masked_after: [Clause],
+) -> Bool {
+  var groups = Map<Str, Map<Str, List<Size>>>()
+  for j, later in after {
+    groups.get_or_insert(masked_after[j].wording, Map()).get_or_insert(later.wording, []).push(j)
+  }
 
-// Whether a changed clause with references reads like any of the masked ones but its own partner.
-// If none does, there's no need to compare the tenders again.
-fn has_look_alikes(recorded: [Change], before: [Clause], after: [Clause]) -> Bool {
-  (earlier, later) = (count_wordings(before), count_wordings(after))
-  recorded.any(change => {
-    masks = wordings_in(change).filter(references.has_any).map(mask)
-    masks.any(one => {
-      earlier.get(one) is some(was)
-        and later.get(one) is some(now)
-        and was + now > masks.count(other => other == one)
-    })
+  for i, earlier in before {
+    for wording, positions in groups.get(masked_before[i].wording) else continue {
+      if wording != earlier.wording and positions.any(j => pairs.successors[i] != j) { return true }
+    }
+  }
+
+  false
+}
+
+// The earlier clauses as they'd read with their references brought up to date. One that refers to a
+// clause that's gone is masked, and a document that the buyer has left alone stays as it is.
+fn as_renumbered(pairs: Pairing, before: [Clause], after: [Clause]) -> List<Clause> {
+  renumbered = renumbering_of(pairs, before, after)
+  touched = pairing.touched_documents(before, after)
+  before.map(clause => {
+    if not touched.has(clause.place.document) { return clause }
+    wording = renumbered.update(clause) else return masked(clause)
+    Clause { place: clause.place, wording }
   })
-}
-
-fn count_wordings(all: [Clause]) -> Map<Str, Int> {
-  var counts = Map<Str, Int>()
-  for clause in all { counts.increment(clause.wording) }
-  counts
 }
 
 fn pairing_of(made: [Change], before: [Clause], after: [Clause]) -> Pairing {
@@ -74,37 +82,70 @@ fn renumbering_of(pairs: Pairing, before: [Clause], after: [Clause]) -> Renumber
   )
 }
 
-// Takes from the proposal each renumbered clause that `current` reports as changed, and then the
-// clauses whose partners that takes away. All else is left alone, even if the proposal differs.
+// Takes the proposal's renumbered clauses, where that clears a change or only makes moves. All else
+// is left alone, even if the proposal differs.
 fn mended(current: Pairing, proposal: Pairing, before: [Clause], after: [Clause]) -> Pairing {
   claim result.successors.size == before.size and result.predecessors.size == after.size
 
   renumbered = renumbering_of(proposal, before, after)
-  var waiting = proposal.all().filter(((i, j)) => {
-    is_lost = current.successors[i].map(now => after[now].wording) != before[i].wording
-    is_gained = current.predecessors[j].map(was => before[was].wording) != after[j].wording
-    (is_lost or is_gained)
-      and before[i].wording != after[j].wording
-      and renumbered.explains(:reworded(before[i], after[j]))
-  })
+  same =
+    Set.of(proposal.all().filter(((i, j)) => renumbered.explains(:reworded(before[i], after[j]))))
+  var seen = Set<Guess>(), adopted = List<Guess>(), fallbacks = List<Guess>()
+  for first in same {
+    if seen.has(first) { continue }
+    chain = Chain(first, same, current, proposal)
+    seen.add_all(chain.links)
 
-  var adopted = Set<Guess>(), fallbacks = List<Guess>()
-  while waiting.pop() is some((i, j)) {
-    if adopted.has((i, j)) { continue }
-    if not renumbered.explains(:reworded(before[i], after[j])) {
-      fallbacks.push((i, j))
-      continue
-    }
+    relabeled = chain.links.filter(((i, j)) => before[i].wording != after[j].wording)
+    clears_change = relabeled.any(((i, j)) => {
+      current.successors[i].map(now => after[now].wording) != before[i].wording
+        or current.predecessors[j].map(was => before[was].wording) != after[j].wording
+    })
 
-    adopted.add((i, j))
-    if current.predecessors[j] is some(was) and proposal.successors[was] is some(now) {
-      waiting.push((was, now))
-    }
-
-    if current.successors[i] is some(now) and proposal.predecessors[now] is some(was) {
-      waiting.push((was, now))
+    // An open chain would otherwise make changes out of references that the buyer forgot to update.
+    if clears_change or (chain.is_closed and not relabeled.is_empty()) {
+      adopted.append(chain.links.keys())
+      fallbacks.append(chain.ends)
     }
   }
 
-  Pairing.of(before, after, adopted.keys() + current.all() + fallbacks)
+  Pairing.of(before, after, adopted + current.all() + fallbacks)
+}
+
+// Proposed pairs that have to be taken together, since each takes away a partner from the next. It
+// `is_closed` if that leaves no clause over. `ends` are the proposed rewordings of those that it
+// does.
+type Chain { links: Set<Guess>, ends: List<Guess> = [], is_closed: Bool = true }
+
+// Each link is among the proposal's pairs that count as the `same` wording.
+fn Chain.new(first: Guess, same: Set<Guess>, current: Pairing, proposal: Pairing) -> Chain {
+  var chain = Chain { links: Set.of([first]) }, waiting: List<Guess> = [first]
+  while waiting.pop() is some((i, j)) {
+    displaced: [Guess?] = [
+      pair_from(proposal, current.predecessors[j]),
+      pair_to(proposal, current.successors[i]),
+    ]
+
+    for next in displaced {
+      if next is some(pair) and same.has(pair) {
+        if not chain.links.has(pair) { waiting.push(pair) }
+        chain.links.add(pair)
+      } else {
+        chain.is_closed = false
+        if next is some(pair) { chain.ends.push(pair) }
+      }
+    }
+  }
+
+  chain
+}
+
+fn pair_from(pairs: Pairing, earlier: Size?) -> Guess? {
+  i = try earlier
+  (i, try pairs.successors[i])
+}
+
+fn pair_to(pairs: Pairing, later: Size?) -> Guess? {
+  j = try later
+  (try pairs.predecessors[j], j)
 }

@@ -67,3 +67,31 @@ test "figures stay under their own headings while their references are renumbere
     text.replace("A", "25").replace("B ", each("30 ", "10 ")).replace("N", "4"),
   ) == ["1.1 reworded as 1.1", "2.1 reworded as 2.1", "3 moved to 4"]
 }
+
+const lots = "Lot 1 - Hall, Lot 2 - Gym"
+
+test "look-alikes that stand together are told apart by what they refer to" {
+  expect summary("1.1 Price Lot 1., 1.2 Price Lot 2., {lots}", "1.1 Price Lot 1., Lot 1 - Gym")
+    == ["1.2 moved to 1.1", "Lot 2 moved to Lot 1", "1.1 removed", "Lot 1 removed"]
+}
+
+test "look-alikes stay where they are when the clauses that they refer to swap" {
+  expect summary(
+    "1.1 Price Lot 1., 1.2 Price Lot 2., {lots}",
+    "1.1 Price Lot 2., 1.2 Price Lot 1., Lot 1 - Gym, Lot 2 - Hall",
+  ) == ["Lot 2 moved to Lot 1", "Lot 1 moved to Lot 2"]
+}
+
+test "references that the buyer forgot to update are no change" {
+  expect summary(
+    "1.1 Price Lot 1., 1.2 Price Lot 2., {lots}",
+    "1.1 Price Lot 1., 1.2 Price Lot 2., Lot 2 - Hall, Lot 3 - Gym",
+  ) == ["Lot 1 moved to Lot 2", "Lot 2 moved to Lot 3"]
+}
+
+test "nothing is reported of a document that's left alone, whatever it refers to" {
+  form: (Str, Str) = ("form", "1.1 Price Lot 1., 1.2 Price Lot 2.")
+  amended = [form, ("spec", "Lot 1 - Gym, Lot 2 - Hall")]
+  found = samples.revisions_of_documents([[form, ("spec", lots)], amended])[1].changes
+  expect found.map(change => change.source()?.document) == ["spec", "spec"]
+}

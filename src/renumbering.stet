@@ -1,7 +1,7 @@
 // Tells a reference that has followed its clause to a new number from one that now names another.
 import ./changes { Change }
-import ./clauses { Place }
-import ./references { Name }
+import ./clauses { Clause, Place }
+import ./references { Label, Name }
 
 // What one amendment did to the names that a reference can use.
 pub type Renumbering { before: Directory, after: Directory, new_names: Map<Place, Place> }
@@ -53,6 +53,30 @@ fn Renumbering.follows(self, was: Name, from: Place, now: Name, to: Place) -> Bo
   }
 
   false
+}
+
+// The clause's wording, with each reference following the nearest clause that it could mean.
+// Returns none if one of those has no new name.
+pub fn Renumbering.update(self, clause: Clause) -> Text? {
+  cited = references.read(clause.wording)
+  var wording = "{cited.around[0]}"
+  for at, label in cited.labels {
+    name = try @new_name(label.name, clause.place)
+    wording.add("{Label { ..label, name }.written()}{cited.around[at + 1]}")
+  }
+
+  wording
+}
+
+// A name that no clause had, such as that of a section of an Act, stays as it is.
+fn Renumbering.new_name(self, name: Name, from: Place) -> Name? {
+  for search in searches(name, from) {
+    for place in @before.get(search) else continue {
+      return @new_names.get(place).map(now => Name { part: now.part, number: now.number })
+    }
+  }
+
+  name
 }
 
 // ## What a reference may mean

@@ -48,6 +48,9 @@ test "a reference follows a section with no heading, if its clauses stay togethe
   expect not is_reworded("section 2", before, "section 3", "3.1 Fix gutters.")
   expect is_reworded("section 2", before, "section 3", "2.1 Lay tiles., 3.1 Fix gutters.")
   expect is_reworded("section 2", before, "section 3.1", "3.1 Fix gutters.")
+
+  after = "2.1 Sweep., 3.1 Lay tiles., 3.2 Fix gutters."
+  expect is_reworded("section 2", "{before}, 2.3 Sweep.", "section 3", after)
 }
 
 test "a reference to a part has to follow that part, and its clause" {

@@ -1,0 +1,230 @@
+// A buyer who adds, withdraws and moves clauses, and keeps every reference up to date. The model
+// knows which clause is which, and uses none of the program's logic.
+import ./samples
+
+// `N` is a section's number, and `M` a clause's within it.
+table Style | heading: Str    | prefix: Str | name: Str | section: Str | clause: Str {
+  headed    | "N TITLE"       | "N.M"       | "N.M"     | "section N"  | "clause N.M"
+  headless  | ""              | "N.M"       | "N.M"     | "section N"  | "clause N.M"
+  lots      | "Lot N - TITLE" | "M"         | "Lot N M" | "Lot N"      | "paragraph M of Lot N"
+}
+
+// A clause with a `target` cites the section or clause that has that id. A `plain` one has no words
+// of its own, so it differs from the other plain ones only in its reference.
+data Item { id: Int, target: Int? = none, is_plain: Bool = false }
+
+// A section's first clause cites nothing, and stays with it.
+data Section { id: Int, items: List<Item> }
+
+// A u8 picks a position, or a target.
+type Edit =
+  | add_section(u8)
+  | move_section(u8, u8)
+  | remove_section(u8)
+  | add_clause(section: u8, at: u8, target: u8, is_plain: Bool)
+  | move_clause(section: u8, at: u8, to_section: u8, to: u8)
+  | remove_clause(section: u8, at: u8)
+
+type Edits = List<Edit> where it.size <= 4
+type Citations = List<(u8, u8, u8, Bool)> where it.size <= 6
+
+// `cited_plainly` keeps two plain clauses from having one target, since they'd be real twins.
+data Tender { sections: List<Section> = [], next_id: Int = 0, cited_plainly: Set<Int> = Set() }
+
+fn Tender.first_issue(citations: Citations) -> Tender {
+  var tender = Tender {}
+  for _ in 0..3 { tender.apply(:add_section(0)) }
+  for (section, at, target, is_plain) in citations {
+    tender.apply(:add_clause(section, at, target, is_plain))
+  }
+
+  tender
+}
+
+fn Tender.ids(self) -> List<Int> {
+  @sections.flat_map(section => [section.id] + section.items.map(item => item.id))
+}
+
+fn Tender.items(self) -> List<Item> { @sections.flat_map(section => section.items) }
+
+// An edit that would leave a reference with no target is left out.
+fn Tender.apply(edit self, step: Edit) {
+  var next = Tender { ..self, next_id: @next_id + 2 }
+  size = @sections.size
+  match step {
+    :add_section(at) => {
+      section = Section { id: @next_id, items: [Item { id: @next_id + 1 }] }
+      next.sections.insert(Int(at) % (size + 1), section)
+    }
+    :move_section(from, to) => {
+      section = next.sections.remove(Int(from) % size)
+      next.sections.insert(Int(to) % size, section)
+    }
+    :remove_section(at) => if size > 1 { _ = next.sections.remove(Int(at) % size) }
+    :add_clause(section, at, pick, is_plain) => {
+      targets = @ids() + [@next_id]
+      target = targets[Int(pick) % targets.size]
+      if is_plain and @cited_plainly.has(target) { return }
+      if is_plain { next.cited_plainly.add(target) }
+      next.insert(section, at, Item { id: @next_id, target, is_plain })
+    }
+    :move_clause(section, at, to_section, to) => if next.remove(section, at) is some(item) {
+      next.insert(to_section, to, item)
+    }
+    :remove_clause(section, at) => _ = next.remove(section, at)
+  }
+
+  if next.items().all(item => next.ids().has(item.target else item.id)) { self = next }
+}
+
+fn Tender.insert(edit self, section: u8, at: u8, item: Item) {
+  edit items = @sections[Int(section) % @sections.size].items
+  items.insert(1 + Int(at) % items.size, item)
+}
+
+fn Tender.remove(edit self, section: u8, at: u8) -> Item? {
+  edit items = @sections[Int(section) % @sections.size].items
+  if items.size == 1 { none } else { items.remove(1 + Int(at) % (items.size - 1)) }
+}
+
+fn filled(form: Str, section: Int, clause: Int) -> Text {
+  form.replace("N", "{section + 1}").replace("M", "{clause + 1}")
+}
+
+// Each section and clause by its id, in one of these forms.
+fn Tender.names(self, of_section: Str, of_clause: Str) -> Map<Int, Text> {
+  var names = Map<Int, Text>()
+  for n, section in @sections {
+    names[section.id] = filled(of_section, n, 0)
+    for m, item in section.items { names[item.id] = filled(of_clause, n, m) }
+  }
+
+  names
+}
+
+// There are enough of these that no other clause shares half of the words, whatever it cites.
+fn own_words(id: Int) -> Text { List.filled_by(10, n => "Item{id}x{n}").join(" ") }
+
+fn Tender.text(self, style: Style) -> Text {
+  references = @names(style.section, style.clause)
+  var lines = List<Text>()
+  for n, section in @sections {
+    lines.push(filled(style.heading, n, 0).replace("TITLE", "Trade{section.id}"))
+    for m, item in section.items {
+      words = if item.is_plain { "See" } else { own_words(item.id) }
+      reference = item.target.map(id => " {references[id]}") else ""
+      lines.push("{filled(style.prefix, n, m)} {words}{reference}.")
+    }
+  }
+
+  lines.join(", ")
+}
+
+// Each of the earlier clauses that the lists mention, with its new name and whether it only moved.
+fn reported(style: Style, before: Tender, after: Tender) -> Map<Text, (Text?, Bool)> {
+  (was, now) = (before.text(style), after.text(style))
+  Map.of_pairs(samples.revisions_of([was, now])[1].changes.filter_map(change => {
+    ((try change.source()).name(), (change.target()?.name(), change is :moved(_, _)))
+  }))
+}
+
+// Whether a plain clause cites a plain one, or a section that has one and may lack its heading.
+fn Tender.has_plain_target(self, may_lack_heading: Bool) -> Bool {
+  @sections.any(section => section.items.any(item => {
+    item.is_plain
+      and (@cited_plainly.has(item.id) or (may_lack_heading and @cited_plainly.has(section.id)))
+  }))
+}
+
+// Whether this is a section that has lost a clause to another. One that's withdrawn counts if
+// anything is added, since that could be taken for its rewording.
+fn is_scattered(id: Int, before: Tender, after: Tender) -> Bool {
+  was = before.sections.first_where(section => section.id == id) else return false
+  now = after.sections.first_where(section => section.id == id) else return false
+  has_new = after.ids().any(other => not before.ids().has(other))
+  was.items.any(item => not now.items.has(item) and (has_new or after.items().has(item)))
+}
+
+// How many sections both lose a plain clause and gain one.
+fn count_exchanges(before: Tender, after: Tender) -> Int {
+  before.sections.count(was => after.sections.any(now => {
+    now.id == was.id
+      and was.items.any(item => item.is_plain and not now.items.has(item))
+      and now.items.any(item => item.is_plain and not was.items.has(item))
+  }))
+}
+
+// Keeps within README.md's limits, or returns none.
+fn Tender.amended(self, style: Style, edits: [Edit]) -> Tender? {
+  // Look-alikes that refer to each other are only known by where they stand.
+  are_circular =
+    @has_plain_target(style is :headless or edits.any(step => step is :remove_section(_)))
+  var after = copy self
+  for step in edits {
+    if not are_circular or step is :add_section(_) { after.apply(step) }
+  }
+
+  // A reference can't follow a section that has no heading and is split up. Under headings, clauses
+  // that share half their words are reworded if they swap.
+  is_beyond_limits = if style is :headless {
+    @items().any(item => item.target is some(id) and is_scattered(id, self, after))
+  } else {
+    count_exchanges(self, after) >= 2
+  }
+
+  // If one look-alike goes as another comes, the same words may all be there, and so only moved.
+  is_replaced = @has_plain_beyond(after) and after.has_plain_beyond(self)
+  if is_beyond_limits or is_replaced { none } else { after }
+}
+
+fn Tender.has_plain_beyond(self, other: Tender) -> Bool {
+  @items().any(item => item.is_plain and not other.ids().has(item.id))
+}
+
+test "renumbering clauses along with their references only moves them" (
+  style: Style,
+  citations: Citations,
+  edits: Edits,
+) {
+  before = Tender.first_issue(citations)
+  after = before.amended(style, edits) else return
+  found = reported(style, before, after)
+  (was, now) = (before.names("", style.name), after.names("", style.name))
+  for item in before.items() {
+    name = now.get(item.id) else {
+      expect found.get(was[item.id]) is some((_, false))
+      continue
+    }
+
+    expect found.get(was[item.id]) == if name == was[item.id] { none } else { (some(name), true) }
+  }
+}
+
+test "a reference that's turned to another clause is reported, whatever else is renumbered" (
+  style: Style,
+  citations: Citations,
+  edits: Edits,
+  pick: u8,
+) {
+  var before = Tender.first_issue(citations)
+  (id, targets) = (before.next_id, before.ids())
+  before.apply(:add_clause(pick, 0, u8(Int(pick) % targets.size), false))
+  var after = before.amended(style, edits) else return
+  if not after.ids().has(id) { return }
+
+  // One that reads as it did is identical wording, whatever it now names.
+  (old_references, references) =
+    (before.names(style.section, style.clause), after.names(style.section, style.clause))
+  old_target = targets[Int(pick) % targets.size]
+  target = each(after.ids().filter(other => {
+    other != old_target and references[other] != old_references[old_target]
+  }))
+
+  for edit section in after.sections {
+    for edit item in section.items {
+      if item.id == id { item.target = target }
+    }
+  }
+
+  expect reported(style, before, after).get(before.names("", style.name)[id]) is some((_, false))
+}
