@@ -165,7 +165,33 @@ def try_laid_out():
     assert len(entries("_unassigned")) == 101
 
 
+# Each of 20,000 clauses refers to the one before, and every other one differs from the rest in nothing else. An
+# amendment renumbers them all, and turns one reference to another clause.
+def try_references():
+    config.write_text(config.read_text().replace('"lots": "T-902"', '"cited": "T-903"'))
+    (bid / "answers.csv").write_text("tender,amendment,document,clause,answer,writer\ncited,0,spec.txt,,All,ann")
+    chance = random.Random(3)
+    words = [f"word{n}" for n in range(5000)]
+    openings = ["Test" if n % 2 else f"Supply {' '.join(chance.choices(words, k=40))}" for n in range(20_000)]
+    numbers = [f"{1 + n // 100}.{n % 100 + 1}" for n in range(20_100)]
+
+    for amendment, own in enumerate([numbers[:-100], numbers[100:]]):
+        targets = own[-1:] + own[:-1]
+        targets[501] = targets[501 + 10_001 * amendment]
+        folder = pathlib.Path(f"demo/tenders/T-903/{amendment}")
+        folder.mkdir(parents=True)
+        lines = [f"{at} {opening} as clause {target} says." for at, opening, target in zip(own, openings, targets)]
+        (folder / "spec.txt").write_text("\n".join(lines))
+        assert check_once() == 0
+
+    expected = [f"Only moved: spec.txt {was} is now spec.txt {now}" for was, now in zip(numbers, numbers[100:])]
+    expected[501] = "Reworded: spec.txt 6.2, now spec.txt 7.2"
+    assert entries("ann") == expected and entries("_unassigned") == []
+    assert check_once() == 0 and entries("ann") == expected
+
+
 try_demo()
 try_large_tender()
 try_long_chain()
 try_laid_out()
+try_references()
