@@ -6,7 +6,7 @@ import unicode
 pub data Worded { part: Text = "", number: Text = "", title: Text }
 
 const clause_words: [Str] = ["Section", "Article"]
-const part_words: [Str] = ["Schedule", "Appendix", "Annex", "Part", "Lot"]
+pub const part_words: [Str] = ["Schedule", "Appendix", "Annex", "Part", "Lot"]
 
 // Returns the worded headings by their positions. `follows_break` says which lines begin a page.
 pub fn worded(lines: [Text], follows_break: fn(Size) -> Bool) -> Map<Size, Worded> {

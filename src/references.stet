@@ -17,6 +17,10 @@ pub fn Label.written(self) -> Str {
 pub type Cited { pub readonly around: List<Str>, pub readonly labels: List<Label> }
 
 const clause_words: [Str] = ["clause", "section", "article", "paragraph"]
+
+const first_words: List<Text> =
+  (clause_words + heading_lines.part_words).map(word => word.lower_ascii())
+
 const joiners: [Str] = [",", "and", "or", "to"]
 
 // These show that a number is a quantity, as in "a section 1.2 m long" or "under clause 4, 5 days".
@@ -28,6 +32,12 @@ const units: [Str] = [
 const kinds_of_day: [Str] = ["working", "business", "calendar"]
 
 pub fn read(wording: Str) -> Cited {
+  // Most clauses have none of the words, and it's much quicker to search for them than to read it.
+  lowered = wording.lower_ascii()
+  if not first_words.any(word => lowered.contains(word)) {
+    return Cited { around: [wording], labels: [] }
+  }
+
   tokens = tokens_of(wording)
   var cited = Cited { around: [], labels: [] }, done = 0, at = 0
   while at < tokens.size {
