@@ -227,7 +227,7 @@ spec fn leads(change: Change, earlier: Clause, later: Clause) -> Bool {
   }
 }
 
-spec fn is_true(change: Change, before: [Clause], after: [Clause]) -> Bool {
+pub spec fn is_true(change: Change, before: [Clause], after: [Clause]) -> Bool {
   match change {
     :moved(from, to) => from != to and any earlier in before {
       earlier.place == from

@@ -9,6 +9,18 @@ import ./renumbering { Renumbering }
 
 // Returns the `recorded` changes, with each renumbered clause as a rewording of itself.
 pub fn rematch(before: [Clause], after: [Clause], recorded: [Change]) -> List<Change> {
+  // However they're paired, a clause that isn't in both tenders is still in some change.
+  claim result == recorded or every clause in before {
+    after.has(clause) or any change in result { change.source() == clause.place }
+  }
+
+  claim result == recorded or every clause in after {
+    before.has(clause) or any change in result { change.target() == clause.place }
+  }
+
+  // No change is made up, and a move still has identical wording.
+  claim result == recorded or every change in result { changes.is_true(change, before, after) }
+
   if not before.any(clause => references.has_any(clause.wording)) { return recorded }
   (masked_before, masked_after) = (before.map(masked), after.map(masked))
   by_words = pairing_of(recorded, before, after)
