@@ -100,7 +100,10 @@ References
 - A reference that's left as it was is the same wording, even if its clause has moved or gone.
 - A reference follows a clause that's reworded as it moves. One to a section with no heading follows its
   remaining clauses, if they all stand under one new number.
-- A history still records a renumbered reference as a change. It's set aside each time the lists are made.
+- Clauses that differ only in their references read alike, for rule 2. So if "Price Lot 1" and "Price Lot 2"
+  keep their words while the lots swap, each is reported as moved, unless their document is left alone.
+- A history still records a renumbered reference as a change. It's set aside each time the lists are made,
+  so a saved amendment's advice can change, even to another clause if that was taken for its look-alike.
 
 Amendments
 - An amendment is complete when the portal says so, and every document that it lists has arrived with

@@ -182,6 +182,38 @@ not at all if the words keep their number, when:
 - either one's other wording, old or new, counts as a move by these limits
 - either one's heading isn't recognized after the amendment, or is taken for another
 
+## Renumbered references
+A clause whose references have been renumbered, and that's otherwise word for word the same, counts as
+having identical wording. So it has only moved, or has no entry if its own number is the same. That goes
+for amendments that are already saved too. A reference is one of these, with its word in any case:
+- "clause", "section", "article" or "paragraph", or its plural, and then numbers joined by commas, "and",
+  "or" or "to", as in "clauses 2.1(a), 2.2 and 3.1". The "(a)" is ordinary wording.
+- A part's name, alone or as in "paragraph 2.1 of Schedule A".
+
+It has been renumbered if the same amendment gave its new number to the clause that it named. One that now
+names another clause is a rewording. A bare number is looked for in the clause's own part, its document's
+body, that document's other parts, and then the other documents. The first of those that had the old
+number and has the new one decides.
+
+Clauses that differ only in their references, such as "Price Lot 1" and "Price Lot 2", are told apart by
+where they stand and what they refer to. So a clause isn't taken for another that used to read as it does.
+
+**The limit.** A renumbered reference is still reported as a change, if:
+- it's written another way, as in "subclause 2.1", "Article IV", "Lots 2 and 3", or the last number of
+  "clauses 2.1-2.3" or "clauses 2.1 (Roof) and 2.2". In "Schedule A, paragraph 2.1", the number is bare
+- its word changes too, as from "Schedule A" to "Annex A", or it's followed by a unit such as "m" or "days"
+- it's updated in a later amendment than the one that moved its clause
+- it names nothing in the outline, or a section that has no heading and is split up
+- a nearer part or document has both numbers too, or one that's as near has both and didn't renumber them
+- its clause is reported as removed, or is taken for another
+- its own clause is one of several that differ only in their references, and these refer to themselves or
+  each other, swap headings, or lose one as they gain another. A row can then follow the wrong one
+
+The other way round, a changed number goes unreported if it reads as a reference and changes just as a
+clause's number did. That can happen to "section 5 of the Housing Act", or the 2 in "under clause 4, 2
+copies". Nothing is reported of a reference that the buyer forgot to update, nor of a range that takes in
+a new clause, though that clause is reported as added.
+
 ## What a portal has to offer
 | Request | Response |
 |-|-|
@@ -212,7 +244,7 @@ Downloads
   a name such as "Schedule A 2.1", and which use of that name it is. Some of the proofs about comparing rest on that. It
   isn't checked again when a saved history is read.
 
-Comparing
+Comparing, as it's recorded. Here wording is identical only if its references are too.
 - Every clause that isn't in both versions, with the same number and wording, is reported. No clause
   is in more than one change. A move always has identical wording, and a rewording never does.
 - A clause with identical wording, which no other clause has, is only moved if its number is new, and
@@ -228,6 +260,14 @@ Comparing
   while such a file of the same name is added. Which of several identical ones was renamed is only
   tested.
 
+Renumbered references, which are set aside as the lists are made
+- When clauses that differ only in their references are paired again, every clause that isn't in both
+  versions is still in a change, and each change is true of the two versions.
+- A rewording is then only dropped, or shown as a move, if all but its references' numbers and labels are
+  the same. It's shown as a move if its own number is new. Every other change is kept.
+- Finding the references, whether one has followed its clause, which clause is paired with which, working
+  out a saved amendment's earlier clauses, and that a renumbering is always set aside are only tested.
+
 The history
 - Recording an amendment keeps its clauses, and adds one revision that holds their comparison with
   the previous ones. It adds none if the number and closing date are the same and nothing is found.
@@ -236,7 +276,7 @@ The history
 - A history is only replaced by one that carries on in that way from what was just read from its
   file. That each amendment does get saved, reads back and survives a crash is only tested.
 
-Who hears of what
+Who hears of what, among the changes that are left
 - A row covers the clause that it names and its subclauses, or its whole part or document, as they stood
   in its amendment. A bare number that the body lacks covers those in every part. Each later change to
   them gets exactly one entry for the row's writer, which names the row, however often they're
@@ -271,6 +311,9 @@ document can mislead them.
   kinds of footer, and their outlines have to be exact. Lots that read alike are added, withdrawn and
   shuffled, and each has to keep its clauses. A row for any name in a document with parts has to hear
   just what a model says, for as long as its own clause stands.
+- A buyer adds, withdraws and moves sections, lots and clauses at random, and keeps every reference up to
+  date. Within the limits above, each clause has to keep its row and only move, and a reference that's
+  turned to any other clause has to be reported. References between documents are tried on examples.
 - A model buyer amends several documents at random, and its text goes all the way to the printed lists
   of three writers, who have rows for clauses, sections and documents at any amendment. Their entries
   and advice have to match a model's exactly. The unassigned list has to match too, apart from the
@@ -286,4 +329,5 @@ document can mislead them.
 - That a list has its warning exactly when the last check failed, in the same way, with two portals that
   misbehave at random and a watcher that's restarted.
 - A tender of 20,000 clauses with 5,000 answers. Rewording every clause takes about 5 s and 230 MB, or
-  10 s if some wording also passes between headings. Another has 200 lots on 2,000 pages.
+  10 s if some wording also passes between headings. Another has 200 lots on 2,000 pages. In a third, 20,000
+  references are renumbered, which takes about 5 s, and then 2 s each time that the lists are made.
