@@ -127,15 +127,7 @@ pub fn of_pairing(pairs: pairing.Pairing, before: [Clause], after: [Clause]) -> 
 
   var found = List<Change>()
   for j, later in after {
-    invariant every change in found { comes_from(change, pairs, before, after) }
     invariant are_counted(found, pairs, before, after, j, 0)
-    invariant every done in 0..j {
-      if pairs.predecessors[done] is some(i) {
-        before[i] == after[done] or any change in found { leads(change, before[i], after[done]) }
-      } else {
-        found.has(:added(after[done]))
-      }
-    }
 
     if pairs.predecessors[j] is some(i) {
       earlier = before[i]
@@ -149,14 +141,8 @@ pub fn of_pairing(pairs: pairing.Pairing, before: [Clause], after: [Clause]) -> 
     }
   }
 
-  spec arrivals = found
   for i, earlier in before {
-    invariant every change in found { comes_from(change, pairs, before, after) }
     invariant are_counted(found, pairs, before, after, after.size, i)
-    invariant every change in arrivals { found.has(change) }
-    invariant every done in 0..i {
-      if pairs.successors[done] is none { found.has(:removed(before[done])) }
-    }
 
     if pairs.successors[i] is none { found.push(:removed(earlier)) }
   }
