@@ -230,51 +230,49 @@ Windows-1252. It isn't text if it begins as a PDF does, if its name ends in .pdf
 either case, or if it has a zero byte and isn't UTF-16.
 
 ## What's proved, and what's tested
-The proofs are about calls that return. None rules out a panic, or running out of memory.
+The proofs take three judgments as given, which are only tested: where a document's clauses begin, what's a
+reference, and which clause became which when some are reworded or read alike. If one of those is wrong, a
+change can reach the wrong writer, or nobody. REVIEWS.md has examples. No proof rules out a panic, or running
+out of memory.
 
 ### Proved
 Downloads
 - A download is accepted exactly when it has the size and checksum in the notice. An amendment is
   accepted exactly when the notice says that it's complete and every listed document was accepted.
-- A file is taken for text just as the section above says, and its clauses are split from the bytes
-  that were checked. Any other is one stand-in clause, whose wording changes exactly when its checksum
-  does. Decoding UTF-16 and Windows-1252, setting layout aside, where a text's clauses begin, that they
-  keep every word but page numbers, and the outline are only tested.
-- An amendment's clauses are just those of its documents, and no two have the same place: a document,
-  a name such as "Schedule A 2.1", and which use of that name it is. Some of the proofs about comparing rest on that. It
-  isn't checked again when a saved history is read.
+- A file is taken for text just as the section above says, and its clauses come from the bytes that were
+  checked. Any other file counts as one clause, which changes exactly when its checksum does. Decoding UTF-16
+  and Windows-1252, setting layout aside, that no wording is lost, and the outline are only tested.
+- An amendment's clauses are just those of its documents. Each can be told from the others, even if a
+  document uses a number twice. That isn't checked again when a saved history is read.
 
-Comparing, as it's recorded. Here wording is identical only if its references are too.
-- Every clause that isn't in both versions, with the same number and wording, is reported. No clause
-  is in more than one change. A move always has identical wording, and a rewording never does.
-- A clause with identical wording, which no other clause has, is only moved if its number is new, and
-  otherwise isn't reported. The one exception is when the two clauses are under different headings, and
-  both are reported as reworded under their own, each keeping half its words. Nothing is reported of a
-  document whose clauses are all as they were.
-- No wording is reported both as lost from one clause and as gained by another, unless it passes between
-  two such rewordings, and one of the two clauses is reworded in that way.
-- That the exception goes no further is checked on every comparison that uses it. That it's used
-  wherever it should be is only tested, and so are finding a clause's heading, counting shared words,
-  which of several clauses that read alike became which, and which one was reworded.
-- A file that isn't text is never reported as reworded into or from another document, nor as removed
-  while such a file of the same name is added. Which of several identical ones was renamed is only
-  tested.
+Comparing two versions. This is what the history records, before renumbered references are set aside.
+- Every clause that isn't in both versions, with the same number and wording, is in exactly one change.
+  A move always has identical wording, and a rewording never does.
+- Nothing is recorded of a document whose clauses are all as they were.
+- A clause that keeps its wording, which no other clause has, is only moved if its number is new, and
+  otherwise has no change. Nor is any wording recorded as both lost from one clause and gained by another.
+  Both rules have just the exception in "Moved, or reworded". That it goes no further is checked on every
+  comparison that uses it. That it's used wherever it should be is only tested, and so are finding a
+  clause's heading and counting shared words.
+- A file that isn't text is never recorded as reworded into or from another document, nor as removed
+  while such a file of the same name is added.
 
 Renumbered references, which are set aside as the lists are made
-- When clauses that differ only in their references are paired again, every clause that isn't in both
-  versions is still in a change, and each change is true of the two versions.
-- A rewording is then only dropped, or shown as a move, if all but its references' numbers and labels are
-  the same. It's shown as a move if its own number is new. Every other change is kept.
-- Finding the references, whether one has followed its clause, which clause is paired with which, working
-  out a saved amendment's earlier clauses, and that a renumbering is always set aside are only tested.
+- Clauses that differ only in their references may first be paired again. Every clause that isn't in both
+  versions is then still in a change, a move still has identical wording, and a rewording never does. That
+  the other rules of comparing still hold after this is only tested.
+- A rewording is then set aside only if it changes nothing but what's read as a reference's number or
+  label. It's shown as a move if its own number is new. Every other change is kept.
+- Whether a reference has followed its clause, that every renumbering is set aside, and working out an
+  amendment's earlier clauses from the history are only tested.
 
 The history
-- Recording an amendment keeps its clauses, and adds one revision that holds their comparison with
-  the previous ones. It adds none if the number and closing date are the same and nothing is found.
+- Recording an amendment keeps its clauses, and adds their comparison with the previous ones. It adds
+  nothing if the number and closing date are the same and no change is found.
 - Seeing the latest notice again, or one with a lower number, adds nothing to a history, and
   recording an amendment never alters the earlier ones.
-- A history is only replaced by one that carries on in that way from what was just read from its
-  file. That each amendment does get saved, reads back and survives a crash is only tested.
+- The watcher only replaces a history with one that carries on in that way from what it has just read from
+  the file. That each amendment does get saved, reads back and survives a crash is only tested.
 
 Who hears of what, among the changes that are left
 - A row covers the clause that it names and its subclauses, or its whole part or document, as they stood
@@ -282,19 +280,20 @@ Who hears of what, among the changes that are left
   them gets exactly one entry for the row's writer, which names the row, however often they're
   renumbered. Reading the name in a row, clauses that arrive later, 3.0 covering 3.1, and finding a
   bare 3.0 in the parts are only tested.
-- A row for a part or one of its clauses, or for a number that the body has, starts with no clause of
-  another part. That it then hears of none just for having its number is only tested.
-- While a row's own clause stands, the row is given its latest number. If a document uses the number
+- A row for a part or one of its clauses, or for a number that the body has, covers no clause of another
+  part in its own amendment. That it never hears of one later, just for having its number, is only tested.
+- While a row's own clause stands, the watcher knows its latest number. If a document uses the number
   twice, that's the first use. The new name of a document, of a section with no heading, or of a bare
   number that's found in the parts is only tested.
-- A writer has entries only for the changes that were found for their own rows, after each row's
-  amendment. That no more are found than should be is only tested.
-- Every change but a move has an entry for a writer, or is settled by a row for its amendment or a
-  later one, or else is unassigned, once. Which earlier changes a row settles is only tested.
-- A writer's list goes back to the amendment of each of their rows, even one that's NOT WATCHED.
-- These proofs end at one tender's entries. Reading the table, picking out a tender's rows,
-  marking a row NOT WATCHED, new closing dates, the warning, the lines under a row's advice and printing
-  the lists are only tested.
+- Each of a writer's entries is for one of their own rows, and comes after that row's amendment. That it
+  really concerns that row's clauses is only tested.
+- Every change but a move is on a writer's list, or counts as dealt with by a row for its amendment or a
+  later one, or else is on the unassigned list, once. Which changes a row has dealt with is only tested.
+- New closing dates are looked for back to the amendment of each of a writer's rows, even one that's
+  NOT WATCHED.
+- These proofs end at one tender's entries. Reading the table, picking out a tender's rows, marking a row
+  NOT WATCHED, listing new closing dates, the warning, all of the advice and printing the lists are only
+  tested.
 
 Timing
 - The interval that's worked out for a tender is between a minute and an hour, and never grows as
