@@ -238,6 +238,37 @@ test "a list's items stay in their clause, whatever their numbers" (drafts: List
   expect outline("{text}{own.written()} End") == expected + ["{own.written()}|End"]
 }
 
+// ## Figures that a colon leads to
+
+test "a time or a quantity that a colon leads to is wording" {
+  expect outline(
+    "1.1 Tenders must arrive by:\n\n17.00 on Friday 19 March.\n\n1.2 Late ones are refused.\n"
+  ) == ["1.1|Tenders must arrive by: 17.00 on Friday 19 March.", "1.2|Late ones are refused."]
+
+  text = "1.1 Supply the following:\n12 Fire doors\n30 Windows\n\n6 No. hatches, painted.\n\n"
+    + "2.1 Invoice monthly.\n"
+  expect outline(text) == [
+    "1.1|Supply the following: 12 Fire doors 30 Windows 6 No. hatches, painted.",
+    "2.1|Invoice monthly.",
+  ]
+}
+
+test "a colon may also lead to real clauses" {
+  text = "1.1 Do the following:\n\n1.1.1 Fix slates.\n1.1.2 Supply these:\n40 Ridge tiles\n\n"
+    + "1.2 Price these separately:\n\n1.4 Fix gutters.\n1.5 Clear up.\n\n2 Payment:\n\n"
+    + "2.1 Invoice monthly.\n"
+  expect outline(text) == [
+    "1.1|Do the following:",
+    "1.1.1|Fix slates.",
+    "1.1.2|Supply these: 40 Ridge tiles",
+    "1.2|Price these separately:",
+    "1.4|Fix gutters.",
+    "1.5|Clear up.",
+    "2|Payment:",
+    "2.1|Invoice monthly.",
+  ]
+}
+
 // ## Numbers that the buyer has skipped
 
 test "rising quantities aren't taken for clauses after a gap" {

@@ -333,6 +333,15 @@ test "a numbered list in a clause doesn't take a change from its writer" {
   })
 }
 
+test "an earlier deadline on a line of its own reaches its writer" {
+  before = "1.1 Tenders must arrive by:\n\n17.00 on Friday 19 March.\n\n1.2 Late ones are refused."
+  after = before.replace("17.00", "12.00")
+  rows: [Str] = ["school,0,spec.txt,1.1,Delivery,ann"]
+  with_amended_school(rows, [("spec.txt", before)], [("spec.txt", after)], () => {
+    expect entries("ann") == ["Reworded: spec.txt 1.1"] and entries("_unassigned").is_empty()
+  })
+}
+
 test "clauses that are withdrawn without renumbering don't take the next ones with them" {
   before = "1 Scope\n2 Roof\n3 Walls\n4 Doors\n5 Payment\n5.1 Pay in 30 days\n6 Bond"
   after = before.replace("3 Walls\n4 Doors\n", "")
