@@ -269,6 +269,45 @@ test "a colon may also lead to real clauses" {
   ]
 }
 
+// A line that begins with a time, a quantity or a clause's number. Most are near the clause's own.
+type Listed { whole: Whole, fraction: Fraction, style: LineStyle, follows_blank: Bool }
+type Whole = Int where 1 <= it <= 17
+type Fraction = Int where 0 <= it <= 3
+type Listing = List<Listed> where it.size <= 4
+type Listings = List<(Advance, Listing)> where it.size <= 5
+
+table LineStyle | after_number: Str          | has_capital: Bool {
+  bare          | ""                         | false
+  time          | " on Friday 19 March."     | false
+  quantity      | " Fire doors"              | true
+  sentence      | " No. hatches, painted."   | true
+  wrapped       | " Fire doors,\nall glazed" | true
+}
+
+test "whatever a colon leads to stays in its clause" (listings: Listings) {
+  var text = "", expected = List<Text>(), own = Number { section: 1 }
+  for (advance, listing) in listings {
+    next = own.then(advance)
+    var wording = "Supply these:"
+    for line in listing {
+      // README.md's limit leaves out a number that fits between the two clauses, and a line that
+      // reads just as the next subclause does.
+      figure = Number { section: line.whole, subclause: line.fraction }
+      is_like_next = figure == next and next.subclause > 0 and line.style.has_capital
+      if (own < figure and figure < next) or is_like_next { continue }
+
+      gap = if line.follows_blank { "\n\n" } else { "\n" }
+      wording.add("{gap}{figure.written()}{line.style.after_number}")
+    }
+
+    expected.push("{own.written()}|{wording.words().list().join(" ")}")
+    text.add("{own.written()} {wording}\n\n")
+    own = next
+  }
+
+  expect outline("{text}{own.written()} End") == expected + ["{own.written()}|End"]
+}
+
 // ## Numbers that the buyer has skipped
 
 test "rising quantities aren't taken for clauses after a gap" {
