@@ -60,6 +60,8 @@ Clauses
   a wrapped sentence, a date or a page number. Items such as (a) are part of their clause.
 - So are items 1, 2, 3…, if the clause's first paragraph leads to them with a colon, or the clauses'
   numbers carry on after them. Otherwise the numbers have started again, as in a schedule.
+- Of the numbered lines that a colon leads to, and the first clause after them, the next clause is the
+  lowest that follows on from the colon's. Of two with that number it's the later, within README.md's limits.
 - A clause may skip any number of sections, if the next follows on from it and no later one goes back.
 - A line is unfinished unless it's blank, or ends in one of `. : ; ? !`, "; and" or "; or". If
   no word in it begins with a small letter, as in "8 Notices", it may be a heading, and a subclause

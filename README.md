@@ -156,14 +156,29 @@ A list of items 1, 2, 3… inside a clause is part of that clause. Its items can
 clauses if they come before the first clause of a document or a part, or if no colon leads to them and the next clause doesn't
 show that the numbers carry on. So can a last item 3 that's between clauses 2.4 and 3.1.
 
+Other numbered lines that a colon leads to, such as "17.00 on Friday" or "12 Fire doors", are part of the
+colon's clause too. A colon leads through such lines, the lines that they wrap onto, and blank ones. One can
+still be read as a clause, if:
+- its number fits between those of the colon's clause and the next, as 1.30 does between 1.1 and 2.1, or it
+  comes after such a line
+- the next clause doesn't follow on, with a higher number that skips one section at most, or there's none
+- it's before the first clause of a document or a part, or an unnumbered sentence comes after the colon
+- it could be the next clause, and ends in a colon itself or comes before another
+- it has the next clause's own number, and reads as a subclause does, as "1.2 Metres" would, or is straight
+  above its own first subclause
+- it's among lines that start again from 1 and catch up with the next clause, after a later paragraph's colon
+
+If only the number of such a line changes, it has "Only moved", and nobody is asked to look at it.
+
 The other way round, a real clause can be read as part of the one above, if:
 - it follows an unfinished line, and a number that's repeated or out of order comes next
 - it follows an unfinished line, and starts the numbers again, or skips two sections or more without
   the next clause following on from it
+- a colon leads to it, and a later line's number follows on from the colon's clause at least as closely
 - it begins with a small letter or a digit, as "2 24-hour access" does, and either has no full stop in
   its number or follows an unfinished line
 
-A row for the whole document hears of the change in all these cases.
+A row for the whole document hears of a change of words in all these cases.
 
 ## Moved, or reworded
 Identical wording has only moved, with one exception. Wording that passes from under one heading to
@@ -302,8 +317,9 @@ Timing
 ### How the rest is tested
 Splitting text into clauses, and choosing which clause became which, are judgments, and an odd
 document can mislead them.
-- Splitting is tried on generated documents, with their lines broken at random, with numbered lists and
-  with skipped numbers. Clauses that read alike are tried on examples, on generated boilerplate in
+- Splitting is tried on generated documents, with their lines broken at random, with numbered lists, with
+  figures after a colon and with skipped numbers.
+- Clauses that read alike are tried on examples, on generated boilerplate in
   documents that are renamed, and on lots whose titles, headings and dates are reworded. Figures are
   changed at random, in chains, swaps and repeats, and each has to stay in its own section.
 - Documents with contents, parts and each kind of heading are broken into pages at random, under several

@@ -102,6 +102,7 @@ fn Place.heads(self, other: Place) -> Bool {
 
 // A line that begins with something like 3, 3. or 3.2.1, which may or may not begin a clause.
 // One that `is_worded`, such as "Section 3", always does. `part` counts the parts so far.
+// `colon` is the position of the line whose colon leads to this one.
 type NumberedLine {
   position: Size,
   part: Size = 0,
@@ -112,6 +113,7 @@ type NumberedLine {
   rest: Str,
   line_above: Str,
   is_worded: Bool = false,
+  colon: Size? = none,
 }
 
 const max_part_digits = 3    // A longer number is a year or an amount.
@@ -228,13 +230,13 @@ fn starts_among(numbered: [NumberedLine], lines: [Text]) -> List<NumberedLine> {
     if at < list_end { continue }
     previous = starts.last()?.parts else []
     begins = line.begins_clause(previous) or line.ends_gap(previous, numbered[at + 1..])
-    lower = settled + starts[settled..].partition_point(start => start.parts < line.parts)
-    if lower < starts.size and line.shows_wrapped(starts[lower..], starts[lower - 1].parts) {
-      starts.truncate(lower)
-    } else if not begins {
-      continue
-    }
+    standing = line.leaves_standing(starts, settled)
+    if not begins and standing == starts.size { continue }
 
+    list_end = at + figures_size(numbered[at..], starts, settled, lines)
+    if at < list_end { continue }
+
+    starts.truncate(standing)
     if starts.is_empty() or ends_passage(line.line_above) { settled = starts.size + 1 }
     starts.push(line)
   }
@@ -242,8 +244,16 @@ fn starts_among(numbered: [NumberedLine], lines: [Text]) -> List<NumberedLine> {
   starts
 }
 
+// How many of the `starts` are left, without those that this line shows to be wrapped.
+fn NumberedLine.leaves_standing(self, starts: [NumberedLine], settled: Size) -> Size {
+  lower = settled + starts[settled..].partition_point(start => start.parts < @parts)
+  shows_wrapped = lower < starts.size and @shows_wrapped(starts[lower..], starts[lower - 1].parts)
+  if shows_wrapped { lower } else { starts.size }
+}
+
 fn numbered_lines(lines: [Text], worded: Map<Size, Worded>) -> List<NumberedLine> {
   var found = List<NumberedLine>(), part = 0
+  colons = leading_colons(lines)
   for position in 0..lines.size {
     if begun_part(worded, position) is not none {
       part += 1
@@ -262,6 +272,7 @@ fn numbered_lines(lines: [Text], worded: Map<Size, Worded>) -> List<NumberedLine
       ..line,
       part,
       line_above: if is_under_heading { "" } else { line.line_above },
+      colon: if line.is_worded or is_under_heading { none } else { colons[position] },
     })
   }
 
@@ -411,3 +422,81 @@ fn introduces_list(lines: [Text]) -> Bool {
   last = lines.find_last_where(line => not line.is_empty()) else return false
   lines[last].ends_with(":") and not lines[..last].any(line => line.is_empty())
 }
+
+// ## Figures that a colon leads to
+
+// For each line, the position of the one whose colon leads to it. A colon leads through blank
+// lines, numbered ones, and the lines that those wrap onto.
+fn leading_colons(lines: [Text]) -> List<Size?> {
+  var colons = List<Size?>(), colon: Size? = none
+  for position, line in lines {
+    colons.push(colon)
+    if line.ends_with(":") {
+      colon = position
+    } else if colon is not none and not line.is_empty() and ends_passage(lines[position - 1]) {
+      if numbered_line(lines, position) is none { colon = none }
+    }
+  }
+
+  colons
+}
+
+// How many of the lines in `rest` are wording of the last of the `starts`, since its colon leads to
+// them, and their numbers don't fit between that clause's and the next one's.
+fn figures_size(
+  rest: [NumberedLine],
+  starts: [NumberedLine],
+  settled: Size,
+  lines: [Text],
+) -> Size {
+  first = rest.first() else return 0
+  clause = starts.last() else return 0
+  colon = first.colon else return 0
+  if colon < clause.position or first.part != clause.part { return 0 }
+
+  size = clause.find_next(rest, line => {
+    line.reads_as_subclause() and line.leaves_standing(starts, settled) < starts.size
+  }) else return 0
+
+  last = rest[..size].last() else return 0
+
+  // Under a line such as "Schedule:", numbers that start again soon catch up with the clause's.
+  starts_again = first.parts.all(part => part <= 1)
+    and first.has_opening()
+    and comes_soon_after(rest[size].parts, last.parts)
+    and not introduces_list(lines[clause.position..colon + 1])
+  if starts_again { 0 } else { size }
+}
+
+// Which of the `rest` is the next clause, among those that a colon leads to and the first clause
+// after them. It's the lowest that follows on from this one, or that `shows_wrapped` this one.
+fn NumberedLine.find_next(
+  self,
+  rest: [NumberedLine],
+  shows_wrapped: fn(NumberedLine) -> Bool,
+) -> Size? {
+  var next: Size? = none
+  for at, line in rest {
+    // From here on, it's the next clause's own colon that leads.
+    if next is some(best) and line.colon is some(colon) and colon >= rest[best].position { break }
+
+    begins = line.begins_clause(@parts)
+    if ((begins and comes_soon_after(line.parts, @parts)) or shows_wrapped(line))
+        and not (next is some(best) and rest[best].outranks(line, rest[best + 1])) {
+      next = at
+    }
+
+    if begins and (line.colon is none or line.part != @part) { break }
+  }
+
+  next
+}
+
+// Whether this line is likelier than a `later` one to be the next clause. If they have one number,
+// it has to read as a subclause, or have one of its own `below` it.
+fn NumberedLine.outranks(self, later: NumberedLine, below: NumberedLine) -> Bool {
+  if @parts != later.parts { return @parts < later.parts }
+  @reads_as_subclause() or (below.parts == @parts + [1] and below.reads_as_subclause())
+}
+
+fn NumberedLine.reads_as_subclause(self) -> Bool { @parts.size > 1 and @has_opening() }

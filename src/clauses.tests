@@ -269,7 +269,30 @@ test "a colon may also lead to real clauses" {
   ]
 }
 
-// A line that begins with a time, a quantity or a clause's number. Most are near the clause's own.
+test "real clauses after a colon aren't taken for figures, though a later number is as low" {
+  (text, expected) = each(
+    ("1.1 Arrive by:\n\n17.1 Fix slates.\n\n17.2 Clear up.", "1.1 17.1 17.2"),
+    ("1.1 Supply:\nthe doors.\n\n12 Payment\n\n1.2 Sign.", "1.1 12 1.2"),
+    ("2 Payment:\n2.1 Invoice.\n2.2 Wait.\n2.1 Sign.", "2 2.1 2.2 2.1"),
+    ("1.1 Do these:\n2 Roof\n2.1 Tile it.\n3 Walls\n\n2 Rates", "1.1 2 2.1 3 2"),
+    ("1.1 Name:\n1.3 Address:\n1.1 Name:\n1.2 Phone:", "1.1 1.3 1.1 1.2"),
+    ("1.1 Pay.\n\nSchedule:\n\n1 Plans.\n1.1 Draw.\n1.2 Print.", "1.1 1 1.1 1.2"),
+    ("8.1 Reply within\n9 Working Days, by:\n8.1.1 Post.\n9 Roof\n9.1 Tile.", "8.1 8.1.1 9 9.1"),
+    ("1.1 Pay.\nLot 2\nDo these:\n12 Roof.\n1.2 Walls.", "1.1 Lot 2 Lot 2 12 Lot 2 1.2"),
+  )
+  expect numbers(text) == expected
+}
+
+test "a quantity doesn't show that the clause which lists it is only a wrapped line" {
+  expect numbers("1.1 Supply:\n12 Fire doors\n2.1 Supply:\n2 Windows\n2.2 Sign.") == "1.1 2.1 2.2"
+}
+
+test "a clause may have more than one colon" {
+  expect numbers("1.1 Arrive by:\n\n17.00 today.\n\nOr else by:\n\n9.30 tomorrow.\n\n1.2 Sign.")
+    == "1.1 1.2"
+}
+
+// A line that begins with a time, a quantity or a clause's number.
 type Listed { whole: Whole, fraction: Fraction, style: LineStyle, follows_blank: Bool }
 type Whole = Int where 1 <= it <= 17
 type Fraction = Int where 0 <= it <= 3
@@ -285,17 +308,21 @@ table LineStyle | after_number: Str          | has_capital: Bool {
 }
 
 test "whatever a colon leads to stays in its clause" (listings: Listings) {
-  var text = "", expected = List<Text>(), own = Number { section: 1 }
+  // Items 1, 2, 3… that count as far as the clause's own number have their own test, above.
+  var text = "", expected = List<Text>(), own = Number { section: 5 }
   for (advance, listing) in listings {
     next = own.then(advance)
-    var wording = "Supply these:"
+    var wording = "Supply these:", above = own
     for line in listing {
-      // README.md's limit leaves out a number that fits between the two clauses, and a line that
-      // reads just as the next subclause does.
+      // README.md's limit leaves out a number that fits between the two clauses, and lines that
+      // read just as the next subclause would, or as the next section and its first.
       figure = Number { section: line.whole, subclause: line.fraction }
-      is_like_next = figure == next and next.subclause > 0 and line.style.has_capital
+      is_like_next = line.style.has_capital
+        and figure.subclause > 0
+        and (figure == next or (above == next and figure == next.then(:subclause)))
       if (own < figure and figure < next) or is_like_next { continue }
 
+      above = figure
       gap = if line.follows_blank { "\n\n" } else { "\n" }
       wording.add("{gap}{figure.written()}{line.style.after_number}")
     }
