@@ -568,6 +568,97 @@ test "a figure that changes as a clause's number does is still a rewording" {
   })
 }
 
+test "a range that takes in another clause is reworded" {
+  before = "1 The fixed price covers clauses 2 to 3.\n2 Lay clay tiles.\n3 Clear the site.\n4 Repaint the gym."
+  after = "1 The fixed price covers clauses 2 to 4.\n2 Lay clay tiles.\n3 Repaint the gym.\n4 Clear the site."
+  rows: [Str] = ["school,0,spec.txt,1,Price,ann"]
+  with_amended_school(rows, [("spec.txt", before)], [("spec.txt", after)], () => {
+    expect entries("ann") == ["Reworded: spec.txt 1"] and entries("_unassigned").is_empty()
+    expect news("ann").contains("The fixed price covers clauses 2 to [-3-][+4+].\n")
+  })
+}
+
+test "a range that gains a new clause, or loses a withdrawn one, is reworded" {
+  before = """
+    1 The fixed price covers clauses 3 to 4.
+    2 Day rates apply to clauses 5 to 8.
+    3 Lay clay tiles.
+    4 Clear the site.
+    5 Mend fences.
+    6 Repaint the gym.
+    7 Sweep drains.
+    8 Plant trees.
+    """
+  after = """
+    1 The fixed price covers clauses 3 to 5.
+    2 Day rates apply to clauses 6 to 8.
+    3 Lay clay tiles.
+    4 Remove all asbestos.
+    5 Clear the site.
+    6 Mend fences.
+    7 Sweep drains.
+    8 Plant trees.
+    """
+  rows: [Str] = ["school,0,spec.txt,1,Price,ann", "school,0,spec.txt,2,Rates,bo"]
+  with_amended_school(rows, [("spec.txt", before)], [("spec.txt", after)], () => {
+    expect entries("ann") == ["Reworded: spec.txt 1"] and entries("bo") == ["Reworded: spec.txt 2"]
+    expect entries("_unassigned") == ["Added: spec.txt 4", "Removed: spec.txt 6"]
+  })
+}
+
+test "a range of sections is the same wording when one of them gains a clause" {
+  before = "1 Price Sections 2 to 4 separately.\n2 Roof\n2.1 Fix slates.\n"
+    + "3 Walls\n3.1 Lay bricks.\n4 Drains\n4.1 Dig trenches."
+  after = "1 Price Sections 3 to 5 separately.\n2 Wear hard hats.\n3 Roof\n3.1 Fix slates.\n"
+    + "4 Walls\n4.1 Lay bricks.\n4.2 Repoint the gable.\n5 Drains\n5.1 Dig trenches."
+  rows: [Str] = ["school,0,spec.txt,1,Price,ann"]
+  with_amended_school(rows, [("spec.txt", before)], [("spec.txt", after)], () => {
+    expect news("ann") == no_news
+    expect entries("_unassigned") == ["Added: spec.txt 2", "Added: spec.txt 4.2"]
+  })
+}
+
+const citing_rows: [Str] = ["school,0,spec.txt,1.1,Rates,ann", "school,0,spec.txt,1.2,Price,bo"]
+
+test "a section of an Act doesn't follow the tender's own clause" {
+  before = """
+    1.1 Comply with Section 2 of the Health and Safety at Work Act.
+    1.2 Price clause 2 of the specification.
+    2 Lay clay tiles.
+    """
+  after = before.replace("2 of", "3 of").replace("2 Lay", "2 Wear hard hats.\n3 Lay")
+  with_amended_school(citing_rows, [("spec.txt", before)], [("spec.txt", after)], () => {
+    expect entries("ann") == ["Reworded: spec.txt 1.1"] and news("bo") == no_news
+    expect entries("_unassigned") == ["Added: spec.txt 2"]
+  })
+}
+
+test "a number after a part's name follows that part's clause, and not the body's" {
+  rates = "Schedule A - Rates\n1 Labour at cost.\n2 Plant by the day.\n3 Scaffold by the week."
+  before = """
+    1.1 Use the rate in Schedule A, paragraph 2.
+    1.2 Sign as Schedule B, clause 1 says.
+    2 Lay clay tiles.
+    {rates}
+    Schedule B - Forms
+    1 Two directors sign.
+    """
+  after = """
+    1.1 Use the rate in Schedule A, paragraph 3.
+    1.2 Sign as Schedule B, clause 2 says.
+    2 Wear hard hats.
+    3 Lay clay tiles.
+    {rates}
+    Schedule B - Forms
+    1 Write in black ink.
+    2 Two directors sign.
+    """
+  with_amended_school(citing_rows, [("spec.txt", before)], [("spec.txt", after)], () => {
+    expect entries("ann") == ["Reworded: spec.txt 1.1"] and news("bo") == no_news
+    expect entries("_unassigned") == ["Added: spec.txt 2", "Added: spec.txt Schedule B 1"]
+  })
+}
+
 test "saved amendments are each read with their own renumbering, while the portal is down" {
   (before, after) = (roofing(2, ""), roofing(3, safety))
   with_amended_school(roofing_rows, [("spec.txt", before)], [("spec.txt", after)], () => {
