@@ -228,3 +228,96 @@ test "a reference that's turned to another clause is reported, whatever else is 
 
   expect reported(style, before, after).get(before.names("", style.name)[id]) is some((_, false))
 }
+
+// ## What a citation covers
+
+// Whether a clause above both tenders needs another look, if it goes from citing `was` to `now`.
+fn needs_look(style: Style, before: Tender, was: Str, after: Tender, now: Str) -> Bool {
+  earlier = "0.1 {own_words(-1)} {was}., {before.text(style)}"
+  later = "0.1 {own_words(-1)} {now}., {after.text(style)}"
+  samples.revisions_of([earlier, later])[1].changes.any(change => change.source()?.number == "0.1")
+}
+
+// `A` and `B` are the ends of a range, which holds either clauses and their headings, or sections.
+table Span          | style: Style | holds_clauses: Bool | form: Str {
+  sections          | :headed      | false               | "sections A to B"
+  repeated_word     | :headed      | false               | "Section A to Section B"
+  headless_sections | :headless    | false               | "sections A to B"
+  lots              | :lots        | false               | "Lot A to Lot B"
+  clauses           | :headed      | true                | "clauses A(a) to B"
+  headless_clauses  | :headless    | true                | "clauses A to B"
+}
+
+// The range between two ids as it's written, and the ids that it holds.
+fn Tender.range(self, span: Span, first: Int, last: Int) -> (Text, Set<Int>)? {
+  all = if not span.holds_clauses {
+    @sections.map(section => section.id)
+  } else if span.style is :headless {
+    @items().map(item => item.id)
+  } else {
+    @ids()
+  }
+
+  (from, to) = (try all.find(first), try all.find(last))
+  if from >= to { return none }
+  names = @names("N", "N.M")
+  (span.form.replace("A", names[first]).replace("B", names[last]), Set.of(all[from..to + 1]))
+}
+
+test "a range that's written anew needs another look exactly when it holds other clauses" (
+  span: Span,
+  citations: Citations,
+  edits: Edits,
+  picks: (u8, u8),
+) {
+  before = Tender.first_issue(citations)
+  after = before.amended(span.style, edits) else return
+
+  // What's withdrawn may count as rewritten, if something new stands in its place. And README.md's
+  // limit leaves out a section that has no heading and is split up.
+  (old_ids, new_ids) = (Set.of(before.ids()), Set.of(after.ids()))
+  if not old_ids.has_all(new_ids) and not new_ids.has_all(old_ids) { return }
+  if span is :headless_sections and old_ids.any(id => is_scattered(id, before, after)) { return }
+
+  ends = if span.holds_clauses {
+    before.items().map(item => item.id)
+  } else {
+    before.sections.map(section => section.id)
+  }
+
+  (one, other) = (Int(picks.0) % ends.size, Int(picks.1) % ends.size)
+  (first, last) = (ends[min(one, other)], ends[max(one, other)])
+  (was, held) = before.range(span, first, last) else return
+  (now, holds) = after.range(span, first, last) else return
+  expect needs_look(span.style, before, was, after, now) == (was != now and held != holds)
+}
+
+// `N` is a number that isn't one of the tender's own sections or lots, though one may have it too.
+table Foreign   | style: Style | form: Str {
+  act           | :headed      | "section N of the Act"
+  capitals      | :headed      | "SECTION N OF THE SAFETY ACT 1974"
+  subsection    | :headed      | "section N(1) of the Employers' Liability (Compulsory Insurance) Act"
+  listed        | :headed      | "articles N and 9 of the Work at Height Regulations"
+  long_title    | :headed      | "section N of the Control of Lead at Work (Sub-contractors) Amendment Regulations"
+  part_of_act   | :lots        | "Lot N of the Building Regulations"
+  within_part   | :lots        | "paragraph 1 of Lot N of the Housing Act"
+  after_part    | :lots        | "Lot N,\nparagraph 1 of the Housing Act"
+  schedule      | :headed      | "Schedule A,\nparagraph N"
+  schedule_list | :headed      | "Schedule A clauses 9 or N"
+}
+
+test "a number that's cited from elsewhere never passes for the tender's own" (
+  foreign: Foreign,
+  edits: Edits,
+  pick: u8,
+) {
+  before = Tender.first_issue([])
+  after = before.amended(foreign.style, edits) else return
+  id = before.sections[Int(pick) % before.sections.size].id
+  (was, now) = (before.names("N", ""), after.names("N", ""))
+  if not now.has(id) { return }
+
+  (earlier, later) =
+    (foreign.form.replace(" N", " {was[id]}"), foreign.form.replace(" N", " {now[id]}"))
+  expect needs_look(foreign.style, before, earlier, after, later) == (earlier != later)
+}
