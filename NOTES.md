@@ -1,19 +1,11 @@
 # Notes
 
-## Open questions
-- **Is a reference renumbered if it now names a different clause?** It isn't, since that would hide a
-  change (rule 3). Its new number has to be the one that the same amendment gave the clause that it named.
-  So a reference that the buyer only corrects in a later amendment is a rewording.
-- **Whose 2.1 does "clause 2.1" mean?** The nearest part or document that had the old number and has the
-  new one decides. So a schedule's reference to the body is a rewording if the schedule has both numbers.
-- **Does a range change when a clause is inserted in it?** It doesn't. "Sections 2 to 3" becoming
-  "Sections 2 to 4" is a renumbering if 3 became 4, and the new section is reported by itself.
-
 ## Rules that must always hold
 1. A sign-in page, a partial download or half an amendment is never taken for an amended tender.
 2. A clause with a new number and identical wording is reported only as moved, unless it passes from
    under one heading to under another, and both clauses could instead be reworded where they stand.
-   Wording counts as identical if only its references have been renumbered.
+   Wording counts as identical if only its references have been renumbered, and each range among
+   them holds the same clauses.
 3. No change goes unreported, and nothing is reported that didn't change.
 4. Each real change is on each affected writer's list exactly once, even after a crash.
 5. My answer stays tied to its clause, however often that's renumbered.
@@ -96,6 +88,12 @@ Clauses
   stand aren't said to have changed places, even if that would keep more words.
 
 References
+- The words "Act" and "Regulations" count in any case, and spaces divide the eight words. They make wording
+  of a whole list or a part's name too, as in "sections 2(1) and 3 of the Act" or "Part L of the Regulations".
+- The comma in "Schedule A, paragraph 2" may be left out.
+- A range holds what stands between its ends in the document, in any order, and what's beneath its last.
+  That includes a section with no heading, and no unnumbered heading. A range of parts holds only parts.
+- "Clauses 2-4" and "clauses 2 through 4" are ranges too, though their last number is wording.
 - A reference's word is wording, so "clause 2" to "Section 3", or "Schedule A" to "Annex A", is a rewording.
 - A list of numbers carries on past an item, as in "clauses 2.1(a) and 2.2", and past ", and" or "and/or".
 - A number that's followed by a common unit of length, weight or time, or by "%", is never a reference.

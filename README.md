@@ -203,31 +203,41 @@ having identical wording. So it has only moved, or has no entry if its own numbe
 for amendments that are already saved too. A reference is one of these, with its word in any case:
 - "clause", "section", "article" or "paragraph", or its plural, and then numbers joined by commas, "and",
   "or" or "to", as in "clauses 2.1(a), 2.2 and 3.1". The "(a)" is ordinary wording.
-- A part's name, alone or as in "paragraph 2.1 of Schedule A".
+- A part's name, alone, or as in "paragraph 2.1 of Schedule A" or "Schedule A, paragraph 2.1".
+
+One that's followed by "of the" and, within eight more words, "Act" or "Regulations" is ordinary wording.
 
 It has been renumbered if the same amendment gave its new number to the clause that it named. One that now
 names another clause is a rewording. A bare number is looked for in the clause's own part, its document's
 body, that document's other parts, and then the other documents. The first of those that had the old
 number and has the new one decides.
 
+A renumbered range, such as "clauses 2 to 4" or "Lot 1 to Lot 3", is the same wording only if it holds the
+same clauses as before, ignoring any that are deeper than both its ends. One that's left as written has no entry.
+
 Clauses that differ only in their references, such as "Price Lot 1" and "Price Lot 2", are told apart by
 where they stand and what they refer to. So a clause isn't taken for another that used to read as it does.
 
 **The limit.** A renumbered reference is still reported as a change, if:
 - it's written another way, as in "subclause 2.1", "Article IV", "Lots 2 and 3", or the last number of
-  "clauses 2.1-2.3" or "clauses 2.1 (Roof) and 2.2". In "Schedule A, paragraph 2.1", the number is bare
+  "clauses 2.1-2.3" or "clauses 2.1 (Roof) and 2.2"
+- it only seems to be a part's or a statute's, as in "for Lot 2, clause 3.1 applies" or "clause 3 of the
+  specification and the Act"
+- it only seems to be a range, as in "attach Annex A to Annex C", and what's between the two has changed
 - its word changes too, as from "Schedule A" to "Annex A", or it's followed by a unit such as "m" or "days"
 - it's updated in a later amendment than the one that moved its clause
-- it names nothing in the outline, or a section that has no heading and is split up
+- it names nothing in the outline, or it names or holds a section that has no heading and is split up
 - a nearer part or document has both numbers too, or one that's as near has both and didn't renumber them
 - its clause is reported as removed, or is taken for another
 - its own clause is one of several that differ only in their references, and these refer to themselves or
   each other, swap headings, or lose one as they gain another. A row can then follow the wrong one
 
 The other way round, a changed number goes unreported if it reads as a reference and changes just as a
-clause's number did. That can happen to "section 5 of the Housing Act", or the 2 in "under clause 4, 2
-copies". Nothing is reported of a reference that the buyer forgot to update, nor of a range that takes in
-a new clause, though that clause is reported as added.
+clause's number did. That can happen to "Housing Act, section 5", "Schedule 2 to the Act", "clause 5 of BS 5534",
+a statute with a longer title, the 2 in "under clause 4, 2 copies", or the 3 in "Schedule A, paragraph 2 and
+paragraph 3". Only the ends are checked of a range that's written another way, as in "between clauses 2 and 4"
+or "paragraph 1 of Lot 1 to paragraph 3 of Lot 2". A clause that's replaced where it stands counts as the same
+one. Nothing is reported of a reference that the buyer forgot to update.
 
 ## What a portal has to offer
 | Request | Response |
@@ -278,8 +288,8 @@ Renumbered references, which are set aside as the lists are made
   the other rules of comparing still hold after this is only tested.
 - A rewording is then set aside only if it changes nothing but what's read as a reference's number or
   label. It's shown as a move if its own number is new. Every other change is kept.
-- Whether a reference has followed its clause, that every renumbering is set aside, and working out an
-  amendment's earlier clauses from the history are only tested.
+- Whether a reference has followed its clause, what a range holds, that every renumbering is set aside, and
+  working out an amendment's earlier clauses from the history are only tested.
 
 The history
 - Recording an amendment keeps its clauses, and adds their comparison with the previous ones. It adds
@@ -328,7 +338,8 @@ document can mislead them.
   just what a model says, for as long as its own clause stands.
 - A buyer adds, withdraws and moves sections, lots and clauses at random, and keeps every reference up to
   date. Within the limits above, each clause has to keep its row and only move, and a reference that's
-  turned to any other clause has to be reported. References between documents are tried on examples.
+  turned to any other clause has to be reported. So does a renumbered range, just when it holds other
+  clauses, and any new number of an Act or of another part. References between documents are tried on examples.
 - A model buyer amends several documents at random, and its text goes all the way to the printed lists
   of three writers, who have rows for clauses, sections and documents at any amendment. Their entries
   and advice have to match a model's exactly. The unassigned list has to match too, apart from the

@@ -6,8 +6,8 @@ import ./heading_lines
 pub data Name { part: Text = "", number: Text = "" }
 
 // What renumbering can alter: a clause's number, or the label in a part's name. Both of those in
-// "paragraph 2.1 of Schedule A" have the paragraph's name.
-pub data Label { name: Name, is_of_part: Bool }
+// "paragraph 2.1 of Schedule A" have the paragraph's name. One that begins a range has its `last`.
+pub data Label { name: Name, is_of_part: Bool, last: Name? }
 
 pub fn Label.written(self) -> Str {
   if @is_of_part { @name.part.cut(' ').1 else "" } else { @name.number }
@@ -22,6 +22,11 @@ const first_words: List<Text> =
   (clause_words + heading_lines.part_words).map(word => word.lower_ascii())
 
 const joiners: [Str] = [",", "and", "or", "to"]
+
+const range_joiners: [Str] = ["to", "through", "-", "–"]
+
+const statute_words: [Str] = ["Act", "Regulations"]
+const max_title_words = 8
 
 // These show that a number is a quantity, as in "a section 1.2 m long" or "under clause 4, 5 days".
 const units: [Str] = [
@@ -60,38 +65,96 @@ pub fn has_any(wording: Str) -> Bool { not read(wording).labels.is_empty() }
 
 // The labels of the reference that begins at this token, if one does, each with its position.
 fn reference_at(tokens: [Token], at: Int) -> List<(Int, Label)> {
-  if part_at(tokens, at) is some(part) {
-    return [(at + 1, Label { name: Name { part }, is_of_part: true })]
+  leading = part_at(tokens, at)
+  word = if leading is none { at } else if text_at(tokens, at + 2) == "," { at + 3 } else { at + 2 }
+  (numbers, end) = numbers_after(tokens, word) else return lone_part_at(tokens, at)
+
+  // In "for Lot 2, paragraph 1 of Annex A", the paragraph isn't the lot's.
+  trailing = if is_one_of(text_at(tokens, end), ["of"]) { part_at(tokens, end + 1) } else { none }
+  if leading is not none and trailing is not none { return lone_part_at(tokens, at) }
+  if is_statute_at(tokens, if trailing is none { end } else { end + 3 }) { return [] }
+
+  part = leading else trailing else ""
+  found = numbers.map(position => {
+    last = last_of_range(tokens, position, tokens[word].text).map(number => Name { part, number })
+    (
+      position,
+      Label { name: Name { part, number: tokens[position].text }, is_of_part: false, last },
+    )
+  })
+
+  if part.is_empty() { return found }
+  of_part = Label { name: found[0].1.name, is_of_part: true, last: none }
+  if leading is none { found + [(end + 2, of_part)] } else { [(at + 1, of_part)] + found }
+}
+
+// The same, for a part's name that has no clause's number with it.
+fn lone_part_at(tokens: [Token], at: Int) -> List<(Int, Label)> {
+  part = part_at(tokens, at) else return []
+  if is_statute_at(tokens, at + 2) { return [] }
+
+  word = tokens[at].text
+  last = heading_lines.part_name(word, last_of_range(tokens, at + 1, word) else "")
+  [
+    (
+      at + 1,
+      Label { name: Name { part }, is_of_part: true, last: last.map(to => Name { part: to }) },
+    ),
+  ]
+}
+
+// The positions of the numbers that follow a word such as "clauses", and the position after them.
+fn numbers_after(tokens: [Token], word: Int) -> (List<Int>, Int)? {
+  if not is_number_at(tokens, word + 1) or not is_noun(tokens[word].text, clause_words) {
+    return none
   }
 
-  if not is_number_at(tokens, at + 1) or not is_noun(tokens[at].text, clause_words) { return [] }
-
-  var numbers: List<Int> = [at + 1], end = at + 2, next = end
+  var numbers: List<Int> = [word + 1], end = word + 2, next = end
   loop {
     if is_item_at(tokens, next) {
       next += 3
       end = next
-    } else if is_joiner_at(tokens, next) {
+    } else if is_joiner_at(tokens, next) or is_repeated_at(tokens, next, tokens[word].text) {
       next += 1
     } else if next > end and is_number_at(tokens, next) {
       numbers.push(next)
       next += 1
       end = next
     } else {
-      break
+      return (numbers, end)
     }
   }
+}
 
-  part = if is_one_of(text_at(tokens, end), ["of"]) { part_at(tokens, end + 1) else "" } else { "" }
-  var found = numbers.map(position => {
-    (position, Label { name: Name { part, number: tokens[position].text }, is_of_part: false })
-  })
+// Whether a range gives its word again here, as in "clause 2 to clause 4".
+fn is_repeated_at(tokens: [Token], at: Int, word: Str) -> Bool {
+  is_one_of(text_at(tokens, at - 1), ["to"]) and is_one_of(text_at(tokens, at), [word])
+}
 
-  if not part.is_empty() {
-    found.push((end + 2, Label { ..found[0].1, is_of_part: true }))
+// The label that ends the range which begins with the one at `first`, if it begins one.
+fn last_of_range(tokens: [Token], first: Int, word: Str) -> Text? {
+  var joiner = first + 1
+  while is_item_at(tokens, joiner) { joiner += 3 }
+  if not is_one_of(text_at(tokens, joiner), range_joiners) { return none }
+
+  last = if is_repeated_at(tokens, joiner + 1, word) { joiner + 2 } else { joiner + 1 }
+  if is_quantity_at(tokens, last) { none } else { "{(try tokens.get(last)).text}" }
+}
+
+// Whether "of the" begins here, and leads to a title such as "Health and Safety at Work Act".
+fn is_statute_at(tokens: [Token], at: Int) -> Bool {
+  if not is_one_of(text_at(tokens, at), ["of"]) { return false }
+  if not is_one_of(text_at(tokens, at + 1), ["the"]) { return false }
+
+  var words = 0
+  for next in at + 2..tokens.size {
+    follows_space = tokens[next].start > tokens[next - 1].start + tokens[next - 1].text.size
+    if follows_space { words += 1 }
+    if words > max_title_words { break }
+    if is_one_of(tokens[next].text, statute_words) { return true }
   }
 
-  found
+  false
 }
 
 fn part_at(tokens: [Token], at: Int) -> Text? {

@@ -55,6 +55,23 @@ test "numbers that are of a part have its name" {
     == ["/1", "Schedule A/2.1", "Schedule A/2.2", "Schedule A/2.1", "Lot 2/"]
 }
 
+test "a part's name may also come before its numbers" {
+  labels = read("See Annex B, clauses 1 and 2 and, for Lot 2, paragraph 3 of Annex A.").labels
+  expect labels.map(label => "{label.name.part}/{label.name.number}")
+    == ["Annex B/1", "Annex B/1", "Annex B/2", "Lot 2/", "Annex A/3", "Annex A/3"]
+}
+
+test "a statute's numbers are wording, if its title has at most eight words" {
+  expect_labels(
+    each(
+      "Under clause <4>, sections 2(1) and 3 of the Act, or Part L of the Building Regulations.",
+      "See section 2 of the One Two-fold (Three's Four) Five Six Seven Act, 1974.",
+      "See section <2> of the One Two Three Four Five Six Seven Eight Act.",
+      "See section <2> of the Contract, and clause <3> of the Action Plan.",
+    )
+  )
+}
+
 table Scrap | text: Str {
   clause    | "clause "
   part      | "Schedule "

@@ -100,8 +100,9 @@ fn mended(current: Pairing, proposal: Pairing, before: [Clause], after: [Clause]
   claim result.successors.size == before.size and result.predecessors.size == after.size
 
   renumbered = renumbering_of(proposal, before, after)
-  same =
-    Set.of(proposal.all().filter(((i, j)) => renumbered.explains(:reworded(before[i], after[j]))))
+  same = Set.of(
+    proposal.all().filter(((i, j)) => renumbered.keeps_targets(:reworded(before[i], after[j])))
+  )
   var seen = Set<Guess>(), adopted = List<Guess>(), fallbacks = List<Guess>()
   for first in same {
     if seen.has(first) { continue }

@@ -24,6 +24,13 @@ test "a clause that's mostly references is recognized beside a new one" {
   ) == ["4 added", "1 moved to 5", "2 moved to 6", "3 moved to 7", "8 added", "4 moved to 9"]
 }
 
+test "a range that takes in a clause is reworded, though it now reads as another did" {
+  expect summary(
+    "1.1 Clauses 2 to 3., 1.2 Clauses 2 to 4., 2 Roof, 3 Walls, 4 Doors",
+    "1.1 Clauses 2 to 4., 1.2 Clauses 2 to 5., 2 Roof, 3 Site, 4 Walls, 5 Doors",
+  ) == ["1.1 reworded as 1.1", "1.2 reworded as 1.2", "3 added", "3 moved to 4", "4 moved to 5"]
+}
+
 test "a clause isn't taken for a new one that reads as it did" {
   expect summary(
     "1.1 Lay tiles., 1.2 Test clause 1.1.",

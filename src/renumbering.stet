@@ -19,6 +19,13 @@ pub fn Renumbering.new(before: [Place], after: [Place], made: [Change]) -> Renum
 pub fn Renumbering.explains(self, change: Change) -> Bool {
   claim if result { is_only_in_labels(change) }
 
+  @keeps_targets(change) and change is :reworded(earlier, later) and @keeps_ranges(earlier, later)
+}
+
+// The same, though a range may now hold other clauses between its ends.
+pub fn Renumbering.keeps_targets(self, change: Change) -> Bool {
+  claim if result { is_only_in_labels(change) }
+
   :reworded(earlier, later) = change else return false
   (was, now) = (references.read(earlier.wording), references.read(later.wording))
   if was.around != now.around { return false }
@@ -43,8 +50,8 @@ pub spec fn is_only_in_labels(change: Change) -> Bool {
 fn Renumbering.follows(self, was: Name, from: Place, now: Name, to: Place) -> Bool {
   later_searches = searches(now, to)
   for at, search in searches(was, from) {
-    earlier = @before.get(search) else continue
-    later = @after.get(later_searches[at]) else continue
+    earlier = @before.named.get(search) else continue
+    later = @after.named.get(later_searches[at]) else continue
 
     // If a clause that had the old name and another that has the new one are both left over, the
     // reference may have been turned from the one to the other.
@@ -53,6 +60,43 @@ fn Renumbering.follows(self, was: Name, from: Place, now: Name, to: Place) -> Bo
   }
 
   false
+}
+
+// Whether each range that's written anew holds the clauses that it did. The two wordings differ
+// only in their labels.
+fn Renumbering.keeps_ranges(self, earlier: Clause, later: Clause) -> Bool {
+  was = references.read(earlier.wording).labels
+  if was.all(label => label.last is none) { return true }
+
+  for at, now in references.read(later.wording).labels {
+    if now != was[at] and not @holds_same(was[at], earlier.place, now, later.place) { return false }
+  }
+
+  true
+}
+
+// The nearest part or document that had both old ends and has both new ones decides. What has no
+// ends in either tender isn't a range, as in "send notice under clause 2 to 50 residents".
+fn Renumbering.holds_same(self, was: Label, from: Place, now: Label, to: Place) -> Bool {
+  old_last = was.last else return true
+  new_last = now.last else return false
+  later_searches = searches(now.name, to)
+  var is_range = false
+  for at, search in searches(was.name, from) {
+    (earlier, later) =
+      (@before.ranges(search, old_last), @after.ranges(later_searches[at], new_last))
+    if not earlier.is_empty() or not later.is_empty() { is_range = true }
+    if earlier.is_empty() or later.is_empty() { continue }
+
+    followed = earlier.count(held => later.any(holds => @renames(held, holds)))
+    return followed >= min(earlier.size, later.size)
+  }
+
+  not is_range
+}
+
+fn Renumbering.renames(self, held: Set<Place>, holds: Set<Place>) -> Bool {
+  held.size == holds.size and Set.of(held.filter_map(place => copy @new_names.get(place))) == holds
 }
 
 // The clause's wording, with each reference following the nearest clause that it could mean.
@@ -71,7 +115,7 @@ pub fn Renumbering.update(self, clause: Clause) -> Text? {
 // A name that no clause had, such as that of a section of an Act, stays as it is.
 fn Renumbering.new_name(self, name: Name, from: Place) -> Name? {
   for search in searches(name, from) {
-    for place in @before.get(search) else continue {
+    for place in @before.named.get(search) else continue {
       return @new_names.get(place).map(now => Name { part: now.part, number: now.number })
     }
   }
@@ -84,8 +128,11 @@ fn Renumbering.new_name(self, name: Name, from: Place) -> Name? {
 // A number in one document and part, or in any where that's none. A part's own number is empty.
 type Search { document: Text?, part: Text?, number: Text }
 
-// An outline's clauses and parts, and its sections that have no heading.
-type Directory = Map<Search, Set<Place>>
+// `named` has an outline's clauses and parts, and its sections that have no heading. `extents` has
+// the positions in `places` of each one and all that's beneath it.
+type Directory { named: Map<Search, Set<Place>>, places: List<Place>, extents: Map<Place, Extent> }
+
+type Extent { start: Size, end: Size }
 
 // Where to look for a name that's in the clause at `from`, nearest first.
 fn searches(name: Name, from: Place) -> List<Search> {
@@ -101,18 +148,61 @@ fn searches(name: Name, from: Place) -> List<Search> {
 }
 
 fn directory_of(outline: [Place]) -> Directory {
-  named = outline.filter(place => not place.is_above and not place.is_opening())
-  var directory = Directory()
-  for place in Set.of(named + named.flat_map(sections_above)) {
+  places = outline.filter(place => not place.is_above and not place.is_opening())
+  var extents = Map<Place, Extent>()
+  for at, place in places { extents[place] = Extent { start: at, end: at + 1 } }
+  for at, place in places {
+    for section in sections_above(place) {
+      edit extent = extents.get_or_insert(section, Extent { start: at, end: at })
+      if extent.end == at { extent.end += 1 }
+    }
+  }
+
+  var named = Map<Search, Set<Place>>()
+  for place, _ in extents {
     for document in [some(place.document), none] {
       for part in [some(place.part), none] {
-        directory.get_or_insert(Search { document, part, number: place.number }, Set()).add(place)
+        named.get_or_insert(Search { document, part, number: place.number }, Set()).add(place)
       }
     }
   }
 
-  directory
+  Directory { named, places, extents }
 }
+
+// What the range holds, in each part or document that has both its ends.
+fn Directory.ranges(self, of_first: Search, last: Name) -> List<Set<Place>> {
+  firsts = @named.get(of_first) else return []
+  firsts.filter_map(first => {
+    part = if first.is_part() { last.part } else { first.part }
+    @between(first, Place { ..first, part, number: last.number })
+  })
+}
+
+// A clause that's deeper than both ends only stands for its section, which may have no heading.
+fn Directory.between(self, first: Place, last: Place) -> Set<Place>? {
+  (start, end) = (@extents[first].start, (try @extents.get(last)).end)
+  if end <= start { return none }
+  if first.is_part() {
+    return Set.of(@places[start..end].filter(place => place.is_part()))
+  }
+
+  depth = max(depth_of(first), depth_of(last))
+  var held = Set<Place>()
+  for place in @places[start..end] {
+    if depth_of(place) <= depth {
+      held.add(place)
+    } else if sections_above(place).first_where(above => depth_of(above) <= depth) is some(section)
+        and not held.has(Place { ..section, number: "{section.number}.0" }) {
+      held.add(section)
+    }
+  }
+
+  held
+}
+
+// Some buyers write 3.0 for the heading of 3.1.
+fn depth_of(place: Place) -> Int { place.number.trim_suffix(".0").count(".") }
 
 // For clause 3.2.1, these are 3.2 and 3.
 fn sections_above(place: Place) -> List<Place> {

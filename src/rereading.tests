@@ -53,6 +53,42 @@ test "a reference follows a section with no heading, if its clauses stay togethe
   expect is_reworded("section 2", "{before}, 2.3 Sweep.", "section 3", after)
 }
 
+test "a range that's left as written has no entry, even beside a renumbered reference" {
+  (before, after) = ("2 Roof, 4 Walls, 5 Doors", "2 Roof, 3 Site, 4 Walls, 6 Doors")
+  expect not is_reworded("clauses 2 to 4 and 5", before, "clauses 2 to 4 and 6", after)
+}
+
+test "a range whose last number isn't read as a reference can't lose a clause unheard" {
+  rest = each("-4", " – 4", " through 4")
+  (before, after) = ("2 Roof, 3 Walls, 4 Doors", "2 Site, 3 Roof, 4 Doors")
+  expect is_reworded("clauses 2{rest}", before, "clauses 3{rest}", after)
+}
+
+test "a figure after a reference doesn't make it a range" {
+  rest = each("to 50 residents", "to 3 days", "to the County")
+  expect not is_reworded("clause 2 {rest}", trades, "clause 3 {rest}", renumbered_trades)
+}
+
+test "a range holds what's as deep as its deeper end" {
+  before = "2.0 Roof, 2.1 Lay tiles., 2.2 Sweep., 3.0 Walls, 3.1 Point them., 4.0 Doors"
+  after = "3.0 Roof, 3.1 Lay tiles., 4.0 Walls, 4.1 Point them., 5.0 Doors, 5.1 Sweep."
+  expect not is_reworded("clauses 2.0 to 3.0", before, "clauses 3.0 to 4.0", after)
+  expect is_reworded("clauses 2.0 to 3.1", before, "clauses 3.0 to 4.1", after)
+}
+
+test "a range of a part's clauses is looked for in that part" {
+  range = each(
+    "paragraphs 1 to N of Annex A",
+    "paragraph 1 to paragraph N of Annex A",
+    "Annex A clauses 1 to N",
+  )
+  before = "Annex A - Rates, 1 Pay cost., 2 Add tax."
+  after = "Annex A - Rates, 1 Pay cost., 2 Add fuel., 3 Add tax."
+  (was, now) = (range.replace("N", "2"), range.replace("N", "3"))
+  expect is_reworded(was, before, now, after)
+  expect not is_reworded(was, before, now, after.replace("2 Add fuel., ", ""))
+}
+
 test "a reference to a part has to follow that part, and its clause" {
   before = "2 Roof., Annex A - Rates, 1 Pay cost., 2 Add tax., Annex B - Forms, 1 Sign here."
   after = "2 Roof., Annex B - Rates, 1 Add tax., 2 Pay cost., Annex C - Forms, 1 Sign here."
