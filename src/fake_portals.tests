@@ -1,4 +1,5 @@
-// Procurement portals for the scenes in main.tests. Each has one tender, whose id is T-1.
+// Procurement portals for the scenes in main.tests. Each has a tender whose id is T-1, and a T-2
+// that's just its first document.
 import json
 import server/scenarios { FakeResponse, PeerRequest, Peers }
 import ./amendments { Notice }
@@ -57,7 +58,11 @@ pub Portals is Peers {
         if replace(edit site.ends_session_after_poll, false) { site.session = none }
         FakeResponse { body: json.encode(site.notice) }
       }
-      ["GET", "tenders", "T-1", "documents", name] if site.files.has(name) => {
+      ["GET", "tenders", "T-2"] => {
+        second = Notice { ..site.notice, id: "T-2", documents: [site.notice.documents[0]] }
+        FakeResponse { body: json.encode(second) }
+      }
+      ["GET", "tenders", "T-1" | "T-2", "documents", name] if site.files.has(name) => {
         site.downloads += 1
         FakeResponse { body: site.files[name] }
       }

@@ -1096,3 +1096,73 @@ test "a list has the warning exactly when its tender's last check failed" (hours
     }
   })
 }
+
+// ## Downloads that stall or crawl
+
+// The county's portal also has the clinic, which is checked after the school. All three tenders
+// have been recorded, and close in half an hour.
+fn with_three_tenders(scene: fn()) {
+  with_portals(() => {
+    config = config_text().replace(`"school": "T-1"`, `"school": "T-1", "clinic": "T-2"`)
+    write_file("bid/config.json", config)
+    write_file("bid/answers.csv", "{answer_table}\nclinic,0,spec.txt,1,Method,ann")
+    for peer in ["county", "city"] { issue_closing_in(peer, 30m) }
+    expect check_once().exit_code == 0
+    scene()
+  })
+}
+
+// Amends all three. The school alone gains the `plans`, of which these `bodies` are served.
+fn amend_three_tenders(plans: [amendments.Listing], bodies: [(Str, Str)]) {
+  files: [(Str, Str)] = [("spec.txt", amended)]
+  notice = Notice { ..samples.notice(1, files), closes: Peers.sites["city"].notice.closes }
+  Peers.publish("city", notice, files)
+  Peers.publish("county", Notice { ..notice, documents: notice.documents + plans }, files + bodies)
+}
+
+fn send_plan_over(time: Duration) {
+  behavior = scenarios.Behavior { path: "/tenders/T-1/documents/plan.pdf", send_duration: time }
+  scenarios.set_peer_behavior("county", behavior)
+}
+
+fn shows_amendment(tender: Str) -> Bool { list_of("ann").contains("\n== {tender}: amendment 1,") }
+
+test "a download that stalls fails its check in a minute, and holds up no other portal" {
+  with_three_tenders(() => {
+    start = "%PDF-".repeat(200)
+    listing = amendments.Listing { ..samples.listing("plan.pdf", start), size: 100_000_000 }
+    amend_three_tenders([listing], [("plan.pdf", start)])
+    send_plan_over(1000h)
+
+    is_once = each(true, false)
+    running = start_command(if is_once { "bid --once" } else { "bid" })
+    expect becomes_true(6s, () => shows_amendment("depot") and entries("ann") == [reworded])
+    wait(50s)
+    expect not warns("ann", "school") and running.stderr() == ""
+
+    wait(11s)
+    expect warns("ann", "school") and running.stderr().starts_with("school: ")
+    expect entries("ann") == [reworded, reworded] and not warns("ann", "clinic")
+    expect running.exit_code() == if is_once { 1 } else { none }
+  })
+}
+
+test "a download that takes five minutes has the warning after two, and is then recorded" {
+  set_time_limit(120s)
+  with_three_tenders(() => {
+    drawing = "%PDF-".repeat(3_000_000)
+    amend_three_tenders([samples.listing("plan.pdf", drawing)], [("plan.pdf", drawing)])
+    send_plan_over(5m)
+
+    is_once = each(true, false)
+    running = start_command(if is_once { "bid --once" } else { "bid" })
+    wait(119s)
+    expect not list_of("ann").contains(warning)
+    wait(2s)
+    expect warns("ann", "school") and warns("ann", "clinic") and not warns("ann", "depot")
+
+    wait(3m)
+    expect entries("ann") == [reworded, reworded, reworded] and not list_of("ann").contains(warning)
+    expect running.stderr() == "" and running.exit_code() == if is_once { 0 } else { none }
+  })
+}
