@@ -1166,3 +1166,44 @@ test "a download that takes five minutes has the warning after two, and is then 
     expect running.stderr() == "" and running.exit_code() == if is_once { 0 } else { none }
   })
 }
+
+// A portal waits this long before each response, and then takes this long to send it.
+data Pace { delay: Seconds, sending: Seconds }
+type Seconds = Int where 0 <= it <= 35
+type PlanCount = Int where 0 <= it <= 9
+
+test "however slow a portal is, no list hides an amendment once its check is two minutes late" (
+  pace: Pace,
+  plan_count: PlanCount,
+  is_once: Bool,
+) {
+  set_time_limit(120s)
+  with_three_tenders(() => {
+    // Each check is due as the watcher starts, or else a minute after its first.
+    watching = if is_once { none } else { some(start_command("bid")) }
+    wait(59s)
+
+    names = List.filled_by(plan_count, n => "plan-{n}.pdf")
+    amend_three_tenders(
+      names.map(name => samples.listing(name, name)),
+      names.map(name => (name[..], name[..])),
+    )
+    scenarios.set_peer_behavior("county", scenarios.Behavior {
+      delay: Duration.from_seconds(pace.delay),
+      send_duration: Duration.from_seconds(pace.sending),
+    })
+
+    running = watching else start_command("bid --once")
+    for elapsed in 7..=210 by 7 {
+      printed = running.stdout()
+      wait(7s)
+      for tender in ["school", "clinic", "depot"] {
+        if elapsed > 120 { expect shows_amendment(tender) or warns("ann", tender) }
+        if printed.contains("{tender}: recorded amendment 1") { expect shows_amendment(tender) }
+      }
+
+      expect not warns("ann", "depot")
+      expect elapsed > 120 or running.stderr() != "" or not list_of("ann").contains(warning)
+    }
+  })
+}
