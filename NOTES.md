@@ -19,8 +19,8 @@
     renamed or the section has no heading.
 12. Following my list's advice never drops a clause that I answer, or clears a change that my list
     didn't name.
-13. A list never looks current when its tender's last check failed, so long as the disk lets the
-    watcher sync its folders and save the list.
+13. A list never looks current when its tender's last check failed or, while the watcher runs, is over
+    two minutes late, so long as the disk lets the watcher sync its folders and save the list.
 14. A clause that's reworded where it stands reaches its own writer, within README.md's limits.
 15. Where the pages break never changes what's reported, within README.md's limits.
 16. Setting layout aside hides no change but a page number's.
@@ -159,6 +159,8 @@ Lists
 - A row that names an unknown tender, amendment or clause is marked NOT WATCHED on its writer's list.
 - A warning outlasts a restart, and the lists are the only record of it. If they've been deleted, each
   tender has the warning until its first check succeeds.
+- With `--once`, the lists are brought up to date every 5 seconds while checks go on, and again at the end.
+  A check that's late but succeeds isn't logged, and doesn't change the exit code.
 - A history that can't be read counts as damaged. That's noticed within seconds, and so is its repair.
   Its line has no warning under it. A damaged history stops the watcher from starting.
 - Writers' names ignore case. A writer who has left the table has their list removed. A copy of it

@@ -60,10 +60,16 @@ demo/bid has examples of the two files that you write.
   Somebody should read it.
 - **saved/** has each tender's history, from which the lists are made.
 
-When a check fails, finds an unfinished amendment or ignores a lower number, every list has this under
-that tender's line, until a check succeeds:
+When a check fails, finds an unfinished amendment, ignores a lower number or hasn't finished two minutes
+after it was due, every list has this under that tender's line, until a check succeeds:
 
     MAY BE OUT OF DATE: check the portal yourself.
+
+A download fails its check if it sends nothing for a minute, or takes longer than 30 s plus a second for each
+50 KB. Warnings and recorded amendments reach the lists within seconds, with `--once` too.
+
+**The limit.** One portal's tenders are checked in turn, so a slow download can put the warning on the others
+too. Every tender is due as the watcher starts, and no list changes while it's stopped or the machine sleeps.
 
 If a history is damaged while the watcher runs, its tender is marked NOT WATCHED, and the others carry on.
 
@@ -323,6 +329,8 @@ Who hears of what, among the changes that are left
 Timing
 - The interval that's worked out for a tender is between a minute and an hour, and never grows as
   the closing date nears. Keeping to it is only tested.
+- A tender only counts as current if the last check that was recorded succeeded, and the next isn't two minutes
+  late. Recording each check, and getting the warning on and off the lists in time, are only tested.
 
 ### How the rest is tested
 Splitting text into clauses, and choosing which clause became which, are judgments, and an odd
@@ -353,7 +361,8 @@ document can mislead them.
 - Sessions, portals that hang, and each change being listed once despite kills, power cuts, a
   failing disk and a second watcher. These run the whole program in a simulation.
 - That a list has its warning exactly when the last check failed, in the same way, with two portals that
-  misbehave at random and a watcher that's restarted.
+  misbehave at random and a watcher that's restarted. That it has one once a check is two minutes late, and
+  no sooner, with a portal that's slow at random, and with downloads that stall or take five minutes.
 - A tender of 20,000 clauses with 5,000 answers. Rewording every clause takes about 5 s and 230 MB, or
   10 s if some wording also passes between headings. Another has 200 lots on 2,000 pages. In a third, 20,000
   references are renumbered, which takes about 5 s, and then 2 s each time that the lists are made.

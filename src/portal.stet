@@ -33,6 +33,7 @@ fn Problem.may_turn_away(self) -> Bool {
 
 const time_limit = 30s
 const slowest_bytes_per_second = 50_000
+const longest_silence = 1m
 
 // Room for an error page or a sign-in page, in place of a smaller document.
 const page_bytes = 16 << 20
@@ -51,7 +52,7 @@ pub type Session {
 type Refusal { at: MonotonicTime, wait: Duration }
 
 pub fn Session.new(take site: web.Site, user: Str, take password: settings.Secret) -> Session {
-  Session { api: web.Client { site, timeout: time_limit }, user, password }
+  Session { api: web.Client { site }, user, password }
 }
 
 pub fn Session.notice(edit self, id: Str) -> Notice {
@@ -152,7 +153,7 @@ fn Session.send(edit self, path: Url, request: web.Request) -> web.Response {
   cookie = @cookies.map((name, value) => "{name}={value}").join("; ")
   headers: List<(Str, Str)> = if cookie.is_empty() { [] } else { [("cookie", cookie)] }
   sent = web.Request { ..request, headers, credential_headers: web.allow_credential_headers() }
-  response = match @api.send(path, sent) {
+  response = match exchange(@api, path, sent) {
     :response(response) => response
     other => fail Problem.unreachable(other.describe())
   }
@@ -165,6 +166,22 @@ fn Session.send(edit self, path: Url, request: web.Request) -> web.Response {
   }
 
   response
+}
+
+// The request's `timeout` is for the whole call, which ends sooner if the portal falls silent.
+fn exchange(api: web.Client, path: Url, request: web.Request) -> web.SendResult {
+  whole = request.timeout else time_limit
+  var call = api.open(
+    path,
+    web.Request { ..request, timeout: longest_silence },
+    whole,
+  ) catch other {
+    return other
+  }
+
+  var body = List<u8>(), piece = List<u8>()
+  while (call.next(edit piece) catch broken { return broken }) { body.extend(piece) }
+  :response(web.Response { ..call.response, body })
 }
 
 // A cookie's attributes are ignored: it only goes back to this portal, which knows if it has

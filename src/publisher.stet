@@ -13,7 +13,15 @@ import ./trouble { Trouble }
 
 const check_every = 5s
 
-pub type Publisher { tenders: List<Text>, answer_table: LiveTable, trouble: Trouble }
+// `published` is what the lists were made from, unless they have to be made again.
+pub type Publisher {
+  tenders: List<Text>,
+  answer_table: LiveTable,
+  trouble: Trouble,
+  published: Sources? = none,
+}
+
+type Sources { stamps: List<io.Stat?>, confirmed: Set<Text> }
 
 pub fn Publisher.start(files: Folder, take tenders: List<Text>) -> Publisher {
   Publisher { tenders, answer_table: LiveTable.load(files), trouble: Trouble("lists") }
@@ -29,19 +37,36 @@ pub fn Publisher.left_current(self, files: Folder) -> Set<Text> {
 // `wait_for_news` returns true once a history or a check's outcome has changed, and false if it's
 // interrupted.
 pub fn Publisher.run(edit self, files: Folder, wait_for_news: fn() -> Bool) {
-  var is_current = false, published = List<io.Stat?>()
   while not tasks.is_canceled() {
-    // A check that finds the same notice doesn't read the history, and so wouldn't see any damage.
-    stamps = @tenders.map(name => files.history_stamp(name))
-    if not is_current or stamps != published { is_current = @publish(files, Checks.confirmed()) }
-    published = stamps
-
-    has_news = tasks.limit_waits(check_every, wait_for_news)
-    if @answer_table.refresh(files) or has_news { is_current = false }
+    pause = @refresh(files)
+    has_news = tasks.limit_waits(pause, wait_for_news)
+    if @answer_table.refresh(files) or has_news { @published = none }
   }
 }
 
-// `confirmed` has the tenders whose last checks succeeded. Returns whether every list is now in
+// Keeps the lists in step until `wait_for_end` returns true. It first waits, so that checks which
+// are soon over only have the lists written once, by the caller.
+pub fn Publisher.keep_up(edit self, files: Folder, wait_for_end: fn() -> Bool) {
+  var pause = check_every
+  while not tasks.limit_waits(pause, wait_for_end) and not tasks.is_canceled() {
+    pause = @refresh(files)
+  }
+}
+
+// Makes the lists again if they're out of step. Returns how long to wait before looking again.
+fn Publisher.refresh(edit self, files: Folder) -> Duration {
+  // A check that finds the same notice doesn't read the history, and so wouldn't see any damage.
+  stamps = @tenders.map(name => files.history_stamp(name))
+  now = Clock.monotonic()
+  (sources, lapse) = (Sources { stamps, confirmed: Checks.confirmed(now) }, Checks.next_lapse(now))
+  if @published != sources {
+    @published = if @publish(files, sources.confirmed) { sources } else { none }
+  }
+
+  if lapse is some(at) { min(max(at - Clock.monotonic(), 0s), check_every) } else { check_every }
+}
+
+// `confirmed` has the tenders that are known to be up to date. Returns whether every list is now in
 // step with every history.
 pub fn Publisher.publish(edit self, files: Folder, confirmed: Set<Text>) -> Bool {
   is_current = @save_lists(files, confirmed) catch e {

@@ -11,12 +11,21 @@ import ./watch { Watch }
 
 // Checks every tender and updates the lists. Returns whether everything is up to date.
 pub fn check_once(portals: [config.Portal], files: Folder) -> Bool {
-  var posts = portals.map(entry => Post.resume(entry, files))
+  posts = portals.map(entry => Post.resume(entry, files))
   var publishing = Publisher.start(files, tender_names(portals))
-  with Checks = checks.Outcomes { succeeded: Set() } {
-    tasks.each(edit posts, (_, post) => post.check_due(files, () => {}))
-    publishing.publish(files, Checks.confirmed())
-      and posts.all(post => post.watches.all(tender => tender.is_current()))
+  with Checks = checks.Outcomes(publishing.left_current(files), Clock.monotonic()) {
+    (_, are_current) = queue.Queue<Bool>.new(1).with_handle(end => {
+      tasks.all(
+        () => publishing.keep_up(files, () => queue.pop(end) is :done),
+        () => {
+          current = tasks.map(posts, post => (copy post).check_once(files))
+          queue.close(end)
+          current
+        },
+      )
+    })
+
+    publishing.publish(files, Checks.confirmed(Clock.monotonic())) and not are_current.has(false)
   }
 }
 
@@ -26,7 +35,7 @@ pub fn keep_watching(portals: [config.Portal], files: Folder) {
   var publishing = Publisher.start(files, tender_names(portals))
 
   // The publisher reads every history, so one piece of news that's waiting stands for any number.
-  with Checks = checks.Outcomes { succeeded: publishing.left_current(files) } {
+  with Checks = checks.Outcomes(publishing.left_current(files), Clock.monotonic()) {
     queue.Queue<Bool>.new(1).with_handle(news => {
       _ = tasks.all(
         () => publishing.run(files, () => queue.pop(news) is :ok(_)),
@@ -52,18 +61,35 @@ fn Post.resume(entry: config.Portal, files: Folder) -> Post {
   }
 }
 
-fn Post.check_due(edit self, files: Folder, announce: fn()) {
+// `report` is given each tender that's checked, and whether its history has news.
+fn Post.check_due(edit self, files: Folder, report: fn(Watch, Bool)) {
   for edit tender in @watches {
     if tender.due > Clock.monotonic() { continue }
     has_news = tender.check(edit @session, files)
-    if Checks.record(tender.name, tender.is_current()) or has_news { announce() }
+    report(tender, has_news)
   }
+}
+
+// Returns whether the tender's warning has to come or go.
+fn record_outcome(tender: Watch, next_due: MonotonicTime?) -> Bool {
+  outcome: checks.Outcome = if tender.is_current() { :succeeded(next_due) } else { :failed }
+  Checks.record(tender.name, outcome, Clock.monotonic())
+}
+
+// Returns whether every tender is up to date.
+fn Post.check_once(take self, files: Folder) -> Bool {
+  var post = self
+  post.check_due(files, (tender, _) => { _ = record_outcome(tender, none) })
+  post.watches.all(tender => tender.is_current())
 }
 
 fn Post.run(take self, files: Folder, announce: fn()) {
   var post = self, renew_at = Clock.monotonic() + schedule.keep_alive
   loop {
-    post.check_due(files, announce)
+    post.check_due(files, (tender, has_news) => {
+      if record_outcome(tender, tender.due) or has_news { announce() }
+    })
+
     if renew_at <= Clock.monotonic() {
       post.session.keep_open() catch _ {}  // If the problem lasts, the next check reports it.
       renew_at = Clock.monotonic() + schedule.keep_alive
