@@ -426,6 +426,73 @@ test "a new drawing that's saved as text isn't passed off as one that was withdr
   })
 }
 
+// ## Copies and look-alikes
+
+const terms = "1.1 The guarantee is 10 years.\n1.2 Invoice monthly."
+
+test "a superseded copy takes no row from its document" {
+  has_title = each(false, true)
+  before = if has_title { "Roof specification Rev A\n{terms}" } else { "{terms}" }
+  after = before.replace("10", "25").replace("Rev A", "Rev B")
+  rows: [Str] = ["school,0,spec.txt,1.2,Terms,ann", "school,0,spec.txt,,Summary,bo"]
+  with_amended_school(
+    rows,
+    [("spec.txt", before)],
+    [("spec.txt", after), ("spec-old.txt", before)],
+    () => {
+      expect news("ann") == no_news
+
+      latest = after.replace("monthly", "yearly")
+      files: [(Str, Str)] = [("spec.txt", latest), ("spec-old.txt", before)]
+      Peers.publish("county", samples.notice(2, files), files)
+      expect check_once().exit_code == 0
+
+      names: [Str] = if has_title { ["", " 1.1", " 1.2"] } else { [" 1.1", " 1.2"] }
+      expect entries("ann") == ["Reworded: spec.txt 1.2"]
+      expect entries("bo") == names.map(name => "Reworded: spec.txt{name}")
+      expect advice("bo") == ["Summary (spec.txt): amendment 2, spec.txt"]
+      expect entries("_unassigned") == names.map(name => "Added: spec-old.txt{name}")
+    },
+  )
+}
+
+test "a drawing with new bytes is reworded, though its old ones are kept under a new name" {
+  after: [(Str, Str)] = [
+    ("bid.txt", "1 Scope"),
+    ("roof.pdf", "%PDF-roof B"),
+    ("roof-superseded.pdf", "%PDF-roof A"),
+    ("walls.pdf", "%PDF-walls A"),
+  ]
+  with_amended_school(drawing_rows, drawings, after, () => {
+    expect entries("ann") == ["Reworded: roof.pdf"]
+    expect entries("_unassigned") == ["Added: roof-superseded.pdf"]
+  })
+}
+
+test "a row follows a renamed document, when one that's mostly different takes its name" {
+  other = "1.1 The guarantee is 5 years.\n1.2 Dig trenches."
+  after: [(Str, Str)] = [("part-2.txt", other), ("part-3.txt", terms)]
+  with_amended_school(["school,0,part-2.txt,,Terms,ann"], [("part-2.txt", terms)], after, () => {
+    expect entries("ann")
+      == ["1.1", "1.2"].map(number => "Only moved: part-2.txt {number} is now part-3.txt {number}")
+    expect advice("ann") == ["Terms (part-2.txt): amendment 1, part-3.txt"]
+  })
+}
+
+test "a clause that really leaves has only moved, though a similar one stays behind" {
+  (kept, leaver) =
+    ("1 Roof\n1.1 Fix slates.\n1.2 The guarantee is 10 years.", "The guarantee is 5 years.")
+  (before, with_section, alone) =
+    ("{kept}\n1.3 {leaver}", "{kept}\n2 Walls\n2.1 {leaver}", "2.1 {leaver}")
+  (after, document): (List<(Str, Str)>, Str) = each(
+    ([("spec.txt", with_section)], "spec.txt"),
+    ([("spec.txt", kept), ("walls.txt", alone)], "walls.txt"),
+  )
+  with_amended_school(["school,0,spec.txt,1,Roof,ann"], [("spec.txt", before)], after, () => {
+    expect entries("ann") == ["Only moved: spec.txt 1.3 is now {document} 2.1"]
+  })
+}
+
 // ## Renumbered references
 
 // A tender whose roof is the section with this number, after any others that are `inserted`.
