@@ -350,9 +350,15 @@ fn Lot.stories(self, lot: Int, shares_headings: Bool) -> List<Story> {
   stories
 }
 
+fn stories_of(lots: [Lot], share_headings: Bool) -> List<Story> {
+  List.filled_by(lots.size, lot => lots[lot].stories(lot, share_headings)).flat_map(all => all)
+}
+
 fn expect_own_stories(lots: [Lot], share_headings: Bool) {
-  stories =
-    List.filled_by(lots.size, lot => lots[lot].stories(lot, share_headings)).flat_map(all => all)
+  expect_stories(stories_of(lots, share_headings))
+}
+
+fn expect_stories(stories: [Story]) {
   found = compare(stories.filter_map(story => story.was), stories.map(story => story.now))
   expect found.map(change => (change.source(), change.target()))
     == stories
@@ -398,6 +404,33 @@ test "a date that's left alone isn't taken for others that now read as it does" 
     [Lot { title: none, trades: first }, Lot { title: none, trades: second }],
     true,
   )
+}
+
+// A new document that has a lot's old text or its new, apart from the clauses at some positions.
+type Quotation { lot: u8, is_of_old: Bool, left_out: List<u8>, comes_first: Bool }
+type Quotations = List<Quotation> where it.size <= 2
+
+test "a new document that copies or quotes another takes none of its clauses" (
+  lots: Lots,
+  quotations: Quotations,
+) {
+  var stories = stories_of(lots, false)
+  for at, quotation in quotations {
+    if lots.is_empty() { break }
+    lot = Int(quotation.lot) % lots.size
+    document = "{if quotation.comes_first { "copy" } else { "old" }}{at}"
+    own = lots[lot].stories(lot, false)
+    for position, story in own {
+      if quotation.left_out.any(pick => Int(pick) % own.size == position) { continue }
+      quoted = (if quotation.is_of_old { story.was } else { some(story.now) }) else continue
+      stories.push(Story {
+        was: none,
+        now: clause_at(document, quoted.place.number, quoted.wording),
+      })
+    }
+  }
+
+  expect_stories(stories.sorted_by(story => story.now.place.document[..]))
 }
 
 // ## Figures that pass from under one heading to under another
@@ -552,6 +585,20 @@ test "a file that isn't text is known by its bytes or else by its name" (
       }
     }
   }
+}
+
+test "a file that gets bytes which no other had is reworded, whatever new names have its old ones" (
+  was: List<(FileName, Small)>,
+  copies: List<Small>,
+) {
+  checksums = Map.of(was, ((name, bytes)) => ("{name.text}", "{bytes}"))
+  before = checksums.map((name, checksum) => clauses.binary(name, checksum))
+  revised = checksums.map((name, _) => clauses.binary(name, name))
+  added = List.filled_by(copies.size, at => clauses.binary("z{at}", "{copies[at]}"))
+  expect_stories(
+    List.filled_by(before.size, at => Story { was: before[at], now: revised[at] })
+      + added.map(now => Story { was: none, now })
+  )
 }
 
 test "files with the same bytes are told apart by their names" {
