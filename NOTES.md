@@ -1,9 +1,17 @@
 # Notes
 
+## Open questions
+- **Has a clause that's withdrawn, or rewritten outright, moved to a superseded copy that still has it?** For
+  now it has, since a copy is only kept from clauses that keep half their words. So its writer reads "Only
+  moved", though a requirement has gone. Calling it removed would need a wider exception to rule 2.
+- **Is a copy still a copy once its name isn't new?** For now it isn't. So a buyer who refreshes spec-old.txt
+  at each amendment can take rows to it from the second time on.
+
 ## Rules that must always hold
 1. A sign-in page, a partial download or half an amendment is never taken for an amended tender.
 2. A clause with a new number and identical wording is reported only as moved, unless it passes from
-   under one heading to under another, and both clauses could instead be reworded where they stand.
+   under one heading to under another, and both clauses could instead be reworded where they stand,
+   or unless that would break rule 19.
    Wording counts as identical if only its references have been renumbered, and each range among
    them holds the same clauses.
 3. No change goes unreported, and nothing is reported that didn't change.
@@ -27,6 +35,7 @@
 17. My row for the body, or a named part, never hears of another part's clause just for having its number.
 18. Renumbering clauses, along with the references to them, never makes my answer need another look,
     within README.md's limits.
+19. A copy never takes my row from a clause that still stands, within README.md's limits.
 
 ## Other rules
 Layout
@@ -67,10 +76,12 @@ Clauses
   that's "Only moved".
 - A part whose first number is below 2 starts the numbers again, and is read as a document would be.
 - A file that isn't text, such as a PDF, is only reported as changed, to rows for the whole file.
-  Identical bytes under a new name are only moved. Otherwise it's compared only with the file of its
-  own name, so one with a new name and new bytes is added, and the old one is removed.
+  Identical bytes under a new name are only moved, unless they're a copy. Otherwise it's compared only with
+  the file of its own name, so one with a new name and new bytes is added, and the old one is removed.
 - Of several such files with the same bytes, one that keeps its name and bytes hasn't moved, and a
   new name is matched first with a name that has gone.
+- A document reads just as another did if it has the same wordings in the same order, whatever their numbers.
+  A drawing does if it has the same bytes.
 - Nothing is reported of a document whose clauses are all as they were. Elsewhere, clauses that read
   alike are told apart by their neighbors in their own document, even reworded ones, and then by their
   numbers and their documents' names.

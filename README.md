@@ -187,10 +187,13 @@ The other way round, a real clause can be read as part of the one above, if:
 A row for the whole document hears of a change of words in all these cases.
 
 ## Moved, or reworded
-Identical wording has only moved, with one exception. Wording that passes from under one heading to
-under another isn't a move if both clauses could instead be reworded where they stand, each keeping
-half its words. So if the roof's guarantee goes from 10 years to 25, and the walls' from 25 to 30, each
-writer hears that their own clause was reworded. So they do if two such clauses really swap headings.
+Identical wording has only moved, with the exceptions below.
+
+### Wording that passes between headings
+Wording that passes from under one heading to under another isn't a move if both clauses could instead be
+reworded where they stand, each keeping half its words. So if the roof's guarantee goes from 10 years to 25,
+and the walls' from 25 to 30, each writer hears that their own clause was reworded. So they do if two such
+clauses really swap headings.
 
 A clause's heading is the numbered clause that it's straight under, such as 2 or 2.0 for 2.1, or else
 its part. It's reworded where it stands if it's still under that heading, whatever their numbers now are.
@@ -202,6 +205,22 @@ not at all if the words keep their number, when:
 - the clause that had the words is withdrawn, or the one that has them now is new
 - either one's other wording, old or new, counts as a move by these limits
 - either one's heading isn't recognized after the amendment, or is taken for another
+
+### Copies
+A document has stayed if its name still holds more than half its clauses, each keeping half its words, unless
+it now reads just as another document did. A document with a new name takes none of those clauses, even by
+quoting them exactly. So if spec.txt is amended and its old text is posted as spec-old.txt, the rows stay, and
+the copy is added. Likewise, a drawing with new bytes is reworded, even if its old ones have a new name.
+
+**The limit.** A clause is still reported as moved to a copy, or from one, if:
+- it has been withdrawn from its own document, or keeps less than half its words there, as a retitled
+  heading may
+- its document hasn't stayed, or the buyer gave the new name to the amended text
+- the copy's name isn't new, as when spec-old.txt is replaced or withdrawn in a later amendment
+- its new wording counts as a move from another clause
+
+The other way round, a document that's renamed is taken for a copy, if one that's mostly the same takes its
+name. So is a drawing, if any new one does.
 
 ## Renumbered references
 A clause whose references have been renumbered, and that's otherwise word for word the same, counts as
@@ -282,9 +301,10 @@ Comparing two versions. This is what the history records, before renumbered refe
 - Nothing is recorded of a document whose clauses are all as they were.
 - A clause that keeps its wording, which no other clause has, is only moved if its number is new, and
   otherwise has no change. Nor is any wording recorded as both lost from one clause and gained by another.
-  Both rules have just the exception in "Moved, or reworded". That it goes no further is checked on every
-  comparison that uses it. That it's used wherever it should be is only tested, and so are finding a
-  clause's heading and counting shared words.
+  Both rules have the exceptions in "Moved, or reworded". Every comparison that uses one checks that a clause
+  with the wording is reworded where it stands, and that the wording passes between headings or is in a
+  document with a new name. That they're used just where they should be is only tested, and so are whether a
+  document has stayed, finding a clause's heading and counting shared words.
 - A file that isn't text is never recorded as reworded into or from another document, nor as removed
   while such a file of the same name is added.
 
@@ -337,9 +357,9 @@ Splitting text into clauses, and choosing which clause became which, are judgmen
 document can mislead them.
 - Splitting is tried on generated documents, with their lines broken at random, with numbered lists, with
   figures after a colon and with skipped numbers.
-- Clauses that read alike are tried on examples, on generated boilerplate in
-  documents that are renamed, and on lots whose titles, headings and dates are reworded. Figures are
-  changed at random, in chains, swaps and repeats, and each has to stay in its own section.
+- Clauses that read alike are tried on examples, on generated boilerplate in documents that are renamed, and
+  on lots whose titles, headings and dates are reworded, with and without whole or partial copies beside them.
+  Figures are changed at random, in chains, swaps and repeats, and each has to stay in its own section.
 - Documents with contents, parts and each kind of heading are broken into pages at random, under several
   kinds of footer, and their outlines have to be exact. Lots that read alike are added, withdrawn and
   shuffled, and each has to keep its clauses. A row for any name in a document with parts has to hear

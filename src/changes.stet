@@ -40,14 +40,15 @@ pub fn compare(before: [Clause], after: [Clause]) -> List<Change> {
   }
 
   // If the wording is identical, and no other clause has it, the clause is only moved. If it has
-  // kept its number too, it isn't reported at all. The one exception is wording that passes from
-  // under one heading to under another, between two clauses that are reworded where they stand.
+  // kept its number too, it isn't reported at all. The exceptions are wording that passes from
+  // under one heading to under another, between two clauses that are reworded where they stand,
+  // and wording that one such clause keeps from an outsider.
   spec headings = Headings(before, after)
   claim if are_tenders(before, after) {
     every earlier in before {
       every later in after {
         if are_sole_match(earlier, later, before, after)
-            and not passes_between_stays(earlier.wording, result, before, after, headings) {
+            and not is_excused(earlier.wording, result, before, after, headings) {
           if earlier.place == later.place {
             is_unreported(result, earlier.place)
           } else {
@@ -67,12 +68,12 @@ pub fn compare(before: [Clause], after: [Clause]) -> List<Change> {
     }
   }
 
-  // With the same exception, no wording is said to go from one place and come to another. Even
+  // With the same exceptions, no wording is said to go from one place and come to another. Even
   // then, one of any two such changes is a rewording where the clause stands.
   claim every going in result {
     every coming in result {
       if shared_wording(going, coming) is some(wording) {
-        passes_between_stays(wording, result, before, after, headings)
+        is_excused(wording, result, before, after, headings)
           and (is_stay(going, result, before, after, headings)
             or is_stay(coming, result, before, after, headings))
       }
@@ -102,6 +103,18 @@ pub fn compare(before: [Clause], after: [Clause]) -> List<Change> {
   prove every earlier in before {
     if pairs.passes_between_stays(before, after, headings, earlier.wording) {
       passes_between_stays(earlier.wording, found, before, after, headings)
+    }
+  }
+
+  prove every i, successor in pairs.successors {
+    if successor is some(j) and pairs.has_stay_in_document(before, after, i, j) {
+      stays_in_document(before[i], after[j], found)
+    }
+  }
+
+  prove every earlier in before {
+    if pairs.is_kept_from_outsider(before, after, earlier.wording) {
+      is_kept_from_new_document(earlier.wording, found, before, after)
     }
   }
 
@@ -283,6 +296,13 @@ spec fn stays(
     }
 }
 
+// The same, for a clause that's still in its own document.
+spec fn stays_in_document(earlier: Clause, later: Clause, found: [Change]) -> Bool {
+  found.has(:reworded(earlier, later))
+    and (if similarity.share_half(earlier, later) returns is_alike { is_alike })
+    and earlier.place.document == later.place.document
+}
+
 spec fn is_stay(
   change: Change,
   found: [Change],
@@ -292,9 +312,37 @@ spec fn is_stay(
 ) -> Bool {
   any i, earlier in before {
     any j, later in after {
-      change == :reworded(earlier, later) and stays(i, j, found, before, after, headings)
+      change == :reworded(earlier, later)
+        and (stays(i, j, found, before, after, headings)
+          or stays_in_document(earlier, later, found))
     }
   }
+}
+
+spec fn is_excused(
+  wording: Str,
+  found: [Change],
+  before: [Clause],
+  after: [Clause],
+  headings: Headings,
+) -> Bool {
+  passes_between_stays(wording, found, before, after, headings)
+    or is_kept_from_new_document(wording, found, before, after)
+}
+
+// Whether a clause that stays in its document loses the wording, and one with a new name has it.
+spec fn is_kept_from_new_document(
+  wording: Str,
+  found: [Change],
+  before: [Clause],
+  after: [Clause],
+) -> Bool {
+  (any earlier in before {
+    earlier.wording == wording and any later in after { stays_in_document(earlier, later, found) }
+  })
+    and any later in after {
+      later.wording == wording and pairing.is_new_name(later.place.document, before)
+    }
 }
 
 // Whether one clause that stays loses the wording, and one under another heading gains it.

@@ -187,6 +187,50 @@ test "renaming one document doesn't take the first clause from another that's am
   ) == [">b3", "a1>c1", "a2>c2"]
 }
 
+test "a document has only stayed if its name holds more than half its clauses" {
+  (was, now) = ("1 Last 10 years, 2 Scope, 3 Price, 4 Bond", "1 Last 25 years, 2 Scope")
+  expect routes([("a", was)], [("a", now), ("b", was)]).has("a1>b1")
+  expect routes([("a", was)], [("a", "{now}, 3 Price"), ("b", was)])
+    == ["a1>a1", ">b1", ">b2", ">b3", "a4>b4"]
+}
+
+test "a document hasn't stayed if it now reads just as another did" {
+  (roof, walls) = ("1 Last 10 years, 2 Price", "1 Last 25 years, 2 Price")
+  expect routes([("a", roof), ("b", walls)], [("b", roof), ("c", walls)])
+    == ["a1>b1", "a2>b2", "b1>c1", "b2>c2"]
+
+  before = [clauses.binary("a", "1"), clauses.binary("b", "2")]
+  after = [clauses.binary("b", "1"), clauses.binary("c", "2")]
+  expect compare(before, after).all(change => change is :moved(_, _))
+}
+
+test "two documents keep their clauses from their copies, though one now has the other's figure" {
+  (roof, walls) = ("1 Last 10 years, 2 Roof", "1 Last 5 years, 2 Walls")
+  expect routes(
+    [("a", roof), ("b", walls)],
+    [
+      ("a", "1 Last 25 years, 2 Roof"),
+      ("b", "1 Last 10 years, 2 Walls"),
+      ("c", roof),
+      ("d", walls),
+    ],
+  ) == ["a1>a1", "b1>b1", ">c1", ">c2", ">d1", ">d2"]
+}
+
+test "a new document doesn't take a clause just for sharing more of its words" {
+  expect routes(
+    [("a", "1 Last 10 years")],
+    [("a", "1 Last 10 years from the day of sale"), ("b", "1 Last 5 years")],
+  ) == ["a1>a1", ">b1"]
+}
+
+test "a clause can leave for a new document while its look-alike is reworded" {
+  expect routes(
+    [("a", "1 Roof, 2 Last 5 years, 3 Last 10 years")],
+    [("a", "1 Roof, 2 Last 25 years"), ("b", "1 Last 5 years")],
+  ) == ["a3>a2", "a2>b1"]
+}
+
 test "a twin that keeps its number and one of its neighbors isn't reported" {
   expect summary(
     "1 Roof, 1.1 Unused, 1.2 Unused, 2 Walls, 3 Doors",

@@ -1,6 +1,7 @@
-// The one exception to identical wording being a move. Wording that passes from under one heading
-// to under another isn't a move if both clauses could instead be reworded where they stand, each
-// keeping half its words. Such a rewording is called a stay here.
+// An exception to identical wording being a move. Wording that passes from under one heading to
+// under another isn't a move if both clauses could instead be reworded where they stand, each
+// keeping half its words. A pair that's settled first, since its clause still stands, is called a
+// stay here.
 part of pairing
 
 // The position of each clause's heading, in the earlier tender and in the later one.
@@ -26,7 +27,8 @@ fn Pairing.link_stays(edit self, before: [Clause], after: [Clause], stays: [Gues
   }
 
   for (i, j) in stays {
-    if not before[i].is_binary() and not after[j].is_binary() { @link(i, j) }
+    are_texts = not before[i].is_binary() and not after[j].is_binary()
+    if are_texts or share_name(before[i], after[j]) { @link(i, j) }
   }
 }
 
@@ -44,7 +46,8 @@ fn find_stays(before: [Clause], after: [Clause], headings: Headings) -> List<Gue
     pairs_among(before, outline_of(before, earlier), after, outline_of(after, later), pair),
   )
 
-  stays = without_moves(outline.rewordings_beneath(before, earlier, after, later), before, after)
+  rewordings = outline.rewordings_beneath(before, earlier, after, later)
+  stays = without_moves(rewordings, Set(), before, after)
   if stays.is_empty() { return stays }
 
   // The clauses that aren't in question may yet show that it's those headings which changed places.
@@ -57,7 +60,7 @@ fn find_stays(before: [Clause], after: [Clause], headings: Headings) -> List<Gue
     pair_plainly,
   )
 
-  Pairing.of(before, after, stays + others).upheld(stays, before, after, headings)
+  Pairing.of(before, after, stays + others).upheld(stays, Defense {}, before, after, headings)
 }
 
 // The clauses that could be reworded under the headings that this pairs, and whose old or new
@@ -87,15 +90,30 @@ fn Pairing.rewordings_beneath(
   found
 }
 
-// The stays that are left without those whose headings this pairing has parted.
+// The stays that are left without those whose clauses or headings this pairing has parted.
 fn Pairing.upheld(
   self,
   stays: [Guess],
+  defense: Defense,
   before: [Clause],
   after: [Clause],
   headings: Headings,
 ) -> List<Guess> {
-  without_moves(stays.filter(((i, j)) => @keeps_heading(headings, i, j)), before, after)
+  proved require @fits(before.size, after.size)
+
+  standing = stays.filter(((i, j)) => {
+    @successors[i] == j
+      and (@keeps_heading(headings, i, j) or defense.is_in_stayed_document((i, j)))
+  })
+
+  without_moves(standing, @kept_from_outsiders(standing, before, after), before, after)
+}
+
+fn Pairing.rewords(self, before: [Clause], after: [Clause], i: Size, j: Size) -> Bool {
+  proved require @fits(before.size, after.size)
+  claim if result { @has_rewording(before, after, i, j) }
+
+  @successors[i] == j and is_rewording(before[i], after[j])
 }
 
 fn is_rewording(earlier: Clause, later: Clause) -> Bool {
@@ -161,9 +179,15 @@ fn Traffic.overruled(self) -> List<Guess> {
 }
 
 // A clause that has really moved can't be part of a stay, so overruling one rewording may overrule
-// the next, all along a chain.
-fn without_moves(rewordings: [Guess], before: [Clause], after: [Clause]) -> List<Guess> {
-  if rewordings.is_empty() { return [] }
+// the next, all along a chain. A wording that's `exempt` overrules none.
+fn without_moves(
+  stays: [Guess],
+  exempt: Set<Text>,
+  before: [Clause],
+  after: [Clause],
+) -> List<Guess> {
+  rewordings = stays.filter(((i, j)) => before[i].wording != after[j].wording)
+  if rewordings.is_empty() { return stays }
   var traffic = Map<Str, Traffic>()
   for wording, more in growth(before, positions(before), after, positions(after)) {
     traffic[wording] = Traffic { growth: more }
@@ -176,6 +200,7 @@ fn without_moves(rewordings: [Guess], before: [Clause], after: [Clause]) -> List
 
   var unsettled = traffic.keys()
   while unsettled.pop() is some(wording) {
+    if exempt.has(wording) { continue }
     for (i, j) in traffic[wording].overruled() {
       traffic[before[i].wording].losing.swap_remove((i, j))
       traffic[after[j].wording].gaining.swap_remove((i, j))
@@ -183,10 +208,22 @@ fn without_moves(rewordings: [Guess], before: [Clause], after: [Clause]) -> List
     }
   }
 
-  rewordings.filter(((i, j)) => traffic[before[i].wording].losing.has((i, j)))
+  stays.filter(((i, j)) => {
+    before[i].wording == after[j].wording or traffic[before[i].wording].losing.has((i, j))
+  })
 }
 
 // ## Checking that the exception goes no further
+
+// Whether the one clause is reworded into the other, keeping half its words.
+spec fn Pairing.has_rewording(self, before: [Clause], after: [Clause], i: Size, j: Size) -> Bool {
+  i < before.size
+    and j < after.size
+    and @fits(before.size, after.size)
+    and @successors[i] == j
+    and before[i].wording != after[j].wording
+    and (if similarity.share_half(before[i], after[j]) returns is_alike { is_alike })
+}
 
 pub spec fn Pairing.has_stay(
   self,
@@ -196,12 +233,7 @@ pub spec fn Pairing.has_stay(
   i: Size,
   j: Size,
 ) -> Bool {
-  i < before.size
-    and j < after.size
-    and @fits(before.size, after.size)
-    and @successors[i] == j
-    and before[i].wording != after[j].wording
-    and (if similarity.share_half(before[i], after[j]) returns is_alike { is_alike })
+  @has_rewording(before, after, i, j)
     and headings.earlier.get(i) is some(some(above))
     and headings.later.get(j) is some(some(now_above))
     and above < before.size
@@ -237,9 +269,43 @@ spec fn Pairing.is_excepted(
   i: Size,
   j: Size,
 ) -> Bool {
-  @passes_between_stays(before, after, headings, before[i].wording)
-    and ((@successors[i] is some(now) and @has_stay(before, after, headings, i, now))
-      or (@predecessors[j] is some(was) and @has_stay(before, after, headings, was, j)))
+  @is_excused(before, after, headings, before[i].wording)
+    and @has_either_stay(before, after, headings, i, j)
+}
+
+// Whether either of these clauses is reworded where it stands.
+spec fn Pairing.has_either_stay(
+  self,
+  before: [Clause],
+  after: [Clause],
+  headings: Headings,
+  i: Size,
+  j: Size,
+) -> Bool {
+  (@successors[i] is some(now) and @has_any_stay(before, after, headings, i, now))
+    or (@predecessors[j] is some(was) and @has_any_stay(before, after, headings, was, j))
+}
+
+spec fn Pairing.is_excused(
+  self,
+  before: [Clause],
+  after: [Clause],
+  headings: Headings,
+  wording: Str,
+) -> Bool {
+  @passes_between_stays(before, after, headings, wording)
+    or @is_kept_from_outsider(before, after, wording)
+}
+
+spec fn Pairing.has_any_stay(
+  self,
+  before: [Clause],
+  after: [Clause],
+  headings: Headings,
+  i: Size,
+  j: Size,
+) -> Bool {
+  @has_stay(before, after, headings, i, j) or @has_stay_in_document(before, after, i, j)
 }
 
 fn Pairing.are_stays(
@@ -251,57 +317,82 @@ fn Pairing.are_stays(
 ) -> Bool {
   proved require @fits(before.size, after.size)
   claim if result {
-    every stay in stays { @has_stay(before, after, headings, stay.0, stay.1) }
-  }
-
-  for (i, j) in stays {
-    if @successors[i] != j or not @keeps_heading(headings, i, j) { return false }
-    if not is_rewording(before[i], after[j]) { return false }
-  }
-
-  true
-}
-
-// Whether each wording that's both lost and gained passes between two of the stays.
-fn Pairing.is_excused_by(
-  self,
-  stays: [Guess],
-  before: [Clause],
-  after: [Clause],
-  headings: Headings,
-) -> Bool {
-  proved require @fits(before.size, after.size)
-  proved require every stay in stays { @has_stay(before, after, headings, stay.0, stay.1) }
-  claim if result {
     every i, earlier in before {
       every j, later in after {
-        if earlier.wording == later.wording and not @has_twin(before, after, i, j) {
-          @passes_between_stays(before, after, headings, earlier.wording)
+        if earlier.wording == later.wording
+            and not @has_twin(before, after, i, j)
+            and (any stay in stays { stay.0 == i or stay.1 == j }) {
+          @has_either_stay(before, after, headings, i, j)
         }
       }
     }
   }
 
-  losing = Map.of(stays, stay => (before[stay.0].wording, stay))
-  gaining = Map.of(stays, stay => (after[stay.1].wording, stay))
-  gained = unmatched(after, @predecessors, before)
-  lost = unmatched(before, @successors, after).keys()
-  for at, wording in lost {
-    invariant every done in lost[..at] {
-      if gained.has(done) { @passes_between_stays(before, after, headings, done) }
-    }
-
-    if not gained.has(wording) { continue }
-    (some(from), some(to)) = (losing.get(wording), gaining.get(wording)) else return false
-    if headings.earlier[from.0] == headings.earlier[to.0] { return false }
-
-    prove @has_stay(before, after, headings, from.0, from.1) and before[from.0].wording == wording
-    prove @has_stay(before, after, headings, to.0, to.1) and after[to.1].wording == wording
-    prove @predecessors[to.1] == to.0
-    prove @passes_between_stays(before, after, headings, wording)
+  for (i, j) in stays {
+    if @successors[i] != j { return false }
+    if not @keeps_heading(headings, i, j) and not share_name(before[i], after[j]) { return false }
+    if before[i].wording != after[j].wording and not @rewords(before, after, i, j) { return false }
   }
 
   true
+}
+
+// The wordings that are both lost and gained, with nothing in the stays to excuse that.
+fn Pairing.unexcused(
+  self,
+  stays: [Guess],
+  before: [Clause],
+  after: [Clause],
+  headings: Headings,
+) -> Set<Text> {
+  proved require @fits(before.size, after.size)
+  claim every i, earlier in before {
+    every j, later in after {
+      if earlier.wording == later.wording and not @has_twin(before, after, i, j) {
+        result.has(earlier.wording) or @is_excused(before, after, headings, earlier.wording)
+      }
+    }
+  }
+
+  unmatched(before, @successors, after)
+    .intersection(unmatched(after, @predecessors, before))
+    .difference(@passed_between(stays, before, after, headings))
+    .difference(@kept_from_outsiders(stays, before, after))
+}
+
+// The wordings that pass between two of the stays, from under one heading to under another.
+fn Pairing.passed_between(
+  self,
+  stays: [Guess],
+  before: [Clause],
+  after: [Clause],
+  headings: Headings,
+) -> Set<Text> {
+  proved require @fits(before.size, after.size)
+  claim every wording in result { @passes_between_stays(before, after, headings, wording) }
+
+  reworded = stays.filter(((i, j)) => {
+    before[i].wording != after[j].wording and @keeps_heading(headings, i, j)
+  })
+
+  gaining = Map.of(reworded, stay => (after[stay.1].wording, stay))
+  var found = Set<Text>()
+  for from in reworded {
+    wording = before[from.0].wording
+    to = gaining.get(wording) else continue
+    if headings.earlier[from.0] == headings.earlier[to.0] { continue }
+    if not @rewords(before, after, from.0, from.1) or not @rewords(before, after, to.0, to.1) {
+      continue
+    }
+
+    prove @has_stay(before, after, headings, from.0, from.1)
+    prove @has_stay(before, after, headings, to.0, to.1) and after[to.1].wording == wording
+    prove @predecessors[to.1] == to.0
+    prove @passes_between_stays(before, after, headings, wording)
+    found.add(wording)
+  }
+
+  found
 }
 
 // The wordings of the clauses that have no partner with the same wording.

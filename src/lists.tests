@@ -383,16 +383,16 @@ test "a row follows its renamed document, and not a new one that takes the name"
   expect advice(revisions, "part-2.txt", "") == "Method (part-2.txt): amendment 1, part-3.txt"
 }
 
-test "a row follows its renamed document, even if the new one begins in the same way" {
+test "a row follows its renamed document past one that begins alike, unless that's mostly the same" {
+  (rest, name) =
+    each((", 1.2 Fit gutters., 1.3 Sweep., 1.4 Insure.", "part-3.txt"), ("", "part-2.txt"))
+  text = "County school, 1 General, 1.1 Lay tiles.{rest}"
   revisions = samples.revisions_of_documents([
-    [("part-2.txt", "County school, 1 General, 1.1 Lay tiles.")],
-    [
-      ("part-2.txt", "County school, 1 General, 1.1 Lay bricks."),
-      ("part-3.txt", "County school, 1 General, 1.1 Lay tiles."),
-    ],
+    [("part-2.txt", text)],
+    [("part-2.txt", "County school, 1 General, 1.1 Lay bricks."), ("part-3.txt", text)],
   ])
   expect lists_for(revisions, "school,0,part-2.txt,,Method,ann")["ann.txt"]
-    .ends_with("Method (part-2.txt): amendment 1, part-3.txt\n")
+    .ends_with("Method (part-2.txt): amendment 1, {name}\n")
 }
 
 test "a row for the new document doesn't settle the changes of the one that had its name" {

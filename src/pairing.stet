@@ -1,5 +1,5 @@
 // Decides which clause of an amended tender is which clause of the one before.
-part in_place
+part in_place, outsiders
 
 import unicode
 import ./clauses { Clause, Place }
@@ -20,7 +20,7 @@ pub fn pair(before: [Clause], after: [Clause]) -> Pairing {
   claim result.successors.size == before.size and result.predecessors.size == after.size
 
   // Of two clauses with identical wording, at least one has a partner with that wording, unless the
-  // wording passes between two stays, and one of the two clauses is in a stay.
+  // wording passes between two stays or is kept from an outsider, and one of the two is in a stay.
   claim every i, earlier in before {
     every j, later in after {
       if earlier.wording == later.wording and not result.has_twin(before, after, i, j) {
@@ -34,16 +34,46 @@ pub fn pair(before: [Clause], after: [Clause]) -> Pairing {
   claim result.has_no_free_namesakes(before, after)
 
   headings = Headings(before, after)
-  var stays = find_stays(before, after, headings)
+  var stays = find_stays(before, after, headings), defense = Defense {}
+  loop {
+    tried = pair_excusably(before, after, headings, stays, defense)
+    stays = defense.widen(stays, tried, before, after, headings) else return tried
+  }
+}
+
+// Pairs around those of the `wanted` stays that hold up, once everything else is in view.
+fn pair_excusably(
+  before: [Clause],
+  after: [Clause],
+  headings: Headings,
+  wanted: [Guess],
+  defense: Defense,
+) -> Pairing {
+  claim result.fits(before.size, after.size)
+  claim every i, earlier in before {
+    every j, later in after {
+      if earlier.wording == later.wording and not result.has_twin(before, after, i, j) {
+        result.is_excepted(before, after, headings, i, j)
+      }
+    }
+  }
+
+  claim result.keeps_untouched_documents(before, after)
+  claim result.keeps_binaries_apart(before, after)
+  claim result.has_no_free_namesakes(before, after)
+
+  var stays = copy wanted
   while not stays.is_empty() {
     tried = pair_around(before, after, stays)
-    if tried.are_stays(stays, before, after, headings)
-        and tried.is_excused_by(stays, before, after, headings) {
-      return tried
-    }
+    unexcused = tried.unexcused(stays, before, after, headings)
+    if unexcused.is_empty() and tried.are_stays(stays, before, after, headings) { return tried }
 
-    // With everything else in view, some heading has become another after all.
-    fewer = tried.upheld(stays, before, after, headings)
+    // Some heading has become another after all, or some clause has really moved.
+    excused = stays.filter(((i, j)) => {
+      not unexcused.has(before[i].wording) and not unexcused.has(after[j].wording)
+    })
+
+    fewer = tried.upheld(excused, defense, before, after, headings)
     stays = if fewer.size < stays.size { fewer } else { [] }
   }
 

@@ -102,3 +102,12 @@ test "nothing is reported of a document that's left alone, whatever it refers to
   found = samples.revisions_of_documents([[form, ("spec", lots)], amended])[1].changes
   expect found.map(change => change.source()?.document) == ["spec", "spec"]
 }
+
+test "a copy doesn't take a clause whose references have been renumbered" {
+  was = "1.1 Clauses 2 to 3., 1.2 See clause 2., 1.3 See clause 3., 2 Roof, 3 Walls"
+  now = "1.1 Clauses 3 to 4., 1.2 See clause 3., 1.3 See clause 4., 3 Roof, 4 Walls"
+  found =
+    samples.revisions_of_documents([[("spec", was)], [("old", was), ("spec", now)]])[1].changes
+  expect found.filter_map(change => change.source()?.number) == ["2", "3"]
+  expect found.all(change => change is :added(_) or change.target()?.document == "spec")
+}

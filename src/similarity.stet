@@ -49,9 +49,14 @@ pub fn alike(
 }
 
 pub fn share_half(earlier: Clause, later: Clause) -> Bool {
+  percent_alike(earlier, later) >= min_percent
+}
+
+// The share of their words that both clauses have.
+pub fn percent_alike(earlier: Clause, later: Clause) -> Int {
   var vocabulary = Vocabulary {}
   words = vocabulary.words_of(earlier.wording)
-  percent_shared(words, vocabulary.words_of(later.wording)) >= min_percent
+  percent_shared(words, vocabulary.words_of(later.wording))
 }
 
 // Gives each word a number.
