@@ -479,6 +479,37 @@ test "a row follows a renamed document, when one that's mostly different takes i
   })
 }
 
+test "a clause that's reworded where it stands isn't taken for one in a new section" {
+  before = "1 Roof\n1.1 Fix slates.\n1.2 The guarantee is 10 years."
+  after = "{before.replace("years", "years, backed by an insurer")}\n2 Walls\n2.1 The guarantee is 5 years."
+  rows: [Str] = ["school,0,spec.txt,1.2,Roof,ann"]
+  with_amended_school(rows, [("spec.txt", before)], [("spec.txt", after)], () => {
+    expect entries("ann") == ["Reworded: spec.txt 1.2"]
+    expect entries("_unassigned") == ["Added: spec.txt 2", "Added: spec.txt 2.1"]
+  })
+}
+
+test "a withdrawn section's writer isn't given the next section's rewording" {
+  before = "1 Walls\n1.1 Lay bricks.\n1.2 The guarantee is 5 years.\n"
+    + "2 Roof\n2.1 Fix slates.\n2.2 The guarantee is 10 years."
+  after = "1 Roof\n1.1 Fix slates.\n1.2 The guarantee is 25 years."
+  rows: [Str] = ["school,0,spec.txt,2.2,Roof,ann", "school,0,spec.txt,1.2,Walls,bo"]
+  with_amended_school(rows, [("spec.txt", before)], [("spec.txt", after)], () => {
+    expect entries("ann") == ["Reworded: spec.txt 2.2, now spec.txt 1.2"]
+    expect entries("bo") == ["Removed: spec.txt 1.2"]
+  })
+}
+
+test "a new lot with the old terms takes no row from the lot that had them" {
+  before = "Lot 1 - School\n{terms}"
+  after = "{before.replace("10", "25")}\nLot 2 - Library\n{terms}"
+  rows: [Str] = ["school,0,spec.txt,Lot 1 1.1,Roof,ann", "school,0,spec.txt,Lot 1 1.2,Terms,bo"]
+  with_amended_school(rows, [("spec.txt", before)], [("spec.txt", after)], () => {
+    expect entries("ann") == ["Reworded: spec.txt Lot 1 1.1"] and news("bo") == no_news
+    expect entries("_unassigned") == ["", " 1.1", " 1.2"].map(name => "Added: spec.txt Lot 2{name}")
+  })
+}
+
 test "a clause that really leaves has only moved, though a similar one stays behind" {
   (kept, leaver) =
     ("1 Roof\n1.1 Fix slates.\n1.2 The guarantee is 10 years.", "The guarantee is 5 years.")
