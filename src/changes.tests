@@ -579,6 +579,61 @@ test "each trade keeps its own clauses, whichever figures the buyer changes" (
       .map(((was, now)) => (some(was.place), some(now.place)))
 }
 
+// ## Sections that come and go
+
+// Any two of these share half their words, though some share more than others.
+table Guarantee | text: Str {
+  five          | "The guarantee is 5 years."
+  ten           | "The guarantee is 10 years."
+  twenty        | "The guarantee is 20 years."
+  insured       | "The guarantee is 10 years backed by an insurer."
+}
+
+// `#` is a section's label, and `@` is something that only it has.
+table Frame  | clauses: Str {
+  bare       | "# Trade@, #.1 GUARANTEE"
+  section    | "# Trade@, #.1 Item@., #.2 GUARANTEE, #.3 Invoice monthly."
+  subsection | "# Trade@, #.1 General, #.1.1 GUARANTEE, #.1.2 Invoice monthly."
+  lot        | "Lot # - Site@, 1.1 GUARANTEE, 1.2 Invoice monthly."
+  headed_lot | "Lot # - Site@, 1 Roof, 1.1 GUARANTEE, 2 Payment, 2.1 Invoice monthly."
+}
+
+type Career = stays(was: Guarantee, now: Guarantee) | comes(Guarantee) | goes(Guarantee)
+type Careers = List<Career> where it.size <= 5
+
+// Each section's clauses, by its position among the `guarantees`.
+fn Frame.sections(self, guarantees: [Guarantee?]) -> Map<Int, List<Clause>> {
+  var sections = Map<Int, List<Clause>>()
+  for id, guarantee in guarantees {
+    text = @clauses.replace("GUARANTEE", guarantee?.text else continue)
+    label = sections.size + 1
+    sections[id] = document(text.replace("#", "{label}").replace("@", "{id}"))
+  }
+
+  sections
+}
+
+test "a section keeps its own clauses, whatever look-alikes come and go around it" (
+  frame: Frame,
+  careers: Careers,
+) {
+  before = frame.sections(careers.map(career => {
+    if career is :stays(was, _) | :goes(was) { some(was) } else { none }
+  }))
+
+  after = frame.sections(careers.map(career => {
+    if career is :stays(_, now) | :comes(now) { some(now) } else { none }
+  }))
+
+  found = compare(before.values().flat_map(all => all), after.values().flat_map(all => all))
+  for id, was in before {
+    for at, now in after.get(id) else continue {
+      expect found.filter(change => change.source() == was[at].place).map(change => change.target())
+        == if was[at] == now { [] } else { [some(now.place)] }
+    }
+  }
+}
+
 // ## Files that aren't text
 
 table FileName | text: Str {
