@@ -35,7 +35,7 @@
 17. My row for the body, or a named part, never hears of another part's clause just for having its number.
 18. Renumbering clauses, along with the references to them, never makes my answer need another look,
     within README.md's limits.
-19. A copy never takes my row from a clause that still stands, within README.md's limits.
+19. A copy or look-alike never takes my row from a clause that still stands, within README.md's limits.
 
 ## Other rules
 Layout

@@ -202,9 +202,27 @@ its part. It's reworded where it stands if it's still under that heading, whatev
 not at all if the words keep their number, when:
 - the two are under the same heading, or either has none
 - either keeps less than half its words
-- the clause that had the words is withdrawn, or the one that has them now is new
+- the clause that had the words is withdrawn, or the one that has them now is new, except as below
 - either one's other wording, old or new, counts as a move by these limits
 - either one's heading isn't recognized after the amendment, or is taken for another
+
+### New and withdrawn headings
+If a clause is still under its own heading, keeping half its words, neither its old nor its new wording is
+paired with a clause anywhere beneath a new or withdrawn heading or part, even an identical one. So if Lot 1's
+guarantee goes from 10 years to 25, and a new Lot 2 has 10, Lot 1's is reworded and all of Lot 2 is added.
+
+**The limit.** A look-alike can still take a row, if:
+- the clause keeps less than half its words, has no heading, or has passed to another heading
+- the look-alike has no heading, or only ones that are in both versions. An unnumbered heading doesn't count
+- the clause's heading is taken for the new one. A bare "Lot 1" goes with most of its clauses' old wording, and
+  a retitled section goes to a new one that has its old title
+- the new heading is taken for a withdrawn one, since it has half that one's words, or stands in its place and
+  has a clause like one of its own
+- the clause's heading is rewritten outright, and keeps no other clause but boilerplate
+- the clause's other wording, old or new, counts as a move, or is as close a rewording of a neighbor
+
+The other way round, a clause that really leaves for a new section is reported as reworded, if a similar one
+is added under its old heading. So is one that's withdrawn, if a similar one arrives from a withdrawn section.
 
 ### Copies
 A document has stayed if its name still holds more than half its clauses, each keeping half its words, unless
@@ -302,9 +320,10 @@ Comparing two versions. This is what the history records, before renumbered refe
 - A clause that keeps its wording, which no other clause has, is only moved if its number is new, and
   otherwise has no change. Nor is any wording recorded as both lost from one clause and gained by another.
   Both rules have the exceptions in "Moved, or reworded". Every comparison that uses one checks that a clause
-  with the wording is reworded where it stands, and that the wording passes between headings or is in a
-  document with a new name. That they're used just where they should be is only tested, and so are whether a
-  document has stayed, finding a clause's heading and counting shared words.
+  with the wording is reworded where it stands, and that the wording passes between headings, or is in a
+  document with a new name, or is beneath a heading that's new, withdrawn or rewritten outright. That they're
+  used just where they should be, so that no copy or look-alike takes a row, is only tested. So are whether a
+  document has stayed, finding a clause's headings and counting shared words.
 - A file that isn't text is never recorded as reworded into or from another document, nor as removed
   while such a file of the same name is added.
 
@@ -360,6 +379,7 @@ document can mislead them.
 - Clauses that read alike are tried on examples, on generated boilerplate in documents that are renamed, and
   on lots whose titles, headings and dates are reworded, with and without whole or partial copies beside them.
   Figures are changed at random, in chains, swaps and repeats, and each has to stay in its own section.
+  So does every clause, while sections and lots with the same or similar clauses come and go around it.
 - Documents with contents, parts and each kind of heading are broken into pages at random, under several
   kinds of footer, and their outlines have to be exact. Lots that read alike are added, withdrawn and
   shuffled, and each has to keep its clauses. A row for any name in a document with parts has to hear

@@ -113,8 +113,20 @@ pub fn compare(before: [Clause], after: [Clause]) -> List<Change> {
   }
 
   prove every earlier in before {
-    if pairs.is_kept_from_outsider(before, after, earlier.wording) {
+    if pairs.is_kept_from_new_document(before, after, earlier.wording) {
       is_kept_from_new_document(earlier.wording, found, before, after)
+    }
+  }
+
+  prove every earlier in before {
+    if pairs.is_kept_from_new_heading(before, after, headings, earlier.wording) {
+      is_kept_from_new_heading(earlier.wording, found, before, after, headings)
+    }
+  }
+
+  prove every earlier in before {
+    if pairs.is_kept_from_withdrawn_heading(before, after, headings, earlier.wording) {
+      is_kept_from_withdrawn_heading(earlier.wording, found, before, after, headings)
     }
   }
 
@@ -328,6 +340,8 @@ spec fn is_excused(
 ) -> Bool {
   passes_between_stays(wording, found, before, after, headings)
     or is_kept_from_new_document(wording, found, before, after)
+    or is_kept_from_new_heading(wording, found, before, after, headings)
+    or is_kept_from_withdrawn_heading(wording, found, before, after, headings)
 }
 
 // Whether a clause that stays in its document loses the wording, and one with a new name has it.
@@ -343,6 +357,60 @@ spec fn is_kept_from_new_document(
     and any later in after {
       later.wording == wording and pairing.is_new_name(later.place.document, before)
     }
+}
+
+// Whether a clause that stays loses the wording, and a clause has it under a heading that's
+// reported as added, or as rewritten outright.
+spec fn is_kept_from_new_heading(
+  wording: Str,
+  found: [Change],
+  before: [Clause],
+  after: [Clause],
+  headings: Headings,
+) -> Bool {
+  (any i, earlier in before {
+    earlier.wording == wording
+      and any now, _ in after { stays(i, now, found, before, after, headings) }
+  })
+    and any j, later in after {
+      later.wording == wording
+        and if pairing.headings_above(headings.later, j) returns all {
+          any above in all {
+            above < after.size
+              and (found.has(:added(after[above]))
+                or any was in before { is_rewritten(was, after[above], found) })
+          }
+        }
+    }
+}
+
+// Whether a clause that stays gains the wording, and a clause had it under a heading that's
+// reported as removed, or as rewritten outright.
+spec fn is_kept_from_withdrawn_heading(
+  wording: Str,
+  found: [Change],
+  before: [Clause],
+  after: [Clause],
+  headings: Headings,
+) -> Bool {
+  (any j, later in after {
+    later.wording == wording
+      and any was, _ in before { stays(was, j, found, before, after, headings) }
+  })
+    and any i, earlier in before {
+      earlier.wording == wording
+        and if pairing.headings_above(headings.earlier, i) returns all {
+          any above in all {
+            above < before.size
+              and (found.has(:removed(before[above]))
+                or any now in after { is_rewritten(before[above], now, found) })
+          }
+        }
+    }
+}
+
+spec fn is_rewritten(earlier: Clause, later: Clause, found: [Change]) -> Bool {
+  found.has(:reworded(earlier, later)) and pairing.is_rewritten(earlier, later)
 }
 
 // Whether one clause that stays loses the wording, and one under another heading gains it.

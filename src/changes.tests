@@ -581,6 +581,39 @@ test "each trade keeps its own clauses, whichever figures the buyer changes" (
 
 // ## Sections that come and go
 
+test "a clause can leave for a new section while its look-alike is reworded" {
+  expect summary(
+    "1 Roof, 1.1 Last 5 years, 1.2 Last 10 years",
+    "1 Roof, 1.1 Last 25 years, 2 Walls, 2.1 Last 5 years",
+  ) == "1.2 reworded as 1.1, 2 added, 1.1 moved to 2.1"
+}
+
+test "a clause has only moved from a withdrawn section, if none could be reworded into it" {
+  expect summary("1 Roof, 1.1 Tile it, 2 Walls, 2.1 Last 5 years", "1 Roof, 1.1 Last 5 years")
+    == "2.1 moved to 1.1, 1.1 removed, 2 removed"
+}
+
+test "a clause isn't held under a heading that only stands where its own did" {
+  found = summary(
+    "1 Roof, 1.1 Fix slates, 1.2 Last 10 years",
+    "1 Demolition, 1.1 Last 5 years, 2 Roofing, 2.1 Fix slates, 2.2 Last 10 years",
+  )
+  expect found.contains("1.1 moved to 2.1, 1.2 moved to 2.2")
+}
+
+test "a clause has left for a new section if another has moved into its place" {
+  expect summary(
+    "1 Roof, 1.1 Last 10 years, 2 Walls, 2.1 Last 25 years",
+    "1 Roof, 1.1 Last 25 years, 2 Walls, 3 Doors, 3.1 Last 10 years",
+  ) == "2.1 moved to 1.1, 3 added, 1.1 moved to 3.1"
+}
+
+test "a heading that's only left in a copy doesn't take its clauses there" {
+  was = "1 Roof, 1.1 Fix slates, 1.2 Last 10 years"
+  expect routes([("a", was)], [("a", "1 Covering, 1.1 Fix slates, 1.2 Last 25 years"), ("b", was)])
+    == [">a1", "a1.2>a1.2", "a1>b1", ">b1.1", ">b1.2"]
+}
+
 // Any two of these share half their words, though some share more than others.
 table Guarantee | text: Str {
   five          | "The guarantee is 5 years."
@@ -601,6 +634,20 @@ table Frame  | clauses: Str {
 type Career = stays(was: Guarantee, now: Guarantee) | comes(Guarantee) | goes(Guarantee)
 type Careers = List<Career> where it.size <= 5
 
+fn Career.was(self) -> Guarantee? {
+  if self is :stays(was, _) | :goes(was) { was } else { none }
+}
+
+fn Career.now(self) -> Guarantee? {
+  if self is :stays(_, now) | :comes(now) { now } else { none }
+}
+
+// Whether one of these sections loses a guarantee that another gains.
+fn hand_over(careers: [Career]) -> Bool {
+  changed = careers.filter(career => career.was() != career.now())
+  changed.any(from => from.was() is not none and changed.any(to => to.now() == from.was()))
+}
+
 // Each section's clauses, by its position among the `guarantees`.
 fn Frame.sections(self, guarantees: [Guarantee?]) -> Map<Int, List<Clause>> {
   var sections = Map<Int, List<Clause>>()
@@ -617,14 +664,15 @@ test "a section keeps its own clauses, whatever look-alikes come and go around i
   frame: Frame,
   careers: Careers,
 ) {
-  before = frame.sections(careers.map(career => {
-    if career is :stays(was, _) | :goes(was) { some(was) } else { none }
-  }))
+  // README.md's limit leaves out wording that passes between two sections that stay, if another
+  // really moves.
+  if hand_over(careers.filter(career => career is :stays(_, _)))
+      and hand_over(careers.filter(career => career is not :stays(_, _))) {
+    return
+  }
 
-  after = frame.sections(careers.map(career => {
-    if career is :stays(_, now) | :comes(now) { some(now) } else { none }
-  }))
-
+  before = frame.sections(careers.map(career => career.was()))
+  after = frame.sections(careers.map(career => career.now()))
   found = compare(before.values().flat_map(all => all), after.values().flat_map(all => all))
   for id, was in before {
     for at, now in after.get(id) else continue {

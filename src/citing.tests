@@ -165,16 +165,26 @@ fn Tender.amended(self, style: Style, edits: [Edit]) -> Tender? {
   }
 
   // A reference can't follow a section that has no heading and is split up. Under headings, clauses
-  // that share half their words are reworded if they swap.
+  // that share half their words are reworded if they swap, or if one is replaced as it leaves for a
+  // new section, or by one from a withdrawn section.
   is_beyond_limits = if style is :headless {
     @items().any(item => item.target is some(id) and is_scattered(id, self, after))
   } else {
-    count_exchanges(self, after) >= 2
+    has_outsider = @has_plain_outsider(after) or after.has_plain_outsider(self)
+    count_exchanges(self, after) >= if has_outsider { 1 } else { 2 }
   }
 
   // If one look-alike goes as another comes, the same words may all be there, and so only moved.
   is_replaced = @has_plain_beyond(after) and after.has_plain_beyond(self)
   if is_beyond_limits or is_replaced { none } else { after }
+}
+
+// Whether the other tender has one of these plain clauses, but not its section.
+fn Tender.has_plain_outsider(self, other: Tender) -> Bool {
+  ids = other.ids()
+  @sections.any(section => {
+    not ids.has(section.id) and section.items.any(item => item.is_plain and ids.has(item.id))
+  })
 }
 
 fn Tender.has_plain_beyond(self, other: Tender) -> Bool {

@@ -57,7 +57,7 @@ fn find_stays(before: [Clause], after: [Clause], headings: Headings) -> List<Gue
     positions(before).filter(i => not losers.has(i)),
     after,
     positions(after).filter(j => not gainers.has(j)),
-    pair_plainly,
+    pair,
   )
 
   Pairing.of(before, after, stays + others).upheld(stays, Defense {}, before, after, headings)
@@ -106,7 +106,8 @@ fn Pairing.upheld(
       and (@keeps_heading(headings, i, j) or defense.is_in_stayed_document((i, j)))
   })
 
-  without_moves(standing, @kept_from_outsiders(standing, before, after), before, after)
+  held = standing.filter(stay => defense.held.has(stay))
+  without_moves(standing, @kept_from_outsiders(held, before, after, headings), before, after)
 }
 
 fn Pairing.rewords(self, before: [Clause], after: [Clause], i: Size, j: Size) -> Bool {
@@ -294,7 +295,7 @@ spec fn Pairing.is_excused(
   wording: Str,
 ) -> Bool {
   @passes_between_stays(before, after, headings, wording)
-    or @is_kept_from_outsider(before, after, wording)
+    or @is_kept_from_outsider(before, after, headings, wording)
 }
 
 spec fn Pairing.has_any_stay(
@@ -357,7 +358,7 @@ fn Pairing.unexcused(
   unmatched(before, @successors, after)
     .intersection(unmatched(after, @predecessors, before))
     .difference(@passed_between(stays, before, after, headings))
-    .difference(@kept_from_outsiders(stays, before, after))
+    .difference(@kept_from_outsiders(stays, before, after, headings))
 }
 
 // The wordings that pass between two of the stays, from under one heading to under another.

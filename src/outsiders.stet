@@ -1,9 +1,10 @@
 // Keeps a clause that still stands from being paired with an outsider, however alike they read. An
-// outsider is a clause of a document with a new name, if the clause's own document has stayed.
+// outsider is in a document with a new name, if the clause's own document has stayed. Or it's under
+// a new or withdrawn heading, if the clause is still under its own.
 part of pairing
 
-// `held` has the pairs that an outsider has come between. `in_documents` has the clauses that still
-// stand in a document that has stayed, once there has been a reason to look for them.
+// `held` has the pairs that an outsider has come between so far. `in_documents` has the clauses
+// that still stand in a document that has stayed, once there has been a reason to look for them.
 type Defense { held: Set<Guess> = Set(), in_documents: Set<Guess>? = none }
 
 // Returns the stays to try next, or none if the `pairing` gives no further clause to an outsider.
@@ -15,16 +16,21 @@ fn Defense.widen(
   after: [Clause],
   headings: Headings,
 ) -> List<Guess>? {
-  count = @held.size
-  @hold_in_documents(pairing, before, after)
-  if @held.size == count { return none }
+  at_home = @taken_from_documents(pairing, before, after)
+  homed = pairing.overruled_by(at_home, before, after)
+  taken = at_home + @taken_from_headings(homed, before, after, headings)
+  if taken.all(guess => @held.has(guess)) { return none }
+  @held.extend(taken)
 
   // A clause that's held may be the end of a chain of rewordings, which then aren't moves either.
-  held = @held.keys()
-  chained = Pairing.of(before, after, held + pairing.all())
+  chained = pairing.overruled_by(taken, before, after)
     .rewordings_beneath(before, subclauses(headings.earlier), after, subclauses(headings.later))
-  wanted = Set.of(held + stays + chained).keys()
-  Pairing.of(before, after, wanted + pairing.all()).upheld(wanted, self, before, after, headings)
+  wanted = Set.of(taken + stays + chained).keys()
+  pairing.overruled_by(wanted, before, after).upheld(wanted, self, before, after, headings)
+}
+
+fn Pairing.overruled_by(self, pairs: [Guess], before: [Clause], after: [Clause]) -> Pairing {
+  Pairing.of(before, after, pairs + @all())
 }
 
 fn keeps_half(earlier: Clause, later: Clause) -> Bool {
@@ -56,7 +62,13 @@ fn Pairing.unrivaled(
 
 // ## Documents that have stayed
 
-fn Defense.hold_in_documents(edit self, pairing: Pairing, before: [Clause], after: [Clause]) {
+// The pairs in such documents whose earlier clause the `pairing` gives to one with a new name.
+fn Defense.taken_from_documents(
+  edit self,
+  pairing: Pairing,
+  before: [Clause],
+  after: [Clause],
+) -> List<Guess> {
   (old_names, new_names) = (document_names(before), document_names(after))
   taken = Set.of(pairing.all().filter_map(((i, j)) => {
     is_taken =
@@ -64,17 +76,12 @@ fn Defense.hold_in_documents(edit self, pairing: Pairing, before: [Clause], afte
     if is_taken { i } else { none }
   }))
 
-  if taken.is_empty() { return }
+  if taken.is_empty() { return [] }
   standing = @in_documents?.keys() else pairs_in_stayed_documents(before, after)
   @in_documents = Set.of(standing)
-  for (i, j) in pairing.unrivaled(
-    standing,
-    before,
-    after,
-    (i, j) => share_name(before[i], after[j]),
-  ) {
-    if taken.has(i) { @held.add((i, j)) }
-  }
+  pairing
+    .unrivaled(standing, before, after, (i, j) => share_name(before[i], after[j]))
+    .filter(((i, _)) => taken.has(i))
 }
 
 fn Defense.is_in_stayed_document(self, guess: Guess) -> Bool {
@@ -112,28 +119,167 @@ fn pairs_in_stayed_documents(before: [Clause], after: [Clause]) -> List<Guess> {
 
 fn text_of(all: [Clause], document: [Size]) -> List<Str> { document.map(at => all[at].wording[..]) }
 
+// ## Headings that are new or withdrawn
+
+// The pairs under one heading that the `pairing` parts, for a clause under a new or withdrawn one.
+fn Defense.taken_from_headings(
+  self,
+  pairing: Pairing,
+  before: [Clause],
+  after: [Clause],
+  headings: Headings,
+) -> List<Guess> {
+  (earlier, later) = (subclauses(headings.earlier), subclauses(headings.later))
+  outline = pairing.recognized_headings(before, earlier, after, later, headings)
+
+  // The clauses that are paired with outsiders, and their own headings.
+  var lost = Set<Size>(), gained = Set<Size>(), in_question = Set<Guess>()
+  for (i, j) in pairing.all() {
+    if outline.keeps_heading(headings, i, j) { continue }
+    if headings.earlier[i] is some(was)
+        and outline.successors[was] is some(now)
+        and headings_above(headings.later, j).any(above => outline.predecessors[above] is none) {
+      lost.add(i)
+      in_question.add((was, now))
+    }
+
+    if headings.later[j] is some(now)
+        and outline.predecessors[now] is some(was)
+        and headings_above(headings.earlier, i).any(above => outline.successors[above] is none) {
+      gained.add(j)
+      in_question.add((was, now))
+    }
+  }
+
+  // A heading that has gone to a copy mustn't take along the clauses that are kept from it.
+  at_home = Pairing.of(before, after, @in_documents?.keys() else [])
+  standing = in_question.keys()
+    .flat_map(((was, now)) => {
+      pairs_among(before, earlier.get(was) else [], after, later.get(now) else [], pair_plainly)
+    })
+    .filter(((i, j)) => keeps_half(before[i], after[j]))
+    .filter(((i, j)) => at_home.successors[i] is none or share_name(before[i], after[j]))
+  pairing
+    .unrivaled(standing, before, after, (i, j) => outline.keeps_heading(headings, i, j))
+    .filter(((i, j)) => lost.has(i) or gained.has(j))
+}
+
+// A clause's heading, that one's heading, and so on.
+pub fn headings_above(headings: [Size?], at: Size) -> List<Size> {
+  var found = List<Size>()
+  while headings[found.last() else at] is some(above) { found.push(above) }
+  found
+}
+
+// The paired headings, without any that's rewritten outright and keeps nothing but boilerplate.
+// That one only stands where another did. `earlier` and `later` have each heading's subclauses.
+fn Pairing.recognized_headings(
+  self,
+  before: [Clause],
+  earlier: Map<Size, List<Size>>,
+  after: [Clause],
+  later: Map<Size, List<Size>>,
+  headings: Headings,
+) -> Pairing {
+  uses = positions(before).group_by(i => before[i].wording[..])
+  paired = @all().filter(((was, now)) => earlier.has(was) or later.has(now))
+  Pairing.of(before, after, paired.filter(((was, now)) => {
+    keeps_half(before[was], after[now]) or (earlier.get(was) else []).any(i => {
+      @successors[i] is some(j)
+        and @keeps_heading(headings, i, j)
+        and uses[before[i].wording].size == 1
+        and keeps_half(before[i], after[j])
+    })
+  }))
+}
+
 // ## Checking that the exception goes no further
 
 pub spec fn is_new_name(document: Str, before: [Clause]) -> Bool {
   every clause in before { clause.place.document != document }
 }
 
+spec fn Pairing.is_kept_from_outsider(
+  self,
+  before: [Clause],
+  after: [Clause],
+  headings: Headings,
+  wording: Str,
+) -> Bool {
+  @is_kept_from_new_document(before, after, wording)
+    or @is_kept_from_new_heading(before, after, headings, wording)
+    or @is_kept_from_withdrawn_heading(before, after, headings, wording)
+}
+
 // Whether a clause loses the wording as it's reworded in its own document, and a document with a
 // new name has it.
-pub spec fn Pairing.is_kept_from_outsider(
+pub spec fn Pairing.is_kept_from_new_document(
   self,
   before: [Clause],
   after: [Clause],
   wording: Str,
 ) -> Bool {
-  any i, earlier in before {
-    earlier.wording == wording and any later in after {
-      later.wording == wording
-        and is_new_name(later.place.document, before)
-        and @successors[i] is some(now)
-        and @has_stay_in_document(before, after, i, now)
+  (any i, earlier in before {
+    earlier.wording == wording
+      and @successors[i] is some(now)
+      and @has_stay_in_document(before, after, i, now)
+  })
+    and any later in after {
+      later.wording == wording and is_new_name(later.place.document, before)
     }
-  }
+}
+
+// Whether a stay loses the wording, and a clause has it under a new or rewritten heading.
+pub spec fn Pairing.is_kept_from_new_heading(
+  self,
+  before: [Clause],
+  after: [Clause],
+  headings: Headings,
+  wording: Str,
+) -> Bool {
+  (any i, earlier in before {
+    earlier.wording == wording
+      and @successors[i] is some(now)
+      and @has_stay(before, after, headings, i, now)
+  })
+    and any j, later in after {
+      later.wording == wording
+        and if headings_above(headings.later, j) returns all {
+          any above in all {
+            above < after.size
+              and if @predecessors[above] is some(was) { is_rewritten(before[was], after[above]) }
+          }
+        }
+    }
+}
+
+// Whether a stay gains the wording, and a clause had it under a withdrawn or rewritten heading.
+pub spec fn Pairing.is_kept_from_withdrawn_heading(
+  self,
+  before: [Clause],
+  after: [Clause],
+  headings: Headings,
+  wording: Str,
+) -> Bool {
+  (any j, later in after {
+    later.wording == wording
+      and @predecessors[j] is some(was)
+      and @has_stay(before, after, headings, was, j)
+  })
+    and any i, earlier in before {
+      earlier.wording == wording
+        and if headings_above(headings.earlier, i) returns all {
+          any above in all {
+            above < before.size
+              and if @successors[above] is some(now) { is_rewritten(before[above], after[now]) }
+          }
+        }
+    }
+}
+
+pub spec fn is_rewritten(earlier: Clause, later: Clause) -> Bool {
+  earlier.wording != later.wording
+    and if similarity.share_half(earlier, later) returns is_alike { not is_alike }
 }
 
 pub spec fn Pairing.has_stay_in_document(
@@ -152,20 +298,87 @@ fn Pairing.kept_from_outsiders(
   stays: [Guess],
   before: [Clause],
   after: [Clause],
+  headings: Headings,
 ) -> Set<Text> {
   proved require @fits(before.size, after.size)
-  claim every wording in result { @is_kept_from_outsider(before, after, wording) }
+  claim every wording in result { @is_kept_from_outsider(before, after, headings, wording) }
+
+  @kept_from_new_documents(stays, before, after)
+    .union(@kept_from_new_headings(stays, before, after, headings))
+    .union(@kept_from_withdrawn_headings(stays, before, after, headings))
+}
+
+fn Pairing.kept_from_new_documents(
+  self,
+  stays: [Guess],
+  before: [Clause],
+  after: [Clause],
+) -> Set<Text> {
+  proved require @fits(before.size, after.size)
+  claim every wording in result { @is_kept_from_new_document(before, after, wording) }
 
   old_names = document_names(before)
-  in_new_documents = wordings_where(after, j => not old_names.has(after[j].place.document))
+  outside = wordings_where(after, j => not old_names.has(after[j].place.document))
+  var found = Set<Text>()
+  for (i, j) in stays {
+    if outside.has(before[i].wording)
+        and share_name(before[i], after[j])
+        and @rewords(before, after, i, j) {
+      found.add(before[i].wording)
+    }
+  }
+
+  found
+}
+
+fn Pairing.kept_from_new_headings(
+  self,
+  stays: [Guess],
+  before: [Clause],
+  after: [Clause],
+  headings: Headings,
+) -> Set<Text> {
+  proved require @fits(before.size, after.size)
+  claim every wording in result { @is_kept_from_new_heading(before, after, headings, wording) }
+
+  outside = wordings_where(after, j => headings_above(headings.later, j).any(above => {
+    not (@predecessors[above] is some(was) and keeps_half(before[was], after[above]))
+  }))
 
   var found = Set<Text>()
   for (i, j) in stays {
-    (earlier, later) = (before[i], after[j])
-    if in_new_documents.has(earlier.wording)
-        and share_name(earlier, later)
+    if outside.has(before[i].wording)
+        and @keeps_heading(headings, i, j)
         and @rewords(before, after, i, j) {
-      found.add(earlier.wording)
+      found.add(before[i].wording)
+    }
+  }
+
+  found
+}
+
+fn Pairing.kept_from_withdrawn_headings(
+  self,
+  stays: [Guess],
+  before: [Clause],
+  after: [Clause],
+  headings: Headings,
+) -> Set<Text> {
+  proved require @fits(before.size, after.size)
+  claim every wording in result {
+    @is_kept_from_withdrawn_heading(before, after, headings, wording)
+  }
+
+  outside = wordings_where(before, i => headings_above(headings.earlier, i).any(above => {
+    not (@successors[above] is some(now) and keeps_half(before[above], after[now]))
+  }))
+
+  var found = Set<Text>()
+  for (i, j) in stays {
+    if outside.has(after[j].wording)
+        and @keeps_heading(headings, i, j)
+        and @rewords(before, after, i, j) {
+      found.add(after[j].wording)
     }
   }
 
