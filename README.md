@@ -405,4 +405,5 @@ document can mislead them.
   no sooner, with a portal that's slow at random, and with downloads that stall or take five minutes.
 - A tender of 20,000 clauses with 5,000 answers. Rewording every clause takes about 5 s and 230 MB, or
   10 s if some wording also passes between headings. Another has 200 lots on 2,000 pages. In a third, 20,000
-  references are renumbered, which takes about 5 s, and then 2 s each time that the lists are made.
+  references are renumbered, which takes about 5 s, and then 2 s each time that the lists are made. In a
+  fourth, every clause is reworded beside a copy, and then beside new lots with its old terms, in about 7 s each.

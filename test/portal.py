@@ -190,8 +190,50 @@ def try_references():
     assert check_once() == 0 and entries("ann") == expected
 
 
+# It has 20,000 clauses in 200 lots, each with a range and with a time that a colon leads to. One amendment brings
+# every time forward, and keeps the old text as a copy. The next renumbers them all, brings them forward again, and
+# gives the old terms to 200 new lots. The last only renumbers them, and puts a new clause in one range of each lot.
+def try_look_alikes():
+    config.write_text(config.read_text().replace('"cited": "T-903"', '"copied": "T-904"'))
+    (bid / "answers.csv").write_text("tender,amendment,document,clause,answer,writer\ncopied,0,spec.txt,Lot 7,All,ann")
+    chance = random.Random(4)
+    words = [f"word{n}" for n in range(5000)]
+    lots = [[" ".join(chance.choices(words, k=30)) for _ in range(100)] for _ in range(200)]
+
+    def lot(label, section, hour, has_extra=False):
+        numbers = [f"{section}.{n + 1 + (has_extra and n == 99)}" for n in range(100)]
+        lines = [f"Lot {label} - Site{label}"]
+        for above, number, text in zip(numbers[:1] + numbers, numbers, lots[(label - 1) % 200]):
+            lines += [f"{section}.100 Insure site{label}."] if number.endswith(".101") else []
+            lines += [f"{number} Supply {text} for clauses {above} to {number} by:", f"{hour}.00 on Friday."]
+        return "\n".join([*lines, f"{section + 1}.1 Sign here.\n"])
+
+    def publish(amendment, *texts):
+        folder = pathlib.Path(f"demo/tenders/T-904/{amendment}")
+        folder.mkdir(parents=True)
+        for name, text in zip(["spec.txt", "spec-old.txt"], texts):
+            (folder / name).write_text("".join(text))
+        assert check_once() == 0
+
+    first = [lot(label, 1, 17) for label in range(1, 201)]
+    new_lots = [lot(label, 1, 15) for label in range(201, 401)]
+    publish(0, first)
+    publish(1, [lot(label, 1, 15) for label in range(1, 201)], first)
+    publish(2, [lot(label, 2, 12) for label in range(1, 201)] + new_lots, first)
+    publish(3, [lot(label, 1, 12, True) for label in range(1, 201)] + new_lots, first)
+
+    name = "spec.txt Lot 7 {}.{}".format
+    expected = [f"Reworded: {name(1, n)}" for n in range(1, 101)]
+    expected += [f"Reworded: {name(1, n)}, now {name(2, n)}" for n in range(1, 101)]
+    expected += [f"Only moved: {name(2, 1)} is now {name(3, 1)}"]
+    expected += [f"Only moved: {name(2, n)} is now {name(1, n)}" for n in range(1, 100)]
+    expected += [f"Added: {name(1, 100)}", f"Reworded: {name(2, 100)}, now {name(1, 101)}"]
+    assert entries("ann") == expected + [f"Only moved: {name(3, 1)} is now {name(2, 1)}"]
+
+
 try_demo()
 try_large_tender()
 try_long_chain()
 try_laid_out()
 try_references()
+try_look_alikes()
