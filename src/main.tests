@@ -1239,7 +1239,8 @@ test "a download that stalls fails its check in a minute, and holds up no other 
     expect not warns("ann", "school") and running.stderr() == ""
 
     wait(11s)
-    expect warns("ann", "school") and running.stderr().starts_with("school: ")
+    expect warns("ann", "school")
+      and running.stderr() == "school: a download sent nothing for a minute\n"
     expect entries("ann") == [reworded, reworded] and not warns("ann", "clinic")
     expect running.exit_code() == if is_once { 1 } else { none }
   })
@@ -1262,6 +1263,16 @@ test "a download that takes five minutes has the warning after two, and is then 
     wait(3m)
     expect entries("ann") == [reworded, reworded, reworded] and not list_of("ann").contains(warning)
     expect running.stderr() == "" and running.exit_code() == if is_once { 0 } else { none }
+  })
+}
+
+test "a download that's still arriving has no longer than its size allows" {
+  with_three_tenders(() => {
+    drawing = "%PDF-".repeat(600_000)
+    amend_three_tenders([samples.listing("plan.pdf", drawing)], [("plan.pdf", drawing)])
+    (time, exit_code) = each((88s, 0), (92s, 1))
+    send_plan_over(time)
+    expect start_command("bid --once").wait_for_exit(91s) == exit_code
   })
 }
 

@@ -9,6 +9,7 @@ pub type Problem =
   | unreachable(Text)
   | status(u16)
   | busy
+  | stalled
   | sign_in_page
   | sign_in_refused
   | bad_notice(Text)
@@ -19,6 +20,7 @@ pub fn Problem.message(self) -> Text {
     :unreachable(reason) => reason
     :status(code) => "the portal answered with status {code}"
     :busy => "the portal has asked for a pause"
+    :stalled => "a download sent nothing for a minute"
     :sign_in_page => "the portal sent a sign-in page or refused access"
     :sign_in_refused => "the portal didn't accept the user and password"
     :bad_notice(reason) => "the notice can't be used: {reason}"
@@ -155,6 +157,7 @@ fn Session.send(edit self, path: Url, request: web.Request) -> web.Response {
   sent = web.Request { ..request, headers, credential_headers: web.allow_credential_headers() }
   response = match exchange(@api, path, sent) {
     :response(response) => response
+    :truncated(_, :stalled) => fail Problem.stalled
     other => fail Problem.unreachable(other.describe())
   }
 
