@@ -660,9 +660,28 @@ fn Frame.sections(self, guarantees: [Guarantee?]) -> Map<Int, List<Clause>> {
   sections
 }
 
+fn expect_own_sections(frame: Frame, careers: [Career], has_copy: Bool) {
+  before = frame.sections(careers.map(career => career.was()))
+  after = frame.sections(careers.map(career => career.now()))
+  earlier = before.values().flat_map(all => all)
+  has_stayed = 2 * careers.count(career => career is :stays(_, _)) > before.size
+  copied = earlier.filter(_ => has_copy and has_stayed).map(clause => {
+    Clause { ..clause, place: Place { ..clause.place, document: "old" } }
+  })
+
+  found = compare(earlier, copied + after.values().flat_map(all => all))
+  for id, was in before {
+    for at, now in after.get(id) else continue {
+      expect found.filter(change => change.source() == was[at].place).map(change => change.target())
+        == if was[at] == now { [] } else { [some(now.place)] }
+    }
+  }
+}
+
 test "a section keeps its own clauses, whatever look-alikes come and go around it" (
   frame: Frame,
   careers: Careers,
+  has_copy: Bool,
 ) {
   // README.md's limit leaves out wording that passes between two sections that stay, if another
   // really moves.
@@ -671,15 +690,23 @@ test "a section keeps its own clauses, whatever look-alikes come and go around i
     return
   }
 
-  before = frame.sections(careers.map(career => career.was()))
-  after = frame.sections(careers.map(career => career.now()))
-  found = compare(before.values().flat_map(all => all), after.values().flat_map(all => all))
-  for id, was in before {
-    for at, now in after.get(id) else continue {
-      expect found.filter(change => change.source() == was[at].place).map(change => change.target())
-        == if was[at] == now { [] } else { [some(now.place)] }
-    }
-  }
+  expect_own_sections(frame, careers, has_copy)
+}
+
+test "a subheading that every section has doesn't take a clause to another section" {
+  careers: List<Career> = each(
+    [:comes(:ten), :stays(:twenty, :five), :goes(:five)],
+    [:comes(:insured), :stays(:ten, :twenty), :comes(:five), :goes(:twenty)],
+    [:stays(:twenty, :ten), :goes(:insured), :stays(:ten, :five), :comes(:insured)],
+    [
+      :goes(:insured),
+      :stays(:ten, :insured),
+      :comes(:twenty),
+      :stays(:ten, :five),
+      :stays(:twenty, :insured),
+    ],
+  )
+  expect_own_sections(:subsection, careers, each(false, true))
 }
 
 // ## Files that aren't text

@@ -239,6 +239,21 @@ test "a reference that's turned to another clause is reported, whatever else is 
   expect reported(style, before, after).get(before.names("", style.name)[id]) is some((_, false))
 }
 
+test "a copy of the old text takes no clause, however its references are renumbered" (
+  style: Style,
+  citations: Citations,
+  edits: Edits,
+) {
+  before = Tender.first_issue(citations)
+  after = before.amended(style, edits) else return
+  if not Set.of(after.ids()).has_all(Set.of(before.ids())) { return }
+
+  (was, now) = (before.text(style), after.text(style))
+  found =
+    samples.revisions_of_documents([[("spec", was)], [("old", was), ("spec", now)]])[1].changes
+  expect found.all(change => change is :added(_) or change.target()?.document == "spec")
+}
+
 // ## What a citation covers
 
 // Whether a clause above both tenders needs another look, if it goes from citing `was` to `now`.
