@@ -11,9 +11,8 @@
 1. A sign-in page, a partial download or half an amendment is never taken for an amended tender.
 2. A clause with a new number and identical wording is reported only as moved, unless it passes from
    under one heading to under another, and both clauses could instead be reworded where they stand,
-   or unless that would break rule 19.
-   Wording counts as identical if only its references have been renumbered, and each range among
-   them holds the same clauses.
+   or unless that would break rule 19. Wording counts as identical if only its references have been
+   renumbered, and each renumbered range holds the same clauses.
 3. No change goes unreported, and nothing is reported that didn't change.
 4. Each real change is on each affected writer's list exactly once, even after a crash.
 5. My answer stays tied to its clause, however often that's renumbered.

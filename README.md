@@ -238,7 +238,8 @@ the copy is added. Likewise, a drawing with new bytes is reworded, even if its o
 - its new wording counts as a move from another clause
 
 The other way round, a document that's renamed is taken for a copy, if one that's mostly the same takes its
-name. So is a drawing, if any new one does.
+name. So is a drawing, if any new one does. And beside a copy, a clause that really leaves for an existing
+document is reported as reworded, if a similar one is added to its own.
 
 ## Renumbered references
 A clause whose references have been renumbered, and that's otherwise word for word the same, counts as

@@ -62,7 +62,8 @@ fn Pairing.unrivaled(
 
 // ## Documents that have stayed
 
-// The pairs in such documents whose earlier clause the `pairing` gives to one with a new name.
+// The pairs in each such document, if the `pairing` gives one of them to a document with a new
+// name. They're all held, since a copy can also mislead about the clauses that it doesn't take.
 fn Defense.taken_from_documents(
   edit self,
   pairing: Pairing,
@@ -79,9 +80,12 @@ fn Defense.taken_from_documents(
   if taken.is_empty() { return [] }
   standing = @in_documents?.keys() else pairs_in_stayed_documents(before, after)
   @in_documents = Set.of(standing)
-  pairing
-    .unrivaled(standing, before, after, (i, j) => share_name(before[i], after[j]))
-    .filter(((i, _)) => taken.has(i))
+  sound = pairing.unrivaled(standing, before, after, (i, j) => share_name(before[i], after[j]))
+  sound
+    .group_by(((i, _)) => before[i].place.document)
+    .values()
+    .filter(pairs => pairs.any(((i, _)) => taken.has(i)))
+    .flat_map(pairs => pairs)
 }
 
 fn Defense.is_in_stayed_document(self, guess: Guess) -> Bool {
