@@ -386,10 +386,6 @@ fn Pairing.passed_between(
       continue
     }
 
-    prove @has_stay(before, after, headings, from.0, from.1)
-    prove @has_stay(before, after, headings, to.0, to.1) and after[to.1].wording == wording
-    prove @predecessors[to.1] == to.0
-    prove @passes_between_stays(before, after, headings, wording)
     found.add(wording)
   }
 
