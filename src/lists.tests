@@ -407,6 +407,12 @@ test "a row for the new document doesn't settle the changes of the one that had 
     == ["Added: part-2.txt 1"]
 }
 
+test "a row for a section's last clause, which now has its number, settles the section's removals" {
+  revisions = samples.revisions_of(["2.1 Lay tiles., 2.2 Sweep.", "2.2 Sweep.", "2 Sweep."])
+  expect entries(lists_for(revisions, "school,2,spec.txt,2,Method,ann")["_unassigned.txt"])
+    .is_empty()
+}
+
 test "a clause that's added to a section with no heading goes to the section's writer" {
   revisions = samples.revisions_of([
     "2.1 Lay clay tiles., 2.2 Fit gutters.",

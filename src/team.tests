@@ -199,13 +199,16 @@ fn ModelRow.surely_settles(self, event: Event, editions: [Edition]) -> Bool {
 }
 
 // A row settles nothing after its amendment. One for a clause that has never had a subclause
-// settles only what happened to that clause.
+// settles only what happened to that clause, unless the clause was in a section with the row's
+// name.
 fn ModelRow.may_settle(self, event: Event, editions: [Edition]) -> Bool {
   if event.amendment > @start { return false }
   issue = editions[@start]
   own = issue.keys().first_where(id => issue[id].place == @written) else return true
   event.id == own or editions[..@start + 1].any(edition => {
-    edition.get(own) is some(clause) and ids_under(clause.place, edition).size > 1
+    edition.get(own) is some(clause)
+      and (ids_under(clause.place, edition).size > 1
+        or (clause.place != @written and is_under(clause.place, @written)))
   })
 }
 
