@@ -70,7 +70,7 @@ fn run(options: Options) -> u8 {
 
 fn refuse(reason: Str) -> u8 { io.report(2, system.unquoted_line("{program}: {reason}")) }
 
-fn main() -> u8 {
+pub fn main() -> u8 {
   options = cli.read<Options>(program) catch e { return cli.report(e) }
   run(options) catch e { refuse("{e}") }
 }

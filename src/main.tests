@@ -146,8 +146,11 @@ test "a config that's wrong is refused" {
 
 test "a damaged history is left as it is" {
   with_tenders(() => {
-    write_file("bid/saved/school.json", "\{")
-    expect check_once().exit_code == 2 and read_file("bid/saved/school.json") == "\{"
+    remnant = each(`{`, `{"notice":`)
+    write_file("bid/saved/school.json", remnant)
+    run = check_once()
+    expect run.exit_code == 2 and run.stdout == "" and run.stderr.contains("school.json")
+    expect read_file("bid/saved/school.json") == remnant
   })
 }
 
@@ -234,6 +237,44 @@ test "the outline has each clause as a list would show it, under the file's own 
       spec.txt 2.1 (use 2 of that number): Fix\u{fffd} it.
 
       """,
+  )
+}
+
+test "the outline keeps a list, a wrapped line and a time in their own clauses" {
+  expect_outline(
+    "spec.txt",
+    """
+      3.1 Provide these:
+      1. A plan.
+      2. A bond.
+      3.2 Reply within
+      10 Working Days.
+      3.3 Deliver by:
+
+      17.00 on Friday.
+
+      3.4 Sign the form.
+
+      3.4 Date it.
+
+      """,
+    """
+      spec.txt 3.1: Provide these: 1. A plan. 2. A bond.
+      spec.txt 3.2: Reply within 10 Working Days.
+      spec.txt 3.3: Deliver by: 17.00 on Friday.
+      spec.txt 3.4: Sign the form.
+      spec.txt 3.4 (use 2 of that number): Date it.
+
+      """,
+  )
+}
+
+test "a drawing has no clauses in the outline, though it's saved as text" {
+  checksum = "94f47ee133ccf9e83f7f8d348b78f8489e81fde36f8e4374236a38d8e83689fa"
+  expect_outline(
+    "roof.SVG",
+    "<svg>\n1 Roof\n</svg>\n",
+    "roof.SVG: (not plain text; SHA-256 {checksum})\n",
   )
 }
 
