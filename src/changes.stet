@@ -48,7 +48,7 @@ pub fn compare(before: [Clause], after: [Clause]) -> List<Change> {
     every earlier in before {
       every later in after {
         if are_sole_match(earlier, later, before, after)
-            and not is_excused(earlier.wording, result, before, after, headings) {
+            and not has_exception(earlier.wording, result, before, after, headings) {
           if earlier.place == later.place {
             is_unreported(result, earlier.place)
           } else {
@@ -73,9 +73,9 @@ pub fn compare(before: [Clause], after: [Clause]) -> List<Change> {
   claim every going in result {
     every coming in result {
       if shared_wording(going, coming) is some(wording) {
-        is_excused(wording, result, before, after, headings)
-          and (is_stay(going, result, before, after, headings)
-            or is_stay(coming, result, before, after, headings))
+        has_exception(wording, result, before, after, headings)
+          and (is_reworded_in_place(going, result, before, after, headings)
+            or is_reworded_in_place(coming, result, before, after, headings))
       }
     }
   }
@@ -95,20 +95,20 @@ pub fn compare(before: [Clause], after: [Clause]) -> List<Change> {
   pairs = pairing.pair(before, after)
   found = of_pairing(pairs, before, after)
   prove every i, successor in pairs.successors {
-    if successor is some(j) and pairs.has_stay(before, after, headings, i, j) {
-      stays(i, j, found, before, after, headings)
+    if successor is some(j) and pairs.is_reworded_under_heading(before, after, headings, i, j) {
+      is_reworded_under_heading(i, j, found, before, after, headings)
     }
   }
 
   prove every earlier in before {
-    if pairs.passes_between_stays(before, after, headings, earlier.wording) {
-      passes_between_stays(earlier.wording, found, before, after, headings)
+    if pairs.passes_between_headings(before, after, headings, earlier.wording) {
+      passes_between_headings(earlier.wording, found, before, after, headings)
     }
   }
 
   prove every i, successor in pairs.successors {
-    if successor is some(j) and pairs.has_stay_in_document(before, after, i, j) {
-      stays_in_document(before[i], after[j], found)
+    if successor is some(j) and pairs.is_reworded_in_document(before, after, i, j) {
+      is_reworded_in_document(before[i], after[j], found)
     }
   }
 
@@ -285,7 +285,7 @@ spec fn shared_wording(going: Change, coming: Change) -> Text? {
 
 // Whether `before[i]` is reported as reworded into `after[j]`, which shares half of its words, and
 // is under what its own heading became.
-spec fn stays(
+spec fn is_reworded_under_heading(
   i: Size,
   j: Size,
   found: [Change],
@@ -309,13 +309,13 @@ spec fn stays(
 }
 
 // The same, for a clause that's still in its own document.
-spec fn stays_in_document(earlier: Clause, later: Clause, found: [Change]) -> Bool {
+spec fn is_reworded_in_document(earlier: Clause, later: Clause, found: [Change]) -> Bool {
   found.has(:reworded(earlier, later))
     and (if similarity.share_half(earlier, later) returns is_alike { is_alike })
     and earlier.place.document == later.place.document
 }
 
-spec fn is_stay(
+spec fn is_reworded_in_place(
   change: Change,
   found: [Change],
   before: [Clause],
@@ -325,20 +325,20 @@ spec fn is_stay(
   any i, earlier in before {
     any j, later in after {
       change == :reworded(earlier, later)
-        and (stays(i, j, found, before, after, headings)
-          or stays_in_document(earlier, later, found))
+        and (is_reworded_under_heading(i, j, found, before, after, headings)
+          or is_reworded_in_document(earlier, later, found))
     }
   }
 }
 
-spec fn is_excused(
+spec fn has_exception(
   wording: Str,
   found: [Change],
   before: [Clause],
   after: [Clause],
   headings: Headings,
 ) -> Bool {
-  passes_between_stays(wording, found, before, after, headings)
+  passes_between_headings(wording, found, before, after, headings)
     or is_kept_from_new_document(wording, found, before, after)
     or is_kept_from_new_heading(wording, found, before, after, headings)
     or is_kept_from_withdrawn_heading(wording, found, before, after, headings)
@@ -352,7 +352,8 @@ spec fn is_kept_from_new_document(
   after: [Clause],
 ) -> Bool {
   (any earlier in before {
-    earlier.wording == wording and any later in after { stays_in_document(earlier, later, found) }
+    earlier.wording == wording
+      and any later in after { is_reworded_in_document(earlier, later, found) }
   })
     and any later in after {
       later.wording == wording and pairing.is_new_name(later.place.document, before)
@@ -369,8 +370,9 @@ spec fn is_kept_from_new_heading(
   headings: Headings,
 ) -> Bool {
   (any i, earlier in before {
-    earlier.wording == wording
-      and any now, _ in after { stays(i, now, found, before, after, headings) }
+    earlier.wording == wording and any now, _ in after {
+      is_reworded_under_heading(i, now, found, before, after, headings)
+    }
   })
     and any j, later in after {
       later.wording == wording
@@ -394,8 +396,9 @@ spec fn is_kept_from_withdrawn_heading(
   headings: Headings,
 ) -> Bool {
   (any j, later in after {
-    later.wording == wording
-      and any was, _ in before { stays(was, j, found, before, after, headings) }
+    later.wording == wording and any was, _ in before {
+      is_reworded_under_heading(was, j, found, before, after, headings)
+    }
   })
     and any i, earlier in before {
       earlier.wording == wording
@@ -414,7 +417,7 @@ spec fn is_rewritten(earlier: Clause, later: Clause, found: [Change]) -> Bool {
 }
 
 // Whether one clause that stays loses the wording, and one under another heading gains it.
-spec fn passes_between_stays(
+spec fn passes_between_headings(
   wording: Str,
   found: [Change],
   before: [Clause],
@@ -425,9 +428,11 @@ spec fn passes_between_stays(
     any to, later in after {
       earlier.wording == wording
         and later.wording == wording
-        and (any now, _ in after { stays(from, now, found, before, after, headings) })
+        and (any now, _ in after {
+          is_reworded_under_heading(from, now, found, before, after, headings)
+        })
         and any was, _ in before {
-          stays(was, to, found, before, after, headings)
+          is_reworded_under_heading(was, to, found, before, after, headings)
             and headings.earlier.get(from) != headings.earlier.get(was)
         }
     }

@@ -19,7 +19,7 @@ fn Pairing.keeps_heading(self, headings: Headings, i: Size, j: Size) -> Bool {
     and successor == now_above
 }
 
-fn Pairing.link_stays(edit self, before: [Clause], after: [Clause], stays: [Guess]) {
+fn Pairing.link_stays(edit self, before: [Clause], after: [Clause], stays: [Pair]) {
   proved require @only_has_identical(before, after)
   claim keeps_pairs(old self, self) and @keeps_binaries_apart(before, after)
   claim every i, successor in @successors {
@@ -34,7 +34,7 @@ fn Pairing.link_stays(edit self, before: [Clause], after: [Clause], stays: [Gues
 
 // ## Finding the stays
 
-fn find_stays(before: [Clause], after: [Clause], headings: Headings) -> List<Guess> {
+fn find_stays(before: [Clause], after: [Clause], headings: Headings) -> List<Pair> {
   (earlier, later) = (subclauses(headings.earlier), subclauses(headings.later))
   if earlier.is_empty() or later.is_empty() { return [] }
 
@@ -71,9 +71,9 @@ fn Pairing.rewordings_beneath(
   earlier: Map<Size, List<Size>>,
   after: [Clause],
   later: Map<Size, List<Size>>,
-) -> List<Guess> {
+) -> List<Pair> {
   in_both = wordings(before).intersection(wordings(after))
-  var found = List<Guess>()
+  var found = List<Pair>()
   for heading, was in earlier {
     now = later.get(@successors[heading] else continue) else continue
 
@@ -93,12 +93,12 @@ fn Pairing.rewordings_beneath(
 // The stays that are left without those whose clauses or headings this pairing has parted.
 fn Pairing.upheld(
   self,
-  stays: [Guess],
+  stays: [Pair],
   defense: Defense,
   before: [Clause],
   after: [Clause],
   headings: Headings,
-) -> List<Guess> {
+) -> List<Pair> {
   proved require @fits(before.size, after.size)
 
   standing = stays.filter(((i, j)) => {
@@ -155,8 +155,8 @@ fn pairs_among(
   after: [Clause],
   later: [Size],
   pair_up: fn([Clause], [Clause]) -> Pairing,
-) -> List<Guess> {
-  var found = List<Guess>()
+) -> List<Pair> {
+  var found = List<Pair>()
   for at, successor in pair_up(earlier.map(i => before[i]), later.map(j => after[j])).successors {
     if successor is some(to) { found.push((earlier[at], later[to])) }
   }
@@ -170,10 +170,10 @@ fn pair_plainly(before: [Clause], after: [Clause]) -> Pairing { pair_around(befo
 
 // The rewordings that would lose one wording and those that would gain it, and how many more
 // clauses have it after the amendment.
-type Traffic { growth: Int, losing: Set<Guess> = Set(), gaining: Set<Guess> = Set() }
+type Traffic { growth: Int, losing: Set<Pair> = Set(), gaining: Set<Pair> = Set() }
 
 // The rewordings that can't stand, since the clause at the wording's other end has none.
-fn Traffic.overruled(self) -> List<Guess> {
+fn Traffic.overruled(self) -> List<Pair> {
   if @gaining.is_empty() and @losing.size + @growth > 0 { return @losing.keys() }
   if @losing.is_empty() and @gaining.size - @growth > 0 { return @gaining.keys() }
   []
@@ -182,11 +182,11 @@ fn Traffic.overruled(self) -> List<Guess> {
 // A clause that has really moved can't be part of a stay, so overruling one rewording may overrule
 // the next, all along a chain. A wording that's `exempt` overrules none.
 fn without_moves(
-  stays: [Guess],
+  stays: [Pair],
   exempt: Set<Text>,
   before: [Clause],
   after: [Clause],
-) -> List<Guess> {
+) -> List<Pair> {
   rewordings = stays.filter(((i, j)) => before[i].wording != after[j].wording)
   if rewordings.is_empty() { return stays }
   var traffic = Map<Str, Traffic>()
@@ -226,7 +226,7 @@ spec fn Pairing.has_rewording(self, before: [Clause], after: [Clause], i: Size, 
     and (if similarity.share_half(before[i], after[j]) returns is_alike { is_alike })
 }
 
-pub spec fn Pairing.has_stay(
+pub spec fn Pairing.is_reworded_under_heading(
   self,
   before: [Clause],
   after: [Clause],
@@ -242,7 +242,7 @@ pub spec fn Pairing.has_stay(
 }
 
 // Whether one stay loses the wording, and one under another heading gains it.
-pub spec fn Pairing.passes_between_stays(
+pub spec fn Pairing.passes_between_headings(
   self,
   before: [Clause],
   after: [Clause],
@@ -252,11 +252,11 @@ pub spec fn Pairing.passes_between_stays(
   any from, earlier in before {
     earlier.wording == wording
       and @successors[from] is some(now)
-      and @has_stay(before, after, headings, from, now)
+      and @is_reworded_under_heading(before, after, headings, from, now)
       and any to, later in after {
         later.wording == wording
           and @predecessors[to] is some(was)
-          and @has_stay(before, after, headings, was, to)
+          and @is_reworded_under_heading(before, after, headings, was, to)
           and headings.earlier[from] != headings.earlier[was]
       }
   }
@@ -270,12 +270,12 @@ spec fn Pairing.is_excepted(
   i: Size,
   j: Size,
 ) -> Bool {
-  @is_excused(before, after, headings, before[i].wording)
-    and @has_either_stay(before, after, headings, i, j)
+  @has_exception(before, after, headings, before[i].wording)
+    and @is_either_reworded_in_place(before, after, headings, i, j)
 }
 
 // Whether either of these clauses is reworded where it stands.
-spec fn Pairing.has_either_stay(
+spec fn Pairing.is_either_reworded_in_place(
   self,
   before: [Clause],
   after: [Clause],
@@ -283,22 +283,22 @@ spec fn Pairing.has_either_stay(
   i: Size,
   j: Size,
 ) -> Bool {
-  (@successors[i] is some(now) and @has_any_stay(before, after, headings, i, now))
-    or (@predecessors[j] is some(was) and @has_any_stay(before, after, headings, was, j))
+  (@successors[i] is some(now) and @is_reworded_in_place(before, after, headings, i, now))
+    or (@predecessors[j] is some(was) and @is_reworded_in_place(before, after, headings, was, j))
 }
 
-spec fn Pairing.is_excused(
+spec fn Pairing.has_exception(
   self,
   before: [Clause],
   after: [Clause],
   headings: Headings,
   wording: Str,
 ) -> Bool {
-  @passes_between_stays(before, after, headings, wording)
+  @passes_between_headings(before, after, headings, wording)
     or @is_kept_from_outsider(before, after, headings, wording)
 }
 
-spec fn Pairing.has_any_stay(
+spec fn Pairing.is_reworded_in_place(
   self,
   before: [Clause],
   after: [Clause],
@@ -306,12 +306,13 @@ spec fn Pairing.has_any_stay(
   i: Size,
   j: Size,
 ) -> Bool {
-  @has_stay(before, after, headings, i, j) or @has_stay_in_document(before, after, i, j)
+  @is_reworded_under_heading(before, after, headings, i, j)
+    or @is_reworded_in_document(before, after, i, j)
 }
 
 fn Pairing.are_stays(
   self,
-  stays: [Guess],
+  stays: [Pair],
   before: [Clause],
   after: [Clause],
   headings: Headings,
@@ -323,7 +324,7 @@ fn Pairing.are_stays(
         if earlier.wording == later.wording
             and not @has_twin(before, after, i, j)
             and (any stay in stays { stay.0 == i or stay.1 == j }) {
-          @has_either_stay(before, after, headings, i, j)
+          @is_either_reworded_in_place(before, after, headings, i, j)
         }
       }
     }
@@ -341,7 +342,7 @@ fn Pairing.are_stays(
 // The wordings that are both lost and gained, with nothing in the stays to excuse that.
 fn Pairing.unexcused(
   self,
-  stays: [Guess],
+  stays: [Pair],
   before: [Clause],
   after: [Clause],
   headings: Headings,
@@ -350,7 +351,7 @@ fn Pairing.unexcused(
   claim every i, earlier in before {
     every j, later in after {
       if earlier.wording == later.wording and not @has_twin(before, after, i, j) {
-        result.has(earlier.wording) or @is_excused(before, after, headings, earlier.wording)
+        result.has(earlier.wording) or @has_exception(before, after, headings, earlier.wording)
       }
     }
   }
@@ -364,13 +365,13 @@ fn Pairing.unexcused(
 // The wordings that pass between two of the stays, from under one heading to under another.
 fn Pairing.passed_between(
   self,
-  stays: [Guess],
+  stays: [Pair],
   before: [Clause],
   after: [Clause],
   headings: Headings,
 ) -> Set<Text> {
   proved require @fits(before.size, after.size)
-  claim every wording in result { @passes_between_stays(before, after, headings, wording) }
+  claim every wording in result { @passes_between_headings(before, after, headings, wording) }
 
   reworded = stays.filter(((i, j)) => {
     before[i].wording != after[j].wording and @keeps_heading(headings, i, j)

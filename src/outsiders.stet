@@ -5,21 +5,21 @@ part of pairing
 
 // `held` has the pairs that an outsider has come between so far. `in_documents` has the clauses
 // that still stand in a document that has stayed, once there has been a reason to look for them.
-type Defense { held: Set<Guess> = Set(), in_documents: Set<Guess>? = none }
+type Defense { held: Set<Pair> = Set(), in_documents: Set<Pair>? = none }
 
 // Returns the stays to try next, or none if the `pairing` gives no further clause to an outsider.
 fn Defense.widen(
   edit self,
-  stays: [Guess],
+  stays: [Pair],
   pairing: Pairing,
   before: [Clause],
   after: [Clause],
   headings: Headings,
-) -> List<Guess>? {
+) -> List<Pair>? {
   at_home = @taken_from_documents(pairing, before, after)
   homed = pairing.overruled_by(at_home, before, after)
   taken = at_home + @taken_from_headings(homed, before, after, headings)
-  if taken.all(guess => @held.has(guess)) { return none }
+  if taken.all(one => @held.has(one)) { return none }
   @held.extend(taken)
 
   // A clause that's held may be the end of a chain of rewordings, which then aren't moves either.
@@ -29,7 +29,7 @@ fn Defense.widen(
   pairing.overruled_by(wanted, before, after).upheld(wanted, self, before, after, headings)
 }
 
-fn Pairing.overruled_by(self, pairs: [Guess], before: [Clause], after: [Clause]) -> Pairing {
+fn Pairing.overruled_by(self, pairs: [Pair], before: [Clause], after: [Clause]) -> Pairing {
   Pairing.of(before, after, pairs + @all())
 }
 
@@ -42,14 +42,14 @@ fn keeps_half(earlier: Clause, later: Clause) -> Bool {
 // over.
 fn Pairing.unrivaled(
   self,
-  standing: [Guess],
+  standing: [Pair],
   before: [Clause],
   after: [Clause],
   is_near: fn(Size, Size) -> Bool,
-) -> List<Guess> {
+) -> List<Pair> {
   local = Pairing.of(before, after, standing)
   standing.filter(((i, j)) => {
-    rivals: [Guess?] = [@predecessors[j].map(was => (was, j)), @successors[i].map(now => (i, now))]
+    rivals: [Pair?] = [@predecessors[j].map(was => (was, j)), @successors[i].map(now => (i, now))]
     before[i].wording == after[j].wording or not rivals.any(rival => {
       rival is some((was, now))
         and (local.successors[was] is none or local.predecessors[now] is none)
@@ -69,7 +69,7 @@ fn Defense.taken_from_documents(
   pairing: Pairing,
   before: [Clause],
   after: [Clause],
-) -> List<Guess> {
+) -> List<Pair> {
   (old_names, new_names) = (document_names(before), document_names(after))
   taken = Set.of(pairing.all().filter_map(((i, j)) => {
     is_taken =
@@ -88,9 +88,7 @@ fn Defense.taken_from_documents(
     .flat_map(pairs => pairs)
 }
 
-fn Defense.is_in_stayed_document(self, guess: Guess) -> Bool {
-  @in_documents?.has(guess) else false
-}
+fn Defense.is_in_stayed_document(self, stay: Pair) -> Bool { @in_documents?.has(stay) else false }
 
 fn share_name(earlier: Clause, later: Clause) -> Bool {
   earlier.place.document == later.place.document
@@ -99,13 +97,13 @@ fn share_name(earlier: Clause, later: Clause) -> Bool {
 // A document has stayed if its name still holds more than half its clauses, each keeping half its
 // words, unless it now reads just as another did. A binary's one clause always keeps half its
 // words.
-fn pairs_in_stayed_documents(before: [Clause], after: [Clause]) -> List<Guess> {
+fn pairs_in_stayed_documents(before: [Clause], after: [Clause]) -> List<Pair> {
   earlier = positions(before).group_by(i => before[i].place.document)
   later = positions(after).group_by(j => after[j].place.document)
   old_texts = Set.of(earlier.map((_, was) => text_of(before, was)))
   touched = touched_documents(before, after)
 
-  var found = List<Guess>()
+  var found = List<Pair>()
   for name, was in earlier {
     now = later.get(name) else continue
     if not touched.has(name) { continue }
@@ -132,12 +130,12 @@ fn Defense.taken_from_headings(
   before: [Clause],
   after: [Clause],
   headings: Headings,
-) -> List<Guess> {
+) -> List<Pair> {
   (earlier, later) = (subclauses(headings.earlier), subclauses(headings.later))
   outline = pairing.recognized_headings(before, earlier, after, later, headings)
 
   // The clauses that are paired with outsiders, and their own headings.
-  var lost = Set<Size>(), gained = Set<Size>(), in_question = Set<Guess>()
+  var lost = Set<Size>(), gained = Set<Size>(), in_question = Set<Pair>()
   for (i, j) in pairing.all() {
     if outline.keeps_heading(headings, i, j) { continue }
     if headings.earlier[i] is some(was)
@@ -226,7 +224,7 @@ pub spec fn Pairing.is_kept_from_new_document(
   (any i, earlier in before {
     earlier.wording == wording
       and @successors[i] is some(now)
-      and @has_stay_in_document(before, after, i, now)
+      and @is_reworded_in_document(before, after, i, now)
   })
     and any later in after {
       later.wording == wording and is_new_name(later.place.document, before)
@@ -244,7 +242,7 @@ pub spec fn Pairing.is_kept_from_new_heading(
   (any i, earlier in before {
     earlier.wording == wording
       and @successors[i] is some(now)
-      and @has_stay(before, after, headings, i, now)
+      and @is_reworded_under_heading(before, after, headings, i, now)
   })
     and any j, later in after {
       later.wording == wording
@@ -268,7 +266,7 @@ pub spec fn Pairing.is_kept_from_withdrawn_heading(
   (any j, later in after {
     later.wording == wording
       and @predecessors[j] is some(was)
-      and @has_stay(before, after, headings, was, j)
+      and @is_reworded_under_heading(before, after, headings, was, j)
   })
     and any i, earlier in before {
       earlier.wording == wording
@@ -286,7 +284,7 @@ pub spec fn is_rewritten(earlier: Clause, later: Clause) -> Bool {
     and if similarity.share_half(earlier, later) returns is_alike { not is_alike }
 }
 
-pub spec fn Pairing.has_stay_in_document(
+pub spec fn Pairing.is_reworded_in_document(
   self,
   before: [Clause],
   after: [Clause],
@@ -299,7 +297,7 @@ pub spec fn Pairing.has_stay_in_document(
 // The wordings that these `stays` keep from an outsider.
 fn Pairing.kept_from_outsiders(
   self,
-  stays: [Guess],
+  stays: [Pair],
   before: [Clause],
   after: [Clause],
   headings: Headings,
@@ -314,7 +312,7 @@ fn Pairing.kept_from_outsiders(
 
 fn Pairing.kept_from_new_documents(
   self,
-  stays: [Guess],
+  stays: [Pair],
   before: [Clause],
   after: [Clause],
 ) -> Set<Text> {
@@ -337,7 +335,7 @@ fn Pairing.kept_from_new_documents(
 
 fn Pairing.kept_from_new_headings(
   self,
-  stays: [Guess],
+  stays: [Pair],
   before: [Clause],
   after: [Clause],
   headings: Headings,
@@ -363,7 +361,7 @@ fn Pairing.kept_from_new_headings(
 
 fn Pairing.kept_from_withdrawn_headings(
   self,
-  stays: [Guess],
+  stays: [Pair],
   before: [Clause],
   after: [Clause],
   headings: Headings,

@@ -16,6 +16,9 @@ pub type Pairing { pub readonly successors: List<Size?>, pub readonly predecesso
     if predecessor is some(i) { i < @successors.size and @successors[i] == j }
   }
 
+// The positions of an earlier clause and a later one.
+pub type Pair = (Size, Size)
+
 pub fn pair(before: [Clause], after: [Clause]) -> Pairing {
   claim result.successors.size == before.size and result.predecessors.size == after.size
 
@@ -46,7 +49,7 @@ fn pair_excusably(
   before: [Clause],
   after: [Clause],
   headings: Headings,
-  wanted: [Guess],
+  wanted: [Pair],
   defense: Defense,
 ) -> Pairing {
   claim result.fits(before.size, after.size)
@@ -81,7 +84,7 @@ fn pair_excusably(
 }
 
 // Takes the `stays` as given, and pairs the rest.
-fn pair_around(before: [Clause], after: [Clause], stays: [Guess]) -> Pairing {
+fn pair_around(before: [Clause], after: [Clause], stays: [Pair]) -> Pairing {
   claim result.fits(before.size, after.size)
   claim every i, earlier in before {
     every j, later in after {
@@ -118,7 +121,7 @@ fn pair_around(before: [Clause], after: [Clause], stays: [Guess]) -> Pairing {
 }
 
 // Of two `pairs` that share a clause, the first is kept.
-pub fn Pairing.of(before: [Clause], after: [Clause], pairs: [Guess]) -> Pairing {
+pub fn Pairing.of(before: [Clause], after: [Clause], pairs: [Pair]) -> Pairing {
   claim result.fits(before.size, after.size)
   claim if pairs.is_empty() {
     every successor in result.successors { successor is none }
@@ -133,7 +136,7 @@ pub fn Pairing.of(before: [Clause], after: [Clause], pairs: [Guess]) -> Pairing 
   pairing
 }
 
-pub fn Pairing.all(self) -> List<Guess> {
+pub fn Pairing.all(self) -> List<Pair> {
   positions = List.filled_by(@successors.size, i => i)
   positions.filter_map(i => @successors[i].map(j => (i, j)))
 }
@@ -419,7 +422,7 @@ fn Pairing.link_lone_twins(edit self, before: [Clause], after: [Clause]) {
   }
 }
 
-fn Pairing.link_repeated_wordings(edit self, before: [Clause], after: [Clause], guesses: [Guess]) {
+fn Pairing.link_repeated_wordings(edit self, before: [Clause], after: [Clause], guesses: [Pair]) {
   proved require @fits(before.size, after.size)
   claim gains_identical(old self, self, before, after)
 
@@ -442,12 +445,9 @@ fn Evidence.keys(self, all: [Clause], around: [Neighbors]) -> List<(Text, Neighb
   })
 }
 
-// The positions of an earlier clause and a later one, which is probably its rewording.
-pub type Guess = (Size, Size)
-
 // A heading that's reworded still shows which look-alike is beneath it. But it can't be paired
 // before they are, or it might take a reworded one from its twin. So it's only guessed at.
-fn Pairing.guess_rewordings(self, before: [Clause], after: [Clause]) -> List<Guess> {
+fn Pairing.guess_rewordings(self, before: [Clause], after: [Clause]) -> List<Pair> {
   (earlier, later) = (free_positions(@successors), free_positions(@predecessors))
   old_wordings = Set.of(earlier.map(i => before[i].wording))
   new_wordings = Set.of(later.map(j => after[j].wording))
@@ -467,7 +467,7 @@ fn Pairing.guess_rewordings(self, before: [Clause], after: [Clause]) -> List<Gue
   })
 }
 
-fn Pairing.assuming(self, guesses: [Guess]) -> Pairing {
+fn Pairing.assuming(self, guesses: [Pair]) -> Pairing {
   var assumed = copy self
   for (i, j) in guesses { assumed.link(i, j) }
   assumed
@@ -544,9 +544,9 @@ fn Pairing.has_free_holder(self, before: [Clause]) -> Bool {
 }
 
 // The earlier and later holders that have some of the same clauses, those with the most first.
-fn Pairing.shared_holders(self, before: [Clause], after: [Clause]) -> List<Guess> {
+fn Pairing.shared_holders(self, before: [Clause], after: [Clause]) -> List<Pair> {
   (earlier, later) = (holders_of(before), holders_of(after))
-  var shared = Map<Guess, Int>()
+  var shared = Map<Pair, Int>()
   for i, successor in @successors {
     (was, now) = (earlier[i], later[successor else continue])
     for holders in [(was.part, now.part), (was.bare_heading, now.bare_heading)] {
@@ -569,7 +569,7 @@ fn Pairing.link_twin_holders(edit self, before: [Clause], after: [Clause]) {
 }
 
 // A part that's retitled where it stands mustn't be taken for a new one that has its letter.
-fn Pairing.link_retitled_parts(edit self, before: [Clause], after: [Clause], guesses: [Guess]) {
+fn Pairing.link_retitled_parts(edit self, before: [Clause], after: [Clause], guesses: [Pair]) {
   proved require @keeps_binaries_apart(before, after)
   claim keeps_pairs(old self, self) and @keeps_binaries_apart(before, after)
 
@@ -621,7 +621,7 @@ fn Pairing.link_changed_binaries(edit self, before: [Clause], after: [Clause]) {
 
 // ## Recognizing a clause in new words
 
-fn Pairing.link_similar(edit self, before: [Clause], after: [Clause], guesses: [Guess]) {
+fn Pairing.link_similar(edit self, before: [Clause], after: [Clause], guesses: [Pair]) {
   proved require @keeps_binaries_apart(before, after)
   claim keeps_pairs(old self, self) and @keeps_binaries_apart(before, after)
 
@@ -636,7 +636,7 @@ fn Pairing.alike(
   earlier: [Size],
   after: [Clause],
   later: [Size],
-) -> List<Guess> {
+) -> List<Pair> {
   claim every (i, j) in result { not before[i].is_binary() and not after[j].is_binary() }
 
   (around_before, around_after) = @neighbors_in_documents(before, after)
@@ -675,9 +675,9 @@ fn is_entry_in(earlier: Clause, later: Clause) -> Bool {
 
 // Two dates or prices that both change may each share more words with the other's. So a pair that's
 // far apart comes last if both of its clauses could be paired where they stand.
-fn near_first(found: [Guess], is_near: fn(Size, Size) -> Bool) -> List<Guess> {
+fn near_first(found: [Pair], is_near: fn(Size, Size) -> Bool) -> List<Pair> {
   near = found.filter(((i, j)) => is_near(i, j))
-  (earlier, later) = (Set.of(near.map(guess => guess.0)), Set.of(near.map(guess => guess.1)))
+  (earlier, later) = (Set.of(near.map(((i, _)) => i)), Set.of(near.map(((_, j)) => j)))
   found.sorted_by(((i, j)) => earlier.has(i) and later.has(j) and not is_near(i, j))
 }
 

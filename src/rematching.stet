@@ -3,7 +3,7 @@
 // recognized at all. This pairs such clauses again.
 import ./changes { Change }
 import ./clauses { Clause, Place }
-import ./pairing { Guess, Pairing }
+import ./pairing { Pair, Pairing }
 import ./references
 import ./renumbering { Renumbering }
 
@@ -76,7 +76,7 @@ fn as_renumbered(pairs: Pairing, before: [Clause], after: [Clause]) -> List<Clau
 
 fn pairing_of(made: [Change], before: [Clause], after: [Clause]) -> Pairing {
   targets = Map.of(made, change => (change.source(), change.target()))
-  var positions = Map<Place, Size>(), pairs = List<Guess>()
+  var positions = Map<Place, Size>(), pairs = List<Pair>()
   for j, later in after { positions[later.place] = j }
   for i, Clause { place, .. } in before {
     now = if targets.get(place) is some(target) { target else continue } else { place }
@@ -103,7 +103,7 @@ fn mended(current: Pairing, proposal: Pairing, before: [Clause], after: [Clause]
   same = Set.of(
     proposal.all().filter(((i, j)) => renumbered.keeps_targets(:reworded(before[i], after[j])))
   )
-  var seen = Set<Guess>(), adopted = List<Guess>(), fallbacks = List<Guess>()
+  var seen = Set<Pair>(), adopted = List<Pair>(), fallbacks = List<Pair>()
   for first in same {
     if seen.has(first) { continue }
     chain = Chain(first, same, current, proposal)
@@ -128,13 +128,13 @@ fn mended(current: Pairing, proposal: Pairing, before: [Clause], after: [Clause]
 // Proposed pairs that have to be taken together, since each takes away a partner from the next. It
 // `is_closed` if that leaves no clause over. `ends` are the proposed rewordings of those that it
 // does.
-type Chain { links: Set<Guess>, ends: List<Guess> = [], is_closed: Bool = true }
+type Chain { links: Set<Pair>, ends: List<Pair> = [], is_closed: Bool = true }
 
 // Each link is among the proposal's pairs that count as the `same` wording.
-fn Chain.new(first: Guess, same: Set<Guess>, current: Pairing, proposal: Pairing) -> Chain {
-  var chain = Chain { links: Set.of([first]) }, waiting: List<Guess> = [first]
+fn Chain.new(first: Pair, same: Set<Pair>, current: Pairing, proposal: Pairing) -> Chain {
+  var chain = Chain { links: Set.of([first]) }, waiting: List<Pair> = [first]
   while waiting.pop() is some((i, j)) {
-    displaced: [Guess?] = [
+    displaced: [Pair?] = [
       pair_from(proposal, current.predecessors[j]),
       pair_to(proposal, current.successors[i]),
     ]
@@ -153,12 +153,12 @@ fn Chain.new(first: Guess, same: Set<Guess>, current: Pairing, proposal: Pairing
   chain
 }
 
-fn pair_from(pairs: Pairing, earlier: Size?) -> Guess? {
+fn pair_from(pairs: Pairing, earlier: Size?) -> Pair? {
   i = try earlier
   (i, try pairs.successors[i])
 }
 
-fn pair_to(pairs: Pairing, later: Size?) -> Guess? {
+fn pair_to(pairs: Pairing, later: Size?) -> Pair? {
   j = try later
   (try pairs.predecessors[j], j)
 }
