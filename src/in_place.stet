@@ -213,198 +213,3 @@ fn without_moves(
     before[i].wording == after[j].wording or traffic[before[i].wording].losing.has((i, j))
   })
 }
-
-// ## Checking that the exception goes no further
-
-// Whether the one clause is reworded into the other, keeping half its words.
-spec fn Pairing.has_rewording(self, before: [Clause], after: [Clause], i: Size, j: Size) -> Bool {
-  i < before.size
-    and j < after.size
-    and @fits(before.size, after.size)
-    and @successors[i] == j
-    and before[i].wording != after[j].wording
-    and (if similarity.share_half(before[i], after[j]) returns is_alike { is_alike })
-}
-
-pub spec fn Pairing.is_reworded_under_heading(
-  self,
-  before: [Clause],
-  after: [Clause],
-  headings: Headings,
-  i: Size,
-  j: Size,
-) -> Bool {
-  @has_rewording(before, after, i, j)
-    and headings.earlier.get(i) is some(some(above))
-    and headings.later.get(j) is some(some(now_above))
-    and above < before.size
-    and @successors[above] == now_above
-}
-
-// Whether one stay loses the wording, and one under another heading gains it.
-pub spec fn Pairing.passes_between_headings(
-  self,
-  before: [Clause],
-  after: [Clause],
-  headings: Headings,
-  wording: Str,
-) -> Bool {
-  any from, earlier in before {
-    earlier.wording == wording
-      and @successors[from] is some(now)
-      and @is_reworded_under_heading(before, after, headings, from, now)
-      and any to, later in after {
-        later.wording == wording
-          and @predecessors[to] is some(was)
-          and @is_reworded_under_heading(before, after, headings, was, to)
-          and headings.earlier[from] != headings.earlier[was]
-      }
-  }
-}
-
-spec fn Pairing.is_excepted(
-  self,
-  before: [Clause],
-  after: [Clause],
-  headings: Headings,
-  i: Size,
-  j: Size,
-) -> Bool {
-  @has_exception(before, after, headings, before[i].wording)
-    and @is_either_reworded_in_place(before, after, headings, i, j)
-}
-
-// Whether either of these clauses is reworded where it stands.
-spec fn Pairing.is_either_reworded_in_place(
-  self,
-  before: [Clause],
-  after: [Clause],
-  headings: Headings,
-  i: Size,
-  j: Size,
-) -> Bool {
-  (@successors[i] is some(now) and @is_reworded_in_place(before, after, headings, i, now))
-    or (@predecessors[j] is some(was) and @is_reworded_in_place(before, after, headings, was, j))
-}
-
-spec fn Pairing.has_exception(
-  self,
-  before: [Clause],
-  after: [Clause],
-  headings: Headings,
-  wording: Str,
-) -> Bool {
-  @passes_between_headings(before, after, headings, wording)
-    or @is_kept_from_outsider(before, after, headings, wording)
-}
-
-spec fn Pairing.is_reworded_in_place(
-  self,
-  before: [Clause],
-  after: [Clause],
-  headings: Headings,
-  i: Size,
-  j: Size,
-) -> Bool {
-  @is_reworded_under_heading(before, after, headings, i, j)
-    or @is_reworded_in_document(before, after, i, j)
-}
-
-fn Pairing.are_stays(
-  self,
-  stays: [Pair],
-  before: [Clause],
-  after: [Clause],
-  headings: Headings,
-) -> Bool {
-  proved require @fits(before.size, after.size)
-  claim if result {
-    every i, earlier in before {
-      every j, later in after {
-        if earlier.wording == later.wording
-            and not @has_twin(before, after, i, j)
-            and (any stay in stays { stay.0 == i or stay.1 == j }) {
-          @is_either_reworded_in_place(before, after, headings, i, j)
-        }
-      }
-    }
-  }
-
-  for (i, j) in stays {
-    if @successors[i] != j { return false }
-    if not @keeps_heading(headings, i, j) and not share_name(before[i], after[j]) { return false }
-    if before[i].wording != after[j].wording and not @rewords(before, after, i, j) { return false }
-  }
-
-  true
-}
-
-// The wordings that are both lost and gained, with nothing in the stays to excuse that.
-fn Pairing.unexcused(
-  self,
-  stays: [Pair],
-  before: [Clause],
-  after: [Clause],
-  headings: Headings,
-) -> Set<Text> {
-  proved require @fits(before.size, after.size)
-  claim every i, earlier in before {
-    every j, later in after {
-      if earlier.wording == later.wording and not @has_twin(before, after, i, j) {
-        result.has(earlier.wording) or @has_exception(before, after, headings, earlier.wording)
-      }
-    }
-  }
-
-  unmatched(before, @successors, after)
-    .intersection(unmatched(after, @predecessors, before))
-    .difference(@passed_between(stays, before, after, headings))
-    .difference(@kept_from_outsiders(stays, before, after, headings))
-}
-
-// The wordings that pass between two of the stays, from under one heading to under another.
-fn Pairing.passed_between(
-  self,
-  stays: [Pair],
-  before: [Clause],
-  after: [Clause],
-  headings: Headings,
-) -> Set<Text> {
-  proved require @fits(before.size, after.size)
-  claim every wording in result { @passes_between_headings(before, after, headings, wording) }
-
-  reworded = stays.filter(((i, j)) => {
-    before[i].wording != after[j].wording and @keeps_heading(headings, i, j)
-  })
-
-  gaining = Map.of(reworded, stay => (after[stay.1].wording, stay))
-  var found = Set<Text>()
-  for from in reworded {
-    wording = before[from.0].wording
-    to = gaining.get(wording) else continue
-    if headings.earlier[from.0] == headings.earlier[to.0] { continue }
-    if not @rewords(before, after, from.0, from.1) or not @rewords(before, after, to.0, to.1) {
-      continue
-    }
-
-    found.add(wording)
-  }
-
-  found
-}
-
-// The wordings of the clauses that have no partner with the same wording.
-fn unmatched(all: [Clause], partners: [Size?], others: [Clause]) -> Set<Text> {
-  claim every at, clause in all {
-    result.has(clause.wording) or (partners[at] is some(k) and others[k].wording == clause.wording)
-  }
-
-  var found = Set<Text>()
-  for at, clause in all {
-    if not (partners[at] is some(k) and others[k].wording == clause.wording) {
-      found.add(clause.wording)
-    }
-  }
-
-  found
-}

@@ -194,199 +194,3 @@ fn Pairing.recognized_headings(
     })
   }))
 }
-
-// ## Checking that the exception goes no further
-
-pub spec fn is_new_name(document: Str, before: [Clause]) -> Bool {
-  every clause in before { clause.place.document != document }
-}
-
-spec fn Pairing.is_kept_from_outsider(
-  self,
-  before: [Clause],
-  after: [Clause],
-  headings: Headings,
-  wording: Str,
-) -> Bool {
-  @is_kept_from_new_document(before, after, wording)
-    or @is_kept_from_new_heading(before, after, headings, wording)
-    or @is_kept_from_withdrawn_heading(before, after, headings, wording)
-}
-
-// Whether a clause loses the wording as it's reworded in its own document, and a document with a
-// new name has it.
-pub spec fn Pairing.is_kept_from_new_document(
-  self,
-  before: [Clause],
-  after: [Clause],
-  wording: Str,
-) -> Bool {
-  (any i, earlier in before {
-    earlier.wording == wording
-      and @successors[i] is some(now)
-      and @is_reworded_in_document(before, after, i, now)
-  })
-    and any later in after {
-      later.wording == wording and is_new_name(later.place.document, before)
-    }
-}
-
-// Whether a stay loses the wording, and a clause has it under a new or rewritten heading.
-pub spec fn Pairing.is_kept_from_new_heading(
-  self,
-  before: [Clause],
-  after: [Clause],
-  headings: Headings,
-  wording: Str,
-) -> Bool {
-  (any i, earlier in before {
-    earlier.wording == wording
-      and @successors[i] is some(now)
-      and @is_reworded_under_heading(before, after, headings, i, now)
-  })
-    and any j, later in after {
-      later.wording == wording
-        and if headings_above(headings.later, j) returns all {
-          any above in all {
-            above < after.size
-              and if @predecessors[above] is some(was) { is_rewritten(before[was], after[above]) }
-          }
-        }
-    }
-}
-
-// Whether a stay gains the wording, and a clause had it under a withdrawn or rewritten heading.
-pub spec fn Pairing.is_kept_from_withdrawn_heading(
-  self,
-  before: [Clause],
-  after: [Clause],
-  headings: Headings,
-  wording: Str,
-) -> Bool {
-  (any j, later in after {
-    later.wording == wording
-      and @predecessors[j] is some(was)
-      and @is_reworded_under_heading(before, after, headings, was, j)
-  })
-    and any i, earlier in before {
-      earlier.wording == wording
-        and if headings_above(headings.earlier, i) returns all {
-          any above in all {
-            above < before.size
-              and if @successors[above] is some(now) { is_rewritten(before[above], after[now]) }
-          }
-        }
-    }
-}
-
-pub spec fn is_rewritten(earlier: Clause, later: Clause) -> Bool {
-  earlier.wording != later.wording
-    and if similarity.share_half(earlier, later) returns is_alike { not is_alike }
-}
-
-pub spec fn Pairing.is_reworded_in_document(
-  self,
-  before: [Clause],
-  after: [Clause],
-  i: Size,
-  j: Size,
-) -> Bool {
-  @has_rewording(before, after, i, j) and before[i].place.document == after[j].place.document
-}
-
-// The wordings that these `stays` keep from an outsider.
-fn Pairing.kept_from_outsiders(
-  self,
-  stays: [Pair],
-  before: [Clause],
-  after: [Clause],
-  headings: Headings,
-) -> Set<Text> {
-  proved require @fits(before.size, after.size)
-  claim every wording in result { @is_kept_from_outsider(before, after, headings, wording) }
-
-  @kept_from_new_documents(stays, before, after)
-    .union(@kept_from_new_headings(stays, before, after, headings))
-    .union(@kept_from_withdrawn_headings(stays, before, after, headings))
-}
-
-fn Pairing.kept_from_new_documents(
-  self,
-  stays: [Pair],
-  before: [Clause],
-  after: [Clause],
-) -> Set<Text> {
-  proved require @fits(before.size, after.size)
-  claim every wording in result { @is_kept_from_new_document(before, after, wording) }
-
-  old_names = document_names(before)
-  outside = wordings_where(after, j => not old_names.has(after[j].place.document))
-  var found = Set<Text>()
-  for (i, j) in stays {
-    if outside.has(before[i].wording)
-        and share_name(before[i], after[j])
-        and @rewords(before, after, i, j) {
-      found.add(before[i].wording)
-    }
-  }
-
-  found
-}
-
-fn Pairing.kept_from_new_headings(
-  self,
-  stays: [Pair],
-  before: [Clause],
-  after: [Clause],
-  headings: Headings,
-) -> Set<Text> {
-  proved require @fits(before.size, after.size)
-  claim every wording in result { @is_kept_from_new_heading(before, after, headings, wording) }
-
-  outside = wordings_where(after, j => headings_above(headings.later, j).any(above => {
-    not (@predecessors[above] is some(was) and keeps_half(before[was], after[above]))
-  }))
-
-  var found = Set<Text>()
-  for (i, j) in stays {
-    if outside.has(before[i].wording)
-        and @keeps_heading(headings, i, j)
-        and @rewords(before, after, i, j) {
-      found.add(before[i].wording)
-    }
-  }
-
-  found
-}
-
-fn Pairing.kept_from_withdrawn_headings(
-  self,
-  stays: [Pair],
-  before: [Clause],
-  after: [Clause],
-  headings: Headings,
-) -> Set<Text> {
-  proved require @fits(before.size, after.size)
-  claim every wording in result {
-    @is_kept_from_withdrawn_heading(before, after, headings, wording)
-  }
-
-  outside = wordings_where(before, i => headings_above(headings.earlier, i).any(above => {
-    not (@successors[above] is some(now) and keeps_half(before[above], after[now]))
-  }))
-
-  var found = Set<Text>()
-  for (i, j) in stays {
-    if outside.has(after[j].wording)
-        and @keeps_heading(headings, i, j)
-        and @rewords(before, after, i, j) {
-      found.add(after[j].wording)
-    }
-  }
-
-  found
-}
-
-fn wordings_where(all: [Clause], is_wanted: fn(Size) -> Bool) -> Set<Text> {
-  Set.of(positions(all).filter(at => is_wanted(at)).map(at => all[at].wording))
-}

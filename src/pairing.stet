@@ -1,5 +1,5 @@
 // Decides which clause of an amended tender is which clause of the one before.
-part in_place, outsiders
+part exceptions, in_place, outsiders
 
 import unicode
 import ./clauses { Clause, Place }
