@@ -344,7 +344,8 @@ spec fn has_exception(
     or is_kept_from_withdrawn_heading(wording, found, before, after, headings)
 }
 
-// Whether a clause that stays in its document loses the wording, and one with a new name has it.
+// Whether a clause that's reworded in its document loses the wording, and one with a new name has
+// it.
 spec fn is_kept_from_new_document(
   wording: Str,
   found: [Change],
@@ -360,8 +361,8 @@ spec fn is_kept_from_new_document(
     }
 }
 
-// Whether a clause that stays loses the wording, and a clause has it under a heading that's
-// reported as added, or as rewritten outright.
+// Whether a clause that's reworded under its heading loses the wording, and a clause has it under a
+// heading that's reported as added, or as rewritten outright.
 spec fn is_kept_from_new_heading(
   wording: Str,
   found: [Change],
@@ -386,8 +387,8 @@ spec fn is_kept_from_new_heading(
     }
 }
 
-// Whether a clause that stays gains the wording, and a clause had it under a heading that's
-// reported as removed, or as rewritten outright.
+// Whether a clause that's reworded under its heading gains the wording, and a clause had it under a
+// heading that's reported as removed, or as rewritten outright.
 spec fn is_kept_from_withdrawn_heading(
   wording: Str,
   found: [Change],
@@ -416,7 +417,8 @@ spec fn is_rewritten(earlier: Clause, later: Clause, found: [Change]) -> Bool {
   found.has(:reworded(earlier, later)) and pairing.is_rewritten(earlier, later)
 }
 
-// Whether one clause that stays loses the wording, and one under another heading gains it.
+// Whether one clause that's reworded under its heading loses the wording, and one under another
+// heading gains it.
 spec fn passes_between_headings(
   wording: Str,
   found: [Change],

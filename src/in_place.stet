@@ -1,7 +1,6 @@
-// An exception to identical wording being a move. Wording that passes from under one heading to
-// under another isn't a move if both clauses could instead be reworded where they stand, each
-// keeping half its words. A pair that's settled first, since its clause still stands, is called a
-// stay here.
+// The first exception to identical wording being a move. Wording that passes from under one heading
+// to under another isn't a move if both clauses could instead be reworded under their own headings,
+// each keeping half its words.
 part of pairing
 
 // The position of each clause's heading, in the earlier tender and in the later one.
@@ -19,22 +18,14 @@ fn Pairing.keeps_heading(self, headings: Headings, i: Size, j: Size) -> Bool {
     and successor == now_above
 }
 
-fn Pairing.link_stays(edit self, before: [Clause], after: [Clause], stays: [Pair]) {
-  proved require @only_has_identical(before, after)
-  claim keeps_pairs(old self, self) and @keeps_binaries_apart(before, after)
-  claim every i, successor in @successors {
-    if successor is some(j) { before[i].wording == after[j].wording or stays.has((i, j)) }
-  }
+// ## Finding the rewordings
 
-  for (i, j) in stays {
-    are_texts = not before[i].is_binary() and not after[j].is_binary()
-    if are_texts or share_name(before[i], after[j]) { @link(i, j) }
-  }
-}
-
-// ## Finding the stays
-
-fn find_stays(before: [Clause], after: [Clause], headings: Headings) -> List<Pair> {
+// The pairs to pin for this exception.
+fn rewordings_between_headings(
+  before: [Clause],
+  after: [Clause],
+  headings: Headings,
+) -> List<Pair> {
   (earlier, later) = (subclauses(headings.earlier), subclauses(headings.later))
   if earlier.is_empty() or later.is_empty() { return [] }
 
@@ -47,11 +38,11 @@ fn find_stays(before: [Clause], after: [Clause], headings: Headings) -> List<Pai
   )
 
   rewordings = outline.rewordings_beneath(before, earlier, after, later)
-  stays = without_moves(rewordings, Set(), before, after)
-  if stays.is_empty() { return stays }
+  pins = without_moves(rewordings, Set(), before, after)
+  if pins.is_empty() { return pins }
 
   // The clauses that aren't in question may yet show that it's those headings which changed places.
-  (losers, gainers) = (Set.of(stays.map(stay => stay.0)), Set.of(stays.map(stay => stay.1)))
+  (losers, gainers) = (Set.of(pins.map(pin => pin.0)), Set.of(pins.map(pin => pin.1)))
   others = pairs_among(
     before,
     positions(before).filter(i => not losers.has(i)),
@@ -60,7 +51,8 @@ fn find_stays(before: [Clause], after: [Clause], headings: Headings) -> List<Pai
     pair,
   )
 
-  Pairing.of(before, after, stays + others).upheld(stays, Defense {}, before, after, headings)
+  whole = Pairing.of(before, after, pins + others)
+  without_moves(pins.filter(((i, j)) => whole.keeps_heading(headings, i, j)), Set(), before, after)
 }
 
 // The clauses that could be reworded under the headings that this pairs, and whose old or new
@@ -88,26 +80,6 @@ fn Pairing.rewordings_beneath(
   }
 
   found
-}
-
-// The stays that are left without those whose clauses or headings this pairing has parted.
-fn Pairing.upheld(
-  self,
-  stays: [Pair],
-  defense: Defense,
-  before: [Clause],
-  after: [Clause],
-  headings: Headings,
-) -> List<Pair> {
-  proved require @fits(before.size, after.size)
-
-  standing = stays.filter(((i, j)) => {
-    @successors[i] == j
-      and (@keeps_heading(headings, i, j) or defense.is_in_stayed_document((i, j)))
-  })
-
-  held = standing.filter(stay => defense.held.has(stay))
-  without_moves(standing, @kept_from_outsiders(held, before, after, headings), before, after)
 }
 
 fn Pairing.rewords(self, before: [Clause], after: [Clause], i: Size, j: Size) -> Bool {
@@ -165,51 +137,3 @@ fn pairs_among(
 }
 
 fn pair_plainly(before: [Clause], after: [Clause]) -> Pairing { pair_around(before, after, []) }
-
-// ## Leaving real moves alone
-
-// The rewordings that would lose one wording and those that would gain it, and how many more
-// clauses have it after the amendment.
-type Traffic { growth: Int, losing: Set<Pair> = Set(), gaining: Set<Pair> = Set() }
-
-// The rewordings that can't stand, since the clause at the wording's other end has none.
-fn Traffic.overruled(self) -> List<Pair> {
-  if @gaining.is_empty() and @losing.size + @growth > 0 { return @losing.keys() }
-  if @losing.is_empty() and @gaining.size - @growth > 0 { return @gaining.keys() }
-  []
-}
-
-// A clause that has really moved can't be part of a stay, so overruling one rewording may overrule
-// the next, all along a chain. A wording that's `exempt` overrules none.
-fn without_moves(
-  stays: [Pair],
-  exempt: Set<Text>,
-  before: [Clause],
-  after: [Clause],
-) -> List<Pair> {
-  rewordings = stays.filter(((i, j)) => before[i].wording != after[j].wording)
-  if rewordings.is_empty() { return stays }
-  var traffic = Map<Str, Traffic>()
-  for wording, more in growth(before, positions(before), after, positions(after)) {
-    traffic[wording] = Traffic { growth: more }
-  }
-
-  for (i, j) in rewordings {
-    traffic[before[i].wording].losing.add((i, j))
-    traffic[after[j].wording].gaining.add((i, j))
-  }
-
-  var unsettled = traffic.keys()
-  while unsettled.pop() is some(wording) {
-    if exempt.has(wording) { continue }
-    for (i, j) in traffic[wording].overruled() {
-      traffic[before[i].wording].losing.swap_remove((i, j))
-      traffic[after[j].wording].gaining.swap_remove((i, j))
-      unsettled.append([before[i].wording[..], after[j].wording[..]])
-    }
-  }
-
-  stays.filter(((i, j)) => {
-    before[i].wording == after[j].wording or traffic[before[i].wording].losing.has((i, j))
-  })
-}

@@ -1,32 +1,24 @@
-// Keeps a clause that still stands from being paired with an outsider, however alike they read. An
-// outsider is in a document with a new name, if the clause's own document has stayed. Or it's under
-// a new or withdrawn heading, if the clause is still under its own.
+// The second exception to identical wording being a move. A clause that still stands isn't paired
+// with an outsider, however alike they read. An outsider is in a document with a new name, if the
+// clause's own document has stayed. Or it's under a new or withdrawn heading, if the clause is
+// still under its own.
 part of pairing
 
-// `held` has the pairs that an outsider has come between so far. `in_documents` has the clauses
-// that still stand in a document that has stayed, once there has been a reason to look for them.
-type Defense { held: Set<Pair> = Set(), in_documents: Set<Pair>? = none }
+// `in_documents` has the clauses that still stand in a document that has stayed, once there has
+// been a reason to look for them.
+type OutsiderSearch { in_documents: Set<Pair>? = none }
 
-// Returns the stays to try next, or none if the `pairing` gives no further clause to an outsider.
-fn Defense.widen(
+// The pairs to pin for this exception, since the `pairing` lets an outsider come between them.
+fn OutsiderSearch.taken(
   edit self,
-  stays: [Pair],
   pairing: Pairing,
   before: [Clause],
   after: [Clause],
   headings: Headings,
-) -> List<Pair>? {
+) -> List<Pair> {
   at_home = @taken_from_documents(pairing, before, after)
   homed = pairing.overruled_by(at_home, before, after)
-  taken = at_home + @taken_from_headings(homed, before, after, headings)
-  if taken.all(one => @held.has(one)) { return none }
-  @held.extend(taken)
-
-  // A clause that's held may be the end of a chain of rewordings, which then aren't moves either.
-  chained = pairing.overruled_by(taken, before, after)
-    .rewordings_beneath(before, subclauses(headings.earlier), after, subclauses(headings.later))
-  wanted = Set.of(taken + stays + chained).keys()
-  pairing.overruled_by(wanted, before, after).upheld(wanted, self, before, after, headings)
+  at_home + @taken_from_headings(homed, before, after, headings)
 }
 
 fn Pairing.overruled_by(self, pairs: [Pair], before: [Clause], after: [Clause]) -> Pairing {
@@ -63,8 +55,8 @@ fn Pairing.unrivaled(
 // ## Documents that have stayed
 
 // The pairs in each such document, if the `pairing` gives one of them to a document with a new
-// name. They're all held, since a copy can also mislead about the clauses that it doesn't take.
-fn Defense.taken_from_documents(
+// name. They're all pinned, since a copy can also mislead about the clauses that it doesn't take.
+fn OutsiderSearch.taken_from_documents(
   edit self,
   pairing: Pairing,
   before: [Clause],
@@ -88,7 +80,9 @@ fn Defense.taken_from_documents(
     .flat_map(pairs => pairs)
 }
 
-fn Defense.is_in_stayed_document(self, stay: Pair) -> Bool { @in_documents?.has(stay) else false }
+fn OutsiderSearch.is_in_stayed_document(self, pin: Pair) -> Bool {
+  @in_documents?.has(pin) else false
+}
 
 fn share_name(earlier: Clause, later: Clause) -> Bool {
   earlier.place.document == later.place.document
@@ -124,7 +118,7 @@ fn text_of(all: [Clause], document: [Size]) -> List<Str> { document.map(at => al
 // ## Headings that are new or withdrawn
 
 // The pairs under one heading that the `pairing` parts, for a clause under a new or withdrawn one.
-fn Defense.taken_from_headings(
+fn OutsiderSearch.taken_from_headings(
   self,
   pairing: Pairing,
   before: [Clause],

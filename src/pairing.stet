@@ -1,5 +1,5 @@
 // Decides which clause of an amended tender is which clause of the one before.
-part exceptions, in_place, outsiders
+part exceptions, in_place, outsiders, pins
 
 import unicode
 import ./clauses { Clause, Place }
@@ -23,84 +23,39 @@ pub fn pair(before: [Clause], after: [Clause]) -> Pairing {
   claim result.successors.size == before.size and result.predecessors.size == after.size
 
   // Of two clauses with identical wording, at least one has a partner with that wording, unless the
-  // wording passes between two stays or is kept from an outsider, and one of the two is in a stay.
-  claim every i, earlier in before {
-    every j, later in after {
-      if earlier.wording == later.wording and not result.has_twin(before, after, i, j) {
-        result.is_excepted(before, after, Headings(before, after), i, j)
-      }
-    }
-  }
+  // wording has an exception and one of the two is reworded where it stands.
+  claim result.moves_identical_wording(before, after, Headings(before, after))
 
   claim result.keeps_untouched_documents(before, after)
   claim result.keeps_binaries_apart(before, after)
   claim result.has_no_free_namesakes(before, after)
 
   headings = Headings(before, after)
-  var stays = find_stays(before, after, headings), defense = Defense {}
+  var pins = Pins(rewordings_between_headings(before, after, headings))
+
+  // This ends, since `widen` only goes on when it defends a pair that it never has, and in between,
+  // each `narrow` leaves fewer pins. With no pins, there's no breach.
   loop {
-    tried = pair_excusably(before, after, headings, stays, defense)
-    stays = defense.widen(stays, tried, before, after, headings) else return tried
+    tried = pair_around(before, after, pins.current)
+    if tried.breach(pins.current, before, after, headings) is some(breach) {
+      pins.narrow(breach, tried, before, after, headings)
+    } else if not pins.widen(tried, before, after, headings) {
+      return tried
+    }
   }
 }
 
-// Pairs around those of the `wanted` stays that hold up, once everything else is in view.
-fn pair_excusably(
-  before: [Clause],
-  after: [Clause],
-  headings: Headings,
-  wanted: [Pair],
-  defense: Defense,
-) -> Pairing {
+// Takes the `pins` as given, and pairs the rest.
+fn pair_around(before: [Clause], after: [Clause], pins: [Pair]) -> Pairing {
   claim result.fits(before.size, after.size)
-  claim every i, earlier in before {
-    every j, later in after {
-      if earlier.wording == later.wording and not result.has_twin(before, after, i, j) {
-        result.is_excepted(before, after, headings, i, j)
-      }
-    }
-  }
-
-  claim result.keeps_untouched_documents(before, after)
-  claim result.keeps_binaries_apart(before, after)
-  claim result.has_no_free_namesakes(before, after)
-
-  var stays = copy wanted
-  while not stays.is_empty() {
-    tried = pair_around(before, after, stays)
-    unexcused = tried.unexcused(stays, before, after, headings)
-    if unexcused.is_empty() and tried.are_stays(stays, before, after, headings) { return tried }
-
-    // Some heading has become another after all, or some clause has really moved.
-    excused = stays.filter(((i, j)) => {
-      not unexcused.has(before[i].wording) and not unexcused.has(after[j].wording)
-    })
-
-    fewer = tried.upheld(excused, defense, before, after, headings)
-    stays = if fewer.size < stays.size { fewer } else { [] }
-  }
-
-  pair_around(before, after, [])
-}
-
-// Takes the `stays` as given, and pairs the rest.
-fn pair_around(before: [Clause], after: [Clause], stays: [Pair]) -> Pairing {
-  claim result.fits(before.size, after.size)
-  claim every i, earlier in before {
-    every j, later in after {
-      if earlier.wording == later.wording and not result.has_twin(before, after, i, j) {
-        any stay in stays { stay.0 == i or stay.1 == j }
-      }
-    }
-  }
-
+  claim result.moves_all_but(pins, before, after)
   claim result.keeps_untouched_documents(before, after)
   claim result.keeps_binaries_apart(before, after)
   claim result.has_no_free_namesakes(before, after)
 
   var pairing = Pairing.of(before, after, [])
   pairing.link_untouched_documents(before, after)
-  pairing.link_stays(before, after, stays)
+  pairing.link_pins(before, after, pins)
 
   // Identical wordings are all paired first, so that a move can't be taken for a rewording.
   before_wordings = before.map(clause => clause.wording)
