@@ -3,21 +3,17 @@ import ./changes { Change }
 import ./clauses { Place }
 import ./samples
 
-fn row(writer: Str, answer: Str, amendment: Int, clause: Str) -> Row {
-  Row { tender: "school", amendment: "{amendment}", document: "spec.txt", clause, answer, writer }
-}
-
 const versions: [Str] = ["1 Lay clay tiles, 2 Pay", "1 Lay slate tiles, 2 Insurance, 3 Pay"]
 
 fn changes_in(brief: Brief) -> List<Int> { brief.entries.map(entry => entry.change.position) }
 
 test "a change is on a list once, however many of the writer's answers it touches" {
   rows = [
-    row("ann", "Method", 0, "1"),
-    row("ann", "Method", 0, "1"),
-    row("ann", "Price", 0, "1"),
-    row("bo", "Risks", 0, "1"),
-    row("cy", "Terms", 0, "2"),
+    samples.row(0, "1"),
+    samples.row(0, "1"),
+    samples.row(0, "1", answer: "Price"),
+    samples.row(0, "1", answer: "Risks", writer: "bo"),
+    samples.row(0, "2", answer: "Terms", writer: "cy"),
   ]
   briefs = prepare(samples.revisions_of(versions), rows)
   expect briefs.by_writer.map((_, brief) => changes_in(brief)) == [[0], [0], [2]]
@@ -27,12 +23,12 @@ test "a change is unassigned until a row addresses it, and stays off once its wr
   revisions = samples.revisions_of(versions)
   expect changes_in(prepare(revisions, []).unassigned) == [0, 1]
 
-  briefs = prepare(revisions, [row("ann", "Method", 1, "1"), row("ann", "Cover", 1, "2")])
+  briefs = prepare(revisions, [samples.row(1, "1"), samples.row(1, "2", answer: "Cover")])
   expect briefs.unassigned.entries.is_empty() and briefs.by_writer["ann"].entries.is_empty()
 }
 
 test "a row that can't be followed is reported, and doesn't hide a change" {
-  briefs = prepare(samples.revisions_of(versions), [row("ann", "Method", 0, "9")])
+  briefs = prepare(samples.revisions_of(versions), [samples.row(0, "9")])
   expect briefs.by_writer["ann"].lost.size == 1 and changes_in(briefs.unassigned) == [0, 1]
 }
 
@@ -103,7 +99,8 @@ test "each writer hears just what the buyer did to their clause" (amendments: Am
   })
 
   revisions = samples.revisions_of(texts.map(text => text[..]))
-  briefs = prepare(revisions, List.filled_by(4, id => row("writer{id}", "Method", 0, "{id + 1}")))
+  briefs =
+    prepare(revisions, List.filled_by(4, id => samples.row(0, "{id + 1}", writer: "writer{id}")))
   for id in 0..4 {
     told = briefs.by_writer["writer{id}"].entries.map(entry => {
       ChangeId { revision, position } = entry.change
@@ -117,7 +114,7 @@ test "each writer hears just what the buyer did to their clause" (amendments: Am
 // ## A writer who updates a row after every amendment
 
 fn row_for(name: Place, amendment: Int) -> Row {
-  Row { ..row("ann", "Method", amendment, name.number), document: name.document }
+  samples.row(amendment, name.number, name.document)
 }
 
 // Where a row that's one amendment behind is told to go.

@@ -1,5 +1,5 @@
 import system { FakeDisk }
-import ./answers { Row }
+import ./samples
 
 with Fs, Disk, FileInfo, FileControl = FakeDisk.new()
 
@@ -7,16 +7,7 @@ with Fs, Disk, FileInfo, FileControl = FakeDisk.new()
 type Writer = ann | anna | bo
 
 fn lists_of(writers: [Writer]) -> Map<Text, Text> {
-  rows = writers.map(writer => Row {
-    tender: "school",
-    amendment: "0",
-    document: "spec.txt",
-    clause: "1",
-    answer: "Method",
-    writer: writer.name,
-  })
-
-  lists.write_all([], rows)
+  lists.write_all([], writers.map(writer => samples.row(0, "1", writer: writer.name)))
 }
 
 table CopyName | text: Str {

@@ -1,10 +1,16 @@
 import json
 import ./amendments { Notice }
+import ./printed { advice, entries }
 import ./samples
 
 fn lists_for(revisions: [Revision], table_rows: Str) -> Map<Text, Text> {
-  rows = answers.parse("tender,amendment,document,clause,answer,writer\n{table_rows}")
+  rows = answers.parse(samples.table_of([table_rows]))
   write_all([Tender { name: "school", revisions }], rows)
+}
+
+// Ann's list, when her only row is for this clause of amendment 0.
+fn anns_list(revisions: [Revision], clause: Str, document: Str = "spec.txt") -> Text {
+  lists_for(revisions, "school,0,{document},{clause},Roof,ann")["ann.txt"]
 }
 
 const versions: [Str] = [
@@ -153,16 +159,7 @@ test "a row only hears of its own tender, and settles nothing in another" {
   revisions = samples.revisions_of(["1 Lay clay tiles", "1 Lay slate tiles"])
   tenders = [Tender { name: "school", revisions }, Tender { name: "depot", revisions }]
   amendment = each(0, 1)
-  row = Row {
-    tender: "school",
-    amendment: "{amendment}",
-    document: "spec.txt",
-    clause: "1",
-    answer: "Method",
-    writer: "ann",
-  }
-
-  files = write_all(tenders, [row])
+  files = write_all(tenders, [samples.row(amendment, "1")])
   expect entries(files["ann.txt"]).size == 1 - amendment and not files["ann.txt"].contains("depot")
 
   (school, some(depot)) = files["_unassigned.txt"].cut_text("== depot") else panic("it's listed")
@@ -183,12 +180,6 @@ test "a row that's up to date with an amendment hears of its reissue, until it n
 }
 
 // ## What to do with a row
-
-// The first line of Ann's advice, when her only row is for this document and clause of amendment 0.
-fn advice(revisions: [Revision], document: Str, clause: Str) -> Text {
-  text = lists_for(revisions, "school,0,{document},{clause},Method,ann")["ann.txt"]
-  "{(text.cut_text("answers.csv:\n").1 else "").cut('\n').0.trim()}"
-}
 
 test "a row for a drawing that's renamed is given the new name" {
   revisions = samples.revisions_of_documents([
@@ -216,34 +207,30 @@ test "a row for a text document that's renamed and reworded is given the new nam
     [("spec-a.txt", "1 Roof, 1.1 Lay clay tiles., 2 Payment")],
     [("spec-b.txt", "1 Roof, 1.1 Lay slate tiles., 2 Payment")],
   ])
-  expect advice(revisions, "spec-a.txt", "") == "Method (spec-a.txt): amendment 1, spec-b.txt"
+  expect advice(anns_list(revisions, "", "spec-a.txt"))
+    == ["  Roof (spec-a.txt): amendment 1, spec-b.txt"]
 }
 
-// The advice for section 2, which has no heading, after amendments that leave clause 1.1 alone.
+// The first line of advice for section 2, which has no heading, after amendments that leave clause
+// 1.1 alone.
 fn advice_for_section(amended: [Str]) -> Text {
   texts =
     (["2.1 Lay tiles., 2.2 Fix gutters."] + amended).map(rest => "1.1 Build the hall., {rest}")
-  advice(samples.revisions_of(texts.map(text => text[..])), "spec.txt", "2")
+  advice(anns_list(samples.revisions_of(texts.map(text => text[..])), "2"))[0]
 }
 
 test "a row for a section with no heading is given the number that its clauses stand beneath" {
   expect advice_for_section(["2.1 Wear hard hats., 3.1 Lay tiles., 3.2 Fix gutters."])
-    == "Method (spec.txt 2): amendment 1, spec.txt 3"
+    == "  Roof (spec.txt 2): amendment 1, spec.txt 3"
   expect advice_for_section([
     "3.1 Lay tiles., 3.2 Fix gutters.",
     "4.2.1 Lay tiles., 4.2.2 Fix gutters.",
-  ]) == "Method (spec.txt 2): amendment 2, spec.txt 4.2"
+  ]) == "  Roof (spec.txt 2): amendment 2, spec.txt 4.2"
 }
 
 test "a row whose clauses are scattered or gone has no new name" {
   expect advice_for_section([each("3.1 Lay tiles., 4.1 Fix gutters.", "")])
-    == "Method (spec.txt 2): delete the row, or give it another clause"
-}
-
-// The advice on Ann's list, when her only row is for this clause of amendment 0.
-fn advice_lines(texts: [Str], clause: Str) -> List<Text> {
-  text = lists_for(samples.revisions_of(texts), "school,0,spec.txt,{clause},Roof,ann")["ann.txt"]
-  (text.cut_text("answers.csv:\n").1 else "").lines().map(line => "{line}")
+    == "  Roof (spec.txt 2): delete the row, or give it another clause"
 }
 
 test "a row is added for each clause that has left a section, unless an earlier one covers it" {
@@ -251,7 +238,7 @@ test "a row is added for each clause that has left a section, unless an earlier 
     "1 Site, 2 Roof, 2.1 Lay tiles., 2.2 Gutters, 2.2.1 Use iron., 2.3 Fence it., 3 Walls",
     "1 Site, 1.1 Fence it., 2 Roof, 2.1 Lay tiles., 3 Walls, 3.2 Gutters, 3.2.1 Use iron.",
   ]
-  expect advice_lines(texts, "2") == [
+  expect advice(anns_list(samples.revisions_of(texts), "2")) == [
     "  Roof (spec.txt 2): amendment 1, spec.txt 2",
     "    Add a row: amendment 1, spec.txt 1.1",
     "    Add a row: amendment 1, spec.txt 3.2",
@@ -263,7 +250,7 @@ test "a row is added for a number's second use" {
     "1 Site., 1.1 Build it., 2 Roof., 2.1 Lay tiles., 1 Drawings., 1.1 Draw the hall.",
     "1 Site., 2 Roof., 2.1 Lay tiles., 2.2 Build it., 1 Drawings., 1.1 Draw the hall.",
   ]
-  expect advice_lines(texts, "1.1") == [
+  expect advice(anns_list(samples.revisions_of(texts), "1.1")) == [
     "  Roof (spec.txt 1.1): amendment 1, spec.txt 2.2",
     "    Add a row: amendment 1, spec.txt 1.1",
   ]
@@ -274,7 +261,7 @@ test "a row that's to be deleted gives way to rows for the clauses that remain" 
     "2.1 Lay tiles., 2.2 Fix gutters.",
     "3.1 Lay tiles., {each("", "3.2 Add solar panels., ")}4.1 Fix gutters.",
   ]
-  expect advice_lines(texts, "2") == [
+  expect advice(anns_list(samples.revisions_of(texts), "2")) == [
     "  Roof (spec.txt 2): delete the row, or give it another clause",
     "    Add a row: amendment 1, spec.txt 3.1",
     "    Add a row: amendment 1, spec.txt 4.1",
@@ -286,7 +273,7 @@ test "a row that joins a section is told which unassigned changes it takes on" {
     "1.1 Build the hall., 2.1 Lay tiles., 3.1 Insure for five million.",
     "1.1 Build the new hall., 3.1 Insure for ten million., 3.2 Lay tiles.",
   ]
-  expect advice_lines(texts, "2") == [
+  expect advice(anns_list(samples.revisions_of(texts), "2")) == [
     "  Roof (spec.txt 2): amendment 1, spec.txt 3",
     "    Takes on an unassigned change: amendment 1, Reworded: spec.txt 3.1",
   ]
@@ -298,7 +285,7 @@ test "a change that a row takes on has its own amendment, and comes after the ne
     "1 Site, 1.2 Fix iron gutters., 2 Roof, 2.1 Lay tiles., 2.2 Pay monthly., 3 Terms",
     "1 Site, 2 Roof, 2.1 Fix iron gutters., 2.2 Lay tiles., 3 Terms, 3.1 Pay monthly.",
   ]
-  expect advice_lines(texts, "2") == [
+  expect advice(anns_list(samples.revisions_of(texts), "2")) == [
     "  Roof (spec.txt 2): amendment 2, spec.txt 2",
     "    Add a row: amendment 2, spec.txt 3.1",
     "    Takes on an unassigned change: amendment 1, Reworded: spec.txt 1.2",
@@ -306,11 +293,6 @@ test "a change that a row takes on has its own amendment, and comes after the ne
 }
 
 // ## Clauses that arrive in a row's document or section
-
-// The lines that begin a list's entries.
-fn entries(list: Str) -> List<Text> {
-  list.lines().filter(line => line.starts_with("- ")).map(line => "{line[2..]}")
-}
 
 const roof_row = "school,0,spec.txt,2,Roof,ann"
 
@@ -351,7 +333,7 @@ test "a row for a renamed document only hears of its old name again if it's left
     [("spec.txt", "1 Insure all the works., 2 Pay monthly.")],
   ]
   revisions = samples.revisions_of_documents(editions)
-  expect advice(revisions[..3], "spec.txt", "") == "Method (spec.txt): amendment 2, spec-b.txt"
+  expect advice(anns_list(revisions[..3], "")) == ["  Roof (spec.txt): amendment 2, spec-b.txt"]
 
   files = lists_for(revisions, "school,0,spec.txt,,Method,ann")
   expect entries(files["ann.txt"]) == [
@@ -380,7 +362,8 @@ test "a row follows its renamed document, and not a new one that takes the name"
     "Added: part-3.txt 2",
   ]
   expect entries(files["_unassigned.txt"]) == ["Added: part-2.txt 1", "Added: part-2.txt 1.1"]
-  expect advice(revisions, "part-2.txt", "") == "Method (part-2.txt): amendment 1, part-3.txt"
+  expect advice(anns_list(revisions, "", "part-2.txt"))
+    == ["  Roof (part-2.txt): amendment 1, part-3.txt"]
 }
 
 test "a row follows its renamed document past one that begins alike, unless that's mostly the same" {
@@ -421,7 +404,7 @@ test "a clause that's added to a section with no heading goes to the section's w
   files = lists_for(revisions, "{roof_row}\nschool,0,spec.txt,2.2,Gutters,bo")
   expect entries(files["ann.txt"]) == ["Reworded: spec.txt 2.1", "Added: spec.txt 2.3"]
   expect entries(files["bo.txt"]).is_empty() and entries(files["_unassigned.txt"]).is_empty()
-  expect advice(revisions, "spec.txt", "2") == "Method (spec.txt 2): amendment 1, spec.txt 2"
+  expect advice(anns_list(revisions, "2")) == ["  Roof (spec.txt 2): amendment 1, spec.txt 2"]
 }
 
 test "a renumbered section covers what's added under its new number, and not its old one" {
@@ -438,7 +421,7 @@ test "a renumbered section covers what's added under its new number, and not its
     "Reworded: spec.txt 3.3",
   ]
   expect entries(files["_unassigned.txt"]) == ["Added: spec.txt 2.1"]
-  expect advice(revisions, "spec.txt", "2") == "Method (spec.txt 2): amendment 2, spec.txt 3"
+  expect advice(anns_list(revisions, "2")) == ["  Roof (spec.txt 2): amendment 2, spec.txt 3"]
 }
 
 test "a clause that's added beside part of a scattered section is unassigned" {
@@ -452,8 +435,11 @@ test "a clause that's added beside part of a scattered section is unassigned" {
     "Only moved: spec.txt 2.2 is now spec.txt 4.1",
   ]
   expect entries(files["_unassigned.txt"]) == ["Added: spec.txt 3.2"]
-  expect advice(revisions, "spec.txt", "2")
-    == "Method (spec.txt 2): delete the row, or give it another clause"
+  expect advice(anns_list(revisions, "2")) == [
+    "  Roof (spec.txt 2): delete the row, or give it another clause",
+    "    Add a row: amendment 1, spec.txt 3.1",
+    "    Add a row: amendment 1, spec.txt 4.1",
+  ]
 }
 
 // ## Removals that have been dealt with
@@ -518,7 +504,7 @@ test "a removal stays settled when its section is split up and then put together
     "{each(2, 4)}.1 Lay tiles., 5.1 Fit gutters.",
     "5.1 Fit gutters., 5.2 Lay tiles.",
   ])
-  expect advice(revisions, "spec.txt", "2") == "Method (spec.txt 2): amendment 2, spec.txt 5"
+  expect advice(anns_list(revisions, "2")) == ["  Roof (spec.txt 2): amendment 2, spec.txt 5"]
   expect entries(lists_for(revisions, "school,2,spec.txt,5,Roof,ann")["_unassigned.txt"]) == []
 }
 
@@ -545,7 +531,7 @@ test "a row for a clause that becomes a title covers the whole document" {
     samples.revisions_of(["1 Roof works, 2 Pay in 30 days.", "Roof works, 2 Pay in 60 days."])
   expect entries(lists_for(revisions, "school,0,spec.txt,1,Method,ann")["ann.txt"])
     == ["Only moved: spec.txt 1 is now spec.txt", "Reworded: spec.txt 2"]
-  expect advice(revisions, "spec.txt", "1") == "Method (spec.txt 1): amendment 1, spec.txt"
+  expect advice(anns_list(revisions, "1")) == ["  Roof (spec.txt 1): amendment 1, spec.txt"]
 }
 
 test "a row for a document that takes another's title doesn't settle the other's changes" {
@@ -562,7 +548,7 @@ test "a removal stays settled when a document with a title is renamed" {
     [("spec.txt", "County school, 1 Lay tiles., 2 Give a bond.")],
     [("spec-b.txt", "County school{each("", ", 1 Lay tiles.")}")],
   ])
-  expect advice(revisions, "spec.txt", "") == "Method (spec.txt): amendment 1, spec-b.txt"
+  expect advice(anns_list(revisions, "")) == ["  Roof (spec.txt): amendment 1, spec-b.txt"]
   expect entries(lists_for(revisions, "school,1,spec-b.txt,,Method,ann")["_unassigned.txt"]) == []
 }
 
@@ -575,14 +561,14 @@ const losing_heading: [Str] = [
 ]
 
 test "a row whose heading is removed keeps its number, and hears of new subclauses" {
-  expect advice(samples.revisions_of(losing_heading[..2]), "spec.txt", "2")
-    == "Method (spec.txt 2): amendment 1, spec.txt 2"
+  expect advice(anns_list(samples.revisions_of(losing_heading[..2]), "2"))
+    == ["  Roof (spec.txt 2): amendment 1, spec.txt 2"]
 
   revisions = samples.revisions_of(losing_heading)
   files = lists_for(revisions, roof_row)
   expect entries(files["ann.txt"]) == ["Removed: spec.txt 2", "Added: spec.txt 2.3"]
   expect entries(files["_unassigned.txt"]).is_empty()
-  expect advice(revisions, "spec.txt", "2") == "Method (spec.txt 2): amendment 2, spec.txt 2"
+  expect advice(anns_list(revisions, "2")) == ["  Roof (spec.txt 2): amendment 2, spec.txt 2"]
   expect entries(lists_for(revisions, "school,2,spec.txt,2,Roof,ann")["_unassigned.txt"]) == []
 }
 
@@ -592,8 +578,8 @@ test "a row whose heading is removed as its subclauses move is given their numbe
     "{heading} Roof, 2.1 Lay clay tiles., 2.2 Fit gutters.",
     "3.1 Lay clay tiles., 3.2 Fit gutters.",
   ])
-  expect advice(revisions, "spec.txt", heading)
-    == "Method (spec.txt {heading}): amendment 1, spec.txt 3"
+  expect advice(anns_list(revisions, heading))
+    == ["  Roof (spec.txt {heading}): amendment 1, spec.txt 3"]
   expect entries(lists_for(revisions, "school,1,spec.txt,3,Roof,ann")["_unassigned.txt"]) == []
 }
 
@@ -603,13 +589,14 @@ test "a row whose heading is removed keeps the number that the heading last had"
     "3 Roof, 3.1 Lay clay tiles., 3.2 Fit gutters.",
     "3.1 Lay clay tiles., 4.1 Fit gutters.",
   ])
-  expect advice(revisions, "spec.txt", "2") == "Method (spec.txt 2): amendment 2, spec.txt 3"
+  expect advice(anns_list(revisions, "2"))
+    == ["  Roof (spec.txt 2): amendment 2, spec.txt 3", "    Add a row: amendment 2, spec.txt 4.1"]
 }
 
 test "a row whose heading and subclauses are all removed is marked for deletion" {
   revisions = samples.revisions_of([losing_heading[0], "1 Build a school."])
-  expect advice(revisions, "spec.txt", "2")
-    == "Method (spec.txt 2): delete the row, or give it another clause"
+  expect advice(anns_list(revisions, "2"))
+    == ["  Roof (spec.txt 2): delete the row, or give it another clause"]
 }
 
 // ## Parts
@@ -621,7 +608,7 @@ test "a row for a part hears of what's added to it, and is told of what has left
   ]
   files = lists_for(samples.revisions_of(texts), "school,0,spec.txt,LOT 1,Roof,ann")
   expect entries(files["ann.txt"]).has("Added: spec.txt Lot 2 2")
-  expect advice_lines(texts, "Lot 1") == [
+  expect advice(anns_list(samples.revisions_of(texts), "Lot 1")) == [
     "  Roof (spec.txt Lot 1): amendment 1, spec.txt Lot 2",
     "    Add a row: amendment 1, spec.txt 2",
   ]
@@ -639,7 +626,8 @@ test "a row whose part loses its heading is given the name that its clauses stan
     ),
   )
   before = "Lot 1 - Walls, 1 Paint., Lot 2 - Roof, 1 Lay tiles., 2 Fit gutters."
-  expect advice_lines([before, now], "Lot 2")[0] == "  Roof (spec.txt Lot 2): {name}"
+  expect advice(anns_list(samples.revisions_of([before, now]), "Lot 2"))[0]
+    == "  Roof (spec.txt Lot 2): {name}"
 }
 
 test "a removal from a part stays settled once its row is updated, and only by that row" {
@@ -668,15 +656,16 @@ test "a bare number that the body lacks is followed in every part" {
     "Only moved: spec.txt Lot 2 2.1 is now spec.txt Lot 2 3.1",
     "Added: spec.txt Lot 2 3.2",
   ]
-  expect advice_lines(texts, "2") == [
+  expect advice(anns_list(samples.revisions_of(texts), "2")) == [
     "  Roof (spec.txt 2): amendment 1, spec.txt Lot 1 2",
     "    Add a row: amendment 1, spec.txt Lot 2 3",
   ]
 }
 
 test "a bare number isn't marked for deletion while one of its parts still has it" {
-  expect advice_lines([two_lots, two_lots.replace("2.1 Lay tiles., ", "")], "2.1")
-    == ["  Roof (spec.txt 2.1): amendment 1, spec.txt Lot 2 2.1"]
+  expect advice(
+    anns_list(samples.revisions_of([two_lots, two_lots.replace("2.1 Lay tiles., ", "")]), "2.1")
+  ) == ["  Roof (spec.txt 2.1): amendment 1, spec.txt Lot 2 2.1"]
 }
 
 test "a bare number settles what it covers, and one that the body has stays out of the parts" {
@@ -695,12 +684,16 @@ test "a bare number settles what it covers, and one that the body has stays out 
 
 test "a section takes its unnumbered heading along, or is told to add a row for it" {
   before = "1.1 Build it., Payment, 2.1 Monthly."
-  expect advice_lines([before, "1.1 Build it., Payment, 3.1 Monthly."], "2")
-    == ["  Roof (spec.txt 2): amendment 1, spec.txt 3"]
-  expect advice_lines([before, "1.1 Build it., 2.1 Monthly., Payment, 3 Bond."], "2") == [
-    "  Roof (spec.txt 2): amendment 1, spec.txt 2",
-    "    Add a row: amendment 1, spec.txt above 3",
-  ]
+  expect advice(
+    anns_list(samples.revisions_of([before, "1.1 Build it., Payment, 3.1 Monthly."]), "2")
+  ) == ["  Roof (spec.txt 2): amendment 1, spec.txt 3"]
+  expect advice(
+    anns_list(samples.revisions_of([before, "1.1 Build it., 2.1 Monthly., Payment, 3 Bond."]), "2")
+  )
+    == [
+      "  Roof (spec.txt 2): amendment 1, spec.txt 2",
+      "    Add a row: amendment 1, spec.txt above 3",
+    ]
 }
 
 test "a heading above a section or a part is only covered by what holds both" {

@@ -7,6 +7,7 @@ import server/scenarios {
 }
 import ./amendments { Notice }
 import ./fake_portals { Portals }
+import ./printed
 import ./samples
 
 with scenarios, Peers = Portals {}
@@ -45,16 +46,18 @@ fn with_portals(scene: fn()) {
   scenarios.run(main, autostart: false, files: files, scene)
 }
 
-// The lines of a list that begin its entries.
-fn entries(reader: Str) -> List<Text> {
-  text = read_file("bid/lists/{reader}.txt") else panic("there's no list for {reader}")
-  text.lines().filter(line => line.starts_with("- ")).map(line => "{line[2..]}")
+fn list_of(reader: Str) -> Text {
+  read_file("bid/lists/{reader}.txt") else panic("there's no list for {reader}")
 }
+
+fn news_of(reader: Str) -> Text { printed.news(list_of(reader)) }
+fn entries_of(reader: Str) -> List<Text> { printed.entries(list_of(reader)) }
+fn advice_of(reader: Str) -> List<Text> { printed.advice(list_of(reader)) }
 
 // Once both tenders have been amended, the lists have these entries and no others.
 fn expect_each_change_once() {
-  expect entries("ann") == [reworded, reworded] and entries("bo") == [moved]
-  expect entries("_unassigned") == [added, added]
+  expect entries_of("ann") == [reworded, reworded] and entries_of("bo") == [moved]
+  expect entries_of("_unassigned") == [added, added]
 }
 
 fn check_once() -> CommandResult { run_command("bid --once") }
@@ -80,7 +83,7 @@ test "an amendment is recorded once, and a tender that's the same isn't download
         """,
     }
 
-    expect entries("ann") == [reworded] and entries("bo") == [moved]
+    expect entries_of("ann") == [reworded] and entries_of("bo") == [moved]
     expect check_once() == CommandResult {}
     expect Peers.sites["county"].downloads == 2 and Peers.sites["city"].downloads == 1
   })
@@ -99,7 +102,7 @@ test "a session that ends between the notice and its documents is opened again" 
   with_tenders(() => {
     Peers.amend("county", 1, amended)
     Peers.end_session_after_next_poll("county")
-    expect check_once().exit_code == 0 and entries("ann") == [reworded]
+    expect check_once().exit_code == 0 and entries_of("ann") == [reworded]
   })
 }
 
@@ -184,7 +187,7 @@ test "an answer that's handed over takes its changes along, and the old list goe
     expect check_once().exit_code == 0
     write_file("bid/lists/notes.txt", "Ring the buyer")
     write_file("bid/answers.csv", answer_table.replace(",bo", ",cy"))
-    expect check_once().exit_code == 0 and entries("cy") == [moved]
+    expect check_once().exit_code == 0 and entries_of("cy") == [moved]
     expect read_file("bid/lists/bo.txt") is none and read_file("bid/lists/notes.txt") is not none
   })
 }
@@ -204,7 +207,7 @@ test "a list that can't be written doesn't keep an amendment from the other writ
     Peers.amend("county", 1, amended)
     run = check_once()
     expect run.exit_code == 1 and run.stderr.contains("ann.txt")
-    expect entries("bo") == [moved] and entries("_unassigned") == [added]
+    expect entries_of("bo") == [moved] and entries_of("_unassigned") == [added]
   })
 }
 
@@ -307,7 +310,7 @@ test "an outline is refused if its file can't be read, or it's asked for along w
 // Has the watcher record the school's first issue, and then one amendment.
 fn with_amended_school(rows: [Str], before: [(Str, Str)], after: [(Str, Str)], scene: fn()) {
   with_portals(() => {
-    write_file("bid/answers.csv", "{answer_table.lines()[0]}\n{rows.join("\n")}")
+    write_file("bid/answers.csv", samples.table_of(rows))
     Peers.publish("county", samples.notice(0, before), before)
     expect check_once().exit_code == 0
     Peers.publish("county", samples.notice(1, after), after)
@@ -333,8 +336,8 @@ test "a line that's wrapped before a quantity doesn't take a change from its wri
   before = notices.replace("\n\n", each("\n\n", "\n"))
   after = before.replace("post", "email")
   with_amended_school(notice_rows, [("spec.txt", before)], [("spec.txt", after)], () => {
-    expect entries("ann") == ["Reworded: spec.txt 8.1"]
-    expect entries("bo").is_empty() and entries("_unassigned").is_empty()
+    expect entries_of("ann") == ["Reworded: spec.txt 8.1"]
+    expect entries_of("bo").is_empty() and entries_of("_unassigned").is_empty()
   })
 }
 
@@ -344,15 +347,15 @@ test "a line that's wrapped before a reference doesn't take a change from its wr
   after = before.replace("post", "email")
   rows: [Str] = ["school,0,spec.txt,4.1,Costs,ann", "school,0,spec.txt,4.2,Repairs,bo"]
   with_amended_school(rows, [("spec.txt", before)], [("spec.txt", after)], () => {
-    expect entries("ann") == ["Reworded: spec.txt 4.1"]
-    expect entries("bo").is_empty() and entries("_unassigned").is_empty()
+    expect entries_of("ann") == ["Reworded: spec.txt 4.1"]
+    expect entries_of("bo").is_empty() and entries_of("_unassigned").is_empty()
   })
 }
 
 test "an amendment that only rewraps the lines is on no list" {
   after = notices.replace("within\n10 Working", "within 10\nWorking")
   with_amended_school(notice_rows, [("spec.txt", notices)], [("spec.txt", after)], () => {
-    expect ["ann", "bo", "_unassigned"].all(reader => entries(reader).is_empty())
+    expect ["ann", "bo", "_unassigned"].all(reader => entries_of(reader).is_empty())
   })
 }
 
@@ -369,8 +372,8 @@ test "a numbered list in a clause doesn't take a change from its writer" {
   after = before.replace("10 percent", "20 percent")
   rows: [Str] = ["school,0,spec.txt,3.1,Surety,ann", "school,0,spec.txt,2,Roof,bo"]
   with_amended_school(rows, [("spec.txt", before)], [("spec.txt", after)], () => {
-    expect entries("ann") == ["Reworded: spec.txt 3.1"]
-    expect entries("bo").is_empty() and entries("_unassigned").is_empty()
+    expect entries_of("ann") == ["Reworded: spec.txt 3.1"]
+    expect entries_of("bo").is_empty() and entries_of("_unassigned").is_empty()
   })
 }
 
@@ -379,7 +382,7 @@ test "an earlier deadline on a line of its own reaches its writer" {
   after = before.replace("17.00", "12.00")
   rows: [Str] = ["school,0,spec.txt,1.1,Delivery,ann"]
   with_amended_school(rows, [("spec.txt", before)], [("spec.txt", after)], () => {
-    expect entries("ann") == ["Reworded: spec.txt 1.1"] and entries("_unassigned").is_empty()
+    expect entries_of("ann") == ["Reworded: spec.txt 1.1"] and entries_of("_unassigned").is_empty()
   })
 }
 
@@ -388,8 +391,8 @@ test "clauses that are withdrawn without renumbering don't take the next ones wi
   after = before.replace("3 Walls\n4 Doors\n", "")
   rows: [Str] = ["school,0,spec.txt,2,Roof,ann", "school,0,spec.txt,5,Terms,bo"]
   with_amended_school(rows, [("spec.txt", before)], [("spec.txt", after)], () => {
-    expect entries("ann").is_empty() and entries("bo").is_empty()
-    expect entries("_unassigned") == ["Removed: spec.txt 3", "Removed: spec.txt 4"]
+    expect entries_of("ann").is_empty() and entries_of("bo").is_empty()
+    expect entries_of("_unassigned") == ["Removed: spec.txt 3", "Removed: spec.txt 4"]
   })
 }
 
@@ -407,16 +410,16 @@ const guarantee_rows: [Str] = ["school,0,spec.txt,1.1,Roof,ann", "school,0,spec.
 test "a guarantee that now reads as another did is reworded for its own writer" {
   (before, after) = (guarantees(1, 10, 25), guarantees(1, 25, each(30, 10)))
   with_amended_school(guarantee_rows, [("spec.txt", before)], [("spec.txt", after)], () => {
-    expect entries("ann") == ["Reworded: spec.txt 1.1"]
-    expect entries("bo") == ["Reworded: spec.txt 2.1"] and entries("_unassigned").is_empty()
+    expect entries_of("ann") == ["Reworded: spec.txt 1.1"]
+    expect entries_of("bo") == ["Reworded: spec.txt 2.1"] and entries_of("_unassigned").is_empty()
   })
 }
 
 test "a guarantee is reworded even if renumbering leaves its old number with the same words" {
   (before, after) = (guarantees(1, 10, 25), guarantees(2, 25, each(30, 10)))
   with_amended_school(guarantee_rows, [("spec.txt", before)], [("spec.txt", after)], () => {
-    expect entries("ann") == ["Reworded: spec.txt 1.1, now spec.txt 2.1"]
-    expect entries("bo") == ["Reworded: spec.txt 2.1, now spec.txt 3.1"]
+    expect entries_of("ann") == ["Reworded: spec.txt 1.1, now spec.txt 2.1"]
+    expect entries_of("bo") == ["Reworded: spec.txt 2.1, now spec.txt 3.1"]
   })
 }
 
@@ -424,8 +427,8 @@ test "two clauses that are unalike and swap headings have only moved" {
   before = "1 Roof\n1.1 Lay tiles.\n2 Walls\n2.1 Pay monthly."
   after = "1 Roof\n1.1 Pay monthly.\n2 Walls\n2.1 Lay tiles."
   with_amended_school(guarantee_rows, [("spec.txt", before)], [("spec.txt", after)], () => {
-    expect entries("ann") == ["Only moved: spec.txt 1.1 is now spec.txt 2.1"]
-    expect entries("bo") == ["Only moved: spec.txt 2.1 is now spec.txt 1.1"]
+    expect entries_of("ann") == ["Only moved: spec.txt 1.1 is now spec.txt 2.1"]
+    expect entries_of("bo") == ["Only moved: spec.txt 2.1 is now spec.txt 1.1"]
   })
 }
 
@@ -445,16 +448,18 @@ test "a new drawing isn't passed off as a change to another" {
     ("walls.pdf", "%PDF-walls B"),
   ]
   with_amended_school(drawing_rows, drawings, after, () => {
-    expect entries("ann") == ["Reworded: roof.pdf"] and entries("bo") == ["Reworded: walls.pdf"]
-    expect entries("_unassigned") == ["Added: drains.pdf"]
+    expect entries_of("ann") == ["Reworded: roof.pdf"]
+      and entries_of("bo") == ["Reworded: walls.pdf"]
+    expect entries_of("_unassigned") == ["Added: drains.pdf"]
   })
 }
 
 test "a drawing that's withdrawn isn't taken for one that has changed" {
   after: [(Str, Str)] = [("bid.txt", "1 Scope"), ("walls.pdf", "%PDF-walls B")]
   with_amended_school(drawing_rows, drawings, after, () => {
-    expect entries("ann") == ["Removed: roof.pdf"] and entries("bo") == ["Reworded: walls.pdf"]
-    expect entries("_unassigned").is_empty()
+    expect entries_of("ann") == ["Removed: roof.pdf"]
+      and entries_of("bo") == ["Reworded: walls.pdf"]
+    expect entries_of("_unassigned").is_empty()
   })
 }
 
@@ -462,8 +467,8 @@ test "a new drawing that's saved as text isn't passed off as one that was withdr
   before: [(Str, Str)] = [("bid.txt", "1 Scope"), ("roof.svg", `<svg><path d="M 0 9"/></svg>`)]
   after: [(Str, Str)] = [("bid.txt", "1 Scope"), ("drains.svg", `<svg><path d="M 0 4"/></svg>`)]
   with_amended_school(["school,0,roof.svg,,Roof,ann"], before, after, () => {
-    expect entries("ann") == ["Removed: roof.svg"]
-    expect entries("_unassigned") == ["Added: drains.svg"]
+    expect entries_of("ann") == ["Removed: roof.svg"]
+    expect entries_of("_unassigned") == ["Added: drains.svg"]
   })
 }
 
@@ -481,7 +486,7 @@ test "a superseded copy takes no row from its document" {
     [("spec.txt", before)],
     [("spec.txt", after), ("spec-old.txt", before)],
     () => {
-      expect news("ann") == no_news
+      expect news_of("ann") == no_news
 
       latest = after.replace("monthly", "yearly")
       files: [(Str, Str)] = [("spec.txt", latest), ("spec-old.txt", before)]
@@ -489,10 +494,10 @@ test "a superseded copy takes no row from its document" {
       expect check_once().exit_code == 0
 
       names: [Str] = if has_title { ["", " 1.1", " 1.2"] } else { [" 1.1", " 1.2"] }
-      expect entries("ann") == ["Reworded: spec.txt 1.2"]
-      expect entries("bo") == names.map(name => "Reworded: spec.txt{name}")
-      expect advice("bo") == ["Summary (spec.txt): amendment 2, spec.txt"]
-      expect entries("_unassigned") == names.map(name => "Added: spec-old.txt{name}")
+      expect entries_of("ann") == ["Reworded: spec.txt 1.2"]
+      expect entries_of("bo") == names.map(name => "Reworded: spec.txt{name}")
+      expect advice_of("bo") == ["  Summary (spec.txt): amendment 2, spec.txt"]
+      expect entries_of("_unassigned") == names.map(name => "Added: spec-old.txt{name}")
     },
   )
 }
@@ -505,8 +510,8 @@ test "a drawing with new bytes is reworded, though its old ones are kept under a
     ("walls.pdf", "%PDF-walls A"),
   ]
   with_amended_school(drawing_rows, drawings, after, () => {
-    expect entries("ann") == ["Reworded: roof.pdf"]
-    expect entries("_unassigned") == ["Added: roof-superseded.pdf"]
+    expect entries_of("ann") == ["Reworded: roof.pdf"]
+    expect entries_of("_unassigned") == ["Added: roof-superseded.pdf"]
   })
 }
 
@@ -514,9 +519,9 @@ test "a row follows a renamed document, when one that's mostly different takes i
   other = "1.1 The guarantee is 5 years.\n1.2 Dig trenches."
   after: [(Str, Str)] = [("part-2.txt", other), ("part-3.txt", terms)]
   with_amended_school(["school,0,part-2.txt,,Terms,ann"], [("part-2.txt", terms)], after, () => {
-    expect entries("ann")
+    expect entries_of("ann")
       == ["1.1", "1.2"].map(number => "Only moved: part-2.txt {number} is now part-3.txt {number}")
-    expect advice("ann") == ["Terms (part-2.txt): amendment 1, part-3.txt"]
+    expect advice_of("ann") == ["  Terms (part-2.txt): amendment 1, part-3.txt"]
   })
 }
 
@@ -525,8 +530,8 @@ test "a clause that's reworded where it stands isn't taken for one in a new sect
   after = "{before.replace("years", "years, backed by an insurer")}\n2 Walls\n2.1 The guarantee is 5 years."
   rows: [Str] = ["school,0,spec.txt,1.2,Roof,ann"]
   with_amended_school(rows, [("spec.txt", before)], [("spec.txt", after)], () => {
-    expect entries("ann") == ["Reworded: spec.txt 1.2"]
-    expect entries("_unassigned") == ["Added: spec.txt 2", "Added: spec.txt 2.1"]
+    expect entries_of("ann") == ["Reworded: spec.txt 1.2"]
+    expect entries_of("_unassigned") == ["Added: spec.txt 2", "Added: spec.txt 2.1"]
   })
 }
 
@@ -536,8 +541,8 @@ test "a withdrawn section's writer isn't given the next section's rewording" {
   after = "1 Roof\n1.1 Fix slates.\n1.2 The guarantee is 25 years."
   rows: [Str] = ["school,0,spec.txt,2.2,Roof,ann", "school,0,spec.txt,1.2,Walls,bo"]
   with_amended_school(rows, [("spec.txt", before)], [("spec.txt", after)], () => {
-    expect entries("ann") == ["Reworded: spec.txt 2.2, now spec.txt 1.2"]
-    expect entries("bo") == ["Removed: spec.txt 1.2"]
+    expect entries_of("ann") == ["Reworded: spec.txt 2.2, now spec.txt 1.2"]
+    expect entries_of("bo") == ["Removed: spec.txt 1.2"]
   })
 }
 
@@ -546,8 +551,9 @@ test "a new lot with the old terms takes no row from the lot that had them" {
   after = "{before.replace("10", "25")}\nLot 2 - Library\n{terms}"
   rows: [Str] = ["school,0,spec.txt,Lot 1 1.1,Roof,ann", "school,0,spec.txt,Lot 1 1.2,Terms,bo"]
   with_amended_school(rows, [("spec.txt", before)], [("spec.txt", after)], () => {
-    expect entries("ann") == ["Reworded: spec.txt Lot 1 1.1"] and news("bo") == no_news
-    expect entries("_unassigned") == ["", " 1.1", " 1.2"].map(name => "Added: spec.txt Lot 2{name}")
+    expect entries_of("ann") == ["Reworded: spec.txt Lot 1 1.1"] and news_of("bo") == no_news
+    expect entries_of("_unassigned")
+      == ["", " 1.1", " 1.2"].map(name => "Added: spec.txt Lot 2{name}")
   })
 }
 
@@ -561,7 +567,7 @@ test "a clause that really leaves has only moved, though a similar one stays beh
     ([("spec.txt", kept), ("walls.txt", alone)], "walls.txt"),
   )
   with_amended_school(["school,0,spec.txt,1,Roof,ann"], [("spec.txt", before)], after, () => {
-    expect entries("ann") == ["Only moved: spec.txt 1.3 is now {document} 2.1"]
+    expect entries_of("ann") == ["Only moved: spec.txt 1.3 is now {document} 2.1"]
   })
 }
 
@@ -586,21 +592,15 @@ const roofing_rows: [Str] = [
   "school,0,spec.txt,1.1,Summary,ann", "school,0,spec.txt,2.2,Gutters,bo",
 ]
 
-// What a list says after its tender's line.
-fn news(reader: Str) -> Text {
-  text = read_file("bid/lists/{reader}.txt") else panic("there's no list for {reader}")
-  "{text.cut_text(" ==\n").1 else panic("it has a tender")}"
-}
-
 const no_news = "No changes of wording to look at.\n"
 
 test "a clause whose reference is renumbered has only moved, or has no entry" {
   (before, after) = (roofing(2, ""), roofing(3, safety))
   with_amended_school(roofing_rows, [("spec.txt", before)], [("spec.txt", after)], () => {
-    expect news("ann") == no_news and news("bo").starts_with(no_news)
-    expect entries("bo") == ["Only moved: spec.txt 2.2 is now spec.txt 3.2"]
-    expect news("bo").ends_with("  Gutters (spec.txt 2.2): amendment 1, spec.txt 3.2\n")
-    expect entries("_unassigned") == safety_added
+    expect news_of("ann") == no_news and news_of("bo").starts_with(no_news)
+    expect entries_of("bo") == ["Only moved: spec.txt 2.2 is now spec.txt 3.2"]
+    expect news_of("bo").ends_with("  Gutters (spec.txt 2.2): amendment 1, spec.txt 3.2\n")
+    expect entries_of("_unassigned") == safety_added
   })
 }
 
@@ -608,8 +608,8 @@ test "a renumbered reference that no answer addresses isn't unassigned" {
   (before, after) = (roofing(2, ""), roofing(3, safety))
   rows: [Str] = ["school,0,spec.txt,2.1,Tiles,ann"]
   with_amended_school(rows, [("spec.txt", before)], [("spec.txt", after)], () => {
-    expect entries("ann") == ["Only moved: spec.txt 2.1 is now spec.txt 3.1"]
-    expect entries("_unassigned") == safety_added
+    expect entries_of("ann") == ["Only moved: spec.txt 2.1 is now spec.txt 3.1"]
+    expect entries_of("_unassigned") == safety_added
   })
 }
 
@@ -639,7 +639,7 @@ test "lists and ranges of references are renumbered too" {
     """
   rows: [Str] = ["school,0,spec.txt,1,Summary,ann"]
   with_amended_school(rows, [("spec.txt", before)], [("spec.txt", after)], () => {
-    expect news("ann") == no_news and entries("_unassigned") == safety_added
+    expect news_of("ann") == no_news and entries_of("_unassigned") == safety_added
   })
 }
 
@@ -667,13 +667,14 @@ test "references to a part, and from one, are renumbered too" {
     """
   rows: [Str] = ["school,0,spec.txt,1,Summary,ann", "school,0,spec.txt,Schedule A,Rates,bo"]
   with_amended_school(rows, [("spec.txt", before)], [("spec.txt", after)], () => {
-    expect news("ann") == no_news and news("bo").starts_with(no_news)
-    expect entries("bo") == [
+    expect news_of("ann") == no_news and news_of("bo").starts_with(no_news)
+    expect entries_of("bo") == [
       "Only moved: spec.txt Schedule A is now spec.txt Schedule B",
       "Only moved: spec.txt Schedule A 1.1 is now spec.txt Schedule B 1.1",
     ]
-    expect news("bo").ends_with("  Rates (spec.txt Schedule A): amendment 1, spec.txt Schedule B\n")
-    expect entries("_unassigned")
+    expect news_of("bo")
+      .ends_with("  Rates (spec.txt Schedule A): amendment 1, spec.txt Schedule B\n")
+    expect entries_of("_unassigned")
       == safety_added + ["Added: spec.txt Schedule A", "Added: spec.txt Schedule A 1.1"]
   })
 }
@@ -681,9 +682,9 @@ test "references to a part, and from one, are renumbered too" {
 test "a clause that's reworded too has its references marked with the rest" {
   (before, after) = (roofing(2, ""), roofing(3, safety).replace("done", "done and inspected"))
   with_amended_school(roofing_rows, [("spec.txt", before)], [("spec.txt", after)], () => {
-    expect news("ann") == no_news and news("bo").starts_with("Needs another look: Gutters\n")
-    expect entries("bo") == ["Reworded: spec.txt 2.2, now spec.txt 3.2"]
-    expect news("bo").contains("the work in clause [-2-][+3+].1 is done[+ and inspected+].\n")
+    expect news_of("ann") == no_news and news_of("bo").starts_with("Needs another look: Gutters\n")
+    expect entries_of("bo") == ["Reworded: spec.txt 2.2, now spec.txt 3.2"]
+    expect news_of("bo").contains("the work in clause [-2-][+3+].1 is done[+ and inspected+].\n")
   })
 }
 
@@ -701,9 +702,9 @@ test "a figure that changes as a clause's number does is still a rewording" {
     """
   rows: [Str] = ["school,0,spec.txt,1.1,Battens,ann", "school,0,spec.txt,1.3,Clearing,bo"]
   with_amended_school(rows, [("spec.txt", before)], [("spec.txt", after)], () => {
-    expect entries("ann") == ["Reworded: spec.txt 1.1"]
-    expect entries("bo") == ["Only moved: spec.txt 1.3 is now spec.txt 1.4"]
-    expect entries("_unassigned") == ["Added: spec.txt 1.2"]
+    expect entries_of("ann") == ["Reworded: spec.txt 1.1"]
+    expect entries_of("bo") == ["Only moved: spec.txt 1.3 is now spec.txt 1.4"]
+    expect entries_of("_unassigned") == ["Added: spec.txt 1.2"]
   })
 }
 
@@ -712,8 +713,8 @@ test "a range that takes in another clause is reworded" {
   after = "1 The fixed price covers clauses 2 to 4.\n2 Lay clay tiles.\n3 Repaint the gym.\n4 Clear the site."
   rows: [Str] = ["school,0,spec.txt,1,Price,ann"]
   with_amended_school(rows, [("spec.txt", before)], [("spec.txt", after)], () => {
-    expect entries("ann") == ["Reworded: spec.txt 1"] and entries("_unassigned").is_empty()
-    expect news("ann").contains("The fixed price covers clauses 2 to [-3-][+4+].\n")
+    expect entries_of("ann") == ["Reworded: spec.txt 1"] and entries_of("_unassigned").is_empty()
+    expect news_of("ann").contains("The fixed price covers clauses 2 to [-3-][+4+].\n")
   })
 }
 
@@ -740,8 +741,9 @@ test "a range that gains a new clause, or loses a withdrawn one, is reworded" {
     """
   rows: [Str] = ["school,0,spec.txt,1,Price,ann", "school,0,spec.txt,2,Rates,bo"]
   with_amended_school(rows, [("spec.txt", before)], [("spec.txt", after)], () => {
-    expect entries("ann") == ["Reworded: spec.txt 1"] and entries("bo") == ["Reworded: spec.txt 2"]
-    expect entries("_unassigned") == ["Added: spec.txt 4", "Removed: spec.txt 6"]
+    expect entries_of("ann") == ["Reworded: spec.txt 1"]
+      and entries_of("bo") == ["Reworded: spec.txt 2"]
+    expect entries_of("_unassigned") == ["Added: spec.txt 4", "Removed: spec.txt 6"]
   })
 }
 
@@ -752,8 +754,8 @@ test "a range of sections is the same wording when one of them gains a clause" {
     + "4 Walls\n4.1 Lay bricks.\n4.2 Repoint the gable.\n5 Drains\n5.1 Dig trenches."
   rows: [Str] = ["school,0,spec.txt,1,Price,ann"]
   with_amended_school(rows, [("spec.txt", before)], [("spec.txt", after)], () => {
-    expect news("ann") == no_news
-    expect entries("_unassigned") == ["Added: spec.txt 2", "Added: spec.txt 4.2"]
+    expect news_of("ann") == no_news
+    expect entries_of("_unassigned") == ["Added: spec.txt 2", "Added: spec.txt 4.2"]
   })
 }
 
@@ -767,8 +769,8 @@ test "a section of an Act doesn't follow the tender's own clause" {
     """
   after = before.replace("2 of", "3 of").replace("2 Lay", "2 Wear hard hats.\n3 Lay")
   with_amended_school(citing_rows, [("spec.txt", before)], [("spec.txt", after)], () => {
-    expect entries("ann") == ["Reworded: spec.txt 1.1"] and news("bo") == no_news
-    expect entries("_unassigned") == ["Added: spec.txt 2"]
+    expect entries_of("ann") == ["Reworded: spec.txt 1.1"] and news_of("bo") == no_news
+    expect entries_of("_unassigned") == ["Added: spec.txt 2"]
   })
 }
 
@@ -793,8 +795,8 @@ test "a number after a part's name follows that part's clause, and not the body'
     2 Two directors sign.
     """
   with_amended_school(citing_rows, [("spec.txt", before)], [("spec.txt", after)], () => {
-    expect entries("ann") == ["Reworded: spec.txt 1.1"] and news("bo") == no_news
-    expect entries("_unassigned") == ["Added: spec.txt 2", "Added: spec.txt Schedule B 1"]
+    expect entries_of("ann") == ["Reworded: spec.txt 1.1"] and news_of("bo") == no_news
+    expect entries_of("_unassigned") == ["Added: spec.txt 2", "Added: spec.txt Schedule B 1"]
   })
 }
 
@@ -808,16 +810,16 @@ test "saved amendments are each read with their own renumbering, while the porta
     expect saved.count("reworded") == 5  // It's just as an earlier release would have saved it.
 
     set_peer("county", :down)
-    rows = [answer_table.lines()[0]] + roofing_rows + ["school,1,spec.txt,3.1,Tiles,cy"]
-    write_file("bid/answers.csv", rows.join("\n"))
+    rows = roofing_rows + ["school,1,spec.txt,3.1,Tiles,cy"]
+    write_file("bid/answers.csv", samples.table_of(rows))
     expect check_once().exit_code == 1 and read_file("bid/saved/school.json") == saved
-    expect news("ann").ends_with(no_news) and news("bo").contains(no_news)
-    expect entries("bo") == [
+    expect news_of("ann").ends_with(no_news) and news_of("bo").contains(no_news)
+    expect entries_of("bo") == [
       "Only moved: spec.txt 2.2 is now spec.txt 3.2",
       "Only moved: spec.txt 3.2 is now spec.txt 4.2",
     ]
-    expect entries("cy") == ["Reworded: spec.txt 3.1, now spec.txt 4.1"]
-    expect entries("_unassigned") == safety_added + ["Added: spec.txt 3", "Added: spec.txt 3.1"]
+    expect entries_of("cy") == ["Reworded: spec.txt 3.1, now spec.txt 4.1"]
+    expect entries_of("_unassigned") == safety_added + ["Added: spec.txt 3", "Added: spec.txt 3.1"]
   })
 }
 
@@ -847,8 +849,8 @@ test "moving the page breaks changes nothing, and a new footer is one change" {
   (before, after) = (paged(three_pages, "T-104 Rev A"), paged(four_pages, "T-104 Rev {issue}"))
   rows: [Str] = ["school,0,spec.txt,1,Scope,ann", "school,0,spec.txt,2,Roof,bo"]
   with_amended_school(rows, [("spec.txt", before)], [("spec.txt", after)], () => {
-    expect entries("ann").is_empty() and entries("bo").is_empty()
-    expect entries("_unassigned") == if issue == "A" { [] } else { ["Reworded: spec.txt"] }
+    expect entries_of("ann").is_empty() and entries_of("bo").is_empty()
+    expect entries_of("_unassigned") == if issue == "A" { [] } else { ["Reworded: spec.txt"] }
   })
 }
 
@@ -880,10 +882,6 @@ const schedule_rows: [Str] = [
   "school,0,spec.txt,schedule a,Rates,bo",
 ]
 
-fn advice(reader: Str) -> List<Text> {
-  (list_of(reader).cut_text("answers.csv:\n").1 else "").lines().map(line => "{line.trim()}")
-}
-
 test "a row for a section doesn't hear of the schedule's clause with its number" {
   after = scheduled
     .replace(
@@ -892,25 +890,25 @@ test "a row for a section doesn't hear of the schedule's clause with its number"
     )
     .replace("cost", "cost plus 10%")
   with_amended_school(schedule_rows, [("spec.txt", scheduled)], [("spec.txt", after)], () => {
-    expect entries("ann") == [
+    expect entries_of("ann") == [
       "Only moved: spec.txt 2 is now spec.txt 3",
       "Only moved: spec.txt 2.1 is now spec.txt 3.1",
     ]
-    expect advice("ann") == ["Roof (spec.txt 2): amendment 1, spec.txt 3"]
-    expect entries("bo") == ["Reworded: spec.txt Schedule A 2.1"]
-    expect entries("_unassigned") == ["Added: spec.txt 2", "Added: spec.txt 2.1"]
+    expect advice_of("ann") == ["  Roof (spec.txt 2): amendment 1, spec.txt 3"]
+    expect entries_of("bo") == ["Reworded: spec.txt Schedule A 2.1"]
+    expect entries_of("_unassigned") == ["Added: spec.txt 2", "Added: spec.txt 2.1"]
   })
 }
 
 test "relettering a part only moves its clauses" {
   after = scheduled.replace("SCHEDULE A", "SCHEDULE B")
   with_amended_school(schedule_rows, [("spec.txt", scheduled)], [("spec.txt", after)], () => {
-    expect entries("bo") == ["", " 1", " 2", " 2.1"].map(number => {
+    expect entries_of("bo") == ["", " 1", " 2", " 2.1"].map(number => {
       "Only moved: spec.txt Schedule A{number} is now spec.txt Schedule B{number}"
     })
 
-    expect advice("bo") == ["Rates (spec.txt schedule a): amendment 1, spec.txt Schedule B"]
-    expect entries("ann").is_empty() and entries("_unassigned").is_empty()
+    expect advice_of("bo") == ["  Rates (spec.txt schedule a): amendment 1, spec.txt Schedule B"]
+    expect entries_of("ann").is_empty() and entries_of("_unassigned").is_empty()
   })
 }
 
@@ -922,8 +920,8 @@ test "a bare number finds its clause in a part, and is advised the full name" {
     [("spec.txt", before)],
     [("spec.txt", after)],
     () => {
-      expect entries("ann") == ["Reworded: spec.txt Part B 3"]
-      expect advice("ann") == ["Roof (spec.txt 3): amendment 1, spec.txt Part B 3"]
+      expect entries_of("ann") == ["Reworded: spec.txt Part B 3"]
+      expect advice_of("ann") == ["  Roof (spec.txt 3): amendment 1, spec.txt Part B 3"]
     },
   )
 }
@@ -937,7 +935,7 @@ test "a clause that's added above an unnumbered heading doesn't change the one b
     [("spec.txt", headed)],
     [("spec.txt", after)],
     () => {
-      expect entries("ann").is_empty() and entries("_unassigned") == ["Added: spec.txt 1.3"]
+      expect entries_of("ann").is_empty() and entries_of("_unassigned") == ["Added: spec.txt 1.3"]
     },
   )
 }
@@ -949,7 +947,7 @@ test "an unnumbered heading is covered by its section, and not by the clause bel
     "school,0,spec.txt,2.1,Invoices,bo",
   ]
   with_amended_school(rows, [("spec.txt", headed)], [("spec.txt", after)], () => {
-    expect entries("ann") == ["Reworded: spec.txt above 2.1"] and entries("bo").is_empty()
+    expect entries_of("ann") == ["Reworded: spec.txt above 2.1"] and entries_of("bo").is_empty()
   })
 }
 
@@ -995,7 +993,7 @@ test "a portal that hangs or is down doesn't hold up another, and is caught up w
     Peers.amend("city", 1, amended)
     set_peer("county", each(:stall, :down, :status(500)))
     running = start_command("bid")
-    expect becomes_true(2s, () => entries("ann") == [reworded])
+    expect becomes_true(2s, () => entries_of("ann") == [reworded])
 
     wait(5m)
     set_peer("county", :ok)
@@ -1015,11 +1013,11 @@ test "a clause that moves between documents isn't reported until both have arriv
     files: [(Str, Str)] = [("spec.txt", "1 Lay clay tiles"), ("terms.txt", "7 Pay in 30 days")]
     notice = Notice { ..samples.notice(1, files), closes: Peers.sites["county"].notice.closes }
     Peers.publish("county", notice, files[..1])
-    expect consistently(3m, () => entries("bo").is_empty())
+    expect consistently(3m, () => entries_of("bo").is_empty())
 
     Peers.publish("county", notice, files)
     wait(61s)
-    expect entries("bo") == ["Only moved: spec.txt 2 is now terms.txt 7"]
+    expect entries_of("bo") == ["Only moved: spec.txt 2 is now terms.txt 7"]
     expect Peers.sites["county"].downloads == 3
   })
 }
@@ -1031,7 +1029,7 @@ test "a watcher whose disk was full catches up by itself" {
     set_disk_fault(:full)
     _ = start_command("bid")
     wait(30s)
-    expect entries("ann").is_empty()
+    expect entries_of("ann").is_empty()
 
     set_disk_fault(:ok)
     wait(1m)
@@ -1060,14 +1058,14 @@ test "a writer who updates a row has it cleared, and still hears of the next cha
   with_tenders(() => {
     Peers.amend("county", 1, amended)
     _ = start_command("bid")
-    expect becomes_true(2s, () => entries("bo") == [moved])
+    expect becomes_true(2s, () => entries_of("bo") == [moved])
 
     write_file("bid/answers.csv", answer_table.replace("0,spec.txt,2,Terms", "1,spec.txt,3,Terms"))
-    expect becomes_true(11s, () => entries("bo").is_empty())
+    expect becomes_true(11s, () => entries_of("bo").is_empty())
 
     Peers.amend("county", 2, amended.replace("30", "60"))
     wait(61m)
-    expect entries("bo") == ["Reworded: spec.txt 3"] and entries("ann") == [reworded]
+    expect entries_of("bo") == ["Reworded: spec.txt 3"] and entries_of("ann") == [reworded]
   })
 }
 
@@ -1078,9 +1076,9 @@ test "a table that's half saved or mistyped takes nothing off the lists" {
     wait(2s)
 
     write_file("bid/answers.csv", answer_table.lines()[0])
-    expect consistently(5s, () => entries("bo") == [moved])
+    expect consistently(5s, () => entries_of("bo") == [moved])
     write_file("bid/answers.csv", "{answer_table}\nschool,0")
-    expect consistently(30s, () => entries("bo") == [moved])
+    expect consistently(30s, () => entries_of("bo") == [moved])
     expect running.stderr().count("using the last good one, since answers.csv can't be used") == 1
   })
 }
@@ -1092,8 +1090,6 @@ const damaged = "== school: NOT WATCHED, since its history is damaged =="
 
 // Both of these have the school and the depot, and Bo's only has the school.
 const full_lists: [Str] = ["ann", "_unassigned"]
-
-fn list_of(reader: Str) -> Text { read_file("bid/lists/{reader}.txt") else "" }
 
 // Whether the warning is straight under the tender's line.
 fn warns(reader: Str, tender: Str) -> Bool {
@@ -1157,7 +1153,7 @@ test "a history that's damaged while the watcher runs is marked, and doesn't hol
 
     Peers.amend("city", 1, amended)
     wait(61m)
-    expect entries("ann") == [reworded] and entries("_unassigned") == [added]
+    expect entries_of("ann") == [reworded] and entries_of("_unassigned") == [added]
     expect full_lists.all(reader => list_of(reader).count(damaged) == 1)
     expect running.stderr().count("school.json") == 1
 
@@ -1275,14 +1271,14 @@ test "a download that stalls fails its check in a minute, and holds up no other 
 
     is_once = each(true, false)
     running = start_command(if is_once { "bid --once" } else { "bid" })
-    expect becomes_true(6s, () => shows_amendment("depot") and entries("ann") == [reworded])
+    expect becomes_true(6s, () => shows_amendment("depot") and entries_of("ann") == [reworded])
     wait(50s)
     expect not warns("ann", "school") and running.stderr() == ""
 
     wait(11s)
     expect warns("ann", "school")
       and running.stderr() == "school: a download sent nothing for a minute\n"
-    expect entries("ann") == [reworded, reworded] and not warns("ann", "clinic")
+    expect entries_of("ann") == [reworded, reworded] and not warns("ann", "clinic")
     expect running.exit_code() == if is_once { 1 } else { none }
   })
 }
@@ -1302,7 +1298,8 @@ test "a download that takes five minutes has the warning after two, and is then 
     expect warns("ann", "school") and warns("ann", "clinic") and not warns("ann", "depot")
 
     wait(3m)
-    expect entries("ann") == [reworded, reworded, reworded] and not list_of("ann").contains(warning)
+    expect entries_of("ann") == [reworded, reworded, reworded]
+      and not list_of("ann").contains(warning)
     expect running.stderr() == "" and running.exit_code() == if is_once { 0 } else { none }
   })
 }
@@ -1345,11 +1342,11 @@ test "however slow a portal is, no list hides an amendment once its check is two
 
     running = watching else start_command("bid --once")
     for elapsed in 7..=210 by 7 {
-      printed = running.stdout()
+      output = running.stdout()
       wait(7s)
       for tender in ["school", "clinic", "depot"] {
         if elapsed > 120 { expect shows_amendment(tender) or warns("ann", tender) }
-        if printed.contains("{tender}: recorded amendment 1") { expect shows_amendment(tender) }
+        if output.contains("{tender}: recorded amendment 1") { expect shows_amendment(tender) }
       }
 
       expect not warns("ann", "depot")

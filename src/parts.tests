@@ -1,7 +1,7 @@
 // From a document with parts and headings to one writer's list. The buyer numbers its items by
 // their order, so one edit renames many. The model uses none of the program's logic.
-import ./answers { Row }
 import ./lists
+import ./printed
 import ./samples
 
 // ## The document
@@ -113,15 +113,7 @@ fn Named.line(self) -> Text {
 fn list_for(editions: [Edition], amendment: Int, clause: Str) -> Text {
   texts = editions.map(edition => edition.values().map(item => item.line()).join("\n\n"))
   revisions = samples.revisions_of(texts.map(text => text[..]))
-  row = Row {
-    tender: "school",
-    amendment: "{amendment}",
-    document: "spec.txt",
-    clause,
-    answer: "Method",
-    writer: "ann",
-  }
-
+  row = samples.row(amendment, clause)
   lists.write_all([lists.Tender { name: "school", revisions }], [row])["ann.txt"]
 }
 
@@ -177,13 +169,12 @@ test "a row hears of just its own part's clauses, and its advice keeps them all"
     covered = heard.filter(id => after.has(id))
   }
 
-  lines = list_for(all[..end + 1], start, clause).lines().map(line => "{line}")
-  expect not lines.any(line => line.contains("NOT WATCHED"))
-  expect lines.filter_map(line => line.strip_prefix("- ")).sorted()
-    == expected.map(text => text[..]).sorted()
+  list = list_for(all[..end + 1], start, clause)
+  expect not list.contains("NOT WATCHED")
+  expect printed.entries(list).sorted() == expected.sorted()
   if expected.is_empty() { return }
 
-  advised = lines.filter_map(line => line.cut_text(": amendment {end}, spec.txt ").1)
+  advised = list.lines().filter_map(line => line.cut_text(": amendment {end}, spec.txt ").1)
   ids = all[end].keys().filter(id => advised.has(all[end][id].name()))
   expect advised.first() == all[end][own[0]].name()
   expect ids.size == advised.size and ids.all(id => covered.has(id))

@@ -1,8 +1,9 @@
-// Builds notices and amendments for the tests of other modules.
+// Builds notices, amendments and rows for the tests of other modules.
 import codec
 import sha256
 import time
 import ./amendments { Amendment, Listing, Notice }
+import ./answers { Row }
 import ./history { Revision }
 import ./rereading
 
@@ -52,4 +53,19 @@ pub fn revisions_of_documents(versions: [List<(Str, Str)>]) -> List<Revision> {
   }
 
   rereading.revisions(kept)
+}
+
+pub fn row(
+  amendment: Int,
+  clause: Str,
+  document: Str = "spec.txt",
+  answer: Str = "Method",
+  writer: Str = "ann",
+) -> Row {
+  Row { tender: "school", amendment: "{amendment}", document, clause, answer, writer }
+}
+
+// The text of answers.csv.
+pub fn table_of(rows: [Str]) -> Text {
+  "tender,amendment,document,clause,answer,writer\n{rows.join("\n")}"
 }

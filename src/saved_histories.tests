@@ -1,6 +1,7 @@
 // Histories that an earlier release saved still open, and give just the lists that they did.
 import server/scenarios { read_file, run_command }
 import ./main
+import ./samples
 
 with scenarios
 
@@ -10,10 +11,9 @@ const config = `{"portals": [{"name": "county", "url": "http://127.0.0.1:1", "us
 
 // The scene begins once the lists have been made, and a second run has left them alone.
 fn with_history(saved: [u8], rows: [Str], scene: fn()) {
-  answer_table = "tender,amendment,document,clause,answer,writer\n{rows.join("\n")}"
   files: [(Str, [u8])] = [
     ("bid/config.json", config),
-    ("bid/answers.csv", answer_table),
+    ("bid/answers.csv", samples.table_of(rows)),
     ("bid/saved/school.json", saved),
   ]
   scenarios.run(main.main, autostart: false, files: files, () => {

@@ -5,6 +5,7 @@ import ./answers { Row }
 import ./buyer { Edition, is_under }
 import ./clauses { Place }
 import ./lists
+import ./printed { advice }
 import ./samples
 
 // ## The tender
@@ -101,14 +102,9 @@ fn ModelRow.of(assignment: Assignment, editions: [Edition]) -> ModelRow? {
   place = edition.values()[Int(assignment.clause) % edition.size].place
   parts = place.number.split('.').list()
   written = Place { ..place, number: parts[..Int(assignment.parts) % (parts.size + 1)].join(".") }
-  row = Row {
-    tender: "school",
-    amendment: "{start}",
-    document: written.document,
-    clause: written.number,
-    answer: assignment.answer.name,
-    writer: assignment.writer.name,
-  }
+  row = samples.row(
+    start, written.number, written.document, assignment.answer.name, assignment.writer.name,
+  )
 
   var model = ModelRow {
     row,
@@ -325,7 +321,7 @@ fn row_as_told(told: Str, row: Row) -> Row {
 // What a list says under the `nth` of the rows that it gives advice for, which is `row`.
 fn read_advice(list: Str, nth: Int, row: Row) -> Advised {
   var advised = Advised {}, at = -1
-  for line in (list.cut_text("answers.csv:\n").1 else "").lines() {
+  for line in advice(list) {
     if not line.starts_with("    ") { at += 1 }
     if at != nth { continue }
 

@@ -1,10 +1,6 @@
 import ./buyer { Amendments, is_under }
 import ./changes { Change }
-import ./samples { revisions_of }
-
-fn row(amendment: Str, clause: Str) -> Row {
-  Row { tender: "school", amendment, document: "spec.txt", clause, answer: "Method", writer: "ann" }
-}
+import ./samples { revisions_of, row }
 
 // Shows each change as its revision, and its clause's numbers before and after.
 fn show(revisions: [Revision], ids: [ChangeId]) -> Text {
@@ -17,7 +13,7 @@ fn show(revisions: [Revision], ids: [ChangeId]) -> Text {
     .join(" ")
 }
 
-fn pending(versions: [Str], amendment: Str, clause: Str) -> Text {
+fn pending(versions: [Str], amendment: Int, clause: Str) -> Text {
   revisions = revisions_of(versions)
   show(revisions, Index(revisions).follow(row(amendment, clause)).pending)
 }
@@ -29,14 +25,14 @@ const renumbered: [Str] = [
 ]
 
 test "an answer follows its clause, and not the clause that takes its number" {
-  expect pending(renumbered, "0", "1") == "1:1>2 2:2>2"
-  expect pending(renumbered, "0", "2") == "1:2>3"
-  expect Index(revisions_of(renumbered)).follow(row("0", "2")).now?.number == "3"
+  expect pending(renumbered, 0, "1") == "1:1>2 2:2>2"
+  expect pending(renumbered, 0, "2") == "1:2>3"
+  expect Index(revisions_of(renumbered)).follow(row(0, "2")).now?.number == "3"
 }
 
 test "a row is read in the numbering of its own amendment, whose changes are settled" {
   revisions = revisions_of(renumbered)
-  trail = Index(revisions).follow(row("1", "2"))
+  trail = Index(revisions).follow(row(1, "2"))
   expect show(revisions, trail.settled) == "1:1>2" and show(revisions, trail.pending) == "2:2>2"
 }
 
@@ -46,24 +42,24 @@ test "an answer to a section hears of its subclauses, including new ones and tho
     "1 Site, 2 Roof, 2.1 Gutters, 3 Walls, 3.1 Lay clay tiles",
     "1 Site, 1.1 Fence, 2 Roof, 2.1 Gutters and pipes, 3 Walls, 3.1 Lay slate tiles",
   ]
-  expect pending(versions, "0", "1") == "1:1>2 1:>2.1 1:1.1>3.1 2:2.1>2.1 2:3.1>3.1"
+  expect pending(versions, 0, "1") == "1:1>2 1:>2.1 1:1.1>3.1 2:2.1>2.1 2:3.1>3.1"
 }
 
 test "a heading that's numbered 1.0 covers clause 1.1" {
-  expect pending(["1.0 Roof, 1.1 Clay", "1.0 Roof, 1.1 Slate, 1.2 Gutters"], "0", "1.0")
+  expect pending(["1.0 Roof, 1.1 Clay", "1.0 Roof, 1.1 Slate, 1.2 Gutters"], 0, "1.0")
     == "1:1.1>1.1 1:>1.2"
 }
 
 test "a section with no heading is followed by its clauses, and is renumbered when they leave" {
   versions: [Str] = ["1.1 Lay clay tiles", "1.1 Lay slate tiles", "1.1 Site, 2.1 Lay slate tiles"]
-  expect pending(versions, "0", "1") == "1:1.1>1.1 2:1.1>2.1"
-  expect Index(revisions_of(versions[..2])).follow(row("0", "1")).now?.number == "1"
-  expect Index(revisions_of(versions)).follow(row("0", "1")).now?.number == "2"
+  expect pending(versions, 0, "1") == "1:1.1>1.1 2:1.1>2.1"
+  expect Index(revisions_of(versions[..2])).follow(row(0, "1")).now?.number == "1"
+  expect Index(revisions_of(versions)).follow(row(0, "1")).now?.number == "2"
 }
 
 test "a section that joins another doesn't hear of a clause that's only reworded there" {
   versions: [Str] = ["1.1 Lay tiles, 2.1 Pay in 30 days", "2.1 Pay in 60 days, 2.2 Lay tiles"]
-  expect pending(versions, "0", "1") == "1:1.1>2.2"
+  expect pending(versions, 0, "1") == "1:1.1>2.2"
 }
 
 test "a section that's given a heading as it becomes 3.1 isn't widened to 3" {
@@ -72,28 +68,28 @@ test "a section that's given a heading as it becomes 3.1 isn't widened to 3" {
     "3.1 Roof, 3.1.1 Lay tiles, 3.1.2 Fit gutters",
     "3.1 Roof, 3.1.1 Lay tiles, 3.1.2 Fit gutters, 3.2 Walls",
   ]
-  expect pending(versions, "0", "2") == "1:>3.1 1:2.1>3.1.1 1:2.2>3.1.2"
-  expect Index(revisions_of(versions)).follow(row("0", "2")).now?.number == "3.1"
+  expect pending(versions, 0, "2") == "1:>3.1 1:2.1>3.1.1 1:2.2>3.1.2"
+  expect Index(revisions_of(versions)).follow(row(0, "2")).now?.number == "3.1"
 }
 
 test "clause 1 doesn't cover clause 10 or 11.1" {
-  expect pending(["1 Roof, 10 Walls", "1 Roof, 10 Walls too, 11.1 Doors"], "0", "1") == ""
+  expect pending(["1 Roof, 10 Walls", "1 Roof, 10 Walls too, 11.1 Doors"], 0, "1") == ""
 }
 
 test "an answer to a whole document hears of everything in it" {
-  expect pending(renumbered, "0", "") == "1:>1 1:1>2 1:2>3 2:2>2"
+  expect pending(renumbered, 0, "") == "1:>1 1:1>2 1:2>3 2:2>2"
 }
 
 test "a removed clause's number is free for another" {
   versions: [Str] = ["1 Roof, 2 Bond", "1 Roof", "1 Roof, 2 Insurance"]
-  expect pending(versions, "0", "2") == "1:2>"
-  expect Index(revisions_of(versions)).follow(row("0", "2")).now is none
+  expect pending(versions, 0, "2") == "1:2>"
+  expect Index(revisions_of(versions)).follow(row(0, "2")).now is none
 }
 
 test "a row that names what the watcher never saw is lost" {
   index = Index(revisions_of(renumbered))
-  expect index.follow(row("7", "1")) fails Lost.unknown_amendment
-  expect index.follow(row("0", "3")) fails Lost.unknown_clause
+  expect index.follow(row(7, "1")) fails Lost.unknown_amendment
+  expect index.follow(row(0, "3")) fails Lost.unknown_clause
 }
 
 // ## Wherever the buyer puts a row's clauses
@@ -145,7 +141,7 @@ test "a row is only marked for deletion if no name covers what's left of it" (fa
   named = Place { document: "spec.txt", number: each("", "2") }
   revisions = revisions_for(fates)
   remaining = revisions[1].outline
-  now = Index(revisions).follow(row("0", named.number)).now
+  now = Index(revisions).follow(row(0, named.number)).now
   if remaining.any(clause => covers(named, clause)) {
     expect now == named
     return
@@ -197,7 +193,7 @@ test "a row hears once of what comes under the name it's given, and of nothing t
   named = Place { document: "spec.txt", number: each("", "2") }
   revisions = buyer.revisions(has_heading, amendments)
   var covered = revisions[0].outline.filter(clause => is_under(clause, named))
-  for told in told_in_turn(revisions, row("0", named.number)) {
+  for told in told_in_turn(revisions, row(0, named.number)) {
     own = after(told.revision.changes, covered)
     expected = told.revision.changes.filter(change => {
       if change.source() is some(source) and covered.has(source) { return true }
@@ -218,7 +214,7 @@ test "an amendment that leaves a row's clauses alone doesn't change its advice" 
 ) {
   named = Place { document: "spec.txt", number: each("", "2") }
   var advice: Place? = named
-  for told in told_in_turn(buyer.revisions(has_heading, amendments), row("0", named.number)) {
+  for told in told_in_turn(buyer.revisions(has_heading, amendments), row(0, named.number)) {
     expect not told.heard.is_empty() or told.advice == advice
     advice = told.advice
   }
@@ -231,7 +227,7 @@ test "a row is never marked for deletion while what's left of it stands together
   named = Place { document: "spec.txt", number: each("", "2", "2.1") }
   revisions = buyer.revisions(has_heading, amendments)
   var covered = revisions[0].outline.filter(clause => is_under(clause, named))
-  for told in told_in_turn(revisions, row("0", named.number)) {
+  for told in told_in_turn(revisions, row(0, named.number)) {
     covered = told.covered(covered)
     if told.advice is some(name) {
       expect covered.any(clause => is_under(clause, name))
