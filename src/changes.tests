@@ -2,20 +2,21 @@ import sim
 import ./clauses
 import ./samples
 
-// Compares two documents, which are written with a comma between clauses.
-fn summary(before: Str, after: Str) -> Text {
-  compare(document(before), document(after)).map(describe).join(", ")
+// Each document is written with a comma between clauses. They're compared in order of name.
+fn tender(documents: [(Str, Str)]) -> List<Clause> {
+  documents
+    .sorted_by(((name, _)) => name)
+    .flat_map(((name, text)) => clauses.split(name, text.replace(", ", "\n\n")))
 }
 
-fn document(text: Str) -> List<Clause> { clauses.split("spec", text.replace(", ", "\n\n")) }
+fn document(text: Str) -> List<Clause> { tender([("spec.txt", text)]) }
 
-fn describe(change: Change) -> Text {
-  match change {
-    :moved(from, to) => "{from.number} moved to {to.number}"
-    :reworded(before, after) => "{before.place.number} reworded as {after.place.number}"
-    :added(clause) => "{clause.place.number} added"
-    :removed(clause) => "{clause.place.number} removed"
-  }
+fn tender_summary(before: [(Str, Str)], after: [(Str, Str)]) -> Text {
+  samples.describe(compare(tender(before), tender(after)))
+}
+
+fn summary(before: Str, after: Str) -> Text {
+  tender_summary([("spec.txt", before)], [("spec.txt", after)])
 }
 
 test "clauses that an insertion or a deletion renumbers have only moved" {
@@ -159,45 +160,32 @@ test "making the changes by hand gives the amended tender" (
 
 // ## Documents that share a wording
 
-// The documents are compared in order of name.
-fn tender(documents: [(Str, Str)]) -> List<Clause> {
-  documents
-    .sorted_by(((name, _)) => name)
-    .flat_map(((name, text)) => clauses.split(name, text.replace(", ", "\n\n")))
-}
-
-// Each change as its clause's document and number, before and after.
-fn routes(before: [(Str, Str)], after: [(Str, Str)]) -> List<Text> {
-  compare(tender(before), tender(after))
-    .map(change => "{name_of(change.source())}>{name_of(change.target())}")
-}
-
-fn name_of(place: Place?) -> Text { place.map(at => "{at.document}{at.number}") else "" }
-
 test "renaming one document changes nothing in another that begins alike" {
   untouched: (Str, Str) = ("b", "1 General, 2 Price")
-  expect routes([("a", "1 General, 2 Scope"), untouched], [("c", "1 General, 2 Scope"), untouched])
-    == ["a1>c1", "a2>c2"]
+  expect tender_summary(
+    [("a", "1 General, 2 Scope"), untouched],
+    [("c", "1 General, 2 Scope"), untouched],
+  ) == "a 1 moved to c 1, a 2 moved to c 2"
 }
 
 test "renaming one document doesn't take the first clause from another that's amended" {
-  expect routes(
+  expect tender_summary(
     [("a", "1 General, 2 Scope"), ("b", "1 General, 2 Price")],
     [("c", "1 General, 2 Scope"), ("b", "1 General, 2 Price, 3 Bond")],
-  ) == [">b3", "a1>c1", "a2>c2"]
+  ) == "b 3 added, a 1 moved to c 1, a 2 moved to c 2"
 }
 
 test "a document has only stayed if its name holds more than half its clauses" {
   (was, now) = ("1 Last 10 years, 2 Scope, 3 Price, 4 Bond", "1 Last 25 years, 2 Scope")
-  expect routes([("a", was)], [("a", now), ("b", was)]).has("a1>b1")
-  expect routes([("a", was)], [("a", "{now}, 3 Price"), ("b", was)])
-    == ["a1>a1", ">b1", ">b2", ">b3", "a4>b4"]
+  expect tender_summary([("a", was)], [("a", now), ("b", was)]).contains("a 1 moved to b 1")
+  expect tender_summary([("a", was)], [("a", "{now}, 3 Price"), ("b", was)])
+    == "a 1 reworded as a 1, b 1 added, b 2 added, b 3 added, a 4 moved to b 4"
 }
 
 test "a document hasn't stayed if it now reads just as another did" {
   (roof, walls) = ("1 Last 10 years, 2 Price", "1 Last 25 years, 2 Price")
-  expect routes([("a", roof), ("b", walls)], [("b", roof), ("c", walls)])
-    == ["a1>b1", "a2>b2", "b1>c1", "b2>c2"]
+  expect tender_summary([("a", roof), ("b", walls)], [("b", roof), ("c", walls)])
+    == "a 1 moved to b 1, a 2 moved to b 2, b 1 moved to c 1, b 2 moved to c 2"
 
   before = [clauses.binary("a", "1"), clauses.binary("b", "2")]
   after = [clauses.binary("b", "1"), clauses.binary("c", "2")]
@@ -206,7 +194,7 @@ test "a document hasn't stayed if it now reads just as another did" {
 
 test "two documents keep their clauses from their copies, though one now has the other's figure" {
   (roof, walls) = ("1 Last 10 years, 2 Roof", "1 Last 5 years, 2 Walls")
-  expect routes(
+  expect tender_summary(
     [("a", roof), ("b", walls)],
     [
       ("a", "1 Last 25 years, 2 Roof"),
@@ -214,21 +202,21 @@ test "two documents keep their clauses from their copies, though one now has the
       ("c", roof),
       ("d", walls),
     ],
-  ) == ["a1>a1", "b1>b1", ">c1", ">c2", ">d1", ">d2"]
+  ) == "a 1 reworded as a 1, b 1 reworded as b 1, c 1 added, c 2 added, d 1 added, d 2 added"
 }
 
 test "a new document doesn't take a clause just for sharing more of its words" {
-  expect routes(
+  expect tender_summary(
     [("a", "1 Last 10 years")],
     [("a", "1 Last 10 years from the day of sale"), ("b", "1 Last 5 years")],
-  ) == ["a1>a1", ">b1"]
+  ) == "a 1 reworded as a 1, b 1 added"
 }
 
 test "a clause can leave for a new document while its look-alike is reworded" {
-  expect routes(
+  expect tender_summary(
     [("a", "1 Roof, 2 Last 5 years, 3 Last 10 years")],
     [("a", "1 Roof, 2 Last 25 years"), ("b", "1 Last 5 years")],
-  ) == ["a3>a2", "a2>b1"]
+  ) == "a 3 reworded as a 2, a 2 moved to b 1"
 }
 
 test "a twin that keeps its number and one of its neighbors isn't reported" {
@@ -258,7 +246,7 @@ test "a twin stays with its heading when that's reworded too" {
 
 test "a change to one lot's boilerplate isn't given to another lot" {
   (old_title, new_title) = each(("", ""), ("Lot N issue A, ", "Lot N issue B, "))
-  found = routes(
+  found = tender_summary(
     [
       ("a", "{old_title.replace("N", "one")}1 Pay in 30 days"),
       ("b", "{old_title.replace("N", "two")}1 Pay in 30 days"),
@@ -268,7 +256,7 @@ test "a change to one lot's boilerplate isn't given to another lot" {
       ("b", "{new_title.replace("N", "two")}1 Fence it, 2 Pay in 30 days"),
     ],
   )
-  expect found.has("a1>a2") and found.has("b1>b2")
+  expect found.contains("a 1 reworded as a 2") and found.contains("b 1 moved to b 2")
 }
 
 type Boilerplate = List<Wording> where it.size <= 5
@@ -418,7 +406,7 @@ test "a clause that's like others stays in its own section, whatever else is rew
 }
 
 test "a date that now reads as the next one does doesn't take a heading to another lot" {
-  found = routes(
+  found = tender_summary(
     [
       ("a", "1 Roof, 1.1 General, 1.2 Finish it by 1 May, 2 Walls"),
       ("b", "1 Roof, 1.1 General, 1.2 Finish it by 1 June, 2 Walls, 2.1 Finish it by 8 May"),
@@ -428,7 +416,9 @@ test "a date that now reads as the next one does doesn't take a heading to anoth
       ("b", "1 Roof, 1.1 General, 1.2 Finish it by 8 May, 2 Outer walls, 2.1 Finish it by 8 May"),
     ],
   )
-  expect found == [">a1", "a1>a2", "a1.1>a2.1", "a1.2>a2.2", "a2>a3", "b1.2>b1.2", "b2>b2"]
+  expect found
+    == "a 1 added, a 1 moved to a 2, a 1.1 moved to a 2.1, a 1.2 reworded as a 2.2, "
+      + "a 2 reworded as a 3, b 1.2 reworded as b 1.2, b 2 reworded as b 2"
 }
 
 test "a date that's left alone isn't taken for others that now read as it does" {
@@ -527,8 +517,9 @@ test "lots with the same headings that swap names take their figures along" {
     "1 Scope, 1.1 School, 2 Roof, 2.1 Last 10 years",
     "1 Scope, 1.1 Depot, 2 Roof, 2.1 Last 25 years",
   )
-  expect routes([("a", school), ("b", depot)], [("a", depot), ("b", school)])
-    == ["b1>a1", "b1.1>a1.1", "b2>a2", "b2.1>a2.1", "a1>b1", "a1.1>b1.1", "a2>b2", "a2.1>b2.1"]
+  expect tender_summary([("a", school), ("b", depot)], [("a", depot), ("b", school)])
+    == "b 1 moved to a 1, b 1.1 moved to a 1.1, b 2 moved to a 2, b 2.1 moved to a 2.1, "
+      + "a 1 moved to b 1, a 1.1 moved to b 1.1, a 2 moved to b 2, a 2.1 moved to b 2.1"
 }
 
 test "sections that change places take their figures along" (figures: List<Figure>) {
@@ -610,8 +601,10 @@ test "a clause has left for a new section if another has moved into its place" {
 
 test "a heading that's only left in a copy doesn't take its clauses there" {
   was = "1 Roof, 1.1 Fix slates, 1.2 Last 10 years"
-  expect routes([("a", was)], [("a", "1 Covering, 1.1 Fix slates, 1.2 Last 25 years"), ("b", was)])
-    == [">a1", "a1.2>a1.2", "a1>b1", ">b1.1", ">b1.2"]
+  expect tender_summary(
+    [("a", was)],
+    [("a", "1 Covering, 1.1 Fix slates, 1.2 Last 25 years"), ("b", was)],
+  ) == "a 1 added, a 1.2 reworded as a 1.2, a 1 moved to b 1, b 1.1 added, b 1.2 added"
 }
 
 // Any two of these share half their words, though some share more than others.
@@ -792,64 +785,66 @@ test "a file with both a new name and new bytes is added, and the old one is rem
 
 // ## Parts, and headings with no wording
 
-// Each change as its clause's name, before and after.
-fn renamings(before: Str, after: Str) -> List<Text> {
-  compare(document(before), document(after))
-    .map(change => "{change.source()?.name() else ""}>{change.target()?.name() else ""}")
-}
-
 test "a part that's retitled and relettered isn't taken for the new one that has its letter" {
-  expect renamings(
+  expect summary(
     "1 Scope., Schedule A - Rates, 1 Pay cost.",
     "1 Scope., Schedule A - Forms, 1 Sign here., Schedule B - Prices, 1 Pay cost.",
-  ) == [">Schedule A", ">Schedule A 1", "Schedule A>Schedule B", "Schedule A 1>Schedule B 1"]
+  )
+    == "Schedule A added, Schedule A 1 added, Schedule A reworded as Schedule B, "
+      + "Schedule A 1 moved to Schedule B 1"
 }
 
 test "a lot that's reworded isn't taken for a withdrawn one that stood where it now does" {
-  expect renamings(
+  expect summary(
     "Lot 1, 1 Lay clay tiles., Lot 2, 1 Paint., Lot 3, 1 Fence.",
     "Lot 1, 1 Paint., Lot 2, 1 Lay slate tiles.",
-  ) == ["Lot 2>Lot 1", "Lot 2 1>Lot 1 1", "Lot 1>Lot 2", "Lot 1 1>Lot 2 1", "Lot 3>", "Lot 3 1>"]
+  )
+    == "Lot 2 moved to Lot 1, Lot 2 1 moved to Lot 1 1, Lot 1 moved to Lot 2, "
+      + "Lot 1 1 reworded as Lot 2 1, Lot 3 removed, Lot 3 1 removed"
 }
 
 test "a lot's boilerplate isn't taken for that of a new lot which has its number" {
-  expect renamings(
+  expect summary(
     "Lot 2 - Hall, 1 Paint., 2 General",
     "Lot 1 - Hall, 1 Paint., 2 General, Lot 2 - Gym, 1 Fence., 2 General",
-  ) == ["Lot 2>Lot 1", "Lot 2 1>Lot 1 1", "Lot 2 2>Lot 1 2", ">Lot 2", ">Lot 2 1", ">Lot 2 2"]
+  )
+    == "Lot 2 moved to Lot 1, Lot 2 1 moved to Lot 1 1, Lot 2 2 moved to Lot 1 2, Lot 2 added, "
+      + "Lot 2 1 added, Lot 2 2 added"
 }
 
 test "lots with one title keep their clauses when it's reworded and they're relabeled" {
-  expect renamings(
+  expect summary(
     "Lot 1 - Roof works, 1 Paint., Lot 2 - Roof works, 1 Fence.",
     "Lot 2 - Roof repairs, 1 Paint., Lot 3 - Roof repairs, 1 Fence.",
-  ) == ["Lot 1>Lot 2", "Lot 1 1>Lot 2 1", "Lot 2>Lot 3", "Lot 2 1>Lot 3 1"]
+  )
+    == "Lot 1 reworded as Lot 2, Lot 1 1 moved to Lot 2 1, Lot 2 reworded as Lot 3, "
+      + "Lot 2 1 moved to Lot 3 1"
 }
 
 test "parts that read alike and have no clauses are told apart by their neighbors" {
-  expect renamings(
+  expect summary(
     "Lot 2 - Unused, Lot 3 - Hall, Lot 4 - Unused",
     "Lot 4 - Unused, Lot 5 - Hall, Lot 6 - Unused",
-  ) == ["Lot 2>Lot 4", "Lot 3>Lot 5", "Lot 4>Lot 6"]
+  ) == "Lot 2 moved to Lot 4, Lot 3 moved to Lot 5, Lot 4 moved to Lot 6"
 }
 
 test "a clause that moves to another lot doesn't take its lot's heading along" {
-  expect renamings(
+  expect summary(
     "Lot 1, 1 Fence., 2 Tile., Lot 2, 1 Paint.",
     "Lot 1, 2 Tile., Lot 2, 1 Fence., 2 Paint.",
-  ) == ["Lot 1 1>Lot 2 1", "Lot 2 1>Lot 2 2"]
+  ) == "Lot 1 1 moved to Lot 2 1, Lot 2 1 moved to Lot 2 2"
 }
 
 test "a new part isn't taken for a clause that's withdrawn just above it" {
-  expect renamings("1 Scope., 2 Bond.", "1 Scope., Annex A - Plans") == [">Annex A", "2>"]
+  expect summary("1 Scope., 2 Bond.", "1 Scope., Annex A - Plans") == "Annex A added, 2 removed"
 }
 
 test "figures stay in their own parts" {
   title = each("", " - Roof")
-  expect renamings(
+  expect summary(
     "Lot 1{title}, 1 Last 10 years, Lot 2{title}, 1 Last 25 years",
     "Lot 1{title}, 1 Last 25 years, Lot 2{title}, 1 Last 30 years",
-  ) == ["Lot 1 1>Lot 1 1", "Lot 2 1>Lot 2 1"]
+  ) == "Lot 1 1 reworded as Lot 1 1, Lot 2 1 reworded as Lot 2 1"
 }
 
 // `N` is the heading's label. Each heading has one clause of its own, and a part may have

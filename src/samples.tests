@@ -1,9 +1,11 @@
-// Builds notices, amendments and rows for the tests of other modules.
+// Builds notices, amendments and rows for the tests of other modules, and describes their changes.
 import codec
 import sha256
 import time
 import ./amendments { Amendment, Listing, Notice }
 import ./answers { Row }
+import ./changes { Change }
+import ./clauses { Place }
 import ./history { Revision }
 import ./rereading
 
@@ -68,4 +70,22 @@ pub fn row(
 // The text of answers.csv.
 pub fn table_of(rows: [Str]) -> Text {
   "tender,amendment,document,clause,answer,writer\n{rows.join("\n")}"
+}
+
+// Returns a text such as "1 added, 1 moved to Lot 2 1, 2 reworded as terms.txt 7".
+pub fn describe(made: [Change]) -> Text {
+  descriptions = made.map(change => match change {
+    :moved(from, to) => "{name_of(from)} moved to {name_of(to)}"
+    :reworded(before, after) => "{name_of(before.place)} reworded as {name_of(after.place)}"
+    :added(clause) => "{name_of(clause.place)} added"
+    :removed(clause) => "{name_of(clause.place)} removed"
+  })
+
+  descriptions.join(", ")
+}
+
+// Most tests only have spec.txt, so that goes without saying.
+fn name_of(place: Place) -> Text {
+  if place.is_opening() { return place.document }
+  if place.document == "spec.txt" { place.name() } else { "{place.document} {place.name()}" }
 }
