@@ -319,6 +319,11 @@ fn with_amended_school(rows: [Str], before: [(Str, Str)], after: [(Str, Str)], s
   })
 }
 
+// The same, where the school's only document is spec.txt.
+fn with_amended_spec(rows: [Str], before: Str, after: Str, scene: fn()) {
+  with_amended_school(rows, [("spec.txt", before)], [("spec.txt", after)], scene)
+}
+
 const notices = """
   8 Notices
 
@@ -335,7 +340,7 @@ const notice_rows: [Str] = ["school,0,spec.txt,8.1,Replies,ann", "school,0,spec.
 test "a line that's wrapped before a quantity doesn't take a change from its writer" {
   before = notices.replace("\n\n", each("\n\n", "\n"))
   after = before.replace("post", "email")
-  with_amended_school(notice_rows, [("spec.txt", before)], [("spec.txt", after)], () => {
+  with_amended_spec(notice_rows, before, after, () => {
     expect entries_of("ann") == ["Reworded: spec.txt 8.1"]
     expect entries_of("bo").is_empty() and entries_of("_unassigned").is_empty()
   })
@@ -346,7 +351,7 @@ test "a line that's wrapped before a reference doesn't take a change from its wr
   before = "4.1 Repairs are as in clause\n4.2. The Contractor pays by post.{gap}4.2 Mend leaks."
   after = before.replace("post", "email")
   rows: [Str] = ["school,0,spec.txt,4.1,Costs,ann", "school,0,spec.txt,4.2,Repairs,bo"]
-  with_amended_school(rows, [("spec.txt", before)], [("spec.txt", after)], () => {
+  with_amended_spec(rows, before, after, () => {
     expect entries_of("ann") == ["Reworded: spec.txt 4.1"]
     expect entries_of("bo").is_empty() and entries_of("_unassigned").is_empty()
   })
@@ -354,7 +359,7 @@ test "a line that's wrapped before a reference doesn't take a change from its wr
 
 test "an amendment that only rewraps the lines is on no list" {
   after = notices.replace("within\n10 Working", "within 10\nWorking")
-  with_amended_school(notice_rows, [("spec.txt", notices)], [("spec.txt", after)], () => {
+  with_amended_spec(notice_rows, notices, after, () => {
     expect ["ann", "bo", "_unassigned"].all(reader => entries_of(reader).is_empty())
   })
 }
@@ -371,7 +376,7 @@ test "a numbered list in a clause doesn't take a change from its writer" {
     """
   after = before.replace("10 percent", "20 percent")
   rows: [Str] = ["school,0,spec.txt,3.1,Surety,ann", "school,0,spec.txt,2,Roof,bo"]
-  with_amended_school(rows, [("spec.txt", before)], [("spec.txt", after)], () => {
+  with_amended_spec(rows, before, after, () => {
     expect entries_of("ann") == ["Reworded: spec.txt 3.1"]
     expect entries_of("bo").is_empty() and entries_of("_unassigned").is_empty()
   })
@@ -381,7 +386,7 @@ test "an earlier deadline on a line of its own reaches its writer" {
   before = "1.1 Tenders must arrive by:\n\n17.00 on Friday 19 March.\n\n1.2 Late ones are refused."
   after = before.replace("17.00", "12.00")
   rows: [Str] = ["school,0,spec.txt,1.1,Delivery,ann"]
-  with_amended_school(rows, [("spec.txt", before)], [("spec.txt", after)], () => {
+  with_amended_spec(rows, before, after, () => {
     expect entries_of("ann") == ["Reworded: spec.txt 1.1"] and entries_of("_unassigned").is_empty()
   })
 }
@@ -390,7 +395,7 @@ test "clauses that are withdrawn without renumbering don't take the next ones wi
   before = "1 Scope\n2 Roof\n3 Walls\n4 Doors\n5 Payment\n5.1 Pay in 30 days\n6 Bond"
   after = before.replace("3 Walls\n4 Doors\n", "")
   rows: [Str] = ["school,0,spec.txt,2,Roof,ann", "school,0,spec.txt,5,Terms,bo"]
-  with_amended_school(rows, [("spec.txt", before)], [("spec.txt", after)], () => {
+  with_amended_spec(rows, before, after, () => {
     expect entries_of("ann").is_empty() and entries_of("bo").is_empty()
     expect entries_of("_unassigned") == ["Removed: spec.txt 3", "Removed: spec.txt 4"]
   })
@@ -409,7 +414,7 @@ const guarantee_rows: [Str] = ["school,0,spec.txt,1.1,Roof,ann", "school,0,spec.
 
 test "a guarantee that now reads as another did is reworded for its own writer" {
   (before, after) = (guarantees(1, 10, 25), guarantees(1, 25, each(30, 10)))
-  with_amended_school(guarantee_rows, [("spec.txt", before)], [("spec.txt", after)], () => {
+  with_amended_spec(guarantee_rows, before, after, () => {
     expect entries_of("ann") == ["Reworded: spec.txt 1.1"]
     expect entries_of("bo") == ["Reworded: spec.txt 2.1"] and entries_of("_unassigned").is_empty()
   })
@@ -417,7 +422,7 @@ test "a guarantee that now reads as another did is reworded for its own writer" 
 
 test "a guarantee is reworded even if renumbering leaves its old number with the same words" {
   (before, after) = (guarantees(1, 10, 25), guarantees(2, 25, each(30, 10)))
-  with_amended_school(guarantee_rows, [("spec.txt", before)], [("spec.txt", after)], () => {
+  with_amended_spec(guarantee_rows, before, after, () => {
     expect entries_of("ann") == ["Reworded: spec.txt 1.1, now spec.txt 2.1"]
     expect entries_of("bo") == ["Reworded: spec.txt 2.1, now spec.txt 3.1"]
   })
@@ -426,7 +431,7 @@ test "a guarantee is reworded even if renumbering leaves its old number with the
 test "two clauses that are unalike and swap headings have only moved" {
   before = "1 Roof\n1.1 Lay tiles.\n2 Walls\n2.1 Pay monthly."
   after = "1 Roof\n1.1 Pay monthly.\n2 Walls\n2.1 Lay tiles."
-  with_amended_school(guarantee_rows, [("spec.txt", before)], [("spec.txt", after)], () => {
+  with_amended_spec(guarantee_rows, before, after, () => {
     expect entries_of("ann") == ["Only moved: spec.txt 1.1 is now spec.txt 2.1"]
     expect entries_of("bo") == ["Only moved: spec.txt 2.1 is now spec.txt 1.1"]
   })
@@ -529,7 +534,7 @@ test "a clause that's reworded where it stands isn't taken for one in a new sect
   before = "1 Roof\n1.1 Fix slates.\n1.2 The guarantee is 10 years."
   after = "{before.replace("years", "years, backed by an insurer")}\n2 Walls\n2.1 The guarantee is 5 years."
   rows: [Str] = ["school,0,spec.txt,1.2,Roof,ann"]
-  with_amended_school(rows, [("spec.txt", before)], [("spec.txt", after)], () => {
+  with_amended_spec(rows, before, after, () => {
     expect entries_of("ann") == ["Reworded: spec.txt 1.2"]
     expect entries_of("_unassigned") == ["Added: spec.txt 2", "Added: spec.txt 2.1"]
   })
@@ -540,7 +545,7 @@ test "a withdrawn section's writer isn't given the next section's rewording" {
     + "2 Roof\n2.1 Fix slates.\n2.2 The guarantee is 10 years."
   after = "1 Roof\n1.1 Fix slates.\n1.2 The guarantee is 25 years."
   rows: [Str] = ["school,0,spec.txt,2.2,Roof,ann", "school,0,spec.txt,1.2,Walls,bo"]
-  with_amended_school(rows, [("spec.txt", before)], [("spec.txt", after)], () => {
+  with_amended_spec(rows, before, after, () => {
     expect entries_of("ann") == ["Reworded: spec.txt 2.2, now spec.txt 1.2"]
     expect entries_of("bo") == ["Removed: spec.txt 1.2"]
   })
@@ -550,7 +555,7 @@ test "a new lot with the old terms takes no row from the lot that had them" {
   before = "Lot 1 - School\n{terms}"
   after = "{before.replace("10", "25")}\nLot 2 - Library\n{terms}"
   rows: [Str] = ["school,0,spec.txt,Lot 1 1.1,Roof,ann", "school,0,spec.txt,Lot 1 1.2,Terms,bo"]
-  with_amended_school(rows, [("spec.txt", before)], [("spec.txt", after)], () => {
+  with_amended_spec(rows, before, after, () => {
     expect entries_of("ann") == ["Reworded: spec.txt Lot 1 1.1"] and news_of("bo") == no_news
     expect entries_of("_unassigned")
       == ["", " 1.1", " 1.2"].map(name => "Added: spec.txt Lot 2{name}")
@@ -596,7 +601,7 @@ const no_news = "No changes of wording to look at.\n"
 
 test "a clause whose reference is renumbered has only moved, or has no entry" {
   (before, after) = (roofing(2, ""), roofing(3, safety))
-  with_amended_school(roofing_rows, [("spec.txt", before)], [("spec.txt", after)], () => {
+  with_amended_spec(roofing_rows, before, after, () => {
     expect news_of("ann") == no_news and news_of("bo").starts_with(no_news)
     expect entries_of("bo") == ["Only moved: spec.txt 2.2 is now spec.txt 3.2"]
     expect news_of("bo").ends_with("  Gutters (spec.txt 2.2): amendment 1, spec.txt 3.2\n")
@@ -607,7 +612,7 @@ test "a clause whose reference is renumbered has only moved, or has no entry" {
 test "a renumbered reference that no answer addresses isn't unassigned" {
   (before, after) = (roofing(2, ""), roofing(3, safety))
   rows: [Str] = ["school,0,spec.txt,2.1,Tiles,ann"]
-  with_amended_school(rows, [("spec.txt", before)], [("spec.txt", after)], () => {
+  with_amended_spec(rows, before, after, () => {
     expect entries_of("ann") == ["Only moved: spec.txt 2.1 is now spec.txt 3.1"]
     expect entries_of("_unassigned") == safety_added
   })
@@ -638,7 +643,7 @@ test "lists and ranges of references are renumbered too" {
     4.1 Repoint the brickwork.
     """
   rows: [Str] = ["school,0,spec.txt,1,Summary,ann"]
-  with_amended_school(rows, [("spec.txt", before)], [("spec.txt", after)], () => {
+  with_amended_spec(rows, before, after, () => {
     expect news_of("ann") == no_news and entries_of("_unassigned") == safety_added
   })
 }
@@ -666,7 +671,7 @@ test "references to a part, and from one, are renumbered too" {
     1.1 Labour is paid at cost, subject to clause 3.1.
     """
   rows: [Str] = ["school,0,spec.txt,1,Summary,ann", "school,0,spec.txt,Schedule A,Rates,bo"]
-  with_amended_school(rows, [("spec.txt", before)], [("spec.txt", after)], () => {
+  with_amended_spec(rows, before, after, () => {
     expect news_of("ann") == no_news and news_of("bo").starts_with(no_news)
     expect entries_of("bo") == [
       "Only moved: spec.txt Schedule A is now spec.txt Schedule B",
@@ -681,7 +686,7 @@ test "references to a part, and from one, are renumbered too" {
 
 test "a clause that's reworded too has its references marked with the rest" {
   (before, after) = (roofing(2, ""), roofing(3, safety).replace("done", "done and inspected"))
-  with_amended_school(roofing_rows, [("spec.txt", before)], [("spec.txt", after)], () => {
+  with_amended_spec(roofing_rows, before, after, () => {
     expect news_of("ann") == no_news and news_of("bo").starts_with("Needs another look: Gutters\n")
     expect entries_of("bo") == ["Reworded: spec.txt 2.2, now spec.txt 3.2"]
     expect news_of("bo").contains("the work in clause [-2-][+3+].1 is done[+ and inspected+].\n")
@@ -701,7 +706,7 @@ test "a figure that changes as a clause's number does is still a rewording" {
     1.4 Clear the site after the work in clause 1.3.
     """
   rows: [Str] = ["school,0,spec.txt,1.1,Battens,ann", "school,0,spec.txt,1.3,Clearing,bo"]
-  with_amended_school(rows, [("spec.txt", before)], [("spec.txt", after)], () => {
+  with_amended_spec(rows, before, after, () => {
     expect entries_of("ann") == ["Reworded: spec.txt 1.1"]
     expect entries_of("bo") == ["Only moved: spec.txt 1.3 is now spec.txt 1.4"]
     expect entries_of("_unassigned") == ["Added: spec.txt 1.2"]
@@ -712,7 +717,7 @@ test "a range that takes in another clause is reworded" {
   before = "1 The fixed price covers clauses 2 to 3.\n2 Lay clay tiles.\n3 Clear the site.\n4 Repaint the gym."
   after = "1 The fixed price covers clauses 2 to 4.\n2 Lay clay tiles.\n3 Repaint the gym.\n4 Clear the site."
   rows: [Str] = ["school,0,spec.txt,1,Price,ann"]
-  with_amended_school(rows, [("spec.txt", before)], [("spec.txt", after)], () => {
+  with_amended_spec(rows, before, after, () => {
     expect entries_of("ann") == ["Reworded: spec.txt 1"] and entries_of("_unassigned").is_empty()
     expect news_of("ann").contains("The fixed price covers clauses 2 to [-3-][+4+].\n")
   })
@@ -740,7 +745,7 @@ test "a range that gains a new clause, or loses a withdrawn one, is reworded" {
     8 Plant trees.
     """
   rows: [Str] = ["school,0,spec.txt,1,Price,ann", "school,0,spec.txt,2,Rates,bo"]
-  with_amended_school(rows, [("spec.txt", before)], [("spec.txt", after)], () => {
+  with_amended_spec(rows, before, after, () => {
     expect entries_of("ann") == ["Reworded: spec.txt 1"]
       and entries_of("bo") == ["Reworded: spec.txt 2"]
     expect entries_of("_unassigned") == ["Added: spec.txt 4", "Removed: spec.txt 6"]
@@ -753,7 +758,7 @@ test "a range of sections is the same wording when one of them gains a clause" {
   after = "1 Price Sections 3 to 5 separately.\n2 Wear hard hats.\n3 Roof\n3.1 Fix slates.\n"
     + "4 Walls\n4.1 Lay bricks.\n4.2 Repoint the gable.\n5 Drains\n5.1 Dig trenches."
   rows: [Str] = ["school,0,spec.txt,1,Price,ann"]
-  with_amended_school(rows, [("spec.txt", before)], [("spec.txt", after)], () => {
+  with_amended_spec(rows, before, after, () => {
     expect news_of("ann") == no_news
     expect entries_of("_unassigned") == ["Added: spec.txt 2", "Added: spec.txt 4.2"]
   })
@@ -768,7 +773,7 @@ test "a section of an Act doesn't follow the tender's own clause" {
     2 Lay clay tiles.
     """
   after = before.replace("2 of", "3 of").replace("2 Lay", "2 Wear hard hats.\n3 Lay")
-  with_amended_school(citing_rows, [("spec.txt", before)], [("spec.txt", after)], () => {
+  with_amended_spec(citing_rows, before, after, () => {
     expect entries_of("ann") == ["Reworded: spec.txt 1.1"] and news_of("bo") == no_news
     expect entries_of("_unassigned") == ["Added: spec.txt 2"]
   })
@@ -794,7 +799,7 @@ test "a number after a part's name follows that part's clause, and not the body'
     1 Write in black ink.
     2 Two directors sign.
     """
-  with_amended_school(citing_rows, [("spec.txt", before)], [("spec.txt", after)], () => {
+  with_amended_spec(citing_rows, before, after, () => {
     expect entries_of("ann") == ["Reworded: spec.txt 1.1"] and news_of("bo") == no_news
     expect entries_of("_unassigned") == ["Added: spec.txt 2", "Added: spec.txt Schedule B 1"]
   })
@@ -802,7 +807,7 @@ test "a number after a part's name follows that part's clause, and not the body'
 
 test "saved amendments are each read with their own renumbering, while the portal is down" {
   (before, after) = (roofing(2, ""), roofing(3, safety))
-  with_amended_school(roofing_rows, [("spec.txt", before)], [("spec.txt", after)], () => {
+  with_amended_spec(roofing_rows, before, after, () => {
     access = "3 Access\n3.1 Use the north gate."
     Peers.amend("county", 2, roofing(4, "{safety}\n{access}").replace("clay", "slate"))
     expect check_once().exit_code == 0
@@ -848,7 +853,7 @@ test "moving the page breaks changes nothing, and a new footer is one change" {
   issue = each("A", "B")
   (before, after) = (paged(three_pages, "T-104 Rev A"), paged(four_pages, "T-104 Rev {issue}"))
   rows: [Str] = ["school,0,spec.txt,1,Scope,ann", "school,0,spec.txt,2,Roof,bo"]
-  with_amended_school(rows, [("spec.txt", before)], [("spec.txt", after)], () => {
+  with_amended_spec(rows, before, after, () => {
     expect entries_of("ann").is_empty() and entries_of("bo").is_empty()
     expect entries_of("_unassigned") == if issue == "A" { [] } else { ["Reworded: spec.txt"] }
   })
@@ -889,7 +894,7 @@ test "a row for a section doesn't hear of the schedule's clause with its number"
       "SECTION 2 - SAFETY\n\n2.1 Wear hats.\n\nSECTION 3 - ROOF\n\n3.1",
     )
     .replace("cost", "cost plus 10%")
-  with_amended_school(schedule_rows, [("spec.txt", scheduled)], [("spec.txt", after)], () => {
+  with_amended_spec(schedule_rows, scheduled, after, () => {
     expect entries_of("ann") == [
       "Only moved: spec.txt 2 is now spec.txt 3",
       "Only moved: spec.txt 2.1 is now spec.txt 3.1",
@@ -902,7 +907,7 @@ test "a row for a section doesn't hear of the schedule's clause with its number"
 
 test "relettering a part only moves its clauses" {
   after = scheduled.replace("SCHEDULE A", "SCHEDULE B")
-  with_amended_school(schedule_rows, [("spec.txt", scheduled)], [("spec.txt", after)], () => {
+  with_amended_spec(schedule_rows, scheduled, after, () => {
     expect entries_of("bo") == ["", " 1", " 2", " 2.1"].map(number => {
       "Only moved: spec.txt Schedule A{number} is now spec.txt Schedule B{number}"
     })
@@ -915,29 +920,21 @@ test "relettering a part only moves its clauses" {
 test "a bare number finds its clause in a part, and is advised the full name" {
   before = "PART A\n1 Fence it.\n2 Strip it.\nPART B\n3 Lay clay tiles.\n4 Clean up."
   after = before.replace("clay", "slate")
-  with_amended_school(
-    ["school,0,spec.txt,3,Roof,ann"],
-    [("spec.txt", before)],
-    [("spec.txt", after)],
-    () => {
-      expect entries_of("ann") == ["Reworded: spec.txt Part B 3"]
-      expect advice_of("ann") == ["  Roof (spec.txt 3): amendment 1, spec.txt Part B 3"]
-    },
-  )
+  rows: [Str] = ["school,0,spec.txt,3,Roof,ann"]
+  with_amended_spec(rows, before, after, () => {
+    expect entries_of("ann") == ["Reworded: spec.txt Part B 3"]
+    expect advice_of("ann") == ["  Roof (spec.txt 3): amendment 1, spec.txt Part B 3"]
+  })
 }
 
 const headed = "1.1 Strip it.\n1.2 Lay tiles.\nPayment\n2.1 Monthly."
 
 test "a clause that's added above an unnumbered heading doesn't change the one before" {
   after = headed.replace("Payment", "1.3 Clean up.\nPayment")
-  with_amended_school(
-    ["school,0,spec.txt,1.2,Tiles,ann"],
-    [("spec.txt", headed)],
-    [("spec.txt", after)],
-    () => {
-      expect entries_of("ann").is_empty() and entries_of("_unassigned") == ["Added: spec.txt 1.3"]
-    },
-  )
+  rows: [Str] = ["school,0,spec.txt,1.2,Tiles,ann"]
+  with_amended_spec(rows, headed, after, () => {
+    expect entries_of("ann").is_empty() and entries_of("_unassigned") == ["Added: spec.txt 1.3"]
+  })
 }
 
 test "an unnumbered heading is covered by its section, and not by the clause below it" {
@@ -946,7 +943,7 @@ test "an unnumbered heading is covered by its section, and not by the clause bel
     "school,0,spec.txt,{each("2", "", "Above 2.1")},Terms,ann",
     "school,0,spec.txt,2.1,Invoices,bo",
   ]
-  with_amended_school(rows, [("spec.txt", headed)], [("spec.txt", after)], () => {
+  with_amended_spec(rows, headed, after, () => {
     expect entries_of("ann") == ["Reworded: spec.txt above 2.1"] and entries_of("bo").is_empty()
   })
 }
