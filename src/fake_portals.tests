@@ -1,5 +1,5 @@
-// Procurement portals for the scenes in main.tests. Each has a tender whose id is T-1, and a T-2
-// that's just its first document.
+// Procurement portals for the tests that run the real main. Each has a tender whose id is T-1, and
+// a T-2 that's just its first document.
 import json
 import server/scenarios { FakeResponse, PeerRequest, Peers }
 import ./amendments { Notice }

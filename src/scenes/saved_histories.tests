@@ -1,7 +1,7 @@
 // Histories that an earlier release saved still open, and give just the lists that they did.
 import server/scenarios { read_file, run_command }
-import ./main
-import ./samples
+import /src/main
+import /src/samples
 
 with scenarios
 
@@ -24,7 +24,7 @@ fn with_history(saved: [u8], rows: [Str], scene: fn()) {
   })
 }
 
-const reissue_history: [u8] = embed "golden/reissue_history.json"
+const reissue_history: [u8] = embed "../golden/reissue_history.json"
 
 test "a saved history has a new closing date and a reissue" {
   rows: [Str] = [
@@ -85,7 +85,7 @@ test "a saved history has a new closing date and a reissue" {
   })
 }
 
-const zero_headings_history: [u8] = embed "golden/zero_headings_history.json"
+const zero_headings_history: [u8] = embed "../golden/zero_headings_history.json"
 
 test "a saved history has headings such as 2.0" {
   rows: [Str] = [
@@ -151,7 +151,7 @@ test "a saved history has headings such as 2.0" {
   })
 }
 
-const two_lots_history: [u8] = embed "golden/two_lots_history.json"
+const two_lots_history: [u8] = embed "../golden/two_lots_history.json"
 
 test "a saved history has a bare number in two lots" {
   rows: [Str] = ["school,0,spec.txt,2,Finishes,ann", "school,0,spec.txt,1,Site,bo"]
@@ -198,7 +198,7 @@ test "a saved history has a bare number in two lots" {
   })
 }
 
-const unnumbered_heading_history: [u8] = embed "golden/unnumbered_heading_history.json"
+const unnumbered_heading_history: [u8] = embed "../golden/unnumbered_heading_history.json"
 
 test "a saved history has an unnumbered heading" {
   rows: [Str] = [
@@ -258,7 +258,7 @@ test "a saved history has an unnumbered heading" {
   })
 }
 
-const look_alikes_history: [u8] = embed "golden/look_alikes_history.json"
+const look_alikes_history: [u8] = embed "../golden/look_alikes_history.json"
 
 test "a saved history has look-alikes that refer to different lots" {
   rows: [Str] = ["school,0,spec.txt,1.1,Hall price,ann", "school,0,spec.txt,1.2,Gym price,bo"]
