@@ -5,6 +5,7 @@ import json { Json }
 import sha256
 import ./clauses { Clause }
 import ./plain_text
+import ./splitting
 
 // The tender as it was first issued is amendment 0.
 pub type Number = Int where it >= 0
@@ -41,7 +42,7 @@ pub fn verify(listing: Listing, body: [u8]) -> Document? {
   // A text's clauses are split from the very bytes that were checked.
   claim if result is some(document) and plain_text.is_text(listing.name, body) {
     plain_text.decode(listing.name, body) is some(text)
-      and document.clauses == clauses.split(listing.name, text)
+      and document.clauses == splitting.split(listing.name, text)
   }
 
   // Any other file is one stand-in clause, which has the file's name and its checksum.
@@ -57,7 +58,7 @@ pub fn verify(listing: Listing, body: [u8]) -> Document? {
 }
 
 pub fn clauses_of(name: Str, body: [u8]) -> List<Clause> {
-  if plain_text.decode(name, body) is some(text) { return clauses.split(name, text) }
+  if plain_text.decode(name, body) is some(text) { return splitting.split(name, text) }
   [clauses.binary(name, codec.hex(sha256.sha256(body)))]
 }
 

@@ -91,7 +91,7 @@ test "a text has the same clauses in every encoding" (pieces: List<Piece>) {
 
 test "UTF-16 has room for any text" (text: Text, is_big_endian: Bool) {
   written = "1 🏠 {text}"
-  expect whole("spec", in_utf16(written, is_big_endian)).clauses == clauses.split("spec", written)
+  expect whole("spec", in_utf16(written, is_big_endian)).clauses == splitting.split("spec", written)
 }
 
 test "a change to any byte of Windows-1252 is a change of wording" {

@@ -1,12 +1,13 @@
 import sim
 import ./clauses
 import ./samples
+import ./splitting
 
 // Each document is written with a comma between clauses. They're compared in order of name.
 fn tender(documents: [(Str, Str)]) -> List<Clause> {
   documents
     .sorted_by(((name, _)) => name)
-    .flat_map(((name, text)) => clauses.split(name, text.replace(", ", "\n\n")))
+    .flat_map(((name, text)) => splitting.split(name, text.replace(", ", "\n\n")))
 }
 
 fn document(text: Str) -> List<Clause> { tender([("spec.txt", text)]) }
@@ -31,7 +32,7 @@ test "clauses that swap numbers have only moved" {
 }
 
 test "a clause can move to another document" {
-  expect compare(clauses.split("a", "1 Scope"), clauses.split("b", "1 Scope"))
+  expect compare(splitting.split("a", "1 Scope"), splitting.split("b", "1 Scope"))
     == [:moved(Place { document: "a", number: "1" }, Place { document: "b", number: "1" })]
 }
 
@@ -774,7 +775,7 @@ test "files with the same bytes are told apart by their names" {
   expect compare(before, after)
     == [:reworded(before[0], after[0]), :moved(before[1].place, after[1].place)]
 
-  now_text = clauses.split("east", "1 Scope") + [after[1]]
+  now_text = splitting.split("east", "1 Scope") + [after[1]]
   expect compare(before, now_text).has(:moved(before[1].place, after[1].place))
 }
 

@@ -1,9 +1,6 @@
-// Splits a document's text into its numbered clauses.
-import time
+// A clause, and where it stands in a tender.
 import unicode
-import ./contents
-import ./heading_lines { Worded }
-import ./pages
+import ./heading_lines
 
 // Where a clause stands in a tender. `part` is a name such as "Schedule A", or empty in the body.
 // `number` is empty for a part itself, and for whatever comes before a document's first clause.
@@ -99,404 +96,3 @@ fn Place.heads(self, other: Place) -> Bool {
     and @number != other.number
     and (@is_part() or other.number.starts_with("{@number.trim_suffix(".0")}."))
 }
-
-// A line that begins with something like 3, 3. or 3.2.1, which may or may not begin a clause.
-// One that `is_worded`, such as "Section 3", always does. `part` counts the parts so far.
-// `colon` is the position of the line whose colon leads to this one.
-type NumberedLine {
-  position: Size,
-  part: Size = 0,
-  number: Str,
-  parts: List<Int>,
-  has_dot: Bool,
-  has_final_dot: Bool,
-  rest: Str,
-  line_above: Str,
-  is_worded: Bool = false,
-  colon: Size? = none,
-}
-
-const max_part_digits = 3    // A longer number is a year or an amount.
-const max_label_digits = 18  // After "Section" it isn't, so it only has to fit in an Int.
-const punctuation = ascii_set(".,;:)")
-
-// Every word but a page number ends up in a clause, so a misread number can't hide a change.
-pub fn split(document: Str, text: Str) -> List<Clause> {
-  claim have_own_places(result)
-  claim every clause in result { clause.place.document == document }
-
-  var found = List<Clause>(), uses = Map<Place, Int>()
-  for Clause { place, wording } in take divide(document, text) {
-    invariant every clause in found { is_counted(clause.place, document, uses) }
-
-    first_use = Place { ..place, document, occurrence: 1 }
-    uses.increment(first_use)
-    found.push(Clause { place: Place { ..first_use, occurrence: uses[first_use] }, wording })
-  }
-
-  found
-}
-
-// Whether the place has been given out already.
-spec fn is_counted(place: Place, document: Str, uses: Map<Place, Int>) -> Bool {
-  place.document == document
-    and place.occurrence <= (uses.get(Place { ..place, occurrence: 1 }) else 0)
-}
-
-// The document's clauses, before those with the same name are told apart.
-fn divide(document: Str, text: Str) -> List<Clause> {
-  normalized = unicode.nfc(text.trim_prefix("\u{feff}"))
-  unpaged = pages.set_aside(normalized)
-  entries = contents.entries(unpaged.lines)
-
-  // An entry in the contents is like a blank line: it begins nothing, and leaves nothing
-  // unfinished.
-  var lines = unpaged.lines.map(line => line.text)
-  for position, _ in entries { lines[position] = "" }
-  worded = heading_lines.worded(lines, position => unpaged.lines[position].follows_break)
-  starts = Map.of(clause_starts(lines, worded), start => (start.position, start))
-
-  // The latest line is `held` back for as long as it could be an unnumbered heading.
-  var found = List<Clause>(), held: Str = ""
-  var current = Clause { place: Place.opening(document), wording: unpaged.running.join(" ") }
-  for position, line in lines {
-    next = if starts.get(position) is some(start) {
-      Clause { place: Place { ..current.place, number: start.number }, wording: start.rest }
-    } else if begun_part(worded, position) is some(heading) {
-      Clause { place: Place { document, part: heading.part, number: "" }, wording: heading.title }
-    } else {
-      words = entries.get(position) else line
-      if words.is_empty() { continue }
-      current.add_words(replace(edit held, ""))
-      is_finished = not current.place.is_opening() and current.wording.ends_with(".")
-      if is_finished and heading_lines.is_unnumbered(line) {
-        held = line
-      } else {
-        current.add_words(words)
-      }
-
-      continue
-    }
-
-    above = Place { ..next.place, is_above: true }
-    found.push(replace(edit current, next))
-    if not held.is_empty() {
-      found.push(Clause { place: above, wording: replace(edit held, "") })
-    }
-  }
-
-  current.add_words(held)
-  found.push(current)
-  found.retain(clause => not clause.place.is_opening() or not clause.wording.is_empty())
-  found
-}
-
-fn begun_part(worded: Map<Size, Worded>, position: Size) -> read Worded? {
-  heading = try worded.get(position)
-  if heading.part.is_empty() { none } else { heading }
-}
-
-fn Clause.add_words(edit self, words: Str) {
-  if not @wording.is_empty() and not words.is_empty() { @wording.push(' ') }
-  @wording.add(words)
-}
-
-// A part that starts the numbers again is read by itself. Any other carries on from the one before,
-// so its first clause can show that a line there is only wrapped.
-fn clause_starts(lines: [Text], worded: Map<Size, Worded>) -> List<NumberedLine> {
-  numbered = numbered_lines(lines, worded)
-  var starts = List<NumberedLine>(), from = 0, to = 0
-  for in_part in numbered.chunks_by(line => line.part) {
-    if in_part.first_where(line => line.begins_clause([])) is some(first) and first.parts < [2] {
-      starts.append(starts_among(numbered[from..to], lines))
-      from = to
-    }
-
-    to += in_part.size
-  }
-
-  starts + starts_among(numbered[from..], lines)
-}
-
-fn starts_among(numbered: [NumberedLine], lines: [Text]) -> List<NumberedLine> {
-  // The starts after the first `settled` each follow an unfinished line, so the next clause may yet
-  // show that they're only wrapped. Their numbers rise.
-  var starts = List<NumberedLine>(), settled = 0, list_end = 0
-  for at, line in numbered {
-    if line.may_open_list() and starts.last() is some(clause) {
-      list_end = at + clause.list_size(numbered[at..], lines)
-    }
-
-    if at < list_end { continue }
-    previous = starts.last()?.parts else []
-    begins = line.begins_clause(previous) or line.ends_gap(previous, numbered[at + 1..])
-    standing = line.leaves_standing(starts, settled)
-    if not begins and standing == starts.size { continue }
-
-    list_end = at + figures_size(numbered[at..], starts, settled, lines)
-    if at < list_end { continue }
-
-    starts.truncate(standing)
-    if starts.is_empty() or ends_passage(line.line_above) { settled = starts.size + 1 }
-    starts.push(line)
-  }
-
-  starts
-}
-
-// How many of the `starts` are left, without those that this line shows to be wrapped.
-fn NumberedLine.leaves_standing(self, starts: [NumberedLine], settled: Size) -> Size {
-  lower = settled + starts[settled..].partition_point(start => start.parts < @parts)
-  shows_wrapped = lower < starts.size and @shows_wrapped(starts[lower..], starts[lower - 1].parts)
-  if shows_wrapped { lower } else { starts.size }
-}
-
-fn numbered_lines(lines: [Text], worded: Map<Size, Worded>) -> List<NumberedLine> {
-  var found = List<NumberedLine>(), part = 0
-  colons = leading_colons(lines)
-  for position in 0..lines.size {
-    if begun_part(worded, position) is not none {
-      part += 1
-      continue
-    }
-
-    numbered = match worded.get(position) {
-      some(heading) => worded_line(heading, position)
-      none => numbered_line(lines, position)
-    }
-
-    // A part's heading leaves no sentence unfinished.
-    line = numbered else continue
-    is_under_heading = position > 0 and begun_part(worded, position - 1) is not none
-    found.push(NumberedLine {
-      ..line,
-      part,
-      line_above: if is_under_heading { "" } else { line.line_above },
-      colon: if line.is_worded or is_under_heading { none } else { colons[position] },
-    })
-  }
-
-  found
-}
-
-fn worded_line(heading: Worded, position: Size) -> NumberedLine? {
-  NumberedLine {
-    position,
-    number: heading.number,
-    parts: try parts_of(heading.number, max_label_digits),
-    has_dot: false,
-    has_final_dot: false,
-    rest: heading.title,
-    line_above: "",
-    is_worded: true,
-  }
-}
-
-fn numbered_line(lines: [Text], position: Size) -> NumberedLine? {
-  (first_word, rest) = lines[position].cut(' ')
-  number = first_word.trim_suffix(".")
-  NumberedLine {
-    position,
-    number,
-    parts: try parts_of(number, max_part_digits),
-    has_dot: first_word.has('.'),
-    has_final_dot: first_word.ends_with("."),
-    rest: rest else "",
-    line_above: if position == 0 { "" } else { lines[position - 1] },
-  }
-}
-
-fn parts_of(number: Str, max_digits: Int) -> List<Int>? {
-  var parts = List<Int>()
-  for digits in number.split('.') {
-    if digits.size > max_digits { return none }
-    parts.push(Int(try digits.parse_digits(10)))
-  }
-
-  parts
-}
-
-// A wrapped sentence can put "30 days" or "2.5 metres" at the start of a line, so a number alone
-// isn't enough. A clause shows at least two of three signs.
-fn NumberedLine.begins_clause(self, previous: [Int]) -> Bool {
-  if @is_worded or (@has_dot and @line_above.is_empty()) { return true }
-
-  has_opening = @has_opening()
-  if not @has_dot and not has_opening { return false }
-
-  signs = [has_opening, ends_passage(@line_above), comes_soon_after(@parts, previous)]
-  signs.count(sign => sign) >= 2
-}
-
-// Whether the words begin as a clause's do: with a capital, and not as a date.
-fn NumberedLine.has_opening(self) -> Bool {
-  has_capital = @rest.chars.first() is some(c) and not unicode.is_lower(c) and not c.is_digit()
-  is_date = time.month_names.has(@rest.cut(' ').0.trim_chars(punctuation))
-  @is_worded or (has_capital and (@has_dot or not is_date))
-}
-
-// A buyer may skip any number of clauses. The next line then follows on from this one, and none of
-// the `later` ones goes back to the numbers that were skipped.
-fn NumberedLine.ends_gap(self, previous: [Int], later: [NumberedLine]) -> Bool {
-  if @parts <= previous or not @has_opening() { return false }
-  next = later.first_where(line => line.has_opening()) else return false
-  next.parts > @parts
-    and next.parts[0] <= @parts[0] + 1
-    and not later.any(line => previous < line.parts <= @parts and line.has_opening())
-}
-
-// A line that follows an unfinished sentence is only wrapped if the next clause's number is higher
-// than that of the clause above, and no higher than its own. `suspects` are the lines between the
-// clause `above` and this one, whose numbers are no lower than this one's.
-fn NumberedLine.shows_wrapped(self, suspects: [NumberedLine], above: [Int]) -> Bool {
-  require not suspects.is_empty()
-
-  if @parts <= above or not @begins_clause(above) { return false }
-  first = suspects[0]
-  is_alone = suspects.size == 1
-  is_clause_anyway = @begins_clause(suspects[suspects.size - 1].parts)
-
-  // What looks like a heading may be the start of a sentence, such as "8.1 Within".
-  if looks_like_heading(first.line_above) {
-    return is_clause_anyway and is_alone and not first.parts.starts_with(above)
-  }
-
-  // If this line could be the wrapped one instead, the suspect has to be the odder of the two.
-  is_odder = first.parts > @parts or (first.has_final_dot and not @has_final_dot)
-  is_clause_anyway or (is_alone and is_odder)
-}
-
-fn looks_like_heading(line: Str) -> Bool {
-  not line.words().any(word => word.chars.first() is some(c) and unicode.is_lower(c))
-}
-
-const passage_endings: [Str] = [".", ":", ";", "?", "!", "; and", "; or"]
-
-fn ends_passage(line: Str) -> Bool {
-  line.is_empty() or passage_endings.any(ending => line.ends_with(ending))
-}
-
-// It allows for gaps, which a buyer leaves by deleting a clause without renumbering.
-fn comes_soon_after(parts: [Int], previous: [Int]) -> Bool {
-  parts > previous and parts[0] <= (previous.first() else 0) + 2
-}
-
-// ## Numbered lists inside a clause
-
-fn NumberedLine.may_open_list(self) -> Bool {
-  @parts == [1] and not @is_worded and not @rest.is_empty() and ends_passage(@line_above)
-}
-
-// How many of the lines in `rest`, which begins with an item 1, are a list inside this clause. It's
-// 0 if the numbers start again there, as they do in a schedule.
-fn NumberedLine.list_size(self, rest: [NumberedLine], lines: [Text]) -> Size {
-  require not rest.is_empty()
-
-  var items: List<Size> = [0], next: List<Int>? = none
-  for at in 1..rest.size {
-    line = rest[at]
-    is_like_first =
-      not line.is_worded and line.part == @part and line.has_final_dot == rest[0].has_final_dot
-    if line.parts == [items.size + 1] and is_like_first {
-      items.push(at)
-    } else if line.may_open_list() or line.begins_clause(@parts) {
-      next = line.parts
-      break
-    }
-  }
-
-  // After two items in clause 2, a 3 is the next clause, unless a later one shows otherwise.
-  section = @parts[0]
-  if items.size > section and not (next is some(parts) and @parts < parts <= [items.size]) {
-    items.truncate(section)
-    next = none
-  }
-
-  last = items.last() else return 0
-  resumes = next is some(parts) and comes_soon_after(parts, @parts) and parts != [items.size, 1]
-  if resumes or introduces_list(lines[@position..rest[0].position]) { last + 1 } else { 0 }
-}
-
-// Whether a clause's lines so far are one paragraph, which ends in a colon.
-fn introduces_list(lines: [Text]) -> Bool {
-  last = lines.find_last_where(line => not line.is_empty()) else return false
-  lines[last].ends_with(":") and not lines[..last].any(line => line.is_empty())
-}
-
-// ## Figures that a colon leads to
-
-// For each line, the position of the one whose colon leads to it. A colon leads through blank
-// lines, numbered ones, and the lines that those wrap onto.
-fn leading_colons(lines: [Text]) -> List<Size?> {
-  var colons = List<Size?>(), colon: Size? = none
-  for position, line in lines {
-    colons.push(colon)
-    if line.ends_with(":") {
-      colon = position
-    } else if colon is not none and not line.is_empty() and ends_passage(lines[position - 1]) {
-      if numbered_line(lines, position) is none { colon = none }
-    }
-  }
-
-  colons
-}
-
-// How many of the lines in `rest` are wording of the last of the `starts`, since its colon leads to
-// them, and their numbers don't fit between that clause's and the next one's.
-fn figures_size(
-  rest: [NumberedLine],
-  starts: [NumberedLine],
-  settled: Size,
-  lines: [Text],
-) -> Size {
-  first = rest.first() else return 0
-  clause = starts.last() else return 0
-  colon = first.colon else return 0
-  if colon < clause.position or first.part != clause.part { return 0 }
-
-  size = clause.find_next(rest, line => {
-    line.reads_as_subclause() and line.leaves_standing(starts, settled) < starts.size
-  }) else return 0
-
-  last = rest[..size].last() else return 0
-
-  // Under a line such as "Schedule:", numbers that start again soon catch up with the clause's.
-  starts_again = first.parts.all(part => part <= 1)
-    and first.has_opening()
-    and comes_soon_after(rest[size].parts, last.parts)
-    and not introduces_list(lines[clause.position..colon + 1])
-  if starts_again { 0 } else { size }
-}
-
-// Which of the `rest` is the next clause, among those that a colon leads to and the first clause
-// after them. It's the lowest that follows on from this one, or that `shows_wrapped` this one.
-fn NumberedLine.find_next(
-  self,
-  rest: [NumberedLine],
-  shows_wrapped: fn(NumberedLine) -> Bool,
-) -> Size? {
-  var next: Size? = none
-  for at, line in rest {
-    // From here on, it's the next clause's own colon that leads.
-    if next is some(best) and line.colon is some(colon) and colon >= rest[best].position { break }
-
-    begins = line.begins_clause(@parts)
-    if ((begins and comes_soon_after(line.parts, @parts)) or shows_wrapped(line))
-        and not (next is some(best) and rest[best].outranks(line, rest[best + 1])) {
-      next = at
-    }
-
-    if begins and (line.colon is none or line.part != @part) { break }
-  }
-
-  next
-}
-
-// Whether this line is likelier than a `later` one to be the next clause. If they have one number,
-// it has to read as a subclause, or have one of its own `below` it.
-fn NumberedLine.outranks(self, later: NumberedLine, below: NumberedLine) -> Bool {
-  if @parts != later.parts { return @parts < later.parts }
-  @reads_as_subclause() or (below.parts == @parts + [1] and below.reads_as_subclause())
-}
-
-fn NumberedLine.reads_as_subclause(self) -> Bool { @parts.size > 1 and @has_opening() }

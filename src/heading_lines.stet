@@ -23,6 +23,12 @@ pub fn worded(lines: [Text], follows_break: fn(Size) -> Bool) -> Map<Size, Worde
   found
 }
 
+// The heading at this position, if it begins a part.
+pub fn begun_part(headings: Map<Size, Worded>, position: Size) -> read Worded? {
+  heading = try headings.get(position)
+  if heading.part.is_empty() { none } else { heading }
+}
+
 // Forms may be listed with a comma or a semicolon after each.
 fn is_listed_form(line: Str) -> Bool {
   not line.ends_with(".") and parse(line.cut(';').0.trim_suffix(",")) is not none

@@ -1,7 +1,7 @@
 // A buyer who knows each clause of a document, and lays it out at random. The model follows the
 // rules for pages, contents, headings and parts, and uses none of the program's logic.
 import sim
-import ./clauses
+import ./splitting
 
 type Draft = part(Titling) | section(Titling) | subclause(Body) | headed_subclause(Body)
 type Drafts = List<Draft> where it.size <= 8
@@ -112,6 +112,6 @@ test "the outline is the buyer's own, wherever the pages break" (drafts: Drafts,
     .join("")
 
   opening = "{header} {style.footer.words} New roof Contents {entries.map(entry => entry.lines[0]).join(" ")}"
-  expect clauses.split("spec", text).map(clause => (clause.place.name(), clause.wording))
+  expect splitting.split("spec", text).map(clause => (clause.place.name(), clause.wording))
     == [("", opening.words().list().join(" "))] + known.map(clause => (clause.name, clause.wording))
 }
