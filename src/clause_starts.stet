@@ -7,13 +7,14 @@ import ./heading_lines { Worded, begun_part }
 pub data Start { position: Size, number: Str, rest: Str }
 
 // A line that begins with something like 3, 3. or 3.2.1, which may or may not begin a clause.
-// One that `is_worded`, such as "Section 3", always does. `part` counts the parts so far.
-// `colon` is the position of the line whose colon leads to this one.
+// One that `is_worded`, such as "Section 3", always does. `part` counts the parts so far, such as
+// schedules. `levels` are the 3, 2 and 1 of 3.2.1. `colon` is the position of the line whose colon
+// leads to this one.
 type NumberedLine {
   position: Size,
   part: Size = 0,
   number: Str,
-  parts: List<Int>,
+  levels: List<Int>,
   has_dot: Bool,
   has_final_dot: Bool,
   rest: Str,
@@ -22,7 +23,7 @@ type NumberedLine {
   colon: Size? = none,
 }
 
-const max_part_digits = 3    // A longer number is a year or an amount.
+const max_level_digits = 3   // A longer number is a year or an amount.
 const max_label_digits = 18  // After "Section" it isn't, so it only has to fit in an Int.
 const punctuation = ascii_set(".,;:)")
 
@@ -32,7 +33,7 @@ pub fn find(lines: [Text], worded: Map<Size, Worded>) -> List<Start> {
   numbered = numbered_lines(lines, worded)
   var starts = List<NumberedLine>(), from = 0, to = 0
   for in_part in numbered.chunks_by(line => line.part) {
-    if in_part.first_where(line => line.begins_clause([])) is some(first) and first.parts < [2] {
+    if in_part.first_where(line => line.begins_clause([])) is some(first) and first.levels < [2] {
       starts.append(starts_among(numbered[from..to], lines))
       from = to
     }
@@ -45,37 +46,81 @@ pub fn find(lines: [Text], worded: Map<Size, Worded>) -> List<Start> {
 }
 
 fn starts_among(numbered: [NumberedLine], lines: [Text]) -> List<NumberedLine> {
-  // The starts after the first `settled` each follow an unfinished line, so the next clause may yet
-  // show that they're only wrapped. Their numbers rise.
-  var starts = List<NumberedLine>(), settled = 0, list_end = 0
-  for at, line in numbered {
-    if line.may_open_list() and starts.last() is some(clause) {
-      list_end = at + clause.list_size(numbered[at..], lines)
-    }
+  var starts = Starts {}, at = 0
+  while at < numbered.size { at += starts.read(numbered[at..], lines) }
+  starts.all
+}
 
-    if at < list_end { continue }
-    previous = starts.last()?.parts else []
-    begins = line.begins_clause(previous) or line.ends_gap(previous, numbered[at + 1..])
-    standing = line.leaves_standing(starts, settled)
-    if not begins and standing == starts.size { continue }
+// Reads a list, some figures or one line from the front of `rest`. Returns how many lines that was.
+fn Starts.read(edit self, rest: [NumberedLine], lines: [Text]) -> Size {
+  from rest
 
-    list_end = at + figures_size(numbered[at..], starts, settled, lines)
-    if at < list_end { continue }
+  items = @list_size(rest, lines)
+  if items > 0 { return items }
+  if not @may_take(rest[0], rest[1..]) { return 1 }
 
-    starts.truncate(standing)
-    if starts.is_empty() or ends_passage(line.line_above) { settled = starts.size + 1 }
-    starts.push(line)
+  figures = @figures_size(rest, lines)
+  if figures > 0 { return figures }
+
+  @add(rest[0])
+  1
+}
+
+// ## The clauses so far, some of which may only be wrapped lines
+
+// Those after the first `settled` each follow an unfinished line, so the next clause may yet show
+// that they're only wrapped. Their numbers rise.
+type Starts { all: List<NumberedLine> = [], settled: Size = 0 }
+
+// Whether the line could begin the next clause, perhaps in place of some that were only wrapped.
+fn Starts.may_take(self, line: NumberedLine, later: [NumberedLine]) -> Bool {
+  previous = @all.last()?.levels else []
+  line.begins_clause(previous) or line.ends_gap(previous, later) or @lose_any_to(line)
+}
+
+fn Starts.add(edit self, line: NumberedLine) {
+  from line
+
+  @all.truncate(@left_standing_by(line))
+  if @all.is_empty() or ends_passage(line.line_above) { @settled = @all.size + 1 }
+  @all.push(line)
+}
+
+fn Starts.lose_any_to(self, line: NumberedLine) -> Bool { @left_standing_by(line) < @all.size }
+
+// How many are left, without those that this line shows to be wrapped.
+fn Starts.left_standing_by(self, line: NumberedLine) -> Size {
+  lower = @settled + @all[@settled..].partition_point(start => start.levels < line.levels)
+  are_wrapped = lower < @all.size and line.shows_wrapped(@all[lower..], @all[lower - 1].levels)
+  if are_wrapped { lower } else { @all.size }
+}
+
+// A line that follows an unfinished sentence is only wrapped if the next clause's number is higher
+// than that of the clause above, and no higher than its own. `suspects` are the lines between the
+// clause `above` and this one, whose numbers are no lower than this one's.
+fn NumberedLine.shows_wrapped(self, suspects: [NumberedLine], above: [Int]) -> Bool {
+  require not suspects.is_empty()
+
+  if @levels <= above or not @begins_clause(above) { return false }
+  first = suspects[0]
+  is_alone = suspects.size == 1
+  is_clause_anyway = @begins_clause(suspects[suspects.size - 1].levels)
+
+  // What looks like a heading may be the start of a sentence, such as "8.1 Within".
+  if looks_like_heading(first.line_above) {
+    return is_clause_anyway and is_alone and not first.levels.starts_with(above)
   }
 
-  starts
+  // If this line could be the wrapped one instead, the suspect has to be the odder of the two.
+  is_odder = first.levels > @levels or (first.has_final_dot and not @has_final_dot)
+  is_clause_anyway or (is_alone and is_odder)
 }
 
-// How many of the `starts` are left, without those that this line shows to be wrapped.
-fn NumberedLine.leaves_standing(self, starts: [NumberedLine], settled: Size) -> Size {
-  lower = settled + starts[settled..].partition_point(start => start.parts < @parts)
-  shows_wrapped = lower < starts.size and @shows_wrapped(starts[lower..], starts[lower - 1].parts)
-  if shows_wrapped { lower } else { starts.size }
+fn looks_like_heading(line: Str) -> Bool {
+  not line.words().any(word => word.chars.first() is some(c) and unicode.is_lower(c))
 }
+
+// ## Reading a numbered line
 
 fn numbered_lines(lines: [Text], worded: Map<Size, Worded>) -> List<NumberedLine> {
   var found = List<NumberedLine>(), part = 0
@@ -109,7 +154,7 @@ fn worded_line(heading: Worded, position: Size) -> NumberedLine? {
   NumberedLine {
     position,
     number: heading.number,
-    parts: try parts_of(heading.number, max_label_digits),
+    levels: try levels_of(heading.number, max_label_digits),
     has_dot: false,
     has_final_dot: false,
     rest: heading.title,
@@ -124,7 +169,7 @@ fn numbered_line(lines: [Text], position: Size) -> NumberedLine? {
   NumberedLine {
     position,
     number,
-    parts: try parts_of(number, max_part_digits),
+    levels: try levels_of(number, max_level_digits),
     has_dot: first_word.has('.'),
     has_final_dot: first_word.ends_with("."),
     rest: rest else "",
@@ -132,14 +177,14 @@ fn numbered_line(lines: [Text], position: Size) -> NumberedLine? {
   }
 }
 
-fn parts_of(number: Str, max_digits: Int) -> List<Int>? {
-  var parts = List<Int>()
+fn levels_of(number: Str, max_digits: Int) -> List<Int>? {
+  var levels = List<Int>()
   for digits in number.split('.') {
     if digits.size > max_digits { return none }
-    parts.push(Int(try digits.parse_digits(10)))
+    levels.push(Int(try digits.parse_digits(10)))
   }
 
-  parts
+  levels
 }
 
 // A wrapped sentence can put "30 days" or "2.5 metres" at the start of a line, so a number alone
@@ -150,7 +195,7 @@ fn NumberedLine.begins_clause(self, previous: [Int]) -> Bool {
   has_opening = @has_opening()
   if not @has_dot and not has_opening { return false }
 
-  signs = [has_opening, ends_passage(@line_above), comes_soon_after(@parts, previous)]
+  signs = [has_opening, ends_passage(@line_above), comes_soon_after(@levels, previous)]
   signs.count(sign => sign) >= 2
 }
 
@@ -164,36 +209,11 @@ fn NumberedLine.has_opening(self) -> Bool {
 // A buyer may skip any number of clauses. The next line then follows on from this one, and none of
 // the `later` ones goes back to the numbers that were skipped.
 fn NumberedLine.ends_gap(self, previous: [Int], later: [NumberedLine]) -> Bool {
-  if @parts <= previous or not @has_opening() { return false }
+  if @levels <= previous or not @has_opening() { return false }
   next = later.first_where(line => line.has_opening()) else return false
-  next.parts > @parts
-    and next.parts[0] <= @parts[0] + 1
-    and not later.any(line => previous < line.parts <= @parts and line.has_opening())
-}
-
-// A line that follows an unfinished sentence is only wrapped if the next clause's number is higher
-// than that of the clause above, and no higher than its own. `suspects` are the lines between the
-// clause `above` and this one, whose numbers are no lower than this one's.
-fn NumberedLine.shows_wrapped(self, suspects: [NumberedLine], above: [Int]) -> Bool {
-  require not suspects.is_empty()
-
-  if @parts <= above or not @begins_clause(above) { return false }
-  first = suspects[0]
-  is_alone = suspects.size == 1
-  is_clause_anyway = @begins_clause(suspects[suspects.size - 1].parts)
-
-  // What looks like a heading may be the start of a sentence, such as "8.1 Within".
-  if looks_like_heading(first.line_above) {
-    return is_clause_anyway and is_alone and not first.parts.starts_with(above)
-  }
-
-  // If this line could be the wrapped one instead, the suspect has to be the odder of the two.
-  is_odder = first.parts > @parts or (first.has_final_dot and not @has_final_dot)
-  is_clause_anyway or (is_alone and is_odder)
-}
-
-fn looks_like_heading(line: Str) -> Bool {
-  not line.words().any(word => word.chars.first() is some(c) and unicode.is_lower(c))
+  next.levels > @levels
+    and next.levels[0] <= @levels[0] + 1
+    and not later.any(line => previous < line.levels <= @levels and line.has_opening())
 }
 
 const passage_endings: [Str] = [".", ":", ";", "?", "!", "; and", "; or"]
@@ -203,18 +223,24 @@ fn ends_passage(line: Str) -> Bool {
 }
 
 // It allows for gaps, which a buyer leaves by deleting a clause without renumbering.
-fn comes_soon_after(parts: [Int], previous: [Int]) -> Bool {
-  parts > previous and parts[0] <= (previous.first() else 0) + 2
+fn comes_soon_after(levels: [Int], previous: [Int]) -> Bool {
+  levels > previous and levels[0] <= (previous.first() else 0) + 2
 }
 
 // ## Numbered lists inside a clause
 
 fn NumberedLine.may_open_list(self) -> Bool {
-  @parts == [1] and not @is_worded and not @rest.is_empty() and ends_passage(@line_above)
+  @levels == [1] and not @is_worded and not @rest.is_empty() and ends_passage(@line_above)
 }
 
-// How many of the lines in `rest`, which begins with an item 1, are a list inside this clause. It's
-// 0 if the numbers start again there, as they do in a schedule.
+// How many of the lines in `rest` are a list inside the latest clause.
+fn Starts.list_size(self, rest: [NumberedLine], lines: [Text]) -> Size {
+  clause = @all.last() else return 0
+  if rest[0].may_open_list() { clause.list_size(rest, lines) } else { 0 }
+}
+
+// The same, for this clause, where `rest` begins with an item 1. It's 0 if the numbers start again
+// there, as they do in a schedule.
 fn NumberedLine.list_size(self, rest: [NumberedLine], lines: [Text]) -> Size {
   require not rest.is_empty()
 
@@ -223,23 +249,23 @@ fn NumberedLine.list_size(self, rest: [NumberedLine], lines: [Text]) -> Size {
     line = rest[at]
     is_like_first =
       not line.is_worded and line.part == @part and line.has_final_dot == rest[0].has_final_dot
-    if line.parts == [items.size + 1] and is_like_first {
+    if line.levels == [items.size + 1] and is_like_first {
       items.push(at)
-    } else if line.may_open_list() or line.begins_clause(@parts) {
-      next = line.parts
+    } else if line.may_open_list() or line.begins_clause(@levels) {
+      next = line.levels
       break
     }
   }
 
   // After two items in clause 2, a 3 is the next clause, unless a later one shows otherwise.
-  section = @parts[0]
-  if items.size > section and not (next is some(parts) and @parts < parts <= [items.size]) {
+  section = @levels[0]
+  if items.size > section and not (next is some(levels) and @levels < levels <= [items.size]) {
     items.truncate(section)
     next = none
   }
 
   last = items.last() else return 0
-  resumes = next is some(parts) and comes_soon_after(parts, @parts) and parts != [items.size, 1]
+  resumes = next is some(levels) and comes_soon_after(levels, @levels) and levels != [items.size, 1]
   if resumes or introduces_list(lines[@position..rest[0].position]) { last + 1 } else { 0 }
 }
 
@@ -267,31 +293,28 @@ fn leading_colons(lines: [Text]) -> List<Size?> {
   colons
 }
 
-// How many of the lines in `rest` are wording of the last of the `starts`, since its colon leads to
+// How many of the lines in `rest` are wording of the latest clause, since its colon leads to
 // them, and their numbers don't fit between that clause's and the next one's.
-fn figures_size(
-  rest: [NumberedLine],
-  starts: [NumberedLine],
-  settled: Size,
-  lines: [Text],
-) -> Size {
+fn Starts.figures_size(self, rest: [NumberedLine], lines: [Text]) -> Size {
   first = rest.first() else return 0
-  clause = starts.last() else return 0
+  clause = @all.last() else return 0
   colon = first.colon else return 0
   if colon < clause.position or first.part != clause.part { return 0 }
 
-  size = clause.find_next(rest, line => {
-    line.reads_as_subclause() and line.leaves_standing(starts, settled) < starts.size
-  }) else return 0
+  size =
+    clause.find_next(rest, line => line.reads_as_subclause() and @lose_any_to(line)) else return 0
 
   last = rest[..size].last() else return 0
 
   // Under a line such as "Schedule:", numbers that start again soon catch up with the clause's.
-  starts_again = first.parts.all(part => part <= 1)
+  starts_again = first.levels.all(level => level <= 1)
     and first.has_opening()
-    and comes_soon_after(rest[size].parts, last.parts)
+    and comes_soon_after(rest[size].levels, last.levels)
     and not introduces_list(lines[clause.position..colon + 1])
-  if starts_again { 0 } else { size }
+  if starts_again { return 0 }
+
+  // They stop short of an item 1, since a list that begins there may run on past them.
+  rest[1..size].find_where(line => line.may_open_list()).map(at => at + 1) else size
 }
 
 // Which of the `rest` is the next clause, among those that a colon leads to and the first clause
@@ -306,8 +329,8 @@ fn NumberedLine.find_next(
     // From here on, it's the next clause's own colon that leads.
     if next is some(best) and line.colon is some(colon) and colon >= rest[best].position { break }
 
-    begins = line.begins_clause(@parts)
-    if ((begins and comes_soon_after(line.parts, @parts)) or shows_wrapped(line))
+    begins = line.begins_clause(@levels)
+    if ((begins and comes_soon_after(line.levels, @levels)) or shows_wrapped(line))
         and not (next is some(best) and rest[best].outranks(line, rest[best + 1])) {
       next = at
     }
@@ -321,8 +344,8 @@ fn NumberedLine.find_next(
 // Whether this line is likelier than a `later` one to be the next clause. If they have one number,
 // it has to read as a subclause, or have one of its own `below` it.
 fn NumberedLine.outranks(self, later: NumberedLine, below: NumberedLine) -> Bool {
-  if @parts != later.parts { return @parts < later.parts }
-  @reads_as_subclause() or (below.parts == @parts + [1] and below.reads_as_subclause())
+  if @levels != later.levels { return @levels < later.levels }
+  @reads_as_subclause() or (below.levels == @levels + [1] and below.reads_as_subclause())
 }
 
-fn NumberedLine.reads_as_subclause(self) -> Bool { @parts.size > 1 and @has_opening() }
+fn NumberedLine.reads_as_subclause(self) -> Bool { @levels.size > 1 and @has_opening() }

@@ -94,7 +94,7 @@ fn index_revision(revision: Revision) -> IndexedRevision {
   IndexedRevision {
     label: revision.label(),
     members: members_of(revision.outline),
-    parts: parts_of(revision.outline),
+    parts: part_names(revision.outline),
     formerly: Map(),
     forward: Step(sources, targets),
     back: Step(targets, sources),
@@ -122,7 +122,7 @@ fn members_of(outline: [Place]) -> Members {
   members
 }
 
-fn parts_of(outline: [Place]) -> Map<Text, Set<Text>> {
+fn part_names(outline: [Place]) -> Map<Text, Set<Text>> {
   claim has_parts(result, outline)
 
   var parts = Map<Text, Set<Text>>()
@@ -487,20 +487,20 @@ fn Section.name_for(self, places: [Place]) -> Place? {
   if places.any(place => place.document != first.document) { return none }
   if @is_document() { return Place.opening(first.document) }
 
-  var shared_parts = @parent_parts(first)
+  var shared_levels = @parent_levels(first)
   for place in places {
-    parts = @parent_parts(place)
-    while not parts.starts_with(shared_parts) { _ = shared_parts.pop() }
+    levels = @parent_levels(place)
+    while not levels.starts_with(shared_levels) { _ = shared_levels.pop() }
   }
 
-  name = Place { ..first, number: shared_parts.join("."), is_above: false, occurrence: 1 }
+  name = Place { ..first, number: shared_levels.join("."), is_above: false, occurrence: 1 }
   stand_together = not name.is_opening() and places.all(place => Section.at(name).holds(place))
   if stand_together { name } else { none }
 }
 
 // Clause 3.2.1 stands beneath 3.2. No number is above clause 3, so its own has to do, unless this
 // section is a part and can be given the name of another. That won't do for the heading "above 3".
-fn Section.parent_parts(self, place: Place) -> List<Str> {
+fn Section.parent_levels(self, place: Place) -> List<Str> {
   (parent, last) = place.number.cut_last('.')
   is_for_part = @number.is_empty() and not place.part.is_empty()
   if last is none and (is_for_part or place.is_above) { return [] }
