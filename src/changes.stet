@@ -466,3 +466,15 @@ pub fn Change.target(self) -> Place? {
     :removed(_) => none
   }
 }
+
+// Where one amendment's changes take each clause.
+pub type Destinations { by_source: Map<Place?, Place?> }
+
+pub fn Destinations.new(made: [Change]) -> Destinations {
+  Destinations { by_source: Map.of(made, change => (change.source(), change.target())) }
+}
+
+// Returns none if the clause at `place` was removed.
+pub fn Destinations.of(self, place: Place) -> Place? {
+  if @by_source.get(place) is some(target) { target } else { place }
+}

@@ -62,7 +62,7 @@ fn Starts.read(edit self, rest: [NumberedLine], lines: [Text]) -> Size {
   figures = @figures_size(rest, lines)
   if figures > 0 { return figures }
 
-  @add(rest[0])
+  @add(copy rest[0])
   1
 }
 
@@ -78,7 +78,7 @@ fn Starts.may_take(self, line: NumberedLine, later: [NumberedLine]) -> Bool {
   line.begins_clause(previous) or line.ends_gap(previous, later) or @lose_any_to(line)
 }
 
-fn Starts.add(edit self, line: NumberedLine) {
+fn Starts.add(edit self, take line: NumberedLine) {
   from line
 
   @all.truncate(@left_standing_by(line))

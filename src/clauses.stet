@@ -1,6 +1,7 @@
 // A clause, and where it stands in a tender.
 import unicode
 import ./heading_lines
+import ./numbering
 
 // Where a clause stands in a tender. `part` is a name such as "Schedule A", or empty in the body.
 // `number` is empty for a part itself, and for whatever comes before a document's first clause.
@@ -89,10 +90,8 @@ pub fn headings(all: [Clause]) -> List<Size?> {
   found
 }
 
-// Some buyers write 3.0 for the heading of 3.1.
+// Neither an unnumbered heading nor the text before the first clause heads anything.
 fn Place.heads(self, other: Place) -> Bool {
-  @is_beside(other)
-    and not @is_above
-    and @number != other.number
-    and (@is_part() or other.number.starts_with("{@number.trim_suffix(".0")}."))
+  if not @is_beside(other) or @is_above { return false }
+  if @is_part() { not other.number.is_empty() } else { numbering.heads(@number, other.number) }
 }

@@ -1,7 +1,7 @@
 // A recorded comparison goes by the words as they're written. So once "See clause 2" has become
 // "See clause 3", it may have been taken for the clause that used to say that, or not been
 // recognized at all. This pairs such clauses again.
-import ./changes { Change }
+import ./changes { Change, Destinations }
 import ./clauses { Clause, Place }
 import ./pairing { Pair, Pairing }
 import ./references
@@ -75,11 +75,11 @@ fn as_renumbered(pairs: Pairing, before: [Clause], after: [Clause]) -> List<Clau
 }
 
 fn pairing_of(made: [Change], before: [Clause], after: [Clause]) -> Pairing {
-  targets = Map.of(made, change => (change.source(), change.target()))
+  destinations = Destinations(made)
   var positions = Map<Place, Size>(), pairs = List<Pair>()
   for j, later in after { positions[later.place] = j }
   for i, Clause { place, .. } in before {
-    now = if targets.get(place) is some(target) { target else continue } else { place }
+    now = destinations.of(place) else continue
     pairs.push((i, positions[now]))
   }
 

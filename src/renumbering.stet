@@ -1,6 +1,7 @@
 // Tells a reference that has followed its clause to a new number from one that now names another.
-import ./changes { Change }
+import ./changes { Change, Destinations }
 import ./clauses { Clause, Place }
+import ./numbering
 import ./references { Label, Name }
 
 // What one amendment did to the names that a reference can use.
@@ -152,7 +153,7 @@ fn directory_of(outline: [Place]) -> Directory {
   var extents = Map<Place, Extent>()
   for at, place in places { extents[place] = Extent { start: at, end: at + 1 } }
   for at, place in places {
-    for section in sections_above(place) {
+    for section in citable_sections(place) {
       edit extent = extents.get_or_insert(section, Extent { start: at, end: at })
       if extent.end == at { extent.end += 1 }
     }
@@ -187,44 +188,42 @@ fn Directory.between(self, first: Place, last: Place) -> Set<Place>? {
     return Set.of(@places[start..end].filter(place => place.is_part()))
   }
 
-  depth = max(depth_of(first), depth_of(last))
+  depth = max(numbering.depth(first.number), numbering.depth(last.number))
   var held = Set<Place>()
   for place in @places[start..end] {
-    if depth_of(place) <= depth {
+    if numbering.depth(place.number) <= depth {
       held.add(place)
-    } else if sections_above(place).first_where(above => depth_of(above) <= depth) is some(section)
-        and not held.has(Place { ..section, number: "{section.number}.0" }) {
-      held.add(section)
+      continue
     }
+
+    section = citable_sections(place).first_where(above => numbering.depth(above.number) <= depth)
+      else continue
+    heading = Place { ..section, number: numbering.zero_heading(section.number) }
+    if not held.has(heading) { held.add(section) }
   }
 
   held
 }
 
-// Some buyers write 3.0 for the heading of 3.1.
-fn depth_of(place: Place) -> Int { place.number.trim_suffix(".0").count(".") }
-
-// For clause 3.2.1, these are 3.2 and 3.
-fn sections_above(place: Place) -> List<Place> {
-  var sections = List<Place>(), number = place.number[..]
-  while number.cut_last('.') is (parent, some(_)) and not place.is_above {
-    sections.push(Place { ..place, number: parent, occurrence: 1 })
-    number = parent
-  }
-
-  sections
+// The sections that a reference can name for holding this clause, nearest first. Unlike a row, it
+// can only say 3.0 if a clause has that number, and it never means an unnumbered heading.
+fn citable_sections(place: Place) -> List<Place> {
+  if place.is_above { return [] }
+  var numbers = numbering.sections_above(place.number)
+  numbers.reverse()
+  numbers.map(number => Place { ..place, number, occurrence: 1 })
 }
 
 // A section with no heading left goes with its remaining clauses, if they all go the same way.
 fn new_names(before: [Place], made: [Change]) -> Map<Place, Place> {
-  targets = Map.of(made, change => (change.source(), change.target()))
+  destinations = Destinations(made)
   var names = Map<Place, Place>(), offers = Map<Place, Set<Place?>>()
   for place in before {
-    now = if targets.get(place) is some(target) { target else continue } else { place }
+    now = destinations.of(place) else continue
     names[place] = now
 
-    now_above = sections_above(now)
-    for at, section in sections_above(place) {
+    now_above = citable_sections(now)
+    for at, section in citable_sections(place) {
       offers.get_or_insert(section, Set()).add(now_above.get(at))
     }
   }

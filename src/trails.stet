@@ -6,6 +6,7 @@ import ./changes
 import ./clauses { Place }
 import ./history { Revision }
 import ./lineage { change_to, is_covered, is_named, whereabouts }
+import ./numbering
 
 // A change, by the position of its revision in the history and its own position in that revision.
 pub data ChangeId { revision: Size, position: Size }
@@ -140,7 +141,7 @@ fn by_next_name(members: Members, step: Step) -> Map<Section, List<Section>> {
     name = step.name_for(section, covered) else if is_refilled { section } else { continue }
 
     // Section 2.0 is just another way to write section 2, and not a rival for its new name.
-    if name == section or not section.number.ends_with(".0") {
+    if name == section or not numbering.is_zero_heading(section.number) {
       named.get_or_insert(name, []).push(section)
     }
   }
@@ -507,8 +508,8 @@ fn Section.parent_levels(self, place: Place) -> List<Str> {
   parent.split('.').list()
 }
 
-// Clause 3.2 is in its document, in any part, and in that part's sections 3.2 and 3, which some
-// buyers write as 3.0. The heading "above 3.2" is in all but section 3.2.
+// What a row can name to cover the clause: its part, any number that heads it, itself or its
+// document. So "above 3.2" is covered by all that covers 3.2, apart from 3.2 itself.
 fn sections_of(place: Place) -> List<Section> {
   claim every section: Section {
     if is_covered(place, section.place()) { result.has(section) }
@@ -517,27 +518,9 @@ fn sections_of(place: Place) -> List<Section> {
   // It's in no others, so a number never reaches from one part into another, or into the body.
   claim every section in result { may_hold(section, place) }
 
-  var numbers: List<Text> = [""]
-  for at, byte in place.number.bytes {
-    invariant every number in numbers {
-      number.is_empty()
-        or number.ends_with(".0")
-        or (place.number.starts_with(number) and place.number.get(number.size) == '.')
-    }
-
-    invariant every dot in 0..at {
-      if place.number[dot] == '.' {
-        any number in numbers { number.bytes == place.number.bytes[..dot] }
-      }
-    }
-
-    if byte == '.' {
-      numbers.append(["{place.number[..at]}", "{place.number[..at]}.0"])
-    }
-  }
-
-  numbers.retain(number => number != place.number)
-  var sections = numbers.map(number => Section { ..Section.at(place), number, is_above: false })
+  part = Section { document: place.document, part: place.part }
+  var sections: List<Section> = if place.number.is_empty() { [] } else { [part] }
+  sections.append(numbering.headings_of(place.number).map(number => Section { ..part, number }))
   sections.push(Section.at(place))
   sections.push_unique(Section { document: place.document })
   sections
