@@ -12,7 +12,7 @@ import ./trails { ChangeId }
 // A watched tender. It has no revisions until it has first been downloaded, or while it's damaged.
 pub data Tender { name: Text, revisions: List<Revision>, condition: Condition = :current }
 
-// A tender is only `current` if its last check succeeded.
+// A tender is only `current` if its last check succeeded, and the next isn't late.
 pub type Condition = current | doubtful | damaged
 
 const warning = "MAY BE OUT OF DATE: check the portal yourself."

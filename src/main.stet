@@ -59,12 +59,8 @@ fn run(options: Options) -> u8 {
 
   // Each tender's problems are logged by its watch, so the client needn't repeat them.
   with Http = client.new_pool(quiet: true) {
-    if options.once {
-      return if watcher.check_once(portals, files) { 0 } else { 1 }
-    }
-
-    watcher.keep_watching(portals, files)
-    0
+    mode: watcher.Mode = if options.once { :once } else { :until_stopped }
+    if watcher.run(portals, files, mode) { 0 } else { 1 }
   }
 }
 

@@ -9,6 +9,7 @@ import ./folder { Folder }
 import ./lists
 import ./live_table { LiveTable }
 import ./rereading
+import ./signals
 import ./trouble { Trouble }
 
 const check_every = 5s
@@ -34,23 +35,20 @@ pub fn Publisher.left_current(self, files: Folder) -> Set<Text> {
   Set.of(@tenders.filter(name => lists.show_as_current(texts, name)))
 }
 
-// `wait_for_news` returns true once a history or a check's outcome has changed, and false if it's
-// interrupted.
-pub fn Publisher.run(edit self, files: Folder, wait_for_news: fn() -> Bool) {
+// Keeps the lists in step with the news, and with edits to the table.
+pub fn Publisher.run_until_stopped(edit self, files: Folder) {
   while not tasks.is_canceled() {
     pause = @refresh(files)
-    has_news = tasks.limit_waits(pause, wait_for_news)
+    has_news = signals.wait(pause) == :news
     if @answer_table.refresh(files) or has_news { @published = none }
   }
 }
 
-// Keeps the lists in step until `wait_for_end` returns true. It first waits, so that checks which
+// Keeps the lists in step while checks go on. It first waits, so that checks which
 // are soon over only have the lists written once, by the caller.
-pub fn Publisher.keep_up(edit self, files: Folder, wait_for_end: fn() -> Bool) {
+pub fn Publisher.run_until_checks_end(edit self, files: Folder) {
   var pause = check_every
-  while not tasks.limit_waits(pause, wait_for_end) and not tasks.is_canceled() {
-    pause = @refresh(files)
-  }
+  while signals.wait(pause) != :checks_ended and not tasks.is_canceled() { pause = @refresh(files) }
 }
 
 // Makes the lists again if they're out of step. Returns how long to wait before looking again.
@@ -69,13 +67,13 @@ fn Publisher.refresh(edit self, files: Folder) -> Duration {
 // `confirmed` has the tenders that are known to be up to date. Returns whether every list is now in
 // step with every history.
 pub fn Publisher.publish(edit self, files: Folder, confirmed: Set<Text>) -> Bool {
-  is_current = @save_lists(files, confirmed) catch e {
+  is_in_step = @save_lists(files, confirmed) catch e {
     @trouble.report("{e}")
     return false
   }
 
   @trouble.clear()
-  is_current
+  is_in_step
 }
 
 fn Publisher.save_lists(self, files: Folder, confirmed: Set<Text>) -> Bool {

@@ -41,7 +41,7 @@ pub fn Watch.resume(files: Folder, name: Str, id: Str) -> Watch {
   }
 }
 
-pub fn Watch.is_current(self) -> Bool { @retry is none }
+pub fn Watch.last_check_succeeded(self) -> Bool { @retry is none }
 
 // Checks the tender, and sets when it's next due. Returns whether its saved history has news.
 pub fn Watch.check(edit self, edit session: Session, files: Folder) -> Bool {

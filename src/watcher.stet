@@ -1,5 +1,4 @@
 // Watches all of the portals at once, with a task for each, and one more for the lists.
-import queue
 import tasks
 import ./checks { Checks }
 import ./config
@@ -7,48 +6,42 @@ import ./folder { Folder }
 import ./portal { Session }
 import ./publisher { Publisher }
 import ./schedule
+import ./signals { Signals }
 import ./watch { Watch }
 
-// Checks every tender and updates the lists. Returns whether everything is up to date.
-pub fn check_once(portals: [config.Portal], files: Folder) -> Bool {
+// Every save is all or nothing, so the program can be stopped at any time.
+pub type Mode = once | until_stopped
+
+// Returns false if it ran once, and something isn't up to date.
+pub fn run(portals: [config.Portal], files: Folder, mode: Mode) -> Bool {
   posts = portals.map(entry => Post.resume(entry, files))
-  var publishing = Publisher.start(files, tender_names(portals))
-  with Checks = checks.Outcomes(publishing.left_current(files), Clock.monotonic()) {
-    (_, are_current) = queue.Queue<Bool>.new(1).with_handle(end => {
-      tasks.all(
-        () => publishing.keep_up(files, () => queue.pop(end) is :done),
-        () => {
-          current = tasks.map(posts, post => (copy post).check_once(files))
-          queue.close(end)
-          current
-        },
-      )
-    })
-
-    publishing.publish(files, Checks.confirmed(Clock.monotonic())) and not are_current.has(false)
+  var publishing = Publisher.start(files, portals.flat_map(entry => entry.tenders.keys()))
+  with Checks = checks.Outcomes(publishing.left_current(files), Clock.monotonic()),
+      Signals = signals.new_queue() {
+    if mode is :once { return check_once(posts, edit publishing, files) }
+    keep_watching(posts, edit publishing, files)
+    true
   }
 }
 
-// Runs until the program is stopped. Every save is all or nothing, so that can happen at any time.
-pub fn keep_watching(portals: [config.Portal], files: Folder) {
-  var posts = portals.map(entry => Post.resume(entry, files))
-  var publishing = Publisher.start(files, tender_names(portals))
-
-  // The publisher reads every history, so one piece of news that's waiting stands for any number.
-  with Checks = checks.Outcomes(publishing.left_current(files), Clock.monotonic()) {
-    queue.Queue<Bool>.new(1).with_handle(news => {
-      _ = tasks.all(
-        () => publishing.run(files, () => queue.pop(news) is :ok(_)),
-        () => tasks.map(posts, post => (copy post).run(files, () => {
-          _ = queue.try_put(news, true)
-        })),
-      )
-    })
-  }
+// Checks every tender and updates the lists. Returns whether everything is up to date.
+fn check_once(posts: [Post], edit publishing: Publisher, files: Folder) -> Bool {
+  (_, successes) = tasks.all(
+    () => publishing.run_until_checks_end(files),
+    () => {
+      results = tasks.map(posts, post => (copy post).check_once(files))
+      signals.send(:checks_ended)
+      results
+    },
+  )
+  publishing.publish(files, Checks.confirmed(Clock.monotonic())) and not successes.has(false)
 }
 
-fn tender_names(portals: [config.Portal]) -> List<Text> {
-  portals.flat_map(entry => entry.tenders.keys())
+fn keep_watching(posts: [Post], edit publishing: Publisher, files: Folder) {
+  _ = tasks.all(
+    () => publishing.run_until_stopped(files),
+    () => tasks.map(posts, post => (copy post).keep_watching(files)),
+  )
 }
 
 // One portal's session, and the tenders that are watched through it.
@@ -72,22 +65,27 @@ fn Post.check_due(edit self, files: Folder, report: fn(Watch, Bool)) {
 
 // Returns whether the tender's warning has to come or go.
 fn record_outcome(tender: Watch, next_due: MonotonicTime?) -> Bool {
-  outcome: checks.Outcome = if tender.is_current() { :succeeded(next_due) } else { :failed }
+  outcome: checks.Outcome = if tender.last_check_succeeded() {
+    :succeeded(next_due)
+  } else {
+    :failed
+  }
+
   Checks.record(tender.name, outcome, Clock.monotonic())
 }
 
-// Returns whether every tender is up to date.
+// Returns whether every check succeeded.
 fn Post.check_once(take self, files: Folder) -> Bool {
   var post = self
   post.check_due(files, (tender, _) => { _ = record_outcome(tender, none) })
-  post.watches.all(tender => tender.is_current())
+  post.watches.all(tender => tender.last_check_succeeded())
 }
 
-fn Post.run(take self, files: Folder, announce: fn()) {
+fn Post.keep_watching(take self, files: Folder) {
   var post = self, renew_at = Clock.monotonic() + schedule.keep_alive
   loop {
     post.check_due(files, (tender, has_news) => {
-      if record_outcome(tender, tender.due) or has_news { announce() }
+      if record_outcome(tender, tender.due) or has_news { signals.send(:news) }
     })
 
     if renew_at <= Clock.monotonic() {
