@@ -5,7 +5,7 @@ import unicode
 // `part`. `title` is what follows its label and any dash or colon.
 pub data Worded { part: Text = "", number: Text = "", title: Text }
 
-const clause_words: [Str] = ["Section", "Article"]
+const section_words: [Str] = ["Section", "Article"]
 pub const part_words: [Str] = ["Schedule", "Appendix", "Annex", "Part", "Lot"]
 
 // Returns the worded headings by their positions. `follows_break` says which lines begin a page.
@@ -42,7 +42,7 @@ pub fn parse(line: Str) -> Worded? {
   (written, after) =
     unicode.split_prefix_where(rest, c => unicode.is_letter(c) or c is '0'..='9' | '.')
   label = written.trim_suffix(".")
-  if is_number(label) and clause_words.any(known => word.equals_no_case_ascii(known)) {
+  if is_number(label) and section_words.any(known => word.equals_no_case_ascii(known)) {
     return Worded { number: label, title: try title_in(after) }
   }
 

@@ -16,10 +16,10 @@ pub fn Label.written(self) -> Str {
 // A wording, as its labels and the text before, between and after them.
 pub type Cited { pub readonly around: List<Str>, pub readonly labels: List<Label> }
 
-const clause_words: [Str] = ["clause", "section", "article", "paragraph"]
+const reference_words: [Str] = ["clause", "section", "article", "paragraph"]
 
 const first_words: List<Text> =
-  (clause_words + heading_lines.part_words).map(word => word.lower_ascii())
+  (reference_words + heading_lines.part_words).map(word => word.lower_ascii())
 
 const joiners: [Str] = [",", "and", "or", "to"]
 
@@ -46,7 +46,7 @@ pub fn read(wording: Str) -> Cited {
   tokens = tokens_of(wording)
   var cited = Cited { around: [], labels: [] }, done = 0, at = 0
   while at < tokens.size {
-    found = reference_at(tokens, at)
+    found = labels_at(tokens, at)
     for (position, label) in found {
       Token { start, text } = tokens[position]
       cited.around.push(wording[done..start])
@@ -63,65 +63,113 @@ pub fn read(wording: Str) -> Cited {
 
 pub fn has_any(wording: Str) -> Bool { not read(wording).labels.is_empty() }
 
-// The labels of the reference that begins at this token, if one does, each with its position.
-fn reference_at(tokens: [Token], at: Int) -> List<(Int, Label)> {
-  leading = part_at(tokens, at)
-  word = if leading is none { at } else if text_at(tokens, at + 2) == "," { at + 3 } else { at + 2 }
-  (numbers, end) = numbers_after(tokens, word) else return lone_part_at(tokens, at)
+// ## The forms of reference
+// Positions count tokens, and an `end` is the position just after what was read.
 
-  // In "for Lot 2, paragraph 1 of Annex A", the paragraph isn't the lot's.
-  trailing = if is_one_of(text_at(tokens, end), ["of"]) { part_at(tokens, end + 1) } else { none }
-  if leading is not none and trailing is not none { return lone_part_at(tokens, at) }
-  if is_statute_at(tokens, if trailing is none { end } else { end + 3 }) { return [] }
+// Each of the `labels` comes with its position.
+type Reference { labels: List<(Int, Label)>, end: Int }
 
-  part = leading else trailing else ""
-  found = numbers.map(position => {
-    last = last_of_range(tokens, position, tokens[word].text).map(number => Name { part, number })
-    (
-      position,
-      Label { name: Name { part, number: tokens[position].text }, is_of_part: false, last },
-    )
-  })
+// "Schedule A" has the `word` "Schedule" as it was written, and its `label` is the position of "A".
+type PartName { name: Text, word: Str, label: Int, end: Int }
 
-  if part.is_empty() { return found }
-  of_part = Label { name: found[0].1.name, is_of_part: true, last: none }
-  if leading is none { found + [(end + 2, of_part)] } else { [(at + 1, of_part)] + found }
+// "Clauses 2 and 3(a)" has the `word` "Clauses", and the `positions` of "2" and "3".
+type Numbers { word: Str, positions: List<Int>, end: Int }
+
+// The labels of the reference that begins at this token, if one does and it isn't to a statute.
+fn labels_at(tokens: [Token], at: Int) -> List<(Int, Label)> {
+  found = reference_at(tokens, at) else return []
+  if is_statute_at(tokens, found.end) { [] } else { found.labels }
 }
 
-// The same, for a part's name that has no clause's number with it.
-fn lone_part_at(tokens: [Token], at: Int) -> List<(Int, Label)> {
-  part = part_at(tokens, at) else return []
-  if is_statute_at(tokens, at + 2) { return [] }
-
-  word = tokens[at].text
-  last = heading_lines.part_name(word, last_of_range(tokens, at + 1, word) else "")
-  [
-    (
-      at + 1,
-      Label { name: Name { part }, is_of_part: true, last: last.map(to => Name { part: to }) },
-    ),
-  ]
-}
-
-// The positions of the numbers that follow a word such as "clauses", and the position after them.
-fn numbers_after(tokens: [Token], word: Int) -> (List<Int>, Int)? {
-  if not is_number_at(tokens, word + 1) or not is_noun(tokens[word].text, clause_words) {
-    return none
+fn reference_at(tokens: [Token], at: Int) -> Reference? {
+  if part_at(tokens, at) is some(part) {
+    return part_then_numbers(tokens, part) else part_alone(tokens, part)
   }
 
-  var numbers: List<Int> = [word + 1], end = word + 2, next = end
+  numbers = try numbers_at(tokens, at)
+  numbers_then_part(tokens, numbers) else numbers_alone(tokens, numbers)
+}
+
+// "Schedule A, paragraph 2.1", with or without the comma.
+fn part_then_numbers(tokens: [Token], part: PartName) -> Reference? {
+  numbers = try numbers_at(tokens, after_word(tokens, part.end, ",") else part.end)
+
+  // In "for Lot 2, paragraph 1 of Annex A", the paragraph isn't the lot's.
+  if part_after(tokens, numbers) is not none { return none }
+
+  labels = numbers.labels(tokens, part.name)
+  Reference { labels: [part.label_beside(labels)] + labels, end: numbers.end }
+}
+
+// "Schedule A", which may begin a range such as "Schedule A to Schedule C".
+fn part_alone(tokens: [Token], part: PartName) -> Reference {
+  last = heading_lines.part_name(part.word, last_of_range(tokens, part.label, part.word) else "")
+  label = Label {
+    name: Name { part: part.name },
+    is_of_part: true,
+    last: last.map(to => Name { part: to }),
+  }
+
+  Reference { labels: [(part.label, label)], end: part.end }
+}
+
+// "Paragraph 2.1 of Schedule A".
+fn numbers_then_part(tokens: [Token], numbers: Numbers) -> Reference? {
+  part = try part_after(tokens, numbers)
+  labels = numbers.labels(tokens, part.name)
+  Reference { labels: labels + [part.label_beside(labels)], end: part.end }
+}
+
+// "Clauses 2.1(a), 2.2 and 3 to 5".
+fn numbers_alone(tokens: [Token], numbers: Numbers) -> Reference {
+  Reference { labels: numbers.labels(tokens, ""), end: numbers.end }
+}
+
+fn Numbers.labels(self, tokens: [Token], part: Str) -> List<(Int, Label)> {
+  @positions.map(position => {
+    name = Name { part, number: tokens[position].text }
+    last = last_of_range(tokens, position, @word).map(number => Name { part, number })
+    (position, Label { name, is_of_part: false, last })
+  })
+}
+
+// Beside some of its numbers, a part's label follows the clause that the first of them names.
+fn PartName.label_beside(self, of_numbers: [(Int, Label)]) -> (Int, Label) {
+  (_, first) = of_numbers[0]
+  (@label, Label { name: first.name, is_of_part: true, last: none })
+}
+
+// ## The pieces of a reference
+
+fn part_at(tokens: [Token], at: Int) -> PartName? {
+  (word, label) = (text_at(tokens, at), at + 1)
+  name = try heading_lines.part_name(word, text_at(tokens, label))
+  if is_quantity_at(tokens, label) { none } else { PartName { name, word, label, end: label + 1 } }
+}
+
+// The part that these numbers are "of".
+fn part_after(tokens: [Token], numbers: Numbers) -> PartName? {
+  part_at(tokens, try after_word(tokens, numbers.end, "of"))
+}
+
+fn numbers_at(tokens: [Token], at: Int) -> Numbers? {
+  (word, first) = (text_at(tokens, at), at + 1)
+  if not is_number_at(tokens, first) or not is_noun(word, reference_words) { return none }
+
+  // `next` looks ahead past joiners, which only count if a number or an item follows.
+  var positions: List<Int> = [first], end = first + 1, next = end
   loop {
-    if is_item_at(tokens, next) {
-      next += 3
+    if after_item(tokens, next) is some(after) {
+      next = after
       end = next
-    } else if is_joiner_at(tokens, next) or is_repeated_at(tokens, next, tokens[word].text) {
+    } else if is_joiner_at(tokens, next) or is_repeated_at(tokens, next, word) {
       next += 1
     } else if next > end and is_number_at(tokens, next) {
-      numbers.push(next)
+      positions.push(next)
       next += 1
       end = next
     } else {
-      return (numbers, end)
+      return Numbers { word, positions, end }
     }
   }
 }
@@ -134,20 +182,21 @@ fn is_repeated_at(tokens: [Token], at: Int, word: Str) -> Bool {
 // The label that ends the range which begins with the one at `first`, if it begins one.
 fn last_of_range(tokens: [Token], first: Int, word: Str) -> Text? {
   var joiner = first + 1
-  while is_item_at(tokens, joiner) { joiner += 3 }
+  while after_item(tokens, joiner) is some(after) { joiner = after }
   if not is_one_of(text_at(tokens, joiner), range_joiners) { return none }
 
-  last = if is_repeated_at(tokens, joiner + 1, word) { joiner + 2 } else { joiner + 1 }
+  var last = joiner + 1
+  if is_repeated_at(tokens, last, word) { last += 1 }
   if is_quantity_at(tokens, last) { none } else { "{(try tokens.get(last)).text}" }
 }
 
 // Whether "of the" begins here, and leads to a title such as "Health and Safety at Work Act".
 fn is_statute_at(tokens: [Token], at: Int) -> Bool {
-  if not is_one_of(text_at(tokens, at), ["of"]) { return false }
-  if not is_one_of(text_at(tokens, at + 1), ["the"]) { return false }
+  article = after_word(tokens, at, "of") else return false
+  title = after_word(tokens, article, "the") else return false
 
   var words = 0
-  for next in at + 2..tokens.size {
+  for next in title..tokens.size {
     follows_space = tokens[next].start > tokens[next - 1].start + tokens[next - 1].text.size
     if follows_space { words += 1 }
     if words > max_title_words { break }
@@ -157,28 +206,28 @@ fn is_statute_at(tokens: [Token], at: Int) -> Bool {
   false
 }
 
-fn part_at(tokens: [Token], at: Int) -> Text? {
-  part = try heading_lines.part_name(text_at(tokens, at), text_at(tokens, at + 1))
-  if is_quantity_at(tokens, at + 1) { none } else { part }
-}
-
 fn is_number_at(tokens: [Token], at: Int) -> Bool {
   heading_lines.is_number(text_at(tokens, at)) and not is_quantity_at(tokens, at)
 }
 
+// Whether the number here begins something like "5 days" or "5 Working Days".
 fn is_quantity_at(tokens: [Token], at: Int) -> Bool {
-  next = text_at(tokens, at + 1)
+  (next, after_next) = (text_at(tokens, at + 1), text_at(tokens, at + 2))
   heading_lines.is_number(text_at(tokens, at))
-    and (is_noun(next, units)
-      or (is_one_of(next, kinds_of_day) and is_noun(text_at(tokens, at + 2), ["day"])))
+    and (is_noun(next, units) or (is_one_of(next, kinds_of_day) and is_noun(after_next, ["day"])))
 }
 
-// An item is written as (a), (12) or (iii).
-fn is_item_at(tokens: [Token], at: Int) -> Bool {
-  inside = text_at(tokens, at + 1)
-  text_at(tokens, at) == "("
-    and text_at(tokens, at + 2) == ")"
-    and (inside.size <= 2 or inside.bytes.all(b => b is 'i' | 'v' | 'x'))
+// The position after the item that begins here, if one does. It's written as (a), (12) or (iii).
+fn after_item(tokens: [Token], at: Int) -> Int? {
+  inside = try after_word(tokens, at, "(")
+  mark = text_at(tokens, inside)
+  if mark.size > 2 and not mark.bytes.all(b => b is 'i' | 'v' | 'x') { return none }
+  after_word(tokens, inside + 1, ")")
+}
+
+// The next position, if this word or mark of punctuation is here, in any case.
+fn after_word(tokens: [Token], at: Int, word: Str) -> Int? {
+  if text_at(tokens, at).equals_no_case_ascii(word) { at + 1 } else { none }
 }
 
 fn is_joiner_at(tokens: [Token], at: Int) -> Bool {
@@ -192,6 +241,8 @@ fn is_one_of(word: Str, known: [Str]) -> Bool { known.any(one => word.equals_no_
 fn is_noun(word: Str, known: [Str]) -> Bool {
   is_one_of(word.strip_suffix("s") else word.trim_suffix("S"), known)
 }
+
+// ## Tokens
 
 // A word, a number such as 3.1, or a mark of punctuation. `start` is its offset in the wording.
 type Token { start: Size, text: Str }
