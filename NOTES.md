@@ -1,40 +1,28 @@
 # Notes
 
-## Open questions
-- **Has a clause that's withdrawn, or rewritten outright, moved to a superseded copy that still has it?** For
-  now it has, since a copy is only kept from clauses that keep half their words. So its writer reads "Only
-  moved", though a requirement has gone. Calling it removed would need a wider exception to rule 2.
-- **Is a copy still a copy once its name isn't new?** For now it isn't. So a buyer who refreshes spec-old.txt
-  at each amendment can take rows to it from the second time on.
-
 ## Rules that must always hold
+Rules 1 to 7 hold within the limits that README.md gives.
+
 1. A sign-in page, a partial download or half an amendment is never taken for an amended tender.
-2. A clause with a new number and identical wording is reported only as moved, unless it passes from
-   under one heading to under another, and both clauses could instead be reworded where they stand,
-   or unless that would break rule 19. Wording counts as identical if only its references have been
-   renumbered, and each renumbered range holds the same clauses.
-3. No change goes unreported, and nothing is reported that didn't change.
-4. Each real change is on each affected writer's list exactly once, even after a crash.
-5. My answer stays tied to its clause, however often that's renumbered.
-6. A tender is never checked less often because its closing date has come nearer.
-7. A portal that's slow or down doesn't hold up the others.
-8. A change to my clause reaches my list, wherever the lines break and whatever the clause lists,
-   within README.md's limits.
-9. A new drawing is never passed off as a change to another.
-10. I'm never told to delete a row whose remaining clauses still stand together.
-11. A clause that's added to my document or section reaches my list once, even if the document was
-    renamed or the section has no heading.
-12. Following my list's advice never drops a clause that I answer, or clears a change that my list
-    didn't name.
-13. A list never looks current when its tender's last check failed or, while the watcher runs, is over
-    two minutes late, so long as the disk lets the watcher sync its folders and save the list.
-14. A clause that's reworded where it stands reaches its own writer, within README.md's limits.
-15. Where the pages break never changes what's reported, within README.md's limits.
-16. Setting layout aside hides no change but a page number's.
-17. My row for the body, or a named part, never hears of another part's clause just for having its number.
-18. Renumbering clauses, along with the references to them, never makes my answer need another look,
-    within README.md's limits.
-19. A copy or look-alike never takes my row from a clause that still stands, within README.md's limits.
+2. A clause with a new number and identical wording is reported only as moved. The exceptions are wording that
+   passes from under one heading to under another, where both clauses could instead be reworded where they
+   stand, and a move that would break rule 5. Wording counts as identical if only its references have been
+   renumbered, and each renumbered range holds the same clauses. So renumbering never makes my answer need
+   another look.
+3. No change goes unreported, and nothing is reported that didn't change. Each real change is on each affected
+   writer's list exactly once, even after a crash. That includes a clause that's reworded where it stands, and
+   one that's added to my document or section, even if the document was renamed or the section has no heading.
+4. Layout hides no change but a page number's. A change to my clause reaches my list wherever the lines break
+   and whatever the clause lists, and where the pages break never changes what's reported.
+5. My answer stays tied to its clause, however often that's renumbered. A copy or look-alike never takes my row
+   from a clause that still stands, and a new drawing is never passed off as a change to another. My row for the
+   body, or a named part, never hears of another part's clause just for having its number.
+6. Following my list's advice never drops a clause that I answer, or clears a change that my list didn't name.
+   I'm never told to delete a row whose remaining clauses still stand together.
+7. A list never looks current when its tender's last check failed or, while the watcher runs, is over
+   two minutes late, so long as the disk lets the watcher sync its folders and save the list.
+8. A tender is never checked less often because its closing date has come nearer.
+9. A portal that's slow or down doesn't hold up the others.
 
 ## Other rules
 Layout
@@ -43,8 +31,7 @@ Layout
 - A lone page number is any word of digits in the line. A blank page uses up a number, and a page
   whose running line has no number still counts.
 - A running line is only set aside where it's first or last. A line that's both counts once.
-- A sentence that ends most pages is taken for a footer. A whole numbered clause, such as "1.3 Clean up.",
-  and the label in "Lot 2" are never set aside, since that would hide changes.
+- The label in a heading such as "Lot 2" is never taken for a page number.
 - A form feed is never a blank line. Blank lines beside it stay, unless they're beside a line that's
   set aside.
 - In the contents, "several" is two or more, and "…" is several dots.
@@ -69,28 +56,21 @@ Clauses
 - If either of two lines could be the wrapped one, the first keeps its clause, unless it follows
   what can't be a heading, and has the higher number or is the only one with a full stop after its
   number.
-- Spacing, line breaks and the encoding aren't wording. Case and punctuation are.
-- Text before the first clause is compared as one clause, under the document's name. It isn't a heading,
-  and nor is an unnumbered one. So if clause 1 of one document now reads as clause 1 of another did,
-  that's "Only moved".
+- Text before the first clause is compared as one clause, under the document's name.
 - A part whose first number is below 2 starts the numbers again, and is read as a document would be.
-- A file that isn't text, such as a PDF, is only reported as changed, to rows for the whole file.
-  Identical bytes under a new name are only moved, unless they're a copy. Otherwise it's compared only with
-  the file of its own name, so one with a new name and new bytes is added, and the old one is removed.
+- A file that isn't text has only moved if its bytes have a new name, unless they're a copy.
 - Of several such files with the same bytes, one that keeps its name and bytes hasn't moved, and a
   new name is matched first with a name that has gone.
 - A document reads just as another did if it has the same wordings in the same order, whatever their numbers.
   A drawing does if it has the same bytes.
-- Nothing is reported of a document whose clauses are all as they were. Elsewhere, clauses that read
-  alike are told apart by their neighbors in their own document, even reworded ones, and then by their
-  numbers and their documents' names.
+- Clauses that read alike are told apart by their neighbors in their own document, even reworded ones, and
+  then by their numbers and their documents' names.
 - So when two headings swap, the "General" under each is reported as moved, though each number keeps
   its wording.
 - Parts that read alike, and headings with no wording, go with most of the clauses beneath them. So does
   a part that's retitled beside a new one.
 - A part or an unnumbered heading is only replaced where it stands by another of its own kind.
-- If a document uses a number twice, a row with that number covers both clauses, and is given the new
-  number of the first.
+- If a document uses a number twice, a row with that number covers both clauses.
 - Two clauses share half of their words if those that both have are half of all that each has, on
   average. Case, punctuation and repeats don't count.
 - A clause is reworded if it shares half of its words with a new one, or is replaced where it stands.
@@ -104,32 +84,23 @@ References
 - A range holds what stands between its ends in the document, in any order, and what's beneath its last.
   That includes a section with no heading, and no unnumbered heading. A range of parts holds only parts.
 - "Clauses 2-4" and "clauses 2 through 4" are ranges too, though their last number is wording.
-- A reference's word is wording, so "clause 2" to "Section 3", or "Schedule A" to "Annex A", is a rewording.
-- A list of numbers carries on past an item, as in "clauses 2.1(a) and 2.2", and past ", and" or "and/or".
+- A list of numbers carries on past ", and" or "and/or".
 - A number that's followed by a common unit of length, weight or time, or by "%", is never a reference.
-- A reference that's left as it was is the same wording, even if its clause has moved or gone.
 - A reference follows a clause that's reworded as it moves. One to a section with no heading follows its
   remaining clauses, if they all stand under one new number.
 - Clauses that differ only in their references read alike, for rule 2. So if "Price Lot 1" and "Price Lot 2"
   keep their words while the lots swap, each is reported as moved, unless their document is left alone.
-- A history still records a renumbered reference as a change. It's set aside each time the lists are made,
-  so a saved amendment's advice can change, even to another clause if that was taken for its look-alike.
+- Setting renumbered references aside can change a saved amendment's advice, even to another clause if that
+  was taken for its look-alike.
 
 Amendments
-- An amendment is complete when the portal says so, and every document that it lists has arrived with
-  the listed size and checksum.
 - The first version that the watcher sees is its starting point. If it misses an amendment, those
   changes are listed under the next one that it sees.
-- A change that's made without raising the number is a reissue, named 2r1, 2r2 and so on.
-- So is a return to an amendment's earlier text, even if it came from a stale cache.
-- A notice with a lower number than one already recorded is ignored, and logged.
-- A history keeps what it recorded. If it misread a wrapped line, the layout, or whether a file is text,
-  its next amendment may show the correction once. Until then, rows go by the names that it recorded.
+- A change that's made without raising the number is a reissue, named 2r1, 2r2 and so on. So is a return to
+  an amendment's earlier text.
 
 Lists
-- A change stays on a list until its row is updated, and goes with an answer that's handed to another
-  writer.
-- A new closing date goes to every writer on that tender, even one whose rows are NOT WATCHED.
+- A change goes with an answer that's handed to another writer.
 - A row for 3 or 3.0 covers 3.1, including one that's added later or moves elsewhere. A row for 3.1
   doesn't hear of a change to 3's own text.
 - A row for a whole document, or for a section with no heading, keeps its name while some of its
@@ -150,7 +121,7 @@ Lists
 - What a bare number covers is decided at the row's own amendment, so it doesn't reach a part that's
   added later.
 - A row for 2 doesn't cover "above 2", nor one for Schedule A "above Schedule A".
-- A row may name an unnumbered heading, as in "above 2.1". Lists quote a row's clause as it's written.
+- Lists quote a row's clause as it's written.
 - What arrives under a row's name never changes that name: a new heading 3.1 doesn't make it 3.
 - From the amendment that removes its own clause, a row is one for a section with no heading, under
   the number that its clause last had.
@@ -166,24 +137,20 @@ Lists
 - Each row's advice stands alone. It asks for a new row even if another row of the same answer covers
   that clause, and a change that two rows would take on is named under both.
 - A clause that only moved, and that no answer addresses, is on no list.
-- A row that names an unknown tender, amendment or clause is marked NOT WATCHED on its writer's list.
 - A warning outlasts a restart, and the lists are the only record of it. If they've been deleted, each
   tender has the warning until its first check succeeds.
 - With `--once`, the lists are brought up to date every 5 seconds while checks go on, and again at the end.
-  A check that's late but succeeds isn't logged, and doesn't change the exit code.
-- A history that can't be read counts as damaged. That's noticed within seconds, and so is its repair.
-  Its line has no warning under it. A damaged history stops the watcher from starting.
+- A history that can't be read counts as damaged. Its line has no warning under it. The mark comes and goes
+  within seconds, though one that's put back from a backup also needs the restart that README.md asks for.
 - Writers' names ignore case. A writer who has left the table has their list removed. A copy of it
   under another name is left alone.
 - A list that can't be saved is logged and tried again, and doesn't hold up the others.
-- A table with a mistake stops the watcher from starting. Once it's running, the last good one is used.
 
 Portals
-- A portal that doesn't offer what README.md lists needs an adapter.
 - A tender is checked at a 200th of the time that's left. From an hour after it closes, that's hourly.
 - A check that fails, or finds an unfinished amendment, is repeated after 1, 2, 4… minutes, but never
   later than usual. A Retry-After is obeyed for up to an hour.
-- One portal's tenders are checked in turn. Its session is renewed every 10 minutes.
+- A portal's session is renewed every 10 minutes.
 - A request that gets a web page, or a status below 500 other than 200, 204 or 429, may have been turned
   away. The session is checked, and opened again if it has lapsed or its check gets a 500.
 - A refused sign-in is tried again after 1, 2, 4… minutes, up to an hour, to spare the account.

@@ -1,6 +1,6 @@
 // From a buyer's documents to a team's lists. The buyer's text is checked, split, compared and
 // recorded, and the printed lists are compared with a model that knows which clause is which. The
-// model follows NOTES.md, and uses none of the program's logic.
+// model follows README.md and NOTES.md, and uses none of the program's logic.
 import ./answers { Row }
 import ./buyer { Edition, is_under }
 import ./clauses { Place }
