@@ -130,6 +130,12 @@ pub fn compare(before: [Clause], after: [Clause]) -> List<Change> {
     }
   }
 
+  prove every earlier in before {
+    if pairs.has_exception(before, after, headings, earlier.wording) {
+      has_exception(earlier.wording, found, before, after, headings)
+    }
+  }
+
   found
 }
 

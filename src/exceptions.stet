@@ -97,7 +97,7 @@ spec fn Pairing.is_either_reworded_in_place(
 // ## The exceptions
 
 // Whether one clause may lose this wording while another gains it.
-spec fn Pairing.has_exception(
+pub spec fn Pairing.has_exception(
   self,
   before: [Clause],
   after: [Clause],

@@ -13,6 +13,7 @@ pub fn split(document: Str, text: Str) -> List<Clause> {
 
   var found = List<Clause>(), uses = Map<Place, Int>()
   for Clause { place, wording } in take divide(document, text) {
+    invariant have_own_places(found)
     invariant every clause in found { is_counted(clause.place, document, uses) }
 
     first_use = Place { ..place, document, occurrence: 1 }
