@@ -136,6 +136,23 @@ pub fn compare(before: [Clause], after: [Clause]) -> List<Change> {
     }
   }
 
+  prove every i, successor in pairs.successors {
+    if successor is some(j) and pairs.is_reworded_in_place(before, after, headings, i, j) {
+      is_reworded_in_place(:reworded(before[i], after[j]), found, before, after, headings)
+    }
+  }
+
+  prove every going in found {
+    every coming in found {
+      if shared_wording(going, coming) is some(wording) {
+        any earlier in before {
+          earlier.wording == wording
+            and pairs.has_exception(before, after, headings, earlier.wording)
+        }
+      }
+    }
+  }
+
   found
 }
 

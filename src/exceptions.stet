@@ -69,7 +69,7 @@ pub spec fn Pairing.is_reworded_in_document(
   @has_rewording(before, after, i, j) and before[i].place.document == after[j].place.document
 }
 
-spec fn Pairing.is_reworded_in_place(
+pub spec fn Pairing.is_reworded_in_place(
   self,
   before: [Clause],
   after: [Clause],
