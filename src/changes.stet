@@ -145,9 +145,16 @@ pub fn compare(before: [Clause], after: [Clause]) -> List<Change> {
   prove every going in found {
     every coming in found {
       if shared_wording(going, coming) is some(wording) {
-        any earlier in before {
-          earlier.wording == wording
-            and pairs.has_exception(before, after, headings, earlier.wording)
+        any i, earlier in before {
+          any j, later in after {
+            earlier.wording == wording
+              and (if pairs.successors[i] is some(now) { going == :reworded(earlier, after[now]) })
+              and (if pairs.predecessors[j] is some(was) {
+                coming == :reworded(before[was], later)
+              })
+              and pairs.has_exception(before, after, headings, earlier.wording)
+              and pairs.is_either_reworded_in_place(before, after, headings, i, j)
+          }
         }
       }
     }

@@ -82,7 +82,7 @@ pub spec fn Pairing.is_reworded_in_place(
 }
 
 // Whether either of these clauses is reworded in place, with whichever partner it has.
-spec fn Pairing.is_either_reworded_in_place(
+pub spec fn Pairing.is_either_reworded_in_place(
   self,
   before: [Clause],
   after: [Clause],
